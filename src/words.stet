@@ -1,8 +1,8 @@
 // Reduces what people type to words that can be compared. What's printed never comes from here.
 import unicode
 
-// A word's key ignores case and punctuation. `start` is where the word begins in its text.
-pub data Word { key: Text, start: Size }
+// A word's key ignores case and punctuation. `start` and `end` are byte offsets in its text.
+pub data Word { key: Text, start: Size, end: Size }
 
 type CharKind = letter | digit | inside_word | gap
 
@@ -25,8 +25,9 @@ pub fn split(text: Str) -> List<Word> {
     kind = kind_of(c)
     if kind is :inside_word and previous is :letter { continue }
     if kind is :letter | :digit {
-      if kind != previous { found.push(Word { key: "", start }) }
+      if kind != previous { found.push(Word { key: "", start, end: start }) }
       edit word = found[found.size - 1]
+      word.end = start + c.utf8_size()
       if unicode.digit_value(c) is some(digit) {
         word.key.add_int(digit)
       } else {

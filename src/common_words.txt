@@ -1,0 +1,17 @@
+# Every wedding file starts with these lines, and its own lines take their place.
+family size: 1-4
+
+man: Mr, Shri, Sri, Shree, Sree, Sh, Shriman, Thiru, Sardar, Janab, Sir, श्री, श्रीमान
+woman: Mrs, Ms, Miss, Smt, Shrimati, Srimati, Shreemati, Sau, Sushri, Kum, Km, Kumari
+woman: Thirumathi, Tmt, Selvi, Sardarni, Begum, Mohtarma, Lady, श्रीमती, सुश्री, कुमारी, सौ
+child: Master, Mast, Baby, Chi, चि
+honorific: Dr, Prof, Adv, Er, CA, Pt, Pandit, Rev, Fr, Justice, Hon, Hon'ble, Mx, डॉ, पं
+honorific: Lt, Capt, Maj, Major, Col, Brig, Gen, Wg, Cdr
+suffix: ji, garu, Saheb, Sahib, Sahab, Babu, Bhai, Ben, Uncle, Aunty, Auntie, जी
+suffix: IAS, IPS, IRS, IFS, PhD, Retd
+
+family: family, family members, fly, parivar, pariwar, saparivar, sapariwar, sahparivar, sah parivar
+family: sahkutumb, sah kutumb, परिवार, सपरिवार, सह परिवार, सहकुटुंब
+family: children, kids, sons, daughters, parents, relatives, friends, guests, others
+companion: wife, husband, spouse, partner, guest, friend, son, daughter, child, kid
+companion: mother, father, brother, sister

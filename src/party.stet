@@ -1,0 +1,252 @@
+// Reads whom a row invites from its wording, such as "Mr. & Mrs. Rajesh Sharma and family".
+import ./problems { Mistake }
+import ./wedding { Bearer, Wedding }
+import ./words { Word }
+
+pub type Role =
+  | named
+  | partner          // the "Mrs." in "Mr. & Mrs. Rajesh Sharma"
+  | companion(Text)  // the "wife" in "Rajesh Sharma and wife"
+
+pub data Person {
+  text: Text,    // as it was written, with its honorifics
+  joiner: Text,  // what came before it, such as " & "
+  role: Role,
+  bearer: Bearer,
+  // The words to compare, in their usual spellings. Someone who isn't named has the name of the
+  // person that they come with.
+  name: List<Text>,
+}
+
+// Several people who aren't named. `text` begins with what joins it to the names, as in " and
+// family". `size` is known for "+3" or "and 2 kids".
+pub data Family { text: Text, size: Int? }
+
+// `people_text` is the row's wording without its family.
+pub data Party { people: List<Person> = [], people_text: Text = "", family: Family? = none }
+
+// What's between two joiners.
+data Part { joiner: Text, text: Text }
+
+const joining_words: List<Text> = ["and", "with", "plus", "evam", "aur", "एवं", "और"]
+const fillers: List<Text> = ["the", "his", "her", "their", "all", "entire", "whole"]
+
+pub fn parse(text: Str, wedding: Wedding) -> Party {
+  parts = split_parts(text, wedding)
+  var party = Party {}
+  for part in parts { party.add_part(part, wedding) }
+  if party.people.is_empty() and party.family is none {
+    fail Mistake { message: "nobody is named" }
+  }
+
+  name_partners(edit party.people, wedding)
+  share_surnames(edit party.people, wedding)
+  name_companions(edit party.people)
+  party
+}
+
+// Returns the start and end of each joining word or sign, in order.
+fn find_joiners(text: Str) -> List<(Int, Int)> {
+  var found = List<(Int, Int)>()
+  for word in words.split(text) {
+    if joining_words.has(word.key) { found.push((word.start, word.end)) }
+  }
+
+  for at, byte in text.bytes {
+    if byte is '&' | ',' | ';' | '+' { found.push((at, at + 1)) }
+  }
+
+  found.sorted()
+}
+
+fn split_parts(text: Str, wedding: Wedding) -> List<Part> {
+  var parts = List<Part>(), from = 0, previous_end = 0
+  for (to, next) in find_joiners(text) + [(text.size, text.size)] {
+    start = to - text[from..to].trim_start().size
+
+    // In "Rajesh (+2)", the bracket goes with the joiner.
+    written = text[start..to].trim_end().trim_suffix("(").trim_end()
+    from = next
+    keys = words.keys(written)
+    if keys.is_empty() { continue }
+    joiner = if parts.is_empty() { "" } else { text[previous_end..start] }
+    previous_end = start + written.size
+
+    // The comma in "Anil Rao, IAS" doesn't start another guest.
+    if keys.all(key => wedding.suffixes.has(key)) and joiner.trim() == "," {
+      parts[parts.size - 1].text.add("{joiner}{written}")
+    } else {
+      parts.push(Part { joiner, text: written })
+    }
+  }
+
+  parts
+}
+
+fn Party.add_part(edit self, part: Part, wedding: Wedding) {
+  all_keys = words.keys(part.text)
+  keys = all_keys[(all_keys.find_where(key => not fillers.has(key)) else 0)..]
+  count = leading_count(keys[0])
+  rest = if count is none { keys } else { keys[1..] }
+  is_family = wedding.family_phrases.has(rest)
+  is_companion = rest.size == 1 and wedding.companions.has(rest[0])
+  if not (is_family or is_companion or rest.is_empty()) { return @add_names(part, wedding) }
+
+  if @people.is_empty() and @family is none {
+    fail Mistake { message: "\"{part.text}\" has to come after a name" }
+  }
+
+  if count == 1 or (count is none and is_companion) {
+    role = Role.companion(rest.first() else "guest")
+    @add_person(part, Person {
+      text: part.text,
+      joiner: part.joiner,
+      role,
+      bearer: :anyone,
+      name: [],
+    })
+  } else {
+    @add_family("{part.joiner}{part.text}", count)
+  }
+}
+
+fn leading_count(key: Str) -> Int? {
+  if key == "one" { return 1 }
+  count = try u32.of(try key.parse_digits(10))
+  if count == 0 { none } else { Int(count) }
+}
+
+// Adds a part that has a name in it: a person, a person "sah parivar", or "The Sharma family".
+fn Party.add_names(edit self, part: Part, wedding: Wedding) {
+  found = words.split(part.text)
+  keys = found.map(word => word.key)
+  if keys.any(key => words.is_number(key)) {
+    fail Mistake { message: "\"{part.text}\" has a number in it; for more people, write \"+2\"" }
+  }
+
+  (start, end) =
+    find_family_phrase(keys, wedding) else return @add_person(part, read_person(part, wedding))
+
+  if start >= 2 and end == keys.size and not fillers.has(keys[0]) {
+    written = part.text[..found[start].start].trim_end().trim_suffix("(").trim_end()
+    person = Part { ..part, text: written }
+    @add_person(person, read_person(person, wedding))
+    @add_family(part.text[written.size..], none)
+  } else {
+    @add_family("{if part.joiner.is_empty() { " & " } else { part.joiner }}{part.text}", none)
+  }
+}
+
+fn find_family_phrase(keys: [Text], wedding: Wedding) -> (Int, Int)? {
+  for start in 0..keys.size {
+    for end in reverse start + 1..=keys.size {
+      if wedding.family_phrases.has(keys[start..end]) { return (start, end) }
+    }
+  }
+
+  none
+}
+
+fn Party.add_person(edit self, part: Part, take person: Person) {
+  if not @people.is_empty() { @people_text.add(part.joiner) }
+  @people_text.add(part.text)
+  @people.push(person)
+}
+
+fn Party.add_family(edit self, text: Str, size: Int?) {
+  earlier = @family else Family { text: "", size: 0 }
+  total: Int? = if (earlier.size, size) is (some(a), some(b)) { a + b } else { none }
+  @family = Family { text: "{earlier.text}{text}", size: total }
+}
+
+// Returns the words of a name, without the honorifics around it or the "son" in "son Rohan".
+fn name_words(text: Str, wedding: Wedding) -> List<Word> {
+  found = words.split(text)
+  start = found.find_where(word => {
+    not (wedding.honorifics.has(word.key) or wedding.companions.has(word.key))
+  }) else return []
+
+  last = found.find_last_where(word => not wedding.suffixes.has(word.key)) else start
+  copy found[start..max(start, last) + 1]
+}
+
+fn read_person(part: Part, wedding: Wedding) -> Person {
+  name = name_words(part.text, wedding)
+  var bearer = Bearer.anyone
+  for key in words.keys(part.text[..(name.first()?.start else part.text.size)]) {
+    said = wedding.honorifics.get(key) else continue
+    if said is :anyone { continue }
+    if bearer != :anyone and bearer != said {
+      fail Mistake { message: "\"{part.text}\" has two people's honorifics; put & between them" }
+    }
+
+    bearer = said
+  }
+
+  Person {
+    text: part.text,
+    joiner: part.joiner,
+    role: if name.is_empty() { :partner } else { :named },
+    bearer,
+    name: wedding.spellings.apply(name.map(word => word.key)),
+  }
+}
+
+fn has_honorific(person: Person, wedding: Wedding) -> Bool {
+  words.keys(person.text).any(key => wedding.honorifics.has(key) or wedding.suffixes.has(key))
+}
+
+// Gives the name in "Mr. & Mrs. Rajesh Sharma" to both. It's the man's, whichever comes first.
+fn name_partners(edit people: [Person], wedding: Wedding) {
+  for at in 1..people.size {
+    if people[at - 1].role is not :partner or not people[at - 1].name.is_empty() { continue }
+    if people[at].role is not :named { continue }
+    name = copy people[at].name
+
+    // "Mr. & Mrs. Rajesh and Sunita Sharma" is two people, and "Mr. & Mrs. Rao and Anil Shah"
+    // three.
+    if people.get(at + 1) is some(next)
+        and name.size == 1
+        and next.name.size > 1
+        and not next.name.has(name[0])
+        and not has_honorific(next, wedding) {
+      fail Mistake { message: "it isn't clear how many people this is; give each an honorific" }
+    }
+
+    start = name_words(people[at].text, wedding)[0].start
+    people[at - 1].text = "{people[at - 1].text} {people[at].text[start..]}"
+    people[at - 1].name = name
+    if people[at].bearer is :woman and people[at - 1].bearer is not :woman {
+      people[at - 1].role = :named
+      people[at].role = :partner
+    }
+
+    (holder, partner) = if people[at].role is :named { (at, at - 1) } else { (at - 1, at) }
+    if people[holder].bearer is :anyone and people[partner].bearer is :woman {
+      people[holder].bearer = :man
+    }
+  }
+}
+
+// Completes "Rajesh" in "Rajesh & Sunita Sharma". After an honorific, one word may be a surname
+// itself, so that's left alone.
+fn share_surnames(edit people: [Person], wedding: Wedding) {
+  for at in reverse 1..people.size {
+    [_, .., surname] = copy people[at].name else continue
+    edit person = people[at - 1]
+    if person.name.size == 1 and person.name[0] != surname and not has_honorific(person, wedding) {
+      person.name.push(surname)
+    }
+  }
+}
+
+fn name_companions(edit people: [Person]) {
+  for at in 0..people.size {
+    if not people[at].name.is_empty() { continue }
+    if at == 0 {
+      fail Mistake { message: "\"{people[at].text}\" needs a name" }
+    }
+
+    people[at].name = people[at - 1].name
+  }
+}
