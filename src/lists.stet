@@ -1,0 +1,115 @@
+// Reads a family's guest list, which is a CSV file with a row for each invitation.
+import csv
+import unicode
+import ./address { Address }
+import ./party { Party }
+import ./problems { Mistake, Problems }
+import ./wedding { Wedding }
+import ./words
+
+pub type Side = first | second
+
+pub data Row {
+  side: Side,
+  place: Text,  // where to find it, such as "bride.csv row 3"
+  text: Text,
+  party: Party,
+  address: Address,
+  ceremonies: Set<Int>,
+}
+
+const needed_columns: List<Text> = ["guests", "address", "ceremonies"]
+
+pub fn parse(text: Str, side: Side, file_name: Str, wedding: Wedding) -> List<Row> {
+  var rows = List<Row>()
+  each_row(text, needed_columns, reader => {
+    place = "{file_name} row {reader.row_number}"
+    rows.push(read_row(reader, side, place, wedding))
+  }, check_columns)
+
+  rows
+}
+
+// A column such as "Title" or "City" holds something that belongs on the envelope, so it can't just
+// be left out.
+fn check_columns(names: [Text]) {
+  for name in names {
+    if needed_columns.has(name) or name.is_empty() { continue }
+    if not (name.starts_with("note") or name.starts_with("phone")) {
+      fail Mistake {
+        message: "the column \"{name}\" would be left out; move it into another, or name it \"notes\"",
+      }
+    }
+  }
+}
+
+// Calls `handle` on each row that isn't empty, and then fails with all the mistakes that it found.
+pub fn each_row(
+  text: Str,
+  columns: [Text],
+  handle: fn(csv.Reader) fails Mistake,
+  check_header: fn([Text]) fails Mistake,
+) {
+  var messages = List<Text>()
+  {
+    var reader = csv.named_reader(text, ',')
+    reader.rename_columns(name => unicode.name_key(name))
+    for column in columns {
+      if not reader.names.has(column) { fail Mistake { message: "it needs a column \"{column}\"" } }
+    }
+
+    check_header(reader.names)
+    while reader.next() {
+      if reader.row.all(each => each.is_blank()) { continue }
+      handle(reader) catch e { messages.push("row {reader.row_number}: {e.message}") }
+    }
+  } catch e {
+    messages.push(match e {
+      Mistake(mistake) => mistake.message
+      csv.ParseError(error) => "{error}"
+    })
+  }
+
+  problems.refuse_any(messages)
+}
+
+// Returns a cell as one tidy line, with a comma for each line break.
+pub fn cell(reader: csv.Reader, column: Str) -> Text {
+  raw = reader.get(column) else panic("each_row checks the header for the columns that are read")
+  lines = raw.lines().map(line => words.tidy(line)).filter(line => not line.is_empty())
+  text = lines.map(line => "{line.trim_suffix(",")}").join(", ")
+  if text.char_list().any(c => c.is_unsafe_to_print()) {
+    fail Mistake { message: "the \"{column}\" cell has a control character in it" }
+  }
+
+  text
+}
+
+fn read_row(reader: csv.Reader, side: Side, place: Str, wedding: Wedding) -> Row {
+  text = cell(reader, "guests")
+  Row {
+    side,
+    place,
+    text,
+    party: party.parse(text, wedding),
+    address: Address.new(cell(reader, "address"), wedding.spellings),
+    ceremonies: read_ceremonies(cell(reader, "ceremonies"), wedding),
+  }
+}
+
+fn read_ceremonies(text: Str, wedding: Wedding) -> Set<Int> {
+  var invited = Set<Int>()
+  for name in unicode.split_where(text, c => c is ',' | ';') {
+    if name.is_blank() { continue }
+    keys = words.keys(name)
+    if keys == ["all"] {
+      for ceremony in 0..wedding.ceremonies.size { invited.add(ceremony) }
+    } else {
+      invited.add(wedding.ceremony_by_name.get(keys)
+        else fail Mistake { message: "\"{name.trim()}\" isn't a ceremony in the wedding file" })
+    }
+  }
+
+  if invited.is_empty() { fail Mistake { message: "it doesn't say which ceremonies" } }
+  invited
+}

@@ -1,0 +1,35 @@
+fn read(text: Str) -> List<Row> {
+  parse(text, :first, "a.csv", wedding.parse("ceremony: Mehndi, Mehendi\nceremony: Wedding"))
+}
+
+fn messages(text: Str) -> List<Text> {
+  _ = read(text) catch e { return e.messages }
+  []
+}
+
+test "a list as a spreadsheet saves it" {
+  rows = read(
+    "\u{feff}Address,Guests ,Notes,Ceremonies\r\n"
+      + "\"12 MG Road,\nPune\",Anil  Rao,uncle,mehendi\r\n,,,\r\n,Sita Rao,,All\r\n"
+  )
+  expect rows.map(row => row.place) == ["a.csv row 2", "a.csv row 4"]
+  expect rows[0].text == "Anil Rao" and rows[0].address.text == "12 MG Road, Pune"
+  expect rows[0].ceremonies == Set.of([0]) and rows[1].ceremonies == Set.of([0, 1])
+}
+
+test "every bad row is reported" {
+  expect messages("guests,address,ceremonies\n,x,all\nAnil,x,Haldi\nAnil,x,\nA\u{1b}nil,x,all\n\"")
+    == [
+      "row 2: nobody is named",
+      `row 3: "Haldi" isn't a ceremony in the wedding file`,
+      "row 4: it doesn't say which ceremonies",
+      `row 5: the "guests" cell has a control character in it`,
+      "a quote isn't closed, on line 6",
+    ]
+}
+
+test "a column can't be missing, or be left out" {
+  expect messages("guests,address\n") == [`it needs a column "ceremonies"`]
+  expect messages("") == [`it needs a column "guests"`]
+  expect messages("title,guests,address,ceremonies\n")[0].contains(`"title" would be left out`)
+}
