@@ -1,0 +1,82 @@
+// Divides the items 0, 1, 2 and so on into groups. People, households and envelopes are all made
+// this way, which is why nobody can be lost or end up in two.
+import graph
+
+// The groups are in the order of their first items.
+pub type Grouping { pub readonly group_of: List<Size>, pub readonly groups: List<List<Int>> }
+  // Each item is in its own group, and in no other.
+  claim every item, group in @group_of { group < @groups.size and @groups[group].has(item) }
+  claim every group, items in @groups {
+    every item in items { 0 <= item < @group_of.size and @group_of[item] == group }
+  }
+  // It's only there once.
+  claim every items in @groups {
+    every at in 1..items.size { items[at - 1] < items[at] }
+  }
+
+pub data Link { a: Int, b: Int }
+
+pub fn Grouping.together(self, a: Int, b: Int) -> Bool { @group_of[a] == @group_of[b] }
+
+// Puts two items together if their keys are equal.
+pub fn Grouping.by_key<K: Key + Copy + Owned>(keys: [K]) -> Grouping {
+  claim result.group_of.size == keys.size
+  claim every a in 0..keys.size {
+    every b in 0..keys.size { result.together(a, b) == (keys[a] == keys[b]) }
+  }
+
+  var group_of = List<Size>(), groups = List<List<Int>>(), seen = Set<K>()
+  for item, key in keys {
+    invariant group_of.size == item and groups.size == seen.size
+    invariant every done in 0..item { seen.position(keys[done]) == group_of[done] }
+
+    group = seen.position(key) else groups.size
+    if seen.add(key) { groups.push([]) }
+    groups[group].push(item)
+    group_of.push(group)
+  }
+
+  Grouping { group_of, groups }
+}
+
+// Also puts together the groups that have a link between their items.
+pub fn Grouping.joined(self, links: [Link]) -> Grouping {
+  claim result.group_of.size == @group_of.size
+  claim every link in links { result.together(link.a, link.b) }
+  claim every a in 0..@group_of.size {
+    every b in 0..@group_of.size {
+      if @together(a, b) {
+        result.together(a, b)
+      } else if links.is_empty() {
+        not result.together(a, b)
+      }
+    }
+  }
+
+  var sets = graph.UnionFind.new()
+  for at, link in links {
+    invariant every done in links[..at] {
+      sets.smallest_in_set(@group_of[done.a]) == sets.smallest_in_set(@group_of[done.b])
+    }
+
+    invariant if at == 0 {
+      every group: Int { sets.smallest_in_set(group) == group }
+    }
+
+    _ = sets.union(@group_of[link.a], @group_of[link.b])
+  }
+
+  labels = sets.labels(@groups.size)
+  Grouping.by_key(@group_of.map(group => labels[group]))
+}
+
+pub fn Grouping.separate(count: Size) -> Grouping {
+  claim result.group_of.size == count
+
+  Grouping.by_key(List.filled_by(count, item => item))
+}
+
+test "links join groups, through any number of steps" {
+  grouping = Grouping.by_key([7, 8, 7, 9, 5]).joined([Link { a: 4, b: 1 }, Link { a: 4, b: 2 }])
+  expect grouping.groups == [[0, 1, 2, 4], [3]] and grouping.group_of == [0, 0, 0, 1, 0]
+}

@@ -1,0 +1,79 @@
+// Decides when two mentions in the lists are certainly one person, and when they only may be.
+import ./grouping { Grouping }
+import ./lists { Row }
+import ./party { Person, Role }
+import ./wedding { Bearer }
+
+// A person as one row has them. A guest is one or more mentions.
+pub data Mention { row: Int, person: Person, address: Text? }
+
+pub fn mentions_in(rows: [Row]) -> List<Mention> {
+  var mentions = List<Mention>()
+  for at, row in rows {
+    for person in row.party.people {
+      mentions.push(Mention { row: at, person, address: row.address.key() })
+    }
+  }
+
+  mentions
+}
+
+// "Sharma" and "R. Sharma" could be anyone in the house, so a full name has two words that aren't
+// initials.
+pub fn is_full_name(name: [Text]) -> Bool { name.count(word => word.char_count() > 1) >= 2 }
+
+type Identity = known(Namesakes, Bearer) | alone(Int)
+
+// What all the mentions of one full name at one address share.
+data Namesakes { name: List<Text>, role: Role, address: Text }
+
+fn Mention.namesakes(self) -> Namesakes? {
+  if not is_full_name(@person.name) { return none }
+  Namesakes { name: @person.name, role: @person.role, address: try @address }
+}
+
+// Groups the mentions that have the same full name at the same full address, unless something shows
+// that two people there have that name.
+pub fn certain_matches(mentions: [Mention]) -> Grouping {
+  claim result.group_of.size == mentions.size
+
+  // A shared surname or address never makes two people one: it takes the whole name and the
+  // address.
+  claim every a, first in mentions {
+    every b, second in mentions {
+      if a != b and result.together(a, b) {
+        first.person.name == second.person.name
+          and first.person.name.size >= 2
+          and first.address == second.address
+          and first.address is not none
+      }
+    }
+  }
+
+  var by_name = Map<Namesakes, List<Mention>>()
+  for mention in mentions {
+    if mention.namesakes() is some(key) { by_name.get_or_insert(key, []).push(mention) }
+  }
+
+  Grouping.by_key(List.filled_by(mentions.size, at => identify(at, mentions[at], by_name)))
+}
+
+fn identify(at: Int, mention: Mention, by_name: Map<Namesakes, List<Mention>>) -> Identity {
+  key = mention.namesakes() else return :alone(at)
+  :known(key, bearer_among(mention.person.bearer, by_name[key]) else return :alone(at))
+}
+
+// Says which of the namesakes a mention is, or returns none if that can't be told.
+fn bearer_among(own: Bearer, namesakes: [Mention]) -> Bearer? {
+  var bearers = List<Bearer>()
+  for at, mention in namesakes {
+    if at > 0 and namesakes[at - 1].row == mention.row { return none }
+    if mention.person.bearer is not :anyone { bearers.push_unique(mention.person.bearer) }
+  }
+
+  match bearers {
+    [] => own
+    [only] => only
+    else => if own is :anyone { none } else { own }
+  }
+}

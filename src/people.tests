@@ -1,0 +1,37 @@
+import ./helpers { elsewhere, home, read_rows, row }
+
+fn matches(first: Str, second: Str) -> List<List<Int>> {
+  certain_matches(mentions_in(read_rows(first, second))).groups
+}
+
+test "a full name at one address is one person, in any supplied spelling" {
+  other = each("Mrs. Laxmi Rao", "lakshmi RAO", "Dr. Lakshmi Rao ji")
+  expect matches(row("Smt. Lakshmi Rao"), row(other, "12, M.G. Rd Pune")) == [[0, 1]]
+}
+
+test "a surname, with or without an initial, isn't enough" {
+  name = each("Mr. Rao", "Shri A. Rao", "Rao ji", "Mr. Mehta-Shah", "Mr. D'Souza")
+  expect matches(row(name), row(name)).size == 2
+}
+
+test "a full name isn't enough without the same full address" {
+  (here, there) = each((home, elsewhere), (home, ""), ("", ""), ("Pune", "Pune"))
+  expect matches(row("Anil Rao", here), row("Anil Rao", there)).size == 2
+}
+
+test "honorifics tell namesakes apart" {
+  expect matches(row("Shri Kiran Shah"), row(each("Smt. Kiran Shah", "Master Kiran Shah"))).size
+    == 2
+  expect matches(
+    row("Mr. Kiran Shah") + row("Mrs. Kiran Shah"),
+    row("Kiran Shah") + row("Shri Kiran Shah"),
+  ) == [[0, 3], [1], [2]]
+}
+
+test "two people in one row are never one" {
+  expect matches(row("Kiran Shah & Kiran Shah"), row("Kiran Shah")).size == 3
+}
+
+test "a couple under one name stays two people" {
+  expect matches(row("Mr. & Mrs. Anil Rao"), row("Smt. & Shri Anil Rao")) == [[0, 3], [1, 2]]
+}
