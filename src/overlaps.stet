@@ -9,13 +9,27 @@ pub data Overlaps {
   guests: Grouping,      // of mentions
   households: Grouping,  // of rows. An "and family" covers everyone in its household.
   envelopes: Grouping,   // of rows. A household may have more than one.
+  named_in_household: List<Int>,
 }
 
 pub fn find(take rows: List<Row>) -> Overlaps {
   mentions = people.mentions_in(rows)
   guests = people.certain_matches(mentions)
   envelopes = rows_sharing_guests(rows.size, mentions, guests)
-  Overlaps { rows, mentions, guests, households: envelopes, envelopes }
+  households = envelopes
+  named_in_household = count_guests(households, mentions, guests)
+  Overlaps { rows, mentions, guests, households, envelopes, named_in_household }
+}
+
+// How many guests in a row's household are only named in other rows.
+pub fn Overlaps.named_besides(self, row: Int) -> Int {
+  @named_in_household[@households.group_of[row]] - @rows[row].party.people.size
+}
+
+fn count_guests(households: Grouping, mentions: [Mention], guests: Grouping) -> List<Int> {
+  var counts = List.filled(households.groups.size, 0)
+  for guest in guests.groups { counts[households.group_of[mentions[guest[0]].row]] += 1 }
+  counts
 }
 
 // A guest can only be on one envelope, and a row is never split, so these rows go together.

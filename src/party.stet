@@ -18,6 +18,11 @@ pub data Person {
   name: List<Text>,
 }
 
+// How to speak of someone apart from their row. The text of a "+1" is only "1".
+pub fn Person.label(self) -> Text {
+  if @role is :companion(word) { "the {word}" } else { @text }
+}
+
 // Several people who aren't named. `text` begins with what joins it to the names, as in " and
 // family". `size` is known for "+3" or "and 2 kids".
 pub data Family { text: Text, size: Int? }
@@ -43,6 +48,11 @@ pub fn parse(text: Str, wedding: Wedding) -> Party {
   share_surnames(edit party.people, wedding)
   name_companions(edit party.people)
   party
+}
+
+// Returns the same words for " and family" as for " with their family".
+pub fn essential_words(text: Str) -> List<Text> {
+  words.keys(text).filter(key => not (joining_words.has(key) or fillers.has(key)))
 }
 
 // Returns the start and end of each joining word or sign, in order.

@@ -1,0 +1,49 @@
+import ./helpers { elsewhere, home, read_rows, row, sample_wedding }
+
+fn planned(first: Str, second: Str) -> Plan { make(read_rows(first, second), sample_wedding()) }
+
+fn wordings(first: Str, second: Str) -> List<Text> {
+  planned(first, second).envelopes.map(envelope => envelope.wording)
+}
+
+test "a row on its own is printed as it was written" {
+  text = each(
+    "Smt. & Shri Anil Rao sah parivar",
+    "Dr.(Mrs.) Sita Rao, IAS (with family)",
+    "Anil & Sita Rao +2",
+    "Anil Rao +1",
+    "The Rao Family",
+  )
+  expect wordings(row(text), "") == [text]
+  expect planned(row(text), "").envelopes[0].address == home
+}
+
+test "an honorific that only one list has is kept" {
+  expect wordings(row("Anil Rao"), row("Dr. Anil Rao")) == ["Dr. Anil Rao"]
+  expect wordings(row("Mrs. Sita Rao +1"), row("Dr. (Mrs.) Sita Rao")) == ["Dr. (Mrs.) Sita Rao +1"]
+  expect wordings(row("Anil Rao & Smt. Sita Rao"), row("Shri Anil Rao with family"))
+    == ["Shri Anil Rao & Smt. Sita Rao with family"]
+}
+
+test "a couple under one name stays in one piece" {
+  expect wordings(row("Mr. Anil Rao"), row("Mr. & Mrs. Anil Rao")) == ["Mr. & Mrs. Anil Rao"]
+}
+
+test "two families on one envelope are printed once" {
+  expect wordings(row("Anil Rao and family"), row("Anil Rao with his family"))
+    == ["Anil Rao and family"]
+}
+
+test "a stated number goes down as its people are named" {
+  expect wordings(row("Anil Rao +3"), row("Anil Rao & Sita Rao")) == ["Anil Rao & Sita Rao +2"]
+  expect wordings(row("Anil Rao +2"), row("Anil, Sita & Ravi Rao")) == ["Anil Rao, Sita & Ravi Rao"]
+}
+
+test "a card says whom it's for, unless it's for everyone" {
+  plan = planned(row("Sita Rao and family", home, "Wedding"), row("Sita Rao", home, "Mehndi"))
+  expect plan.envelopes[0].cards == [
+    Card { ceremony: "Mehndi", only_for: ["Sita Rao"] },
+    Card { ceremony: "Wedding", only_for: [] },
+  ]
+  expect plan.inserts == [1, 0, 1]
+}

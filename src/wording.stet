@@ -1,0 +1,93 @@
+// Words an envelope. All of its text is taken from the lists as it was written.
+import ./envelopes { Envelope, Guest }
+import ./overlaps { Overlaps }
+import ./party { Person }
+import ./words
+
+// Returns the mentions whose wording could be printed for a guest, best first. One is left out only
+// if another has all of its words, so "Dr. Anil Rao" replaces "Anil Rao" but not "Shri Anil Rao".
+pub fn name_choices(found: Overlaps, guest: Guest) -> List<Int> {
+  // Taking names from the row with the most people keeps "Mr. & Mrs. Anil Rao" in one piece.
+  ranked = guest.mentions.sorted_by(at => -found.rows[found.mentions[at].row].party.people.size)
+  fullest(ranked, (a, b) => says_all_of(found.mentions[a].person, found.mentions[b].person))
+}
+
+fn says_all_of(person: Person, other: Person) -> Bool {
+  if other.role is :companion(_) { return true }
+  keys = words.keys(person.text)
+  words.keys(other.text).all(key => keys.has(key))
+}
+
+// Returns the rows whose address could be printed. There are none if no row has a full address.
+pub fn address_choices(found: Overlaps, envelope: Envelope) -> List<Int> {
+  rows = envelope.rows.filter(row => found.rows[row].address.key() is not none)
+  fullest(rows, (a, b) => found.rows[a].address.includes(found.rows[b].address))
+}
+
+// Leaves out each item that another includes. Of two that include each other, the first stays.
+fn fullest(items: [Int], includes: fn(Int, Int) -> Bool) -> List<Int> {
+  var kept = List<Int>()
+  for item in items {
+    if kept.any(other => includes(other, item)) { continue }
+    kept.retain(other => not includes(item, other))
+    kept.push(item)
+  }
+
+  kept
+}
+
+// Returns the different ways in which the rows speak of the family, such as " and family".
+pub fn family_choices(found: Overlaps, envelope: Envelope) -> List<Text> {
+  phrases = envelope.rows.filter_map(row => family_phrase(found, row))
+  phrases.group_by(phrase => party.essential_words(phrase)).map((_, same) => same[0])
+}
+
+fn family_phrase(found: Overlaps, row: Int) -> Text? {
+  family = try found.rows[row].party.family
+  named = found.named_besides(row)
+  size = family.size else return family.text
+
+  // "+3" becomes "+2" once one of the three is named.
+  if named == 0 { family.text } else if named < size { " +{size - named}" } else { none }
+}
+
+// `names` has the mention to print for each guest, and `family` may be empty.
+pub fn compose(found: Overlaps, names: [Int], family: Str) -> Text {
+  if names.is_empty() { return family.trim_prefix(" & ") }
+
+  // A row whose names are all printed keeps its own wording.
+  by_row = names.group_by(at => found.mentions[at].row)
+  var pieces = List<Piece>()
+  for at in names {
+    mention = found.mentions[at]
+    row = found.rows[mention.row].party
+    if by_row[mention.row].size < row.people.size {
+      joiner: Text? = if mention.person.role is :companion(_) {
+        mention.person.joiner
+      } else {
+        none
+      }
+
+      pieces.push(Piece { text: mention.person.text, joiner, people: 1 })
+    } else if by_row[mention.row][0] == at {
+      pieces.push(Piece { text: row.people_text, joiner: none, people: row.people.size })
+    }
+  }
+
+  join(pieces) + family
+}
+
+// `joiner` is set if the piece makes no sense without its own, as in " +1".
+data Piece { text: Text, joiner: Text?, people: Int }
+
+fn join(pieces: [Piece]) -> Text {
+  last_joiner = if pieces.all(piece => piece.people == 1) { " & " } else { ", " }
+  var text = ""
+  for at, piece in pieces {
+    usual = if at == pieces.size - 1 { last_joiner } else { ", " }
+    if at > 0 { text.add(piece.joiner else usual) }
+    text.add(piece.text)
+  }
+
+  text
+}
