@@ -1,0 +1,32 @@
+ENVELOPES: 5
+
+1. Shri Rajesh Sharma & Smt. Sunita Sharma and family
+   12 MG Road, Pune
+   Cards: Sangeet, Wedding
+   From: bride.csv row 2
+
+2. Dr. Laxmi Iyer & Dr. Suresh Iyer
+   4 Temple Road, Bengaluru
+   Cards: Mehndi (only for Dr. Laxmi Iyer), Wedding, Reception
+   From: bride.csv row 3, groom.csv row 3
+
+3. Mr. & Mrs. Vikram Agarwal
+   B-7 Civil Lines, Jaipur
+   Cards: Wedding, Reception (only for Mr. Vikram Agarwal)
+   From: bride.csv row 4, groom.csv row 4
+
+4. Thakur Devendra Singh sah parivar
+   Haveli 3, Lake Road, Udaipur
+   Cards: Mehndi, Sangeet, Wedding, Reception
+   From: bride.csv row 5
+
+5. Mr. Rohan Sharma
+   12 M.G. Rd, Pune
+   Cards: Wedding, Reception
+   From: groom.csv row 2
+
+CEREMONY   INSERT CARDS
+Mehndi                2
+Sangeet               2
+Wedding               5
+Reception             4
