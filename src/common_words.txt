@@ -15,3 +15,5 @@ family: sahkutumb, sah kutumb, परिवार, सपरिवार, सह
 family: children, kids, sons, daughters, parents, relatives, friends, guests, others
 companion: wife, husband, spouse, partner, guest, friend, son, daughter, child, kid
 companion: mother, father, brother, sister
+man: husband, son, father, brother
+woman: wife, daughter, mother, sister

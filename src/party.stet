@@ -107,14 +107,10 @@ fn Party.add_part(edit self, part: Part, wedding: Wedding) {
   }
 
   if count == 1 or (count is none and is_companion) {
-    role = Role.companion(rest.first() else "guest")
-    @add_person(part, Person {
-      text: part.text,
-      joiner: part.joiner,
-      role,
-      bearer: :anyone,
-      name: [],
-    })
+    word = rest.first() else "guest"
+    role = Role.companion(word)
+    bearer = wedding.honorifics.get(word) else :anyone
+    @add_person(part, Person { text: part.text, joiner: part.joiner, role, bearer, name: [] })
   } else {
     @add_family("{part.joiner}{part.text}", count)
   }
@@ -186,11 +182,11 @@ fn read_person(part: Part, wedding: Wedding) -> Person {
   for key in words.keys(part.text[..(name.first()?.start else part.text.size)]) {
     said = wedding.honorifics.get(key) else continue
     if said is :anyone { continue }
-    if bearer != :anyone and bearer != said {
+    if bearer.rules_out(said) {
       fail Mistake { message: "\"{part.text}\" has two people's honorifics; put & between them" }
     }
 
-    bearer = said
+    if bearer is not :child { bearer = said }
   }
 
   Person {

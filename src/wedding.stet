@@ -6,6 +6,10 @@ import ./words { Spellings }
 // Who an honorific says that its bearer is. "Dr." says nothing, so it's `anyone`.
 pub type Bearer = man | woman | child | anyone
 
+pub fn Bearer.rules_out(self, other: Bearer) -> Bool {
+  (self, other) is (:man, :woman) | (:woman, :man)
+}
+
 pub data Wedding {
   // The names to print. Elsewhere, a ceremony is a position in this list.
   ceremonies: List<Text> = [],

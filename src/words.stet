@@ -92,6 +92,7 @@ pub fn are_alike(a: Str, b: Str) -> Bool {
 fn is_one_slip_apart(a: Str, b: Str) -> Bool {
   first = a.char_list()
   second = b.char_list()
+  if min(first.size, second.size) < 3 { return false }  // Any two initials are a slip apart.
   before = first.common_prefix(second).size
   after = first[before..].common_suffix(second[before..]).size
   x = first[before..first.size - after]

@@ -33,3 +33,4 @@ test "words that may be one name" {
 }
 
 expect not are_alike("rajesh", "rohan") and not are_alike("sunita", "priya")
+expect not are_alike("r", "s")

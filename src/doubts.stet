@@ -1,0 +1,86 @@
+// Finds what's worth asking about. Nothing here merges anyone.
+import ./grouping { Link }
+import ./lists { Row }
+import ./party { Person }
+import ./people { Mention }
+import ./words
+
+fn ordered(a: Int, b: Int) -> Link { Link { a: min(a, b), b: max(a, b) } }
+
+// Returns the pairs of rows that have the same address, or where one's address continues the
+// other's.
+pub fn neighbours(rows: [Row]) -> Set<Link> {
+  var rows_at = Map<Text, List<Int>>(), pairs = Set<Link>()
+  for at, row in rows {
+    if row.address.key() is some(key) { rows_at.get_or_insert(key, []).push(at) }
+  }
+
+  for at, row in rows {
+    for key in row.address.keys {
+      others = rows_at.get(key) else continue
+      for other in others {
+        if other != at { pairs.add(ordered(at, other)) }
+      }
+    }
+  }
+
+  pairs
+}
+
+// Returns the pairs of rows that have a name in common, wherever they live. A family that lists a
+// name at two addresses is taken to know two people of that name.
+fn rows_with_namesakes(rows: [Row], mentions: [Mention]) -> Set<Link> {
+  var pairs = Set<Link>()
+  named = mentions.filter(mention => mention.person.role is :named and mention.person.name.size > 1)
+  for _, namesakes in named.group_by(mention => mention.person.name) {
+    for at, a in namesakes {
+      for b in namesakes[..at] {
+        is_deliberate =
+          rows[a.row].side == rows[b.row].side and a.address is not none and b.address is not none
+        if a.row != b.row and not is_deliberate { pairs.add(ordered(a.row, b.row)) }
+      }
+    }
+  }
+
+  pairs
+}
+
+// Returns the pairs of mentions, in different rows, that may be one person.
+pub fn possible_matches(rows: [Row], mentions: [Mention]) -> List<Link> {
+  var in_row = List.filled(rows.size, List<Int>()), pairs = List<Link>()
+  for at, mention in mentions { in_row[mention.row].push(at) }
+  for related in neighbours(rows).union(rows_with_namesakes(rows, mentions)) {
+    for a in in_row[related.a] {
+      for b in in_row[related.b] {
+        if may_be_one(mentions[a].person, mentions[b].person) { pairs.push(Link { a, b }) }
+      }
+    }
+  }
+
+  pairs.sorted_by(pair => (pair.a, pair.b))
+}
+
+fn may_be_one(a: Person, b: Person) -> Bool {
+  // With the very same name, even "Mr." and "Mrs." may be a slip of the pen.
+  if a.role == b.role and a.name == b.name and people.is_full_name(a.name) { return true }
+  if a.bearer.rules_out(b.bearer) { return false }
+  match (a.role, b.role) {
+    (:named, :named) | (:partner, :partner) => are_names_alike(a.name, b.name)
+    (:partner, _) | (_, :partner) => a.bearer is not :child and b.bearer is not :child
+    else => true
+  }
+}
+
+// Names are alike if they start with the same word, as a married name may, or if each word of the
+// shorter one is like a word of the longer.
+fn are_names_alike(a: [Text], b: [Text]) -> Bool {
+  if a[0] == b[0] and a[0].char_count() > 1 { return true }
+  (shorter, longer) = if a.size <= b.size { (a, b) } else { (b, a) }
+  var unmatched = longer.filter(word => not shorter.has(word))
+  for word in shorter.filter(each => not longer.has(each)) {
+    at = unmatched.find_where(other => words.are_alike(word, other)) else return false
+    _ = unmatched.remove(at)
+  }
+
+  true
+}

@@ -1,0 +1,43 @@
+import ./helpers { elsewhere, home, read_rows, row }
+
+fn doubted(first: Str, second: Str) -> List<(Int, Int)> {
+  rows = read_rows(first, second)
+  possible_matches(rows, people.mentions_in(rows)).map(pair => (pair.a, pair.b))
+}
+
+test "a similar name at one address may be the same person" {
+  other = each(
+    "Mrs. Rao",
+    "S. Rao",
+    "Suneetha Rao",
+    "Sunita",
+    "Rao Sunita",
+    "Sunita Anil Rao",
+    "Sunita Shah",
+    "Mr. Sunita Rao",
+  )
+  address = each(home, "12 MG Road", "12 MG Rd, Pune 411001")
+  expect doubted(row("Smt. Sunita Rao"), row(other, address)) == [(0, 1)]
+}
+
+test "a relative at one address isn't" {
+  expect doubted(row("Smt. Sunita Rao"), row(each("Mr. Rao", "R. Rao", "Priya Rao"))).is_empty()
+}
+
+test "the same name at another address may be, unless one family lists both" {
+  expect doubted(row("Anil Rao"), row("Anil Rao", each(elsewhere, ""))) == [(0, 1)]
+  expect doubted(row("Anil Rao") + row("Anil Rao", ""), "") == [(0, 1)]
+  expect doubted(row("Anil Rao") + row("Anil Rao", elsewhere), "").is_empty()
+  expect doubted(row("Mr. Rao"), row("Mr. Rao", elsewhere)).is_empty()
+}
+
+test "a wife who isn't named may be the one that the other list names" {
+  couple = each("Mr. & Mrs. Anil Rao", "Mr. Anil Rao and wife")
+  other = row("Shri Anil Rao, Smt. Sita Rao & Mr. Ravi Rao", each(home, elsewhere))
+  expect doubted(row(couple), other) == [(0, 2), (1, 3)]
+}
+
+test "house 1 isn't next to house 12" {
+  expect neighbours(read_rows(row("Anil Rao", "MG Road 1"), row("Sita Rao", "MG Road 12")))
+    .is_empty()
+}
