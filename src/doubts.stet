@@ -5,8 +5,6 @@ import ./party { Person }
 import ./people { Mention }
 import ./words
 
-fn ordered(a: Int, b: Int) -> Link { Link { a: min(a, b), b: max(a, b) } }
-
 // Returns the pairs of rows that have the same address, or where one's address continues the
 // other's.
 pub fn neighbours(rows: [Row]) -> Set<Link> {
@@ -19,7 +17,7 @@ pub fn neighbours(rows: [Row]) -> Set<Link> {
     for key in row.address.keys {
       others = rows_at.get(key) else continue
       for other in others {
-        if other != at { pairs.add(ordered(at, other)) }
+        if other != at { pairs.add(Link.ordered(at, other)) }
       }
     }
   }
@@ -37,7 +35,7 @@ fn rows_with_namesakes(rows: [Row], mentions: [Mention]) -> Set<Link> {
       for b in namesakes[..at] {
         is_deliberate =
           rows[a.row].side == rows[b.row].side and a.address is not none and b.address is not none
-        if a.row != b.row and not is_deliberate { pairs.add(ordered(a.row, b.row)) }
+        if a.row != b.row and not is_deliberate { pairs.add(Link.ordered(a.row, b.row)) }
       }
     }
   }

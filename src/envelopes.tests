@@ -1,7 +1,9 @@
 import ./helpers { elsewhere, home, read_rows, row }
+import ./questions { Inquiry }
 
 fn filled(first: Str, second: Str) -> List<Envelope> {
-  fill(overlaps.find(read_rows(first, second)))
+  var inquiry = Inquiry.new()
+  fill(overlaps.find(read_rows(first, second), edit inquiry))
 }
 
 fn invitations(envelope: Envelope) -> List<List<Int>> {

@@ -16,7 +16,14 @@ pub type Grouping { pub readonly group_of: List<Size>, pub readonly groups: List
 
 pub data Link { a: Int, b: Int }
 
+pub fn Link.ordered(a: Int, b: Int) -> Link { Link { a: min(a, b), b: max(a, b) } }
+
 pub fn Grouping.together(self, a: Int, b: Int) -> Bool { @group_of[a] == @group_of[b] }
+
+// Returns the groups of a link's items, lowest first.
+pub fn Grouping.between(self, link: Link) -> Link {
+  Link.ordered(@group_of[link.a], @group_of[link.b])
+}
 
 // Puts two items together if their keys are equal.
 pub fn Grouping.by_key<K: Key + Copy + Owned>(keys: [K]) -> Grouping {

@@ -1,4 +1,6 @@
 import ./lists { Row, Side }
+import ./plan { Plan }
+import ./questions { Inquiry }
 import ./wedding { Wedding }
 
 pub const home = "12 MG Road, Pune"
@@ -21,4 +23,20 @@ pub fn read_rows(first: Str, second: Str) -> List<Row> {
   wedding = sample_wedding()
   lists.parse("{header}{first}", :first, "a", wedding)
     + lists.parse("{header}{second}", :second, "b", wedding)
+}
+
+// Plans two lists, and gives each of the answers in turn to the first question that's still open.
+pub fn planned(first: Str, second: Str, answers: [Str] = []) -> Plan {
+  rows = read_rows(first, second)
+  var inquiry = Inquiry.new()
+  for answer in answers {
+    inquiry.add_answer(plan.make(rows, sample_wedding(), inquiry).questions[0].id, answer)
+  }
+
+  plan.make(rows, sample_wedding(), inquiry)
+}
+
+// Returns what each open question is about, such as "person".
+pub fn topics(made: Plan) -> List<Text> {
+  made.questions.map(question => "{question.id.cut('-').0}")
 }

@@ -11,20 +11,27 @@ pub type Side = first | second
 
 pub data Row {
   side: Side,
-  place: Text,  // where to find it, such as "bride.csv row 3"
+  place: Text,        // where to find it, such as "bride.csv row 3"
+  fingerprint: Text,  // tells it from every other row, wherever it's moved to in its list
   text: Text,
   party: Party,
   address: Address,
   ceremonies: Set<Int>,
 }
 
+pub fn Row.describe(self) -> Text {
+  "\"{@text}\" ({@place}; {if @address.text.is_empty() { "no address" } else { @address.text }})"
+}
+
 const needed_columns: List<Text> = ["guests", "address", "ceremonies"]
 
 pub fn parse(text: Str, side: Side, file_name: Str, wedding: Wedding) -> List<Row> {
-  var rows = List<Row>()
+  var rows = List<Row>(), copies = Map<Text, Int>()
   each_row(text, needed_columns, reader => {
     place = "{file_name} row {reader.row_number}"
-    rows.push(read_row(reader, side, place, wedding))
+    row = read_row(reader, side, place, wedding)
+    copies.increment(row.fingerprint)
+    rows.push(Row { ..row, fingerprint: "{row.fingerprint}\t{copies[row.fingerprint]}" })
   }, check_columns)
 
   rows
@@ -87,12 +94,14 @@ pub fn cell(reader: csv.Reader, column: Str) -> Text {
 
 fn read_row(reader: csv.Reader, side: Side, place: Str, wedding: Wedding) -> Row {
   text = cell(reader, "guests")
+  address = cell(reader, "address")
   Row {
     side,
     place,
+    fingerprint: "{side.name}\t{text}\t{address}",
     text,
     party: party.parse(text, wedding),
-    address: Address.new(cell(reader, "address"), wedding.spellings),
+    address: Address.new(address, wedding.spellings),
     ceremonies: read_ceremonies(cell(reader, "ceremonies"), wedding),
   }
 }

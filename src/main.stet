@@ -6,6 +6,7 @@ import io
 import ./lists { Row, Side }
 import ./plan
 import ./problems { Problems }
+import ./questions { Inquiry }
 import ./report
 import ./wedding { Wedding }
 
@@ -53,7 +54,7 @@ fn load_lists(options: Options, wedding: Wedding) -> List<Row> {
 
 fn make_plan(options: Options) -> plan.Plan {
   supplied = load(options.wedding, text => wedding.parse(text))
-  plan.make(load_lists(options, supplied), supplied)
+  plan.make(load_lists(options, supplied), supplied, Inquiry.new())
 }
 
 fn main() -> u8 {

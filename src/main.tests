@@ -54,6 +54,6 @@ test "a damaged list is planned or refused" (position: u16, new_byte: u8?) {
   if new_byte is some(byte) { damaged[at] = byte } else { damaged.truncate(at) }
   supplied = wedding.parse(wedding_file)
   rows = lists.parse(damaged.utf8_lossy(), :first, "a", supplied) catch Problems(_) { return }
-  made = plan.make(rows + lists.parse(groom, :second, "b", supplied), supplied)
+  made = plan.make(rows + lists.parse(groom, :second, "b", supplied), supplied, Inquiry.new())
   expect report.text(made).contains("Rohan")
 }

@@ -1,7 +1,9 @@
 // Works out which people and households the two lists have in common.
 import ./grouping { Grouping, Link }
+import ./identity
 import ./lists { Row }
 import ./people { Mention }
+import ./questions { Inquiry }
 
 pub data Overlaps {
   rows: List<Row>,
@@ -12,9 +14,9 @@ pub data Overlaps {
   named_in_household: List<Int>,
 }
 
-pub fn find(take rows: List<Row>) -> Overlaps {
+pub fn find(take rows: List<Row>, edit inquiry: Inquiry) -> Overlaps {
   mentions = people.mentions_in(rows)
-  guests = people.certain_matches(mentions)
+  guests = identity.settle(rows, mentions, edit inquiry).guests
   envelopes = rows_sharing_guests(rows.size, mentions, guests)
   households = envelopes
   named_in_household = count_guests(households, mentions, guests)

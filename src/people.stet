@@ -5,13 +5,13 @@ import ./party { Person, Role }
 import ./wedding { Bearer }
 
 // A person as one row has them. A guest is one or more mentions.
-pub data Mention { row: Int, person: Person, address: Text? }
+pub data Mention { row: Int, position: Int, person: Person, address: Text? }
 
 pub fn mentions_in(rows: [Row]) -> List<Mention> {
   var mentions = List<Mention>()
   for at, row in rows {
-    for person in row.party.people {
-      mentions.push(Mention { row: at, person, address: row.address.key() })
+    for position, person in row.party.people {
+      mentions.push(Mention { row: at, position, person, address: row.address.key() })
     }
   }
 

@@ -2,24 +2,47 @@
 import ./envelopes { Envelope }
 import ./lists { Row }
 import ./overlaps { Overlaps }
+import ./questions { Inquiry, Question }
 import ./wedding { Wedding }
 import ./wording
 
 // `only_for` is empty if the card is for everyone on the envelope.
 pub data Card { ceremony: Text, only_for: List<Text> }
 
-pub data Printed { wording: Text, address: Text, cards: List<Card>, places: List<Text> }
+pub data Printed {
+  wording: Text,
+  address: Text,
+  cards: List<Card>,
+  places: List<Text>,
+  waits_for: List<Text> = [],  // the ids of the questions that could change it
+}
 
-// `inserts` has a number for each of the ceremonies.
-pub data Plan { ceremonies: List<Text>, envelopes: List<Printed>, inserts: List<Int> }
+pub data Plan {
+  ceremonies: List<Text>,
+  envelopes: List<Printed>,
+  inserts: List<Int>,  // for each ceremony
+  questions: List<Question>,
+  unused_answers: List<Text>,
+}
 
-pub fn make(take rows: List<Row>, wedding: Wedding) -> Plan {
-  found = overlaps.find(rows)
+pub fn Plan.is_ready(self) -> Bool { @questions.is_empty() }
+
+pub fn make(take rows: List<Row>, wedding: Wedding, take inquiry: Inquiry) -> Plan {
+  found = overlaps.find(rows, edit inquiry)
   filled = envelopes.fill(found)
+  var printed = filled.map(envelope => prepare(found, envelope, wedding))
+  for question in inquiry.open {
+    for row in question.rows {
+      printed[found.envelopes.group_of[row]].waits_for.push_unique(question.id)
+    }
+  }
+
   Plan {
     ceremonies: wedding.ceremonies,
-    envelopes: filled.map(envelope => prepare(found, envelope, wedding)),
+    envelopes: printed,
     inserts: envelopes.count_inserts(filled, wedding.ceremonies.size),
+    questions: inquiry.open,
+    unused_answers: inquiry.unused(),
   }
 }
 

@@ -1,6 +1,4 @@
-import ./helpers { elsewhere, home, read_rows, row, sample_wedding }
-
-fn planned(first: Str, second: Str) -> Plan { make(read_rows(first, second), sample_wedding()) }
+import ./helpers { elsewhere, home, planned, row }
 
 fn wordings(first: Str, second: Str) -> List<Text> {
   planned(first, second).envelopes.map(envelope => envelope.wording)

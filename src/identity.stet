@@ -1,0 +1,107 @@
+// Settles who is who, from the certain matches and the families' answers, and asks about the rest.
+import ./doubts
+import ./grouping { Grouping, Link }
+import ./lists { Row }
+import ./people { Mention }
+import ./problems { Problems }
+import ./questions { Choice, Inquiry, Question }
+
+// `undecided` links the mentions that may yet turn out to be one guest.
+pub data Identities { guests: Grouping, undecided: List<Link> }
+
+data Doubt { link: Link, question: Question }
+
+pub fn settle(rows: [Row], mentions: [Mention], edit inquiry: Inquiry) -> Identities {
+  certain = people.certain_matches(mentions)
+  var same = List<Doubt>(), different = List<Doubt>(), unanswered = List<Doubt>()
+  for doubt in find_doubts(rows, mentions, certain) {
+    match inquiry.decision(doubt.question) {
+      some(0) => same.push(doubt)
+      some(_) => different.push(doubt)
+      none => unanswered.push(doubt)
+    }
+  }
+
+  guests = certain.joined(same.map(doubt => doubt.link))
+  check_answers(rows, mentions, guests, same, different)
+
+  // One answer can settle several doubts, and so one question is enough for each pair of guests.
+  var covered = Set.of(different.map(doubt => guests.between(doubt.link))), undecided = List<Link>()
+  for doubt in unanswered {
+    if share_a_row(mentions, guests, doubt.link) { continue }
+    if covered.add(guests.between(doubt.link)) {
+      inquiry.leave_open(doubt.question)
+      undecided.push(doubt.link)
+    }
+  }
+
+  Identities { guests, undecided }
+}
+
+fn find_doubts(rows: [Row], mentions: [Mention], certain: Grouping) -> List<Doubt> {
+  var found = List<Doubt>(), seen = Set<Link>()
+  for pair in doubts.possible_matches(rows, mentions) {
+    groups = certain.between(pair)
+    if not seen.add(groups) or share_a_row(mentions, certain, pair) { continue }
+    link = Link { a: certain.groups[groups.a][0], b: certain.groups[groups.b][0] }
+    found.push(Doubt { link, question: same_person(rows, mentions[link.a], mentions[link.b]) })
+  }
+
+  found
+}
+
+// If two guests are in one row, they're either two people or already one.
+fn share_a_row(mentions: [Mention], guests: Grouping, link: Link) -> Bool {
+  rows = Set.of(guests.groups[guests.group_of[link.a]].map(at => mentions[at].row))
+  guests.groups[guests.group_of[link.b]].any(at => rows.has(mentions[at].row))
+}
+
+fn check_answers(
+  rows: [Row],
+  mentions: [Mention],
+  guests: Grouping,
+  same: [Doubt],
+  different: [Doubt],
+) {
+  for doubt in different {
+    if guests.together(doubt.link.a, doubt.link.b) {
+      fail questions.contradiction(doubt.question, "other answers make them one person")
+    }
+  }
+
+  for guest, members in guests.groups {
+    for at in 1..members.size {
+      row = mentions[members[at]].row
+      if mentions[members[at - 1]].row != row { continue }
+      ids = same
+        .filter(doubt => guests.group_of[doubt.link.a] == guest)
+        .map(doubt => doubt.question.id)
+      message = "the answers to {ids.join(", ")} make two people in {rows[row].place} into one"
+      fail Problems { messages: [message] }
+    }
+  }
+}
+
+fn same_person(rows: [Row], a: Mention, b: Mention) -> Question {
+  Question {
+    id: questions.id(
+      "person",
+      [a, b].map(each => "{rows[each.row].fingerprint}\t{each.position}").sorted(),
+    ),
+    text: "Is {describe(rows, a)} the same person as {describe(rows, b)}?",
+    choices: [
+      Choice { answer: "same", meaning: "one guest, with the invitations from both rows" },
+      Choice { answer: "different", meaning: "two guests" },
+    ],
+    rows: [a.row, b.row],
+  }
+}
+
+fn describe(rows: [Row], mention: Mention) -> Text {
+  row = rows[mention.row]
+  if mention.person.text == row.text {
+    row.describe()
+  } else {
+    "{mention.person.label()} in {row.describe()}"
+  }
+}

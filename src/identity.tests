@@ -1,0 +1,61 @@
+import ./helpers { elsewhere, home, planned, read_rows, row, sample_wedding, topics }
+import ./plan
+
+const here = "Shri Anil Rao"
+const initial = "A. Rao"
+
+test "two who may be one stay apart, and wait, until the families answer" {
+  draft = planned(row(here), row(initial))
+  expect draft.envelopes.size == 2 and topics(draft) == ["person"]
+  expect draft.envelopes.all(envelope => envelope.waits_for == [draft.questions[0].id])
+}
+
+test "\"same\" combines their invitations, and \"different\" doesn't" {
+  (first, second) = (row(here, home, "Mehndi"), row(here, elsewhere, "Wedding"))
+  same = planned(first, second, ["same"])
+  expect same.envelopes.map(envelope => envelope.cards.size) == [2]
+  different = planned(first, second, ["different"])
+  expect different.envelopes.size == 2 and different.is_ready()
+}
+
+test "one answer settles the doubts that follow from it" {
+  (first, second) = (row("Anil Rao & Ravi Rao"), row("Mr. Rao"))
+  expect topics(planned(first, second)) == ["person", "person"]
+  expect not topics(planned(first, second, ["same"])).has("person")
+}
+
+test "a question keeps its id when rows are added, and loses it when its row is reworded" {
+  id = planned(row(here), row(initial)).questions[0].id
+  expect planned(row("Ravi Shah", elsewhere) + row(here), row(initial)).questions[0].id == id
+  expect planned(row("Shri Ajay Rao"), row(initial)).questions[0].id != id
+}
+
+test "rows that read alike get questions of their own" {
+  ids = planned(row(initial) + row(initial), row(here)).questions.map(question => question.id)
+  expect ids.size == 3 and Set.of(ids).size == 3
+}
+
+// Answers all of the draft's questions at once.
+fn answered_together(first: Str, second: Str, answers: [Str]) -> plan.Plan {
+  var inquiry = Inquiry.new()
+  for at, question in planned(first, second).questions {
+    inquiry.add_answer(question.id, answers[at])
+  }
+
+  plan.make(read_rows(first, second), sample_wedding(), inquiry)
+}
+
+test "answers that can't all be true are refused" {
+  expect answered_together(row("Anil Rao & Ravi Rao"), row("Mr. Rao"), [
+    "same", "same",
+  ]) fails Problems { messages } and messages[0].ends_with("make two people in a row 2 into one")
+  expect answered_together(row(initial) + row(initial), row(here), [
+    "different", "same", "same",
+  ]) fails Problems { messages: others }
+    and others[0].contains("other answers make them one person")
+}
+
+test "an answer that isn't one of the choices is refused" {
+  expect planned(row(here), row(initial), ["maybe"]) fails Problems { messages }
+    and messages[0].ends_with("has to be one of: same, different")
+}
