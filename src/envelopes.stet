@@ -36,7 +36,7 @@ pub fn fill(found: Overlaps) -> List<Envelope> {
 
   by_household = found.households.groups.map(rows => family_ceremonies(found.rows, rows))
   var envelopes = found.envelopes.groups.map(rows => {
-    has_family = rows.any(row => found.rows[row].party.family is not none)
+    has_family = rows.any(row => found.rows[row].has_family())
     shared = by_household[found.households.group_of[rows[0]]]
     Envelope { rows, guests: [], family_ceremonies: if has_family { shared } else { Set() } }
   })
@@ -61,7 +61,7 @@ pub fn fill(found: Overlaps) -> List<Envelope> {
 fn family_ceremonies(rows: [Row], household: [Int]) -> Set<Int> {
   var ceremonies = Set<Int>()
   for row in household {
-    if rows[row].party.family is not none { ceremonies.add_all(rows[row].ceremonies) }
+    if rows[row].has_family() { ceremonies.add_all(rows[row].ceremonies) }
   }
 
   ceremonies

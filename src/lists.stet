@@ -19,6 +19,8 @@ pub data Row {
   ceremonies: Set<Int>,
 }
 
+pub fn Row.has_family(self) -> Bool { @party.family is not none }
+
 pub fn Row.describe(self) -> Text {
   "\"{@text}\" ({@place}; {if @address.text.is_empty() { "no address" } else { @address.text }})"
 }

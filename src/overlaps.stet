@@ -1,5 +1,6 @@
 // Works out which people and households the two lists have in common.
-import ./grouping { Grouping, Link }
+import ./grouping { Grouping }
+import ./households
 import ./identity
 import ./lists { Row }
 import ./people { Mention }
@@ -16,11 +17,16 @@ pub data Overlaps {
 
 pub fn find(take rows: List<Row>, edit inquiry: Inquiry) -> Overlaps {
   mentions = people.mentions_in(rows)
-  guests = identity.settle(rows, mentions, edit inquiry).guests
-  envelopes = rows_sharing_guests(rows.size, mentions, guests)
-  households = envelopes
-  named_in_household = count_guests(households, mentions, guests)
-  Overlaps { rows, mentions, guests, households, envelopes, named_in_household }
+  known = identity.settle(rows, mentions, edit inquiry)
+  homes = households.settle(rows, mentions, known, edit inquiry)
+  Overlaps {
+    named_in_household: count_guests(homes.households, mentions, known.guests),
+    rows,
+    mentions,
+    guests: known.guests,
+    households: homes.households,
+    envelopes: homes.envelopes,
+  }
 }
 
 // How many guests in a row's household are only named in other rows.
@@ -32,13 +38,4 @@ fn count_guests(households: Grouping, mentions: [Mention], guests: Grouping) -> 
   var counts = List.filled(households.groups.size, 0)
   for guest in guests.groups { counts[households.group_of[mentions[guest[0]].row]] += 1 }
   counts
-}
-
-// A guest can only be on one envelope, and a row is never split, so these rows go together.
-fn rows_sharing_guests(row_count: Size, mentions: [Mention], guests: Grouping) -> Grouping {
-  links = List.filled_by(mentions.size, at => {
-    Link { a: mentions[at].row, b: mentions[guests.groups[guests.group_of[at]][0]].row }
-  })
-
-  Grouping.separate(row_count).joined(links)
 }

@@ -1,0 +1,106 @@
+// Settles which rows share an envelope, and whom an "and family" covers.
+import ./doubts
+import ./grouping { Grouping, Link }
+import ./identity { Identities }
+import ./lists { Row }
+import ./people { Mention }
+import ./questions { Choice, Inquiry, Question }
+
+// Both groupings are of rows. `undecided` links the rows that may yet turn out to be one household.
+pub data Households { households: Grouping, envelopes: Grouping, undecided: List<Link> }
+
+table Arrangement | answer: Str | meaning: Str {
+  together        | "together"  | "one household, with one envelope"
+  own             | "own"       | "one family, counted once and invited together, but separate envelopes"
+  apart           | "apart"     | "separate households, with separate envelopes"
+}
+
+data Doubt { link: Link, question: Question, decision: Arrangement? }
+
+pub fn settle(
+  rows: [Row],
+  mentions: [Mention],
+  known: Identities,
+  edit inquiry: Inquiry,
+) -> Households {
+  sharing = rows_sharing_guests(rows.size, mentions, known.guests)
+  var found = List<Doubt>()
+  for link in doubts.neighbours(rows).keys().sorted_by(link => (link.a, link.b)) {
+    if not is_worth_asking(rows[link.a], rows[link.b]) { continue }
+    question = same_household(rows, link)
+    found.push(Doubt {
+      link,
+      question,
+      decision: inquiry.decision(question).map(at => Arrangement.all[at]),
+    })
+  }
+
+  envelopes = sharing.joined(links_decided(found, :together))
+  households = envelopes.joined(links_decided(found, :own))
+  for doubt in found { check_answer(doubt, households, envelopes) }
+
+  // If two rows may share a guest, that's asked first, since "same" would settle this too.
+  var undecided =
+    known.undecided.map(link => Link { a: mentions[link.a].row, b: mentions[link.b].row })
+  var covered =
+    Set.of((undecided + links_decided(found, :apart)).map(link => households.between(link)))
+  for doubt in found {
+    if households.together(doubt.link.a, doubt.link.b) { continue }
+    if covered.add(households.between(doubt.link)) {
+      inquiry.leave_open(doubt.question)
+      undecided.push(doubt.link)
+    }
+  }
+
+  Households { households, envelopes, undecided }
+}
+
+// A guest can only be on one envelope, and a row is never split, so these rows go together.
+fn rows_sharing_guests(row_count: Size, mentions: [Mention], guests: Grouping) -> Grouping {
+  links = List.filled_by(mentions.size, at => {
+    Link { a: mentions[at].row, b: mentions[guests.groups[guests.group_of[at]][0]].row }
+  })
+
+  Grouping.separate(row_count).joined(links)
+}
+
+// A family that gave two rows to one address wants two envelopes, though "and family" might still
+// count someone twice.
+fn is_worth_asking(a: Row, b: Row) -> Bool { a.side != b.side or a.has_family() or b.has_family() }
+
+fn links_decided(found: [Doubt], decision: Arrangement) -> List<Link> {
+  found.filter(doubt => doubt.decision == decision).map(doubt => doubt.link)
+}
+
+fn check_answer(doubt: Doubt, households: Grouping, envelopes: Grouping) {
+  Link { a, b } = doubt.link
+  if doubt.decision == :own and envelopes.together(a, b) {
+    fail questions.contradiction(
+      doubt.question,
+      "a shared guest or another answer makes one envelope of them",
+    )
+  }
+
+  if doubt.decision == :apart and households.together(a, b) {
+    fail questions.contradiction(
+      doubt.question,
+      "a shared guest or another answer makes one household of them",
+    )
+  }
+}
+
+fn same_household(rows: [Row], link: Link) -> Question {
+  (a, b) = if rows[link.a].has_family() { (link.a, link.b) } else { (link.b, link.a) }
+  text = if rows[a].has_family() and not rows[b].has_family() {
+    "Is {rows[b].describe()} part of the family in {rows[a].describe()}?"
+  } else {
+    "Are {rows[link.a].describe()} and {rows[link.b].describe()} one household?"
+  }
+
+  Question {
+    id: questions.id("household", [rows[a].fingerprint, rows[b].fingerprint].sorted()),
+    text,
+    choices: Arrangement.all.map(each => Choice { answer: each.answer, meaning: each.meaning }),
+    rows: [link.a, link.b],
+  }
+}

@@ -1,0 +1,71 @@
+import ./helpers { elsewhere, home, planned, row, topics }
+import ./plan { Plan }
+import ./problems
+
+// One list has a couple and family, and the other has their grown son at the same address.
+fn with_son(answers: [Str]) -> Plan {
+  planned(
+    row("Anil Rao & Sita Rao and family", home, "Sangeet"),
+    row("Mr. Ravi Rao", home, "Wedding"),
+    answers,
+  )
+}
+
+fn summary(made: Plan) -> List<Text> {
+  made.envelopes.map(
+    envelope => "{envelope.wording}: {envelope.cards.map(card => card.ceremony).join(" ")}"
+  )
+}
+
+test "the son keeps his own envelope until the families say otherwise" {
+  expect topics(with_son([])) == ["household"]
+  expect with_son([]).questions[0].text.starts_with(`Is "Mr. Ravi Rao" (b row 2; `)
+  expect summary(with_son([]))
+    == ["Anil Rao & Sita Rao and family: Sangeet", "Mr. Ravi Rao: Wedding"]
+  expect summary(with_son(["apart"])) == summary(with_son([]))
+}
+
+test "on his parents' envelope, he keeps his own invitation" {
+  made = with_son(["together"])
+  expect summary(made) == ["Anil Rao & Sita Rao, Mr. Ravi Rao and family: Sangeet Wedding"]
+  expect made.envelopes[0].cards.map(card => card.only_for) == [[], ["Mr. Ravi Rao"]]
+}
+
+test "on an envelope of his own, he keeps the family's invitation" {
+  expect summary(with_son(["own"]))
+    == ["Anil Rao & Sita Rao and family: Sangeet", "Mr. Ravi Rao: Sangeet Wedding"]
+}
+
+test "any answer settles it" {
+  expect with_son([each("together", "own", "apart")]).is_ready()
+}
+
+test "nothing is asked about a shared surname, or two rows that one family meant" {
+  expect planned(row("Anil Rao and family"), row("Ravi Rao", elsewhere)).is_ready()
+  expect planned(row("Anil Rao") + row("Ravi Rao"), "").is_ready()
+}
+
+test "who is who is asked before who lives with whom" {
+  expect topics(planned(row("Anil Rao"), row("A. Rao"))) == ["person"]
+  expect topics(planned(row("Anil Rao"), row("A. Rao"), ["different"])) == ["household"]
+}
+
+test "a household that's in both lists is asked about once" {
+  (first, second) = (row("Anil Rao and family"), row("Anil Rao") + row("Ravi Rao"))
+  expect topics(planned(first, second)) == ["household"]
+  expect planned(first, second, ["apart"]).is_ready()
+}
+
+test "two families with nobody named can be made one" {
+  made = planned(row("The Rao family"), row("Rao family"), ["together"])
+  expect summary(made) == ["The Rao family: Wedding"]
+}
+
+test "an answer that a shared guest contradicts is refused" {
+  (first, second) = (row("Anil Rao"), row("Ravi Rao"))
+  var inquiry = Inquiry.new()
+  inquiry.add_answer(planned(first, second).questions[0].id, each("own", "apart"))
+  rows = helpers.read_rows(first + row("Anil Rao & Ravi Rao"), second)
+  expect plan.make(rows, helpers.sample_wedding(), inquiry) fails problems.Problems { messages }
+    and messages[0].contains("a shared guest")
+}
