@@ -1,9 +1,12 @@
+DRAFT: 2 envelopes on hold, for 1 question
+
 ENVELOPES: 5
 
 1. Shri Rajesh Sharma & Smt. Sunita Sharma and family
    12 MG Road, Pune
    Cards: Sangeet, Wedding
    From: bride.csv row 2
+   On hold for: household-75e723ab9b
 
 2. Dr. Laxmi Iyer & Dr. Suresh Iyer
    4 Temple Road, Bengaluru
@@ -24,9 +27,18 @@ ENVELOPES: 5
    12 M.G. Rd, Pune
    Cards: Wedding, Reception
    From: groom.csv row 2
+   On hold for: household-75e723ab9b
 
 CEREMONY   INSERT CARDS
 Mehndi                2
 Sangeet               2
 Wedding               5
 Reception             4
+
+TO SETTLE BEFORE PRINTING: 1
+
+household-75e723ab9b
+   Is "Mr. Rohan Sharma" (groom.csv row 2; 12 M.G. Rd, Pune) part of the family in "Shri Rajesh Sharma & Smt. Sunita Sharma and family" (bride.csv row 2; 12 MG Road, Pune)?
+   - together: one household, with one envelope
+   - own: one family, counted once and invited together, but separate envelopes
+   - apart: separate households, with separate envelopes

@@ -1,4 +1,4 @@
-// envelopes WEDDING FIRST SECOND
+// envelopes WEDDING FIRST SECOND [options]
 //
 // Only this module touches files. The work starts in plan.stet.
 import cli
@@ -12,13 +12,15 @@ import ./wedding { Wedding }
 
 // Merges two families' guest lists into envelopes.
 data Options {
-  wedding: cli.File,  // the ceremonies, honorifics and spelling variants
-  first: cli.File,    // one family's list, as CSV
-  second: cli.File,   // the other family's
+  wedding: cli.File,        // the ceremonies, honorifics and spelling variants
+  first: cli.File,          // one family's list, as CSV
+  second: cli.File,         // the other family's
+  answers: List<cli.File>,  // the families' answers, as CSV
 }
 
 Options is cli.Cli { wedding as "WEDDING", first as "FIRST", second as "SECOND" }
 
+const has_questions: u8 = 1
 const bad_input: u8 = 2
 const lost_output: u8 = 3
 
@@ -54,7 +56,10 @@ fn load_lists(options: Options, wedding: Wedding) -> List<Row> {
 
 fn make_plan(options: Options) -> plan.Plan {
   supplied = load(options.wedding, text => wedding.parse(text))
-  plan.make(load_lists(options, supplied), supplied, Inquiry.new())
+  rows = load_lists(options, supplied)
+  var inquiry = Inquiry.new()
+  for file in options.answers { load(file, text => inquiry.read_answers(text)) }
+  plan.make(rows, supplied, inquiry)
 }
 
 fn main() -> u8 {
@@ -64,9 +69,15 @@ fn main() -> u8 {
     return bad_input
   }
 
+  for id in made.unused_answers {
+    io.print_error(
+      "envelopes: the answer to {id} wasn't used, as these lists don't raise that question"
+    )
+  }
+
   io.with_stdout(add => add(report.text(made))) catch e {
     return io.report(lost_output, "envelopes: the output is incomplete: {e}")
   }
 
-  0
+  if made.is_ready() { 0 } else { has_questions }
 }

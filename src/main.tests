@@ -4,6 +4,7 @@ import server/scenarios { CommandResult, run_command, start_command, write_file 
 const wedding_file: Str = embed "../example/wedding.txt"
 const bride: Str = embed "../example/bride.csv"
 const groom: Str = embed "../example/groom.csv"
+const answers: Str = embed "../example/answers.csv"
 const draft: Str = embed "../example/draft.txt"
 
 const example = "wedding.txt bride.csv groom.csv"
@@ -15,7 +16,35 @@ fn with_example(scene: fn()) {
 
 test "the example" with scenarios {
   with_example(() => {
-    expect run_command(example) == CommandResult { stdout: draft }
+    expect run_command(example) == CommandResult { exit_code: 1, stdout: draft }
+  })
+}
+
+test "the example is ready to print once its questions are answered" with scenarios {
+  with_example(() => {
+    write_file("answers.csv", answers)
+    result = run_command("{example} --answers answers.csv")
+    expect result.exit_code == 0 and result.stderr == "" and result.stdout.starts_with("READY")
+  })
+}
+
+test "an answer that fits no question is pointed out, and a blank one is no answer" with scenarios {
+  with_example(() => {
+    write_file("old.csv", "id,answer\nperson-0,same\nperson-1,\n")
+    stderr =
+      "envelopes: the answer to person-0 wasn't used, as these lists don't raise that question\n"
+    expect run_command("{example} --answers old.csv")
+      == CommandResult { exit_code: 1, stdout: draft, stderr }
+  })
+}
+
+test "two different answers to one question are refused" with scenarios {
+  with_example(() => {
+    write_file("one.csv", "id,answer\nperson-0,Same\n")
+    write_file("two.csv", "id,answer\nperson-0,different\n")
+    stderr = "envelopes: two.csv: row 2: person-0 has already been answered \"same\"\n"
+    expect run_command("{example} --answers one.csv --answers two.csv")
+      == CommandResult { exit_code: 2, stderr }
   })
 }
 

@@ -1,8 +1,19 @@
 // Writes a plan out for people to read.
 import unicode
 import ./plan { Card, Plan, Printed }
+import ./questions { Question }
 
-pub fn text(plan: Plan) -> Text { [envelope_section(plan), quantities(plan)].join("\n") }
+pub fn text(plan: Plan) -> Text {
+  [verdict(plan), envelope_section(plan), quantities(plan)].join("\n")
+    + question_section("TO SETTLE BEFORE PRINTING", plan.questions)
+}
+
+fn verdict(plan: Plan) -> Text {
+  if plan.is_ready() { return "READY TO PRINT\n" }
+  held = plan.envelopes.count(envelope => not envelope.waits_for.is_empty())
+  questions = plan.questions.size.with_noun("question", "questions")
+  "DRAFT: {held.with_noun("envelope", "envelopes")} on hold, for {questions}\n"
+}
 
 fn envelope_section(plan: Plan) -> Text {
   var section = "ENVELOPES: {plan.envelopes.size}\n"
@@ -16,6 +27,10 @@ fn describe_envelope(number: Int, envelope: Printed) -> Text {
   if not envelope.address.is_empty() { lines.push(envelope.address) }
   lines.push("Cards: {envelope.cards.map(card => describe_card(card)).join(", ")}")
   lines.push("From: {envelope.places.join(", ")}")
+  if not envelope.waits_for.is_empty() {
+    lines.push("On hold for: {envelope.waits_for.join(", ")}")
+  }
+
   lines.join("\n{" ".repeat(label.size)}") + "\n"
 }
 
@@ -28,4 +43,15 @@ fn quantities(plan: Plan) -> Text {
   var rows: List<List<Text>> = [["CEREMONY", "INSERT CARDS"]]
   for at, ceremony in plan.ceremonies { rows.push([ceremony, "{plan.inserts[at]}"]) }
   unicode.format_table(rows, [:left, :right])
+}
+
+fn question_section(title: Str, questions: [Question]) -> Text {
+  if questions.is_empty() { return "" }
+  var section = "\n{title}: {questions.size}\n"
+  for question in questions {
+    section.add("\n{question.id}\n   {question.text}\n")
+    for choice in question.choices { section.add("   - {choice.answer}: {choice.meaning}\n") }
+  }
+
+  section
 }

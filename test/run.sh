@@ -20,8 +20,11 @@ expect_text() {
 
 cp "$(dirname "$0")"/../example/* .
 
-expect_exit 0 "$PROGRAM" wedding.txt bride.csv groom.csv
+expect_exit 1 "$PROGRAM" wedding.txt bride.csv groom.csv
 diff draft.txt out
+
+expect_exit 0 "$PROGRAM" wedding.txt bride.csv groom.csv --answers answers.csv
+expect_text out 'READY TO PRINT'
 
 expect_exit 2 "$PROGRAM" wedding.txt bride.csv missing
 expect_text err 'no such file or folder'

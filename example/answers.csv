@@ -1,0 +1,2 @@
+id,answer
+household-75e723ab9b,together
