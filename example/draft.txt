@@ -1,4 +1,4 @@
-DRAFT: 2 envelopes on hold, for 1 question
+DRAFT: 4 envelopes on hold, for 3 questions
 
 ENVELOPES: 5
 
@@ -12,11 +12,13 @@ ENVELOPES: 5
    4 Temple Road, Bengaluru
    Cards: Mehndi (only for Dr. Laxmi Iyer), Wedding, Reception
    From: bride.csv row 3, groom.csv row 3
+   On hold for: name-3f1036e5f7
 
 3. Mr. & Mrs. Vikram Agarwal
    B-7 Civil Lines, Jaipur
    Cards: Wedding, Reception (only for Mr. Vikram Agarwal)
    From: bride.csv row 4, groom.csv row 4
+   On hold for: name-66283ff963
 
 4. Thakur Devendra Singh sah parivar
    Haveli 3, Lake Road, Udaipur
@@ -35,10 +37,20 @@ Sangeet               2
 Wedding               5
 Reception             4
 
-TO SETTLE BEFORE PRINTING: 1
+TO SETTLE BEFORE PRINTING: 3
 
 household-75e723ab9b
    Is "Mr. Rohan Sharma" (groom.csv row 2; 12 M.G. Rd, Pune) part of the family in "Shri Rajesh Sharma & Smt. Sunita Sharma and family" (bride.csv row 2; 12 MG Road, Pune)?
    - together: one household, with one envelope
    - own: one family, counted once and invited together, but separate envelopes
    - apart: separate households, with separate envelopes
+
+name-3f1036e5f7
+   How should this guest's name be printed?
+   - 1: "Dr. Laxmi Iyer" (groom.csv row 3)
+   - 2: "Smt. Lakshmi Iyer" (bride.csv row 3)
+
+name-66283ff963
+   How should this guest's name be printed?
+   - 1: "Mr. Vikram Agarwal" (bride.csv row 4)
+   - 2: "Vikram Aggarwal" (groom.csv row 4)

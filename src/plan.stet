@@ -1,4 +1,5 @@
 // The whole job: from the rows of both lists to what the printer needs.
+import ./choosing
 import ./envelopes { Envelope }
 import ./lists { Row }
 import ./overlaps { Overlaps }
@@ -30,7 +31,7 @@ pub fn Plan.is_ready(self) -> Bool { @questions.is_empty() }
 pub fn make(take rows: List<Row>, wedding: Wedding, take inquiry: Inquiry) -> Plan {
   found = overlaps.find(rows, edit inquiry)
   filled = envelopes.fill(found)
-  var printed = filled.map(envelope => prepare(found, envelope, wedding))
+  var printed = filled.map(envelope => prepare(found, envelope, wedding, edit inquiry))
   for question in inquiry.open {
     for row in question.rows {
       printed[found.envelopes.group_of[row]].waits_for.push_unique(question.id)
@@ -46,13 +47,16 @@ pub fn make(take rows: List<Row>, wedding: Wedding, take inquiry: Inquiry) -> Pl
   }
 }
 
-fn prepare(found: Overlaps, envelope: Envelope, wedding: Wedding) -> Printed {
-  names = envelope.guests.map(guest => wording.name_choices(found, guest)[0])
-  family = wording.family_choices(found, envelope).first() else ""
-  address = wording.address_choices(found, envelope).first() else envelope.rows[0]
+fn prepare(
+  found: Overlaps,
+  envelope: Envelope,
+  wedding: Wedding,
+  edit inquiry: Inquiry,
+) -> Printed {
+  names = envelope.guests.map(guest => choosing.name(found, guest, edit inquiry))
   Printed {
-    wording: wording.compose(found, names, family),
-    address: found.rows[address].address.text,
+    wording: wording.compose(found, names, choosing.family(found, envelope, edit inquiry)),
+    address: choosing.address(found, envelope, edit inquiry),
     cards: cards(found, envelope, names, wedding.ceremonies),
     places: envelope.rows.map(row => found.rows[row].place),
   }

@@ -36,10 +36,11 @@ fn fullest(items: [Int], includes: fn(Int, Int) -> Bool) -> List<Int> {
   kept
 }
 
-// Returns the different ways in which the rows speak of the family, such as " and family".
-pub fn family_choices(found: Overlaps, envelope: Envelope) -> List<Text> {
-  phrases = envelope.rows.filter_map(row => family_phrase(found, row))
-  phrases.group_by(phrase => party.essential_words(phrase)).map((_, same) => same[0])
+// Returns the different ways in which the rows speak of the family, such as " and family", each
+// with the first row that has it.
+pub fn family_choices(found: Overlaps, envelope: Envelope) -> List<(Int, Text)> {
+  phrases = envelope.rows.filter_map(row => (row, try family_phrase(found, row)))
+  phrases.group_by(((_, phrase)) => party.essential_words(phrase)).map((_, same) => same[0])
 }
 
 fn family_phrase(found: Overlaps, row: Int) -> Text? {
