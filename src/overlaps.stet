@@ -13,6 +13,9 @@ pub data Overlaps {
   households: Grouping,  // of rows. An "and family" covers everyone in its household.
   envelopes: Grouping,   // of rows. A household may have more than one.
   named_in_household: List<Int>,
+  // What `guests` and `households` would be if every open question joined what it asks about.
+  possible_guests: Grouping,
+  possible_households: Grouping,
 }
 
 pub fn find(take rows: List<Row>, edit inquiry: Inquiry) -> Overlaps {
@@ -21,6 +24,8 @@ pub fn find(take rows: List<Row>, edit inquiry: Inquiry) -> Overlaps {
   homes = households.settle(rows, mentions, known, edit inquiry)
   Overlaps {
     named_in_household: count_guests(homes.households, mentions, known.guests),
+    possible_guests: known.guests.joined(known.undecided),
+    possible_households: homes.households.joined(homes.undecided),
     rows,
     mentions,
     guests: known.guests,

@@ -1,9 +1,12 @@
 // The whole job: from the rows of both lists to what the printer needs.
 import ./choosing
 import ./envelopes { Envelope }
+import ./families
+import ./headcount
 import ./lists { Row }
 import ./overlaps { Overlaps }
 import ./questions { Inquiry, Question }
+import ./range { Range }
 import ./wedding { Wedding }
 import ./wording
 
@@ -21,8 +24,12 @@ pub data Printed {
 pub data Plan {
   ceremonies: List<Text>,
   envelopes: List<Printed>,
-  inserts: List<Int>,  // for each ceremony
+  inserts: List<Int>,       // for each ceremony
+  headcounts: List<Range>,  // for each ceremony
+  everyone: Range,          // at one ceremony or more
+  assumed_family: Range,
   questions: List<Question>,
+  suggestions: List<Question>,  // Answers to these would narrow the headcount.
   unused_answers: List<Text>,
 }
 
@@ -38,11 +45,17 @@ pub fn make(take rows: List<Row>, wedding: Wedding, take inquiry: Inquiry) -> Pl
     }
   }
 
+  sizes = families.by_household(found, wedding.family_size, edit inquiry)
+  all = List.filled_by(wedding.ceremonies.size, ceremony => ceremony)
   Plan {
     ceremonies: wedding.ceremonies,
     envelopes: printed,
     inserts: envelopes.count_inserts(filled, wedding.ceremonies.size),
+    headcounts: all.map(ceremony => headcount.count(found, filled, sizes, Set.of([ceremony]))),
+    everyone: headcount.count(found, filled, sizes, Set.of(all)),
+    assumed_family: wedding.family_size,
     questions: inquiry.open,
+    suggestions: inquiry.suggestions,
     unused_answers: inquiry.unused(),
   }
 }

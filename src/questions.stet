@@ -3,14 +3,15 @@ import codec
 import sha256
 import ./lists
 import ./problems { Mistake, Problems }
+import ./range { Range }
 
 pub data Choice { answer: Text, meaning: Text }
 
 pub data Question {
   id: Text,
   text: Text,
-  choices: List<Choice>,
-  rows: List<Int>,  // The envelopes with these rows have to wait for the answer.
+  choices: List<Choice>,  // There are none if the answer is a number.
+  rows: List<Int>,        // The envelopes with these rows have to wait for the answer.
 }
 
 // An id depends only on what's asked about. So an answer outlasts changes to other rows, and
@@ -23,6 +24,7 @@ pub type Inquiry {
   answers: Map<Text, Text> = Map(),
   used: Set<Text> = Set(),
   pub readonly open: List<Question> = [],
+  pub readonly suggestions: List<Question> = [],  // These don't hold up the printing.
 }
 
 pub fn Inquiry.new() -> Inquiry { Inquiry {} }
@@ -57,6 +59,16 @@ pub fn Inquiry.decision(edit self, question: Question) -> Int? {
     fail Problems { messages: ["the answer to {question.id} has to be one of: {expected}"] }
   }
 }
+
+pub fn Inquiry.number(edit self, question: Question) -> Range? {
+  answer = copy try @answers.get(question.id)
+  @used.add(question.id)
+  Range.parse(answer) else fail Problems {
+    messages: ["the answer to {question.id} has to be a number, or such as \"2 to 4\""],
+  }
+}
+
+pub fn Inquiry.suggest(edit self, take question: Question) { @suggestions.push(question) }
 
 pub fn Inquiry.leave_open(edit self, take question: Question) { @open.push(question) }
 

@@ -6,6 +6,7 @@ import ./questions { Question }
 pub fn text(plan: Plan) -> Text {
   [verdict(plan), envelope_section(plan), quantities(plan)].join("\n")
     + question_section("TO SETTLE BEFORE PRINTING", plan.questions)
+    + question_section("TO NARROW THE HEADCOUNT, AT ANY TIME", plan.suggestions)
 }
 
 fn verdict(plan: Plan) -> Text {
@@ -40,9 +41,18 @@ fn describe_card(card: Card) -> Text {
 }
 
 fn quantities(plan: Plan) -> Text {
-  var rows: List<List<Text>> = [["CEREMONY", "INSERT CARDS"]]
-  for at, ceremony in plan.ceremonies { rows.push([ceremony, "{plan.inserts[at]}"]) }
-  unicode.format_table(rows, [:left, :right])
+  var rows: List<List<Text>> = [["CEREMONY", "INSERT CARDS", "HEADCOUNT"]]
+  for at, ceremony in plan.ceremonies {
+    rows.push([ceremony, "{plan.inserts[at]}", plan.headcounts[at].describe()])
+  }
+
+  rows.push(["Any ceremony", "", plan.everyone.describe()])
+  var section = unicode.format_table(rows, [:left, :right, :right])
+  if not plan.suggestions.is_empty() {
+    section.add("\nA family of unknown size is counted as {plan.assumed_family.describe()} more.\n")
+  }
+
+  section
 }
 
 fn question_section(title: Str, questions: [Question]) -> Text {

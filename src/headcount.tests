@@ -1,0 +1,57 @@
+import ./helpers { elsewhere, home, planned, read_rows, row, sample_wedding }
+import ./plan { Plan }
+import ./problems
+import ./questions { Inquiry }
+
+// Shows the counts for the Sangeet, the Wedding and any ceremony.
+fn counts(made: Plan) -> Text {
+  [made.headcounts[1], made.headcounts[2], made.everyone].map(range => range.describe()).join(", ")
+}
+
+fn with_son(answers: [Str]) -> Text {
+  counts(
+    planned(
+      row("Anil Rao & Sita Rao and family", home, "Sangeet, Wedding"),
+      row("Mr. Ravi Rao", home, "Wedding"),
+      answers,
+    )
+  )
+}
+
+test "the son is counted once, if he's one of the family" {
+  expect with_son([]) == "3 to 6, 3 to 7, 3 to 7"
+  expect with_son([each("together", "own")]) == "3 to 6, 3 to 6, 3 to 6"
+  expect with_son(["apart"]) == "3 to 6, 4 to 7, 4 to 7"
+}
+
+test "someone who may be on both lists counts as one or two" {
+  (first, second) = (row("Anil Rao & Ravi Rao"), row("Mr. Rao"))
+  expect counts(planned(first, second)) == "0, 2 to 3, 2 to 3"
+  expect counts(planned(first, second, ["same"])) == "0, 2, 2"
+}
+
+test "a family on both lists is counted once" {
+  expect counts(planned(row("Anil Rao and family", home, "Sangeet"), row("Anil Rao and family")))
+    == "2 to 5, 2 to 5, 2 to 5"
+}
+
+test "stated numbers are exact" {
+  made = planned(row("Mr. & Mrs. Anil Rao +3"), row("Ravi Shah and wife", elsewhere, "Sangeet"))
+  expect counts(made) == "2, 5, 7" and made.suggestions.is_empty()
+}
+
+fn with_size(answer: Str) -> Plan {
+  (first, second) = (row("Anil Rao and family"), row("Anil Rao & Sita Rao"))
+  var inquiry = Inquiry.new()
+  inquiry.add_answer(planned(first, second).suggestions[0].id, answer)
+  plan.make(read_rows(first, second), sample_wedding(), inquiry)
+}
+
+test "the families can say how many more there are" {
+  expect with_size("7").everyone.describe() == "9" and with_size("0").everyone.describe() == "2"
+  expect with_size("2 to 3").everyone.describe() == "4 to 5"
+    and with_size("2").suggestions.is_empty()
+  expect with_size("many") fails problems.Problems { .. }
+}
+
+expect counts(planned("", "")) == "0, 0, 0"
