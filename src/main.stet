@@ -8,6 +8,7 @@ import ./plan
 import ./problems { Problems }
 import ./questions { Inquiry }
 import ./report
+import ./sheets { Sheet }
 import ./wedding { Wedding }
 
 // Merges two families' guest lists into envelopes.
@@ -16,9 +17,12 @@ data Options {
   first: cli.File,          // one family's list, as CSV
   second: cli.File,         // the other family's
   answers: List<cli.File>,  // the families' answers, as CSV
+  csv: Sheet?,              // print this as CSV, in place of the report
 }
 
-Options is cli.Cli { wedding as "WEDDING", first as "FIRST", second as "SECOND" }
+Options is cli.Cli {
+  wedding as "WEDDING", first as "FIRST", second as "SECOND", csv as "--csv"
+}
 
 const has_questions: u8 = 1
 const bad_input: u8 = 2
@@ -75,7 +79,8 @@ fn main() -> u8 {
     )
   }
 
-  io.with_stdout(add => add(report.text(made))) catch e {
+  output = if options.csv is some(sheet) { sheets.text(made, sheet) } else { report.text(made) }
+  io.with_stdout(add => add(output)) catch e {
     return io.report(lost_output, "envelopes: the output is incomplete: {e}")
   }
 

@@ -38,6 +38,30 @@ test "an answer that fits no question is pointed out, and a blank one is no answ
   })
 }
 
+test "the envelopes as CSV" with scenarios {
+  with_example(() => {
+    write_file("answers.csv", answers)
+    lines = run_command("{example} --answers answers.csv --csv envelopes").stdout
+      .lines()
+      .map(line => "{line}")
+    expect lines.size == 5 and lines[0] == "number,wording,address,cards,on hold for"
+    expect lines[4]
+      == `4,Thakur Devendra Singh sah parivar,"Haveli 3, Lake Road, Udaipur","Mehndi, Sangeet, Wedding, Reception",`
+  })
+}
+
+test "the sheet of questions can be filled in and read back" with scenarios {
+  with_example(() => {
+    sheet = run_command("{example} --csv questions").stdout
+    write_file(
+      "filled.csv",
+      sheet.replace(`"","Is `, `Own,"Is `).replace(`"","How should`, `2,"How should`),
+    )
+    result = run_command("{example} --answers filled.csv")
+    expect result.exit_code == 0 and result.stdout.contains("Smt. Lakshmi Iyer & Dr. Suresh Iyer")
+  })
+}
+
 test "two different answers to one question are refused" with scenarios {
   with_example(() => {
     write_file("one.csv", "id,answer\nperson-0,Same\n")

@@ -26,7 +26,7 @@ fn describe_envelope(number: Int, envelope: Printed) -> Text {
   label = "{number}. "
   var lines: List<Text> = ["\n{label}{envelope.wording}"]
   if not envelope.address.is_empty() { lines.push(envelope.address) }
-  lines.push("Cards: {envelope.cards.map(card => describe_card(card)).join(", ")}")
+  lines.push("Cards: {describe_cards(envelope.cards)}")
   lines.push("From: {envelope.places.join(", ")}")
   if not envelope.waits_for.is_empty() {
     lines.push("On hold for: {envelope.waits_for.join(", ")}")
@@ -34,6 +34,8 @@ fn describe_envelope(number: Int, envelope: Printed) -> Text {
 
   lines.join("\n{" ".repeat(label.size)}") + "\n"
 }
+
+pub fn describe_cards(cards: [Card]) -> Text { cards.map(card => describe_card(card)).join(", ") }
 
 fn describe_card(card: Card) -> Text {
   if card.only_for.is_empty() { return card.ceremony }
