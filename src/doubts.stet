@@ -29,7 +29,7 @@ pub fn neighbours(rows: [Row]) -> Set<Link> {
 // name at two addresses is taken to know two people of that name.
 fn rows_with_namesakes(rows: [Row], mentions: [Mention]) -> Set<Link> {
   var pairs = Set<Link>()
-  named = mentions.filter(mention => mention.person.role is :named and mention.person.name.size > 1)
+  named = mentions.filter(mention => has_own_name(mention.person))
   for _, namesakes in named.group_by(mention => mention.person.name) {
     for at, a in namesakes {
       for b in namesakes[..at] {
@@ -43,20 +43,32 @@ fn rows_with_namesakes(rows: [Row], mentions: [Mention]) -> Set<Link> {
   pairs
 }
 
-// Returns the pairs of mentions, in different rows, that may be one person.
-pub fn possible_matches(rows: [Row], mentions: [Mention]) -> List<Link> {
-  var in_row = List.filled(rows.size, List<Int>()), pairs = List<Link>()
+// Two mentions that may be one person. If `is_indirect`, there's only reason to think so once their
+// rows are known to share another guest, as with the wives of two namesakes in different towns.
+pub data Match { link: Link, is_indirect: Bool }
+
+pub fn possible_matches(rows: [Row], mentions: [Mention]) -> List<Match> {
+  var in_row = List.filled(rows.size, List<Int>()), matches = List<Match>()
   for at, mention in mentions { in_row[mention.row].push(at) }
-  for related in neighbours(rows).union(rows_with_namesakes(rows, mentions)) {
+  near = neighbours(rows)
+  for related in near.union(rows_with_namesakes(rows, mentions)) {
     for a in in_row[related.a] {
       for b in in_row[related.b] {
-        if may_be_one(mentions[a].person, mentions[b].person) { pairs.push(Link { a, b }) }
+        (first, second) = (mentions[a].person, mentions[b].person)
+        if not may_be_one(first, second) { continue }
+        are_namesakes = has_own_name(first) and has_own_name(second) and first.name == second.name
+        matches.push(Match {
+          link: Link { a, b },
+          is_indirect: not (near.has(related) or are_namesakes),
+        })
       }
     }
   }
 
-  pairs.sorted_by(pair => (pair.a, pair.b))
+  matches.sorted_by(each => (each.link.a, each.link.b))
 }
+
+fn has_own_name(person: Person) -> Bool { person.role is :named and person.name.size > 1 }
 
 fn may_be_one(a: Person, b: Person) -> Bool {
   // With the very same name, even "Mr." and "Mrs." may be a slip of the pen.

@@ -2,7 +2,7 @@ import ./helpers { elsewhere, home, read_rows, row }
 
 fn doubted(first: Str, second: Str) -> List<(Int, Int)> {
   rows = read_rows(first, second)
-  possible_matches(rows, people.mentions_in(rows)).map(pair => (pair.a, pair.b))
+  possible_matches(rows, people.mentions_in(rows)).map(each => (each.link.a, each.link.b))
 }
 
 test "a similar name at one address may be the same person" {

@@ -23,7 +23,6 @@ pub fn settle(
   known: Identities,
   edit inquiry: Inquiry,
 ) -> Households {
-  sharing = rows_sharing_guests(rows.size, mentions, known.guests)
   var found = List<Doubt>()
   for link in doubts.neighbours(rows).keys().sorted_by(link => (link.a, link.b)) {
     if not is_worth_asking(rows[link.a], rows[link.b]) { continue }
@@ -35,13 +34,12 @@ pub fn settle(
     })
   }
 
-  envelopes = sharing.joined(links_decided(found, :together))
+  envelopes = known.sharing.joined(links_decided(found, :together))
   households = envelopes.joined(links_decided(found, :own))
   for doubt in found { check_answer(doubt, households, envelopes) }
 
   // If two rows may share a guest, that's asked first, since "same" would settle this too.
-  var undecided =
-    known.undecided.map(link => Link { a: mentions[link.a].row, b: mentions[link.b].row })
+  var undecided = known.undecided.map(link => identity.rows_of(mentions, link))
   var covered =
     Set.of((undecided + links_decided(found, :apart)).map(link => households.between(link)))
   for doubt in found {
@@ -53,15 +51,6 @@ pub fn settle(
   }
 
   Households { households, envelopes, undecided }
-}
-
-// A guest can only be on one envelope, and a row is never split, so these rows go together.
-fn rows_sharing_guests(row_count: Size, mentions: [Mention], guests: Grouping) -> Grouping {
-  links = List.filled_by(mentions.size, at => {
-    Link { a: mentions[at].row, b: mentions[guests.groups[guests.group_of[at]][0]].row }
-  })
-
-  Grouping.separate(row_count).joined(links)
 }
 
 // A family that gave two rows to one address wants two envelopes, though "and family" might still

@@ -6,10 +6,13 @@ import ./people { Mention }
 import ./problems { Problems }
 import ./questions { Choice, Inquiry, Question }
 
-// `undecided` links the mentions that may yet turn out to be one guest.
-pub data Identities { guests: Grouping, undecided: List<Link> }
+pub data Identities {
+  guests: Grouping,       // of mentions
+  sharing: Grouping,      // of the rows that have a guest in common
+  undecided: List<Link>,  // the mentions that may yet turn out to be one guest
+}
 
-data Doubt { link: Link, question: Question }
+data Doubt { link: Link, is_indirect: Bool, question: Question }
 
 pub fn settle(rows: [Row], mentions: [Mention], edit inquiry: Inquiry) -> Identities {
   certain = people.certain_matches(mentions)
@@ -25,26 +28,51 @@ pub fn settle(rows: [Row], mentions: [Mention], edit inquiry: Inquiry) -> Identi
   guests = certain.joined(same.map(doubt => doubt.link))
   check_answers(rows, mentions, guests, same, different)
 
-  // One answer can settle several doubts, and so one question is enough for each pair of guests.
-  var covered = Set.of(different.map(doubt => guests.between(doubt.link))), undecided = List<Link>()
-  for doubt in unanswered {
-    if share_a_row(mentions, guests, doubt.link) { continue }
-    if covered.add(guests.between(doubt.link)) {
-      inquiry.leave_open(doubt.question)
-      undecided.push(doubt.link)
-    }
+  // One answer can settle several doubts.
+  ruled_out = Set.of(different.map(doubt => guests.between(doubt.link)))
+  remaining = unanswered.filter(doubt => {
+    not (ruled_out.has(guests.between(doubt.link)) or share_a_row(mentions, guests, doubt.link))
+  })
+
+  // An indirect doubt waits while its rows may yet share a guest, and lapses once they can't.
+  sharing = rows_sharing_guests(rows.size, mentions, guests)
+  direct = remaining.filter(doubt => not doubt.is_indirect)
+  may_share = sharing.joined(direct.map(doubt => rows_of(mentions, doubt.link)))
+  var asked = Set<Link>(), undecided = List<Link>()
+  for doubt in remaining {
+    Link { a, b } = rows_of(mentions, doubt.link)
+    if may_share.together(a, b) { undecided.push(doubt.link) }
+    if doubt.is_indirect and not sharing.together(a, b) { continue }
+    if asked.add(guests.between(doubt.link)) { inquiry.leave_open(doubt.question) }
   }
 
-  Identities { guests, undecided }
+  Identities { guests, sharing, undecided }
+}
+
+pub fn rows_of(mentions: [Mention], link: Link) -> Link {
+  Link { a: mentions[link.a].row, b: mentions[link.b].row }
+}
+
+// A guest can only be on one envelope, and a row is never split, so these rows go together.
+fn rows_sharing_guests(row_count: Size, mentions: [Mention], guests: Grouping) -> Grouping {
+  links = List.filled_by(mentions.size, at => {
+    Link { a: mentions[at].row, b: mentions[guests.groups[guests.group_of[at]][0]].row }
+  })
+
+  Grouping.separate(row_count).joined(links)
 }
 
 fn find_doubts(rows: [Row], mentions: [Mention], certain: Grouping) -> List<Doubt> {
   var found = List<Doubt>(), seen = Set<Link>()
-  for pair in doubts.possible_matches(rows, mentions) {
-    groups = certain.between(pair)
-    if not seen.add(groups) or share_a_row(mentions, certain, pair) { continue }
+  for possible in doubts.possible_matches(rows, mentions) {
+    groups = certain.between(possible.link)
+    if not seen.add(groups) or share_a_row(mentions, certain, possible.link) { continue }
     link = Link { a: certain.groups[groups.a][0], b: certain.groups[groups.b][0] }
-    found.push(Doubt { link, question: same_person(rows, mentions[link.a], mentions[link.b]) })
+    found.push(Doubt {
+      link,
+      is_indirect: possible.is_indirect,
+      question: same_person(rows, mentions[link.a], mentions[link.b]),
+    })
   }
 
   found

@@ -24,6 +24,15 @@ test "one answer settles the doubts that follow from it" {
   expect not topics(planned(first, second, ["same"])).has("person")
 }
 
+test "two namesakes' wives are only asked about if the namesakes are one man" {
+  (first, second) = (row("Mr. & Mrs. Anil Rao"), row("Mr. Anil Rao & Mrs. Sita Rao", elsewhere))
+  draft = planned(first, second)
+  expect topics(draft) == ["person"] and draft.everyone.describe() == "2 to 4"
+  expect planned(first, second, ["same"]).questions[0].text.starts_with("Is Mrs. Anil Rao in")
+  apart = planned(first, second, ["different"])
+  expect apart.is_ready() and apart.everyone.describe() == "4"
+}
+
 test "a question keeps its id when rows are added, and loses it when its row is reworded" {
   id = planned(row(here), row(initial)).questions[0].id
   expect planned(row("Ravi Shah", elsewhere) + row(here), row(initial)).questions[0].id == id
