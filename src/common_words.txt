@@ -6,9 +6,13 @@ woman: Mrs, Ms, Miss, Smt, Shrimati, Srimati, Shreemati, Sau, Sushri, Kum, Km, K
 woman: Thirumathi, Tmt, Selvi, Sardarni, Begum, Mohtarma, Lady, श्रीमती, सुश्री, कुमारी, सौ
 child: Master, Mast, Baby, Chi, चि
 honorific: Dr, Prof, Adv, Er, CA, Pt, Pandit, Rev, Fr, Justice, Hon, Hon'ble, Mx, डॉ, पं
-honorific: Lt, Capt, Maj, Major, Col, Brig, Gen, Wg, Cdr
+honorific: Lt, Capt, Maj, Major, Col, Brig, Gen, Wg, Cdr, Retd
 suffix: ji, garu, Saheb, Sahib, Sahab, Babu, Bhai, Ben, Uncle, Aunty, Auntie, जी
-suffix: IAS, IPS, IRS, IFS, PhD, Retd
+suffix: IAS, IPS, IRS, IFS, PhD, Retd, Sir, Madam
+suffix: Mama, Mamaji, Mami, Mamiji, Chacha, Chachaji, Chachi, Kaka, Kaki, Mausa, Mausi, Bua
+
+surname: Roy Chowdhury, Roy Choudhury, Ray Chaudhuri, Sen Gupta, Das Gupta, Dutta Gupta, Deb Barman
+surname: Basu Roy, Guha Thakurta, Singh Deo, De Souza, De Silva, Da Costa
 
 family: family, family members, fly, parivar, pariwar, saparivar, sapariwar, sahparivar, sah parivar
 family: sahkutumb, sah kutumb, परिवार, सपरिवार, सह परिवार, सहकुटुंब

@@ -34,6 +34,7 @@ pub data Party { people: List<Person> = [], people_text: Text = "", family: Fami
 data Part { joiner: Text, text: Text }
 
 const joining_words: List<Text> = ["and", "with", "plus", "evam", "aur", "एवं", "और"]
+const words_for_late: List<Text> = ["late", "swargiya", "स्व", "स्वर्गीय"]
 const fillers: List<Text> = ["the", "his", "her", "their", "all", "entire", "whole"]
 
 pub fn parse(text: Str, wedding: Wedding) -> Party {
@@ -178,6 +179,12 @@ fn name_words(text: Str, wedding: Wedding) -> List<Word> {
 
 fn read_person(part: Part, wedding: Wedding) -> Person {
   name = name_words(part.text, wedding)
+  if name.first() is some(first) and words_for_late.has(first.key) {
+    fail Mistake {
+      message: "\"{part.text}\" would be counted as a guest; write \"Family of {part.text}\"",
+    }
+  }
+
   var bearer = Bearer.anyone
   for key in words.keys(part.text[..(name.first()?.start else part.text.size)]) {
     said = wedding.honorifics.get(key) else continue
@@ -194,8 +201,19 @@ fn read_person(part: Part, wedding: Wedding) -> Person {
     joiner: part.joiner,
     role: if name.is_empty() { :partner } else { :named },
     bearer,
-    name: wedding.spellings.apply(name.map(word => word.key)),
+    name: comparable_name(name.map(word => word.key), wedding),
   }
+}
+
+// A surname of several words becomes one, so that "Mr. Roy Chowdhury" can't pass for a full name.
+fn comparable_name(written: [Text], wedding: Wedding) -> List<Text> {
+  name = wedding.spellings.apply(written)
+  for surname in wedding.long_surnames {
+    spelled = wedding.spellings.apply(surname)
+    if name.strip_suffix(spelled) is some(given) { return given.list() + [spelled.join("")] }
+  }
+
+  name
 }
 
 fn has_honorific(person: Person, wedding: Wedding) -> Bool {

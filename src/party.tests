@@ -62,7 +62,7 @@ test "a family of a stated size" {
 }
 
 test "a family with nobody named" {
-  text = each("The Sharma Family", "Sharma parivar", "Family of Anil Rao")
+  text = each("The Sharma Family", "Sharma parivar", "Family of Late Shri Anil Rao")
   expect read(text) == Party { family: Family { text: " & {text}", size: none } }
 }
 
@@ -76,6 +76,7 @@ test "wording that can't be understood is refused" {
     "Anil Rao (4)",
     "Anil Rao +0",
     "Mr/Mrs Rao",
+    "Late Shri Anil Rao & Smt. Sita Rao",
     "Mr. & Mrs. Anil and Sita Rao",
   )
   expect read(text) fails Mistake { .. }

@@ -10,8 +10,20 @@ test "a full name at one address is one person, in any supplied spelling" {
 }
 
 test "a surname, with or without an initial, isn't enough" {
-  name = each("Mr. Rao", "Shri A. Rao", "Rao ji", "Mr. Mehta-Shah", "Mr. D'Souza")
+  name = each(
+    "Mr. Rao",
+    "Shri A. Rao",
+    "Rao ji",
+    "Mr. Mehta-Shah",
+    "Mr. D'Souza",
+    "Mr. Roy Chowdhury",
+    "Rao Mamaji",
+  )
   expect matches(row(name), row(name)).size == 2
+}
+
+test "a surname of two words is one word of a full name" {
+  expect matches(row("Col. (Retd.) Anil Sen Gupta"), row("Anil Sengupta")) == [[0, 1]]
 }
 
 test "a full name isn't enough without the same full address" {

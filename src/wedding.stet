@@ -17,6 +17,7 @@ pub data Wedding {
   spellings: Spellings = Spellings.new(),
   honorifics: Map<Text, Bearer> = Map(),
   suffixes: Set<Text> = Set(),
+  long_surnames: List<List<Text>> = [],
   family_phrases: Set<List<Text>> = Set(),
   companions: Set<Text> = Set(),
   // How many people "and family" is assumed to add to a row.
@@ -54,6 +55,7 @@ fn Wedding.add_line(edit self, line: Str) {
     "child" => @add_honorifics(value, :child)
     "honorific" => @add_honorifics(value, :anyone)
     "suffix" => @suffixes.extend(single_words(value))
+    "surname" => @long_surnames.extend(phrases(value).map(phrase => words.keys(phrase)))
     "companion" => @companions.extend(single_words(value))
     "family" => @family_phrases.extend(phrases(value).map(phrase => words.keys(phrase)))
     "family size" => @family_size = Range.parse(value)
