@@ -1,0 +1,27 @@
+#!/bin/sh
+# Merges two lists of 20,000 rows, which is far more than any wedding has. Half of each list is in
+# the other.
+set -eu
+
+printf 'ceremony: Sangeet\nceremony: Wedding\n' > wedding.txt
+
+# Takes the first house number, what follows each name, and the ceremony.
+write_list() {
+  awk -v first="$1" -v others="$2" -v ceremony="$3" 'BEGIN {
+    print "guests,address,ceremonies"
+    for (house = first; house < first + 20000; house++) {
+      name = ""
+      for (rest = house; rest > 0; rest = int(rest / 26)) name = name sprintf("%c", 97 + rest % 26)
+      print "Mr. & Mrs. Raj" name " Sharma" others "," house " Station Road," ceremony
+    }
+  }'
+}
+
+write_list 1 " and family" Sangeet > first.csv
+write_list 10001 "" Wedding > second.csv
+"$PROGRAM" wedding.txt first.csv second.csv > out
+
+grep -qx 'ENVELOPES: 30000' out
+grep -Eqx 'Sangeet +20000 +60000 to 120000' out
+grep -Eqx 'Wedding +20000 +40000' out
+grep -Eqx 'Any ceremony +80000 to 140000' out
