@@ -8,6 +8,13 @@ import ./wedding { Bearer }
 pub data Mention { row: Int, position: Int, person: Person, address: Text? }
 
 pub fn mentions_in(rows: [Row]) -> List<Mention> {
+  // Nobody in a row is skipped.
+  claim every at, row in rows {
+    every person in row.party.people {
+      any mention in result { mention.row == at and mention.person == person }
+    }
+  }
+
   var mentions = List<Mention>()
   for at, row in rows {
     for position, person in row.party.people {
