@@ -17,3 +17,28 @@
 4. Honorifics are printed as a family wrote them.
 5. The number of insert cards for a ceremony is the number of envelopes that need one.
 6. However the families settle who is who, the headcount stays within the range that they were given.
+
+## Other rules
+- A full name has two words that aren't initials. A full address has at least three words or numbers.
+- Duplicates within one list are matched in the same way as those between the lists.
+- Namesakes at one address aren't matched if one's honorific is a man's and the other's a woman's or
+  a child's, or if one row has both. To keep a father and son apart, add "Jr." to one.
+- A row is never split, so rows that share a guest share an envelope.
+- The same name at two addresses is asked about, unless one family lists both. A similar name is
+  only asked about at one address, where one address continues the other, or once the two rows are
+  known to share a guest.
+- Two rows at one address are asked about as a household, unless they're from one list and neither
+  has a family.
+- A household has one family, however many of its rows mention one. Its invitations cover every
+  named guest in the household, and those from other rows count toward its size. So "+3" is printed
+  as "+2" once one of the three is named. "And kids" and "and parents" are read as the family too.
+- A wording is replaced without asking only by one that has all of its words.
+- An envelope gets one card for a ceremony, however many people are on it.
+- A family's size doesn't hold up the printing. An answer about it counts only those who aren't
+  named, and may be outside the assumed range. If two such households are joined, the larger stands.
+- The headcount is of invitations, and not of who will come. While many questions are open, it can
+  be wider than it need be.
+- Rewording a row or its address asks its questions afresh. An answer that fits no question is
+  pointed out and ignored. Answers that contradict each other or the lists are refused.
+- A list is refused if it has a column that would be left off the envelopes, a row with no ceremony
+  or an unknown one, wording that can't be counted, or a guest whose name starts with "Late".
