@@ -36,6 +36,16 @@ test "on an envelope of his own, he keeps the family's invitation" {
     == ["Anil Rao & Sita Rao and family: Sangeet", "Mr. Ravi Rao: Sangeet Wedding"]
 }
 
+test "his own envelope waits while his family's invitations could still change" {
+  first = row("Anil Rao and family") + row("Ravi Rao")
+  second = row("Anil Rao and family", elsewhere, "Mehndi")
+  var inquiry = Inquiry.new()
+  inquiry.add_answer(planned(first, second).questions[1].id, "own")
+  rows = helpers.read_rows(first, second)
+  held = plan.make(rows, helpers.sample_wedding(), inquiry)
+  expect topics(held) == ["person"] and held.envelopes.all(envelope => envelope.waits_for.size == 1)
+}
+
 test "any answer settles it" {
   expect with_son([each("together", "own", "apart")]).is_ready()
 }

@@ -39,8 +39,12 @@ pub fn make(take rows: List<Row>, wedding: Wedding, take inquiry: Inquiry) -> Pl
   found = overlaps.find(rows, edit inquiry)
   filled = envelopes.fill(found)
   var printed = filled.map(envelope => prepare(found, envelope, wedding, edit inquiry))
+
+  // An answer can bring a family's invitations to every envelope in its household.
   for question in inquiry.open {
-    for row in question.rows {
+    for row in question.rows.flat_map(
+      row => found.households.groups[found.households.group_of[row]]
+    ) {
       printed[found.envelopes.group_of[row]].waits_for.push_unique(question.id)
     }
   }
