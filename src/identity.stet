@@ -15,6 +15,8 @@ pub data Identities {
 data Doubt { link: Link, is_indirect: Bool, question: Question }
 
 pub fn settle(rows: [Row], mentions: [Mention], edit inquiry: Inquiry) -> Identities {
+  claim if succeeds { result.guests.group_of.size == mentions.size }
+
   certain = people.certain_matches(mentions)
   var same = List<Doubt>(), different = List<Doubt>(), unanswered = List<Doubt>()
   for doubt in find_doubts(rows, mentions, certain) {

@@ -19,6 +19,12 @@ pub data Overlaps {
 }
 
 pub fn find(take rows: List<Row>, edit inquiry: Inquiry) -> Overlaps {
+  // Every mention in the rows belongs to a guest, whatever was answered.
+  claim if succeeds {
+    result.mentions == people.mentions_in(old rows)
+      and result.guests.group_of.size == result.mentions.size
+  }
+
   mentions = people.mentions_in(rows)
   known = identity.settle(rows, mentions, edit inquiry)
   homes = households.settle(rows, mentions, known, edit inquiry)
