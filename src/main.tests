@@ -1,5 +1,6 @@
 // These tests run the real main on a simulated machine.
 import server/scenarios { CommandResult, run_command, start_command, write_file }
+import ./helpers { elsewhere, home, row }
 
 const wedding_file: Str = embed "../example/wedding.txt"
 const bride: Str = embed "../example/bride.csv"
@@ -109,4 +110,53 @@ test "a damaged list is planned or refused" (position: u16, new_byte: u8?) {
   rows = lists.parse(damaged.utf8_lossy(), :first, "a", supplied) catch Problems(_) { return }
   made = plan.make(rows + lists.parse(groom, :second, "b", supplied), supplied, Inquiry.new())
   expect report.text(made).contains("Rohan")
+}
+
+// Runs the command on these rows of two lists, and of a sheet of answers.
+fn expect_run(first: Str, second: Str, expected: CommandResult, answered: Str = "") {
+  scenarios.run(main, autostart: false, () => {
+    write_file("wedding.txt", "ceremony: Sangeet\nceremony: Wedding\n")
+    write_file("a.csv", "guests,address,ceremonies\n{first}")
+    write_file("b.csv", "guests,address,ceremonies\n{second}")
+    write_file("answers.csv", "id,answer\n{answered}")
+    expect run_command("wedding.txt a.csv b.csv --answers answers.csv") == expected
+  })
+}
+
+test "a family stays with the name that it was written after" with scenarios {
+  first = row("Mr. Anil Das and family & Mr. Ravi Das and family")
+    + row("Mr. Anil Sen and family, Mr. Ravi Sen", elsewhere)
+  second = row("Mr. Ravi Das", home, "Sangeet")
+  stdout = """
+    READY TO PRINT
+
+    ENVELOPES: 2
+
+    1. Mr. Anil Das and family & Mr. Ravi Das and family
+       12 MG Road, Pune
+       Cards: Sangeet (only for Mr. Ravi Das), Wedding
+       From: a.csv row 2, b.csv row 2
+
+    2. Mr. Anil Sen and family, Mr. Ravi Sen
+       7 Park Street, Kolkata
+       Cards: Wedding
+       From: a.csv row 3
+
+    CEREMONY      INSERT CARDS  HEADCOUNT
+    Sangeet                  1          1
+    Wedding                  2    6 to 12
+    Any ceremony                  6 to 12
+
+    A family of unknown size is counted as 1 to 4 more.
+
+    TO NARROW THE HEADCOUNT, AT ANY TIME: 2
+
+    size-ac2ffcdfc2
+       How many who aren't named in either list come with "Mr. Anil Das and family & Mr. Ravi Das and family" (a.csv row 2; 12 MG Road, Pune)?
+
+    size-21c4457f1b
+       How many who aren't named in either list come with "Mr. Anil Sen and family, Mr. Ravi Sen" (a.csv row 3; 7 Park Street, Kolkata)?
+
+    """
+  expect_run(first, second, CommandResult { exit_code: 0, stdout })
 }

@@ -45,3 +45,16 @@ test "a card says whom it's for, unless it's for everyone" {
   ]
   expect plan.inserts == [1, 0, 1]
 }
+
+test "a row that has every name and the family is printed as it was written" {
+  text = "Mr. Anil Sen and family, Mr. Ravi Sen"
+  other = each("Ravi Sen", "Mr. Anil Sen & family", "Mr. Anil Sen & Mr. Ravi Sen")
+  expect wordings(row(text), row(other)) == [text] and wordings(row(other), row(text)) == [text]
+}
+
+test "names from several rows come first, and then the family, once" {
+  expect wordings(row("Anil Das and family & Ravi Das with family"), row("Dr. Ravi Das and family"))
+    == ["Anil Das & Dr. Ravi Das and family"]
+  expect wordings(row("Anil Das +2 & Ravi Das +2"), row("Dr. Ravi Das"))
+    == ["Anil Das & Dr. Ravi Das +4"]
+}
