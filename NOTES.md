@@ -17,6 +17,7 @@
 4. Honorifics are printed as a family wrote them.
 5. The number of insert cards for a ceremony is the number of envelopes that need one.
 6. However the families settle who is who, the headcount stays within the range that they were given.
+7. A row that has its household to itself is printed word for word as the family wrote it.
 
 ## Other rules
 - A full name has two words that aren't initials. A full address has at least three words or numbers.
@@ -32,6 +33,9 @@
 - A household has one family, however many of its rows mention one. Its invitations cover every
   named guest in the household, and those from other rows count toward its size. So "+3" is printed
   as "+2" once one of the three is named. "And kids" and "and parents" are read as the family too.
+- If one row has all of an envelope's names and its family, they're printed in that row's order.
+  Other envelopes have the names first, and then each family phrase once. If the phrase that's
+  repeated has a number, the row's numbers are added up, so "and 2 kids" twice is printed as "+4".
 - A wording is replaced without asking only by one that has all of its words.
 - An envelope gets one card for a ceremony, however many people are on it.
 - A family's size doesn't hold up the printing. An answer about it counts only those who aren't

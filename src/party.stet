@@ -30,6 +30,9 @@ pub data Family { text: Text, size: Int? }
 // `people_text` is the row's wording without its family.
 pub data Party { people: List<Person> = [], people_text: Text = "", family: Family? = none }
 
+// A row as far as it's been read. It may speak of a family more than once.
+data Reading { people: List<Person> = [], people_text: Text = "", phrases: List<Family> = [] }
+
 // What's between two joiners.
 data Part { joiner: Text, text: Text }
 
@@ -38,17 +41,39 @@ const words_for_late: List<Text> = ["late", "swargiya", "स्व", "स्व�
 const fillers: List<Text> = ["the", "his", "her", "their", "all", "entire", "whole"]
 
 pub fn parse(text: Str, wedding: Wedding) -> Party {
-  parts = split_parts(text, wedding)
-  var party = Party {}
-  for part in parts { party.add_part(part, wedding) }
-  if party.people.is_empty() and party.family is none {
+  Reading { people, people_text, phrases } = read_row(text, wedding)
+  Party { people, people_text, family: one_family(phrases) }
+}
+
+fn read_row(text: Str, wedding: Wedding) -> Reading {
+  var reading = Reading {}
+  for part in split_parts(text, wedding) { reading.add_part(part, wedding) }
+  if reading.people.is_empty() and reading.phrases.is_empty() {
     fail Mistake { message: "nobody is named" }
   }
 
-  name_partners(edit party.people, wedding)
-  share_surnames(edit party.people, wedding)
-  name_companions(edit party.people)
-  party
+  name_partners(edit reading.people, wedding)
+  share_surnames(edit reading.people, wedding)
+  name_companions(edit reading.people)
+  reading
+}
+
+// Puts a row's family phrases together, and says none of them twice.
+fn one_family(phrases: [Family]) -> Family? {
+  if phrases.size <= 1 { return try phrases.first() }
+  sizes = phrases.filter_map(phrase => phrase.size)
+  var kept = phrases.group_by(phrase => essential_words(phrase.text)).map((_, same) => same[0])
+
+  // To drop the second "+2" would leave two people out, so the numbers become a "+4".
+  if kept.count(phrase => phrase.size is not none) < sizes.size {
+    kept.retain(phrase => phrase.size is none)
+    kept.insert(0, Family { text: " +{sizes.sum()}", size: sizes.sum() })
+  }
+
+  Family {
+    text: kept.map(phrase => phrase.text).join(""),
+    size: if sizes.size == phrases.size { sizes.sum() } else { none },
+  }
 }
 
 // Returns the same words for " and family" as for " with their family".
@@ -94,7 +119,7 @@ fn split_parts(text: Str, wedding: Wedding) -> List<Part> {
   parts
 }
 
-fn Party.add_part(edit self, part: Part, wedding: Wedding) {
+fn Reading.add_part(edit self, part: Part, wedding: Wedding) {
   all_keys = words.keys(part.text)
   keys = all_keys[(all_keys.find_where(key => not fillers.has(key)) else 0)..]
   count = leading_count(keys[0])
@@ -103,7 +128,7 @@ fn Party.add_part(edit self, part: Part, wedding: Wedding) {
   is_companion = rest.size == 1 and wedding.companions.has(rest[0])
   if not (is_family or is_companion or rest.is_empty()) { return @add_names(part, wedding) }
 
-  if @people.is_empty() and @family is none {
+  if @people.is_empty() and @phrases.is_empty() {
     fail Mistake { message: "\"{part.text}\" has to come after a name" }
   }
 
@@ -124,7 +149,7 @@ fn leading_count(key: Str) -> Int? {
 }
 
 // Adds a part that has a name in it: a person, a person "sah parivar", or "The Sharma family".
-fn Party.add_names(edit self, part: Part, wedding: Wedding) {
+fn Reading.add_names(edit self, part: Part, wedding: Wedding) {
   found = words.split(part.text)
   keys = found.map(word => word.key)
   if keys.any(key => words.is_number(key)) {
@@ -154,17 +179,13 @@ fn find_family_phrase(keys: [Text], wedding: Wedding) -> (Int, Int)? {
   none
 }
 
-fn Party.add_person(edit self, part: Part, take person: Person) {
+fn Reading.add_person(edit self, part: Part, take person: Person) {
   if not @people.is_empty() { @people_text.add(part.joiner) }
   @people_text.add(part.text)
   @people.push(person)
 }
 
-fn Party.add_family(edit self, text: Str, size: Int?) {
-  earlier = @family else Family { text: "", size: 0 }
-  total: Int? = if (earlier.size, size) is (some(a), some(b)) { a + b } else { none }
-  @family = Family { text: "{earlier.text}{text}", size: total }
-}
+fn Reading.add_family(edit self, text: Str, size: Int?) { @phrases.push(Family { text, size }) }
 
 // Returns the words of a name, without the honorifics around it or the "son" in "son Rohan".
 fn name_words(text: Str, wedding: Wedding) -> List<Word> {

@@ -71,8 +71,9 @@ fn prepare(
   edit inquiry: Inquiry,
 ) -> Printed {
   names = envelope.guests.map(guest => choosing.name(found, guest, edit inquiry))
+  family = choosing.family(found, envelope, edit inquiry)
   Printed {
-    wording: wording.compose(found, names, choosing.family(found, envelope, edit inquiry)),
+    wording: wording.compose(found, envelope, names, family),
     address: choosing.address(found, envelope, edit inquiry),
     cards: cards(found, envelope, names, wedding.ceremonies),
     places: envelope.rows.map(row => found.rows[row].place),

@@ -1,5 +1,6 @@
 // Words an envelope. All of its text is taken from the lists as it was written.
 import ./envelopes { Envelope, Guest }
+import ./lists { Row }
 import ./overlaps { Overlaps }
 import ./party { Person }
 import ./words
@@ -53,7 +54,26 @@ fn family_phrase(found: Overlaps, row: Int) -> Text? {
 }
 
 // `names` has the mention to print for each guest, and `family` may be empty.
-pub fn compose(found: Overlaps, names: [Int], family: Str) -> Text {
+pub fn compose(found: Overlaps, envelope: Envelope, names: [Int], family: Str) -> Text {
+  texts = names.map(at => found.mentions[at].person.text).sorted()
+  whole = envelope.rows.first_where(row => has_exactly(found.rows[row], texts, family))
+  if whole is some(row) and not has_names_first(found.rows[row]) { return found.rows[row].text }
+  names_first(found, names, family)
+}
+
+// Says whether a row has these names, which are sorted, and this family.
+fn has_exactly(row: Row, names: [Text], family: Str) -> Bool {
+  row.party.people.map(person => person.text).sorted() == names
+    and party.essential_words(row.party.family?.text else "") == party.essential_words(family)
+}
+
+// Says whether a row is no more than its names and then its family, so that nothing is moved or
+// lost when it's put together from those.
+fn has_names_first(row: Row) -> Bool {
+  row.text == "{row.party.people_text}{row.party.family?.text else ""}"
+}
+
+fn names_first(found: Overlaps, names: [Int], family: Str) -> Text {
   if names.is_empty() { return family.trim_prefix(" & ") }
 
   // A row whose names are all printed keeps its own wording.
