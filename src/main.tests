@@ -160,3 +160,61 @@ test "a family stays with the name that it was written after" with scenarios {
     """
   expect_run(first, second, CommandResult { exit_code: 0, stdout })
 }
+
+test "children who are named are guests" with scenarios {
+  first = row("Mr. Anil Rao with sons Ravi and Raj")
+  second = row("Mr. & Mrs. Vijay Jain with children Karan & Priya", elsewhere, "Sangeet, Wedding")
+  stdout = """
+    READY TO PRINT
+
+    ENVELOPES: 2
+
+    1. Mr. Anil Rao with sons Ravi and Raj
+       12 MG Road, Pune
+       Cards: Wedding
+       From: a.csv row 2
+
+    2. Mr. & Mrs. Vijay Jain with children Karan & Priya
+       7 Park Street, Kolkata
+       Cards: Sangeet, Wedding
+       From: b.csv row 2
+
+    CEREMONY      INSERT CARDS  HEADCOUNT
+    Sangeet                  1          4
+    Wedding                  2          7
+    Any ceremony                        7
+
+    """
+  expect_run(first, second, CommandResult { exit_code: 0, stdout })
+}
+
+test "a named child is matched with the other list" with scenarios {
+  first = row("Mr. Anil Rao with sons Ravi Rao and Karan Rao", home, "Sangeet, Wedding")
+  second = row("Ravi Rao")
+  stdout = """
+    READY TO PRINT
+
+    ENVELOPES: 1
+
+    1. Mr. Anil Rao with sons Ravi Rao and Karan Rao
+       12 MG Road, Pune
+       Cards: Sangeet, Wedding
+       From: a.csv row 2, b.csv row 2
+
+    CEREMONY      INSERT CARDS  HEADCOUNT
+    Sangeet                  1          3
+    Wedding                  1          3
+    Any ceremony                        3
+
+    """
+  expect_run(first, second, CommandResult { exit_code: 0, stdout })
+}
+
+test "names in brackets after a family are refused" with scenarios {
+  first = row("Mr. Anil Jain and family (Ravi, Raj)")
+  second = ""
+  expect_run(first, second, CommandResult {
+    exit_code: 2,
+    stderr: "envelopes: a.csv: row 2: it isn't clear whether the names in brackets are the whole family; write \"Anil Rao with Ravi and Raj\" if they are, or \"Anil Rao, Ravi, Raj and family\" if not\n",
+  })
+}

@@ -66,6 +66,70 @@ test "a family with nobody named" {
   expect read(text) == Party { family: Family { text: " & {text}", size: none } }
 }
 
+test "a word for several people only introduces the names that follow it" {
+  text = each(
+    "Mr. Anil Rao with sons Ravi and Raj",
+    "Mr. Anil Rao and his two sons: Ravi & Raj",
+    "Mr. Anil Rao & both his sons - Ravi, Raj",
+    "Mr. Anil Rao (with sons Ravi and Raj)",
+    "Mr. Anil Rao (children Ravi, Raj)",
+    "Mr. Anil Rao sah parivar Ravi aur Raj",
+    "Mr. Anil Rao with family friends Ravi and Raj",
+    "Mr. Anil Rao with sons Ravi friends Raj",
+  )
+  expect people(text) == ["Mr. Anil Rao=anil rao", "Ravi=ravi", "Raj=raj"]
+  expect read(text).family is none
+}
+
+test "those who are introduced can be a couple, but aren't half of the one before" {
+  expect people("Ravi Rao with parents Mr. & Mrs. Anil Rao")
+    == ["Ravi Rao=ravi rao", "Mr. Anil Rao=anil rao", "Mrs. Anil Rao=partner:anil rao"]
+  expect people("Anil Rao & Mrs. with kids Ravi")
+    == ["Anil Rao=anil rao", "Mrs.=partner:anil rao", "Ravi=ravi"]
+  expect read("Mr. & Mrs. Rao with friends Anil Shah").people.size == 3
+}
+
+test "a family stays if the names don't follow it directly" {
+  party =
+    read("Anil Rao {each("and family,", "and family /", "(with family)", "& kids incl.")} Ravi")
+  expect party.people.map(person => person.text) == ["Anil Rao", "Ravi"]
+  expect party.family is some(family) and family.size is none
+}
+
+test "not every word after a family is a name" {
+  text = each(
+    " & Family of Late Shri Raj Rao",
+    " & Family of (Late) Col. (Retd.) Raj Rao",
+    " and friends from Pune",
+    " and family friends",
+    " and kids too",
+    " and family (all members)",
+    " and family (if possible)",
+    " parivar sahit",
+  )
+  party = read("Shri Anil Rao{text}")
+  expect party.people_text == "Shri Anil Rao" and party.family == Family { text, size: none }
+}
+
+test "names in brackets after a word for several people are refused" {
+  text = each(
+    "Anil Rao and family (Ravi)",
+    "Anil Rao with sons [Ravi and Raj]",
+    "Anil Rao and 2 kids (Ravi, Raj)",
+    "Anil Rao sah parivar (with wife and son Ravi)",
+    "Anil Rao and family, (Mr. & Mrs. Ravi Rao)",
+    "The Rao family (Ravi, Raj)",
+    "Family of Late Shri Anil Rao (Ravi, Raj)",
+  )
+  expect read(text) fails Mistake { message } and message.contains("in brackets")
+}
+
+test "other brackets aren't" {
+  expect read("Anil Rao with sons (Dr.) Ravi (Bunty) and Raj").people[1].text
+    == "(Dr.) Ravi (Bunty)"
+  expect read("Anil Rao and family & Dr. (Mrs.) Sita Rao (+2)").people.size == 2
+}
+
 test "wording that can't be understood is refused" {
   text = each(
     "",
