@@ -201,3 +201,34 @@ test "whatever is answered, no card is lost and the headcount only narrows" (
 
   expect made.headcounts.all(range => range.low == range.high)
 }
+
+// What can come before a name in a row, and whether that adds a family whom nobody names.
+table Lead  | text: Str              | has_family: Bool {
+  sign      | " & "                  | false
+  comma     | ", "                   | false
+  son       | " and son "            | false
+  sons      | " with sons "          | false
+  daughters | " and her daughters: " | false
+  two       | " & two kids "         | false
+  dash      | " - children "         | false
+  parivar   | " sah parivar "        | false
+  family    | " and family, "        | true
+  including | " & family including " | true
+  bracketed | " (with family) "      | true
+}
+
+const relatives: List<Text> = ["Ravi Rao", "Kum. Priya Rao", "Karan Rao", "Dr. Meena Shah"]
+
+test "everyone whom a row names is a guest, whatever leads up to their name" (drawn: List<Lead>) {
+  leads = drawn.first_items(relatives.size)
+  names = relatives[..leads.size]
+  text = "Mr. Anil Rao" + List.filled_by(leads.size, at => "{leads[at].text}{names[at]}").join("")
+  family = if leads.any(lead => lead.has_family) { (1, 4) } else { (0, 0) }
+
+  // Each of them is on the other list too, for another ceremony.
+  made = planned(row(text), names.map(name => row(name, ceremonies: "Mehndi")).join(""))
+  expect made.is_ready() and made.envelopes.size == 1
+  expect names.all(name => made.envelopes[0].wording.count(name) == 1)
+  expect (made.everyone.low, made.everyone.high)
+    == (1 + names.size + family.0, 1 + names.size + family.1)
+}
