@@ -1,5 +1,6 @@
 // Reads whom a row invites from its wording, such as "Mr. & Mrs. Rajesh Sharma and family".
 import ./problems { Mistake }
+import ./splitting { Part }
 import ./wedding { Bearer, Wedding }
 import ./words { Word }
 
@@ -33,13 +34,6 @@ pub data Party { people: List<Person> = [], people_text: Text = "", family: Fami
 // A row as far as it's been read. It may speak of a family more than once.
 data Reading { people: List<Person> = [], people_text: Text = "", phrases: List<Family> = [] }
 
-// What's between two joiners.
-data Part { joiner: Text, text: Text }
-
-const joining_words: List<Text> = ["and", "with", "plus", "evam", "aur", "एवं", "और"]
-const words_for_late: List<Text> = ["late", "swargiya", "स्व", "स्वर्गीय"]
-const fillers: List<Text> = ["the", "his", "her", "their", "all", "entire", "whole"]
-
 pub fn parse(text: Str, wedding: Wedding) -> Party {
   Reading { people, people_text, phrases } = read_row(text, wedding)
   Party { people, people_text, family: one_family(phrases) }
@@ -47,7 +41,7 @@ pub fn parse(text: Str, wedding: Wedding) -> Party {
 
 fn read_row(text: Str, wedding: Wedding) -> Reading {
   var reading = Reading {}
-  for part in split_parts(text, wedding) { reading.add_part(part, wedding) }
+  for part in splitting.split_parts(text, wedding) { reading.add_part(part, wedding) }
   if reading.people.is_empty() and reading.phrases.is_empty() {
     fail Mistake { message: "nobody is named" }
   }
@@ -62,7 +56,8 @@ fn read_row(text: Str, wedding: Wedding) -> Reading {
 fn one_family(phrases: [Family]) -> Family? {
   if phrases.size <= 1 { return try phrases.first() }
   sizes = phrases.filter_map(phrase => phrase.size)
-  var kept = phrases.group_by(phrase => essential_words(phrase.text)).map((_, same) => same[0])
+  var kept =
+    phrases.group_by(phrase => splitting.essential_words(phrase.text)).map((_, same) => same[0])
 
   // To drop the second "+2" would leave two people out, so the numbers become a "+4".
   if kept.count(phrase => phrase.size is not none) < sizes.size {
@@ -76,52 +71,9 @@ fn one_family(phrases: [Family]) -> Family? {
   }
 }
 
-// Returns the same words for " and family" as for " with their family".
-pub fn essential_words(text: Str) -> List<Text> {
-  words.keys(text).filter(key => not (joining_words.has(key) or fillers.has(key)))
-}
-
-// Returns the start and end of each joining word or sign, in order.
-fn find_joiners(text: Str) -> List<(Int, Int)> {
-  var found = List<(Int, Int)>()
-  for word in words.split(text) {
-    if joining_words.has(word.key) { found.push((word.start, word.end)) }
-  }
-
-  for at, byte in text.bytes {
-    if byte is '&' | ',' | ';' | '+' { found.push((at, at + 1)) }
-  }
-
-  found.sorted()
-}
-
-fn split_parts(text: Str, wedding: Wedding) -> List<Part> {
-  var parts = List<Part>(), from = 0, previous_end = 0
-  for (to, next) in find_joiners(text) + [(text.size, text.size)] {
-    start = to - text[from..to].trim_start().size
-
-    // In "Rajesh (+2)", the bracket goes with the joiner.
-    written = text[start..to].trim_end().trim_suffix("(").trim_end()
-    from = next
-    keys = words.keys(written)
-    if keys.is_empty() { continue }
-    joiner = if parts.is_empty() { "" } else { text[previous_end..start] }
-    previous_end = start + written.size
-
-    // The comma in "Anil Rao, IAS" doesn't start another guest.
-    if keys.all(key => wedding.suffixes.has(key)) and joiner.trim() == "," {
-      parts[parts.size - 1].text.add("{joiner}{written}")
-    } else {
-      parts.push(Part { joiner, text: written })
-    }
-  }
-
-  parts
-}
-
 fn Reading.add_part(edit self, part: Part, wedding: Wedding) {
   all_keys = words.keys(part.text)
-  keys = all_keys[(all_keys.find_where(key => not fillers.has(key)) else 0)..]
+  keys = all_keys[(all_keys.find_where(key => not splitting.fillers.has(key)) else 0)..]
   count = leading_count(keys[0])
   rest = if count is none { keys } else { keys[1..] }
   is_family = wedding.family_phrases.has(rest)
@@ -156,10 +108,10 @@ fn Reading.add_names(edit self, part: Part, wedding: Wedding) {
     fail Mistake { message: "\"{part.text}\" has a number in it; for more people, write \"+2\"" }
   }
 
-  (start, end) =
-    find_family_phrase(keys, wedding) else return @add_person(part, read_person(part, wedding))
+  (start, end) = splitting.find_family_phrase(keys, wedding)
+    else return @add_person(part, read_person(part, wedding))
 
-  if start >= 2 and end == keys.size and not fillers.has(keys[0]) {
+  if start >= 2 and end == keys.size and not splitting.fillers.has(keys[0]) {
     written = part.text[..found[start].start].trim_end().trim_suffix("(").trim_end()
     person = Part { ..part, text: written }
     @add_person(person, read_person(person, wedding))
@@ -167,16 +119,6 @@ fn Reading.add_names(edit self, part: Part, wedding: Wedding) {
   } else {
     @add_family("{if part.joiner.is_empty() { " & " } else { part.joiner }}{part.text}", none)
   }
-}
-
-fn find_family_phrase(keys: [Text], wedding: Wedding) -> (Int, Int)? {
-  for start in 0..keys.size {
-    for end in reverse start + 1..=keys.size {
-      if wedding.family_phrases.has(keys[start..end]) { return (start, end) }
-    }
-  }
-
-  none
 }
 
 fn Reading.add_person(edit self, part: Part, take person: Person) {
@@ -200,7 +142,7 @@ fn name_words(text: Str, wedding: Wedding) -> List<Word> {
 
 fn read_person(part: Part, wedding: Wedding) -> Person {
   name = name_words(part.text, wedding)
-  if name.first() is some(first) and words_for_late.has(first.key) {
+  if name.first() is some(first) and splitting.words_for_late.has(first.key) {
     fail Mistake {
       message: "\"{part.text}\" would be counted as a guest; write \"Family of {part.text}\"",
     }

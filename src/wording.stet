@@ -3,6 +3,7 @@ import ./envelopes { Envelope, Guest }
 import ./lists { Row }
 import ./overlaps { Overlaps }
 import ./party { Person }
+import ./splitting { essential_words }
 import ./words
 
 // Returns the mentions whose wording could be printed for a guest, best first. One is left out only
@@ -41,7 +42,7 @@ fn fullest(items: [Int], includes: fn(Int, Int) -> Bool) -> List<Int> {
 // with the first row that has it.
 pub fn family_choices(found: Overlaps, envelope: Envelope) -> List<(Int, Text)> {
   phrases = envelope.rows.filter_map(row => (row, try family_phrase(found, row)))
-  phrases.group_by(((_, phrase)) => party.essential_words(phrase)).map((_, same) => same[0])
+  phrases.group_by(((_, phrase)) => essential_words(phrase)).map((_, same) => same[0])
 }
 
 fn family_phrase(found: Overlaps, row: Int) -> Text? {
@@ -64,7 +65,7 @@ pub fn compose(found: Overlaps, envelope: Envelope, names: [Int], family: Str) -
 // Says whether a row has these names, which are sorted, and this family.
 fn has_exactly(row: Row, names: [Text], family: Str) -> Bool {
   row.party.people.map(person => person.text).sorted() == names
-    and party.essential_words(row.party.family?.text else "") == party.essential_words(family)
+    and essential_words(row.party.family?.text else "") == essential_words(family)
 }
 
 // Says whether a row is no more than its names and then its family, so that nothing is moved or
