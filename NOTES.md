@@ -9,9 +9,12 @@
   made to "and family". The envelope gets the card, with a note of whom it's for.
 - **Which honorific is printed if the two lists disagree?** One list's wording is printed whole, and
   the families are asked which. Two wordings are never mixed.
+- **Is the word before or after "family" a guest, where nothing shows it?** "Sharma family Pune" and
+  "Kids Ravi" have the same shape, and so do "Sharma parivar" and "Sita parivar". A single word
+  before the family, or anything after one that opens its row, is taken as the family's own name.
 
 ## Rules that must always hold
-1. Every named guest is on exactly one envelope.
+1. Everyone whom a row names is a guest, on exactly one envelope.
 2. Nobody loses an invitation to a ceremony, whichever family made it.
 3. Two people are never taken for one just because they share a surname or an address.
 4. Honorifics are printed as a family wrote them.
@@ -24,6 +27,11 @@
 - Duplicates within one list are matched in the same way as those between the lists.
 - Namesakes at one address aren't matched if one's honorific is a man's and the other's a woman's or
   a child's, or if one row has both. To keep a father and son apart, add "Jr." to one.
+- After a word for several people, "of", "from", "too" and the like start a remark, and any other
+  unknown word is a name. With a comma or "including" before the names, the family stays as well.
+  A number in digits, as in "2 sons Ravi and Raj", is refused.
+- A word that introduces guests, such as "sons", is left out if the row's names aren't all printed
+  from that row.
 - A row is never split, so rows that share a guest share an envelope.
 - The same name at two addresses is asked about, unless one family lists both. A similar name is
   only asked about at one address, where one address continues the other, or once the two rows are

@@ -24,7 +24,12 @@ with "note" or "phone", which are ignored.
 | `Mr. & Mrs. Anil Rao`, `Anil Rao and wife`, `Anil Rao +1` | two guests, of whom the other list may name the second |
 | `Anil Rao and family`, `Anil Rao sah parivar`, `Anil Rao & kids` | one guest, and a family of unknown size |
 | `Anil Rao +3`, `Anil Rao and 3 kids` | one guest, and a family of three |
-| `The Rao family` | a family with nobody named |
+| `Anil Rao with sons Ravi and Raj` | three guests. Directly before names, a word for several people only introduces them |
+| `The Rao family`, `Family of Late Shri Anil Rao` | a family with nobody named |
+
+Names in brackets after a word for several people, as in `Anil Rao and family (Ravi, Raj)`, are
+refused, since nobody can tell if they're the whole family. Write `Anil Rao with Ravi and Raj` if
+they are, and `Anil Rao, Ravi, Raj and family` if not. A town in those brackets is refused too.
 
 `ceremonies` has names from the wedding file, with commas between them, or `all`.
 

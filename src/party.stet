@@ -40,6 +40,7 @@ pub fn parse(text: Str, wedding: Wedding) -> Party {
 }
 
 fn read_row(text: Str, wedding: Wedding) -> Reading {
+  splitting.refuse_names_in_brackets(text, wedding)
   var reading = Reading {}
   for part in splitting.split_parts(text, wedding) { reading.add_part(part, wedding) }
   if reading.people.is_empty() and reading.phrases.is_empty() {
@@ -111,7 +112,10 @@ fn Reading.add_names(edit self, part: Part, wedding: Wedding) {
   (start, end) = splitting.find_family_phrase(keys, wedding)
     else return @add_person(part, read_person(part, wedding))
 
-  if start >= 2 and end == keys.size and not splitting.fillers.has(keys[0]) {
+  // It takes more than a surname to name a guest, and "Old school friends of Anil" names none.
+  has_guest = start >= 2 and (end == keys.size or wedding.honorifics.has(keys[0]))
+  is_introduced = start >= 1 and splitting.is_introduction(part.joiner)
+  if (has_guest or is_introduced) and not splitting.fillers.has(keys[0]) {
     written = part.text[..found[start].start].trim_end().trim_suffix("(").trim_end()
     person = Part { ..part, text: written }
     @add_person(person, read_person(person, wedding))
@@ -160,7 +164,8 @@ fn read_person(part: Part, wedding: Wedding) -> Person {
   }
 
   Person {
-    text: part.text,
+    // In "Anil Rao (with Ravi)", the bracket isn't Ravi's.
+    text: if part.text.contains("(") { part.text } else { part.text.trim_suffix(")") },
     joiner: part.joiner,
     role: if name.is_empty() { :partner } else { :named },
     bearer,
@@ -187,7 +192,7 @@ fn has_honorific(person: Person, wedding: Wedding) -> Bool {
 fn name_partners(edit people: [Person], wedding: Wedding) {
   for at in 1..people.size {
     if people[at - 1].role is not :partner or not people[at - 1].name.is_empty() { continue }
-    if people[at].role is not :named { continue }
+    if people[at].role is not :named or splitting.is_introduction(people[at].joiner) { continue }
     name = copy people[at].name
 
     // "Mr. & Mrs. Rajesh and Sunita Sharma" is two people, and "Mr. & Mrs. Rao and Anil Shah"
@@ -196,7 +201,8 @@ fn name_partners(edit people: [Person], wedding: Wedding) {
         and name.size == 1
         and next.name.size > 1
         and not next.name.has(name[0])
-        and not has_honorific(next, wedding) {
+        and not has_honorific(next, wedding)
+        and not splitting.is_introduction(next.joiner) {
       fail Mistake { message: "it isn't clear how many people this is; give each an honorific" }
     }
 

@@ -62,7 +62,8 @@ test "a family of a stated size" {
 }
 
 test "a family with nobody named" {
-  text = each("The Sharma Family", "Sharma parivar", "Family of Late Shri Anil Rao")
+  text =
+    each("The Sharma Family", "Sharma parivar", "Sharma Fly. Pune", "Family of Late Shri Anil Rao")
   expect read(text) == Party { family: Family { text: " & {text}", size: none } }
 }
 
@@ -166,9 +167,12 @@ test "no honorific or name is dropped from the wording" (tokens: List<Token>) {
   text = tokens.map(token => token.text).join(" ")
   party = read_row(text, wedding.parse("ceremony: Wedding")) catch Mistake(_) { return }
   family = party.phrases.map(phrase => phrase.text).join("")
-  expect words.keys("{party.people_text}{family}").sorted() == words.keys(text).sorted()
+
+  // A word that introduces someone is in their joiner, and the first person's isn't printed.
+  opening = party.people.first()?.joiner else ""
+  expect words.keys("{opening}{party.people_text}{family}").sorted() == words.keys(text).sorted()
   once = one_family(party.phrases)?.text else ""
-  apart = words.keys(party.people.map(person => person.text).join(" ") + once)
+  apart = words.keys(party.people.map(person => "{person.joiner}{person.text}").join(" ") + once)
 
   // Repeated numbers are added up, which wording.tests checks.
   expect words.keys(text).all(key => apart.has(key) or (key == "2" and family.count("2") > 1))

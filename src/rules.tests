@@ -217,7 +217,7 @@ table Lead  | text: Str              | has_family: Bool {
   bracketed | " (with family) "      | true
 }
 
-const relatives: List<Text> = ["Ravi Rao", "Kum. Priya Rao", "Karan Rao", "Dr. Meena Shah"]
+const relatives: List<Text> = ["Ravi Rao", "Chi. Mohan Rao", "Karan Rao", "Dr. Meena Shah"]
 
 test "everyone whom a row names is a guest, whatever leads up to their name" (drawn: List<Lead>) {
   leads = drawn.first_items(relatives.size)

@@ -1,4 +1,5 @@
 // Splits a row's wording into its parts, and knows the words that come between names.
+import ./problems { Mistake }
 import ./wedding { Wedding }
 import ./words
 
@@ -7,12 +8,22 @@ pub data Part { joiner: Text, text: Text }
 
 const joining_words: List<Text> = ["and", "with", "plus", "evam", "aur", "एवं", "और"]
 pub const words_for_late: List<Text> = ["late", "swargiya", "स्व", "स्वर्गीय"]
-pub const fillers: List<Text> = ["the", "his", "her", "their", "all", "entire", "whole"]
+pub const fillers: List<Text> = ["the", "his", "her", "their", "all", "both", "entire", "whole"]
+const small_numbers: List<Text> = ["two", "three", "four", "five", "six"]
+const words_for_including: List<Text> = ["including", "incl"]
+
+// After a word for several people, these start a remark and not a name, as in "friends from Pune".
+const remarks: List<Text> = words.keys(
+  "of from in at to for if as also too only etc invited welcome optional sahit samet ke सहित समेत के"
+)
 
 // Returns the same words for " and family" as for " with their family".
 pub fn essential_words(text: Str) -> List<Text> {
   words.keys(text).filter(key => not (joining_words.has(key) or fillers.has(key)))
 }
+
+// Says whether a joiner ends with a word for several people, as " with sons " does.
+pub fn is_introduction(joiner: Str) -> Bool { not essential_words(joiner).is_empty() }
 
 // Returns the start and end of each joining word or sign, in order.
 fn find_joiners(text: Str) -> List<(Int, Int)> {
@@ -29,6 +40,21 @@ fn find_joiners(text: Str) -> List<(Int, Int)> {
 }
 
 pub fn split_parts(text: Str, wedding: Wedding) -> List<Part> {
+  var parts = List<Part>()
+  for whole in take split_at_joiners(text, wedding) {
+    var part = whole
+    while split_off_names(part, parts.is_empty(), wedding) is some((before, names)) {
+      parts.extend(before)
+      part = names
+    }
+
+    parts.push(part)
+  }
+
+  parts
+}
+
+fn split_at_joiners(text: Str, wedding: Wedding) -> List<Part> {
   var parts = List<Part>(), from = 0, previous_end = 0
   for (to, next) in find_joiners(text) + [(text.size, text.size)] {
     start = to - text[from..to].trim_start().size
@@ -52,11 +78,96 @@ pub fn split_parts(text: Str, wedding: Wedding) -> List<Part> {
   parts
 }
 
+// If names follow a word for several people, as in "sons Ravi", returns the parts that come before
+// them, and a part that starts with them. A word that only introduces them goes in their joiner.
+fn split_off_names(part: Part, is_first: Bool, wedding: Wedding) -> (List<Part>, Part)? {
+  found = words.split(part.text)
+  keys = found.map(word => word.key)
+  (start, end) = try find_family_phrase(keys, wedding)
+  first = if keys.get(end) is some(next) and words_for_including.has(next) { end + 1 } else { end }
+  if not can_be_introduced(keys[first..], wedding) or keys.any(key => words.is_number(key)) {
+    return none
+  }
+
+  // A row such as "Sharma family Pune" has no guest to introduce anyone.
+  has_guest = start > 0 and not (fillers.has(keys[0]) or small_numbers.has(keys[0]))
+  if is_first and first == end and not (has_guest and start >= 2) { return none }
+
+  // The bracket in "sons (Dr.) Ravi" goes with the name.
+  from = part.text[..found[first].start].trim_suffix("(").size
+  names = part.text[from..]
+
+  // Names that don't follow directly, as in "family including Ravi", leave the family as it is.
+  gap = part.text[found[end - 1].end..from]
+  if not gap.char_list().all(c => c is ' ' | ':' | '-' | '–' | '—') {
+    to = if first > end { found[end].start } else { from }
+    family = Part { ..part, text: part.text[..to].trim_chars(ascii_set(" /")) }
+    return ([family], Part { joiner: ", ", text: names })
+  }
+
+  if not has_guest {
+    return ([], Part { joiner: "{part.joiner}{part.text[..from]}", text: names })
+  }
+
+  guest = part.text[..found[start].start].trim_end().trim_suffix("(").trim_suffix("-").trim_end()
+  ([Part { ..part, text: guest }], Part { joiner: part.text[guest.size..from], text: names })
+}
+
+// In "parents Mr. & Mrs. Anil Rao", the name only comes in the next part.
+fn can_be_introduced(keys: [Text], wedding: Wedding) -> Bool {
+  first = keys.first() else return false
+  is_title = wedding.honorifics.has(first) and not wedding.companions.has(first)
+  is_title or (not fillers.has(first) and has_name(keys, wedding))
+}
+
+// Says whether these words name someone, as "his son Ravi" does and "his wife" doesn't.
+fn has_name(keys: [Text], wedding: Wedding) -> Bool {
+  keys.first_where(key => not is_common_word(key, wedding)) is some(key) and not remarks.has(key)
+}
+
+fn is_common_word(key: Text, wedding: Wedding) -> Bool {
+  wedding.honorifics.has(key)
+    or wedding.suffixes.has(key)
+    or wedding.companions.has(key)
+    or wedding.family_phrases.any(phrase => phrase.has(key))
+    or fillers.has(key)
+    or small_numbers.has(key)
+    or words_for_late.has(key)
+    or words.is_number(key)
+}
+
+// Nobody can tell whether "and family (Ravi, Raj)" invites more than those two.
+pub fn refuse_names_in_brackets(text: Str, wedding: Wedding) {
+  for at, byte in text.bytes {
+    if byte is not '(' | '[' | '{' { continue }
+    before = split_parts(text[..at], wedding)
+    last = before.last() else continue
+    if find_family_phrase(words.keys(last.text), wedding) is none { continue }
+    rest = text[at + 1..]
+    inside = rest[..(rest.bytes.find_in(ascii_set(")]}")) else rest.size)]
+    if split_at_joiners(inside, wedding).any(part => has_name(words.keys(part.text), wedding)) {
+      fail Mistake {
+        message: "it isn't clear whether the names in brackets are the whole family; write "
+          + `"Anil Rao with Ravi and Raj" if they are, or "Anil Rao, Ravi, Raj and family" if not`,
+      }
+    }
+  }
+}
+
+// Returns the start and end of the first words for several people, such as "family friends".
 pub fn find_family_phrase(keys: [Text], wedding: Wedding) -> (Int, Int)? {
   for start in 0..keys.size {
-    for end in reverse start + 1..=keys.size {
-      if wedding.family_phrases.has(keys[start..end]) { return (start, end) }
-    }
+    var end = start
+    while family_phrase_size(keys[end..], wedding) is some(size) { end += size }
+    if end > start { return (start, end) }
+  }
+
+  none
+}
+
+fn family_phrase_size(keys: [Text], wedding: Wedding) -> Int? {
+  for size in reverse 1..=keys.size {
+    if wedding.family_phrases.has(keys[..size]) { return size }
   }
 
   none
