@@ -1,0 +1,40 @@
+import ./helpers { elsewhere, home, planned, row, topics }
+import ./plan { Plan }
+import ./problems { Problems }
+
+const with_kids = "Amit Shah and 2 kids"
+
+fn summary(made: Plan) -> Text {
+  "{made.envelopes.map(envelope => envelope.wording).join("; ")}: {made.everyone.describe()}"
+}
+
+test "a guest with an envelope of her own may be one of the kids, so both envelopes wait" {
+  (first, second) = (row(with_kids), row("Rita Shah"))
+  expect planned(first, second, ["apart"]).is_ready()
+  held = planned(first, second, ["own"])
+  expect topics(held) == ["size"] and held.envelopes.all(envelope => envelope.waits_for.size == 1)
+  expect summary(held) == "Amit Shah and 2 kids; Rita Shah: 3 to 4"
+  expect summary(planned(first, second, ["own", "1"])) == "Amit Shah +1; Rita Shah: 3"
+}
+
+test "the answer about a number of kids is one number" {
+  answer = each("1-2", "2 to 2", "-1", "two", "99999999999999999999")
+  expect planned(row(with_kids), row("Amit Shah & Rita Shah"), [answer]) fails Problems { .. }
+}
+
+test "kids whom two rows mention are asked about once" {
+  (first, second) = (row("Amit Shah & Rita Shah and 2 kids"), row("Amit Shah & Om Shah & 2 kids"))
+  expect topics(planned(first, second)) == ["size"]
+  expect summary(planned(first, second, ["1"])) == "Amit Shah & Rita Shah, Om Shah +1: 4"
+}
+
+test "an answer can't take away a kid whom another row is sure of" {
+  (first, second) = (row(with_kids), row("Amit Shah & Rita Shah and 2 kids"))
+  expect planned(first, second, ["1"]) fails Problems { .. }
+  expect summary(planned(first, second, ["2"])) == "Amit Shah & Rita Shah and 2 kids: 4"
+}
+
+test "while it's open who is who, the headcount allows for a guest who isn't one of the kids" {
+  made = planned(row(with_kids, home, "Sangeet"), row("Amit Shah & Rita Shah", elsewhere))
+  expect topics(made) == ["person"] and made.headcounts[1].describe() == "3 to 4"
+}
