@@ -38,3 +38,29 @@ test "while it's open who is who, the headcount allows for a guest who isn't one
   made = planned(row(with_kids, home, "Sangeet"), row("Amit Shah & Rita Shah", elsewhere))
   expect topics(made) == ["person"] and made.headcounts[1].describe() == "3 to 4"
 }
+
+const others: List<Text> = ["Mrs. Rita Shah", "Master Karan Shah", "Smt. Kanta Shah", "Om Shah"]
+
+test "nobody takes the place of one of a number unless the families say so" {
+  size = each(2..=3)
+  named = each(1..=others.size)
+  phrase = each(" and {size} kids", " with {size} friends", " +{size} guests")
+  names = "Amit Shah & {others[..named].join(" & ")}"
+  (first, second) = (row("Amit Shah{phrase}"), row(names))
+  fewest = max(size - named, 0)
+
+  draft = planned(first, second)
+  expect summary(draft) == "{names}{phrase}: {1 + named + fewest} to {1 + named + size}"
+  expect topics(draft) == ["size"] and draft.envelopes[0].waits_for == [draft.questions[0].id]
+
+  for unnamed in 0..=size + 1 {
+    if not (fewest <= unnamed <= size) {
+      expect planned(first, second, ["{unnamed}"]) fails Problems { .. }
+      continue
+    }
+
+    made = planned(first, second, ["{unnamed}"])
+    printed = if unnamed == size { phrase } else if unnamed > 0 { " +{unnamed}" } else { "" }
+    expect made.is_ready() and summary(made) == "{names}{printed}: {1 + named + unnamed}"
+  }
+}

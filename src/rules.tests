@@ -130,6 +130,8 @@ table Vague    | text: Str {
   family       | "Anil Rao and family"
   sons_family  | "Ravi Rao sah parivar"
   stated       | "Sita Rao +2"
+  kids         | "Anil Rao and 2 kids"
+  friends      | "Anil Rao & Ravi Rao with 3 friends"
   nobody       | "The Rao family"
 }
 
@@ -180,16 +182,16 @@ test "whatever is answered, no card is lost and the headcount only narrows" (
     asked = made.questions + made.suggestions
     if asked.is_empty() { break }
     question = asked[Sim.below(asked.size)]
-    answer = question.choices.get(Sim.below(max(question.choices.size, 1)))?.answer
-      else "{1 + Sim.below(4)}"
+    answer =
+      question.choices.get(Sim.below(max(question.choices.size, 1)))?.answer else "{Sim.below(5)}"
     inquiry.add_answer(question.id, answer)
     next = plan.make(rows, wedding, inquiry) catch Problems(found) {
       expect found.messages[0].contains("can't be right")
       return
     }
 
-    // A family's stated size may be outside the range that was assumed.
-    if not question.choices.is_empty() {
+    // The answer about a family of unknown size may be outside the range that was assumed.
+    if made.questions.has(question) {
       before = made.headcounts + [made.everyone]
       for at, range in next.headcounts + [next.everyone] {
         expect before[at].low <= range.low <= range.high <= before[at].high
