@@ -21,6 +21,7 @@
 5. The number of insert cards for a ceremony is the number of envelopes that need one.
 6. However the families settle who is who, the headcount stays within the range that they were given.
 7. A row that has its household to itself is printed word for word as the family wrote it.
+8. Nobody takes the place of one of "2 kids" unless the families say so.
 
 ## Other rules
 - A full name has two words that aren't initials. A full address has at least three words or numbers.
@@ -39,15 +40,18 @@
 - Two rows at one address are asked about as a household, unless they're from one list and neither
   has a family.
 - A household has one family, however many of its rows mention one. Its invitations cover every
-  named guest in the household, and those from other rows count toward its size. So "+3" is printed
-  as "+2" once one of the three is named. "And kids" and "and parents" are read as the family too.
+  named guest in the household. Those from other rows count toward its size, unless it's a number
+  with a word. "And kids" and "and parents" are read as the family too.
+- A row's numbers are one family, so "and 2 kids +1" is asked about as three. A household with such
+  numbers in several rows is asked once, and the answer has to leave room for each row's number.
 - If one row has all of an envelope's names and its family, they're printed in that row's order.
   Other envelopes have the names first, and then each family phrase once. If the phrase that's
   repeated has a number, the row's numbers are added up, so "and 2 kids" twice is printed as "+4".
 - A wording is replaced without asking only by one that has all of its words.
 - An envelope gets one card for a ceremony, however many people are on it.
-- A family's size doesn't hold up the printing. An answer about it counts only those who aren't
-  named, and may be outside the assumed range. If two such households are joined, the larger stands.
+- A family of unknown size doesn't hold up the printing. An answer about it counts only those who
+  aren't named, and may be outside the assumed range.
+- If two households whose sizes were answered are joined, the larger answer stands.
 - The headcount is of invitations, and not of who will come. While many questions are open, it can
   be wider than it need be.
 - Rewording a row or its address asks its questions afresh. An answer that fits no question is

@@ -62,6 +62,11 @@ sheet. `--csv envelopes` prints a sheet for a mail merge.
     ../tmp/main wedding.txt bride.csv groom.csv --answers answers.csv
     ../tmp/main wedding.txt bride.csv groom.csv --answers answers.csv --csv envelopes
 
+If a household has `and 2 kids` in one row, and guests whom only other rows name, the families are
+asked how many of the two come unnamed, and its envelopes wait. The answer is one number that keeps
+the headcount within its range. The full number prints the phrase as written, a smaller one prints
+as `+1` and so on, and 0 prints nothing. A bare `+2` goes down by one for each such guest, unasked.
+
 ## What's proved, and what's tested
 Proved, for any rows that have been read:
 - Each person in a row is put on exactly one envelope, once, and keeps all of that row's ceremonies.

@@ -16,8 +16,9 @@ pub fn name(found: Overlaps, guest: Guest, edit inquiry: Inquiry) -> Int {
   choices[pick(found, "name", "How should this guest's name be printed?", options, edit inquiry)]
 }
 
-pub fn family(found: Overlaps, envelope: Envelope, edit inquiry: Inquiry) -> Text {
-  options = wording.family_choices(found, envelope).map(((row, text)) => Option { text, row })
+pub fn family(found: Overlaps, envelope: Envelope, unnamed: Int?, edit inquiry: Inquiry) -> Text {
+  options =
+    wording.family_choices(found, envelope, unnamed).map(((row, text)) => Option { text, row })
   if options.is_empty() { return "" }
   text = "How should the envelope for {found.rows[options[0].row].describe()} speak of the family?"
   options[pick(found, "family", text, options, edit inquiry)].text

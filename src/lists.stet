@@ -21,6 +21,11 @@ pub data Row {
 
 pub fn Row.has_family(self) -> Bool { @party.family is not none }
 
+// Returns the 2 of "and 2 kids", but not of a bare "+2".
+pub fn Row.number_with_word(self) -> Int? {
+  if @party.family is some(family) and family.says_who { family.size } else { none }
+}
+
 pub fn Row.describe(self) -> Text {
   "\"{@text}\" ({@place}; {if @address.text.is_empty() { "no address" } else { @address.text }})"
 }

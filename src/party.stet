@@ -25,8 +25,8 @@ pub fn Person.label(self) -> Text {
 }
 
 // Several people who aren't named. `text` begins with what joins it to the names, as in " and
-// family". `size` is known for "+3" or "and 2 kids".
-pub data Family { text: Text, size: Int? }
+// family". `size` is known for "+3" or "and 2 kids", and only the second `says_who` they are.
+pub data Family { text: Text, size: Int?, says_who: Bool = false }
 
 // `people_text` is the row's wording without its family.
 pub data Party { people: List<Person> = [], people_text: Text = "", family: Family? = none }
@@ -69,6 +69,7 @@ fn one_family(phrases: [Family]) -> Family? {
   Family {
     text: kept.map(phrase => phrase.text).join(""),
     size: if sizes.size == phrases.size { sizes.sum() } else { none },
+    says_who: phrases.any(phrase => phrase.says_who),
   }
 }
 
@@ -91,7 +92,8 @@ fn Reading.add_part(edit self, part: Part, wedding: Wedding) {
     bearer = wedding.honorifics.get(word) else :anyone
     @add_person(part, Person { text: part.text, joiner: part.joiner, role, bearer, name: [] })
   } else {
-    @add_family("{part.joiner}{part.text}", count)
+    says_who = count is not none and not rest.is_empty()
+    @phrases.push(Family { text: "{part.joiner}{part.text}", size: count, says_who })
   }
 }
 
@@ -119,9 +121,9 @@ fn Reading.add_names(edit self, part: Part, wedding: Wedding) {
     written = part.text[..found[start].start].trim_end().trim_suffix("(").trim_end()
     person = Part { ..part, text: written }
     @add_person(person, read_person(person, wedding))
-    @add_family(part.text[written.size..], none)
+    @add_family(part.text[written.size..])
   } else {
-    @add_family("{if part.joiner.is_empty() { " & " } else { part.joiner }}{part.text}", none)
+    @add_family("{if part.joiner.is_empty() { " & " } else { part.joiner }}{part.text}")
   }
 }
 
@@ -131,7 +133,7 @@ fn Reading.add_person(edit self, part: Part, take person: Person) {
   @people.push(person)
 }
 
-fn Reading.add_family(edit self, text: Str, size: Int?) { @phrases.push(Family { text, size }) }
+fn Reading.add_family(edit self, text: Str) { @phrases.push(Family { text, size: none }) }
 
 // Returns the words of a name, without the honorifics around it or the "son" in "son Rohan".
 fn name_words(text: Str, wedding: Wedding) -> List<Word> {

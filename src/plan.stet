@@ -38,7 +38,12 @@ pub fn Plan.is_ready(self) -> Bool { @questions.is_empty() }
 pub fn make(take rows: List<Row>, wedding: Wedding, take inquiry: Inquiry) -> Plan {
   found = overlaps.find(rows, edit inquiry)
   filled = envelopes.fill(found)
-  var printed = filled.map(envelope => prepare(found, envelope, wedding, edit inquiry))
+  unnamed =
+    found.households.groups.map(household => families.ask_unnamed(found, household, edit inquiry))
+  var printed = filled.map(envelope => {
+    household = found.households.group_of[envelope.rows[0]]
+    prepare(found, envelope, unnamed[household], wedding, edit inquiry)
+  })
 
   // An answer can bring a family's invitations to every envelope in its household.
   for question in inquiry.open {
@@ -49,7 +54,7 @@ pub fn make(take rows: List<Row>, wedding: Wedding, take inquiry: Inquiry) -> Pl
     }
   }
 
-  sizes = families.by_household(found, wedding.family_size, edit inquiry)
+  sizes = families.by_household(found, unnamed, wedding.family_size, edit inquiry)
   all = List.filled_by(wedding.ceremonies.size, ceremony => ceremony)
   Plan {
     ceremonies: wedding.ceremonies,
@@ -67,11 +72,12 @@ pub fn make(take rows: List<Row>, wedding: Wedding, take inquiry: Inquiry) -> Pl
 fn prepare(
   found: Overlaps,
   envelope: Envelope,
+  unnamed: Int?,
   wedding: Wedding,
   edit inquiry: Inquiry,
 ) -> Printed {
   names = envelope.guests.map(guest => choosing.name(found, guest, edit inquiry))
-  family = choosing.family(found, envelope, edit inquiry)
+  family = choosing.family(found, envelope, unnamed, edit inquiry)
   Printed {
     wording: wording.compose(found, envelope, names, family),
     address: choosing.address(found, envelope, edit inquiry),

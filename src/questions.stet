@@ -11,7 +11,7 @@ pub data Question {
   id: Text,
   text: Text,
   choices: List<Choice>,  // There are none if the answer is a number.
-  rows: List<Int>,        // The envelopes with these rows have to wait for the answer.
+  rows: List<Int>,        // While it's open, the envelopes with these rows have to wait.
 }
 
 // An id depends only on what's asked about. So an answer outlasts changes to other rows, and
@@ -66,6 +66,14 @@ pub fn Inquiry.number(edit self, question: Question) -> Range? {
   Range.parse(answer) else fail Problems {
     messages: ["the answer to {question.id} has to be a number, or such as \"2 to 4\""],
   }
+}
+
+// Returns the answer to a question that takes one number and no range.
+pub fn Inquiry.count(edit self, question: Question) -> Int? {
+  answer = copy try @answers.get(question.id)
+  @used.add(question.id)
+  range.read_count(answer)
+    else fail Problems { messages: ["the answer to {question.id} has to be one number"] }
 }
 
 pub fn Inquiry.suggest(edit self, take question: Question) { @suggestions.push(question) }

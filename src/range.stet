@@ -15,7 +15,7 @@ pub fn Range.parse(text: Str) -> Range? {
 }
 
 // Keeping a count within 32 bits means that adding counts up can't overflow.
-fn read_count(text: Str) -> Int? { Int(try u32.of(try text.trim().parse_digits(10))) }
+pub fn read_count(text: Str) -> Int? { Int(try u32.of(try text.trim().parse_digits(10))) }
 
 pub fn Range.plus(self, other: Range) -> Range {
   Range { low: @low + other.low, high: @high + other.high }

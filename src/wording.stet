@@ -39,19 +39,19 @@ fn fullest(items: [Int], includes: fn(Int, Int) -> Bool) -> List<Int> {
 }
 
 // Returns the different ways in which the rows speak of the family, such as " and family", each
-// with the first row that has it.
-pub fn family_choices(found: Overlaps, envelope: Envelope) -> List<(Int, Text)> {
-  phrases = envelope.rows.filter_map(row => (row, try family_phrase(found, row)))
+// with the first row that has it. `unnamed` is the families' answer about an "and 2 kids".
+pub fn family_choices(found: Overlaps, envelope: Envelope, unnamed: Int?) -> List<(Int, Text)> {
+  phrases = envelope.rows.filter_map(row => (row, try family_phrase(found, row, unnamed)))
   phrases.group_by(((_, phrase)) => essential_words(phrase)).map((_, same) => same[0])
 }
 
-fn family_phrase(found: Overlaps, row: Int) -> Text? {
+fn family_phrase(found: Overlaps, row: Int, unnamed: Int?) -> Text? {
   family = try found.rows[row].party.family
-  named = found.named_besides(row)
   size = family.size else return family.text
 
-  // "+3" becomes "+2" once one of the three is named.
-  if named == 0 { family.text } else if named < size { " +{size - named}" } else { none }
+  // "+3" becomes "+2" once one of the three is named, but "3 kids" only if the families say so.
+  left = if family.says_who { unnamed else size } else { size - found.named_besides(row) }
+  if left >= size { family.text } else if left > 0 { " +{left}" } else { none }
 }
 
 // `names` has the mention to print for each guest, and `family` may be empty.
