@@ -301,3 +301,31 @@ test "an answer that would lose a child is refused" with scenarios {
     "size-3e2b745a21,0\n",
   )
 }
+
+test "letters after a name aren't a guest" with scenarios {
+  first =
+    row("Shri Anil Rao, I.A.S.") + row("Dr. Vijay Shah, Ph.D. & Mr. Vijay Shah, Jr.", elsewhere)
+  second = row("Shri Anil Rao", home, "Sangeet")
+  stdout = """
+    READY TO PRINT
+
+    ENVELOPES: 2
+
+    1. Shri Anil Rao, I.A.S.
+       12 MG Road, Pune
+       Cards: Sangeet, Wedding
+       From: a.csv row 2, b.csv row 2
+
+    2. Dr. Vijay Shah, Ph.D. & Mr. Vijay Shah, Jr.
+       7 Park Street, Kolkata
+       Cards: Wedding
+       From: a.csv row 3
+
+    CEREMONY      INSERT CARDS  HEADCOUNT
+    Sangeet                  1          1
+    Wedding                  2          3
+    Any ceremony                        3
+
+    """
+  expect_run(first, second, CommandResult { exit_code: 0, stdout })
+}

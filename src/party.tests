@@ -23,6 +23,28 @@ test "honorifics stay in the wording, and out of the name" {
     == ["श्री राजेश शर्मा जी=राजेश शर्मा", "श्रीमती सुनीता शर्मा=सुनीता शर्मा"]
 }
 
+test "letters after a name belong to it" {
+  letters = each(", I.A.S.", " I.A.S.", ", Ph.D.", ", Ph. D., I.A.S. (Retd.)", " (I.P.S.)")
+  expect people("Dr. Anil Rao{letters}") == ["Dr. Anil Rao{letters}=anil rao"]
+  expect people("Dr. Anil Rao{letters} sah parivar") == ["Dr. Anil Rao{letters}=anil rao"]
+}
+
+test "initials before a name stay initials" {
+  expect people("Anil Rao, I.P.S. Bedi") == ["Anil Rao=anil rao", "I.P.S. Bedi=i p s bedi"]
+
+  // These two aren't a "Madam" and a "Babu".
+  expect people("Mr. Rao, M. Adam") == ["Mr. Rao=rao", "M. Adam=m adam"]
+  expect people("Mr. John B. Abu") == ["Mr. John B. Abu=john b abu"]
+}
+
+test "\"Jr.\" and \"Sr.\" are part of a name, but aren't its surname" {
+  comma = each(",", "")
+  expect people("Anil Rao{comma} Sr. & Anil Rao{comma} Jr., Ph.D.")
+    == ["Anil Rao{comma} Sr.=anil rao sr", "Anil Rao{comma} Jr., Ph.D.=anil rao jr"]
+  expect people("Sita & Anil Rao{comma} Jr.")[0] == "Sita=sita rao"
+  expect people("Anil Rao, Sr. Mary").size == 2
+}
+
 test "a word that's an honorific can still be a surname" {
   expect people("Smt. Meena Kumari") == ["Smt. Meena Kumari=meena kumari"]
   expect people("Mr. Babu") == ["Mr. Babu=babu"]

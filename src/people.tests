@@ -47,3 +47,7 @@ test "two people in one row are never one" {
 test "a couple under one name stays two people" {
   expect matches(row("Mr. & Mrs. Anil Rao"), row("Smt. & Shri Anil Rao")) == [[0, 3], [1, 2]]
 }
+
+test "\"Jr.\" keeps a father and son apart, with or without a comma" {
+  expect matches(row("Anil Rao") + row("Anil Rao Jr."), row("Anil Rao, Jr.")) == [[0], [1, 2]]
+}
