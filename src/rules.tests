@@ -1,9 +1,11 @@
 // Tries the rules in NOTES.md on generated lists, by what the printer is finally given.
 import sim
 import ./helpers { planned, read_rows, row, sample_wedding }
+import ./lists
 import ./plan { Plan }
 import ./problems { Problems }
 import ./questions { Inquiry }
+import ./wedding
 
 // Each of these is a different person at each address. `variant` is another way to write the name.
 table Someone | honorific: Str | written: Str  | variant: Str {
@@ -233,4 +235,39 @@ test "everyone whom a row names is a guest, whatever leads up to their name" (dr
   expect names.all(name => made.envelopes[0].wording.count(name) == 1)
   expect (made.everyone.low, made.everyone.high)
     == (1 + names.size + family.0, 1 + names.size + family.1)
+}
+
+// The last three are supplied in the wedding file, as `supplied` has them.
+table Letters | plain: Str | dotted: Str {
+  ias         | "IAS"      | "I.A.S."
+  ifs         | "IFS"      | "I. F. S"
+  phd         | "PhD"      | "Ph.D."
+  retired     | "(Retd)"   | "(Retd.)"
+  md          | "MD"       | "M.D."
+  mbbs        | "MBBS"     | "M.B.B.S."
+  btech       | "BTech"    | "B. Tech."
+}
+
+const supplied = "ceremony: Wedding\nsuffix: md, M.B.B.S., BTech"
+
+data Written { letters: Letters, has_comma: Bool, dots: (Bool, Bool) }
+
+test "an honorific after a name is the same however it's punctuated" (drawn: List<Written>) {
+  (first, second) = (
+    drawn.first_items(3).map(one => one.text(one.dots.0)).join(""),
+    drawn.first_items(3).map(one => one.text(one.dots.1)).join(""),
+  )
+  (before, after, guests) = each(("Dr. ", "", 1), ("Mr. & Mrs. ", "", 2), ("", " & Sita Rao", 2))
+  header = "guests,address,ceremonies\n"
+  known = wedding.parse(supplied)
+  text = "{before}Anil Rao{first}{after}"
+  rows = lists.parse(header + row(text), :first, "a", known)
+    + lists.parse(header + row("{before}Anil Rao{second}{after}"), :second, "b", known)
+  made = plan.make(rows, known, Inquiry.new())
+  expect made.is_ready() and made.envelopes.map(envelope => envelope.wording) == [text]
+  expect made.everyone.describe() == "{guests}"
+}
+
+fn Written.text(self, has_dots: Bool) -> Text {
+  "{if @has_comma { "," } else { "" }} {if has_dots { @letters.dotted } else { @letters.plain }}"
 }
