@@ -27,7 +27,10 @@
 - A full name has two words that aren't initials. A full address has at least three words or numbers.
 - Duplicates within one list are matched in the same way as those between the lists.
 - Namesakes at one address aren't matched if one's honorific is a man's and the other's a woman's or
-  a child's, or if one row has both. To keep a father and son apart, add "Jr." to one.
+  a child's, or if one row has both. To keep a father and son apart, add "Jr." to one,
+  with or without a comma.
+- Initials before a name stay initials. "M. Adam" isn't the suffix "Madam", but "B. Tech" is a suffix
+  if the wedding file has it with a dot or a second capital, as in "BTech".
 - After a word for several people, "of", "from", "too" and the like start a remark, and any other
   unknown word is a name. With a comma or "including" before the names, the family stays as well.
   A number in digits, as in "2 sons Ravi and Raj", is refused.

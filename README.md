@@ -19,7 +19,7 @@ with "note" or "phone", which are ignored.
 
 | `guests` | Is read as |
 |-|-|
-| `Dr. (Mrs.) Sita Rao, IAS` | one guest |
+| `Dr. (Mrs.) Sita Rao, I.A.S.`, `Anil Rao, Jr.` | one guest. Letters after a comma have to be a built-in or supplied `suffix`, `Jr.` or `Sr.` |
 | `Anil, Sita & Ravi Rao` | three guests, all Raos. A comma separates people, so don't write `Rao, Anil` |
 | `Mr. & Mrs. Anil Rao`, `Anil Rao and wife`, `Anil Rao +1` | two guests, of whom the other list may name the second |
 | `Anil Rao and family`, `Anil Rao sah parivar`, `Anil Rao & kids` | one guest, and a family of unknown size |
@@ -43,7 +43,7 @@ phrases are [built in](src/common_words.txt), and the file adds to them.
 | `ceremony` | one ceremony: the name to print, and then its other names |
 | `spelling` | spellings that mean the same, in a name or an address |
 | `man`, `woman`, `child`, `honorific` | honorifics that come before a name. `honorific` is for those that anyone may have |
-| `suffix` | honorifics that come after a name |
+| `suffix` | honorifics that come after a name. They're the same with or without dots |
 | `surname` | surnames of more than one word |
 | `family`, `companion` | words for several people who aren't named, and for one |
 | `family size` | how many a family of unknown size adds: `1-4` unless you change it |

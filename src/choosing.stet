@@ -3,11 +3,12 @@
 import ./envelopes { Envelope, Guest }
 import ./overlaps { Overlaps }
 import ./questions { Choice, Inquiry, Question }
+import ./wedding { Wedding }
 import ./wording
 
 // Returns the mention whose wording is printed for a guest.
-pub fn name(found: Overlaps, guest: Guest, edit inquiry: Inquiry) -> Int {
-  choices = wording.name_choices(found, guest)
+pub fn name(found: Overlaps, guest: Guest, wedding: Wedding, edit inquiry: Inquiry) -> Int {
+  choices = wording.name_choices(found, guest, wedding)
   options = choices.map(at => {
     mention = found.mentions[at]
     Option { text: mention.person.text, row: mention.row }

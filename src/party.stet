@@ -1,7 +1,7 @@
 // Reads whom a row invites from its wording, such as "Mr. & Mrs. Rajesh Sharma and family".
 import ./problems { Mistake }
 import ./splitting { Part }
-import ./wedding { Bearer, Wedding }
+import ./wedding { Bearer, Wedding, is_generation }
 import ./words { Word }
 
 pub type Role =
@@ -137,7 +137,7 @@ fn Reading.add_family(edit self, text: Str) { @phrases.push(Family { text, size:
 
 // Returns the words of a name, without the honorifics around it or the "son" in "son Rohan".
 fn name_words(text: Str, wedding: Wedding) -> List<Word> {
-  found = words.split(text)
+  found = wedding.split_name(text)
   start = found.find_where(word => {
     not (wedding.honorifics.has(word.key) or wedding.companions.has(word.key))
   }) else return []
@@ -187,7 +187,8 @@ fn comparable_name(written: [Text], wedding: Wedding) -> List<Text> {
 }
 
 fn has_honorific(person: Person, wedding: Wedding) -> Bool {
-  words.keys(person.text).any(key => wedding.honorifics.has(key) or wedding.suffixes.has(key))
+  wedding.name_keys(person.text)
+    .any(key => wedding.honorifics.has(key) or wedding.suffixes.has(key))
 }
 
 // Gives the name in "Mr. & Mrs. Rajesh Sharma" to both. It's the man's, whichever comes first.
@@ -227,7 +228,7 @@ fn name_partners(edit people: [Person], wedding: Wedding) {
 // itself, so that's left alone.
 fn share_surnames(edit people: [Person], wedding: Wedding) {
   for at in reverse 1..people.size {
-    [_, .., surname] = copy people[at].name else continue
+    [_, .., surname] = people[at].name.filter(word => not is_generation(word)) else continue
     edit person = people[at - 1]
     if person.name.size == 1 and person.name[0] != surname and not has_honorific(person, wedding) {
       person.name.push(surname)

@@ -76,7 +76,7 @@ fn prepare(
   wedding: Wedding,
   edit inquiry: Inquiry,
 ) -> Printed {
-  names = envelope.guests.map(guest => choosing.name(found, guest, edit inquiry))
+  names = envelope.guests.map(guest => choosing.name(found, guest, wedding, edit inquiry))
   family = choosing.family(found, envelope, unnamed, edit inquiry)
   Printed {
     wording: wording.compose(found, envelope, names, family),

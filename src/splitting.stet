@@ -62,13 +62,12 @@ fn split_at_joiners(text: Str, wedding: Wedding) -> List<Part> {
     // In "Rajesh (+2)", the bracket goes with the joiner.
     written = text[start..to].trim_end().trim_suffix("(").trim_end()
     from = next
-    keys = words.keys(written)
-    if keys.is_empty() { continue }
+    if words.split(written).is_empty() { continue }
     joiner = if parts.is_empty() { "" } else { text[previous_end..start] }
     previous_end = start + written.size
 
     // The comma in "Anil Rao, IAS" doesn't start another guest.
-    if keys.all(key => wedding.suffixes.has(key)) and joiner.trim() == "," {
+    if joiner.trim() == "," and ends_a_name(written, wedding) {
       parts[parts.size - 1].text.add("{joiner}{written}")
     } else {
       parts.push(Part { joiner, text: written })
@@ -78,10 +77,19 @@ fn split_at_joiners(text: Str, wedding: Wedding) -> List<Part> {
   parts
 }
 
+// Says whether a text is only the end of a name, as "I.A.S.", "Jr." and "IAS sah parivar" are.
+fn ends_a_name(text: Str, wedding: Wedding) -> Bool {
+  found = words.split(text)
+  family = find_family_phrase(found.map(word => word.key), wedding)
+  ending =
+    wedding.split_name(if family is some((start, _)) { text[..found[start].start] } else { text })
+  not ending.is_empty() and ending.all(word => wedding.follows_a_name(word.key))
+}
+
 // If names follow a word for several people, as in "sons Ravi", returns the parts that come before
 // them, and a part that starts with them. A word that only introduces them goes in their joiner.
 fn split_off_names(part: Part, is_first: Bool, wedding: Wedding) -> (List<Part>, Part)? {
-  found = words.split(part.text)
+  found = wedding.split_name(part.text)
   keys = found.map(word => word.key)
   (start, end) = try find_family_phrase(keys, wedding)
   first = if keys.get(end) is some(next) and words_for_including.has(next) { end + 1 } else { end }
@@ -127,7 +135,7 @@ fn has_name(keys: [Text], wedding: Wedding) -> Bool {
 
 fn is_common_word(key: Text, wedding: Wedding) -> Bool {
   wedding.honorifics.has(key)
-    or wedding.suffixes.has(key)
+    or wedding.follows_a_name(key)
     or wedding.companions.has(key)
     or wedding.family_phrases.any(phrase => phrase.has(key))
     or fillers.has(key)
@@ -145,7 +153,8 @@ pub fn refuse_names_in_brackets(text: Str, wedding: Wedding) {
     if find_family_phrase(words.keys(last.text), wedding) is none { continue }
     rest = text[at + 1..]
     inside = rest[..(rest.bytes.find_in(ascii_set(")]}")) else rest.size)]
-    if split_at_joiners(inside, wedding).any(part => has_name(words.keys(part.text), wedding)) {
+    if split_at_joiners(inside, wedding)
+        .any(part => has_name(wedding.name_keys(part.text), wedding)) {
       fail Mistake {
         message: "it isn't clear whether the names in brackets are the whole family; write "
           + `"Anil Rao with Ravi and Raj" if they are, or "Anil Rao, Ravi, Raj and family" if not`,

@@ -1,7 +1,7 @@
 // The wedding file, in which the printer supplies the ceremonies, honorifics and spelling variants.
 import ./problems { Mistake, Problems }
 import ./range { Range }
-import ./words { Spellings }
+import ./words { Spellings, Word }
 
 // Who an honorific says that its bearer is. "Dr." says nothing, so it's `anyone`.
 pub type Bearer = man | woman | child | anyone
@@ -17,11 +17,47 @@ pub data Wedding {
   spellings: Spellings = Spellings.new(),
   honorifics: Map<Text, Bearer> = Map(),
   suffixes: Set<Text> = Set(),
+  abbreviations: Set<Text> = Set(),  // the suffixes that are written like "BTech" or "B.Tech"
   long_surnames: List<List<Text>> = [],
   family_phrases: Set<List<Text>> = Set(),
   companions: Set<Text> = Set(),
   // How many people "and family" is assumed to add to a row.
   family_size: Range = Range.exactly(0),
+}
+
+// "Jr." and "Sr." come after a name as an honorific does, but they're part of it.
+pub fn is_generation(key: Str) -> Bool { key is "jr" | "sr" }
+
+pub fn Wedding.follows_a_name(self, key: Str) -> Bool { @suffixes.has(key) or is_generation(key) }
+
+// Splits a guest's wording into words. Each honorific at its end is one word, so "I.A.S." is "IAS".
+pub fn Wedding.split_name(self, text: Str) -> List<Word> {
+  var found = words.split(text), ending = List<Word>()
+  while @last_suffix(text, found) is some((start, key)) {
+    ending.push(Word { key, start: found[start].start, end: found[found.size - 1].end })
+    found.truncate(start)
+  }
+
+  found + ending.reversed()
+}
+
+pub fn Wedding.name_keys(self, text: Str) -> List<Text> { @split_name(text).map(word => word.key) }
+
+// If the last of these words are an honorific, returns where it starts among them, and its key.
+fn Wedding.last_suffix(self, text: Str, found: [Word]) -> (Size, Text)? {
+  last = try found.last()
+  if @follows_a_name(last.key) { return (found.size - 1, last.key) }
+
+  // "B. Tech" is a degree, but "M. Adam" isn't a "Madam".
+  could_be_name = last.key.char_count() > 2
+  var key = copy last.key, longest: (Size, Text)? = none
+  for at in reverse 0..found.size - 1 {
+    if not text[found[at].end..found[at + 1].start].bytes.all(byte => byte is '.' | ' ') { break }
+    key.insert(0, found[at].key)
+    if @abbreviations.has(key) or (@suffixes.has(key) and not could_be_name) { longest = (at, key) }
+  }
+
+  longest
 }
 
 const common_words: Str = embed "common_words.txt"
@@ -54,7 +90,7 @@ fn Wedding.add_line(edit self, line: Str) {
     "woman" => @add_honorifics(value, :woman)
     "child" => @add_honorifics(value, :child)
     "honorific" => @add_honorifics(value, :anyone)
-    "suffix" => @suffixes.extend(single_words(value))
+    "suffix" => @add_suffixes(value)
     "surname" => @long_surnames.extend(phrases(value).map(phrase => words.keys(phrase)))
     "companion" => @companions.extend(single_words(value))
     "family" => @family_phrases.extend(phrases(value).map(phrase => words.keys(phrase)))
@@ -74,13 +110,22 @@ fn phrases(value: Str) -> List<Text> {
   found
 }
 
-fn single_words(value: Str) -> List<Text> {
-  phrases(value).map(phrase => {
-    [word] = words.keys(phrase)
-      else fail Mistake { message: "put a comma between the words of \"{phrase}\"" }
+fn single_words(value: Str) -> List<Text> { phrases(value).map(phrase => single_word(phrase)) }
 
-    word
-  })
+fn single_word(phrase: Str) -> Text {
+  [word] = words.keys(phrase)
+    else fail Mistake { message: "put a comma between the words of \"{phrase}\"" }
+
+  word
+}
+
+fn Wedding.add_suffixes(edit self, value: Str) {
+  for phrase in phrases(value) {
+    key = single_word(phrase.replace(". ", "").replace(".", ""))
+    @suffixes.add(key)
+    has_capital_inside = phrase.bytes[1..].any(byte => byte is 'A'..='Z')
+    if has_capital_inside or words.keys(phrase).size > 1 { @abbreviations.add(key) }
+  }
 }
 
 fn Wedding.add_honorifics(edit self, value: Str, bearer: Bearer) {

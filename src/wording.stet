@@ -4,20 +4,23 @@ import ./lists { Row }
 import ./overlaps { Overlaps }
 import ./party { Person }
 import ./splitting { essential_words }
-import ./words
+import ./wedding { Wedding }
 
 // Returns the mentions whose wording could be printed for a guest, best first. One is left out only
 // if another has all of its words, so "Dr. Anil Rao" replaces "Anil Rao" but not "Shri Anil Rao".
-pub fn name_choices(found: Overlaps, guest: Guest) -> List<Int> {
+pub fn name_choices(found: Overlaps, guest: Guest, wedding: Wedding) -> List<Int> {
   // Taking names from the row with the most people keeps "Mr. & Mrs. Anil Rao" in one piece.
   ranked = guest.mentions.sorted_by(at => -found.rows[found.mentions[at].row].party.people.size)
-  fullest(ranked, (a, b) => says_all_of(found.mentions[a].person, found.mentions[b].person))
+  fullest(
+    ranked,
+    (a, b) => says_all_of(found.mentions[a].person, found.mentions[b].person, wedding),
+  )
 }
 
-fn says_all_of(person: Person, other: Person) -> Bool {
+fn says_all_of(person: Person, other: Person, wedding: Wedding) -> Bool {
   if other.role is :companion(_) { return true }
-  keys = words.keys(person.text)
-  words.keys(other.text).all(key => keys.has(key))
+  keys = wedding.name_keys(person.text)
+  wedding.name_keys(other.text).all(key => keys.has(key))
 }
 
 // Returns the rows whose address could be printed. There are none if no row has a full address.

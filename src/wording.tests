@@ -1,5 +1,6 @@
 import ./helpers { planned, row }
 import ./problems { Problems }
+import ./words
 
 table Scrap | text: Str {
   name      | "Mr. Anil Rao"
