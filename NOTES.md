@@ -32,8 +32,9 @@
 - Initials before a name stay initials. "M. Adam" isn't the suffix "Madam", but "B. Tech" is a suffix
   if the wedding file has it with a dot or a second capital, as in "BTech".
 - After a word for several people, "of", "from", "too" and the like start a remark, and any other
-  unknown word is a name. With a comma or "including" before the names, the family stays as well.
-  A number in digits, as in "2 sons Ravi and Raj", is refused.
+  unknown word is a name. So is one before it, apart from the likes of "two" and "twin". With a
+  comma or "including" before the names, the family stays as well. A number in digits, as in
+  "2 sons Ravi and Raj", is refused.
 - A word that introduces guests, such as "sons", is left out if the row's names aren't all printed
   from that row.
 - A row is never split, so rows that share a guest share an envelope.
@@ -45,8 +46,9 @@
 - A household has one family, however many of its rows mention one. Its invitations cover every
   named guest in the household. Those from other rows count toward its size, unless it's a number
   with a word. "And kids" and "and parents" are read as the family too.
-- A row's numbers are one family, so "and 2 kids +1" is asked about as three. A household with such
-  numbers in several rows is asked once, and the answer has to leave room for each row's number.
+- A row's numbers are one family, so "and 2 kids +1" is asked about as three, and "and 2 kids and
+  family" is of unknown size. A household with such numbers in several rows is asked once, and the
+  answer has to leave room for each row's number.
 - If one row has all of an envelope's names and its family, they're printed in that row's order.
   Other envelopes have the names first, and then each family phrase once. If the phrase that's
   repeated has a number, the row's numbers are added up, so "and 2 kids" twice is printed as "+4".

@@ -95,6 +95,8 @@ test "a word for several people only introduces the names that follow it" {
     "Mr. Anil Rao and his two sons: Ravi & Raj",
     "Mr. Anil Rao & both his sons - Ravi, Raj",
     "Mr. Anil Rao (with sons Ravi and Raj)",
+    "Mr. Anil Rao with twin sons Ravi and Raj",
+    "Mr. Anil Rao with grown up sons Ravi and Raj",
     "Mr. Anil Rao (children Ravi, Raj)",
     "Mr. Anil Rao sah parivar Ravi aur Raj",
     "Mr. Anil Rao with family friends Ravi and Raj",
@@ -126,6 +128,8 @@ test "not every word after a family is a name" {
     " and friends from Pune",
     " and family friends",
     " and kids too",
+    " and family please",
+    " and family Sir",
     " and family (all members)",
     " and family (if possible)",
     " parivar sahit",

@@ -9,12 +9,18 @@ pub data Part { joiner: Text, text: Text }
 const joining_words: List<Text> = ["and", "with", "plus", "evam", "aur", "एवं", "और"]
 pub const words_for_late: List<Text> = ["late", "swargiya", "स्व", "स्वर्गीय"]
 pub const fillers: List<Text> = ["the", "his", "her", "their", "all", "both", "entire", "whole"]
-const small_numbers: List<Text> = ["two", "three", "four", "five", "six"]
 const words_for_including: List<Text> = ["including", "incl"]
+
+// Before a word for several people, these aren't a name, as in "twin daughters Priya and Riya".
+const qualifiers: List<Text> = words.keys(
+  "two three four five six my our twin grand grown adult married elder younger young little"
+    + " dear beloved lovely close"
+)
 
 // After a word for several people, these start a remark and not a name, as in "friends from Pune".
 const remarks: List<Text> = words.keys(
-  "of from in at to for if as also too only etc invited welcome optional sahit samet ke सहित समेत के"
+  "of from in at to for if as also too only etc please invited welcome optional"
+    + " sahit samet ke सहित समेत के"
 )
 
 // Returns the same words for " and family" as for " with their family".
@@ -98,7 +104,7 @@ fn split_off_names(part: Part, is_first: Bool, wedding: Wedding) -> (List<Part>,
   }
 
   // A row such as "Sharma family Pune" has no guest to introduce anyone.
-  has_guest = start > 0 and not (fillers.has(keys[0]) or small_numbers.has(keys[0]))
+  has_guest = start > 0 and not (fillers.has(keys[0]) or qualifiers.has(keys[0]))
   if is_first and first == end and not (has_guest and start >= 2) { return none }
 
   // The bracket in "sons (Dr.) Ravi" goes with the name.
@@ -124,7 +130,8 @@ fn split_off_names(part: Part, is_first: Bool, wedding: Wedding) -> (List<Part>,
 // In "parents Mr. & Mrs. Anil Rao", the name only comes in the next part.
 fn can_be_introduced(keys: [Text], wedding: Wedding) -> Bool {
   first = keys.first() else return false
-  is_title = wedding.honorifics.has(first) and not wedding.companions.has(first)
+  is_title = wedding.honorifics.has(first)
+    and not (wedding.companions.has(first) or wedding.suffixes.has(first))
   is_title or (not fillers.has(first) and has_name(keys, wedding))
 }
 
@@ -139,7 +146,7 @@ fn is_common_word(key: Text, wedding: Wedding) -> Bool {
     or wedding.companions.has(key)
     or wedding.family_phrases.any(phrase => phrase.has(key))
     or fillers.has(key)
-    or small_numbers.has(key)
+    or qualifiers.has(key)
     or words_for_late.has(key)
     or words.is_number(key)
 }
