@@ -76,10 +76,13 @@ Proved, for any rows that have been read:
 
 Only tested:
 - Reading names, honorifics and addresses from the lists. An honorific or a two-word surname that's
-  neither built in nor supplied is read as part of a full name.
+  neither built in nor supplied is read as part of a full name. That everyone whom a row names is
+  found, and that dots in an honorific make no difference, are tried on generated rows.
 - That real matches are found, which questions are asked, and that answers are followed.
 - The printed wording, with its honorifics, and the cards that are listed under it. These are
-  compared with a plain model on generated lists.
+  compared with a plain model on generated lists. A generated row by itself has to be printed word
+  for word.
+- That nobody takes the place of one of "2 kids" unasked, on small households with every answer.
 - That the headcount only narrows as questions are settled, on generated lists with random answers.
 
 Two lists of 20,000 rows take about a second.
