@@ -207,3 +207,7 @@ test "no honorific or name is dropped from the wording" (tokens: List<Token>) {
 test "any text is read or refused" (text: Text) {
   _ = read(text) catch Mistake(_) { return }
 }
+
+test "a cell of thousands of words doesn't take minutes" {
+  expect read("%9A".repeat(2000)) fails Mistake { .. }
+}

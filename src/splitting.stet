@@ -182,7 +182,7 @@ pub fn find_family_phrase(keys: [Text], wedding: Wedding) -> (Int, Int)? {
 }
 
 fn family_phrase_size(keys: [Text], wedding: Wedding) -> Int? {
-  for size in reverse 1..=keys.size {
+  for size in reverse 1..=min(keys.size, wedding.most_family_words) {
     if wedding.family_phrases.has(keys[..size]) { return size }
   }
 

@@ -20,6 +20,7 @@ pub data Wedding {
   abbreviations: Set<Text> = Set(),  // the suffixes that are written like "BTech" or "B.Tech"
   long_surnames: List<List<Text>> = [],
   family_phrases: Set<List<Text>> = Set(),
+  most_family_words: Size = 0,  // in one phrase
   companions: Set<Text> = Set(),
   // How many people "and family" is assumed to add to a row.
   family_size: Range = Range.exactly(0),
@@ -93,7 +94,7 @@ fn Wedding.add_line(edit self, line: Str) {
     "suffix" => @add_suffixes(value)
     "surname" => @long_surnames.extend(phrases(value).map(phrase => words.keys(phrase)))
     "companion" => @companions.extend(single_words(value))
-    "family" => @family_phrases.extend(phrases(value).map(phrase => words.keys(phrase)))
+    "family" => @add_family_phrases(value)
     "family size" => @family_size = Range.parse(value)
       else fail Mistake { message: "expected a number or a range, such as 1-4" }
     else => fail Mistake { message: "\"{label}\" isn't a label that this file can have" }
@@ -125,6 +126,14 @@ fn Wedding.add_suffixes(edit self, value: Str) {
     @suffixes.add(key)
     has_capital_inside = phrase.bytes[1..].any(byte => byte is 'A'..='Z')
     if has_capital_inside or words.keys(phrase).size > 1 { @abbreviations.add(key) }
+  }
+}
+
+fn Wedding.add_family_phrases(edit self, value: Str) {
+  for phrase in phrases(value) {
+    keys = words.keys(phrase)
+    @most_family_words = max(@most_family_words, keys.size)
+    @family_phrases.add(keys)
   }
 }
 
