@@ -50,8 +50,8 @@
   family" is of unknown size. A household with such numbers in several rows is asked once, and the
   answer has to leave room for each row's number.
 - If one row has all of an envelope's names and its family, they're printed in that row's order.
-  Other envelopes have the names first, and then each family phrase once. If the phrase that's
-  repeated has a number, the row's numbers are added up, so "and 2 kids" twice is printed as "+4".
+  Other envelopes have the names first, and then each family phrase once. A repeated number is
+  added up, so "and 2 kids" twice in a row is printed as "and 4 kids".
 - A wording is replaced without asking only by one that has all of its words.
 - An envelope gets one card for a ceremony, however many people are on it.
 - A family of unknown size doesn't hold up the printing. An answer about it counts only those who

@@ -57,20 +57,26 @@ fn read_row(text: Str, wedding: Wedding) -> Reading {
 fn one_family(phrases: [Family]) -> Family? {
   if phrases.size <= 1 { return try phrases.first() }
   sizes = phrases.filter_map(phrase => phrase.size)
-  var kept =
-    phrases.group_by(phrase => splitting.essential_words(phrase.text)).map((_, same) => same[0])
-
-  // To drop the second "+2" would leave two people out, so the numbers become a "+4".
-  if kept.count(phrase => phrase.size is not none) < sizes.size {
-    kept.retain(phrase => phrase.size is none)
-    kept.insert(0, Family { text: " +{sizes.sum()}", size: sizes.sum() })
-  }
+  kinds = phrases.group_by(phrase => {
+    keys = splitting.essential_words(phrase.text).filter(key => not words.is_number(key))
+    (keys, phrase.size is none)
+  })
 
   Family {
-    text: kept.map(phrase => phrase.text).join(""),
+    text: kinds.map((_, alike) => said_once(alike)).join(""),
     size: if sizes.size == phrases.size { sizes.sum() } else { none },
     says_who: phrases.any(phrase => phrase.says_who),
   }
+}
+
+// Words the phrases that differ at most in their numbers. To drop the second "and 2 kids" would
+// leave two people out, so that becomes "and 4 kids".
+fn said_once(alike: [Family]) -> Text {
+  first = alike[0].text
+  number = words.split(first).first_where(word => words.is_number(word.key)) else return first
+  sizes = alike.filter_map(phrase => phrase.size)
+  if Set.of(sizes).size == sizes.size { return alike.map(phrase => phrase.text).join("") }
+  "{first[..number.start]}{sizes.sum()}{first[number.end..]}"
 }
 
 fn Reading.add_part(edit self, part: Part, wedding: Wedding) {

@@ -200,8 +200,11 @@ test "no honorific or name is dropped from the wording" (tokens: List<Token>) {
   once = one_family(party.phrases)?.text else ""
   apart = words.keys(party.people.map(person => "{person.joiner}{person.text}").join(" ") + once)
 
-  // Repeated numbers are added up, which wording.tests checks.
-  expect words.keys(text).all(key => apart.has(key) or (key == "2" and family.count("2") > 1))
+  // A repeated phrase takes its "the" with it, and its number is added up, as wording.tests checks.
+  for key in words.keys(text) {
+    is_repeated = party.phrases.size > 1 and key is "the" | "2" and words.keys(family).has(key)
+    expect apart.has(key) or is_repeated
+  }
 }
 
 test "any text is read or refused" (text: Text) {

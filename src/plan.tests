@@ -57,4 +57,7 @@ test "names from several rows come first, and then the family, once" {
     == ["Anil Das & Dr. Ravi Das and family"]
   expect wordings(row("Anil Das +2 & Ravi Das +2"), row("Dr. Ravi Das"))
     == ["Anil Das & Dr. Ravi Das +4"]
+  expect wordings(row("Anil Das and 2 kids & Ravi Das and 2 kids"), row("Dr. Ravi Das"))
+    == ["Anil Das & Dr. Ravi Das and 4 kids"]
+  expect wordings(row("Anil Das +2 +2 wife +2"), row("Dr. Anil Das")) == ["Dr. Anil Das +4 +2 wife"]
 }
