@@ -46,18 +46,29 @@ pub fn Grouping.by_key<K: Key + Copy + Owned>(keys: [K]) -> Grouping {
   Grouping { group_of, groups }
 }
 
+// Says whether a chain leads from one item to another, where each step stays in a group or follows
+// a link. It either does without the last link, or crosses that in one direction or the other.
+pub spec fn Grouping.connects(self, links: [Link], from: Int, to: Int) -> Bool {
+  last = links.last() else return @group_of.get(from) == @group_of.get(to)
+  rest = links[..links.size - 1]
+  @connects(rest, from, to)
+    or (@connects(rest, from, last.a) and @connects(rest, last.b, to))
+    or (@connects(rest, from, last.b) and @connects(rest, last.a, to))
+}
+
 // Also puts together the groups that have a link between their items.
 pub fn Grouping.joined(self, links: [Link]) -> Grouping {
   claim result.group_of.size == @group_of.size
   claim every link in links { result.together(link.a, link.b) }
   claim every a in 0..@group_of.size {
     every b in 0..@group_of.size {
-      if @together(a, b) {
-        result.together(a, b)
-      } else if links.is_empty() {
-        not result.together(a, b)
-      }
+      if @together(a, b) { result.together(a, b) }
     }
+  }
+
+  // It joins nothing that the links don't.
+  claim every a in 0..@group_of.size {
+    every b in 0..@group_of.size { result.together(a, b) == @connects(links, a, b) }
   }
 
   var sets = graph.UnionFind.new()
@@ -66,8 +77,11 @@ pub fn Grouping.joined(self, links: [Link]) -> Grouping {
       sets.smallest_in_set(@group_of[done.a]) == sets.smallest_in_set(@group_of[done.b])
     }
 
-    invariant if at == 0 {
-      every group: Int { sets.smallest_in_set(group) == group }
+    invariant every a, first in @group_of {
+      every b, second in @group_of {
+        (sets.smallest_in_set(first) == sets.smallest_in_set(second))
+          == @connects(links[..at], a, b)
+      }
     }
 
     _ = sets.union(@group_of[link.a], @group_of[link.b])
