@@ -48,12 +48,18 @@ pub fn Grouping.by_key<K: Key + Copy + Owned>(keys: [K]) -> Grouping {
 
 // Says whether a chain leads from one item to another, where each step stays in a group or follows
 // a link. It either does without the last link, or crosses that in one direction or the other.
-pub spec fn Grouping.connects(self, links: [Link], from: Int, to: Int) -> Bool {
+spec fn Grouping.connects(self, links: [Link], from: Int, to: Int) -> Bool {
   last = links.last() else return @group_of.get(from) == @group_of.get(to)
   rest = links[..links.size - 1]
   @connects(rest, from, to)
     or (@connects(rest, from, last.a) and @connects(rest, last.b, to))
     or (@connects(rest, from, last.b) and @connects(rest, last.a, to))
+}
+
+pub spec fn Grouping.is_joined_from(self, before: Grouping, links: [Link]) -> Bool {
+  @group_of.size == before.group_of.size and every a in 0..@group_of.size {
+    every b in 0..@group_of.size { @together(a, b) == before.connects(links, a, b) }
+  }
 }
 
 // Also puts together the groups that have a link between their items.
@@ -67,9 +73,7 @@ pub fn Grouping.joined(self, links: [Link]) -> Grouping {
   }
 
   // It joins nothing that the links don't.
-  claim every a in 0..@group_of.size {
-    every b in 0..@group_of.size { result.together(a, b) == @connects(links, a, b) }
-  }
+  claim result.is_joined_from(self, links)
 
   var sets = graph.UnionFind.new()
   for at, link in links {

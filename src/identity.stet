@@ -4,7 +4,7 @@ import ./grouping { Grouping, Link }
 import ./lists { Row }
 import ./people { Mention }
 import ./problems { Problems }
-import ./questions { Choice, Inquiry, Question }
+import ./questions { Answers, Choice, Inquiry, Question }
 
 pub data Identities {
   guests: Grouping,       // of mentions
@@ -14,12 +14,45 @@ pub data Identities {
 
 data Doubt { link: Link, is_indirect: Bool, question: Question }
 
+// The families have answered "same" to the question about these two mentions.
+spec fn is_confirmed(rows: [Row], mentions: [Mention], answers: Answers, link: Link) -> Bool {
+  mentions.get(link.a) is some(a)
+    and mentions.get(link.b) is some(b)
+    and answers.get(question_id(rows, a, b)) == "same"
+}
+
+// Two mentions are one guest only if a chain leads from one to the other, where each step is
+// between namesakes at one address, or was confirmed by the families.
+pub spec fn merges_with_reason(
+  rows: [Row],
+  mentions: [Mention],
+  answers: Answers,
+  guests: Grouping,
+) -> Bool {
+  any certain: Grouping {
+    people.only_joins_namesakes(mentions, certain) and any confirmed: List<Link> {
+      guests.is_joined_from(certain, confirmed)
+        and every link in confirmed { is_confirmed(rows, mentions, answers, link) }
+    }
+  }
+}
+
 pub fn settle(rows: [Row], mentions: [Mention], edit inquiry: Inquiry) -> Identities {
   claim if succeeds { result.guests.group_of.size == mentions.size }
+  claim if succeeds {
+    merges_with_reason(rows, mentions, old inquiry.answers, result.guests)
+  }
+
+  // Until the families say "same" of someone, it takes the whole name and the address.
+  claim if succeeds and every _, answer in old inquiry.answers { answer != "same" } {
+    people.only_joins_namesakes(mentions, result.guests)
+  }
 
   certain = people.certain_matches(mentions)
   var same = List<Doubt>(), different = List<Doubt>(), unanswered = List<Doubt>()
   for doubt in find_doubts(rows, mentions, certain) {
+    invariant every each in same { is_confirmed(rows, mentions, inquiry.answers, each.link) }
+
     match inquiry.decision(doubt.question) {
       some(0) => same.push(doubt)
       some(_) => different.push(doubt)
@@ -27,7 +60,10 @@ pub fn settle(rows: [Row], mentions: [Mention], edit inquiry: Inquiry) -> Identi
     }
   }
 
-  guests = certain.joined(same.map(doubt => doubt.link))
+  confirmed = same.map(doubt => doubt.link)
+  guests = certain.joined(confirmed)
+  prove every link in confirmed { is_confirmed(rows, mentions, old inquiry.answers, link) }
+  prove merges_with_reason(rows, mentions, old inquiry.answers, guests)
   check_answers(rows, mentions, guests, same, different)
 
   // One answer can settle several doubts.
@@ -64,7 +100,17 @@ fn rows_sharing_guests(row_count: Size, mentions: [Mention], guests: Grouping) -
   Grouping.separate(row_count).joined(links)
 }
 
+spec fn asks_about_its_link(rows: [Row], mentions: [Mention], doubt: Doubt) -> Bool {
+  mentions.get(doubt.link.a) is some(a)
+    and mentions.get(doubt.link.b) is some(b)
+    and doubt.question.id == question_id(rows, a, b)
+    and doubt.question.choices.first() is some(choice)
+    and choice.answer == "same"
+}
+
 fn find_doubts(rows: [Row], mentions: [Mention], certain: Grouping) -> List<Doubt> {
+  claim every doubt in result { asks_about_its_link(rows, mentions, doubt) }
+
   var found = List<Doubt>(), seen = Set<Link>()
   for possible in doubts.possible_matches(rows, mentions) {
     groups = certain.between(possible.link)
@@ -114,10 +160,7 @@ fn check_answers(
 
 fn same_person(rows: [Row], a: Mention, b: Mention) -> Question {
   Question {
-    id: questions.id(
-      "person",
-      [a, b].map(each => "{rows[each.row].fingerprint}\t{each.position}").sorted(),
-    ),
+    id: question_id(rows, a, b),
     text: "Is {describe(rows, a)} the same person as {describe(rows, b)}?",
     choices: [
       Choice { answer: "same", meaning: "one guest, with the invitations from both rows" },
@@ -125,6 +168,13 @@ fn same_person(rows: [Row], a: Mention, b: Mention) -> Question {
     ],
     rows: [a.row, b.row],
   }
+}
+
+fn question_id(rows: [Row], a: Mention, b: Mention) -> Text {
+  questions.id(
+    "person",
+    [a, b].map(each => "{rows[each.row].fingerprint}\t{each.position}").sorted(),
+  )
 }
 
 fn describe(rows: [Row], mention: Mention) -> Text {

@@ -39,16 +39,11 @@ fn Mention.namesakes(self) -> Namesakes? {
   Namesakes { name: @person.name, role: @person.role, address: try @address }
 }
 
-// Groups the mentions that have the same full name at the same full address, unless something shows
-// that two people there have that name.
-pub fn certain_matches(mentions: [Mention]) -> Grouping {
-  claim result.group_of.size == mentions.size
-
-  // A shared surname or address never makes two people one: it takes the whole name and the
-  // address.
-  claim every a, first in mentions {
+// A shared surname or address never makes two people one: it takes the whole name and the address.
+pub spec fn only_joins_namesakes(mentions: [Mention], guests: Grouping) -> Bool {
+  guests.group_of.size == mentions.size and every a, first in mentions {
     every b, second in mentions {
-      if a != b and result.together(a, b) {
+      if a != b and guests.together(a, b) {
         first.person.name == second.person.name
           and first.person.name.size >= 2
           and first.address == second.address
@@ -56,6 +51,12 @@ pub fn certain_matches(mentions: [Mention]) -> Grouping {
       }
     }
   }
+}
+
+// Groups the mentions that have the same full name at the same full address, unless something shows
+// that two people there have that name.
+pub fn certain_matches(mentions: [Mention]) -> Grouping {
+  claim only_joins_namesakes(mentions, result)
 
   var by_name = Map<Namesakes, List<Mention>>()
   for mention in mentions {

@@ -20,8 +20,10 @@ pub fn id(topic: Str, subjects: [Text]) -> Text {
   "{topic}-{codec.hex(sha256.sha256(subjects.join("\n"))[..5])}"
 }
 
+pub type Answers = Map<Text, Text>  // by the question's id
+
 pub type Inquiry {
-  answers: Map<Text, Text> = Map(),
+  pub readonly answers: Answers = Map(),
   used: Set<Text> = Set(),
   pub readonly open: List<Question> = [],
   pub readonly suggestions: List<Question> = [],  // These don't hold up the printing.
@@ -52,6 +54,10 @@ pub fn Inquiry.add_answer(edit self, question_id: Str, answer: Str) {
 
 // Returns the position of the choice that the families made, if they've made one.
 pub fn Inquiry.decision(edit self, question: Question) -> Int? {
+  claim if succeeds and result is some(at) {
+    question.choices.get(at) is some(choice) and @answers.get(question.id) == choice.answer
+  }
+
   answer = copy try @answers.get(question.id)
   @used.add(question.id)
   question.choices.find_where(choice => choice.answer == answer) else {
