@@ -9,7 +9,8 @@ pub type Grouping { pub readonly group_of: List<Size>, pub readonly groups: List
   claim every group, items in @groups {
     every item in items { 0 <= item < @group_of.size and @group_of[item] == group }
   }
-  // It's only there once.
+  // It's only there once, and no group is empty.
+  claim every items in @groups { not items.is_empty() }
   claim every items in @groups {
     every at in 1..items.size { items[at - 1] < items[at] }
   }
@@ -19,6 +20,15 @@ pub data Link { a: Int, b: Int }
 pub fn Link.ordered(a: Int, b: Int) -> Link { Link { a: min(a, b), b: max(a, b) } }
 
 pub fn Grouping.together(self, a: Int, b: Int) -> Bool { @group_of[a] == @group_of[b] }
+
+// Says whether each of `finer`'s groups is wholly inside one of these.
+pub spec fn Grouping.keeps_together(self, finer: Grouping) -> Bool {
+  @group_of.size == finer.group_of.size and every a in 0..@group_of.size {
+    every b in 0..@group_of.size {
+      if finer.together(a, b) { @together(a, b) }
+    }
+  }
+}
 
 // Returns the groups of a link's items, lowest first.
 pub fn Grouping.between(self, link: Link) -> Link {
@@ -66,11 +76,7 @@ pub spec fn Grouping.is_joined_from(self, before: Grouping, links: [Link]) -> Bo
 pub fn Grouping.joined(self, links: [Link]) -> Grouping {
   claim result.group_of.size == @group_of.size
   claim every link in links { result.together(link.a, link.b) }
-  claim every a in 0..@group_of.size {
-    every b in 0..@group_of.size {
-      if @together(a, b) { result.together(a, b) }
-    }
-  }
+  claim result.keeps_together(self)
 
   // It joins nothing that the links don't.
   claim result.is_joined_from(self, links)

@@ -23,6 +23,11 @@ pub fn settle(
   known: Identities,
   edit inquiry: Inquiry,
 ) -> Households {
+  claim if succeeds {
+    result.envelopes.keeps_together(known.sharing)
+      and result.households.keeps_together(result.envelopes)
+  }
+
   var found = List<Doubt>()
   for link in doubts.neighbours(rows).keys().sorted_by(link => (link.a, link.b)) {
     if not is_worth_asking(rows[link.a], rows[link.b]) { continue }

@@ -37,8 +37,24 @@ pub spec fn merges_with_reason(
   }
 }
 
+// A guest's mentions are all in rows of one group.
+pub spec fn splits_no_guest(of_rows: Grouping, mentions: [Mention], guests: Grouping) -> Bool {
+  guests.group_of.size == mentions.size and every a, first in mentions {
+    every b, second in mentions {
+      if guests.together(a, b) {
+        of_rows.group_of.get(first.row) == of_rows.group_of.get(second.row)
+      }
+    }
+  }
+}
+
 pub fn settle(rows: [Row], mentions: [Mention], edit inquiry: Inquiry) -> Identities {
   claim if succeeds { result.guests.group_of.size == mentions.size }
+  claim if succeeds {
+    result.sharing.group_of.size == rows.size
+      and splits_no_guest(result.sharing, mentions, result.guests)
+  }
+
   claim if succeeds {
     merges_with_reason(rows, mentions, old inquiry.answers, result.guests)
   }
@@ -93,11 +109,21 @@ pub fn rows_of(mentions: [Mention], link: Link) -> Link {
 
 // A guest can only be on one envelope, and a row is never split, so these rows go together.
 fn rows_sharing_guests(row_count: Size, mentions: [Mention], guests: Grouping) -> Grouping {
+  proved require guests.group_of.size == mentions.size
+  claim result.group_of.size == row_count and splits_no_guest(result, mentions, guests)
+
   links = List.filled_by(mentions.size, at => {
     Link { a: mentions[at].row, b: mentions[guests.groups[guests.group_of[at]][0]].row }
   })
 
-  Grouping.separate(row_count).joined(links)
+  sharing = Grouping.separate(row_count).joined(links)
+  prove every at, mention in mentions {
+    sharing.together(links[at].a, links[at].b)
+      and links[at].a == mention.row
+      and links[at].b == mentions[guests.groups[guests.group_of[at]][0]].row
+  }
+
+  sharing
 }
 
 spec fn asks_about_its_link(rows: [Row], mentions: [Mention], doubt: Doubt) -> Bool {

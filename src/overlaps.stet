@@ -4,26 +4,37 @@ import ./households
 import ./identity
 import ./lists { Row }
 import ./people { Mention }
-import ./questions { Inquiry }
+import ./questions { Answers, Inquiry }
 
-pub data Overlaps {
-  rows: List<Row>,
-  mentions: List<Mention>,
-  guests: Grouping,      // of mentions
-  households: Grouping,  // of rows. An "and family" covers everyone in its household.
-  envelopes: Grouping,   // of rows. A household may have more than one.
-  named_in_household: List<Int>,
+pub type Overlaps {
+  pub readonly rows: List<Row>,
+  pub readonly mentions: List<Mention>,
+  pub readonly guests: Grouping,      // of mentions
+  pub readonly households: Grouping,  // of rows. An "and family" covers everyone in its household.
+  pub readonly envelopes: Grouping,   // of rows. A household may have more than one.
+  pub readonly named_in_household: List<Int>,
   // What `guests` and `households` would be if every open question joined what it asks about.
-  possible_guests: Grouping,
-  possible_households: Grouping,
+  pub readonly possible_guests: Grouping,
+  pub readonly possible_households: Grouping,
+}
+  // Everyone in the rows belongs to a guest, and every row to an envelope.
+  claim people.are_mentions_of(@mentions, @rows)
+  claim @guests.group_of.size == @mentions.size and @envelopes.group_of.size == @rows.size
+  // No guest is split between two envelopes, and no envelope between two households.
+  claim identity.splits_no_guest(@envelopes, @mentions, @guests)
+  claim @households.keeps_together(@envelopes)
+
+// Nobody was merged on a surname or an address alone, unless these answers say so.
+pub spec fn Overlaps.merges_only_as_told(self, answers: Answers) -> Bool {
+  identity.merges_with_reason(@rows, @mentions, answers, @guests)
+    and if every _, answer in answers { answer != "same" } {
+      people.only_joins_namesakes(@mentions, @guests)
+    }
 }
 
 pub fn find(take rows: List<Row>, edit inquiry: Inquiry) -> Overlaps {
-  // Every mention in the rows belongs to a guest, whatever was answered.
-  claim if succeeds {
-    result.mentions == people.mentions_in(old rows)
-      and result.guests.group_of.size == result.mentions.size
-  }
+  claim if succeeds { identical(result.rows, old rows) }
+  claim if succeeds { result.merges_only_as_told(old inquiry.answers) }
 
   mentions = people.mentions_in(rows)
   known = identity.settle(rows, mentions, edit inquiry)

@@ -7,17 +7,57 @@ import ./wedding { Bearer }
 // A person as one row has them. A guest is one or more mentions.
 pub data Mention { row: Int, position: Int, person: Person, address: Text? }
 
-pub fn mentions_in(rows: [Row]) -> List<Mention> {
-  // Nobody in a row is skipped.
-  claim every at, row in rows {
-    every person in row.party.people {
-      any mention in result { mention.row == at and mention.person == person }
+// Each person in a row has one mention, with that row's address, and there are no others.
+pub spec fn are_mentions_of(mentions: [Mention], rows: [Row]) -> Bool {
+  are_distinct(mentions)
+    and every mention in mentions { is_from(mention, rows) }
+    and every at, row in rows { has_first_people(mentions, at, row.party.people.size) }
+}
+
+spec fn has_first_people(mentions: [Mention], row: Int, count: Int) -> Bool {
+  every position in 0..count {
+    any mention in mentions { mention.row == row and mention.position == position }
+  }
+}
+
+spec fn is_from(mention: Mention, rows: [Row]) -> Bool {
+  rows.get(mention.row) is some(row)
+    and row.party.people.get(mention.position) == mention.person
+    and row.address.keys.last() == mention.address
+}
+
+spec fn are_distinct(mentions: [Mention]) -> Bool {
+  every at, mention in mentions {
+    every other in mentions[..at] {
+      other.row != mention.row or other.position != mention.position
     }
   }
+}
+
+pub fn mentions_in(rows: [Row]) -> List<Mention> {
+  claim are_mentions_of(result, rows)
 
   var mentions = List<Mention>()
   for at, row in rows {
+    invariant are_distinct(mentions)
+    invariant every mention in mentions { is_from(mention, rows) and mention.row < at }
+    invariant every done in 0..at {
+      has_first_people(mentions, done, rows[done].party.people.size)
+    }
+
     for position, person in row.party.people {
+      invariant are_distinct(mentions)
+      invariant every mention in mentions {
+        is_from(mention, rows)
+          and (mention.row < at or (mention.row == at and mention.position < position))
+      }
+
+      invariant every done in 0..at {
+        has_first_people(mentions, done, rows[done].party.people.size)
+      }
+
+      invariant has_first_people(mentions, at, position)
+
       mentions.push(Mention { row: at, position, person, address: row.address.key() })
     }
   }
