@@ -17,41 +17,90 @@ spec fn appearances(envelopes: [Envelope], mention: Int) -> Int {
   envelopes.sum(envelope => envelope.guests.count(guest => guest.mentions.has(mention)))
 }
 
-spec fn keeps_invitations(found: Overlaps, guest: Guest) -> Bool {
-  every at in guest.mentions {
+// A row of this row's household invites its family to the ceremony.
+pub spec fn is_family_invited(found: Overlaps, row: Int, ceremony: Int) -> Bool {
+  any at, other in found.rows {
+    found.households.group_of.get(at) == found.households.group_of.get(row)
+      and other.party.family is not none
+      and other.ceremonies.has(ceremony)
+  }
+}
+
+// A row that names this guest invites them to the ceremony, or their household's family is invited.
+pub spec fn is_invited(found: Overlaps, guest: [Int], ceremony: Int) -> Bool {
+  any at in guest {
     found.mentions.get(at) is some(mention)
       and found.rows.get(mention.row) is some(row)
-      and every ceremony in row.ceremonies { guest.ceremonies.has(ceremony) }
+      and (row.ceremonies.has(ceremony) or is_family_invited(found, mention.row, ceremony))
+  }
+}
+
+// The guest is one whole person, all of whose rows are on this envelope. They have the invitations
+// that the lists give them, and no others.
+spec fn belongs(found: Overlaps, guest: Guest, rows: [Int]) -> Bool {
+  found.guests.groups.has(guest.mentions)
+    and every at in guest.mentions {
+      found.mentions.get(at) is some(mention) and rows.has(mention.row)
+    }
+    and every ceremony: Int {
+      guest.ceremonies.has(ceremony) == is_invited(found, guest.mentions, ceremony)
+    }
+}
+
+// The envelope has its household's family invitations if one of its rows has a family, and
+// otherwise none.
+spec fn has_its_family(found: Overlaps, envelope: Envelope) -> Bool {
+  every ceremony: Int {
+    envelope.family_ceremonies.has(ceremony) == any at in envelope.rows {
+      found.rows.get(at) is some(row)
+        and row.party.family is not none
+        and is_family_invited(found, at, ceremony)
+    }
+  }
+}
+
+pub spec fn are_filled(found: Overlaps, envelopes: [Envelope]) -> Bool {
+  envelopes.size == found.envelopes.groups.size and every at, envelope in envelopes {
+    envelope.rows == found.envelopes.groups[at]
+      and has_its_family(found, envelope)
+      and every guest in envelope.guests { belongs(found, guest, envelope.rows) }
   }
 }
 
 pub fn fill(found: Overlaps) -> List<Envelope> {
   // Everyone that a list names is on exactly one envelope, once.
-  claim every mention in 0..found.guests.group_of.size { appearances(result, mention) == 1 }
+  claim every mention in 0..found.mentions.size { appearances(result, mention) == 1 }
 
-  // They keep each invitation that any row gave them.
-  claim every envelope in result {
-    every guest in envelope.guests { keeps_invitations(found, guest) }
-  }
+  // It's their own row's envelope, and they and the families have just what they were invited to.
+  claim are_filled(found, result)
 
   by_household = found.households.groups.map(rows => family_ceremonies(found.rows, rows))
+  prove every row, household in found.households.group_of {
+    every ceremony: Int {
+      by_household[household].has(ceremony) == is_family_invited(found, row, ceremony)
+    }
+  }
+
   var envelopes = found.envelopes.groups.map(rows => {
     has_family = rows.any(row => found.rows[row].has_family())
     shared = by_household[found.households.group_of[rows[0]]]
     Envelope { rows, guests: [], family_ceremonies: if has_family { shared } else { Set() } }
   })
 
+  prove every envelope in envelopes { has_its_family(found, envelope) }
+
   for done, mentions in found.guests.groups {
     invariant every mention, guest in found.guests.group_of {
       appearances(envelopes, mention) == if guest < done { 1 } else { 0 }
     }
 
-    invariant every envelope in envelopes {
-      every guest in envelope.guests { keeps_invitations(found, guest) }
-    }
+    invariant are_filled(found, envelopes)
 
     row = found.mentions[mentions[0]].row
     guest = invite(found, mentions, by_household[found.households.group_of[row]])
+    prove every at in mentions { found.envelopes.together(found.mentions[at].row, row) }
+    prove every at in mentions { found.households.together(found.mentions[at].row, row) }
+    prove belongs(found, guest, found.envelopes.groups[found.envelopes.group_of[row]])
     envelopes[found.envelopes.group_of[row]].guests.push(guest)
   }
 
@@ -59,6 +108,12 @@ pub fn fill(found: Overlaps) -> List<Envelope> {
 }
 
 fn family_ceremonies(rows: [Row], household: [Int]) -> Set<Int> {
+  claim every ceremony: Int {
+    result.has(ceremony) == any at in household {
+      rows.get(at) is some(row) and row.party.family is not none and row.ceremonies.has(ceremony)
+    }
+  }
+
   var ceremonies = Set<Int>()
   for row in household {
     if rows[row].has_family() { ceremonies.add_all(rows[row].ceremonies) }
@@ -68,7 +123,15 @@ fn family_ceremonies(rows: [Row], household: [Int]) -> Set<Int> {
 }
 
 fn invite(found: Overlaps, mentions: [Int], with_family: Set<Int>) -> Guest {
-  claim result.mentions == mentions and keeps_invitations(found, result)
+  claim result.mentions == mentions
+  claim every ceremony: Int {
+    result.ceremonies.has(ceremony)
+      == (with_family.has(ceremony) or any at in mentions {
+        found.mentions.get(at) is some(mention)
+          and found.rows.get(mention.row) is some(row)
+          and row.ceremonies.has(ceremony)
+      })
+  }
 
   var ceremonies = copy with_family
   for mention in mentions {
