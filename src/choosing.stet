@@ -8,6 +8,8 @@ import ./wording
 
 // Returns the mention whose wording is printed for a guest.
 pub fn name(found: Overlaps, guest: Guest, wedding: Wedding, edit inquiry: Inquiry) -> Int {
+  claim if succeeds { guest.mentions.has(result) }
+
   choices = wording.name_choices(found, guest, wedding)
   options = choices.map(at => {
     mention = found.mentions[at]

@@ -3,12 +3,15 @@ import ./envelopes { Envelope, Guest }
 import ./lists { Row }
 import ./overlaps { Overlaps }
 import ./party { Person }
+import ./people { Mention }
 import ./splitting { essential_words }
 import ./wedding { Wedding }
 
 // Returns the mentions whose wording could be printed for a guest, best first. One is left out only
 // if another has all of its words, so "Dr. Anil Rao" replaces "Anil Rao" but not "Shri Anil Rao".
 pub fn name_choices(found: Overlaps, guest: Guest, wedding: Wedding) -> List<Int> {
+  claim every at in result { guest.mentions.has(at) }
+
   // Taking names from the row with the most people keeps "Mr. & Mrs. Anil Rao" in one piece.
   ranked = guest.mentions.sorted_by(at => -found.rows[found.mentions[at].row].party.people.size)
   fullest(
@@ -57,9 +60,28 @@ fn family_phrase(found: Overlaps, row: Int, unnamed: Int?) -> Text? {
   if left >= size { family.text } else if left > 0 { " +{left}" } else { none }
 }
 
+// The wording has a mention's text as it was written. That may be within all of its row's names,
+// as "Mr. Anil Rao" is in "Mr. & Mrs. Anil Rao", or within a whole row that has the same text.
+pub spec fn carries(text: [u8], found: Overlaps, envelope: Envelope, name: Int) -> Bool {
+  found.mentions.get(name) is some(mention)
+    and (has_own_words(text, found, mention) or any at in envelope.rows {
+      found.rows.get(at) is some(row)
+        and text == row.text
+        and any person in row.party.people { person.text == mention.person.text }
+    })
+}
+
+spec fn has_own_words(text: [u8], found: Overlaps, mention: Mention) -> Bool {
+  text.contains(mention.person.text)
+    or (found.rows.get(mention.row) is some(row) and text.contains(row.party.people_text))
+}
+
 // `names` has the mention to print for each guest, and `family` may be empty.
 pub fn compose(found: Overlaps, envelope: Envelope, names: [Int], family: Str) -> Text {
+  claim every name in names { carries(result, found, envelope, name) }
+
   texts = names.map(at => found.mentions[at].person.text).sorted()
+  prove every at in names { texts.has(found.mentions[at].person.text) }
   whole = envelope.rows.first_where(row => has_exactly(found.rows[row], texts, family))
   if whole is some(row) and not has_names_first(found.rows[row]) { return found.rows[row].text }
   names_first(found, names, family)
@@ -67,6 +89,10 @@ pub fn compose(found: Overlaps, envelope: Envelope, names: [Int], family: Str) -
 
 // Says whether a row has these names, which are sorted, and this family.
 fn has_exactly(row: Row, names: [Text], family: Str) -> Bool {
+  claim if result {
+    every name in names { row.party.people.any(person => person.text == name) }
+  }
+
   row.party.people.map(person => person.text).sorted() == names
     and essential_words(row.party.family?.text else "") == essential_words(family)
 }
@@ -78,12 +104,20 @@ fn has_names_first(row: Row) -> Bool {
 }
 
 fn names_first(found: Overlaps, names: [Int], family: Str) -> Text {
+  claim every at in names { has_own_words(result, found, found.mentions[at]) }
+
   if names.is_empty() { return family.trim_prefix(" & ") }
 
   // A row whose names are all printed keeps its own wording.
   by_row = names.group_by(at => found.mentions[at].row)
-  var pieces = List<Piece>()
-  for at in names {
+  var pieces = List<Piece>(), whole_rows = Set<Int>()
+  for done, at in names {
+    invariant every earlier in names[..done] { has_piece(pieces, found, found.mentions[earlier]) }
+    invariant every whole in whole_rows {
+      found.rows.get(whole) is some(row)
+        and pieces.any(piece => piece.text == row.party.people_text)
+    }
+
     mention = found.mentions[at]
     row = found.rows[mention.row].party
     if by_row[mention.row].size < row.people.size {
@@ -94,25 +128,52 @@ fn names_first(found: Overlaps, names: [Int], family: Str) -> Text {
       }
 
       pieces.push(Piece { text: mention.person.text, joiner, people: 1 })
-    } else if by_row[mention.row][0] == at {
+    } else if whole_rows.add(mention.row) {
       pieces.push(Piece { text: row.people_text, joiner: none, people: row.people.size })
     }
   }
 
-  join(pieces) + family
+  joined = join(pieces)
+  prove every piece in pieces { (joined + family).contains(piece.text) } by {
+    adding_keeps(joined, family, piece.text)
+  }
+
+  joined + family
+}
+
+spec fn has_piece(pieces: [Piece], found: Overlaps, mention: Mention) -> Bool {
+  any piece in pieces {
+    piece.text == mention.person.text
+      or (found.rows.get(mention.row) is some(row) and piece.text == row.party.people_text)
+  }
 }
 
 // `joiner` is set if the piece makes no sense without its own, as in " +1".
 data Piece { text: Text, joiner: Text?, people: Int }
 
 fn join(pieces: [Piece]) -> Text {
+  claim every piece in pieces { result.contains(piece.text) }
+
   last_joiner = if pieces.all(piece => piece.people == 1) { " & " } else { ", " }
   var text = ""
   for at, piece in pieces {
+    invariant every done in pieces[..at] { text.contains(done.text) }
+
     usual = if at == pieces.size - 1 { last_joiner } else { ", " }
     if at > 0 { text.add(piece.joiner else usual) }
+    proof adding_shows(text, piece.text)
     text.add(piece.text)
   }
 
   text
+}
+
+proof fn adding_keeps(text: [u8], added: [u8], part: [u8]) {
+  claim if text.contains(part) { (text + added).contains(part) }
+}
+
+proof fn adding_shows(text: [u8], added: [u8]) {
+  claim (text + added).contains(added)
+
+  prove appears_at(text + added, added, text.size)
 }
