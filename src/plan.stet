@@ -1,4 +1,5 @@
 // The whole job: from the rows of both lists to what the printer needs.
+import ./cards { Card }
 import ./choosing
 import ./envelopes { Envelope }
 import ./families
@@ -9,9 +10,6 @@ import ./questions { Inquiry, Question }
 import ./range { Range }
 import ./wedding { Wedding }
 import ./wording
-
-// `only_for` is empty if the card is for everyone on the envelope.
-pub data Card { ceremony: Text, only_for: List<Text> }
 
 pub data Printed {
   wording: Text,
@@ -81,25 +79,7 @@ fn prepare(
   Printed {
     wording: wording.compose(found, envelope, names, family),
     address: choosing.address(found, envelope, edit inquiry),
-    cards: cards(found, envelope, names, wedding.ceremonies),
+    cards: cards.for_envelope(found, envelope, names, wedding),
     places: envelope.rows.map(row => found.rows[row].place),
   }
-}
-
-fn cards(found: Overlaps, envelope: Envelope, names: [Int], ceremonies: [Text]) -> List<Card> {
-  var needed = List<Card>()
-  for ceremony, name in ceremonies {
-    if not envelope.needs_card(ceremony) { continue }
-    var invited = List<Text>()
-    for at, guest in envelope.guests {
-      if guest.ceremonies.has(ceremony) { invited.push(found.mentions[names[at]].person.label()) }
-    }
-
-    is_for_family =
-      envelope.family_ceremonies.is_empty() or envelope.family_ceremonies.has(ceremony)
-    if is_for_family and invited.size == envelope.guests.size { invited.clear() }
-    needed.push(Card { ceremony: name, only_for: invited })
-  }
-
-  needed
 }

@@ -1,6 +1,7 @@
 // Writes a plan out for people to read.
 import unicode
-import ./plan { Card, Plan, Printed }
+import ./cards { Card }
+import ./plan { Plan, Printed }
 import ./questions { Question }
 
 pub fn text(plan: Plan) -> Text {

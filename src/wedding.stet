@@ -10,21 +10,24 @@ pub fn Bearer.rules_out(self, other: Bearer) -> Bool {
   (self, other) is (:man, :woman) | (:woman, :man)
 }
 
-pub data Wedding {
+pub type Wedding {
   // The names to print. Elsewhere, a ceremony is a position in this list.
-  ceremonies: List<Text> = [],
-  ceremony_by_name: Map<List<Text>, Int> = Map(),
-  spellings: Spellings = Spellings.new(),
-  honorifics: Map<Text, Bearer> = Map(),
-  suffixes: Set<Text> = Set(),
-  abbreviations: Set<Text> = Set(),  // the suffixes that are written like "BTech" or "B.Tech"
-  long_surnames: List<List<Text>> = [],
-  family_phrases: Set<List<Text>> = Set(),
-  most_family_words: Size = 0,  // in one phrase
-  companions: Set<Text> = Set(),
+  pub readonly ceremonies: List<Text> = [],
+  pub readonly ceremony_by_name: Map<List<Text>, Int> = Map(),
+  pub readonly spellings: Spellings = Spellings.new(),
+  pub readonly honorifics: Map<Text, Bearer> = Map(),
+  pub readonly suffixes: Set<Text> = Set(),
+  // the suffixes that are written like "BTech" or "B.Tech"
+  pub readonly abbreviations: Set<Text> = Set(),
+  pub readonly long_surnames: List<List<Text>> = [],
+  pub readonly family_phrases: Set<List<Text>> = Set(),
+  pub readonly most_family_words: Size = 0,  // in one phrase
+  pub readonly companions: Set<Text> = Set(),
   // How many people "and family" is assumed to add to a row.
-  family_size: Range = Range.exactly(0),
+  pub readonly family_size: Range = Range.exactly(0),
 }
+  // A card says only a ceremony's name, so no two ceremonies have the same one.
+  claim every at, name in @ceremonies { not @ceremonies[..at].has(name) }
 
 // "Jr." and "Sr." come after a name as an honorific does, but they're part of it.
 pub fn is_generation(key: Str) -> Bool { key is "jr" | "sr" }
@@ -143,6 +146,7 @@ fn Wedding.add_honorifics(edit self, value: Str, bearer: Bearer) {
 
 fn Wedding.add_ceremony(edit self, names: [Text]) {
   ceremony = @ceremonies.size
+  if @ceremonies.has(names[0]) { fail name_is_taken(names[0]) }
   @ceremonies.push(names[0])
   for name in names {
     if words.keys(name) == ["all"] {
@@ -150,9 +154,13 @@ fn Wedding.add_ceremony(edit self, names: [Text]) {
     }
 
     if @ceremony_by_name.get_or_insert(words.keys(name), ceremony) != ceremony {
-      fail Mistake { message: "\"{name}\" is already the name of another ceremony" }
+      fail name_is_taken(name)
     }
   }
+}
+
+fn name_is_taken(name: Str) -> Mistake {
+  Mistake { message: "\"{name}\" is already the name of another ceremony" }
 }
 
 fn Wedding.add_spellings(edit self, variants: [Text]) {

@@ -38,4 +38,9 @@ test "every mistake is reported" {
   expect parse(text) fails Problems { messages: found } and found == messages
 }
 
+test "a ceremony can't be given twice" {
+  expect parse("ceremony: Wedding\nceremony: Wedding") fails Problems { messages }
+    and messages == [`line 2: "Wedding" is already the name of another ceremony`]
+}
+
 expect parse("") fails Problems { .. }
