@@ -14,11 +14,15 @@ pub spec fn are_those_needed(listed: [Card], envelope: Envelope, ceremonies: [Te
 }
 
 // The label is how a card speaks of this mention.
-pub spec fn is_label(label: [u8], found: Overlaps, name: Int?) -> Bool {
+spec fn is_label(label: [u8], found: Overlaps, name: Int?) -> Bool {
   name is some(at) and found.mentions.get(at) is some(mention) and match mention.person.role {
     :companion(word) => label == "the ".bytes + word.bytes
     else => label == mention.person.text.bytes
   }
+}
+
+pub spec fn is_for(card: Card, found: Overlaps, name: Int) -> Bool {
+  card.only_for.is_empty() or any label in card.only_for { is_label(label, found, name) }
 }
 
 // A card's note leaves out no guest who is invited, and names nobody who isn't.

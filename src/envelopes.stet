@@ -1,4 +1,6 @@
 // Puts each guest on an envelope, combines their invitations, and counts the insert cards.
+part proofs/envelopes
+
 import ./lists { Row }
 import ./overlaps { Overlaps }
 
@@ -59,11 +61,32 @@ spec fn has_its_family(found: Overlaps, envelope: Envelope) -> Bool {
   }
 }
 
+pub spec fn is_filled(found: Overlaps, envelope: Envelope) -> Bool {
+  found.envelopes.groups.has(envelope.rows)
+    and has_its_family(found, envelope)
+    and every guest in envelope.guests { belongs(found, guest, envelope.rows) }
+}
+
 pub spec fn are_filled(found: Overlaps, envelopes: [Envelope]) -> Bool {
   envelopes.size == found.envelopes.groups.size and every at, envelope in envelopes {
-    envelope.rows == found.envelopes.groups[at]
-      and has_its_family(found, envelope)
-      and every guest in envelope.guests { belongs(found, guest, envelope.rows) }
+    envelope.rows == found.envelopes.groups[at] and is_filled(found, envelope)
+  }
+}
+
+// The mention is a guest on the envelope that its row is on.
+pub spec fn is_placed(found: Overlaps, envelopes: [Envelope], at: Int) -> Bool {
+  found.mentions.get(at) is some(mention)
+    and found.envelopes.group_of.get(mention.row) is some(own)
+    and envelopes.get(own) is some(envelope)
+    and any guest in envelope.guests { guest.mentions.has(at) }
+}
+
+// One of these rows has someone who is invited, by the row itself or by its household's family.
+pub spec fn need_card(found: Overlaps, rows: [Int], ceremony: Int) -> Bool {
+  any at in rows {
+    found.rows.get(at) is some(row)
+      and (row.party.people.size > 0 or row.party.family is not none)
+      and (row.ceremonies.has(ceremony) or is_family_invited(found, at, ceremony))
   }
 }
 
@@ -72,7 +95,15 @@ pub fn fill(found: Overlaps) -> List<Envelope> {
   claim every mention in 0..found.mentions.size { appearances(result, mention) == 1 }
 
   // It's their own row's envelope, and they and the families have just what they were invited to.
+  claim every mention in 0..found.mentions.size { is_placed(found, result, mention) }
   claim are_filled(found, result)
+
+  // So an envelope needs a card just when the lists say that it does.
+  claim every envelope in result {
+    every ceremony: Int {
+      envelope.needs_card(ceremony) == need_card(found, envelope.rows, ceremony)
+    }
+  }
 
   by_household = found.households.groups.map(rows => family_ceremonies(found.rows, rows))
   prove every row, household in found.households.group_of {
@@ -94,6 +125,10 @@ pub fn fill(found: Overlaps) -> List<Envelope> {
       appearances(envelopes, mention) == if guest < done { 1 } else { 0 }
     }
 
+    invariant every mention, guest in found.guests.group_of {
+      if guest < done { is_placed(found, envelopes, mention) }
+    }
+
     invariant are_filled(found, envelopes)
 
     row = found.mentions[mentions[0]].row
@@ -102,6 +137,14 @@ pub fn fill(found: Overlaps) -> List<Envelope> {
     prove every at in mentions { found.households.together(found.mentions[at].row, row) }
     prove belongs(found, guest, found.envelopes.groups[found.envelopes.group_of[row]])
     envelopes[found.envelopes.group_of[row]].guests.push(guest)
+  }
+
+  prove every at, envelope in envelopes {
+    every ceremony: Int {
+      envelope.needs_card(ceremony) == need_card(found, envelope.rows, ceremony)
+    }
+  } by {
+    needs_what_its_rows_do(found, envelopes, at)
   }
 
   envelopes

@@ -1,4 +1,6 @@
 // The whole job: from the rows of both lists to what the printer needs.
+part proofs/plan
+
 import ./cards { Card }
 import ./choosing
 import ./envelopes { Envelope }
@@ -29,11 +31,93 @@ pub data Plan {
   questions: List<Question>,
   suggestions: List<Question>,  // Answers to these would narrow the headcount.
   unused_answers: List<Text>,
+  overlaps: ProofOnly<Overlaps>,  // who was taken to be who, for the claims to speak of
 }
 
 pub fn Plan.is_ready(self) -> Bool { @questions.is_empty() }
 
+// The envelope has the guest's text from one of their rows. They have a card for each of their
+// invitations, and a card for any other ceremony says that it's only for certain guests.
+spec fn serves(
+  envelope: Printed,
+  found: Overlaps,
+  rows: [Int],
+  guest: [Int],
+  ceremonies: [Text],
+) -> Bool {
+  any name in guest {
+    wording.carries(envelope.wording, found, rows, name) and every ceremony, title in ceremonies {
+      if envelopes.is_invited(found, guest, ceremony) {
+        any card in envelope.cards { card.ceremony == title and cards.is_for(card, found, name) }
+      } else {
+        every card in envelope.cards { card.ceremony != title or not card.only_for.is_empty() }
+      }
+    }
+  }
+}
+
+spec fn serves_everyone(printed: [Printed], found: Overlaps, ceremonies: [Text]) -> Bool {
+  every at, mention in found.mentions {
+    found.envelopes.group_of.get(mention.row) is some(own)
+      and printed.get(own) is some(envelope)
+      and serves(
+        envelope,
+        found,
+        found.envelopes.groups[own],
+        found.guests.groups[found.guests.group_of[at]],
+        ceremonies,
+      )
+  }
+}
+
+spec fn cards_for(envelope: Printed, title: Text) -> Int {
+  envelope.cards.count(card => card.ceremony == title)
+}
+
+spec fn Plan.lists_each_row_once(self) -> Bool {
+  @envelopes.size == @overlaps.envelopes.groups.size
+    and every at, rows in @overlaps.envelopes.groups { has_places(@envelopes[at], @overlaps, rows) }
+}
+
+spec fn has_places(envelope: Printed, found: Overlaps, rows: [Int]) -> Bool {
+  envelope.places.size == rows.size and every at, place in envelope.places {
+    found.rows.get(rows[at]) is some(row) and row.place == place
+  }
+}
+
 pub fn make(take rows: List<Row>, wedding: Wedding, take inquiry: Inquiry) -> Plan {
+  claim if succeeds {
+    identical(result.overlaps.rows, old rows) and result.ceremonies == wedding.ceremonies
+  }
+
+  // A shared surname or address alone never merges two people.
+  claim if succeeds { result.overlaps.merges_only_as_told((old inquiry).answers) }
+
+  // Each row is on exactly one envelope.
+  claim if succeeds { result.lists_each_row_once() }
+
+  // That envelope has the text and the cards of everyone whom the row names.
+  claim if succeeds {
+    serves_everyone(result.envelopes, result.overlaps, result.ceremonies)
+  }
+
+  // An envelope lists one card for a ceremony if it needs one, and otherwise none.
+  claim if succeeds {
+    every at, own in result.overlaps.envelopes.groups {
+      every ceremony, title in result.ceremonies {
+        cards_for(result.envelopes[at], title)
+          == Int(envelopes.need_card(result.overlaps, own, ceremony))
+      }
+    }
+  }
+
+  // The cards under the envelopes add up to the quantities to print.
+  claim if succeeds {
+    result.inserts.size == result.ceremonies.size and every ceremony, title in result.ceremonies {
+      result.inserts[ceremony] == result.envelopes.sum(envelope => cards_for(envelope, title))
+    }
+  }
+
   found = overlaps.find(rows, edit inquiry)
   filled = envelopes.fill(found)
   unnamed =
@@ -43,14 +127,13 @@ pub fn make(take rows: List<Row>, wedding: Wedding, take inquiry: Inquiry) -> Pl
     prepare(found, envelope, unnamed[household], wedding, edit inquiry)
   })
 
-  // An answer can bring a family's invitations to every envelope in its household.
-  for question in inquiry.open {
-    for row in question.rows.flat_map(
-      row => found.households.groups[found.households.group_of[row]]
-    ) {
-      printed[found.envelopes.group_of[row]].waits_for.push_unique(question.id)
-    }
+  hold(edit printed, found, inquiry.open)
+  prove every at, envelope in filled {
+    is_printed(printed[at], found, envelope, wedding.ceremonies)
   }
+
+  proof everyone_is_served(printed, found, filled, wedding.ceremonies)
+  proof cards_add_up(printed, found, filled, wedding.ceremonies)
 
   sizes = families.by_household(found, unnamed, wedding.family_size, edit inquiry)
   all = List.filled_by(wedding.ceremonies.size, ceremony => ceremony)
@@ -64,7 +147,36 @@ pub fn make(take rows: List<Row>, wedding: Wedding, take inquiry: Inquiry) -> Pl
     questions: inquiry.open,
     suggestions: inquiry.suggestions,
     unused_answers: inquiry.unused(),
+    overlaps: proof_only(found),
   }
+}
+
+// An answer can bring a family's invitations to every envelope in its household.
+fn hold(edit printed: List<Printed>, found: Overlaps, open: [Question]) {
+  claim printed.size == old printed.size and every at, envelope in old printed {
+    printed[at] == Printed { ..envelope, waits_for: printed[at].waits_for }
+  }
+
+  for question in open {
+    for row in question.rows.flat_map(
+      row => found.households.groups[found.households.group_of[row]]
+    ) {
+      printed[found.envelopes.group_of[row]].waits_for.push_unique(question.id)
+    }
+  }
+}
+
+spec fn is_printed(
+  printed: Printed,
+  found: Overlaps,
+  envelope: Envelope,
+  ceremonies: [Text],
+) -> Bool {
+  has_places(printed, found, envelope.rows)
+    and cards.are_those_needed(printed.cards, envelope, ceremonies)
+    and every guest in envelope.guests {
+      serves(printed, found, envelope.rows, guest.mentions, ceremonies)
+    }
 }
 
 fn prepare(
@@ -74,12 +186,23 @@ fn prepare(
   wedding: Wedding,
   edit inquiry: Inquiry,
 ) -> Printed {
+  proved require envelopes.is_filled(found, envelope)
+  claim if succeeds { is_printed(result, found, envelope, wedding.ceremonies) }
+
   names = envelope.guests.map(guest => choosing.name(found, guest, wedding, edit inquiry))
   family = choosing.family(found, envelope, unnamed, edit inquiry)
-  Printed {
+  printed = Printed {
     wording: wording.compose(found, envelope, names, family),
     address: choosing.address(found, envelope, edit inquiry),
     cards: cards.for_envelope(found, envelope, names, wedding),
     places: envelope.rows.map(row => found.rows[row].place),
   }
+
+  prove every at, guest in envelope.guests {
+    serves(printed, found, envelope.rows, guest.mentions, wedding.ceremonies)
+  } by {
+    guest_is_served(printed, found, envelope, names, wedding, at)
+  }
+
+  printed
 }

@@ -62,9 +62,9 @@ fn family_phrase(found: Overlaps, row: Int, unnamed: Int?) -> Text? {
 
 // The wording has a mention's text as it was written. That may be within all of its row's names,
 // as "Mr. Anil Rao" is in "Mr. & Mrs. Anil Rao", or within a whole row that has the same text.
-pub spec fn carries(text: [u8], found: Overlaps, envelope: Envelope, name: Int) -> Bool {
+pub spec fn carries(text: [u8], found: Overlaps, rows: [Int], name: Int) -> Bool {
   found.mentions.get(name) is some(mention)
-    and (has_own_words(text, found, mention) or any at in envelope.rows {
+    and (has_own_words(text, found, mention) or any at in rows {
       found.rows.get(at) is some(row)
         and text == row.text
         and any person in row.party.people { person.text == mention.person.text }
@@ -78,7 +78,7 @@ spec fn has_own_words(text: [u8], found: Overlaps, mention: Mention) -> Bool {
 
 // `names` has the mention to print for each guest, and `family` may be empty.
 pub fn compose(found: Overlaps, envelope: Envelope, names: [Int], family: Str) -> Text {
-  claim every name in names { carries(result, found, envelope, name) }
+  claim every name in names { carries(result, found, envelope.rows, name) }
 
   texts = names.map(at => found.mentions[at].person.text).sorted()
   prove every at in names { texts.has(found.mentions[at].person.text) }
