@@ -2,9 +2,10 @@
 import sim
 import ./helpers { planned, read_rows, row, sample_wedding }
 import ./lists
+import ./model { Invitation, Model, Outcome, VagueEntry }
 import ./plan { Plan }
 import ./problems { Problems }
-import ./questions { Inquiry }
+import ./questions { Inquiry, Question }
 import ./wedding
 
 // Each of these is a different person at each address. `variant` is another way to write the name.
@@ -18,12 +19,6 @@ table Someone | honorific: Str | written: Str  | variant: Str {
 table Place | written: Str             | variant: Str {
   pune      | "12 MG Road, Pune"       | "12, M.G. Rd Pune"
   kolkata   | "7 Park Street, Kolkata" | "7 park street kolkata"
-}
-
-table Invitation | text: Str {
-  mehndi         | "Mehndi"
-  wedding        | "Wedding"
-  both           | "Sangeet, Wedding"
 }
 
 data Entry {
@@ -118,34 +113,6 @@ test "a draft matches a plain model" (drawn: List<Entry>) {
   })
 }
 
-// Wordings that leave as much doubt as possible.
-table Vague    | text: Str {
-  full         | "Shri Anil Rao"
-  initial      | "A. Rao"
-  surname      | "Mr. Rao"
-  couple       | "Mr. & Mrs. Anil Rao"
-  named_couple | "Anil & Sita Rao"
-  with_wife    | "Anil Rao and wife"
-  with_guest   | "Ravi Rao +1"
-  three        | "Anil Rao, Sita Rao & Ravi Rao"
-  son          | "Ravi Rao"
-  family       | "Anil Rao and family"
-  sons_family  | "Ravi Rao sah parivar"
-  stated       | "Sita Rao +2"
-  kids         | "Anil Rao and 2 kids"
-  friends      | "Anil Rao & Ravi Rao with 3 friends"
-  nobody       | "The Rao family"
-}
-
-table Address | text: Str {
-  full        | "12 MG Road, Pune"
-  short       | "12 MG Road"
-  other       | "7 Park Street, Kolkata"
-  missing     | ""
-}
-
-data VagueEntry { is_first_list: Bool, wording: Vague, address: Address, invitation: Invitation }
-
 fn vague_list(entries: [VagueEntry], is_first_list: Bool) -> Text {
   entries
     .filter(entry => entry.is_first_list == is_first_list)
@@ -169,41 +136,92 @@ fn expect_cards(made: Plan, places: [(Text, Invitation)]) {
   })
 }
 
-test "whatever is answered, no card is lost and the headcount only narrows" (
-  drawn: List<VagueEntry>,
-) {
-  entries = drawn.first_items(6)
+fn expect_outcome(made: Plan, expected: Outcome, places: [(Text, Invitation)]) {
+  expect_cards(made, places)
+  expect made.envelopes.map(envelope => envelope.places)
+    == expected.envelopes().map(rows => rows.map(at => places[at].0))
+  if not made.is_ready() { return }
+  expect made.headcounts.map(range => (range.low, range.high))
+    == made.ceremonies.map(ceremony => expected.headcount([ceremony]))
+  expect (made.everyone.low, made.everyone.high) == expected.headcount(made.ceremonies)
+}
+
+fn expect_narrower(before: Plan, after: Plan) {
+  ranges = before.headcounts + [before.everyone]
+  for at, range in after.headcounts + [after.everyone] {
+    expect ranges[at].low <= range.low <= range.high <= ranges[at].high
+  }
+}
+
+fn answers_in_any_order(question: Question) -> List<Text> {
+  answers = if question.choices.is_empty() {
+    List.filled_by(5, number => "{number}")
+  } else {
+    question.choices.map(choice => choice.answer)
+  }
+
+  first = Sim.below(answers.size)
+  answers[first..] + answers[..first]
+}
+
+// Answers the questions in any order until none is left, and compares each plan with the model.
+fn settle_at_random(entries: [VagueEntry]) {
   rows = read_rows(vague_list(entries, true), vague_list(entries, false))
   in_order = entries.sorted_by(entry => not entry.is_first_list)
   places = List.filled_by(rows.size, at => (rows[at].place, in_order[at].invitation))
   wedding = sample_wedding()
-  var inquiry = Inquiry.new()
+  var inquiry = Inquiry.new(), told = Model.new(in_order)
   var made = plan.make(rows, wedding, inquiry)
+
+  // The families may still answer a question on an earlier sheet, which is no longer asked.
+  var unanswered = List<Question>()
   loop {
-    expect_cards(made, places)
+    expect_outcome(made, told.outcome(), places)
     asked = made.questions + made.suggestions
     if asked.is_empty() { break }
-    question = asked[Sim.below(asked.size)]
-    answer =
-      question.choices.get(Sim.below(max(question.choices.size, 1)))?.answer else "{Sim.below(5)}"
-    inquiry.add_answer(question.id, answer)
-    next = plan.make(rows, wedding, inquiry) catch Problems(found) {
-      expect found.messages[0].contains("can't be right")
-      return
+    for question in asked {
+      if not unanswered.any(other => other.id == question.id) { unanswered.push(question) }
     }
 
-    // The answer about a family of unknown size may be outside the range that was assumed.
-    if made.questions.has(question) {
-      before = made.headcounts + [made.everyone]
-      for at, range in next.headcounts + [next.everyone] {
-        expect before[at].low <= range.low <= range.high <= before[at].high
+    question = unanswered.remove(Sim.below(unanswered.size))
+    is_open = made.questions.any(other => other.id == question.id)
+    for answer in answers_in_any_order(question) {
+      var tried = copy inquiry, next_told = copy told
+      tried.add_answer(question.id, answer)
+      next_told.tell(question, answer)
+      next = plan.make(rows, wedding, tried) catch Problems(found) {
+        expect not next_told.outcome().is_possible()
+        expect found.messages[0].contains("can't be right")
+          or (not is_open and found.messages[0].ends_with("into one"))
+        continue
       }
+
+      expect next_told.outcome().is_possible()
+
+      // The answer about a family of unknown size may be outside the range that was assumed. No
+      // other can widen the headcount, or change an envelope that isn't on hold.
+      if is_open {
+        expect_narrower(made, next)
+        expect made.envelopes.all(each => not each.waits_for.is_empty() or next.envelopes.has(each))
+      }
+
+      made = next
+      inquiry = tried
+      told = next_told
+      break
     }
 
-    made = next
+    // Every question has an answer that's accepted.
+    expect inquiry.answers.has(question.id)
   }
 
   expect made.headcounts.all(range => range.low == range.high)
+}
+
+test "only impossible answers are refused, and the rest lead to the model's plan" (
+  drawn: List<VagueEntry>,
+) {
+  settle_at_random(drawn.first_items(6))
 }
 
 // What can come before a name in a row, and whether that adds a family whom nobody names.
