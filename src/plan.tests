@@ -23,6 +23,12 @@ test "an honorific that only one list has is kept" {
     == ["Shri Anil Rao & Smt. Sita Rao with family"]
 }
 
+test "an honorific is kept even if the other list has that word once" {
+  (plain, fuller) =
+    each(("Meena Kumari", "Kumari Meena Kumari"), ("Sri Ravi Rao", "Sri Sri Ravi Rao"))
+  expect wordings(row(plain), row(fuller)) == [fuller]
+}
+
 test "a couple under one name stays in one piece" {
   expect wordings(row("Mr. Anil Rao"), row("Mr. & Mrs. Anil Rao")) == ["Mr. & Mrs. Anil Rao"]
 }

@@ -22,8 +22,10 @@ pub fn name_choices(found: Overlaps, guest: Guest, wedding: Wedding) -> List<Int
 
 fn says_all_of(person: Person, other: Person, wedding: Wedding) -> Bool {
   if other.role is :companion(_) { return true }
-  keys = wedding.name_keys(person.text)
-  wedding.name_keys(other.text).all(key => keys.has(key))
+
+  // A word can be there twice, as in "Sri Sri" and "Kumari Meena Kumari".
+  (keys, others) = (wedding.name_keys(person.text), wedding.name_keys(other.text))
+  others.all(key => keys.count(word => word == key) >= others.count(word => word == key))
 }
 
 // Returns the rows whose address could be printed. There are none if no row has a full address.

@@ -51,3 +51,35 @@ test "an envelope from two rows has the names, and then each family phrase once"
   // Saying a number only once mustn't leave anyone out.
   expect keys.sum(key => key.to_int() else 0) == drawn.sum(one => one.size)
 }
+
+// Some of these can be a part of the name too.
+table Title | before: Str | after: Str {
+  sri       | "Sri "      | ""
+  doctor    | "Dr. "      | ""
+  sir       | "Sir "      | ""
+  ji        | ""          | " ji"
+  sir_after | ""          | " Sir"
+  letters   | ""          | ", IAS"
+}
+
+fn with_titles(drawn: [Title]) -> Text {
+  titles = drawn.first_items(3)
+  "{titles.map(title => title.before).join("")}Ravi Rao{titles.map(title => title.after).join("")}"
+}
+
+test "a guest's wording is only given up unasked for one that has all of its honorifics" (
+  first: List<Title>,
+  second: List<Title>,
+) {
+  written = [with_titles(first), with_titles(second)]
+  rows = (row("Anil Shah & {written[0]}"), row("{written[1]} & Om Das"))
+  draft = planned(rows.0, rows.1)
+  answers: List<List<Str>> = if draft.is_ready() { [[]] } else { [["1"], ["2"]] }
+  printed = answers.map(answer => planned(rows.0, rows.1, answer).envelopes[0].wording)
+  expect printed.all(text => written.any(name => text.contains(name)))
+  for keys in written.map(name => words.keys(name)) {
+    expect printed.any(text => keys.all(key => times(words.keys(text), key) >= times(keys, key)))
+  }
+}
+
+fn times(keys: [Text], key: Text) -> Int { keys.count(other => other == key) }
