@@ -12,6 +12,7 @@
 - **Is the word before or after "family" a guest, where nothing shows it?** "Sharma family Pune" and
   "Kids Ravi" have the same shape, and so do "Sharma parivar" and "Sita parivar". A single word
   before the family, or anything after one that opens its row, is taken as the family's own name.
+  So is a name without an honorific after "his" or "the", as in "the Anil Rao family".
 
 ## Rules that must always hold
 1. Everyone whom a row names is a guest, on exactly one envelope.
@@ -35,6 +36,9 @@
   unknown word is a name. So is one before it, apart from the likes of "two" and "twin". With a
   comma or "including" before the names, the family stays as well. A number in digits, as in
   "2 sons Ravi and Raj", is refused.
+- After "his", "the" or "two", the words before a word for several people are a guest if they start
+  with an honorific or the likes of "wife". Otherwise, if names follow, they're a description in
+  lower case ("his college friends Ravi and Raj"), and refused with a capital or an honorific.
 - A word that introduces guests, such as "sons", is left out if the row's names aren't all printed
   from that row.
 - A row is never split, so rows that share a guest share an envelope.

@@ -123,7 +123,9 @@ fn Reading.add_names(edit self, part: Part, wedding: Wedding) {
   // It takes more than a surname to name a guest, and "Old school friends of Anil" names none.
   has_guest = start >= 2 and (end == keys.size or wedding.honorifics.has(keys[0]))
   is_introduced = start >= 1 and splitting.is_introduction(part.joiner)
-  if (has_guest or is_introduced) and not splitting.fillers.has(keys[0]) {
+  is_titled =
+    splitting.is_titled_guest(keys[..start], wedding) and splitting.has_name(keys[..start], wedding)
+  if is_titled or ((has_guest or is_introduced) and not splitting.fillers.has(keys[0])) {
     written = part.text[..found[start].start].trim_end().trim_suffix("(").trim_end()
     person = Part { ..part, text: written }
     @add_person(person, read_person(person, wedding))

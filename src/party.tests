@@ -114,6 +114,25 @@ test "those who are introduced can be a couple, but aren't half of the one befor
   expect read("Mr. & Mrs. Rao with friends Anil Shah").people.size == 3
 }
 
+test "a guest before a word for several people is a guest, even after \"his\" or \"the\"" {
+  guest = each("his wife Smt. Sita Rao", "elder son Om", "the Hon'ble Justice Om Shah")
+  expect read("Anil Rao and {guest} - children Ravi, Raj").people.map(person => person.text)
+    == ["Anil Rao", guest, "Ravi", "Raj"]
+  party = read("Anil Rao and {guest} sah parivar")
+  expect party.people_text == "Anil Rao and {guest}" and party.family?.text == " sah parivar"
+}
+
+test "so is a companion, and a guest who opens the row" {
+  expect people("Anil Rao and his wife - children Ravi")[1] == "his wife=wife:anil rao"
+  expect read("The Hon'ble Om Shah sah parivar").people_text == "The Hon'ble Om Shah"
+}
+
+test "other words there are refused if they could be a name or an honorific" {
+  text = each("his niece Priya Shah - children", "Lovely Singh sah parivar", "the ji family")
+  expect read("Anil Rao and {text} Ravi") fails Mistake { message } and message.contains("a guest")
+  expect read("Anil Rao and his college friends Ravi and Raj").people.size == 3
+}
+
 test "a family stays if the names don't follow it directly" {
   party =
     read("Anil Rao {each("and family,", "and family /", "(with family)", "& kids incl.")} Ravi")
@@ -199,6 +218,9 @@ test "no honorific or name is dropped from the wording" (tokens: List<Token>) {
   expect words.keys("{opening}{party.people_text}{family}").sorted() == words.keys(text).sorted()
   once = one_family(party.phrases)?.text else ""
   apart = words.keys(party.people.map(person => "{person.joiner}{person.text}").join(" ") + once)
+
+  // A joiner isn't always printed, so it mustn't hold an honorific or anyone's name.
+  expect party.people.all(person => words.keys(person.joiner).all(key => key is "the" | "family"))
 
   // A repeated phrase takes its "the" with it, and its number is added up, as wording.tests checks.
   for key in words.keys(text) {

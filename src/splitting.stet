@@ -1,7 +1,7 @@
 // Splits a row's wording into its parts, and knows the words that come between names.
 import ./problems { Mistake }
 import ./wedding { Wedding }
-import ./words
+import ./words { Word }
 
 // What's between two joiners.
 pub data Part { joiner: Text, text: Text }
@@ -104,7 +104,7 @@ fn split_off_names(part: Part, is_first: Bool, wedding: Wedding) -> (List<Part>,
   }
 
   // A row such as "Sharma family Pune" has no guest to introduce anyone.
-  has_guest = start > 0 and not (fillers.has(keys[0]) or qualifiers.has(keys[0]))
+  has_guest = start > 0 and (not only_describes(keys[0]) or is_titled_guest(keys[..start], wedding))
   if is_first and first == end and not (has_guest and start >= 2) { return none }
 
   // The bracket in "sons (Dr.) Ravi" goes with the name.
@@ -120,11 +120,36 @@ fn split_off_names(part: Part, is_first: Bool, wedding: Wedding) -> (List<Part>,
   }
 
   if not has_guest {
+    refuse_possible_name(part.text, found[..start], wedding)
     return ([], Part { joiner: "{part.joiner}{part.text[..from]}", text: names })
   }
 
   guest = part.text[..found[start].start].trim_end().trim_suffix("(").trim_suffix("-").trim_end()
   ([Part { ..part, text: guest }], Part { joiner: part.text[guest.size..from], text: names })
+}
+
+fn only_describes(key: Text) -> Bool { fillers.has(key) or qualifiers.has(key) }
+
+// Says whether these words are one guest whatever they start with, as "his wife" and "the Hon'ble
+// Om Shah" are.
+pub fn is_titled_guest(keys: [Text], wedding: Wedding) -> Bool {
+  at = keys.find_where(key => not only_describes(key)) else return false
+  wedding.companions.has(keys[at])
+    or (wedding.honorifics.has(keys[at]) and has_name(keys[at..], wedding))
+}
+
+// A joiner isn't always printed, and nobody in it is counted. So it can take the "college" of "his
+// college friends Ravi and Raj", but no word that has a capital or is an honorific.
+fn refuse_possible_name(text: Str, before: [Word], wedding: Wedding) {
+  for word in before {
+    if only_describes(word.key) { continue }
+    is_honorific = wedding.honorifics.has(word.key) or wedding.suffixes.has(word.key)
+    if is_honorific or text[word.start] is not 'a'..='z' {
+      fail Mistake {
+        message: "it isn't clear whether \"{text[..before[before.size - 1].end]}\" is a guest; put \"and\" after it if so, or else leave it out",
+      }
+    }
+  }
 }
 
 // In "parents Mr. & Mrs. Anil Rao", the name only comes in the next part.
@@ -136,7 +161,7 @@ fn can_be_introduced(keys: [Text], wedding: Wedding) -> Bool {
 }
 
 // Says whether these words name someone, as "his son Ravi" does and "his wife" doesn't.
-fn has_name(keys: [Text], wedding: Wedding) -> Bool {
+pub fn has_name(keys: [Text], wedding: Wedding) -> Bool {
   keys.first_where(key => not is_common_word(key, wedding)) is some(key) and not remarks.has(key)
 }
 

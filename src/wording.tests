@@ -83,3 +83,41 @@ test "a guest's wording is only given up unasked for one that has all of its hon
 }
 
 fn times(keys: [Text], key: Text) -> Int { keys.count(other => other == key) }
+
+// `words` has one for each place in a row, so that no word can stand in for another. The kinds
+// that aren't `is_kept` only join or introduce people, and may be left out.
+table Kind  | words: Str                                     | is_kept: Bool {
+  man       | "Mr. Shri Thiru Sardar Janab Shriman Sh. Sree" | true
+  woman     | "Mrs. Smt. Ms. Miss Sau. Tmt. Selvi Lady"      | true
+  title     | "Dr. Prof. Adv. Er. Pt. Rev. Col. Capt."       | true
+  suffix    | "ji garu Saheb IAS IPS PhD Mama Kaka"          | true
+  name      | "Anil Rao Sita Jain Om Das Gita Sen"           | true
+  companion | "wife son daughter mother father brother sister husband" | true
+  family    | "family sons parivar kids children parents relatives friends" | false
+  filler    | "the his her their the his her their"          | false
+  qualifier | "two elder twin dear two elder twin dear"      | false
+  joiner    | "& , and with & , and with"                    | false
+  sign      | "( - +2 ) : including ( +1"                    | false
+}
+
+test "no honorific or name is dropped from an envelope that's made from two rows" (
+  drawn: List<Kind>,
+) {
+  kinds = drawn.first_items(8)
+  written =
+    List.filled_by(kinds.size, at => "{kinds[at].words.split(' ').get(at) else panic("8 words")}")
+
+  // The other row has more to say of the first guest, so neither can be printed as it is.
+  other = each("Justice Vijay Shah", "Justice Vijay Shah & Major Uday Nair")
+  made = planned(row("Vijay Shah & {written.join(" ")}"), row(other)) catch Problems(found) {
+    expect found.messages[0].starts_with("row 2: ")
+    return
+  }
+
+  [envelope] = made.envelopes else panic("the rows share a guest")
+  printed = words.keys(envelope.wording)
+  expect words.keys(other).all(key => printed.has(key))
+  for at, kind in kinds {
+    if kind.is_kept { expect printed.has(words.keys(written[at])[0]) }
+  }
+}
