@@ -25,7 +25,9 @@
 8. Nobody takes the place of one of "2 kids" unless the families say so.
 
 ## Other rules
-- A full name has two words that aren't initials. A full address has at least three words or numbers.
+- A full name has two words that aren't initials, honorifics or the likes of "his", "elder",
+  "brother" and "Jr.". So "Lovely Singh" and "Babu Rao" are asked about, but the honorific that ends
+  "Meena Kumari" counts. A full address has at least three words or numbers.
 - Duplicates within one list are matched in the same way as those between the lists.
 - Namesakes at one address aren't matched if one's honorific is a man's and the other's a woman's or
   a child's, or if one row has both. To keep a father and son apart, add "Jr." to one,

@@ -17,6 +17,7 @@ pub data Person {
   // The words to compare, in their usual spellings. Someone who isn't named has the name of the
   // person that they come with.
   name: List<Text>,
+  common_words: List<Text> = [],  // those of `name` that anyone could have, such as "his" or "jr"
 }
 
 // How to speak of someone apart from their row. The text of a "+1" is only "1".
@@ -50,6 +51,7 @@ fn read_row(text: Str, wedding: Wedding) -> Reading {
   name_partners(edit reading.people, wedding)
   share_surnames(edit reading.people, wedding)
   name_companions(edit reading.people)
+  for edit person in reading.people { person.common_words = common_words(person.name, wedding) }
   reading
 }
 
@@ -192,6 +194,16 @@ fn comparable_name(written: [Text], wedding: Wedding) -> List<Text> {
   }
 
   name
+}
+
+// An honorific that ends a name is a surname, as in "Meena Kumari".
+fn common_words(name: [Text], wedding: Wedding) -> List<Text> {
+  name.filter(word => {
+    splitting.only_describes(word)
+      or wedding.follows_a_name(word)
+      or wedding.companions.has(word)
+      or (wedding.honorifics.has(word) and word != name[name.size - 1])
+  })
 }
 
 fn has_honorific(person: Person, wedding: Wedding) -> Bool {

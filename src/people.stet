@@ -75,7 +75,11 @@ type Identity = known(Namesakes, Bearer) | alone(Int)
 data Namesakes { name: List<Text>, role: Role, address: Text }
 
 fn Mention.namesakes(self) -> Namesakes? {
-  if not is_full_name(@person.name) { return none }
+  // "His brother Mr. Rao" and "Rao Jr." are no more than a surname.
+  if not is_full_name(@person.name.filter(word => not @person.common_words.has(word))) {
+    return none
+  }
+
   Namesakes { name: @person.name, role: @person.role, address: try @address }
 }
 
@@ -85,12 +89,16 @@ pub spec fn only_joins_namesakes(mentions: [Mention], guests: Grouping) -> Bool 
     every b, second in mentions {
       if a != b and guests.together(a, b) {
         first.person.name == second.person.name
-          and first.person.name.size >= 2
+          and has_two_words_of_its_own(first.person)
           and first.address == second.address
           and first.address is not none
       }
     }
   }
+}
+
+spec fn has_two_words_of_its_own(person: Person) -> Bool {
+  person.name.count(word => word.char_count() > 1 and not person.common_words.has(word)) >= 2
 }
 
 // Groups the mentions that have the same full name at the same full address, unless something shows

@@ -1,4 +1,4 @@
-import ./helpers { elsewhere, home, read_rows, row }
+import ./helpers { elsewhere, home, planned, read_rows, row }
 
 fn matches(first: Str, second: Str) -> List<List<Int>> {
   certain_matches(mentions_in(read_rows(first, second))).groups
@@ -20,6 +20,40 @@ test "a surname, with or without an initial, isn't enough" {
     "Rao Mamaji",
   )
   expect matches(row(name), row(name)).size == 2
+}
+
+// Words that can stand around a surname, and don't say which of the family is meant.
+table Around | before: Str | after: Str {
+  the        | "The "      | ""
+  his        | "his "      | ""
+  elder      | "elder "    | ""
+  brother    | "brother "  | ""
+  uncle      | "Uncle "    | ""
+  honorable  | "Hon'ble "  | ""
+  mister     | "Mr. "      | ""
+  initial    | "A. "       | ""
+  junior     | ""          | " Jr."
+  ji         | ""          | " ji"
+  letters    | ""          | ", IAS"
+}
+
+test "no known words around a surname make it enough" (drawn: List<Around>) {
+  around = drawn.first_items(4)
+  name = "{around.map(one => one.before).join("")}Rao{around.map(one => one.after).join("")}"
+  expect matches(row(name), row(name)).size == 2
+}
+
+test "two people's relatives at one address aren't one, though the families are asked" {
+  relative = each("his wife Sita", "elder son", "his brother Mr. Rao", "Aunty Rao")
+  (first, second) = (row("Anil Shah and {relative}"), row("Om Das and {relative}"))
+  expect matches(first, second).size == 4
+  expect planned(first, second).questions
+    .any(question => question.text.count("{relative} in ") == 2)
+}
+
+test "known words don't spoil a full name" {
+  name = each("Meena Kumari", "Sunita Kumari Singh", "The Hon'ble Anil Rao", "Uncle Anil Rao Jr.")
+  expect matches(row(name), row(name)) == [[0, 1]]
 }
 
 test "a surname of two words is one word of a full name" {

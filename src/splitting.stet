@@ -128,7 +128,7 @@ fn split_off_names(part: Part, is_first: Bool, wedding: Wedding) -> (List<Part>,
   ([Part { ..part, text: guest }], Part { joiner: part.text[guest.size..from], text: names })
 }
 
-fn only_describes(key: Text) -> Bool { fillers.has(key) or qualifiers.has(key) }
+pub fn only_describes(key: Text) -> Bool { fillers.has(key) or qualifiers.has(key) }
 
 // Says whether these words are one guest whatever they start with, as "his wife" and "the Hon'ble
 // Om Shah" are.
