@@ -71,6 +71,11 @@ test "two families with nobody named can be made one" {
   expect summary(made) == ["The Rao family: Wedding"]
 }
 
+test "the families can choose the wording of a family with nobody named" {
+  made = planned(row("The Rao family"), row("Family of Late Shri Anil Rao"), ["together", "2"])
+  expect made.is_ready() and summary(made) == ["Family of Late Shri Anil Rao: Wedding"]
+}
+
 test "an answer that a shared guest contradicts is refused" {
   (first, second) = (row("Anil Rao"), row("Ravi Rao"))
   var inquiry = Inquiry.new()

@@ -73,6 +73,25 @@ test "two different answers to one question are refused" with scenarios {
   })
 }
 
+test "an answer without an id is refused" with scenarios {
+  with_example(() => {
+    write_file("one.csv", "id,answer\n,same\n")
+    stderr = "envelopes: one.csv: row 2: the answer has no id\n"
+    expect run_command("{example} --answers one.csv") == CommandResult { exit_code: 2, stderr }
+  })
+}
+
+test "a row's place has its list's folder only if the two lists have one name" with scenarios {
+  with_example(() => {
+    write_file("bride/list.csv", bride)
+    write_file("groom/list.csv", groom)
+    expect run_command("wedding.txt bride/list.csv groom/list.csv").stdout
+      .contains("From: bride/list.csv row 3, groom/list.csv row 3\n")
+    expect run_command("wedding.txt bride/list.csv groom.csv").stdout
+      .contains("From: list.csv row 3, groom.csv row 3\n")
+  })
+}
+
 test "the problems in both lists are reported, and nothing is printed" with scenarios {
   with_example(() => {
     write_file("bad.csv", "guests,address,ceremonies\nAnil Rao,,Haldi\n")
