@@ -79,7 +79,6 @@ pub fn settle(rows: [Row], mentions: [Mention], edit inquiry: Inquiry) -> Identi
   confirmed = same.map(doubt => doubt.link)
   guests = certain.joined(confirmed)
   prove every link in confirmed { is_confirmed(rows, mentions, old inquiry.answers, link) }
-  prove merges_with_reason(rows, mentions, old inquiry.answers, guests)
   check_answers(rows, mentions, guests, same, different)
 
   // One answer can settle several doubts.

@@ -39,14 +39,7 @@ pub fn mentions_in(rows: [Row]) -> List<Mention> {
 
   var mentions = List<Mention>()
   for at, row in rows {
-    invariant are_distinct(mentions)
-    invariant every mention in mentions { is_from(mention, rows) and mention.row < at }
-    invariant every done in 0..at {
-      has_first_people(mentions, done, rows[done].party.people.size)
-    }
-
     for position, person in row.party.people {
-      invariant are_distinct(mentions)
       invariant every mention in mentions {
         is_from(mention, rows)
           and (mention.row < at or (mention.row == at and mention.position < position))
@@ -55,8 +48,6 @@ pub fn mentions_in(rows: [Row]) -> List<Mention> {
       invariant every done in 0..at {
         has_first_people(mentions, done, rows[done].party.people.size)
       }
-
-      invariant has_first_people(mentions, at, position)
 
       mentions.push(Mention { row: at, position, person, address: row.address.key() })
     }

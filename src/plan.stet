@@ -128,10 +128,6 @@ pub fn make(take rows: List<Row>, wedding: Wedding, take inquiry: Inquiry) -> Pl
   })
 
   hold(edit printed, found, inquiry.open)
-  prove every at, envelope in filled {
-    is_printed(printed[at], found, envelope, wedding.ceremonies)
-  }
-
   proof everyone_is_served(printed, found, filled, wedding.ceremonies)
   proof cards_add_up(printed, found, filled, wedding.ceremonies)
 

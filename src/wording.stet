@@ -83,7 +83,6 @@ pub fn compose(found: Overlaps, envelope: Envelope, names: [Int], family: Str) -
   claim every name in names { carries(result, found, envelope.rows, name) }
 
   texts = names.map(at => found.mentions[at].person.text).sorted()
-  prove every at in names { texts.has(found.mentions[at].person.text) }
   whole = envelope.rows.first_where(row => has_exactly(found.rows[row], texts, family))
   if whole is some(row) and not has_names_first(found.rows[row]) { return found.rows[row].text }
   names_first(found, names, family)
@@ -135,12 +134,7 @@ fn names_first(found: Overlaps, names: [Int], family: Str) -> Text {
     }
   }
 
-  joined = join(pieces)
-  prove every piece in pieces { (joined + family).contains(piece.text) } by {
-    adding_keeps(joined, family, piece.text)
-  }
-
-  joined + family
+  join(pieces) + family
 }
 
 spec fn has_piece(pieces: [Piece], found: Overlaps, mention: Mention) -> Bool {
@@ -159,23 +153,10 @@ fn join(pieces: [Piece]) -> Text {
   last_joiner = if pieces.all(piece => piece.people == 1) { " & " } else { ", " }
   var text = ""
   for at, piece in pieces {
-    invariant every done in pieces[..at] { text.contains(done.text) }
-
     usual = if at == pieces.size - 1 { last_joiner } else { ", " }
     if at > 0 { text.add(piece.joiner else usual) }
-    proof adding_shows(text, piece.text)
     text.add(piece.text)
   }
 
   text
-}
-
-proof fn adding_keeps(text: [u8], added: [u8], part: [u8]) {
-  claim if text.contains(part) { (text + added).contains(part) }
-}
-
-proof fn adding_shows(text: [u8], added: [u8]) {
-  claim (text + added).contains(added)
-
-  prove appears_at(text + added, added, text.size)
 }

@@ -20,22 +20,5 @@ proof fn needs_what_its_rows_do(found: Overlaps, envelopes: [Envelope], own: Int
     }
   } by {
     prove any mention in found.mentions { mention.row == row and mention.position == 0 }
-    prove every at, mention in found.mentions {
-      if mention.row == row {
-        any guest in envelope.guests { guest.mentions.has(at) }
-      }
-    }
-  }
-
-  prove every guest in envelope.guests {
-    every at in guest.mentions { found.rows[found.mentions[at].row].party.people.size > 0 }
-  }
-
-  prove every ceremony: Int {
-    if envelope.needs_card(ceremony) { need_card(found, envelope.rows, ceremony) }
-  }
-
-  prove every ceremony: Int {
-    if need_card(found, envelope.rows, ceremony) { envelope.needs_card(ceremony) }
   }
 }

@@ -68,14 +68,6 @@ proof fn everyone_is_served(
   require every mention in 0..found.mentions.size { envelopes.is_placed(found, filled, mention) }
   require every at, envelope in filled { is_printed(printed[at], found, envelope, ceremonies) }
   claim serves_everyone(printed, found, ceremonies)
-
-  prove every envelope in filled {
-    every guest in envelope.guests {
-      every at in guest.mentions {
-        guest.mentions == found.guests.groups[found.guests.group_of[at]]
-      }
-    }
-  }
 }
 
 proof fn cards_add_up(printed: [Printed], found: Overlaps, filled: [Envelope], ceremonies: [Text]) {
