@@ -101,8 +101,14 @@ pub fn Grouping.joined(self, links: [Link]) -> Grouping {
   Grouping.by_key(@group_of.map(group => labels[group]))
 }
 
+pub spec fn Grouping.is_separate(self) -> Bool {
+  every a in 0..@group_of.size {
+    every b in 0..a { not @together(a, b) }
+  }
+}
+
 pub fn Grouping.separate(count: Size) -> Grouping {
-  claim result.group_of.size == count
+  claim result.group_of.size == count and result.is_separate()
 
   Grouping.by_key(List.filled_by(count, item => item))
 }

@@ -4,7 +4,7 @@ import ./grouping { Grouping, Link }
 import ./identity { Identities }
 import ./lists { Row }
 import ./people { Mention }
-import ./questions { Choice, Inquiry, Question }
+import ./questions { Answers, Choice, Inquiry, Question }
 
 // Both groupings are of rows. `undecided` links the rows that may yet turn out to be one household.
 pub data Households { households: Grouping, envelopes: Grouping, undecided: List<Link> }
@@ -17,6 +17,26 @@ table Arrangement | answer: Str | meaning: Str {
 
 data Doubt { link: Link, question: Question, decision: Arrangement? }
 
+// `after` joins `before`'s groups of rows only where the families gave this answer about two rows.
+pub spec fn joins_only_on(
+  answer: Str,
+  rows: [Row],
+  answers: Answers,
+  before: Grouping,
+  after: Grouping,
+) -> Bool {
+  any links: List<Link> {
+    after.is_joined_from(before, links)
+      and every link in links { was_answered(answer, rows, answers, link) }
+  }
+}
+
+spec fn was_answered(answer: Str, rows: [Row], answers: Answers, link: Link) -> Bool {
+  rows.get(link.a) is some(a)
+    and rows.get(link.b) is some(b)
+    and answers.get(question_id(a, b)) == answer
+}
+
 pub fn settle(
   rows: [Row],
   mentions: [Mention],
@@ -28,8 +48,20 @@ pub fn settle(
       and result.households.keeps_together(result.envelopes)
   }
 
+  // A shared address alone never puts two rows on one envelope, or in one household.
+  claim if succeeds {
+    joins_only_on("together", rows, old inquiry.answers, known.sharing, result.envelopes)
+      and joins_only_on("own", rows, old inquiry.answers, result.envelopes, result.households)
+  }
+
   var found = List<Doubt>()
   for link in doubts.neighbours(rows).keys().sorted_by(link => (link.a, link.b)) {
+    invariant every doubt in found {
+      if doubt.decision is some(decision) {
+        was_answered(decision.answer, rows, inquiry.answers, doubt.link)
+      }
+    }
+
     if not is_worth_asking(rows[link.a], rows[link.b]) { continue }
     question = same_household(rows, link)
     found.push(Doubt {
@@ -92,9 +124,13 @@ fn same_household(rows: [Row], link: Link) -> Question {
   }
 
   Question {
-    id: questions.id("household", [rows[a].fingerprint, rows[b].fingerprint].sorted()),
+    id: question_id(rows[link.a], rows[link.b]),
     text,
     choices: Arrangement.all.map(each => Choice { answer: each.answer, meaning: each.meaning }),
     rows: [link.a, link.b],
   }
+}
+
+fn question_id(a: Row, b: Row) -> Text {
+  questions.id("household", [a.fingerprint, b.fingerprint].sorted())
 }

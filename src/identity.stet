@@ -48,11 +48,32 @@ pub spec fn splits_no_guest(of_rows: Grouping, mentions: [Mention], guests: Grou
   }
 }
 
+// Two rows are in one group only if a chain of shared guests leads from one to the other.
+pub spec fn joins_only_by_guests(of_rows: Grouping, mentions: [Mention], guests: Grouping) -> Bool {
+  any alone: Grouping {
+    alone.is_separate() and any links: List<Link> {
+      of_rows.is_joined_from(alone, links)
+        and every link in links { have_one_guest(mentions, guests, link) }
+    }
+  }
+}
+
+spec fn have_one_guest(mentions: [Mention], guests: Grouping, rows: Link) -> Bool {
+  any a, first in mentions {
+    any b, second in mentions {
+      first.row == rows.a
+        and second.row == rows.b
+        and guests.group_of.get(a) == guests.group_of.get(b)
+    }
+  }
+}
+
 pub fn settle(rows: [Row], mentions: [Mention], edit inquiry: Inquiry) -> Identities {
   claim if succeeds { result.guests.group_of.size == mentions.size }
   claim if succeeds {
     result.sharing.group_of.size == rows.size
       and splits_no_guest(result.sharing, mentions, result.guests)
+      and joins_only_by_guests(result.sharing, mentions, result.guests)
   }
 
   claim if succeeds {
@@ -110,6 +131,7 @@ pub fn rows_of(mentions: [Mention], link: Link) -> Link {
 fn rows_sharing_guests(row_count: Size, mentions: [Mention], guests: Grouping) -> Grouping {
   proved require guests.group_of.size == mentions.size
   claim result.group_of.size == row_count and splits_no_guest(result, mentions, guests)
+  claim joins_only_by_guests(result, mentions, guests)
 
   links = List.filled_by(mentions.size, at => {
     Link { a: mentions[at].row, b: mentions[guests.groups[guests.group_of[at]][0]].row }
@@ -122,6 +144,7 @@ fn rows_sharing_guests(row_count: Size, mentions: [Mention], guests: Grouping) -
       and links[at].b == mentions[guests.groups[guests.group_of[at]][0]].row
   }
 
+  prove every link in links { have_one_guest(mentions, guests, link) }
   sharing
 }
 

@@ -32,9 +32,19 @@ pub spec fn Overlaps.merges_only_as_told(self, answers: Answers) -> Bool {
     }
 }
 
+// Rows share an envelope or a household only through a shared guest, or as these answers say.
+pub spec fn Overlaps.joins_rows_only_as_told(self, answers: Answers) -> Bool {
+  households.joins_only_on("own", @rows, answers, @envelopes, @households)
+    and any sharing: Grouping {
+      identity.joins_only_by_guests(sharing, @mentions, @guests)
+        and households.joins_only_on("together", @rows, answers, sharing, @envelopes)
+    }
+}
+
 pub fn find(take rows: List<Row>, edit inquiry: Inquiry) -> Overlaps {
   claim if succeeds { identical(result.rows, old rows) }
   claim if succeeds { result.merges_only_as_told(old inquiry.answers) }
+  claim if succeeds { result.joins_rows_only_as_told(old inquiry.answers) }
 
   mentions = people.mentions_in(rows)
   known = identity.settle(rows, mentions, edit inquiry)

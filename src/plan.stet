@@ -90,8 +90,11 @@ pub fn make(take rows: List<Row>, wedding: Wedding, take inquiry: Inquiry) -> Pl
     identical(result.overlaps.rows, old rows) and result.ceremonies == wedding.ceremonies
   }
 
-  // A shared surname or address alone never merges two people.
+  // A shared surname or address alone never merges two people, or their envelopes.
   claim if succeeds { result.overlaps.merges_only_as_told((old inquiry).answers) }
+  claim if succeeds {
+    result.overlaps.joins_rows_only_as_told((old inquiry).answers)
+  }
 
   // Each row is on exactly one envelope.
   claim if succeeds { result.lists_each_row_once() }
