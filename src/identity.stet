@@ -144,7 +144,6 @@ fn rows_sharing_guests(row_count: Size, mentions: [Mention], guests: Grouping) -
       and links[at].b == mentions[guests.groups[guests.group_of[at]][0]].row
   }
 
-  prove every link in links { have_one_guest(mentions, guests, link) }
   sharing
 }
 

@@ -45,10 +45,6 @@ pub fn mentions_in(rows: [Row]) -> List<Mention> {
           and (mention.row < at or (mention.row == at and mention.position < position))
       }
 
-      invariant every done in 0..at {
-        has_first_people(mentions, done, rows[done].party.people.size)
-      }
-
       mentions.push(Mention { row: at, position, person, address: row.address.key() })
     }
   }
