@@ -13,6 +13,9 @@
   "Kids Ravi" have the same shape, and so do "Sharma parivar" and "Sita parivar". A single word
   before the family, or anything after one that opens its row, is taken as the family's own name.
   So is a name without an honorific after "his" or "the", as in "the Anil Rao family".
+- **Whose is "and wife" on an envelope made from several rows?** Names come in the order in which
+  they first appear, so "Anil Rao & Ravi Rao" with "Anil Rao and wife" prints "Anil Rao & Ravi Rao
+  and wife". The spec gives no order, and nothing is asked about it.
 
 ## Rules that must always hold
 1. Everyone whom a row names is a guest, on exactly one envelope.
@@ -23,6 +26,7 @@
 6. However the families settle who is who, the headcount stays within the range that they were given.
 7. A row that has its household to itself is printed word for word as the family wrote it.
 8. Nobody takes the place of one of "2 kids" unless the families say so.
+9. Answering an open question never changes an envelope that isn't on hold.
 
 ## Other rules
 - A full name has two words that aren't initials, honorifics or the likes of "his", "elder",

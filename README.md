@@ -68,21 +68,40 @@ the headcount within its range. The full number prints the phrase as written, a 
 as `+1` and so on, and 0 prints nothing. A bare `+2` goes down by one for each such guest, unasked.
 
 ## What's proved, and what's tested
-Proved, for any rows that have been read:
-- Each person in a row is put on exactly one envelope, once, and keeps all of that row's ceremonies.
-- The automatic matching only takes two entries for one person if they have the same name, of at
-  least two words, and the same full address.
-- The number of cards for a ceremony is the number of envelopes on which someone is invited to it.
+The proofs start from the rows as they were read, and end at the plan that's printed
+([src/plan.stet](src/plan.stet)). They hold for any rows and answers, whenever a plan is made:
+- Each row is on exactly one envelope, and each person in it is one guest on that envelope.
+- The envelope has each guest's text, as one of their rows has it. That's the name by itself, or all
+  of that row's names, or a whole row that has the same name. That the last two include the name is
+  only tested.
+- A guest has a card for each ceremony that one of their rows, or their household's family, is
+  invited to. A card for any other ceremony has a note that names just the guests who are invited.
+- An envelope has one card for a ceremony if a guest or a family on it is invited, and otherwise
+  none. The cards under the envelopes add up to the quantities to print.
+- Two entries are only taken for one person if they have the same full address and the same name,
+  with two words that aren't initials or common words, or if the families answered `same`, or
+  through a chain of these. Finding a name's words, the common ones such as "his" among them, and an
+  address's key is only tested.
+- Rows only share an envelope through a shared guest or the answer `together`, and a household
+  through those or `own`.
+
+Checked on every run: answers that contradict each other or the lists are refused.
 
 Only tested:
-- Reading names, honorifics and addresses from the lists. An honorific or a two-word surname that's
-  neither built in nor supplied is read as part of a full name. That everyone whom a row names is
-  found, and that dots in an honorific make no difference, are tried on generated rows.
-- That real matches are found, which questions are asked, and that answers are followed.
-- The printed wording, with its honorifics, and the cards that are listed under it. These are
-  compared with a plain model on generated lists. A generated row by itself has to be printed word
-  for word.
+- Reading names, honorifics and addresses from the lists. An honorific, a two-word surname or a word
+  such as "niece" that's neither built in nor supplied is read as part of a full name. Generated
+  rows try that everyone who is named is found, that dots in an honorific make no difference, and
+  that no known words make a surname pass for a full name.
+- That real matches are found, and which questions are asked.
+- That answers are followed, that just the impossible ones are refused, and that the headcount is
+  right once no question is open. These are compared with a plain model
+  ([src/model.tests](src/model.tests)) on generated lists of up to six rows, answered in any order.
+  There, answering an open question also mustn't widen the headcount, or change an envelope that
+  isn't on hold.
+- The rest of the wording: which of a guest's texts is chosen, that it's there only once, and how
+  the family is spoken of. A generated row by itself has to be printed word for word, and joined
+  with another row it has to keep every name and honorific.
 - That nobody takes the place of one of "2 kids" unasked, on small households with every answer.
-- That the headcount only narrows as questions are settled, on generated lists with random answers.
+- That the report and the sheet of envelopes say what the plan does, by reading them back.
 
 Two lists of 20,000 rows take about a second.
