@@ -39,3 +39,30 @@ test "a cell under a blank heading is refused" {
     `row 2: "Mehndi" has no heading, so it would be left out; move it, or name its column "notes"`,
   ]
 }
+
+table Heading | text: Str | is_ignored: Bool {
+  blank       | ""        | false
+  space       | " "       | false
+  city        | "City"    | false
+  notes       | "Notes"   | true
+  phone       | "Phone"   | true
+}
+
+data Column { heading: Heading, is_filled: Bool, is_first: Bool }
+
+test "only a note or a phone number is ever left out of a row" (drawn: List<Column>) {
+  columns = drawn.first_items(4)
+  var header = "guests,address,ceremonies", cells = "Anil Rao,12 MG Road,all"
+  for at, column in columns {
+    heading = column.heading.text + if column.heading.text.is_blank() { "" } else { " {at}" }
+    text = if column.is_filled { "Sita" } else { " " }
+    header = if column.is_first { "{heading},{header}" } else { "{header},{heading}" }
+    cells = if column.is_first { "{text},{cells}" } else { "{cells},{text}" }
+  }
+
+  is_whole = columns.all(column => {
+    column.heading.is_ignored or (column.heading.text.is_blank() and not column.is_filled)
+  })
+
+  expect messages("{header}\n{cells}\n").is_empty() == is_whole
+}
