@@ -71,5 +71,5 @@
   be wider than it need be.
 - Rewording a row or its address asks its questions afresh. An answer that fits no question is
   pointed out and ignored. Answers that contradict each other or the lists are refused.
-- A list is refused if it has a column that would be left off the envelopes, a row with no ceremony
+- A list is refused if it has a column or a cell that would be left out, a row with no ceremony
   or an unknown one, wording that can't be counted, or a guest whose name starts with "Late".

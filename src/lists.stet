@@ -57,6 +57,18 @@ fn check_columns(names: [Text]) {
   }
 }
 
+// A spreadsheet may save columns that have no heading, which is harmless while they're empty.
+fn check_cells(reader: csv.Reader) {
+  for at, name in reader.names {
+    if name.is_empty() and not reader.row[at].is_blank() {
+      text = words.tidy(reader.row[at])
+      fail Mistake {
+        message: "\"{text}\" has no heading, so it would be left out; move it, or name its column \"notes\"",
+      }
+    }
+  }
+}
+
 // Calls `handle` on each row that isn't empty, and then fails with all the mistakes that it found.
 pub fn each_row(
   text: Str,
@@ -100,6 +112,7 @@ pub fn cell(reader: csv.Reader, column: Str) -> Text {
 }
 
 fn read_row(reader: csv.Reader, side: Side, place: Str, wedding: Wedding) -> Row {
+  check_cells(reader)
   text = cell(reader, "guests")
   address = cell(reader, "address")
   Row {

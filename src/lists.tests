@@ -54,7 +54,8 @@ test "only a note or a phone number is ever left out of a row" (drawn: List<Colu
   columns = drawn.first_items(4)
   var header = "guests,address,ceremonies", cells = "Anil Rao,12 MG Road,all"
   for at, column in columns {
-    heading = column.heading.text + if column.heading.text.is_blank() { "" } else { " {at}" }
+    // Two columns with one heading are refused, even if it's a space.
+    heading = column.heading.text.repeat(at + 1)
     text = if column.is_filled { "Sita" } else { " " }
     header = if column.is_first { "{heading},{header}" } else { "{header},{heading}" }
     cells = if column.is_first { "{text},{cells}" } else { "{cells},{text}" }
