@@ -236,3 +236,19 @@ test "any text is read or refused" (text: Text) {
 test "a cell of thousands of words doesn't take minutes" {
   expect read("%9A".repeat(2000)) fails Mistake { .. }
 }
+
+test "two people with nothing that joins them are refused, and not taken for one" {
+  text = each(
+    "Mr. Anil Rao / Mrs. Sita Rao",
+    "Anil Rao / Sita Rao",
+    "Mr. Anil Mrs. Sita Rao",
+    "Anil Rao (wife Sita)",
+    "Anil Rao - son Ravi sah parivar",
+  )
+  expect read(text) fails Mistake { message } and message.contains("put & between them")
+}
+
+test "a guest after \"तथा\", \"व\" or another relative's title is a guest" {
+  text = each("श्री अनिल राव तथा श्रीमती सीता राव", "श्री व सौ. अनिल राव", "Rao Uncle, Aunty")
+  expect read(text).people.size == 2
+}
