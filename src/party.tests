@@ -252,3 +252,33 @@ test "a guest after \"तथा\", \"व\" or another relative's title is a gues
   text = each("श्री अनिल राव तथा श्रीमती सीता राव", "श्री व सौ. अनिल राव", "Rao Uncle, Aunty")
   expect read(text).people.size == 2
 }
+
+// The ways to write one guest. `has_title` is set if its first word shows that a guest starts here.
+table Guest | text: Str                           | has_title: Bool {
+  plain     | "Om Shah"                           | false
+  middle    | "Raj Kumari Amrit Kaur"             | false
+  described | "his neighbour Mr. Om Shah"         | false
+  son_of    | "Ravi Rao s/o Shri Anil Rao"        | false
+  in_words  | "Ravi Rao son of Shri Anil Rao"     | false
+  noted     | "Om Shah (friend from Pune)"        | false
+  owned     | "Om Shah's son Ravi"                | false
+  mister    | "Mr. Anil"                          | true
+  doctor    | "Dr./Prof. (Mrs.) Sita Rao, I.A.S." | true
+  telugu    | "Shri Venkata Sri Rama Rao"         | true
+  hindi     | "श्रीमती सीता राव"                   | true
+  marathi   | "श्री व. पु. काळे"                     | false
+  wife      | "wife Sita"                         | true
+}
+
+test "one guest is one guest, however they're written" {
+  expect read(each(Guest.all).text).people.size == 1
+}
+
+test "a second guest who can be told from the first is counted, or the row is refused" {
+  first = each("Anil Rao", "Mr. Rao", "Dr. Anil Rao ji", "Sunita Kumari Singh")
+  second = each(Guest.all)
+  between = each(" ", ". ", ": ", " - ", " (", "/", " / ", " | ", " n ", " & ", " तथा ", " व ")
+  if not second.has_title and between.trim() is "" | "." | ":" | "-" | "(" | "n" { return }
+  party = read("{first}{between}{second.text}") catch Mistake(_) { return }
+  expect party.people.size == 2
+}
