@@ -31,6 +31,10 @@ Names in brackets after a word for several people, as in `Anil Rao and family (R
 refused, since nobody can tell if they're the whole family. Write `Anil Rao with Ravi and Raj` if
 they are, and `Anil Rao, Ravi, Raj and family` if not. A town in those brackets is refused too.
 
+Two people need `&`, a comma or a word such as `and` between them. `Anil Rao / Sita Rao`,
+`Mr. Anil Mrs. Sita Rao` and `Anil Rao (wife Sita)` are refused. But where no slash or title shows a
+second person, as in `Anil Rao (Sita)`, it's read as one name.
+
 `ceremonies` has names from the wedding file, with commas between them, or `all`.
 
 ## The wedding file

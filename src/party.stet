@@ -157,6 +157,7 @@ fn name_words(text: Str, wedding: Wedding) -> List<Word> {
 }
 
 fn read_person(part: Part, wedding: Wedding) -> Person {
+  splitting.refuse_second_person(part.text, wedding)
   name = name_words(part.text, wedding)
   if name.first() is some(first) and splitting.words_for_late.has(first.key) {
     fail Mistake {

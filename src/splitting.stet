@@ -6,7 +6,7 @@ import ./words { Word }
 // What's between two joiners.
 pub data Part { joiner: Text, text: Text }
 
-const joining_words: List<Text> = ["and", "with", "plus", "evam", "aur", "एवं", "और"]
+const joining_words: List<Text> = words.keys("and with plus evam aur एवं और तथा आणि व")
 pub const words_for_late: List<Text> = ["late", "swargiya", "स्व", "स्वर्गीय"]
 pub const fillers: List<Text> = ["the", "his", "her", "their", "all", "both", "entire", "whole"]
 const words_for_including: List<Text> = ["including", "incl"]
@@ -23,6 +23,17 @@ const remarks: List<Text> = words.keys(
     + " sahit samet ke सहित समेत के"
 )
 
+// Unlike "Kumari", "Sri" and "Pandit", these honorifics are never in the middle of a name.
+const titles: List<Text> = words.keys(
+  "mr mrs ms miss master shri smt shrimati srimati sau sushri kum chi dr prof"
+    + " श्री श्रीमान श्रीमती सुश्री सौ डॉ"
+)
+
+// These come after a name as honorifics, but nobody is two of them.
+const relatives: List<Text> = words.keys(
+  "uncle aunty auntie mama mamaji mami mamiji chacha chachaji chachi kaka kaki mausa mausi bua"
+)
+
 // Returns the same words for " and family" as for " with their family".
 pub fn essential_words(text: Str) -> List<Text> {
   words.keys(text).filter(key => not (joining_words.has(key) or fillers.has(key)))
@@ -35,7 +46,8 @@ pub fn is_introduction(joiner: Str) -> Bool { not essential_words(joiner).is_emp
 fn find_joiners(text: Str) -> List<(Int, Int)> {
   var found = List<(Int, Int)>()
   for word in words.split(text) {
-    if joining_words.has(word.key) { found.push((word.start, word.end)) }
+    is_initial = word.key.char_count() == 1 and text[word.end..].starts_with(".")
+    if joining_words.has(word.key) and not is_initial { found.push((word.start, word.end)) }
   }
 
   for at, byte in text.bytes {
@@ -72,8 +84,10 @@ fn split_at_joiners(text: Str, wedding: Wedding) -> List<Part> {
     joiner = if parts.is_empty() { "" } else { text[previous_end..start] }
     previous_end = start + written.size
 
-    // The comma in "Anil Rao, IAS" doesn't start another guest.
-    if joiner.trim() == "," and ends_a_name(written, wedding) {
+    // The comma in "Anil Rao, IAS" doesn't start another guest, but that in "Uncle, Aunty" does.
+    if joiner.trim() == ","
+        and ends_a_name(written, wedding)
+        and not (is_relative(written) and is_relative(parts[parts.size - 1].text)) {
       parts[parts.size - 1].text.add("{joiner}{written}")
     } else {
       parts.push(Part { joiner, text: written })
@@ -82,6 +96,8 @@ fn split_at_joiners(text: Str, wedding: Wedding) -> List<Part> {
 
   parts
 }
+
+fn is_relative(text: Str) -> Bool { words.keys(text).any(key => relatives.has(key)) }
 
 // Says whether a text is only the end of a name, as "I.A.S.", "Jr." and "IAS sah parivar" are.
 fn ends_a_name(text: Str, wedding: Wedding) -> Bool {
@@ -174,6 +190,44 @@ fn is_common_word(key: Text, wedding: Wedding) -> Bool {
     or qualifiers.has(key)
     or words_for_late.has(key)
     or words.is_number(key)
+}
+
+// Returns where an "s/o" or a "wife of" starts among a text's words. Those after it aren't guests.
+pub fn find_relation(text: Str, found: [Word], wedding: Wedding) -> Int? {
+  for at in 1..found.size {
+    (first, second) = (found[at - 1], found[at])
+    is_short = first.key.size == 1 and second.key == "o" and text[first.end..second.start].has('/')
+    if is_short or (wedding.companions.has(first.key) and second.key == "of") { return at - 1 }
+  }
+
+  none
+}
+
+// "Anil Rao / Sita Rao" and "Anil Rao (wife Sita)" would otherwise be one guest with a long name.
+pub fn refuse_second_person(text: Str, wedding: Wedding) {
+  found = wedding.split_name(text)
+  keys = found[..(find_relation(text, found, wedding) else found.size)].map(word => word.key)
+  var names = 0, has_honorific = false
+  for at in 1..keys.size {
+    // In "Anil Rao's son Ravi", the guest is yet to come.
+    previous = text[found[at - 1].start..found[at - 1].end]
+    if previous.ends_with("'s") or previous.ends_with("’s") { return }
+    if keys[at - 1].char_count() > 1 and not is_common_word(keys[at - 1], wedding) { names += 1 }
+    if wedding.honorifics.has(keys[at - 1]) { has_honorific = true }
+    if names == 0 { continue }
+
+    // One word by itself may only describe the guest, as in "his neighbour Mr. Shah".
+    is_titled = (titles.has(keys[at]) or wedding.companions.has(keys[at]))
+      and (names >= 2 or has_honorific)
+      and has_name(keys[at..], wedding)
+    gap = text[found[at - 1].end..found[at].start]
+    is_after_slash = (gap.has('/') or gap.has('|')) and keys[at - 1..=at] != ["m", "s"]
+    if is_titled or is_after_slash {
+      fail Mistake {
+        message: "\"{text}\" looks like two people; put & between them, or supply any honorifics that it starts with",
+      }
+    }
+  }
 }
 
 // Nobody can tell whether "and family (Ravi, Raj)" invites more than those two.
