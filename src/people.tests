@@ -22,6 +22,25 @@ test "a surname, with or without an initial, isn't enough" {
   expect matches(row(name), row(name)).size == 2
 }
 
+test "nor is one with initials that run together, a remark, or a word for a relative" {
+  name = each(
+    "Mr. AK Rao",
+    "श्री आर. शर्मा",
+    "Mr. Sen Gupta Jr.",
+    "nephew Mr. Rao",
+    "niece Priya",
+    "Mr. Rao only",
+    "Mr. Rao (Infosys)",
+    "Mr. Rao s/o Anil Rao",
+  )
+  expect matches(row(name), row(name)).size == 2
+}
+
+test "nor is one with a word from the next guest" {
+  text = each("Mr. Rao along with Sita", "Rao & his wife Sita")
+  expect matches(row(text), row(text)).size == 4
+}
+
 // Words that can stand around a surname, and don't say which of the family is meant.
 table Around | before: Str | after: Str {
   the        | "The "      | ""
