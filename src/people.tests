@@ -62,6 +62,31 @@ test "no known words around a surname make it enough" (drawn: List<Around>) {
   expect matches(row(name), row(name)).size == 2
 }
 
+// Each of these is drawn by its position in one of the lists below.
+data Written { lead: u8, initials: u8, surname: u8, ending: u8, rest: u8 }
+
+const leads = "|Mr. |cousin |his neighbour |neighbour Mr. |our dear colleague Dr. |son-in-law Shri "
+const initials = "|A.K. |AK |ak |KVS |APJ |ए. के. |आर. "
+const surnames = "Rao|Sen Gupta|Roy Chowdhury|D'Souza"
+const endings = "| Jr.| ji| AK| only| from Pune| (Infosys)| s/o Anil Rao|, IAS (Retd.)"
+const rests = "| along with wife| together with Sita| & his wife Sita| & neighbour Dr. Om"
+
+fn one_of(choices: Str, drawn: u8) -> Str {
+  all = choices.split('|').list()
+  all[Int(drawn) % all.size]
+}
+
+fn Written.text(self, given: Str) -> Text {
+  "{one_of(leads, @lead)}{given}{one_of(initials, @initials)}{one_of(surnames, @surname)}"
+    + "{one_of(endings, @ending)}{one_of(rests, @rest)}"
+}
+
+test "two who are written alike are one just if they have a given name" (written: Written) {
+  (without, named) = (row(written.text("")), row(written.text(each("Ravi ", "Om "))))
+  expect matches(without, without)[0].size == 1
+  expect matches(named, named)[0].size == 2
+}
+
 test "two people's relatives at one address aren't one, though the families are asked" {
   relative = each("his wife Sita", "elder son", "his brother Mr. Rao", "Aunty Rao")
   (first, second) = (row("Anil Shah and {relative}"), row("Om Das and {relative}"))
