@@ -32,6 +32,10 @@
 - A full name has two words that aren't initials, honorifics or the likes of "his", "elder",
   "brother" and "Jr.". So "Lovely Singh" and "Babu Rao" are asked about, but the honorific that ends
   "Meena Kumari" counts. A full address has at least three words or numbers.
+- Nor do these count toward a full name: words in brackets or before a title such as "Mr.", the word
+  after "his", and all from an "s/o" or a remark such as "from" on.
+- Initials needn't have dots. They're any two letters but "Om", a word with no vowel, and three
+  capitals before a surname that isn't in capitals. A short word with a dot, as "आर.", is one too.
 - Duplicates within one list are matched in the same way as those between the lists.
 - Namesakes at one address aren't matched if one's honorific is a man's and the other's a woman's or
   a child's, or if one row has both. To keep a father and son apart, add "Jr." to one,

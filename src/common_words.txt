@@ -18,6 +18,10 @@ family: family, family members, fly, parivar, pariwar, saparivar, sapariwar, sah
 family: sahkutumb, sah kutumb, परिवार, सपरिवार, सह परिवार, सहकुटुंब
 family: children, kids, sons, daughters, parents, relatives, friends, guests, others
 companion: wife, husband, spouse, partner, guest, friend, son, daughter, child, kid
-companion: mother, father, brother, sister
-man: husband, son, father, brother
-woman: wife, daughter, mother, sister
+companion: mother, father, brother, sister, aunt, nephew, niece, cousin
+companion: grandmother, grandfather, grandson, granddaughter, grandchild
+companion: mother-in-law, father-in-law, brother-in-law, sister-in-law, son-in-law, daughter-in-law
+man: husband, son, father, brother, nephew, grandfather, grandson
+man: father-in-law, brother-in-law, son-in-law
+woman: wife, daughter, mother, sister, aunt, niece, grandmother, granddaughter
+woman: mother-in-law, sister-in-law, daughter-in-law

@@ -1,8 +1,9 @@
 // Reads whom a row invites from its wording, such as "Mr. & Mrs. Rajesh Sharma and family".
+import ./names
 import ./problems { Mistake }
 import ./splitting { Part }
-import ./wedding { Bearer, Wedding, is_generation }
-import ./words { Word }
+import ./wedding { Bearer, Wedding }
+import ./words
 
 pub type Role =
   | named
@@ -17,7 +18,7 @@ pub data Person {
   // The words to compare, in their usual spellings. Someone who isn't named has the name of the
   // person that they come with.
   name: List<Text>,
-  common_words: List<Text> = [],  // those of `name` that anyone could have, such as "his" or "jr"
+  own_words: List<Text> = [],  // the same, without what anyone could have, such as "his" or "jr"
 }
 
 // How to speak of someone apart from their row. The text of a "+1" is only "1".
@@ -51,7 +52,6 @@ fn read_row(text: Str, wedding: Wedding) -> Reading {
   name_partners(edit reading.people, wedding)
   share_surnames(edit reading.people, wedding)
   name_companions(edit reading.people)
-  for edit person in reading.people { person.common_words = common_words(person.name, wedding) }
   reading
 }
 
@@ -145,20 +145,9 @@ fn Reading.add_person(edit self, part: Part, take person: Person) {
 
 fn Reading.add_family(edit self, text: Str) { @phrases.push(Family { text, size: none }) }
 
-// Returns the words of a name, without the honorifics around it or the "son" in "son Rohan".
-fn name_words(text: Str, wedding: Wedding) -> List<Word> {
-  found = wedding.split_name(text)
-  start = found.find_where(word => {
-    not (wedding.honorifics.has(word.key) or wedding.companions.has(word.key))
-  }) else return []
-
-  last = found.find_last_where(word => not wedding.suffixes.has(word.key)) else start
-  copy found[start..max(start, last) + 1]
-}
-
 fn read_person(part: Part, wedding: Wedding) -> Person {
   splitting.refuse_second_person(part.text, wedding)
-  name = name_words(part.text, wedding)
+  name = names.find(part.text, wedding)
   if name.first() is some(first) and splitting.words_for_late.has(first.key) {
     fail Mistake {
       message: "\"{part.text}\" would be counted as a guest; write \"Family of {part.text}\"",
@@ -182,29 +171,9 @@ fn read_person(part: Part, wedding: Wedding) -> Person {
     joiner: part.joiner,
     role: if name.is_empty() { :partner } else { :named },
     bearer,
-    name: comparable_name(name.map(word => word.key), wedding),
+    name: names.comparable(name.map(word => word.key), wedding),
+    own_words: names.own_words(part.text, wedding),
   }
-}
-
-// A surname of several words becomes one, so that "Mr. Roy Chowdhury" can't pass for a full name.
-fn comparable_name(written: [Text], wedding: Wedding) -> List<Text> {
-  name = wedding.spellings.apply(written)
-  for surname in wedding.long_surnames {
-    spelled = wedding.spellings.apply(surname)
-    if name.strip_suffix(spelled) is some(given) { return given.list() + [spelled.join("")] }
-  }
-
-  name
-}
-
-// An honorific that ends a name is a surname, as in "Meena Kumari".
-fn common_words(name: [Text], wedding: Wedding) -> List<Text> {
-  name.filter(word => {
-    splitting.only_describes(word)
-      or wedding.follows_a_name(word)
-      or wedding.companions.has(word)
-      or (wedding.honorifics.has(word) and word != name[name.size - 1])
-  })
 }
 
 fn has_honorific(person: Person, wedding: Wedding) -> Bool {
@@ -230,9 +199,10 @@ fn name_partners(edit people: [Person], wedding: Wedding) {
       fail Mistake { message: "it isn't clear how many people this is; give each an honorific" }
     }
 
-    start = name_words(people[at].text, wedding)[0].start
+    start = names.find(people[at].text, wedding)[0].start
     people[at - 1].text = "{people[at - 1].text} {people[at].text[start..]}"
     people[at - 1].name = name
+    people[at - 1].own_words = people[at].own_words
     if people[at].bearer is :woman and people[at - 1].bearer is not :woman {
       people[at - 1].role = :named
       people[at].role = :partner
@@ -249,10 +219,11 @@ fn name_partners(edit people: [Person], wedding: Wedding) {
 // itself, so that's left alone.
 fn share_surnames(edit people: [Person], wedding: Wedding) {
   for at in reverse 1..people.size {
-    [_, .., surname] = people[at].name.filter(word => not is_generation(word)) else continue
+    [_, .., surname] = people[at].own_words else continue
     edit person = people[at - 1]
     if person.name.size == 1 and person.name[0] != surname and not has_honorific(person, wedding) {
       person.name.push(surname)
+      person.own_words.push(surname)
     }
   }
 }
@@ -265,5 +236,6 @@ fn name_companions(edit people: [Person]) {
     }
 
     people[at].name = people[at - 1].name
+    people[at].own_words = people[at - 1].own_words
   }
 }

@@ -115,7 +115,13 @@ test "those who are introduced can be a couple, but aren't half of the one befor
 }
 
 test "a guest before a word for several people is a guest, even after \"his\" or \"the\"" {
-  guest = each("his wife Smt. Sita Rao", "elder son Om", "the Hon'ble Justice Om Shah")
+  guest = each(
+    "his wife Smt. Sita Rao",
+    "his niece Priya Shah",
+    "his niece priya",
+    "elder son Om",
+    "the Hon'ble Justice Om Shah",
+  )
   expect read("Anil Rao and {guest} - children Ravi, Raj").people.map(person => person.text)
     == ["Anil Rao", guest, "Ravi", "Raj"]
   party = read("Anil Rao and {guest} sah parivar")
@@ -128,7 +134,7 @@ test "so is a companion, and a guest who opens the row" {
 }
 
 test "other words there are refused if they could be a name or an honorific" {
-  text = each("his niece Priya Shah - children", "Lovely Singh sah parivar", "the ji family")
+  text = each("his neighbour Priya Shah - children", "Lovely Singh sah parivar", "the ji family")
   expect read("Anil Rao and {text} Ravi") fails Mistake { message } and message.contains("a guest")
   expect read("Anil Rao and his college friends Ravi and Raj").people.size == 3
 }

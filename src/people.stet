@@ -63,10 +63,7 @@ data Namesakes { name: List<Text>, role: Role, address: Text }
 
 fn Mention.namesakes(self) -> Namesakes? {
   // "His brother Mr. Rao" and "Rao Jr." are no more than a surname.
-  if not is_full_name(@person.name.filter(word => not @person.common_words.has(word))) {
-    return none
-  }
-
+  if not is_full_name(@person.own_words) { return none }
   Namesakes { name: @person.name, role: @person.role, address: try @address }
 }
 
@@ -85,7 +82,7 @@ pub spec fn only_joins_namesakes(mentions: [Mention], guests: Grouping) -> Bool 
 }
 
 spec fn has_two_words_of_its_own(person: Person) -> Bool {
-  person.name.count(word => word.char_count() > 1 and not person.common_words.has(word)) >= 2
+  person.own_words.count(word => word.char_count() > 1) >= 2
 }
 
 // Groups the mentions that have the same full name at the same full address, unless something shows

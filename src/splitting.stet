@@ -6,7 +6,8 @@ import ./words { Word }
 // What's between two joiners.
 pub data Part { joiner: Text, text: Text }
 
-const joining_words: List<Text> = words.keys("and with plus evam aur एवं और तथा आणि व")
+const joining_words: List<Text> = words.keys("and with alongwith plus evam aur एवं और तथा आणि व")
+const words_before_with: List<Text> = ["along", "together"]
 pub const words_for_late: List<Text> = ["late", "swargiya", "स्व", "स्वर्गीय"]
 pub const fillers: List<Text> = ["the", "his", "her", "their", "all", "both", "entire", "whole"]
 const words_for_including: List<Text> = ["including", "incl"]
@@ -18,13 +19,13 @@ const qualifiers: List<Text> = words.keys(
 )
 
 // After a word for several people, these start a remark and not a name, as in "friends from Pune".
-const remarks: List<Text> = words.keys(
+pub const remarks: List<Text> = words.keys(
   "of from in at to for if as also too only etc please invited welcome optional"
     + " sahit samet ke सहित समेत के"
 )
 
 // Unlike "Kumari", "Sri" and "Pandit", these honorifics are never in the middle of a name.
-const titles: List<Text> = words.keys(
+pub const titles: List<Text> = words.keys(
   "mr mrs ms miss master shri smt shrimati srimati sau sushri kum chi dr prof"
     + " श्री श्रीमान श्रीमती सुश्री सौ डॉ"
 )
@@ -36,7 +37,8 @@ const relatives: List<Text> = words.keys(
 
 // Returns the same words for " and family" as for " with their family".
 pub fn essential_words(text: Str) -> List<Text> {
-  words.keys(text).filter(key => not (joining_words.has(key) or fillers.has(key)))
+  words.keys(text)
+    .filter(key => not (joining_words.has(key) or words_before_with.has(key) or fillers.has(key)))
 }
 
 // Says whether a joiner ends with a word for several people, as " with sons " does.
@@ -45,9 +47,13 @@ pub fn is_introduction(joiner: Str) -> Bool { not essential_words(joiner).is_emp
 // Returns the start and end of each joining word or sign, in order.
 fn find_joiners(text: Str) -> List<(Int, Int)> {
   var found = List<(Int, Int)>()
-  for word in words.split(text) {
+  all = words.split(text)
+  for at, word in all {
     is_initial = word.key.char_count() == 1 and text[word.end..].starts_with(".")
-    if joining_words.has(word.key) and not is_initial { found.push((word.start, word.end)) }
+    is_before_with = words_before_with.has(word.key) and all.get(at + 1)?.key == "with"
+    if (joining_words.has(word.key) and not is_initial) or is_before_with {
+      found.push((word.start, word.end))
+    }
   }
 
   for at, byte in text.bytes {

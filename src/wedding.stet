@@ -30,7 +30,7 @@ pub type Wedding {
   claim every at, name in @ceremonies { not @ceremonies[..at].has(name) }
 
 // "Jr." and "Sr." come after a name as an honorific does, but they're part of it.
-pub fn is_generation(key: Str) -> Bool { key is "jr" | "sr" }
+fn is_generation(key: Str) -> Bool { key is "jr" | "sr" }
 
 pub fn Wedding.follows_a_name(self, key: Str) -> Bool { @suffixes.has(key) or is_generation(key) }
 

@@ -1,0 +1,103 @@
+// Finds the name in a guest's wording, and the words of it that tell them from others in the house.
+import ./splitting
+import ./wedding { Wedding }
+import ./words { Word }
+
+const possessives: List<Text> = ["his", "her", "their", "my", "our"]
+
+// Returns the words of a name, without the honorifics around it or the "son" in "son Rohan".
+pub fn find(text: Str, wedding: Wedding) -> List<Word> {
+  found = wedding.split_name(text)
+  start = found.find_where(word => {
+    not (wedding.honorifics.has(word.key) or wedding.companions.has(word.key))
+  }) else return []
+
+  last = found.find_last_where(word => not wedding.suffixes.has(word.key)) else start
+  copy found[start..max(start, last) + 1]
+}
+
+// Returns a name's words in their usual spellings. A surname of several words becomes one, so that
+// "Mr. Roy Chowdhury" can't pass for a full name.
+pub fn comparable(written: [Text], wedding: Wedding) -> List<Text> {
+  name = wedding.spellings.apply(written)
+  for surname in wedding.long_surnames {
+    spelled = wedding.spellings.apply(surname)
+    for at in 0..name.size {
+      if name[at..].strip_prefix(spelled) is some(rest) {
+        return name[..at].list() + [spelled.join("")] + rest.list()
+      }
+    }
+  }
+
+  name
+}
+
+// Returns the given names, initials and surname in a guest's wording, with a word for each initial.
+// Of "his nephew Mr. AK Rao (Infosys)", those are "a", "k" and "rao".
+pub fn own_words(text: Str, wedding: Wedding) -> List<Text> {
+  found = without_description(text, wedding)
+  var own = List<Text>()
+  for at, word in found {
+    if is_common(word.key, at == found.size - 1, wedding) { continue }
+    if is_initials(text, word) {
+      own.extend(word.key.char_list().map(letter => "{letter}"))
+    } else {
+      own.push(word.key)
+    }
+  }
+
+  comparable(own, wedding)
+}
+
+// An honorific that ends a name is a surname, as in "Meena Kumari".
+fn is_common(key: Text, is_last: Bool, wedding: Wedding) -> Bool {
+  splitting.only_describes(key)
+    or wedding.follows_a_name(key)
+    or wedding.companions.has(key)
+    or splitting.titles.has(key)
+    or (wedding.honorifics.has(key) and not is_last)
+}
+
+// Leaves out the words that their place shows not to be a name, whether they're known or not.
+fn without_description(text: Str, wedding: Wedding) -> List<Word> {
+  var found = wedding.split_name(text)
+  found.truncate(splitting.find_relation(text, found, wedding) else found.size)
+  remark =
+    found.find_where(word => splitting.remarks.has(word.key) and not is_cut_short(text, word))
+  found.truncate(remark else found.size)
+  found.retain(word => text[..word.start].count("(") <= text[..word.start].count(")"))
+  while found.last() is some(last) and wedding.follows_a_name(last.key) { _ = found.pop() }
+  copy found[description_size(found.map(word => word.key), wedding)..]
+}
+
+// Returns how many words describe the guest, as the first two of "his neighbour Om Shah" do, and
+// the first of "neighbour Mr. Shah".
+fn description_size(keys: [Text], wedding: Wedding) -> Int {
+  if keys.find_where(key => splitting.titles.has(key)) is some(at)
+      and splitting.has_name(keys[at..], wedding) {
+    return at
+  }
+
+  at = keys.find_where(key => not splitting.only_describes(key)) else return 0
+  if keys[..at].any(key => possessives.has(key)) { at + 1 } else { 0 }
+}
+
+// Says whether a word is initials, as "AK", "kvs" and the "APJ" of "APJ Rao" are.
+fn is_initials(text: Str, word: Word) -> Bool {
+  if is_cut_short(text, word) { return true }
+  if not word.key.bytes.is_ascii() { return false }
+  (word.key.size == 2 and word.key != "om")
+    or (word.key.size == 3
+      and is_in_capitals(text[word.start..word.end])
+      and not is_in_capitals(text[word.end..]))
+    or word.key.bytes.find_in(ascii_set("aeiouy")) is none
+}
+
+// An initial such as the "के." of "के. राव" takes several letters, and may spell a word.
+fn is_cut_short(text: Str, word: Word) -> Bool {
+  word.key.char_count() <= 3
+    and text[word.end..].strip_prefix(".") is some(rest)
+    and not rest.is_blank()
+}
+
+fn is_in_capitals(text: Str) -> Bool { text == text.upper_ascii() }
