@@ -41,3 +41,9 @@ test "house 1 isn't next to house 12" {
   expect neighbours(read_rows(row("Anil Rao", "MG Road 1"), row("Sita Rao", "MG Road 12")))
     .is_empty()
 }
+
+test "a relative who is described may be the one that the other list only names" {
+  relative = each("his son Ravi", "Uncle Ravi", "his elder son")
+  expect doubted(row("Anil Rao and {relative}"), row("Ravi Rao")).has((1, 2))
+  expect doubted(row("Anil Rao and his son Ravi Rao"), row("Ravi Rao", elsewhere)) == [(1, 2)]
+}
