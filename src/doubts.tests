@@ -1,4 +1,4 @@
-import ./helpers { elsewhere, home, read_rows, row }
+import ./helpers { elsewhere, home, planned, read_rows, row }
 
 fn doubted(first: Str, second: Str) -> List<(Int, Int)> {
   rows = read_rows(first, second)
@@ -46,4 +46,27 @@ test "a relative who is described may be the one that the other list only names"
   relative = each("his son Ravi", "Uncle Ravi", "his elder son")
   expect doubted(row("Anil Rao and {relative}"), row("Ravi Rao")).has((1, 2))
   expect doubted(row("Anil Rao and his son Ravi Rao"), row("Ravi Rao", elsewhere)) == [(1, 2)]
+}
+
+table Description | before: Str      | after: Str {
+  nothing         | ""               | ""
+  mister          | "Mr. "           | ""
+  son             | "son "           | ""
+  his_son         | "his elder son " | ""
+  uncle           | "Uncle "         | ""
+  unknown         | "his neighbour " | ""
+  titled          | "neighbour Dr. " | ""
+  noted           | ""               | " (Infosys)"
+  remark          | ""               | " from Pune"
+}
+
+test "however each list describes a guest, he's never counted twice unasked" {
+  (first, second) = (each(Description.all), each(Description.all))
+  (one, other) = each(("Ravi", "Ravi Rao"), ("Ravi Rao", "Ravi Rao"), ("RK Rao", "Ravi Kumar Rao"))
+  made = planned(
+    row("Anil Shah and {first.before}{one}{first.after}"),
+    row("Anil Shah & {second.before}{other}{second.after}"),
+  )
+  expect made.everyone.low == 2
+  expect made.everyone.high == 2 or not made.is_ready()
 }
