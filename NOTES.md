@@ -54,7 +54,8 @@
 - A row is never split, so rows that share a guest share an envelope.
 - The same name at two addresses is asked about, unless one family lists both. A similar name is
   only asked about at one address, where one address continues the other, or once the two rows are
-  known to share a guest.
+  known to share a guest. A description doesn't hide a name: "his son Ravi" is similar to "Ravi
+  Rao", and "his elder son" to anyone.
 - Two rows at one address are asked about as a household, unless they're from one list and neither
   has a family.
 - A household has one family, however many of its rows mention one. Its invitations cover every

@@ -28,9 +28,12 @@ pub fn neighbours(rows: [Row]) -> Set<Link> {
 // Returns the pairs of rows that have a name in common, wherever they live. A family that lists a
 // name at two addresses is taken to know two people of that name.
 fn rows_with_namesakes(rows: [Row], mentions: [Mention]) -> Set<Link> {
-  var pairs = Set<Link>()
-  named = mentions.filter(mention => has_own_name(mention.person))
-  for _, namesakes in named.group_by(mention => mention.person.name) {
+  var by_name = Map<List<Text>, List<Mention>>(), pairs = Set<Link>()
+  for mention in mentions {
+    for name in names_of(mention.person) { by_name.get_or_insert(name, []).push(mention) }
+  }
+
+  for _, namesakes in by_name {
     for at, a in namesakes {
       for b in namesakes[..at] {
         is_deliberate =
@@ -56,7 +59,7 @@ pub fn possible_matches(rows: [Row], mentions: [Mention]) -> List<Match> {
       for b in in_row[related.b] {
         (first, second) = (mentions[a].person, mentions[b].person)
         if not may_be_one(first, second) { continue }
-        are_namesakes = has_own_name(first) and has_own_name(second) and first.name == second.name
+        are_namesakes = names_of(first).has_any(names_of(second))
         matches.push(Match {
           link: Link { a, b },
           is_indirect: not (near.has(related) or are_namesakes),
@@ -68,17 +71,29 @@ pub fn possible_matches(rows: [Row], mentions: [Mention]) -> List<Match> {
   matches.sorted_by(each => (each.link.a, each.link.b))
 }
 
-fn has_own_name(person: Person) -> Bool { person.role is :named and person.name.size > 1 }
+// Returns a named person's name with and without its description, if it has more than one word.
+fn names_of(person: Person) -> Set<List<Text>> {
+  if person.role is not :named { return Set() }
+  Set.of([person.name, person.own_words].filter(name => name.size > 1))
+}
 
 fn may_be_one(a: Person, b: Person) -> Bool {
   // With the very same name, even "Mr." and "Mrs." may be a slip of the pen.
   if a.role == b.role and a.name == b.name and people.is_full_name(a.name) { return true }
   if a.bearer.rules_out(b.bearer) { return false }
   match (a.role, b.role) {
-    (:named, :named) | (:partner, :partner) => are_names_alike(a.name, b.name)
+    (:named, :named) | (:partner, :partner) => may_have_one_name(a, b)
     (:partner, _) | (_, :partner) => a.bearer is not :child and b.bearer is not :child
     else => true
   }
+}
+
+// "His son Ravi" may be "Ravi Rao", and "his elder son" may have any name.
+fn may_have_one_name(a: Person, b: Person) -> Bool {
+  are_names_alike(a.name, b.name)
+    or a.own_words.is_empty()
+    or b.own_words.is_empty()
+    or are_names_alike(a.own_words, b.own_words)
 }
 
 // Names are alike if they start with the same word, as a married name may, or if each word of the
