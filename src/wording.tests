@@ -121,3 +121,20 @@ test "no honorific or name is dropped from an envelope that's made from two rows
     if kind.is_kept { expect printed.has(words.keys(written[at])[0]) }
   }
 }
+
+test "a wife stays with her own husband on an envelope that's made from two rows" {
+  (first, second, printed) = each(
+    ("Anil Rao & Mr. Ravi Rao", "Anil Rao and wife", "Anil Rao and wife & Mr. Ravi Rao"),
+    ("Anil Rao & Om Das", "Anil Rao and wife Sita", "Anil Rao, wife Sita & Om Das"),
+    ("Mr. Om Das & Mr. Anil Rao", "Anil Rao & Mrs.", "Mr. Om Das & Mr. Anil Rao & Mrs."),
+    ("Mr. & Mrs. Anil Rao", "Anil Rao and son", "Mr. & Mrs. Anil Rao and son"),
+  )
+  expect planned(row(first), row(second)).envelopes[0].wording == printed
+}
+
+test "a guest keeps the surname that their row shares" {
+  made = planned(row("Anil & Sita Rao"), row("Ravi Shah & Dr. Sita Rao"))
+  expect made.envelopes[0].wording == "Anil Rao, Ravi Shah & Dr. Sita Rao"
+  expect planned(row("Anil & Sita Rao"), row("Dr. Sita Rao")).envelopes[0].wording
+    == "Anil & Dr. Sita Rao"
+}
