@@ -138,3 +138,55 @@ test "a guest keeps the surname that their row shares" {
   expect planned(row("Anil & Sita Rao"), row("Dr. Sita Rao")).envelopes[0].wording
     == "Anil & Dr. Sita Rao"
 }
+
+// Each man has a relative for each of the two rows, so a relative's word shows whose they are.
+table Man | given: Str | surname: Str | first: Str        | second: Str {
+  anil    | "Anil"     | "Rao"        | "wife"            | "son Karan"
+  ravi    | "Ravi"     | "Rao"        | "his sister Gita" | "mother"
+  om      | "Om"       | "Das"        | "Mrs."            | "elder daughter"
+  vijay   | "Vijay"    | "Das"        | "niece"           | "friend"
+}
+
+data Listed { man: Man, has_title: Bool, has_relative: Bool, shares_surname: Bool }
+
+fn Man.relative(self, is_first: Bool) -> Str {
+  if is_first { @first } else { @second }
+}
+
+fn men_in_a_row(listed: [Listed], is_first: Bool) -> Text {
+  List
+    .filled_by(listed.size, at => {
+      Listed { man, has_title, has_relative, shares_surname } = listed[at]
+      can_share = not (has_title or has_relative) and listed.get(at + 1)?.man.surname == man.surname
+      "{if has_title { "Dr. " } else { "" }}{man.given}"
+        + (if can_share and shares_surname { "" } else { " {man.surname}" })
+        + if has_relative { " and {man.relative(is_first)}" } else { "" }
+    })
+    .join("; ")
+}
+
+test "on any envelope, a relative comes after their own guest, and a name before its own surname" (
+  shared: Man,
+  drawn: [(Listed, List<Listed>); 2],
+) {
+  rows = drawn.map(((own, others)) => {
+    all = others.first_items(2) + [Listed { ..own, man: shared }] + others.last_items(2)
+    all.group_by(one => one.man).map((_, same) => same[0])
+  })
+
+  // A bare "Mrs." has to end its row, or it would take the next name.
+  if rows[0][..rows[0].size - 1].any(one => one.man is :om and one.has_relative) { return }
+  made = planned(row(men_in_a_row(rows[0], true)), row(men_in_a_row(rows[1], false)))
+  [envelope] = made.envelopes else panic("the rows share a guest")
+  printed = words.keys(envelope.wording)
+  for side, listed in rows {
+    for one in listed {
+      at = printed.find(one.man.given.lower_ascii()) else panic("{envelope.wording}")
+      expect printed[at..].first_where(key => key is "rao" | "das") == one.man.surname.lower_ascii()
+      if not one.has_relative { continue }
+      end = printed[at + 1..].find_where(key => Man.all.any(man => man.name == key))
+      own = printed[at + 1..].first_items(end else printed.size)
+      expect words.keys(one.man.relative(side == 0)).all(key => own.has(key))
+    }
+  }
+}
