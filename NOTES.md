@@ -13,9 +13,6 @@
   "Kids Ravi" have the same shape, and so do "Sharma parivar" and "Sita parivar". A single word
   before the family, or anything after one that opens its row, is taken as the family's own name.
   So is a name without an honorific after "his" or "the", as in "the Anil Rao family".
-- **Whose is "and wife" on an envelope made from several rows?** Names come in the order in which
-  they first appear, so "Anil Rao & Ravi Rao" with "Anil Rao and wife" prints "Anil Rao & Ravi Rao
-  and wife". The spec gives no order, and nothing is asked about it.
 
 ## Rules that must always hold
 1. Everyone whom a row names is a guest, on exactly one envelope.
@@ -50,7 +47,10 @@
   with an honorific or the likes of "wife". Otherwise, if names follow, they're a description in
   lower case ("his college friends Ravi and Raj"), and refused with a capital or an honorific.
 - A word that introduces guests, such as "sons", is left out if the row's names aren't all printed
-  from that row.
+  together from that row.
+- On an envelope made from several rows, names come in the order in which they first appear. But
+  "and wife", "& Mrs." and "son Ravi" come right after the guest whom they follow in their own row,
+  and the Anil of "Anil & Sita Rao" is printed as "Anil Rao" unless the next name is a Rao too.
 - A row is never split, so rows that share a guest share an envelope.
 - The same name at two addresses is asked about, unless one family lists both. A similar name is
   only asked about at one address, where one address continues the other, or once the two rows are

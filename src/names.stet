@@ -49,6 +49,27 @@ pub fn own_words(text: Str, wedding: Wedding) -> List<Text> {
   comparable(own, wedding)
 }
 
+// Returns the last of a guest's own words as it was written. It's empty if that's one of several
+// initials.
+pub fn written_surname(text: Str, wedding: Wedding) -> Text {
+  found = without_description(text, wedding)
+  surname = own_words(text, wedding).last_items(1).list()
+  for start in reverse 0..found.size {
+    if comparable(found[start..].map(word => word.key), wedding) == surname {
+      return text[found[start].start..found[found.size - 1].end]
+    }
+  }
+
+  ""
+}
+
+// Says whether a wording starts as "son Ravi" and "his neighbour Om Shah" do.
+pub fn is_of_a_relative(text: Str, wedding: Wedding) -> Bool {
+  words.keys(text).first_where(key => possessives.has(key) or not splitting.only_describes(key))
+      is some(key)
+    and (possessives.has(key) or wedding.companions.has(key))
+}
+
 // An honorific that ends a name is a surname, as in "Meena Kumari".
 fn is_common(key: Text, is_last: Bool, wedding: Wedding) -> Bool {
   splitting.only_describes(key)

@@ -19,6 +19,13 @@ pub data Person {
   // person that they come with.
   name: List<Text>,
   own_words: List<Text> = [],  // the same, without what anyone could have, such as "his" or "jr"
+  shared_surname: Text = "",  // the "Rao" that Anil has from "Anil & Sita Rao", as it was written
+  relative_of: Int? = none,  // for "wife" or "son Ravi", the position of the name that they follow
+}
+
+// Says whether their text has no name in it, as in "and wife", "+1" and "& Mrs."
+pub fn Person.is_unnamed(self) -> Bool {
+  @role is :companion(_) or (@role is :partner and @relative_of is not none)
 }
 
 // How to speak of someone apart from their row. The text of a "+1" is only "1".
@@ -51,6 +58,7 @@ fn read_row(text: Str, wedding: Wedding) -> Reading {
 
   name_partners(edit reading.people, wedding)
   share_surnames(edit reading.people, wedding)
+  find_relatives(edit reading.people, wedding)
   name_companions(edit reading.people)
   reading
 }
@@ -220,11 +228,29 @@ fn name_partners(edit people: [Person], wedding: Wedding) {
 fn share_surnames(edit people: [Person], wedding: Wedding) {
   for at in reverse 1..people.size {
     [_, .., surname] = people[at].own_words else continue
+    written = if people[at].shared_surname.is_empty() {
+      names.written_surname(people[at].text, wedding)
+    } else {
+      copy people[at].shared_surname
+    }
+
     edit person = people[at - 1]
     if person.name.size == 1 and person.name[0] != surname and not has_honorific(person, wedding) {
       person.name.push(surname)
       person.own_words.push(surname)
+      person.shared_surname = written
     }
+  }
+}
+
+// A "+1" is nobody's relative.
+fn find_relatives(edit people: [Person], wedding: Wedding) {
+  var last_named: Int? = none
+  for at in 0..people.size {
+    edit person = people[at]
+    is_relative = person.name.is_empty() or names.is_of_a_relative(person.text, wedding)
+    if is_relative and person.role != :companion("guest") { person.relative_of = last_named }
+    if not person.name.is_empty() { last_named = at }
   }
 }
 

@@ -1,6 +1,7 @@
 // Words an envelope. All of its text is taken from the lists as it was written.
 import ./envelopes { Envelope, Guest }
 import ./lists { Row }
+import ./ordering
 import ./overlaps { Overlaps }
 import ./party { Person }
 import ./people { Mention }
@@ -109,32 +110,40 @@ fn names_first(found: Overlaps, names: [Int], family: Str) -> Text {
 
   if names.is_empty() { return family.trim_prefix(" & ") }
 
-  // A row whose names are all printed keeps its own wording.
-  by_row = names.group_by(at => found.mentions[at].row)
+  // A row whose names are all printed together keeps its own wording.
+  order = ordering.arrange(found, names)
+  unbroken = ordering.unbroken_rows(found, order)
   var pieces = List<Piece>(), whole_rows = Set<Int>()
-  for done, at in names {
-    invariant every earlier in names[..done] { has_piece(pieces, found, found.mentions[earlier]) }
+  for done, at in order {
+    invariant every earlier in order[..done] { has_piece(pieces, found, found.mentions[earlier]) }
     invariant every whole in whole_rows {
       found.rows.get(whole) is some(row)
         and pieces.any(piece => piece.text == row.party.people_text)
     }
 
-    mention = found.mentions[at]
-    row = found.rows[mention.row].party
-    if by_row[mention.row].size < row.people.size {
-      joiner: Text? = if mention.person.role is :companion(_) {
-        mention.person.joiner
-      } else {
-        none
-      }
-
-      pieces.push(Piece { text: mention.person.text, joiner, people: 1 })
-    } else if whole_rows.add(mention.row) {
-      pieces.push(Piece { text: row.people_text, joiner: none, people: row.people.size })
+    Mention { row, person, .. } = found.mentions[at]
+    party = found.rows[row].party
+    if not unbroken.has(row) {
+      next = order.get(done + 1).map(other => found.mentions[other].person)
+      pieces.push(Piece {
+        text: person.text,
+        joiner: if person.is_unnamed() { person.joiner } else { none },
+        surname: missing_surname(person, next),
+      })
+    } else if whole_rows.add(row) {
+      pieces.push(Piece { text: party.people_text, people: party.people.size })
     }
   }
 
   join(pieces) + family
+}
+
+// The Anil of "Anil & Sita Rao" needs his " Rao", unless the next name has it too.
+fn missing_surname(person: Person, next: Person?) -> Text {
+  is_shared = next is some(other)
+    and not other.is_unnamed()
+    and other.own_words.last() == person.own_words.last()
+  if is_shared or person.shared_surname.is_empty() { "" } else { " {person.shared_surname}" }
 }
 
 spec fn has_piece(pieces: [Piece], found: Overlaps, mention: Mention) -> Bool {
@@ -145,7 +154,7 @@ spec fn has_piece(pieces: [Piece], found: Overlaps, mention: Mention) -> Bool {
 }
 
 // `joiner` is set if the piece makes no sense without its own, as in " +1".
-data Piece { text: Text, joiner: Text?, people: Int }
+data Piece { text: Text, joiner: Text? = none, surname: Text = "", people: Int = 1 }
 
 fn join(pieces: [Piece]) -> Text {
   claim every piece in pieces { result.contains(piece.text) }
@@ -156,6 +165,7 @@ fn join(pieces: [Piece]) -> Text {
     usual = if at == pieces.size - 1 { last_joiner } else { ", " }
     if at > 0 { text.add(piece.joiner else usual) }
     text.add(piece.text)
+    text.add(piece.surname)
   }
 
   text
