@@ -55,3 +55,18 @@ test "the families can say how many more there are" {
 }
 
 expect counts(planned("", "")) == "0, 0, 0"
+
+test "everyone whom a row invites in words is counted" {
+  (text, count) = each(
+    ("Anil Rao plus two", "3"),
+    ("Anil Rao and five kids", "6"),
+    ("Anil Rao and brothers", "2 to 5"),
+    ("Anil Rao and his wife sah parivar", "3 to 6"),
+  )
+  expect planned(row(text), "").everyone.describe() == count
+}
+
+test "a wife doesn't take the place of one of \"two kids\"" {
+  made = planned(row("Amit Shah and two kids"), row("Amit Shah & Rita Shah"))
+  expect not made.is_ready() and made.everyone.describe() == "3 to 4"
+}
