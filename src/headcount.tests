@@ -62,6 +62,7 @@ test "everyone whom a row invites in words is counted" {
     ("Anil Rao and five kids", "6"),
     ("Anil Rao and brothers", "2 to 5"),
     ("Anil Rao and his wife sah parivar", "3 to 6"),
+    ("Anil Rao and 6 kids and family", "7 to 11"),
   )
   expect planned(row(text), "").everyone.describe() == count
 }
@@ -69,4 +70,35 @@ test "everyone whom a row invites in words is counted" {
 test "a wife doesn't take the place of one of \"two kids\"" {
   made = planned(row("Amit Shah and two kids"), row("Amit Shah & Rita Shah"))
   expect not made.is_ready() and made.everyone.describe() == "3 to 4"
+}
+
+// What can follow a name, and how many it adds. The size of a family `is_open` if nothing says it.
+table Addition | text: Str                   | size: Int | is_open: Bool {
+  digit        | " +2"                       | 2         | false
+  word         | " plus two"                 | 2         | false
+  one          | " plus one"                 | 1         | false
+  kids         | " and two kids"             | 2         | false
+  described    | " and his five young sons"  | 5         | false
+  brothers     | " with 3 brothers"          | 3         | false
+  ten          | " & ten guests"             | 10        | false
+  wife         | " and wife"                 | 1         | false
+  named        | " with two sons Om and Raj" | 2         | false
+  cousins      | " and cousins"              | 0         | true
+  in_laws      | " and in-laws"              | 0         | true
+  sons_family  | " and son sah parivar"      | 1         | true
+  her_family   | " and his sister saparivar" | 1         | true
+}
+
+test "a row's headcount is the sum of what it says" (drawn: List<Addition>) {
+  added = drawn.first_items(4)
+  text = "Anil Rao{added.map(one => one.text).join("")}"
+  total = 1 + added.sum(one => one.size)
+  if added.any(one => one.is_open) {
+    // The family may be just those who are numbered, or one to four more.
+    numbered = added.filter(one => one.size > 1 and one is not :named).sum(one => one.size)
+    fewest = if numbered == 0 { total + 1 } else { total }
+    expect planned(row(text), "").everyone.describe() == "{fewest} to {total + 4}"
+  } else {
+    expect planned(row(text), "").everyone.describe() == "{total}"
+  }
 }
