@@ -62,8 +62,8 @@
   named guest in the household. Those from other rows count toward its size, unless it's a number
   with a word. "And kids" and "and parents" are read as the family too.
 - A row's numbers are one family, so "and 2 kids +1" is asked about as three, and "and 2 kids and
-  family" is of unknown size. A household with such numbers in several rows is asked once, and the
-  answer has to leave room for each row's number.
+  family" is of unknown size, from those two up to four more. A household with such numbers in
+  several rows is asked once, and the answer has to leave room for each row's number.
 - If one row has all of an envelope's names and its family, they're printed in that row's order.
   Other envelopes have the names first, and then each family phrase once. A repeated number is
   added up, so "and 2 kids" twice in a row is printed as "and 4 kids".

@@ -23,7 +23,7 @@ with "note" or "phone", which are ignored.
 | `Anil, Sita & Ravi Rao` | three guests, all Raos. A comma separates people, so don't write `Rao, Anil` |
 | `Mr. & Mrs. Anil Rao`, `Anil Rao and wife`, `Anil Rao +1` | two guests, of whom the other list may name the second |
 | `Anil Rao and family`, `Anil Rao sah parivar`, `Anil Rao & kids` | one guest, and a family of unknown size |
-| `Anil Rao +3`, `Anil Rao and 3 kids` | one guest, and a family of three |
+| `Anil Rao +3`, `Anil Rao and 3 kids`, `Anil Rao plus three` | one guest, and a family of three. Numbers up to ten can be words |
 | `Anil Rao with sons Ravi and Raj` | three guests. Directly before names, a word for several people only introduces them |
 | `The Rao family`, `Family of Late Shri Anil Rao` | a family with nobody named |
 

@@ -17,6 +17,8 @@ surname: Basu Roy, Guha Thakurta, Singh Deo, De Souza, De Silva, Da Costa
 family: family, family members, fly, parivar, pariwar, saparivar, sapariwar, sahparivar, sah parivar
 family: sahkutumb, sah kutumb, परिवार, सपरिवार, सह परिवार, सहकुटुंब
 family: children, kids, sons, daughters, parents, relatives, friends, guests, others
+family: families, brothers, sisters, cousins, nephews, nieces, twins, in-laws, colleagues
+family: grandparents, grandchildren, grandkids, grandsons, granddaughters
 companion: wife, husband, spouse, partner, guest, friend, son, daughter, child, kid
 companion: mother, father, brother, sister, aunt, nephew, niece, cousin
 companion: grandmother, grandfather, grandson, granddaughter, grandchild

@@ -83,12 +83,18 @@ pub fn by_household(
     }
 
     people = Range.exactly(party.people.size)
-    if (try party.family).size is some(stated) {
+    family = try party.family
+    if family.size is some(stated) {
       return Family { row, sizes: [:in_all(people.plus(Range.exactly(stated)))] }
     }
 
     var sizes = copy answers_nearby[found.possible_households.group_of[row]]
-    if answers[found.households.group_of[row]] is none { sizes.push(:in_all(people.plus(assumed))) }
+    if answers[found.households.group_of[row]] is none {
+      // The family of "and 2 kids and family" may be those two, or come as well as them.
+      guess = Range { low: max(family.at_least, assumed.low), high: family.at_least + assumed.high }
+      sizes.push(:in_all(people.plus(guess)))
+    }
+
     Family { row, sizes }
   }))
 }

@@ -35,7 +35,8 @@ pub fn Person.label(self) -> Text {
 
 // Several people who aren't named. `text` begins with what joins it to the names, as in " and
 // family". `size` is known for "+3" or "and 2 kids", and only the second `says_who` they are.
-pub data Family { text: Text, size: Int?, says_who: Bool = false }
+// "And 2 kids and family" has no size, but is `at_least` 2.
+pub data Family { text: Text, size: Int?, says_who: Bool = false, at_least: Int = 0 }
 
 // `people_text` is the row's wording without its family.
 pub data Party { people: List<Person> = [], people_text: Text = "", family: Family? = none }
@@ -68,14 +69,15 @@ fn one_family(phrases: [Family]) -> Family? {
   if phrases.size <= 1 { return try phrases.first() }
   sizes = phrases.filter_map(phrase => phrase.size)
   kinds = phrases.group_by(phrase => {
-    keys = splitting.essential_words(phrase.text).filter(key => not words.is_number(key))
-    (keys, phrase.size is none)
+    keys = splitting.essential_words(phrase.text)
+    (keys.filter(key => phrase.size is none or count_of(key) is none), phrase.size is none)
   })
 
   Family {
     text: kinds.map((_, alike) => said_once(alike)).join(""),
     size: if sizes.size == phrases.size { sizes.sum() } else { none },
     says_who: phrases.any(phrase => phrase.says_who),
+    at_least: if sizes.size == phrases.size { 0 } else { sizes.sum() },
   }
 }
 
@@ -83,17 +85,16 @@ fn one_family(phrases: [Family]) -> Family? {
 // leave two people out, so that becomes "and 4 kids".
 fn said_once(alike: [Family]) -> Text {
   first = alike[0].text
-  number = words.split(first).first_where(word => words.is_number(word.key)) else return first
+  if alike[0].size is none { return first }
+  number = words.split(first).first_where(word => count_of(word.key) is not none)
+    else panic("a size is read from a number")
   sizes = alike.filter_map(phrase => phrase.size)
   if Set.of(sizes).size == sizes.size { return alike.map(phrase => phrase.text).join("") }
   "{first[..number.start]}{sizes.sum()}{first[number.end..]}"
 }
 
 fn Reading.add_part(edit self, part: Part, wedding: Wedding) {
-  all_keys = words.keys(part.text)
-  keys = all_keys[(all_keys.find_where(key => not splitting.fillers.has(key)) else 0)..]
-  count = leading_count(keys[0])
-  rest = if count is none { keys } else { keys[1..] }
+  (count, rest) = split_count(words.keys(part.text), wedding)
   is_family = wedding.family_phrases.has(rest)
   is_companion = rest.size == 1 and wedding.companions.has(rest[0])
   if not (is_family or is_companion or rest.is_empty()) { return @add_names(part, wedding) }
@@ -113,8 +114,24 @@ fn Reading.add_part(edit self, part: Part, wedding: Wedding) {
   }
 }
 
-fn leading_count(key: Str) -> Int? {
-  if key == "one" { return 1 }
+// Splits "his two young sons" into 2 and "sons", and "his wife" into none and "wife".
+fn split_count(keys: [Text], wedding: Wedding) -> (Int?, List<Text>) {
+  at = keys.find_where(key => count_of(key) is not none or not splitting.only_describes(key)) else 0
+  count = count_of(keys[at])
+    else return (
+      none,
+      keys[(keys.find_where(key => not splitting.fillers.has(key)) else 0)..].list(),
+    )
+
+  rest = keys[at + 1..]
+  noun = rest[(rest.find_where(key => not splitting.only_describes(key)) else 0)..]
+  (count, if wedding.family_phrases.has(noun) { noun.list() } else { rest.list() })
+}
+
+const number_words: List<Text> = words.keys("one two three four five six seven eight nine ten")
+
+fn count_of(key: Text) -> Int? {
+  if number_words.find(key) is some(at) { return at + 1 }
   count = try u32.of(try key.parse_digits(10))
   if count == 0 { none } else { Int(count) }
 }
@@ -133,12 +150,10 @@ fn Reading.add_names(edit self, part: Part, wedding: Wedding) {
   // It takes more than a surname to name a guest, and "Old school friends of Anil" names none.
   has_guest = start >= 2 and (end == keys.size or wedding.honorifics.has(keys[0]))
   is_introduced = start >= 1 and splitting.is_introduction(part.joiner)
-  is_titled =
-    splitting.is_titled_guest(keys[..start], wedding) and splitting.has_name(keys[..start], wedding)
+  is_titled = splitting.is_titled_guest(keys[..start], wedding)
   if is_titled or ((has_guest or is_introduced) and not splitting.fillers.has(keys[0])) {
     written = part.text[..found[start].start].trim_end().trim_suffix("(").trim_end()
-    person = Part { ..part, text: written }
-    @add_person(person, read_person(person, wedding))
+    @add_part(Part { ..part, text: written }, wedding)
     @add_family(part.text[written.size..])
   } else {
     @add_family("{if part.joiner.is_empty() { " & " } else { part.joiner }}{part.text}")

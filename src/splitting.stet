@@ -14,8 +14,8 @@ const words_for_including: List<Text> = ["including", "incl"]
 
 // Before a word for several people, these aren't a name, as in "twin daughters Priya and Riya".
 const qualifiers: List<Text> = words.keys(
-  "two three four five six my our twin grand grown adult married elder younger young little"
-    + " dear beloved lovely close"
+  "two three four five six seven eight nine ten my our twin grand grown adult married elder"
+    + " younger young little dear beloved lovely close"
 )
 
 // After a word for several people, these start a remark and not a name, as in "friends from Pune".
