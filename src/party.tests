@@ -288,3 +288,22 @@ test "a second guest who can be told from the first is counted, or the row is re
   party = read("{first}{between}{second.text}") catch Mistake(_) { return }
   expect party.people.size == 2
 }
+
+test "words that may be no guest are refused, and not counted as one" {
+  text = each(
+    "Anil Rao and his wife, Sita",
+    "Anil Rao and 2 kids, Ravi and Raj",
+    "Smt. Sita Rao & the late Shri Anil Rao",
+    "Shri Anil Rao (Late) & Smt. Sita Rao",
+    "Dr. Anil Rao, M.D.",
+    "Anil Rao, CA",
+    "Anil Rao, Sita Rao, etc.",
+    "Anil Rao (no kids)",
+  )
+  expect read(text) fails Mistake { .. }
+}
+
+test "whose wife or son a guest is doesn't add a guest" {
+  text = each("Smt. Sita Rao, W/o Late Shri Anil Rao", "Ravi Rao, son of Anil Rao")
+  expect read(text).people.map(person => person.text) == [text]
+}
