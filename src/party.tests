@@ -307,3 +307,38 @@ test "whose wife or son a guest is doesn't add a guest" {
   text = each("Smt. Sita Rao, W/o Late Shri Anil Rao", "Ravi Rao, son of Anil Rao")
   expect read(text).people.map(person => person.text) == [text]
 }
+
+// What can follow a guest's name, and how many it adds. Those that are `is_clear` have to be read.
+table Sequel | text: Str                      | adds: Int | is_clear: Bool {
+  son_of     | ", s/o Late Shri Om Rao"       | 0         | true
+  care_of    | ", C/o Om Das"                 | 0         | true
+  known      | ", I.A.S."                     | 0         | true
+  degree     | ", MBBS"                       | 0         | false
+  dotted     | ", B.E."                       | 0         | false
+  trade      | ", Adv."                       | 0         | false
+  more       | " etc."                        | 0         | true
+  and_more   | ", etc."                       | 0         | false
+  late       | " & our beloved late Om Rao"   | 0         | false
+  late_after | " & Om Rao (late)"             | 0         | false
+  alone      | " without family"              | 0         | false
+  wife       | " and wife, Smt. Sita Rao"     | 1         | false
+  son        | " with 1 son, Ravi"            | 1         | false
+  sons       | " with two sons, Ravi and Raj" | 2         | false
+  surname    | " & Om Late"                   | 1         | true
+  initials   | ", A.K. Rao"                   | 1         | true
+  man        | " and wife, Mr. Om Das"        | 2         | true
+  listed     | " and wife, son Ravi"          | 2         | true
+  couple     | ", Col. & Mrs. Om Das"         | 2         | true
+}
+
+test "a row that's read has no more people than it invites" (drawn: List<Sequel>) {
+  sequels = drawn.first_items(3)
+  text = sequels.map(sequel => "; Anil Rao{sequel.text}").join("")
+  party = read("Vijay Shah{text}") catch Mistake(_) {
+    expect not sequels.all(sequel => sequel.is_clear)
+    return
+  }
+
+  expect party.family is none
+  expect party.people.size == 1 + sequels.sum(sequel => 1 + sequel.adds)
+}
