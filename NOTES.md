@@ -77,4 +77,7 @@
 - Rewording a row or its address asks its questions afresh. An answer that fits no question is
   pointed out and ignored. Answers that contradict each other or the lists are refused.
 - A list is refused if it has a column or a cell that would be left out, a row with no ceremony
-  or an unknown one, wording that can't be counted, or a guest whose name starts with "Late".
+  or an unknown one, wording that can't be counted, or a guest who is called "Late".
+- So is wording that may be no guest: "etc." or unknown initials after a comma, a "no" or "without",
+  and a name after "wife," or "2 kids,". There, "wife, Mr. Shah" and "2 kids, Mrs. Shah" are more
+  guests. "s/o", "c/o" and "son of" only describe the guest before them.

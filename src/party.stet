@@ -2,6 +2,7 @@
 import ./names
 import ./problems { Mistake }
 import ./splitting { Part }
+import ./unclear { Unnamed }
 import ./wedding { Bearer, Wedding }
 import ./words
 
@@ -41,22 +42,30 @@ pub data Family { text: Text, size: Int?, says_who: Bool = false, at_least: Int 
 // `people_text` is the row's wording without its family.
 pub data Party { people: List<Person> = [], people_text: Text = "", family: Family? = none }
 
-// A row as far as it's been read. It may speak of a family more than once.
-data Reading { people: List<Person> = [], people_text: Text = "", phrases: List<Family> = [] }
+// A row as far as it's been read. It may speak of a family more than once. `last_unnamed` is set if
+// the last part was one that a name could belong to.
+data Reading {
+  people: List<Person> = [],
+  people_text: Text = "",
+  phrases: List<Family> = [],
+  last_unnamed: Unnamed? = none,
+}
 
 pub fn parse(text: Str, wedding: Wedding) -> Party {
-  Reading { people, people_text, phrases } = read_row(text, wedding)
+  Reading { people, people_text, phrases, .. } = read_row(text, wedding)
   Party { people, people_text, family: one_family(phrases) }
 }
 
 fn read_row(text: Str, wedding: Wedding) -> Reading {
   splitting.refuse_names_in_brackets(text, wedding)
+  unclear.refuse_negation(text)
   var reading = Reading {}
   for part in splitting.split_parts(text, wedding) { reading.add_part(part, wedding) }
   if reading.people.is_empty() and reading.phrases.is_empty() {
     fail Mistake { message: "nobody is named" }
   }
 
+  unclear.refuse_letters(reading.people)
   name_partners(edit reading.people, wedding)
   share_surnames(edit reading.people, wedding)
   find_relatives(edit reading.people, wedding)
@@ -98,6 +107,7 @@ fn Reading.add_part(edit self, part: Part, wedding: Wedding) {
   is_family = wedding.family_phrases.has(rest)
   is_companion = rest.size == 1 and wedding.companions.has(rest[0])
   if not (is_family or is_companion or rest.is_empty()) { return @add_names(part, wedding) }
+  @last_unnamed = none
 
   if @people.is_empty() and @phrases.is_empty() {
     fail Mistake { message: "\"{part.text}\" has to come after a name" }
@@ -108,9 +118,15 @@ fn Reading.add_part(edit self, part: Part, wedding: Wedding) {
     role = Role.companion(word)
     bearer = wedding.honorifics.get(word) else :anyone
     @add_person(part, Person { text: part.text, joiner: part.joiner, role, bearer, name: [] })
+    if not rest.is_empty() {
+      @last_unnamed = Unnamed { text: part.text, bearer, is_several: false }
+    }
   } else {
     says_who = count is not none and not rest.is_empty()
     @phrases.push(Family { text: "{part.joiner}{part.text}", size: count, says_who })
+    if says_who {
+      @last_unnamed = Unnamed { text: part.text, bearer: :anyone, is_several: true }
+    }
   }
 }
 
@@ -144,8 +160,14 @@ fn Reading.add_names(edit self, part: Part, wedding: Wedding) {
     fail Mistake { message: "\"{part.text}\" has a number in it; for more people, write \"+2\"" }
   }
 
-  (start, end) = splitting.find_family_phrase(keys, wedding)
-    else return @add_person(part, read_person(part, wedding))
+  (start, end) = splitting.find_family_phrase(keys, wedding) else {
+    person = read_person(part, wedding)
+    if @last_unnamed.take() is some(before) and not names.is_of_a_relative(part.text, wedding) {
+      unclear.refuse_name_after(before, person)
+    }
+
+    return @add_person(part, person)
+  }
 
   // It takes more than a surname to name a guest, and "Old school friends of Anil" names none.
   has_guest = start >= 2 and (end == keys.size or wedding.honorifics.has(keys[0]))
@@ -166,17 +188,15 @@ fn Reading.add_person(edit self, part: Part, take person: Person) {
   @people.push(person)
 }
 
-fn Reading.add_family(edit self, text: Str) { @phrases.push(Family { text, size: none }) }
+fn Reading.add_family(edit self, text: Str) {
+  @phrases.push(Family { text, size: none })
+  @last_unnamed = none
+}
 
 fn read_person(part: Part, wedding: Wedding) -> Person {
   splitting.refuse_second_person(part.text, wedding)
+  unclear.refuse_nobody(part.text, wedding)
   name = names.find(part.text, wedding)
-  if name.first() is some(first) and splitting.words_for_late.has(first.key) {
-    fail Mistake {
-      message: "\"{part.text}\" would be counted as a guest; write \"Family of {part.text}\"",
-    }
-  }
-
   var bearer = Bearer.anyone
   for key in words.keys(part.text[..(name.first()?.start else part.text.size)]) {
     said = wedding.honorifics.get(key) else continue

@@ -151,6 +151,7 @@ test "not every word after a family is a name" {
     " & Family of Late Shri Raj Rao",
     " & Family of (Late) Col. (Retd.) Raj Rao",
     " and friends from Pune",
+    " and family, c/o Om Das",
     " and family friends",
     " and kids too",
     " and family please",

@@ -90,10 +90,7 @@ fn split_at_joiners(text: Str, wedding: Wedding) -> List<Part> {
     joiner = if parts.is_empty() { "" } else { text[previous_end..start] }
     previous_end = start + written.size
 
-    // The comma in "Anil Rao, IAS" doesn't start another guest, but that in "Uncle, Aunty" does.
-    if joiner.trim() == ","
-        and ends_a_name(written, wedding)
-        and not (is_relative(written) and is_relative(parts[parts.size - 1].text)) {
+    if joiner.trim() == "," and continues(parts[parts.size - 1].text, written, wedding) {
       parts[parts.size - 1].text.add("{joiner}{written}")
     } else {
       parts.push(Part { joiner, text: written })
@@ -101,6 +98,13 @@ fn split_at_joiners(text: Str, wedding: Wedding) -> List<Part> {
   }
 
   parts
+}
+
+// The commas in "Anil Rao, IAS" and "Ravi Rao, s/o Anil Rao" don't start another guest, but the one
+// in "Rao Uncle, Aunty" does.
+fn continues(before: Str, text: Str, wedding: Wedding) -> Bool {
+  find_relation(text, words.split(text), wedding) == 0
+    or (ends_a_name(text, wedding) and not (is_relative(before) and is_relative(text)))
 }
 
 fn is_relative(text: Str) -> Bool { words.keys(text).any(key => relatives.has(key)) }
@@ -124,6 +128,9 @@ fn split_off_names(part: Part, is_first: Bool, wedding: Wedding) -> (List<Part>,
   if not can_be_introduced(keys[first..], wedding) or keys.any(key => words.is_number(key)) {
     return none
   }
+
+  // Nobody is introduced by "family, c/o Om Das".
+  if find_relation(part.text, found[first..], wedding) == 0 { return none }
 
   // A row such as "Sharma family Pune" has no guest to introduce anyone.
   has_guest = start > 0 and (not only_describes(keys[0]) or is_titled_guest(keys[..start], wedding))
