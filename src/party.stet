@@ -113,10 +113,15 @@ fn Reading.add_part(edit self, part: Part, wedding: Wedding) {
     fail Mistake { message: "\"{part.text}\" has to come after a name" }
   }
 
+  if count is not none and (rest == ["family"] or rest == ["families"]) {
+    fail Mistake {
+      message: "\"{part.text}\" isn't a number of people; write \"and family\" or \"+2\"",
+    }
+  }
+
   if count == 1 or (count is none and is_companion) {
-    word = rest.first() else "guest"
-    role = Role.companion(word)
-    bearer = wedding.honorifics.get(word) else :anyone
+    role = Role.companion(if rest.is_empty() { "guest" } else { words.last_written(part.text) })
+    bearer = wedding.honorifics.get(rest.first() else "guest") else :anyone
     @add_person(part, Person { text: part.text, joiner: part.joiner, role, bearer, name: [] })
     if not rest.is_empty() {
       @last_unnamed = Unnamed { text: part.text, bearer, is_several: false }

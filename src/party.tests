@@ -70,6 +70,10 @@ test "one person who isn't named" {
   expect people("Anil Rao and son Ravi") == ["Anil Rao=anil rao", "son Ravi=ravi"]
 }
 
+test "a card speaks of a daughter-in-law with her hyphens" {
+  expect read("Anil Rao and his Daughter-in-law").people[1].label() == "the daughter-in-law"
+}
+
 test "a family after a name" {
   text = each(" and family", " & Fly.", " sah parivar", " (with family)", " (family)", " सपरिवार")
   party = read("Shri Anil Rao{text}")
@@ -192,6 +196,8 @@ test "wording that can't be understood is refused" {
     "+2",
     "Anil Rao (4)",
     "Anil Rao +0",
+    "Anil Rao and 2 families",
+    "Anil Rao and one family",
     "Mr/Mrs Rao",
     "Late Shri Anil Rao & Smt. Sita Rao",
     "Mr. & Mrs. Anil and Sita Rao",

@@ -43,6 +43,13 @@ pub fn split(text: Str) -> List<Word> {
 
 pub fn keys(text: Str) -> List<Text> { split(text).map(word => word.key) }
 
+// Returns a text's last word in lower case, with any hyphens that its key would lose.
+pub fn last_written(text: Str) -> Text {
+  found = split(text)
+  word = found[found.size - 1]
+  unicode.name_key(text[word.start..word.end])
+}
+
 pub fn is_number(key: Str) -> Bool { key.get(0) is some(first) and first.is_digit() }
 
 // Trims a text, and puts a single space between its words.
