@@ -9,10 +9,13 @@ pub fn arrange(found: Overlaps, names: [Int]) -> List<Int> {
 
   by_row = names.group_by(at => found.mentions[at].row)
   var order = List<Int>(), waiting = List<Int>()
-  for at in names {
+  for done, at in names {
+    invariant every earlier in names[..done] { order.has(earlier) or waiting.has(earlier) }
+
     mention = found.mentions[at]
     if by_row[mention.row].size == found.rows[mention.row].party.people.size {
-      for other in by_row[mention.row].sorted() { order.push_unique(other) }
+      prove by_row[mention.row].has(at)
+      if not order.has(at) { order.extend(by_row[mention.row].sorted()) }
     } else if mention.person.relative_of is none {
       order.push(at)
     } else {
@@ -23,6 +26,8 @@ pub fn arrange(found: Overlaps, names: [Int]) -> List<Int> {
   // A relative may wait for another. If two wait for each other, one has to go last.
   waiting.sort()
   while not waiting.is_empty() {
+    invariant every name in names { order.has(name) or waiting.has(name) }
+
     next = waiting.find_where(at => place_for(found, order, at) is not none) else 0
     at = waiting.remove(next)
     order.insert(place_for(found, order, at) else order.size, at)
