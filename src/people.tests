@@ -129,3 +129,7 @@ test "a couple under one name stays two people" {
 test "\"Jr.\" keeps a father and son apart, with or without a comma" {
   expect matches(row("Anil Rao") + row("Anil Rao Jr."), row("Anil Rao, Jr.")) == [[0], [1, 2]]
 }
+
+test "a man who comes with his wife isn't the Mrs. who has his name" {
+  expect matches(row("Anil Rao and wife"), row("Mrs. Anil Rao")).size == 3
+}
