@@ -133,3 +133,18 @@ test "\"Jr.\" keeps a father and son apart, with or without a comma" {
 test "a man who comes with his wife isn't the Mrs. who has his name" {
   expect matches(row("Anil Rao and wife"), row("Mrs. Anil Rao")).size == 3
 }
+
+test "nobody is taken for their own spouse, however the row speaks of the two" {
+  title = each("", "Dr. ")
+  (spouse, other) = each(
+    ("and wife", "Mrs."),
+    ("with his wife Sita", "Smt."),
+    ("& Mrs.", "Mrs."),
+    ("(with wife)", "Dr. (Mrs.)"),
+    ("and her husband", "Mr."),
+    ("and husband Om", "Shri"),
+  )
+  first = row("{title}Kiran Rao {spouse}{each("", " and family", " with sons Om and Raj")}")
+  expect matches(first, row("{other} Kiran Rao"))[0].size == 1
+  expect matches(first, row("Kiran Rao"))[0].size == 2
+}
