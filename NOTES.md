@@ -36,7 +36,8 @@
 - Duplicates within one list are matched in the same way as those between the lists.
 - Namesakes at one address aren't matched if one's honorific is a man's and the other's a woman's or
   a child's, or if one row has both. To keep a father and son apart, add "Jr." to one,
-  with or without a comma.
+  with or without a comma. Someone who comes with a wife is taken for a man, and with a husband for
+  a woman.
 - Initials before a name stay initials. "M. Adam" isn't the suffix "Madam", but "B. Tech" is a suffix
   if the wedding file has it with a dot or a second capital, as in "BTech".
 - After a word for several people, "of", "from", "too" and the like start a remark, and any other

@@ -291,7 +291,17 @@ fn find_relatives(edit people: [Person], wedding: Wedding) {
     is_relative = person.name.is_empty() or names.is_of_a_relative(person.text, wedding)
     if is_relative and person.role != :companion("guest") { person.relative_of = last_named }
     if not person.name.is_empty() { last_named = at }
+    if person.relative_of is some(other) and people[other].bearer is :anyone {
+      people[other].bearer = bearer_of_spouse(people[at])
+    }
   }
+}
+
+// "Anil Rao and wife" is a man, and so isn't "Mrs. Anil Rao".
+fn bearer_of_spouse(relative: Person) -> Bearer {
+  word = words.keys(relative.text).first_where(key => not splitting.only_describes(key))
+  if word == "wife" or (relative.role is :partner and relative.bearer is :woman) { return :man }
+  if word == "husband" { :woman } else { :anyone }
 }
 
 fn name_companions(edit people: [Person]) {
