@@ -12,7 +12,23 @@
 - **Is the word before or after "family" a guest, where nothing shows it?** "Sharma family Pune" and
   "Kids Ravi" have the same shape, and so do "Sharma parivar" and "Sita parivar". A single word
   before the family, or anything after one that opens its row, is taken as the family's own name.
-  So is a name without an honorific after "his" or "the", as in "the Anil Rao family".
+  So is a name without an honorific after "his" or "the", as in "the Anil Rao family" and
+  "his neighbour Priya Shah sah parivar". In "his neighbour priya - children Ravi", she's taken for
+  a description, and isn't counted. Supplying "neighbour" as a `companion` mends both.
+- **Is "Anil Rao" the same guest as "Mrs. Anil Rao" or "Master Anil Rao"?** At one address they're
+  merged unasked, as "Sita Rao" and "Mrs. Sita Rao" are, so a husband or a father can be lost. To
+  ask whenever only one list has such an honorific would raise many more questions.
+- **Is any text of three words an address?** It's taken for one, even "to be given by hand" or
+  "Pune, Maharashtra, India". Namesakes there are merged, and every two such rows of the two lists
+  are asked about. "Flat 3, 12 MG Road" and "12 MG Road" aren't asked about as a household.
+- **Are one list's "parents" and the other's "kids" one family?** They're taken for one, so the
+  larger is counted, and the families choose one phrase. Choosing "2 kids" over "3 kids" still
+  counts three. The alternative is to ask, and then to print and count both.
+- **Does "with sons, Ravi and Raj" invite more than those two?** With the comma it's taken to, as
+  "and family, Ravi" does. It could be refused, as names in brackets are.
+- **Should an unknown word after a name be refused?** "Anil Rao, Advocate" and "Anil Rao and co."
+  are two guests, as "Anil Rao, Sita" is. "Lt. Shri Anil Rao" is a lieutenant, and not "Late".
+- **Whose is "the wife" on a card?** If an envelope has two, the note doesn't say.
 
 ## Rules that must always hold
 1. Everyone whom a row names is a guest, on exactly one envelope.
@@ -38,8 +54,8 @@
   a child's, or if one row has both. To keep a father and son apart, add "Jr." to one,
   with or without a comma. Someone who comes with a wife is taken for a man, and with a husband for
   a woman.
-- Initials before a name stay initials. "M. Adam" isn't the suffix "Madam", but "B. Tech" is a suffix
-  if the wedding file has it with a dot or a second capital, as in "BTech".
+- Initials before a name stay initials. "M. Adam" isn't the suffix "Madam", but "B. Tech" is a
+  suffix if the wedding file has it with a dot or a second capital, as in "BTech".
 - After a word for several people, "of", "from", "too" and the like start a remark, and any other
   unknown word is a name. So is one before it, apart from the likes of "two" and "twin". With a
   comma or "including" before the names, the family stays as well. A number in digits, as in
@@ -61,14 +77,15 @@
   has a family.
 - A household has one family, however many of its rows mention one. Its invitations cover every
   named guest in the household. Those from other rows count toward its size, unless it's a number
-  with a word. "And kids" and "and parents" are read as the family too.
+  with a word. "And kids", "and parents" and "and brother's wife" are read as the family too.
 - A row's numbers are one family, so "and 2 kids +1" is asked about as three, and "and 2 kids and
   family" is of unknown size, from those two up to four more. A household with such numbers in
   several rows is asked once, and the answer has to leave room for each row's number.
 - If one row has all of an envelope's names and its family, they're printed in that row's order.
   Other envelopes have the names first, and then each family phrase once. A repeated number is
   added up, so "and 2 kids" twice in a row is printed as "and 4 kids".
-- A wording is replaced without asking only by one that has all of its words.
+- A name is replaced without asking only by one that has all of its words. "And wife" or "+1" is
+  replaced by whatever else the same guest is called.
 - An envelope gets one card for a ceremony, however many people are on it.
 - A family of unknown size doesn't hold up the printing. An answer about it counts only those who
   aren't named, and may be outside the assumed range.

@@ -19,9 +19,11 @@ with "note" or "phone", which are ignored.
 
 | `guests` | Is read as |
 |-|-|
-| `Dr. (Mrs.) Sita Rao, I.A.S.`, `Anil Rao, Jr.` | one guest. Letters after a comma have to be a built-in or supplied `suffix`, `Jr.` or `Sr.` |
+| `Dr. (Mrs.) Sita Rao, I.A.S.`, `Anil Rao, Jr.` | one guest. What follows a comma has to be a built-in or supplied `suffix`, `Jr.` or `Sr.`. Other initials are refused, and another word is a second guest |
+| `Smt. Sita Rao, w/o Late Shri Anil Rao` | one guest, as with `s/o`, `c/o` and `son of` |
 | `Anil, Sita & Ravi Rao` | three guests, all Raos. A comma separates people, so don't write `Rao, Anil` |
 | `Mr. & Mrs. Anil Rao`, `Anil Rao and wife`, `Anil Rao +1` | two guests, of whom the other list may name the second |
+| `Anil Rao and his wife Sita` | two guests. With a comma after `wife`, it's refused |
 | `Anil Rao and family`, `Anil Rao sah parivar`, `Anil Rao & kids` | one guest, and a family of unknown size |
 | `Anil Rao +3`, `Anil Rao and 3 kids`, `Anil Rao plus three` | one guest, and a family of three. Numbers up to ten can be words |
 | `Anil Rao with sons Ravi and Raj` | three guests. Directly before names, a word for several people only introduces them |
@@ -77,15 +79,16 @@ The proofs start from the rows as they were read, and end at the plan that's pri
 - Each row is on exactly one envelope, and each person in it is one guest on that envelope.
 - The envelope has each guest's text, as one of their rows has it. That's the name by itself, or all
   of that row's names, or a whole row that has the same name. That the last two include the name is
-  only tested.
+  only tested, and so is that "Ravi" isn't just the start of another guest's "Ravindra".
 - A guest has a card for each ceremony that one of their rows, or their household's family, is
-  invited to. A card for any other ceremony has a note that names just the guests who are invited.
+  invited to. A card for any other ceremony has a note of whom it's for. That a note names nobody
+  who isn't invited is proved where the cards are listed, but isn't followed to the plan.
 - An envelope has one card for a ceremony if a guest or a family on it is invited, and otherwise
   none. The cards under the envelopes add up to the quantities to print.
 - Two entries are only taken for one person if they have the same full address and the same name,
-  with two words that aren't initials or common words, or if the families answered `same`, or
-  through a chain of these. Finding a name's words, the common ones such as "his" among them, and an
-  address's key is only tested.
+  with two words of its own, or if the families answered `same`, or through a chain of these.
+  Finding a name's own words, which leave out initials and the likes of "his nephew", is only
+  tested. So is telling which addresses are full and the same, and telling namesakes apart.
 - Rows only share an envelope through a shared guest or the answer `together`, and a household
   through those or `own`.
 
@@ -93,10 +96,10 @@ Checked on every run: answers that contradict each other or the lists are refuse
 
 Only tested:
 - Reading names, honorifics and addresses from the lists. An honorific, a two-word surname or a word
-  such as "niece" that's neither built in nor supplied is read as part of a full name. Generated
-  rows try that everyone who is named is found, that dots in an honorific make no difference, and
-  that no known words make a surname pass for a full name.
-- That real matches are found, and which questions are asked.
+  such as "neighbour" that's neither built in nor supplied can be read as part of a full name.
+  Generated rows try that everyone who is named is found, that nobody else is counted, that dots in
+  an honorific make no difference, and that no description makes a surname pass for a full name.
+- That real matches are found, which questions are asked, and which address is printed.
 - That answers are followed, that just the impossible ones are refused, and that the headcount is
   right once no question is open. These are compared with a plain model
   ([src/model.tests](src/model.tests)) on generated lists of up to six rows, answered in any order.
@@ -104,7 +107,8 @@ Only tested:
   isn't on hold.
 - The rest of the wording: which of a guest's texts is chosen, that it's there only once, and how
   the family is spoken of. A generated row by itself has to be printed word for word, and joined
-  with another row it has to keep every name and honorific.
+  with another row it has to keep every name and honorific, with each relative after their own
+  guest.
 - That nobody takes the place of one of "2 kids" unasked, on small households with every answer.
 - That the report and the sheet of envelopes say what the plan does, by reading them back.
 
