@@ -138,15 +138,15 @@ fn Reading.add_part(edit self, part: Part, wedding: Wedding) {
 // Splits "his two young sons" into 2 and "sons", and "his wife" into none and "wife".
 fn split_count(keys: [Text], wedding: Wedding) -> (Int?, List<Text>) {
   at = keys.find_where(key => count_of(key) is not none or not splitting.only_describes(key)) else 0
-  count = count_of(keys[at])
-    else return (
-      none,
-      keys[(keys.find_where(key => not splitting.fillers.has(key)) else 0)..].list(),
-    )
+  count = count_of(keys[at]) else return (none, skip(keys, key => splitting.fillers.has(key)))
+  rest = keys[at + 1..].list()
+  noun = skip(rest, key => splitting.only_describes(key))
+  (count, if wedding.family_phrases.has(noun) { noun } else { rest })
+}
 
-  rest = keys[at + 1..]
-  noun = rest[(rest.find_where(key => not splitting.only_describes(key)) else 0)..]
-  (count, if wedding.family_phrases.has(noun) { noun.list() } else { rest.list() })
+// Leaves out the first words that pass a test, unless they all do.
+fn skip(keys: [Text], is_skipped: fn(Text) -> Bool) -> List<Text> {
+  keys[(keys.find_where(key => not is_skipped(key)) else 0)..].list()
 }
 
 const number_words: List<Text> = words.keys("one two three four five six seven eight nine ten")
