@@ -348,3 +348,97 @@ test "letters after a name aren't a guest" with scenarios {
     """
   expect_run(first, second, CommandResult { exit_code: 0, stdout })
 }
+
+test "a bare name isn't merged with a woman's or a child's" with scenarios {
+  first = row("Anil Rao") + row("Dr. Vijay Shah", elsewhere)
+  second = row("Mrs. Anil Rao", home, "Sangeet") + row("Master Vijay Shah", elsewhere, "Sangeet")
+  stdout = """
+    DRAFT: 4 envelopes on hold, for 2 questions
+
+    ENVELOPES: 4
+
+    1. Anil Rao
+       12 MG Road, Pune
+       Cards: Wedding
+       From: a.csv row 2
+       On hold for: person-87a380e28a
+
+    2. Dr. Vijay Shah
+       7 Park Street, Kolkata
+       Cards: Wedding
+       From: a.csv row 3
+       On hold for: person-3d785f31a4
+
+    3. Mrs. Anil Rao
+       12 MG Road, Pune
+       Cards: Sangeet
+       From: b.csv row 2
+       On hold for: person-87a380e28a
+
+    4. Master Vijay Shah
+       7 Park Street, Kolkata
+       Cards: Sangeet
+       From: b.csv row 3
+       On hold for: person-3d785f31a4
+
+    CEREMONY      INSERT CARDS  HEADCOUNT
+    Sangeet                  2          2
+    Wedding                  2          2
+    Any ceremony                   2 to 4
+
+    TO SETTLE BEFORE PRINTING: 2
+
+    person-87a380e28a
+       Is "Anil Rao" (a.csv row 2; 12 MG Road, Pune) the same person as "Mrs. Anil Rao" (b.csv row 2; 12 MG Road, Pune)?
+       - same: one guest, with the invitations from both rows
+       - different: two guests
+
+    person-3d785f31a4
+       Is "Dr. Vijay Shah" (a.csv row 3; 7 Park Street, Kolkata) the same person as "Master Vijay Shah" (b.csv row 3; 7 Park Street, Kolkata)?
+       - same: one guest, with the invitations from both rows
+       - different: two guests
+
+    """
+  expect_run(first, second, CommandResult { exit_code: 1, stdout })
+}
+
+test "the families say whether a bare name is the wife's" with scenarios {
+  first = row("Anil Rao")
+    + row("Sita Sen", elsewhere)
+    + row("Mohan Das", "4 Temple Road, Chennai", "Sangeet")
+  second = row("Mrs. Anil Rao", home, "Sangeet, Wedding")
+    + row("Mrs. Sita Sen", elsewhere, "Sangeet")
+    + row("Mr. & Mrs. Mohan Das", "4 Temple Road, Chennai")
+  stdout = """
+    READY TO PRINT
+
+    ENVELOPES: 3
+
+    1. Anil Rao & Mrs. Anil Rao
+       12 MG Road, Pune
+       Cards: Sangeet (only for Mrs. Anil Rao), Wedding
+       From: a.csv row 2, b.csv row 2
+
+    2. Mrs. Sita Sen
+       7 Park Street, Kolkata
+       Cards: Sangeet, Wedding
+       From: a.csv row 3, b.csv row 3
+
+    3. Mr. & Mrs. Mohan Das
+       4 Temple Road, Chennai
+       Cards: Sangeet (only for Mr. Mohan Das), Wedding
+       From: a.csv row 4, b.csv row 4
+
+    CEREMONY      INSERT CARDS  HEADCOUNT
+    Sangeet                  3          3
+    Wedding                  3          5
+    Any ceremony                        5
+
+    """
+  expect_run(
+    first,
+    second,
+    CommandResult { exit_code: 0, stdout },
+    "person-87a380e28a,different\nhousehold-5ed1da8b52,together\nperson-a4055c6f68,same\n",
+  )
+}
