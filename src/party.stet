@@ -15,7 +15,8 @@ pub data Person {
   text: Text,    // as it was written, with its honorifics
   joiner: Text,  // what came before it, such as " & "
   role: Role,
-  bearer: Bearer,
+  bearer: Bearer,  // as their honorific shows, or else the wife or husband who comes with them
+  titled_as: Bearer = :anyone,  // what the honorifics before their name say by themselves
   // The words to compare, in their usual spellings. Someone who isn't named has the name of the
   // person that they come with.
   name: List<Text>,
@@ -219,6 +220,7 @@ fn read_person(part: Part, wedding: Wedding) -> Person {
     joiner: part.joiner,
     role: if name.is_empty() { :partner } else { :named },
     bearer,
+    titled_as: bearer,
     name: names.comparable(name.map(word => word.key), wedding),
     own_words: names.own_words(part.text, wedding),
   }

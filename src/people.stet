@@ -76,6 +76,7 @@ pub spec fn only_joins_namesakes(mentions: [Mention], guests: Grouping) -> Bool 
           and has_two_words_of_its_own(first.person)
           and first.address == second.address
           and first.address is not none
+          and hides_no_man(first.person, second.person)
       }
     }
   }
@@ -83,6 +84,11 @@ pub spec fn only_joins_namesakes(mentions: [Mention], guests: Grouping) -> Bool 
 
 spec fn has_two_words_of_its_own(person: Person) -> Bool {
   person.own_words.count(word => word.char_count() > 1) >= 2
+}
+
+// A wife or a child may go by a man's name, so their honorific has to be borne out by the other.
+spec fn hides_no_man(person: Person, other: Person) -> Bool {
+  if person.titled_as is :woman | :child { other.bearer == person.bearer }
 }
 
 // Groups the mentions that have the same full name at the same full address, unless something shows

@@ -1,4 +1,4 @@
-import ./helpers { elsewhere, home, planned, read_rows, row }
+import ./helpers { elsewhere, home, planned, read_rows, row, topics }
 
 fn matches(first: Str, second: Str) -> List<List<Int>> {
   certain_matches(mentions_in(read_rows(first, second))).groups
@@ -147,4 +147,50 @@ test "nobody is taken for their own spouse, however the row speaks of the two" {
   first = row("{title}Kiran Rao {spouse}{each("", " and family", " with sons Om and Raj")}")
   expect matches(first, row("{other} Kiran Rao"))[0].size == 1
   expect matches(first, row("Kiran Rao"))[0].size == 2
+}
+
+// The ways to write one name, and whom each shows it to be. Their first mention has the name.
+table Namesake | text: Str                   | shown: Bearer | is_titled: Bool {
+  bare         | "Kiran Rao"                 | :anyone       | false
+  doctor       | "Dr. Kiran Rao ji"          | :anyone       | false
+  family       | "Kiran Rao and family"      | :anyone       | false
+  mister       | "Shri Kiran Rao"            | :man          | true
+  couple       | "Mr. & Mrs. Kiran Rao"      | :man          | true
+  husband      | "Kiran Rao and wife"        | :man          | false
+  missus       | "Mrs. Kiran Rao"            | :woman        | true
+  both         | "Dr. (Smt.) Kiran Rao"      | :woman        | true
+  wife         | "Kiran Rao and her husband" | :woman        | false
+  master       | "Master Kiran Rao"          | :child        | true
+  baby         | "Baby Kiran Rao"            | :child        | true
+}
+
+test "namesakes are one unless they differ, or only one is shown to be a woman or a child" (
+  drawn: List<Namesake>,
+) {
+  listed = drawn.first_items(5)
+  mentions = mentions_in(read_rows(listed.map(one => row(one.text)).join(""), ""))
+  guests = certain_matches(mentions)
+  firsts = List.filled_by(mentions.size, at => at).filter(at => mentions[at].position == 0)
+  kinds = Set.of(listed.map(one => one.shown).filter(shown => shown is not :anyone))
+  has_wife_or_child = listed.any(one => one.is_titled and one.shown is not :man)
+  for a, first in listed {
+    for b, second in listed[..a] {
+      are_one = match (first.shown, second.shown) {
+        (:anyone, :anyone) => kinds.size <= 1
+        (:anyone, _) | (_, :anyone) => kinds.size == 1 and not has_wife_or_child
+        else => first.shown == second.shown
+      }
+
+      expect guests.together(firsts[a], firsts[b]) == are_one
+    }
+  }
+}
+
+test "the families are asked about a bare name and a woman's or a child's, in any order" {
+  bare = row(each("Kiran Rao", "Dr. Kiran Rao"))
+  titled = row("{each("Mrs.", "Kumari", "श्रीमती", "Master", "Chi.")} Kiran Rao")
+  (first, second) = each((bare, titled), (titled, bare), (bare + titled, ""))
+  expect topics(planned(first, second)) == ["person"]
+  expect planned(first, second, ["same"]).everyone.describe() == "1"
+  expect planned(first, second, ["different"]).everyone.describe() == "2"
 }
