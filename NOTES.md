@@ -15,9 +15,6 @@
   So is a name without an honorific after "his" or "the", as in "the Anil Rao family" and
   "his neighbour Priya Shah sah parivar". In "his neighbour priya - children Ravi", she's taken for
   a description, and isn't counted. Supplying "neighbour" as a `companion` mends both.
-- **Is "Anil Rao" the same guest as "Mrs. Anil Rao" or "Master Anil Rao"?** At one address they're
-  merged unasked, as "Sita Rao" and "Mrs. Sita Rao" are, so a husband or a father can be lost. To
-  ask whenever only one list has such an honorific would raise many more questions.
 - **Is any text of three words an address?** It's taken for one, even "to be given by hand" or
   "Pune, Maharashtra, India". Namesakes there are merged, and every two such rows of the two lists
   are asked about. "Flat 3, 12 MG Road" and "12 MG Road" aren't asked about as a household.
@@ -40,6 +37,7 @@
 7. A row that has its household to itself is printed word for word as the family wrote it.
 8. Nobody takes the place of one of "2 kids" unless the families say so.
 9. Answering an open question never changes an envelope that isn't on hold.
+10. "Anil Rao" and "Mrs. Anil Rao" are two guests unless the families say that they're one.
 
 ## Other rules
 - A full name has two words that aren't initials, honorifics or the likes of "his", "elder",
@@ -54,6 +52,9 @@
   a child's, or if one row has both. To keep a father and son apart, add "Jr." to one,
   with or without a comma. Someone who comes with a wife is taken for a man, and with a husband for
   a woman.
+- If one namesake has a woman's or a child's honorific, and nothing shows whether the other is a
+  man, a woman or a child, they're asked about. "Wife" or "daughter" before a name is such an
+  honorific. "And husband" after a name isn't, so that woman is still matched with her bare name.
 - Initials before a name stay initials. "M. Adam" isn't the suffix "Madam", but "B. Tech" is a
   suffix if the wedding file has it with a dot or a second capital, as in "BTech".
 - After a word for several people, "of", "from", "too" and the like start a remark, and any other

@@ -8,11 +8,11 @@ ENVELOPES: 5
    From: bride.csv row 2
    On hold for: household-75e723ab9b
 
-2. Dr. Laxmi Iyer & Dr. Suresh Iyer
+2. Dr. (Mrs.) Laxmi Iyer & Dr. Suresh Iyer
    4 Temple Road, Bengaluru
-   Cards: Mehndi (only for Dr. Laxmi Iyer), Wedding, Reception
+   Cards: Mehndi (only for Dr. (Mrs.) Laxmi Iyer), Wedding, Reception
    From: bride.csv row 3, groom.csv row 3
-   On hold for: name-3f1036e5f7
+   On hold for: name-e75bfe2531
 
 3. Mr. & Mrs. Vikram Agarwal
    B-7 Civil Lines, Jaipur
@@ -48,9 +48,9 @@ household-75e723ab9b
    - own: one family, counted once and invited together, but separate envelopes
    - apart: separate households, with separate envelopes
 
-name-3f1036e5f7
+name-e75bfe2531
    How should this guest's name be printed?
-   - 1: "Dr. Laxmi Iyer" (groom.csv row 3)
+   - 1: "Dr. (Mrs.) Laxmi Iyer" (groom.csv row 3)
    - 2: "Smt. Lakshmi Iyer" (bride.csv row 3)
 
 name-66283ff963

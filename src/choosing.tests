@@ -1,7 +1,7 @@
 import ./helpers { elsewhere, home, planned, row, topics }
 
 test "if the honorifics or spellings differ, the families choose" {
-  other = each("Dr. Lakshmi Rao", "Smt. Laxmi Rao")
+  other = each("Dr. (Mrs.) Lakshmi Rao", "Smt. Laxmi Rao")
   (first, second) = (row("Smt. Lakshmi Rao"), row(other))
   draft = planned(first, second)
   expect topics(draft) == ["name"] and draft.envelopes[0].wording == "Smt. Lakshmi Rao"

@@ -92,12 +92,16 @@ spec fn hides_no_man(person: Person, other: Person) -> Bool {
 }
 
 // Groups the mentions that have the same full name at the same full address, unless something shows
-// that two people there have that name.
+// that two people there may have that name.
 pub fn certain_matches(mentions: [Mention]) -> Grouping {
   claim only_joins_namesakes(mentions, result)
 
   var by_name = Map<Namesakes, List<Mention>>()
-  for mention in mentions {
+  for at, mention in mentions {
+    invariant every done in mentions[..at] {
+      if done.namesakes() is some(key) { by_name.get(key) is some(listed) and listed.has(done) }
+    }
+
     if mention.namesakes() is some(key) { by_name.get_or_insert(key, []).push(mention) }
   }
 
@@ -117,9 +121,11 @@ fn bearer_among(own: Bearer, namesakes: [Mention]) -> Bearer? {
     if mention.person.bearer is not :anyone { bearers.push_unique(mention.person.bearer) }
   }
 
+  // "Anil Rao" is taken for "Mr. Anil Rao", but may be the husband of "Mrs. Anil Rao".
+  has_wife_or_child = namesakes.any(mention => mention.person.titled_as is :woman | :child)
   match bearers {
     [] => own
-    [only] => only
+    [only] => if has_wife_or_child { own } else { only }
     else => if own is :anyone { none } else { own }
   }
 }

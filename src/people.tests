@@ -5,8 +5,12 @@ fn matches(first: Str, second: Str) -> List<List<Int>> {
 }
 
 test "a full name at one address is one person, in any supplied spelling" {
-  other = each("Mrs. Laxmi Rao", "lakshmi RAO", "Dr. Lakshmi Rao ji")
-  expect matches(row("Smt. Lakshmi Rao"), row(other, "12, M.G. Rd Pune")) == [[0, 1]]
+  (one, other) = each(
+    ("Smt. Lakshmi Rao", "Mrs. Laxmi Rao"),
+    ("Shri Lakshmi Rao", "lakshmi RAO"),
+    ("Shri Lakshmi Rao", "Dr. Lakshmi Rao ji"),
+  )
+  expect matches(row(one), row(other, "12, M.G. Rd Pune")) == [[0, 1]]
 }
 
 test "a surname, with or without an initial, isn't enough" {

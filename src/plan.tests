@@ -25,7 +25,7 @@ test "an honorific that only one list has is kept" {
 
 test "an honorific is kept even if the other list has that word once" {
   (plain, fuller) =
-    each(("Meena Kumari", "Kumari Meena Kumari"), ("Sri Ravi Rao", "Sri Sri Ravi Rao"))
+    each(("Ms. Meena Kumari", "Ms. Kumari Meena Kumari"), ("Sri Ravi Rao", "Sri Sri Ravi Rao"))
   expect wordings(row(plain), row(fuller)) == [fuller]
 }
 

@@ -38,6 +38,15 @@ data Entry {
 
 fn Entry.names(self, someone: Someone) -> Bool { @people.0 == someone or @people.1 == someone }
 
+// Until the families answer, a woman's honorific makes another guest of the same name without one.
+data Guest { someone: Someone, is_titled_woman: Bool }
+
+fn Entry.guests(self) -> List<Guest> {
+  [@people.0, @people.1].map(someone => {
+    Guest { someone, is_titled_woman: @has_honorifics and someone is :lakshmi }
+  })
+}
+
 fn Entry.csv(self) -> Text {
   names = Someone.all.filter(someone => @names(someone)).map(someone => {
     name = if @has_variants { someone.variant } else { someone.written }
@@ -54,8 +63,7 @@ fn model_envelopes(entries: [Entry]) -> List<List<Entry>> {
   for _ in entries {
     for a, first in entries {
       for b, second in entries {
-        if first.place == second.place
-            and Someone.all.any(one => first.names(one) and second.names(one)) {
+        if first.place == second.place and first.guests().any(one => second.guests().has(one)) {
           labels[a] = min(labels[a], labels[b])
         }
       }
@@ -71,6 +79,11 @@ fn times_named(text: Str, someone: Someone) -> Int {
   spellings.keys().sum(spelling => text.lower_ascii().count(spelling))
 }
 
+fn times_listed(card: Card, guest: Guest) -> Int {
+  labels = card.only_for.filter(label => label.contains("(Mrs.)") == guest.is_titled_woman)
+  times_named(labels.join(", "), guest.someone)
+}
+
 test "a draft matches a plain model" (drawn: List<Entry>) {
   first = drawn.first_items(8).filter(entry => entry.is_first_list)
   second = drawn.first_items(8).filter(entry => not entry.is_first_list)
@@ -84,7 +97,8 @@ test "a draft matches a plain model" (drawn: List<Entry>) {
       == if entries.any(entry => entry.has_family) { 1 } else { 0 }
     for someone in Someone.all {
       own = entries.filter(entry => entry.names(someone))
-      expect times_named(envelope.wording, someone) == min(own.size, 1)
+      guests = Set.of(own.flat_map(entry => entry.guests()).filter(one => one.someone == someone))
+      expect times_named(envelope.wording, someone) == guests.size
       if own.is_empty() { continue }
 
       // An honorific is printed, or is there to be chosen, if any row has it.
@@ -98,17 +112,20 @@ test "a draft matches a plain model" (drawn: List<Entry>) {
         expect not envelope.wording.contains("{someone.honorific} ")
       }
 
-      for ceremony in made.ceremonies {
-        is_invited = entries.any(entry => {
-          (entry.names(someone) or entry.has_family) and entry.invitation.text.contains(ceremony)
-        })
+      for guest in guests {
+        for ceremony in made.ceremonies {
+          is_invited = entries.any(entry => {
+            (entry.guests().has(guest) or entry.has_family)
+              and entry.invitation.text.contains(ceremony)
+          })
 
-        has_card = envelope.cards.any(card => {
-          card.ceremony == ceremony
-            and (card.only_for.is_empty() or times_named(card.only_for.join(", "), someone) == 1)
-        })
+          has_card = envelope.cards.any(card => {
+            card.ceremony == ceremony
+              and (card.only_for.is_empty() or times_listed(card, guest) == 1)
+          })
 
-        expect has_card == is_invited
+          expect has_card == is_invited
+        }
       }
     }
   }
