@@ -198,3 +198,8 @@ test "the families are asked about a bare name and a woman's or a child's, in an
   expect planned(first, second, ["same"]).everyone.describe() == "1"
   expect planned(first, second, ["different"]).everyone.describe() == "2"
 }
+
+test "a father's mother isn't merged with his son's" {
+  made = planned(row("Anil Rao and mother"), row("Master Anil Rao and mother"))
+  expect made.everyone.describe() == "2 to 4"
+}
