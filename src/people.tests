@@ -203,3 +203,19 @@ test "a father's mother isn't merged with his son's" {
   made = planned(row("Anil Rao and mother"), row("Master Anil Rao and mother"))
   expect made.everyone.describe() == "2 to 4"
 }
+
+test "two who aren't named are one just if those whom they come with are" (drawn: List<Namesake>) {
+  companion = each(" +1", " and mother")
+  rows = drawn.first_items(5).map(one => row("{one.text}{companion}"))
+  mentions = mentions_in(read_rows(rows.join(""), ""))
+  guests = certain_matches(mentions)
+  ends = List
+    .filled_by(mentions.size, at => at)
+    .chunks_by(at => mentions[at].row)
+    .map(own => (own[0], own[own.size - 1]))
+  for (host, unnamed) in ends {
+    for (other_host, other) in ends {
+      expect guests.together(unnamed, other) == guests.together(host, other_host)
+    }
+  }
+}
