@@ -55,6 +55,7 @@
 - If one namesake has a woman's or a child's honorific, and nothing shows whether the other is a
   man, a woman or a child, they're asked about. "Wife" or "daughter" before a name is such an
   honorific. "And husband" after a name isn't, so that woman is still matched with her bare name.
+- Two who aren't named, such as "+1" or "and mother", are only matched unasked if their hosts are.
 - Initials before a name stay initials. "M. Adam" isn't the suffix "Madam", but "B. Tech" is a
   suffix if the wedding file has it with a dot or a second capital, as in "BTech".
 - After a word for several people, "of", "from", "too" and the like start a remark, and any other

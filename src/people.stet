@@ -56,7 +56,8 @@ pub fn mentions_in(rows: [Row]) -> List<Mention> {
 // initials.
 pub fn is_full_name(name: [Text]) -> Bool { name.count(word => word.char_count() > 1) >= 2 }
 
-type Identity = known(Namesakes, Bearer) | alone(Int)
+// Someone who isn't named has their host's name, so it takes the host's bearer to tell them apart.
+type Identity = known(Namesakes, own: Bearer, host: Bearer?) | alone(Int)
 
 // What all the mentions of one full name at one address share.
 data Namesakes { name: List<Text>, role: Role, address: Text }
@@ -105,12 +106,20 @@ pub fn certain_matches(mentions: [Mention]) -> Grouping {
     if mention.namesakes() is some(key) { by_name.get_or_insert(key, []).push(mention) }
   }
 
-  Grouping.by_key(List.filled_by(mentions.size, at => identify(at, mentions[at], by_name)))
+  Grouping.by_key(
+    List.filled_by(mentions.size, at => identify(mentions, at, by_name) else :alone(at))
+  )
 }
 
-fn identify(at: Int, mention: Mention, by_name: Map<Namesakes, List<Mention>>) -> Identity {
-  key = mention.namesakes() else return :alone(at)
-  :known(key, bearer_among(mention.person.bearer, by_name[key]) else return :alone(at))
+// Returns none if the mention can't be matched with any other.
+fn identify(mentions: [Mention], at: Int, by_name: Map<Namesakes, List<Mention>>) -> Identity? {
+  mention = mentions[at]
+  key = try mention.namesakes()
+  own = try bearer_among(mention.person.bearer, by_name[key])
+  if mention.person.role is not :companion(_) { return :known(key, own, none) }
+  host = mentions[..at].last_where(other => other.person.role is :named)
+    else panic("a companion comes after a name")
+  :known(key, own, try bearer_among(host.person.bearer, by_name[try host.namesakes()]))
 }
 
 // Says which of the namesakes a mention is, or returns none if that can't be told.
