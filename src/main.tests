@@ -442,3 +442,65 @@ test "the families say whether a bare name is the wife's" with scenarios {
     "person-87a380e28a,different\nhousehold-5ed1da8b52,together\nperson-a4055c6f68,same\n",
   )
 }
+
+test "namesakes are asked about if their address has no number but its PIN code" with scenarios {
+  first = row("Mr. Anil Rao", "Andheri West, Mumbai 400058")
+    + row("Mr. Vijay Shah", "12 MG Road, Pune 411001")
+    + row("Mr. Mohan Das", "Kothrud, Pune - 411 038")
+  second = row("Mr. Anil Rao", "Andheri West, Mumbai 400058", "Sangeet")
+    + row("Mr. Vijay Shah", "12 MG Road, Pune 411001", "Sangeet")
+    + row("Mr. Mohan Das", "Kothrud, Pune - 411 038", "Sangeet")
+  stdout = """
+    DRAFT: 4 envelopes on hold, for 2 questions
+
+    ENVELOPES: 5
+
+    1. Mr. Anil Rao
+       Andheri West, Mumbai 400058
+       Cards: Wedding
+       From: a.csv row 2
+       On hold for: person-7f2d11053d
+
+    2. Mr. Vijay Shah
+       12 MG Road, Pune 411001
+       Cards: Sangeet, Wedding
+       From: a.csv row 3, b.csv row 3
+
+    3. Mr. Mohan Das
+       Kothrud, Pune - 411 038
+       Cards: Wedding
+       From: a.csv row 4
+       On hold for: person-d6898b31b4
+
+    4. Mr. Anil Rao
+       Andheri West, Mumbai 400058
+       Cards: Sangeet
+       From: b.csv row 2
+       On hold for: person-7f2d11053d
+
+    5. Mr. Mohan Das
+       Kothrud, Pune - 411 038
+       Cards: Sangeet
+       From: b.csv row 4
+       On hold for: person-d6898b31b4
+
+    CEREMONY      INSERT CARDS  HEADCOUNT
+    Sangeet                  3          3
+    Wedding                  3          3
+    Any ceremony                   3 to 5
+
+    TO SETTLE BEFORE PRINTING: 2
+
+    person-7f2d11053d
+       Is "Mr. Anil Rao" (a.csv row 2; Andheri West, Mumbai 400058) the same person as "Mr. Anil Rao" (b.csv row 2; Andheri West, Mumbai 400058)?
+       - same: one guest, with the invitations from both rows
+       - different: two guests
+
+    person-d6898b31b4
+       Is "Mr. Mohan Das" (a.csv row 4; Kothrud, Pune - 411 038) the same person as "Mr. Mohan Das" (b.csv row 4; Kothrud, Pune - 411 038)?
+       - same: one guest, with the invitations from both rows
+       - different: two guests
+
+    """
+  expect_run(first, second, CommandResult { exit_code: 1, stdout })
+}
