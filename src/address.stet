@@ -5,8 +5,8 @@ import ./words { Spellings }
 const fewest_words = 3
 
 // `keys` has a key for each full address that this one starts with, and its own comes last. It's
-// empty if this isn't a full address.
-pub data Address { text: Text, keys: List<Text> }
+// empty if this isn't a full address. Without a house number, it may be a whole part of town.
+pub data Address { text: Text, keys: List<Text>, has_house_number: Bool }
 
 pub fn Address.new(text: Str, spellings: Spellings) -> Address {
   var keys = List<Text>(), key = "", follows_number = false
@@ -18,7 +18,20 @@ pub fn Address.new(text: Str, spellings: Spellings) -> Address {
     if at + 1 >= fewest_words { keys.push(key) }
   }
 
-  Address { text, keys }
+  Address { text, keys, has_house_number: has_digit_outside_pin(text) }
+}
+
+// A PIN code is written as "411038" or "411 038".
+fn has_digit_outside_pin(text: Str) -> Bool {
+  var numbers = words.split(text).filter(word => words.is_number(word.key))
+  while numbers.pop() is some(last) {
+    if last.key.size == 6 { continue }
+    first = numbers.pop() else return true
+    is_pin = first.key.size == 3 and last.key.size == 3 and text[first.end..last.start] == " "
+    if not is_pin { return true }
+  }
+
+  false
 }
 
 // Two full addresses are the same if their keys are.

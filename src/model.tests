@@ -44,6 +44,7 @@ pub table Address | text: Str {
   full            | "12 MG Road, Pune"
   short           | "12 MG Road"
   other           | "7 Park Street, Kolkata"
+  area            | "Andheri West, Mumbai 400058"
   missing         | ""
 }
 
@@ -124,7 +125,7 @@ pub fn Model.outcome(self) -> Outcome {
   for a, first in @people {
     for b, second in @people {
       address = @rows[first.row].address
-      if address != :missing
+      if address is not :missing | :area
           and address == @rows[second.row].address
           and full_name(first.label) is some(name)
           and full_name(second.label) == name {

@@ -5,7 +5,7 @@ import ./party { Person, Role }
 import ./wedding { Bearer }
 
 // A person as one row has them. A guest is one or more mentions.
-pub data Mention { row: Int, position: Int, person: Person, address: Text? }
+pub data Mention { row: Int, position: Int, person: Person, address: Text?, has_house_number: Bool }
 
 // Each person in a row has one mention, with that row's address, and there are no others.
 pub spec fn are_mentions_of(mentions: [Mention], rows: [Row]) -> Bool {
@@ -24,6 +24,7 @@ spec fn is_from(mention: Mention, rows: [Row]) -> Bool {
   rows.get(mention.row) is some(row)
     and row.party.people.get(mention.position) == mention.person
     and row.address.keys.last() == mention.address
+    and row.address.has_house_number == mention.has_house_number
 }
 
 spec fn are_distinct(mentions: [Mention]) -> Bool {
@@ -45,7 +46,13 @@ pub fn mentions_in(rows: [Row]) -> List<Mention> {
           and (mention.row < at or (mention.row == at and mention.position < position))
       }
 
-      mentions.push(Mention { row: at, position, person, address: row.address.key() })
+      mentions.push(Mention {
+        row: at,
+        position,
+        person,
+        address: row.address.key(),
+        has_house_number: row.address.has_house_number,
+      })
     }
   }
 
@@ -77,6 +84,7 @@ pub spec fn only_joins_namesakes(mentions: [Mention], guests: Grouping) -> Bool 
           and has_two_words_of_its_own(first.person)
           and first.address == second.address
           and first.address is not none
+          and first.has_house_number
           and hides_no_man(first.person, second.person)
       }
     }

@@ -219,3 +219,35 @@ test "two who aren't named are one just if those whom they come with are" (drawn
     }
   }
 }
+
+// The parts of an address. One `is_house` if it has a digit that isn't in a PIN code.
+table Line | text: Str        | is_house: Bool {
+  area     | "Andheri West"   | false
+  pin      | "Mumbai 400058"  | false
+  spaced   | "Pune - 411 038" | false
+  joined   | "Pune411038."    | false
+  hindi    | "पुणे ४११ ०३८"     | false
+  street   | "12 MG Road"     | true
+  block    | "B-7"            | true
+  flat     | "101"            | true
+  flats    | "101/102"        | true
+  tower    | "1204 12"        | true
+  plot     | "Plot 41103"     | true
+  survey   | "4110381"        | true
+  before   | "305 411 038"    | true
+  numeral  | "मकान १२"        | true
+}
+
+test "namesakes are merged just if their address has a house number, and else are asked about" {
+  (first, second) = (each(Line.all), each(Line.all))
+  address = "{first.text}, {second.text}, India"
+  listed = row("Mr. Anil Rao", address)
+  is_house = first.is_house or second.is_house
+  for made in [planned(listed, listed), planned(listed + listed, "")] {
+    expect made.everyone.describe() == if is_house { "1" } else { "1 to 2" }
+    expect topics(made) == if is_house { [] } else { ["person"] }
+  }
+
+  // It's still an address for everything else.
+  expect topics(planned(listed, row("Mr. Om Das", address))) == ["household"]
+}
