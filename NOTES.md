@@ -38,6 +38,7 @@
 8. Nobody takes the place of one of "2 kids" unless the families say so.
 9. Answering an open question never changes an envelope that isn't on hold.
 10. "Anil Rao" and "Mrs. Anil Rao" are two guests unless the families say that they're one.
+11. Nobody is merged unasked at an address that has no number but its PIN code.
 
 ## Other rules
 - A full name has two words that aren't initials, honorifics or the likes of "his", "elder",
@@ -47,6 +48,8 @@
   after "his", and all from an "s/o" or a remark such as "from" on.
 - Initials needn't have dots. They're any two letters but "Om", a word with no vowel, and three
   capitals before a surname that isn't in capitals. A short word with a dot, as "आर.", is one too.
+- A PIN code is six digits, perhaps with a space after the third. Namesakes at a full address that
+  has no other digit are asked about, but it counts as an address for everything else.
 - Duplicates within one list are matched in the same way as those between the lists.
 - Namesakes at one address aren't matched if one's honorific is a man's and the other's a woman's or
   a child's, or if one row has both. To keep a father and son apart, add "Jr." to one,

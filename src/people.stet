@@ -72,6 +72,9 @@ data Namesakes { name: List<Text>, role: Role, address: Text }
 fn Mention.namesakes(self) -> Namesakes? {
   // "His brother Mr. Rao" and "Rao Jr." are no more than a surname.
   if not is_full_name(@person.own_words) { return none }
+
+  // There may be many of one name in "Andheri West, Mumbai 400058".
+  if not @has_house_number { return none }
   Namesakes { name: @person.name, role: @person.role, address: try @address }
 }
 
@@ -100,8 +103,8 @@ spec fn hides_no_man(person: Person, other: Person) -> Bool {
   if person.titled_as is :woman | :child { other.bearer == person.bearer }
 }
 
-// Groups the mentions that have the same full name at the same full address, unless something shows
-// that two people there may have that name.
+// Groups the mentions that have the same full name at the same house, unless something shows that
+// two people there may have that name.
 pub fn certain_matches(mentions: [Mention]) -> Grouping {
   claim only_joins_namesakes(mentions, result)
 
