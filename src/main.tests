@@ -504,3 +504,62 @@ test "namesakes are asked about if their address has no number but its PIN code"
     """
   expect_run(first, second, CommandResult { exit_code: 1, stdout })
 }
+
+test "cards that go by hand aren't asked about as a household" with scenarios {
+  first = row("Mr. Anil Rao", "To be given BY HAND")
+    + row("Mr. Mohan Pai", "Shanti Niwas, Temple Road, Udupi")
+  second = row("Mr. Vijay Shah", "To be given BY HAND", "Sangeet")
+    + row("Mr. Kiran Pai", "Shanti Niwas, Temple Road, Udupi")
+  stdout = """
+    DRAFT: 4 envelopes on hold, for 3 questions
+
+    ENVELOPES: 4
+
+    1. Mr. Anil Rao
+       To be given BY HAND
+       Cards: Wedding
+       From: a.csv row 2
+       On hold for: address-ecc4994ecf
+
+    2. Mr. Mohan Pai
+       Shanti Niwas, Temple Road, Udupi
+       Cards: Wedding
+       From: a.csv row 3
+       On hold for: household-2dbe96702e
+
+    3. Mr. Vijay Shah
+       To be given BY HAND
+       Cards: Sangeet
+       From: b.csv row 2
+       On hold for: address-eb3c7f2f87
+
+    4. Mr. Kiran Pai
+       Shanti Niwas, Temple Road, Udupi
+       Cards: Wedding
+       From: b.csv row 3
+       On hold for: household-2dbe96702e
+
+    CEREMONY      INSERT CARDS  HEADCOUNT
+    Sangeet                  1          1
+    Wedding                  3          3
+    Any ceremony                        4
+
+    TO SETTLE BEFORE PRINTING: 3
+
+    household-2dbe96702e
+       Are "Mr. Mohan Pai" (a.csv row 3; Shanti Niwas, Temple Road, Udupi) and "Mr. Kiran Pai" (b.csv row 3; Shanti Niwas, Temple Road, Udupi) one household?
+       - together: one household, with one envelope
+       - own: one family, counted once and invited together, but separate envelopes
+       - apart: separate households, with separate envelopes
+
+    address-ecc4994ecf
+       "Mr. Anil Rao" (a.csv row 2; To be given BY HAND) has no full address. Can it be added to the list?
+       - by-hand: no, print it as it is
+
+    address-eb3c7f2f87
+       "Mr. Vijay Shah" (b.csv row 2; To be given BY HAND) has no full address. Can it be added to the list?
+       - by-hand: no, print it as it is
+
+    """
+  expect_run(first, second, CommandResult { exit_code: 1, stdout })
+}
