@@ -84,3 +84,32 @@ test "an answer that a shared guest contradicts is refused" {
   expect plan.make(rows, helpers.sample_wedding(), inquiry) fails problems.Problems { messages }
     and messages[0].contains("a shared guest")
 }
+
+test "a note in place of an address is treated just as \"By hand\" is" {
+  before = each("", "Card ", "To be given (", "Shanti Niwas, Udupi-")
+  note = each("by hand", "BY HAND", "by-hand", "To Follow")
+  after = each("", ".", ") via Om uncle")
+  (written, short) = (strangers_at("{before}{note}{after}"), strangers_at("By hand"))
+  expect topics(written) == topics(short) and not topics(written).has("household")
+  expect written.everyone == short.everyone
+}
+
+test "an address is no such note if it has a digit, or only a part of those words" {
+  address = each(
+    "12 MG Road, Pune (by hand)",
+    "Udupi 576101, by hand",
+    "मकान १२, rest to follow",
+    "Derby Hand Press, Udupi",
+    "By Handloom House, Udupi",
+    "Hand Post, by Temple Road",
+  )
+  expect topics(strangers_at(address)).has("household")
+    and not topics(strangers_at(address)).has("address")
+}
+
+fn strangers_at(address: Str) -> Plan {
+  planned(
+    row("Anil Rao and family", address) + row("Om Das", address),
+    row("Vijay Shah", address) + row("Om Das", address) + row("A. Rao", address),
+  )
+}

@@ -25,3 +25,12 @@ grep -qx 'ENVELOPES: 30000' out
 grep -Eqx 'Sangeet +20000 +60000 to 120000' out
 grep -Eqx 'Wedding +20000 +40000' out
 grep -Eqx 'Any ceremony +80000 to 140000' out
+
+# A thousand rows that go by hand raise one question each, and none for every two of them.
+for list in first second; do
+  sed -n '1,501{s/,[0-9]* Station Road,/,to be given by hand,/;p;}' $list.csv > $list-by-hand.csv
+done
+code=0
+"$PROGRAM" wedding.txt first-by-hand.csv second-by-hand.csv > out || code=$?
+[ $code = 1 ]
+grep -qx 'TO SETTLE BEFORE PRINTING: 1000' out
