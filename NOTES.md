@@ -15,9 +15,6 @@
   So is a name without an honorific after "his" or "the", as in "the Anil Rao family" and
   "his neighbour Priya Shah sah parivar". In "his neighbour priya - children Ravi", she's taken for
   a description, and isn't counted. Supplying "neighbour" as a `companion` mends both.
-- **Is any text of three words an address?** It's taken for one, even "to be given by hand" or
-  "Pune, Maharashtra, India". Namesakes there are merged, and every two such rows of the two lists
-  are asked about. "Flat 3, 12 MG Road" and "12 MG Road" aren't asked about as a household.
 - **Are one list's "parents" and the other's "kids" one family?** They're taken for one, so the
   larger is counted, and the families choose one phrase. Choosing "2 kids" over "3 kids" still
   counts three. The alternative is to ask, and then to print and count both.
@@ -43,11 +40,13 @@
 ## Other rules
 - A full name has two words that aren't initials, honorifics or the likes of "his", "elder",
   "brother" and "Jr.". So "Lovely Singh" and "Babu Rao" are asked about, but the honorific that ends
-  "Meena Kumari" counts. A full address has at least three words or numbers.
+  "Meena Kumari" counts.
 - Nor do these count toward a full name: words in brackets or before a title such as "Mr.", the word
   after "his", and all from an "s/o" or a remark such as "from" on.
 - Initials needn't have dots. They're any two letters but "Om", a word with no vowel, and three
   capitals before a surname that isn't in capitals. A short word with a dot, as "आर.", is one too.
+- A full address has at least three words or numbers. One that has no digit, and says "by hand" or
+  "to follow", in any case and with or without a hyphen, isn't one.
 - A PIN code is six digits, perhaps with a space after the third. Namesakes at a full address that
   has no other digit are asked about, but it counts as an address for everything else.
 - Duplicates within one list are matched in the same way as those between the lists.
@@ -79,7 +78,7 @@
   known to share a guest. A description doesn't hide a name: "his son Ravi" is similar to "Ravi
   Rao", and "his elder son" to anyone.
 - Two rows at one address are asked about as a household, unless they're from one list and neither
-  has a family.
+  has a family. "Flat 3, 12 MG Road" and "12 MG Road" are two addresses, and aren't asked about.
 - A household has one family, however many of its rows mention one. Its invitations cover every
   named guest in the household. Those from other rows count toward its size, unless it's a number
   with a word. "And kids", "and parents" and "and brother's wife" are read as the family too.

@@ -9,6 +9,7 @@ const fewest_words = 3
 pub data Address { text: Text, keys: List<Text>, has_house_number: Bool }
 
 pub fn Address.new(text: Str, spellings: Spellings) -> Address {
+  if is_only_a_note(text) { return Address { text, keys: [], has_house_number: false } }
   var keys = List<Text>(), key = "", follows_number = false
   for at, word in spellings.apply(words.keys(text)) {
     // Spaces don't count, so "M.G. Road" is "MG Road", but "1/23" isn't "12/3".
@@ -19,6 +20,14 @@ pub fn Address.new(text: Str, spellings: Spellings) -> Address {
   }
 
   Address { text, keys, has_house_number: has_digit_outside_pin(text) }
+}
+
+// "To be given by hand" and "address to follow" are long enough, but nobody lives there.
+fn is_only_a_note(text: Str) -> Bool {
+  keys = words.keys(text.replace("-", " "))
+  line = " {keys.join(" ")} "
+  (line.contains(" by hand ") or line.contains(" to follow "))
+    and not keys.any(key => words.is_number(key))
 }
 
 // A PIN code is written as "411038" or "411 038".
