@@ -563,3 +563,11 @@ test "cards that go by hand aren't asked about as a household" with scenarios {
     """
   expect_run(first, second, CommandResult { exit_code: 1, stdout })
 }
+
+test "a name after a word for several people and a comma is refused" with scenarios {
+  first = row("Mr. Vijay Shah", elsewhere) + row("Mr. Anil Rao with sons, Ravi and Raj")
+  expect_run(first, "", CommandResult {
+    exit_code: 2,
+    stderr: "envelopes: a.csv: row 3: it isn't clear whether \"Ravi\" names \"sons\"; leave out the comma and any number if so, or else put & there\n",
+  })
+}

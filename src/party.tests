@@ -300,6 +300,7 @@ test "words that may be no guest are refused, and not counted as one" {
   text = each(
     "Anil Rao and his wife, Sita",
     "Anil Rao and 2 kids, Ravi and Raj",
+    "The Rao family, Pune",
     "Smt. Sita Rao & the late Shri Anil Rao",
     "Shri Anil Rao (Late) & Smt. Sita Rao",
     "Dr. Anil Rao, M.D.",
