@@ -350,3 +350,51 @@ test "a row that's read has no more people than it invites" (drawn: List<Sequel>
   expect party.family is none
   expect party.people.size == 1 + sequels.sum(sequel => 1 + sequel.adds)
 }
+
+// Rows that end with a word for several people, in each of the ways that one is read.
+const ending_in_several: List<Text> = [
+  "Anil Rao and 2 kids",
+  "Anil Rao with sons",
+  "Anil Rao and his elder brothers",
+  "Anil Rao (with family)",
+  "Anil Rao sah parivar",
+  "अनिल राव सपरिवार",
+  "Anil Rao and his wife sah parivar",
+  "Anil Rao and friends from Pune",
+  "The Rao family",
+  "Family of Late Shri Anil Rao",
+]
+
+// What can come next, and how many guests it adds, or none if nobody can tell.
+table Next | text: Str              | adds: Int? {
+  given    | ", Ravi and Raj"       | none
+  town     | ", Pune"               | none
+  doctor   | ", Dr. Om Das"         | none
+  child    | ", Master Ravi"        | none
+  family   | ", Om Das sah parivar" | none
+  man      | ", Shri Om Das"        | 1
+  woman    | ", Dr. (Mrs.) Das"     | 1
+  couple   | ", Mr. & Mrs. Om Das"  | 2
+  relative | ", cousin Ravi"        | 1
+  sign     | " & Ravi, Raj"         | 2
+  word     | ", and Ravi"           | 1
+  others   | ", Das family"         | 0
+}
+
+test "after any word for several people, a comma and a name need a man's or a woman's title" {
+  (several, next) = (each(ending_in_several), each(Next.all))
+  if next.adds is some(adds) {
+    expect read("{several}{next.text}").people.size == read(several).people.size + adds
+  } else {
+    expect read("{several}{next.text}") fails Mistake { message } and message.contains("the comma")
+  }
+}
+
+test "a bare number is no word for several people, so a name can follow its comma" {
+  expect read("Anil Rao {each("+2", "plus two")}, Ravi").people.size == 2
+}
+
+test "\"including\" leads to a name after a family, but not after a number" {
+  expect read("Anil Rao and kids including Ravi").people.size == 2
+  expect read("Anil Rao and two kids including Ravi") fails Mistake { .. }
+}
