@@ -18,8 +18,6 @@
 - **Are one list's "parents" and the other's "kids" one family?** They're taken for one, so the
   larger is counted, and the families choose one phrase. Choosing "2 kids" over "3 kids" still
   counts three. The alternative is to ask, and then to print and count both.
-- **Does "with sons, Ravi and Raj" invite more than those two?** With the comma it's taken to, as
-  "and family, Ravi" does. It could be refused, as names in brackets are.
 - **Should an unknown word after a name be refused?** "Anil Rao, Advocate" and "Anil Rao and co."
   are two guests, as "Anil Rao, Sita" is. "Lt. Shri Anil Rao" is a lieutenant, and not "Late".
 - **Whose is "the wife" on a card?** If an envelope has two, the note doesn't say.
@@ -61,8 +59,8 @@
 - Initials before a name stay initials. "M. Adam" isn't the suffix "Madam", but "B. Tech" is a
   suffix if the wedding file has it with a dot or a second capital, as in "BTech".
 - After a word for several people, "of", "from", "too" and the like start a remark, and any other
-  unknown word is a name. So is one before it, apart from the likes of "two" and "twin". With a
-  comma or "including" before the names, the family stays as well. A number in digits, as in
+  unknown word is a name. So is one before it, apart from the likes of "two" and "twin". With
+  "including" or an accepted comma before the names, the family stays as well. A number in digits, as in
   "2 sons Ravi and Raj", is refused.
 - After "his", "the" or "two", the words before a word for several people are a guest if they start
   with an honorific or the likes of "wife". Otherwise, if names follow, they're a description in
@@ -101,5 +99,6 @@
 - A list is refused if it has a column or a cell that would be left out, a row with no ceremony
   or an unknown one, wording that can't be counted, or a guest who is called "Late".
 - So is wording that may be no guest: "etc." or unknown initials after a comma, a "no" or "without",
-  and a name after "wife," or "2 kids,". There, "wife, Mr. Shah" and "2 kids, Mrs. Shah" are more
-  guests. "s/o", "c/o" and "son of" only describe the guest before them.
+  and a name after "wife," or after any word for several people and a comma. There, "wife, Mr.
+  Shah", "family, Mrs. Shah" and "2 kids, cousin Ravi" are more guests, and so is "+2, Ravi". "s/o",
+  "c/o" and "son of" only describe the guest before them.

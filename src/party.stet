@@ -125,13 +125,16 @@ fn Reading.add_part(edit self, part: Part, wedding: Wedding) {
     bearer = wedding.honorifics.get(rest.first() else "guest") else :anyone
     @add_person(part, Person { text: part.text, joiner: part.joiner, role, bearer, name: [] })
     if not rest.is_empty() {
-      @last_unnamed = Unnamed { text: part.text, bearer, is_several: false }
+      @last_unnamed = Unnamed { text: part.text, bearer, how_many: :one }
     }
   } else {
     says_who = count is not none and not rest.is_empty()
     @phrases.push(Family { text: "{part.joiner}{part.text}", size: count, says_who })
-    if says_who {
-      @last_unnamed = Unnamed { text: part.text, bearer: :anyone, is_several: true }
+    if not rest.is_empty() {
+      @last_unnamed = Unnamed {
+        text: part.text,
+        how_many: if says_who { :stated } else { :unknown },
+      }
     }
   }
 }
@@ -169,7 +172,7 @@ fn Reading.add_names(edit self, part: Part, wedding: Wedding) {
   (start, end) = splitting.find_family_phrase(keys, wedding) else {
     person = read_person(part, wedding)
     if @last_unnamed.take() is some(before) and not names.is_of_a_relative(part.text, wedding) {
-      unclear.refuse_name_after(before, person)
+      unclear.refuse_name_after(before, part, person)
     }
 
     return @add_person(part, person)
@@ -182,9 +185,9 @@ fn Reading.add_names(edit self, part: Part, wedding: Wedding) {
   if is_titled or ((has_guest or is_introduced) and not splitting.fillers.has(keys[0])) {
     written = part.text[..found[start].start].trim_end().trim_suffix("(").trim_end()
     @add_part(Part { ..part, text: written }, wedding)
-    @add_family(part.text[written.size..])
+    @add_family("", part.text[written.size..])
   } else {
-    @add_family("{if part.joiner.is_empty() { " & " } else { part.joiner }}{part.text}")
+    @add_family(if part.joiner.is_empty() { " & " } else { part.joiner }, part.text)
   }
 }
 
@@ -194,9 +197,9 @@ fn Reading.add_person(edit self, part: Part, take person: Person) {
   @people.push(person)
 }
 
-fn Reading.add_family(edit self, text: Str) {
-  @phrases.push(Family { text, size: none })
-  @last_unnamed = none
+fn Reading.add_family(edit self, joiner: Str, text: Str) {
+  @phrases.push(Family { text: "{joiner}{text}", size: none })
+  @last_unnamed = Unnamed { text: text.trim(), how_many: :unknown }
 }
 
 fn read_person(part: Part, wedding: Wedding) -> Person {

@@ -144,9 +144,14 @@ test "other words there are refused if they could be a name or an honorific" {
 }
 
 test "a family stays if the names don't follow it directly" {
-  party =
-    read("Anil Rao {each("and family,", "and family /", "(with family)", "& kids incl.")} Ravi")
-  expect party.people.map(person => person.text) == ["Anil Rao", "Ravi"]
+  (lead, name) = each(
+    ("and family,", "Mr. Ravi"),
+    ("and family /", "Ravi"),
+    ("(with family)", "Ravi"),
+    ("& kids incl.", "Ravi"),
+  )
+  party = read("Anil Rao {lead} {name}")
+  expect party.people.map(person => person.text) == ["Anil Rao", name]
   expect party.family is some(family) and family.size is none
 }
 

@@ -304,7 +304,8 @@ table Lead  | text: Str              | has_family: Bool {
   two       | " & two kids "         | false
   dash      | " - children "         | false
   parivar   | " sah parivar "        | false
-  family    | " and family, "        | true
+  family    | " and family; "        | true
+  unclear   | " and family, "        | true
   including | " & family including " | true
   bracketed | " (with family) "      | true
 }
@@ -316,6 +317,12 @@ test "everyone whom a row names is a guest, whatever leads up to their name" (dr
   names = relatives[..leads.size]
   text = "Mr. Anil Rao" + List.filled_by(leads.size, at => "{leads[at].text}{names[at]}").join("")
   family = if leads.any(lead => lead.has_family) { (1, 4) } else { (0, 0) }
+
+  // None of them has a man's or a woman's honorific, which that comma needs.
+  if leads.has(:unclear) {
+    expect planned(row(text), "") fails Problems { .. }
+    return
+  }
 
   // Each of them is on the other list too, for another ceremony.
   made = planned(row(text), names.map(name => row(name, ceremonies: "Mehndi")).join(""))

@@ -3,8 +3,9 @@ import ./problems { Mistake }
 import ./wedding { Wedding }
 import ./words { Word }
 
-// What's between two joiners.
-pub data Part { joiner: Text, text: Text }
+// What's between two joiners. The Ravi of "family including Ravi" `is_included`, and his joiner is
+// a comma that the row doesn't have.
+pub data Part { joiner: Text, text: Text, is_included: Bool = false }
 
 const joining_words: List<Text> = words.keys("and with alongwith plus evam aur एवं और तथा आणि व")
 const words_before_with: List<Text> = ["along", "together"]
@@ -145,7 +146,7 @@ fn split_off_names(part: Part, is_first: Bool, wedding: Wedding) -> (List<Part>,
   if not gap.char_list().all(c => c is ' ' | ':' | '-' | '–' | '—') {
     to = if first > end { found[end].start } else { from }
     family = Part { ..part, text: part.text[..to].trim_chars(ascii_set(" /")) }
-    return ([family], Part { joiner: ", ", text: names })
+    return ([family], Part { joiner: ", ", text: names, is_included: true })
   }
 
   if not has_guest {

@@ -1,7 +1,7 @@
 // Refuses wording that would be counted as a guest, but may be none.
 import ./party { Person }
 import ./problems { Mistake }
-import ./splitting
+import ./splitting { Part }
 import ./wedding { Bearer, Wedding }
 import ./words
 
@@ -58,13 +58,17 @@ pub fn refuse_letters(people: [Person]) {
   }
 }
 
-// A part that says who comes but names nobody, as "his wife" and "2 kids" do.
-pub data Unnamed { text: Text, bearer: Bearer, is_several: Bool }
+// A part that says who comes but names nobody, as "his wife", "2 kids" and "family" do.
+pub data Unnamed { text: Text, bearer: Bearer = :anyone, how_many: HowMany }
 
-// "His wife, Sita" may be one guest or two. "His wife, Mr. Shah" and "2 kids, Mrs. Shah" are clear.
-pub fn refuse_name_after(before: Unnamed, person: Person) {
-  if person.joiner.trim() != "," or before.bearer.rules_out(person.bearer) { return }
-  if before.is_several and person.bearer is :man | :woman { return }
+pub type HowMany = one | stated | unknown
+
+// "His wife, Sita" may be one guest or two. "His wife, Mr. Shah", "2 kids, Mrs. Shah" and "family
+// including Ravi" are clear.
+pub fn refuse_name_after(before: Unnamed, part: Part, person: Person) {
+  if part.joiner.trim() != "," or before.bearer.rules_out(person.bearer) { return }
+  if before.how_many is not :one and person.bearer is :man | :woman { return }
+  if before.how_many is :unknown and part.is_included { return }
   fail Mistake {
     message: "it isn't clear whether \"{person.text}\" names \"{before.text}\"; leave out the comma and any number if so, or else put & there",
   }
