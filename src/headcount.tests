@@ -61,6 +61,7 @@ test "everyone whom a row invites in words is counted" {
     ("Anil Rao plus two", "3"),
     ("Anil Rao and five kids", "6"),
     ("Anil Rao and brothers", "2 to 5"),
+    ("Raj sah parivar", "2 to 5"),
     ("Anil Rao and his wife sah parivar", "3 to 6"),
     ("Anil Rao and 6 kids and family", "7 to 11"),
   )
