@@ -403,3 +403,37 @@ test "\"including\" leads to a name after a family, but not after a number" {
   expect read("Anil Rao and kids including Ravi").people.size == 2
   expect read("Anil Rao and two kids including Ravi") fails Mistake { .. }
 }
+
+test "a phrase that means \"with family\" invites the same people as \"and family\"" {
+  phrase = each(
+    "sah parivar",
+    "Sah-Parivar",
+    "SAPARIVAR",
+    "sapariwar",
+    "(sahkutumb)",
+    "sah kutumb",
+    "sahkutumb sahparivar",
+    "सपरिवार",
+    "सह परिवार",
+    "सहकुटुंब",
+  )
+  guests = each("Raj", "राज", "D'Souza", "Raj Rao", "Om Das, Raj", "Om & Sita", "Om Das & Mrs.")
+  rest = each("", " from Pune", " & Vijay Shah", " including Ravi", " - Ravi and Karan")
+  (text, usual) = ("{guests} {phrase}{rest}", "{guests} and family{rest}")
+
+  // A bracket keeps the family apart from the names after it.
+  if phrase.starts_with("(") and rest.starts_with(" -") { return }
+  expect people(text) == people(usual)
+  expect (read(text).family is none) == (read(usual).family is none)
+}
+
+test "a word before any other phrase is the family's name, and some words are never a guest" {
+  family = each(
+    "Sharma parivar",
+    "शर्मा परिवार",
+    "Sharma family saparivar",
+    "all saparivar",
+    "also saparivar",
+  )
+  expect people("Om Das, {family}") == ["Om Das=om das"]
+}
