@@ -9,12 +9,6 @@
   made to "and family". The envelope gets the card, with a note of whom it's for.
 - **Which honorific is printed if the two lists disagree?** One list's wording is printed whole, and
   the families are asked which. Two wordings are never mixed.
-- **Is the word before or after "family" a guest, where nothing shows it?** "Sharma family Pune" and
-  "Kids Ravi" have the same shape, and so do "Sharma parivar" and "Sita parivar". A single word
-  before the family, or anything after one that opens its row, is taken as the family's own name.
-  So is a name without an honorific after "his" or "the", as in "the Anil Rao family" and
-  "his neighbour Priya Shah sah parivar". In "his neighbour priya - children Ravi", she's taken for
-  a description, and isn't counted. Supplying "neighbour" as a `companion` mends both.
 - **Are one list's "parents" and the other's "kids" one family?** They're taken for one, so the
   larger is counted, and the families choose one phrase. Choosing "2 kids" over "3 kids" still
   counts three. The alternative is to ask, and then to print and count both.
@@ -62,6 +56,13 @@
   unknown word is a name. So is one before it, apart from the likes of "two" and "twin". With
   "including" or an accepted comma before the names, the family stays as well. A number in digits, as in
   "2 sons Ravi and Raj", is refused.
+- Even one word is a guest before a built-in phrase that means "with family", as in "Raj sah
+  parivar", unless it's the likes of "all" or "also". Before any other word for several people, a
+  single word is the family's own name, as in "Sita parivar". So is anything after one that opens its
+  row, as in "Sharma family Pune" and "Kids Ravi".
+- A name without an honorific after "his" or "the" is the family's name too, as in "the Anil Rao
+  family" and "his neighbour Priya Shah sah parivar". In "his neighbour priya - children Ravi", she's
+  a description, and isn't counted. Supplying "neighbour" as a `companion` makes her a guest in both.
 - After "his", "the" or "two", the words before a word for several people are a guest if they start
   with an honorific or the likes of "wife". Otherwise, if names follow, they're a description in
   lower case ("his college friends Ravi and Raj"), and refused with a capital or an honorific.

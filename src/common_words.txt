@@ -15,7 +15,7 @@ surname: Roy Chowdhury, Roy Choudhury, Ray Chaudhuri, Sen Gupta, Das Gupta, Dutt
 surname: Basu Roy, Guha Thakurta, Singh Deo, De Souza, De Silva, Da Costa
 
 family: family, family members, fly, parivar, pariwar, saparivar, sapariwar, sahparivar, sah parivar
-family: sahkutumb, sah kutumb, परिवार, सपरिवार, सह परिवार, सहकुटुंब
+family: sahkutumb, sah kutumb, परिवार, सपरिवार, सह परिवार, सहपरिवार, सहकुटुंब
 family: children, kids, sons, daughters, parents, relatives, friends, guests, others
 family: families, brothers, sisters, cousins, nephews, nieces, twins, in-laws, colleagues
 family: grandparents, grandchildren, grandkids, grandsons, granddaughters

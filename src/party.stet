@@ -182,7 +182,9 @@ fn Reading.add_names(edit self, part: Part, wedding: Wedding) {
   has_guest = start >= 2 and (end == keys.size or wedding.honorifics.has(keys[0]))
   is_introduced = start >= 1 and splitting.is_introduction(part.joiner)
   is_titled = splitting.is_titled_guest(keys[..start], wedding)
-  if is_titled or ((has_guest or is_introduced) and not splitting.fillers.has(keys[0])) {
+  if is_titled
+      or splitting.is_guest_with_family(keys, start)
+      or ((has_guest or is_introduced) and not splitting.fillers.has(keys[0])) {
     written = part.text[..found[start].start].trim_end().trim_suffix("(").trim_end()
     @add_part(Part { ..part, text: written }, wedding)
     @add_family("", part.text[written.size..])

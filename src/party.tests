@@ -416,6 +416,7 @@ test "a phrase that means \"with family\" invites the same people as \"and famil
     "सपरिवार",
     "सह परिवार",
     "सहकुटुंब",
+    "सहकुटुंब सहपरिवार",
   )
   guests = each("Raj", "राज", "D'Souza", "Raj Rao", "Om Das, Raj", "Om & Sita", "Om Das & Mrs.")
   rest = each("", " from Pune", " & Vijay Shah", " including Ravi", " - Ravi and Karan")

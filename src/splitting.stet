@@ -36,6 +36,12 @@ const relatives: List<Text> = words.keys(
   "uncle aunty auntie mama mamaji mami mamiji chacha chachaji chachi kaka kaki mausa mausi bua"
 )
 
+// The built-in phrases that mean "with family", where "parivar" by itself only means "family".
+const with_family_phrases: List<List<Text>> = [
+  "saparivar", "sapariwar", "sahparivar", "sah parivar", "sahkutumb", "sah kutumb", "सपरिवार",
+  "सह परिवार", "सहपरिवार", "सहकुटुंब",
+].map(phrase => words.keys(phrase))
+
 // Returns the same words for " and family" as for " with their family".
 pub fn essential_words(text: Str) -> List<Text> {
   words.keys(text)
@@ -134,8 +140,12 @@ fn split_off_names(part: Part, is_first: Bool, wedding: Wedding) -> (List<Part>,
   if find_relation(part.text, found[first..], wedding) == 0 { return none }
 
   // A row such as "Sharma family Pune" has no guest to introduce anyone.
-  has_guest = start > 0 and (not only_describes(keys[0]) or is_titled_guest(keys[..start], wedding))
-  if is_first and first == end and not (has_guest and start >= 2) { return none }
+  is_with_family = is_guest_with_family(keys, start)
+  has_guest = (start == 1 and is_with_family)
+    or (start > 0 and (not only_describes(keys[0]) or is_titled_guest(keys[..start], wedding)))
+  if is_first and first == end and not (is_with_family or (has_guest and start >= 2)) {
+    return none
+  }
 
   // The bracket in "sons (Dr.) Ravi" goes with the name.
   from = part.text[..found[first].start].trim_suffix("(").size
@@ -166,6 +176,13 @@ pub fn is_titled_guest(keys: [Text], wedding: Wedding) -> Bool {
   at = keys.find_where(key => not only_describes(key)) else return false
   wedding.companions.has(keys[at])
     or (wedding.honorifics.has(keys[at]) and has_name(keys[at..], wedding))
+}
+
+// Says whether the phrase at `start` shows that a guest comes before it, as in "Raj sah parivar".
+pub fn is_guest_with_family(keys: [Text], start: Int) -> Bool {
+  start > 0
+    and not (fillers.has(keys[0]) or remarks.has(keys[0]))
+    and with_family_phrases.any(phrase => keys[start..].starts_with(phrase))
 }
 
 // A joiner isn't always printed, and nobody in it is counted. So it can take the "college" of "his
