@@ -571,3 +571,45 @@ test "a name after a word for several people and a comma is refused" with scenar
     stderr: "envelopes: a.csv: row 3: it isn't clear whether \"Ravi\" names \"sons\"; leave out the comma and any number if so, or else put & there\n",
   })
 }
+
+test "one word before \"sah parivar\" is a guest, and \"Advocate\" isn't" with scenarios {
+  first = row("Raj sah parivar") + row("Sharma parivar", elsewhere, "Sangeet")
+  second = row("Shri Anil Rao, Advocate", "4 Temple Road, Chennai", "Sangeet")
+  stdout = """
+    READY TO PRINT
+
+    ENVELOPES: 3
+
+    1. Raj sah parivar
+       12 MG Road, Pune
+       Cards: Wedding
+       From: a.csv row 2
+
+    2. Sharma parivar
+       7 Park Street, Kolkata
+       Cards: Sangeet
+       From: a.csv row 3
+
+    3. Shri Anil Rao, Advocate
+       4 Temple Road, Chennai
+       Cards: Sangeet
+       From: b.csv row 2
+
+    CEREMONY      INSERT CARDS  HEADCOUNT
+    Sangeet                  2     2 to 5
+    Wedding                  1     2 to 5
+    Any ceremony                  4 to 10
+
+    A family of unknown size is counted as 1 to 4 more.
+
+    TO NARROW THE HEADCOUNT, AT ANY TIME: 2
+
+    size-e49b9a185e
+       How many who aren't named in either list come with "Raj sah parivar" (a.csv row 2; 12 MG Road, Pune)?
+
+    size-c2284b1ed6
+       How many who aren't named in either list come with "Sharma parivar" (a.csv row 3; 7 Park Street, Kolkata)?
+
+    """
+  expect_run(first, second, CommandResult { exit_code: 0, stdout })
+}
