@@ -326,6 +326,8 @@ table Sequel | text: Str                      | adds: Int | is_clear: Bool {
   son_of     | ", s/o Late Shri Om Rao"       | 0         | true
   care_of    | ", C/o Om Das"                 | 0         | true
   known      | ", I.A.S."                     | 0         | true
+  advocate   | ", Advocate"                   | 0         | true
+  unknown    | ", Architect"                  | 1         | true
   degree     | ", MBBS"                       | 0         | false
   dotted     | ", B.E."                       | 0         | false
   trade      | ", Adv."                       | 0         | false

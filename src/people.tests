@@ -58,6 +58,7 @@ table Around | before: Str | after: Str {
   junior     | ""          | " Jr."
   ji         | ""          | " ji"
   letters    | ""          | ", IAS"
+  advocate   | ""          | " Advocate"
 }
 
 test "no known words around a surname make it enough" (drawn: List<Around>) {

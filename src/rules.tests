@@ -338,6 +338,7 @@ table Letters | plain: Str | dotted: Str {
   ifs         | "IFS"      | "I. F. S"
   phd         | "PhD"      | "Ph.D."
   retired     | "(Retd)"   | "(Retd.)"
+  advocate    | "advocate" | "Advocate."
   md          | "MD"       | "M.D."
   mbbs        | "MBBS"     | "M.B.B.S."
   btech       | "BTech"    | "B. Tech."
