@@ -12,8 +12,6 @@
 - **Are one list's "parents" and the other's "kids" one family?** They're taken for one, so the
   larger is counted, and the families choose one phrase. Choosing "2 kids" over "3 kids" still
   counts three. The alternative is to ask, and then to print and count both.
-- **Should an unknown word after a name be refused?** "Anil Rao, Advocate" and "Anil Rao and co."
-  are two guests, as "Anil Rao, Sita" is. "Lt. Shri Anil Rao" is a lieutenant, and not "Late".
 - **Whose is "the wife" on a card?** If an envelope has two, the note doesn't say.
 
 ## Rules that must always hold
@@ -103,3 +101,5 @@
   and a name after "wife," or after any word for several people and a comma. There, "wife, Mr.
   Shah", "family, Mrs. Shah" and "2 kids, cousin Ravi" are more guests, and so is "+2, Ravi". "s/o",
   "c/o" and "son of" only describe the guest before them.
+- Any other unknown word after a comma or an "and" is a guest, so "Anil Rao, Architect" and "Anil Rao
+  and co." are two. "Advocate" is a built-in suffix. "Lt. Shri Anil Rao" is a lieutenant, not "Late".

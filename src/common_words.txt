@@ -8,7 +8,7 @@ child: Master, Mast, Baby, Chi, चि
 honorific: Dr, Prof, Adv, Er, CA, Pt, Pandit, Rev, Fr, Justice, Hon, Hon'ble, Mx, डॉ, पं
 honorific: Lt, Capt, Maj, Major, Col, Brig, Gen, Wg, Cdr, Retd
 suffix: ji, garu, Saheb, Sahib, Sahab, Babu, Bhai, Ben, Uncle, Aunty, Auntie, जी
-suffix: IAS, IPS, IRS, IFS, PhD, Retd, Sir, Madam
+suffix: IAS, IPS, IRS, IFS, PhD, Advocate, Retd, Sir, Madam
 suffix: Mama, Mamaji, Mami, Mamiji, Chacha, Chachaji, Chachi, Kaka, Kaki, Mausa, Mausi, Bua
 
 surname: Roy Chowdhury, Roy Choudhury, Ray Chaudhuri, Sen Gupta, Das Gupta, Dutta Gupta, Deb Barman
