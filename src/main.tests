@@ -613,3 +613,25 @@ test "one word before \"sah parivar\" is a guest, and \"Advocate\" isn't" with s
     """
   expect_run(first, second, CommandResult { exit_code: 0, stdout })
 }
+
+test "a guest is printed even if their name is part of another's" with scenarios {
+  first = row("Mr. Mohan Rao & Ravindra")
+  second = row("Mr. Mohan Rao & Ravi", home, "Sangeet")
+  stdout = """
+    READY TO PRINT
+
+    ENVELOPES: 1
+
+    1. Mr. Mohan Rao & Ravindra, Ravi
+       12 MG Road, Pune
+       Cards: Sangeet (only for Mr. Mohan Rao & Ravi), Wedding (only for Mr. Mohan Rao & Ravindra)
+       From: a.csv row 2, b.csv row 2
+
+    CEREMONY      INSERT CARDS  HEADCOUNT
+    Sangeet                  1          2
+    Wedding                  1          2
+    Any ceremony                        3
+
+    """
+  expect_run(first, second, CommandResult { exit_code: 0, stdout }, "person-e6c13ec487,different\n")
+}

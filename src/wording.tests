@@ -1,5 +1,9 @@
-import ./helpers { planned, row }
+import sim
+import ./helpers { planned, read_rows, row, sample_wedding }
+import ./plan { Plan }
 import ./problems { Problems }
+import ./questions { Inquiry }
+import ./report
 import ./words
 
 table Scrap | text: Str {
@@ -189,4 +193,56 @@ test "on any envelope, a relative comes after their own guest, and a name before
       expect words.keys(one.man.relative(side == 0)).all(key => own.has(key))
     }
   }
+}
+
+// Each of these has a name that's a part of another's, or of their host's. None is a full name.
+table Nested | text: Str {
+  short      | "Ravi"
+  long       | "Ravindra"
+  inside     | "Vi"
+  ending     | "Ravi ji"
+  titled     | "Dr. Ravi"
+  relative   | "son Ravi"
+  father     | "Ravi and son"
+  given      | "Mohan"
+  surname    | "Rao"
+}
+
+// Answers "different" to every question.
+fn all_different(first: Str, second: Str) -> Plan {
+  rows = read_rows(first, second)
+  var inquiry = Inquiry.new()
+  loop {
+    made = plan.make(rows, sample_wedding(), inquiry)
+    if made.is_ready() { return made }
+    for question in made.questions { inquiry.add_answer(question.id, "different") }
+  }
+}
+
+// A row with a family before its other names may be printed whole, in place of the others.
+fn expect_all_printed(listed: [List<Nested>], titled_row: Int, has_family: Bool) {
+  host = if has_family { "Mr. Mohan Rao and family" } else { "Mr. Mohan Rao" }
+  others = listed.map(names => names.map(name => " & {name.text}").join(""))
+  rows = List.filled_by(listed.size, at => {
+    row("{if at == titled_row { host } else { "Mohan Rao" }}{others[at]}")
+  })
+
+  made = all_different(rows[0], rows[1..].join(""))
+  [envelope] = made.envelopes else panic("the rows share a guest")
+  printed = words.keys(envelope.wording).sorted()
+  expect printed == words.keys("{host}{others.join("")}").sorted()
+  expect report.text(made).contains("1. {envelope.wording}\n")
+}
+
+test "of any two guests, each is printed, even if one's name is in the other's" {
+  (first, second) = (each(Nested.all), each(Nested.all))
+  listed: List<List<Nested>> = each([[first], [second]], [[first, second], []])
+  expect_all_printed(listed, each(0, 1), each(false, true))
+}
+
+test "an envelope has the words of all of its guests, as often as they have them" (
+  drawn: [List<Nested>; 3],
+  has_family: Bool,
+) {
+  expect_all_printed(drawn.map(names => names.first_items(3).list()), Sim.below(3), has_family)
 }
