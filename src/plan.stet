@@ -70,6 +70,20 @@ spec fn serves_everyone(printed: [Printed], found: Overlaps, ceremonies: [Text])
   }
 }
 
+// Everyone in these rows is printed under one of their mentions, and not within another's name.
+spec fn names_everyone(envelope: Printed, found: Overlaps, rows: [Int]) -> Bool {
+  any names: List<Int> {
+    wording.prints_each(envelope.wording, found, rows, names)
+      and every at, mention in found.mentions {
+        if rows.has(mention.row) {
+          any name in names {
+            found.guests.group_of.get(name) == found.guests.group_of.get(at)
+          }
+        }
+      }
+  }
+}
+
 spec fn cards_for(envelope: Printed, title: Text) -> Int {
   envelope.cards.count(card => card.ceremony == title)
 }
@@ -104,6 +118,13 @@ pub fn make(take rows: List<Row>, wedding: Wedding, take inquiry: Inquiry) -> Pl
     serves_everyone(result.envelopes, result.overlaps, result.ceremonies)
   }
 
+  // That's so even if one guest's name is a part of another's.
+  claim if succeeds {
+    every at, own in result.overlaps.envelopes.groups {
+      names_everyone(result.envelopes[at], result.overlaps, own)
+    }
+  }
+
   // An envelope lists one card for a ceremony if it needs one, and otherwise none.
   claim if succeeds {
     every at, own in result.overlaps.envelopes.groups {
@@ -132,6 +153,7 @@ pub fn make(take rows: List<Row>, wedding: Wedding, take inquiry: Inquiry) -> Pl
 
   hold(edit printed, found, inquiry.open)
   proof everyone_is_served(printed, found, filled, wedding.ceremonies)
+  proof everyone_is_named(printed, found, filled, wedding.ceremonies)
   proof cards_add_up(printed, found, filled, wedding.ceremonies)
 
   sizes = families.by_household(found, unnamed, wedding.family_size, edit inquiry)
@@ -172,10 +194,19 @@ spec fn is_printed(
   ceremonies: [Text],
 ) -> Bool {
   has_places(printed, found, envelope.rows)
+    and names_its_guests(printed.wording, found, envelope)
     and cards.are_those_needed(printed.cards, envelope, ceremonies)
     and every guest in envelope.guests {
       serves(printed, found, envelope.rows, guest.mentions, ceremonies)
     }
+}
+
+spec fn names_its_guests(text: [u8], found: Overlaps, envelope: Envelope) -> Bool {
+  any names: List<Int> {
+    wording.prints_each(text, found, envelope.rows, names) and every guest in envelope.guests {
+      any name in names { guest.mentions.has(name) }
+    }
+  }
 }
 
 fn prepare(

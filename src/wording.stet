@@ -1,4 +1,6 @@
 // Words an envelope. All of its text is taken from the lists as it was written.
+part proofs/wording
+
 import ./envelopes { Envelope, Guest }
 import ./lists { Row }
 import ./ordering
@@ -79,13 +81,48 @@ spec fn has_own_words(text: [u8], found: Overlaps, mention: Mention) -> Bool {
     or (found.rows.get(mention.row) is some(row) and text.contains(row.party.people_text))
 }
 
+// No name is only there as a part of another's, as "Ravi" is in "Ravindra". Each has a piece of the
+// wording to itself, unless that's all of its row's names, or the wording is a whole row that has
+// each of these names as often.
+pub spec fn prints_each(text: [u8], found: Overlaps, rows: [Int], names: [Int]) -> Bool {
+  has_a_piece_for_each(text, found, names) or any at in rows {
+    found.rows.get(at) is some(row) and text == row.text and names_just(row, found, names)
+  }
+}
+
+spec fn has_a_piece_for_each(text: [u8], found: Overlaps, names: [Int]) -> Bool {
+  any pieces: List<Piece> {
+    has_in_turn(text, pieces) and every at in names { has_piece(pieces, found, at) }
+  }
+}
+
+spec fn names_just(row: Row, found: Overlaps, names: [Int]) -> Bool {
+  every at in names { 0 <= at < found.mentions.size }
+    and is_permutation(
+      row.party.people.map(person => person.text),
+      names.map(at => found.mentions[at].person.text),
+    )
+}
+
 // `names` has the mention to print for each guest, and `family` may be empty.
 pub fn compose(found: Overlaps, envelope: Envelope, names: [Int], family: Str) -> Text {
   claim every name in names { carries(result, found, envelope.rows, name) }
+  claim prints_each(result, found, envelope.rows, names)
 
   texts = names.map(at => found.mentions[at].person.text).sorted()
   whole = envelope.rows.first_where(row => has_exactly(found.rows[row], texts, family))
-  if whole is some(row) and not has_names_first(found.rows[row]) { return found.rows[row].text }
+  if whole is some(row) and not has_names_first(found.rows[row]) {
+    prove names_just(found.rows[row], found, names) by {
+      permutation_transitive(
+        found.rows[row].party.people.map(person => person.text),
+        texts,
+        names.map(at => found.mentions[at].person.text),
+      )
+    }
+
+    return found.rows[row].text
+  }
+
   names_first(found, names, family)
 }
 
@@ -93,6 +130,10 @@ pub fn compose(found: Overlaps, envelope: Envelope, names: [Int], family: Str) -
 fn has_exactly(row: Row, names: [Text], family: Str) -> Bool {
   claim if result {
     every name in names { row.party.people.any(person => person.text == name) }
+  }
+
+  claim if result {
+    is_permutation(row.party.people.map(person => person.text), names)
   }
 
   row.party.people.map(person => person.text).sorted() == names
@@ -107,35 +148,39 @@ fn has_names_first(row: Row) -> Bool {
 
 fn names_first(found: Overlaps, names: [Int], family: Str) -> Text {
   claim every at in names { has_own_words(result, found, found.mentions[at]) }
+  claim has_a_piece_for_each(result, found, names)
 
-  if names.is_empty() { return family.trim_prefix(" & ") }
+  if names.is_empty() {
+    prove has_in_turn(family.trim_prefix(" & "), List<Piece>())
+    return family.trim_prefix(" & ")
+  }
 
   // A row whose names are all printed together keeps its own wording.
   order = ordering.arrange(found, names)
   unbroken = ordering.unbroken_rows(found, order)
   var pieces = List<Piece>(), whole_rows = Set<Int>()
   for done, at in order {
-    invariant every earlier in order[..done] { has_piece(pieces, found, found.mentions[earlier]) }
-    invariant every whole in whole_rows {
-      found.rows.get(whole) is some(row)
-        and pieces.any(piece => piece.text == row.party.people_text)
-    }
+    invariant every earlier in order[..done] { has_piece(pieces, found, earlier) }
+    invariant every whole in whole_rows { has_row_piece(pieces, found, whole) }
 
     Mention { row, person, .. } = found.mentions[at]
     party = found.rows[row].party
     if not unbroken.has(row) {
       next = order.get(done + 1).map(other => found.mentions[other].person)
       pieces.push(Piece {
+        source: :mention(at),
         text: person.text,
         joiner: if person.is_unnamed() { person.joiner } else { none },
         surname: missing_surname(person, next),
       })
     } else if whole_rows.add(row) {
-      pieces.push(Piece { text: party.people_text, people: party.people.size })
+      pieces.push(Piece { source: :row(row), text: party.people_text, people: party.people.size })
     }
   }
 
-  join(pieces) + family
+  text = join(pieces)
+  proof more_text_keeps_pieces(text, family, pieces)
+  text + family
 }
 
 // The Anil of "Anil & Sita Rao" needs his " Rao", unless the next name has it too.
@@ -146,24 +191,46 @@ fn missing_surname(person: Person, next: Person?) -> Text {
   if is_shared or person.shared_surname.is_empty() { "" } else { " {person.shared_surname}" }
 }
 
-spec fn has_piece(pieces: [Piece], found: Overlaps, mention: Mention) -> Bool {
-  any piece in pieces {
-    piece.text == mention.person.text
-      or (found.rows.get(mention.row) is some(row) and piece.text == row.party.people_text)
+spec fn has_piece(pieces: [Piece], found: Overlaps, at: Int) -> Bool {
+  found.mentions.get(at) is some(mention)
+    and (has_row_piece(pieces, found, mention.row) or any piece in pieces {
+      piece.source == :mention(at) and piece.text == mention.person.text
+    })
+}
+
+spec fn has_row_piece(pieces: [Piece], found: Overlaps, at: Int) -> Bool {
+  found.rows.get(at) is some(row) and any piece in pieces {
+    piece.source == :row(at) and piece.text == row.party.people_text
+  }
+}
+
+// The text has these pieces one after another, so no two of them overlap.
+spec fn has_in_turn(text: [u8], pieces: [Piece]) -> Bool {
+  last = pieces.last() else return true
+  any start in 0..=text.size {
+    text[start..].starts_with(last.text) and has_in_turn(text[..start], pieces[..pieces.size - 1])
   }
 }
 
 // `joiner` is set if the piece makes no sense without its own, as in " +1".
-data Piece { text: Text, joiner: Text? = none, surname: Text = "", people: Int = 1 }
+data Piece { source: Source, text: Text, joiner: Text? = none, surname: Text = "", people: Int = 1 }
+
+// Whom a piece stands for. Two guests who are both "Ravi" need a piece each.
+type Source = mention(Int) | row(Int)
 
 fn join(pieces: [Piece]) -> Text {
   claim every piece in pieces { result.contains(piece.text) }
+  claim has_in_turn(result, pieces)
 
   last_joiner = if pieces.all(piece => piece.people == 1) { " & " } else { ", " }
   var text = ""
   for at, piece in pieces {
+    invariant has_in_turn(text, pieces[..at])
+
     usual = if at == pieces.size - 1 { last_joiner } else { ", " }
-    if at > 0 { text.add(piece.joiner else usual) }
+    joiner = if at == 0 { "" } else { piece.joiner else usual }
+    proof piece_is_added(text, joiner, pieces, at)
+    text.add(joiner)
     text.add(piece.text)
     text.add(piece.surname)
   }

@@ -70,6 +70,18 @@ proof fn everyone_is_served(
   claim serves_everyone(printed, found, ceremonies)
 }
 
+proof fn everyone_is_named(
+  printed: [Printed],
+  found: Overlaps,
+  filled: [Envelope],
+  ceremonies: [Text],
+) {
+  require envelopes.are_filled(found, filled), printed.size == filled.size
+  require every mention in 0..found.mentions.size { envelopes.is_placed(found, filled, mention) }
+  require every at, envelope in filled { is_printed(printed[at], found, envelope, ceremonies) }
+  claim every at, own in found.envelopes.groups { names_everyone(printed[at], found, own) }
+}
+
 proof fn cards_add_up(printed: [Printed], found: Overlaps, filled: [Envelope], ceremonies: [Text]) {
   require printed.size == filled.size
   require every at, envelope in filled { is_printed(printed[at], found, envelope, ceremonies) }
