@@ -150,10 +150,7 @@ fn names_first(found: Overlaps, names: [Int], family: Str) -> Text {
   claim every at in names { has_own_words(result, found, found.mentions[at]) }
   claim has_a_piece_for_each(result, found, names)
 
-  if names.is_empty() {
-    prove has_in_turn(family.trim_prefix(" & "), List<Piece>())
-    return family.trim_prefix(" & ")
-  }
+  if names.is_empty() { return family.trim_prefix(" & ") }
 
   // A row whose names are all printed together keeps its own wording.
   order = ordering.arrange(found, names)
@@ -225,6 +222,7 @@ fn join(pieces: [Piece]) -> Text {
   last_joiner = if pieces.all(piece => piece.people == 1) { " & " } else { ", " }
   var text = ""
   for at, piece in pieces {
+    // Each piece is added after all the earlier ones, even if its text is there already.
     invariant has_in_turn(text, pieces[..at])
 
     usual = if at == pieces.size - 1 { last_joiner } else { ", " }
