@@ -252,3 +252,8 @@ test "namesakes are merged just if their address has a house number, and else ar
   // It's still an address for everything else.
   expect topics(planned(listed, row("Mr. Om Das", address))) == ["household"]
 }
+
+test "a man who comes with his daughter's husband isn't the Mrs. who has his name" {
+  made = planned(row("Anil Rao with daughter and her husband"), row("Mrs. Anil Rao"))
+  expect made.envelopes.size == 2 and not made.is_ready()
+}
