@@ -257,3 +257,18 @@ test "a man who comes with his daughter's husband isn't the Mrs. who has his nam
   made = planned(row("Anil Rao with daughter and her husband"), row("Mrs. Anil Rao"))
   expect made.envelopes.size == 2 and not made.is_ready()
 }
+
+test "a husband only shows a guest to be a woman if he can be nobody else's" {
+  (between, may_be_wife) = each(
+    ("", false),
+    (" and son", false),
+    (" with daughter", true),
+    (", his sister", true),
+    (" & niece & nephew", true),
+    (" and cousin", true),
+    (" +1", true),
+  )
+  husband = each("husband", "her husband", "her husband Om")
+  guests = matches(row("Kiran Rao{between} and {husband}"), row("Mrs. Kiran Rao"))
+  expect guests[0].size == if may_be_wife { 1 } else { 2 }
+}
