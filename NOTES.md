@@ -43,7 +43,7 @@
 - Namesakes at one address aren't matched if one's honorific is a man's and the other's a woman's or
   a child's, or if one row has both. To keep a father and son apart, add "Jr." to one,
   with or without a comma. Someone who comes with a wife is taken for a man, and with a husband for
-  a woman.
+  a woman, unless he may be another's, as in "with daughter and her husband".
 - If one namesake has a woman's or a child's honorific, and nothing shows whether the other is a
   man, a woman or a child, they're asked about. "Wife" or "daughter" before a name is such an
   honorific. "And husband" after a name isn't, so that woman is still matched with her bare name.

@@ -299,16 +299,17 @@ fn find_relatives(edit people: [Person], wedding: Wedding) {
     if is_relative and person.role != :companion("guest") { person.relative_of = last_named }
     if not person.name.is_empty() { last_named = at }
     if person.relative_of is some(other) and people[other].bearer is :anyone {
-      people[other].bearer = bearer_of_spouse(people[at])
+      people[other].bearer = bearer_of_spouse(people[at], people[other + 1..at])
     }
   }
 }
 
-// "Anil Rao and wife" is a man, and so isn't "Mrs. Anil Rao".
-fn bearer_of_spouse(relative: Person) -> Bearer {
+// "Anil Rao and wife" is a man, and so isn't "Mrs. Anil Rao". In "Anil Rao with daughter and her
+// husband", the husband shows nothing, as he may belong to someone in `between`.
+fn bearer_of_spouse(relative: Person, between: [Person]) -> Bearer {
   word = words.keys(relative.text).first_where(key => not splitting.only_describes(key))
   if word == "wife" or (relative.role is :partner and relative.bearer is :woman) { return :man }
-  if word == "husband" { :woman } else { :anyone }
+  if word == "husband" and between.all(person => person.bearer is :man) { :woman } else { :anyone }
 }
 
 fn name_companions(edit people: [Person]) {
