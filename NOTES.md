@@ -1,26 +1,17 @@
 # Notes
 
 ## Open questions about the spec
-- **Does the grown son go on his parents' envelope?** The spec doesn't say, and an address alone
-  mustn't merge anyone. He keeps his own envelope, and the families are asked.
-- **How many people is "and family"?** The spec gives no number. One to four are assumed, and the
-  printer can change that.
-- **Does one person's invitation extend to everyone on the envelope?** Taken as no, unless it was
-  made to "and family". The envelope gets the card, with a note of whom it's for.
-- **Which honorific is printed if the two lists disagree?** One list's wording is printed whole, and
-  the families are asked which. Two wordings are never mixed.
-- **Are one list's "parents" and the other's "kids" one family?** They're taken for one, so the
-  larger is counted, and the families choose one phrase. Choosing "2 kids" over "3 kids" still
-  counts three. The alternative is to ask, and then to print and count both.
-- **Whose is "the wife" on a card?** If an envelope has two, the note doesn't say.
+None.
 
 ## Rules that must always hold
-1. Everyone whom a row names is a guest, on exactly one envelope.
+1. Everyone whom a row names is a guest, on exactly one envelope. They're printed on it, even if
+   their name is part of another's.
 2. Nobody loses an invitation to a ceremony, whichever family made it.
 3. Two people are never taken for one just because they share a surname or an address.
 4. Honorifics are printed as a family wrote them.
 5. The number of insert cards for a ceremony is the number of envelopes that need one.
-6. However the families settle who is who, the headcount stays within the range that they were given.
+6. However the families settle who is who, the headcount stays within the range that they were
+   given.
 7. A row that has its household to itself is printed word for word as the family wrote it.
 8. Nobody takes the place of one of "2 kids" unless the families say so.
 9. Answering an open question never changes an envelope that isn't on hold.
@@ -52,15 +43,15 @@
   suffix if the wedding file has it with a dot or a second capital, as in "BTech".
 - After a word for several people, "of", "from", "too" and the like start a remark, and any other
   unknown word is a name. So is one before it, apart from the likes of "two" and "twin". With
-  "including" or an accepted comma before the names, the family stays as well. A number in digits, as in
-  "2 sons Ravi and Raj", is refused.
+  "including" or an accepted comma before the names, the family stays as well. A number in digits,
+  as in "2 sons Ravi and Raj", is refused.
 - Even one word is a guest before a built-in phrase that means "with family", as in "Raj sah
   parivar", unless it's the likes of "all" or "also". Before any other word for several people, a
-  single word is the family's own name, as in "Sita parivar". So is anything after one that opens its
-  row, as in "Sharma family Pune" and "Kids Ravi".
+  single word is the family's own name, as in "Sita parivar". So is anything after one that opens
+  its row, as in "Sharma family Pune" and "Kids Ravi".
 - A name without an honorific after "his" or "the" is the family's name too, as in "the Anil Rao
-  family" and "his neighbour Priya Shah sah parivar". In "his neighbour priya - children Ravi", she's
-  a description, and isn't counted. Supplying "neighbour" as a `companion` makes her a guest in both.
+  family" and "his neighbour Priya Shah sah parivar". In "his neighbour priya - children Ravi",
+  she's a description, and isn't counted. Supplying "neighbour" as a `companion` makes her a guest.
 - After "his", "the" or "two", the words before a word for several people are a guest if they start
   with an honorific or the likes of "wife". Otherwise, if names follow, they're a description in
   lower case ("his college friends Ravi and Raj"), and refused with a capital or an honorific.
@@ -76,20 +67,29 @@
   Rao", and "his elder son" to anyone.
 - Two rows at one address are asked about as a household, unless they're from one list and neither
   has a family. "Flat 3, 12 MG Road" and "12 MG Road" are two addresses, and aren't asked about.
+- A grown son at his parents' address keeps his own envelope until the families answer otherwise.
 - A household has one family, however many of its rows mention one. Its invitations cover every
   named guest in the household. Those from other rows count toward its size, unless it's a number
   with a word. "And kids", "and parents" and "and brother's wife" are read as the family too.
+- If rows speak of the family in different words, even as "parents" and "kids", the families choose
+  one phrase, and the largest is counted. Choosing "2 kids" over "3 kids" still counts three.
 - A row's numbers are one family, so "and 2 kids +1" is asked about as three, and "and 2 kids and
   family" is of unknown size, from those two up to four more. A household with such numbers in
   several rows is asked once, and the answer has to leave room for each row's number.
 - If one row has all of an envelope's names and its family, they're printed in that row's order.
   Other envelopes have the names first, and then each family phrase once. A repeated number is
   added up, so "and 2 kids" twice in a row is printed as "and 4 kids".
+- If the lists disagree about an honorific, one list's wording is printed whole, and the families
+  are asked which. Two wordings are never mixed.
 - A name is replaced without asking only by one that has all of its words. "And wife" or "+1" is
   replaced by whatever else the same guest is called.
 - An envelope gets one card for a ceremony, however many people are on it.
-- A family of unknown size doesn't hold up the printing. An answer about it counts only those who
-  aren't named, and may be outside the assumed range.
+- One person's invitation doesn't extend to the others on the envelope, unless it was made to "and
+  family". The card has a note of whom it's for. That doesn't say whose "the wife" is, even if the
+  envelope has two.
+- A family of unknown size is one to four people, unless the printer changes that. It doesn't hold
+  up the printing. An answer about it counts only those who aren't named, and may be outside the
+  assumed range.
 - If two households whose sizes were answered are joined, the larger answer stands.
 - The headcount is of invitations, and not of who will come. While many questions are open, it can
   be wider than it need be.
@@ -101,5 +101,5 @@
   and a name after "wife," or after any word for several people and a comma. There, "wife, Mr.
   Shah", "family, Mrs. Shah" and "2 kids, cousin Ravi" are more guests, and so is "+2, Ravi". "s/o",
   "c/o" and "son of" only describe the guest before them.
-- Any other unknown word after a comma or an "and" is a guest, so "Anil Rao, Architect" and "Anil Rao
-  and co." are two. "Advocate" is a built-in suffix. "Lt. Shri Anil Rao" is a lieutenant, not "Late".
+- Any other unknown word after a comma or an "and" is a guest, so "Anil Rao and co." is two.
+- "Lt. Shri Anil Rao" is a lieutenant, and not "Late".

@@ -19,19 +19,36 @@ with "note" or "phone", which are ignored.
 
 | `guests` | Is read as |
 |-|-|
-| `Dr. (Mrs.) Sita Rao, I.A.S.`, `Anil Rao, Jr.` | one guest. What follows a comma has to be a built-in or supplied `suffix`, `Jr.` or `Sr.`. Other initials are refused, and another word is a second guest |
+| `Dr. (Mrs.) Sita Rao, I.A.S.`, `Anil Rao, Jr.`, `Anil Rao, Advocate` | one guest. What follows a comma has to be a built-in or supplied `suffix`, `Jr.` or `Sr.`. Other initials are refused, and another word is a second guest |
 | `Smt. Sita Rao, w/o Late Shri Anil Rao` | one guest, as with `s/o`, `c/o` and `son of` |
 | `Anil, Sita & Ravi Rao` | three guests, all Raos. A comma separates people, so don't write `Rao, Anil` |
 | `Mr. & Mrs. Anil Rao`, `Anil Rao and wife`, `Anil Rao +1` | two guests, of whom the other list may name the second |
 | `Anil Rao and his wife Sita` | two guests. With a comma after `wife`, it's refused |
-| `Anil Rao and family`, `Anil Rao sah parivar`, `Anil Rao & kids` | one guest, and a family of unknown size |
+| `Anil Rao and family`, `Raj sah parivar`, `Anil Rao & kids` | one guest, and a family of unknown size |
 | `Anil Rao +3`, `Anil Rao and 3 kids`, `Anil Rao plus three` | one guest, and a family of three. Numbers up to ten can be words |
 | `Anil Rao with sons Ravi and Raj` | three guests. Directly before names, a word for several people only introduces them |
-| `The Rao family`, `Family of Late Shri Anil Rao` | a family with nobody named |
+| `The Rao family`, `Sharma parivar`, `Family of Late Shri Anil Rao` | a family with nobody named |
 
 Names in brackets after a word for several people, as in `Anil Rao and family (Ravi, Raj)`, are
 refused, since nobody can tell if they're the whole family. Write `Anil Rao with Ravi and Raj` if
 they are, and `Anil Rao, Ravi, Raj and family` if not. A town in those brackets is refused too.
+
+A comma and a name after a word for several people are refused in the same way, as in
+`with sons, Ravi and Raj` and `The Rao family, Pune`. Leave out the comma if the names only say who
+those people are, or write `&` if they're more guests. A name with a man's or a woman's honorific,
+or after a word such as `cousin`, is taken for one more guest, so `with sons, Mr. Ravi and Mr. Raj`
+still counts other sons too. `Dr.` and `Master` aren't enough.
+
+One word is a guest before `sah parivar`, `saparivar` or `sahkutumb`, in their built-in spellings,
+even if it's a surname. Before `parivar`, `family` or a supplied phrase it isn't, so `Sita parivar`
+names nobody. An unknown word after a comma is a guest, so `Anil Rao, Architect` and
+`Anil Rao, Advocate High Court` each count two. Supply `Architect` as a `suffix`, and move longer
+descriptions to a column of notes.
+
+A household has one family, so one list's `and parents` and the other's `and kids` are taken for the
+same people. The larger is counted, and the families choose which phrase to print. To invite both,
+write both in one row, as in `Anil Rao with 2 parents and 2 kids`, and choose that row's phrase if
+you're asked. Without the numbers, they're counted together as one family of unknown size.
 
 Two people need `&`, a comma or a word such as `and` between them. `Anil Rao / Sita Rao`,
 `Mr. Anil Mrs. Sita Rao` and `Anil Rao (wife Sita)` are refused. But where no slash or title shows a
@@ -59,6 +76,20 @@ Two entries are taken for one person if they have the same full name and the sam
 apart from case, punctuation and the supplied spellings. Anything less is at most a question. Until
 it's answered, the people stay apart and their envelopes are marked as on hold.
 
+Two kinds of namesake at one address are asked about, and not merged:
+- Those of whom one has a woman's or a child's honorific, if nothing shows whether the other is a
+  man, a woman or a child. That's `Anil Rao` or `Dr. Anil Rao` with `Mrs. Anil Rao`, and `Sita Rao`
+  with `Mrs. Sita Rao` too. Only a `woman` or `child` honorific before the name counts, and not a
+  suffix such as `Aunty`. A father and son are still merged if they're `Anil Rao` and
+  `Mr. Anil Rao`, so add `Jr.` to one.
+- Those whose address has no digit outside a PIN code, which is written as `411038` or
+  `411 038`. Any other digit passes for a house number, so namesakes are still merged at
+  `Sector 17, Chandigarh`, `Andheri West, Mumbai 58` and `Kothrud, Pune 411-038`.
+
+An address isn't full if it has fewer than three words, or if it has no digit and says `by hand` or
+`to follow`. Other notes, such as `will collect in person`, pass for an address, so the rows that
+have one are asked about as a household, two at a time.
+
     ../tmp/main wedding.txt bride.csv groom.csv --csv questions > ../tmp/questions.csv
 
 The families fill in that sheet's `answer` column. Pass it back with `--answers`, and keep the lists
@@ -78,8 +109,9 @@ The proofs start from the rows as they were read, and end at the plan that's pri
 ([src/plan.stet](src/plan.stet)). They hold for any rows and answers, whenever a plan is made:
 - Each row is on exactly one envelope, and each person in it is one guest on that envelope.
 - The envelope has each guest's text, as one of their rows has it. That's the name by itself, or all
-  of that row's names, or a whole row that has the same name. That the last two include the name is
-  only tested, and so is that "Ravi" isn't just the start of another guest's "Ravindra".
+  of that row's names, or a whole row that has each name as often as it's needed. These texts don't
+  overlap, so the start of another guest's "Ravindra" can't pass for "Ravi". That a row's text
+  includes each of its names is only tested.
 - A guest has a card for each ceremony that one of their rows, or their household's family, is
   invited to. A card for any other ceremony has a note of whom it's for. That a note names nobody
   who isn't invited is proved where the cards are listed, but isn't followed to the plan.
@@ -87,8 +119,11 @@ The proofs start from the rows as they were read, and end at the plan that's pri
   none. The cards under the envelopes add up to the quantities to print.
 - Two entries are only taken for one person if they have the same full address and the same name,
   with two words of its own, or if the families answered `same`, or through a chain of these.
+  Without an answer, the address also has a house number, and someone with a woman's or a child's
+  honorific is only merged with one who is shown to be a woman or a child as well.
   Finding a name's own words, which leave out initials and the likes of "his nephew", is only
-  tested. So is telling which addresses are full and the same, and telling namesakes apart.
+  tested. So is telling who is a woman or a child, which addresses are full and the same and have
+  a house number, and any other way of telling namesakes apart.
 - Rows only share an envelope through a shared guest or the answer `together`, and a household
   through those or `own`.
 
@@ -108,7 +143,7 @@ Only tested:
 - The rest of the wording: which of a guest's texts is chosen, that it's there only once, and how
   the family is spoken of. A generated row by itself has to be printed word for word, and joined
   with another row it has to keep every name and honorific, with each relative after their own
-  guest.
+  guest. Rows whose names are parts of each other have to keep every word, as often as they have it.
 - That nobody takes the place of one of "2 kids" unasked, on small households with every answer.
 - That the report and the sheet of envelopes say what the plan does, by reading them back.
 

@@ -84,3 +84,11 @@ test "nobody takes the place of one of a number unless the families say so" {
     expect made.is_ready() and summary(made) == "{names}{printed}: {1 + named + unnamed}"
   }
 }
+
+test "one list's parents and the other's kids are one family, unless a row has both" {
+  kids = row("Amit Shah and 2 kids")
+  expect summary(planned(row("Amit Shah and 2 parents"), kids, ["1"]))
+    == "Amit Shah and 2 parents: 3"
+  both = "Amit Shah with 2 parents and 2 kids"
+  expect summary(planned(row(both), kids, ["1"])) == "{both}: 5"
+}
