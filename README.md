@@ -76,6 +76,15 @@ Two entries are taken for one person if they have the same full name and the sam
 apart from case, punctuation and the supplied spellings. Anything less is at most a question. Until
 it's answered, the people stay apart and their envelopes are marked as on hold.
 
+    ../tmp/main wedding.txt bride.csv groom.csv --csv questions > ../tmp/questions.csv
+
+The families fill in that sheet's `answer` column. Pass it back with `--answers`, and keep the lists
+in the same order. An answer can raise a new question, so give `--answers` once for each round's
+sheet. `--csv envelopes` prints a sheet for a mail merge.
+
+    ../tmp/main wedding.txt bride.csv groom.csv --answers answers.csv
+    ../tmp/main wedding.txt bride.csv groom.csv --answers answers.csv --csv envelopes
+
 Two kinds of namesake at one address are asked about, and not merged:
 - Those of whom one has a woman's or a child's honorific, if nothing shows whether the other is a
   man, a woman or a child. That's `Anil Rao` or `Dr. Anil Rao` with `Mrs. Anil Rao`, and `Sita Rao`
@@ -89,15 +98,6 @@ Two kinds of namesake at one address are asked about, and not merged:
 An address isn't full if it has fewer than three words, or if it has no digit and says `by hand` or
 `to follow`. Other notes, such as `will collect in person`, pass for an address, so the rows that
 have one are asked about as a household, two at a time.
-
-    ../tmp/main wedding.txt bride.csv groom.csv --csv questions > ../tmp/questions.csv
-
-The families fill in that sheet's `answer` column. Pass it back with `--answers`, and keep the lists
-in the same order. An answer can raise a new question, so give `--answers` once for each round's
-sheet. `--csv envelopes` prints a sheet for a mail merge.
-
-    ../tmp/main wedding.txt bride.csv groom.csv --answers answers.csv
-    ../tmp/main wedding.txt bride.csv groom.csv --answers answers.csv --csv envelopes
 
 If a household has `and 2 kids` in one row, and guests whom only other rows name, the families are
 asked how many of the two come unnamed, and its envelopes wait. The answer is one number that keeps
