@@ -17,6 +17,10 @@ None.
 9. Answering an open question never changes an envelope that isn't on hold.
 10. "Anil Rao" and "Mrs. Anil Rao" are two guests unless the families say that they're one.
 11. Nobody is merged unasked at an address that has no number but its PIN code.
+12. An alike address or a link only raises questions. If each is answered `different` or `apart`,
+    the envelopes, cards and headcount are as they'd be without it.
+13. `--trust-addresses` never overrides an answer, or hides a question about linked rows or alike
+    addresses.
 
 ## Other rules
 - A full name has two words that aren't initials, honorifics or the likes of "his", "elder",
@@ -30,6 +34,14 @@ None.
   "to follow", in any case and with or without a hyphen, isn't one.
 - A PIN code is six digits, perhaps with a space after the third. Namesakes at a full address that
   has no other digit are asked about, but it counts as an address for everything else.
+- In alike addresses, "07" isn't the number "7". An ordinal has "st", "nd", "rd" or "th" directly
+  after its digits, so "3 rd" isn't one, and it's still one of the address's numbers. The three
+  letters or digits after a number may be those of the PIN code, and a vowel sign is a letter. If an
+  address has several PIN codes, it's enough that the other has one of them.
+- Several spaces inside a link count as one. A label's rows are counted over both lists.
+- With `--trust-addresses`, a second name in common may be one word, as in "Anil Rao & Sita". The
+  "Mrs. Rao" or "Mrs. Anil Rao" beside "Anil Rao" isn't one, and nor is "his elder son". While other
+  questions may yet give two rows a guest in common, the headcount allows for their namesakes too.
 - Duplicates within one list are matched in the same way as those between the lists.
 - Namesakes at one address aren't matched if one's honorific is a man's and the other's a woman's or
   a child's, or if one row has both. To keep a father and son apart, add "Jr." to one,
@@ -61,12 +73,14 @@ None.
   "and wife", "& Mrs." and "son Ravi" come right after the guest whom they follow in their own row,
   and the Anil of "Anil & Sita Rao" is printed as "Anil Rao" unless the next name is a Rao too.
 - A row is never split, so rows that share a guest share an envelope.
-- The same name at two addresses is asked about, unless one family lists both. A similar name is
-  only asked about at one address, where one address continues the other, or once the two rows are
-  known to share a guest. A description doesn't hide a name: "his son Ravi" is similar to "Ravi
-  Rao", and "his elder son" to anyone.
-- Two rows at one address are asked about as a household, unless they're from one list and neither
-  has a family. "Flat 3, 12 MG Road" and "12 MG Road" are two addresses, and aren't asked about.
+- The same name at two addresses is asked about, unless one family lists both. That exception
+  and `--trust-addresses` don't cover neighbours: rows that are linked, or whose addresses are the
+  same, continued or alike.
+- A similar name is only asked about between neighbours, or once the two rows are known to share a
+  guest. A description doesn't hide a name: "his son Ravi" is similar to "Ravi Rao", and "his elder
+  son" to anyone.
+- Neighbours are asked about as a household, unless they're from one list, aren't linked and neither
+  has a family.
 - A grown son at his parents' address keeps his own envelope until the families answer otherwise.
 - A household has one family, however many of its rows mention one. Its invitations cover every
   named guest in the household. Those from other rows count toward its size, unless it's a number
