@@ -1,17 +1,29 @@
 // Postal addresses, as far as they can be compared.
-import ./words { Spellings }
+import ./words { Spellings, Word }
 
 // "Pune", "New Delhi" and "by hand" are too short to say that two guests live together.
 const fewest_words = 3
 
-// `keys` has a key for each full address that this one starts with, and its own comes last. It's
-// empty if this isn't a full address. Without a house number, it may be a whole part of town.
-pub data Address { text: Text, keys: List<Text>, has_house_number: Bool }
+// How many letters or digits after a number tell one street from another.
+const landmark_size = 3
+
+pub data Address {
+  text: Text,
+  // A key for each full address that this one starts with, and its own comes last. There are none
+  // if this isn't a full address.
+  keys: List<Text> = [],
+  numbers: List<Text> = [],  // sorted, and without the PIN code
+  pins: List<Text> = [],
+  // Each number with the start of what follows it, as "12 mgr" for "12, M.G. Road".
+  landmarks: List<Text> = [],
+}
 
 pub fn Address.new(text: Str, spellings: Spellings) -> Address {
-  if is_only_a_note(text) { return Address { text, keys: [], has_house_number: false } }
+  if is_only_a_note(text) { return Address { text } }
+  found = words.split(text)
+  written = found.map(word => word.key)
   var keys = List<Text>(), key = "", follows_number = false
-  for at, word in spellings.apply(words.keys(text)) {
+  for at, word in spellings.apply(written) {
     // Spaces don't count, so "M.G. Road" is "MG Road", but "1/23" isn't "12/3".
     if follows_number and words.is_number(word) { key.push(' ') }
     follows_number = word.bytes.last() is some(last) and last.is_digit()
@@ -19,7 +31,16 @@ pub fn Address.new(text: Str, spellings: Spellings) -> Address {
     if at + 1 >= fewest_words { keys.push(key) }
   }
 
-  Address { text, keys, has_house_number: has_digit_outside_pin(text) }
+  (numbers, pins) = find_numbers(text, found)
+  Address {
+    text,
+    keys,
+    numbers: numbers.map(at => written[at]).sorted(),
+    pins,
+    landmarks: numbers
+      .filter(at => not is_ordinal(text, found[at..]))
+      .filter_map(at => landmark(written[at..], spellings)),
+  }
 }
 
 // "To be given by hand" and "address to follow" are long enough, but nobody lives there.
@@ -30,18 +51,55 @@ fn is_only_a_note(text: Str) -> Bool {
     and not keys.any(key => words.is_number(key))
 }
 
-// A PIN code is written as "411038" or "411 038".
-fn has_digit_outside_pin(text: Str) -> Bool {
-  var numbers = words.split(text).filter(word => words.is_number(word.key))
-  while numbers.pop() is some(last) {
-    if last.key.size == 6 { continue }
-    first = numbers.pop() else return true
-    is_pin = first.key.size == 3 and last.key.size == 3 and text[first.end..last.start] == " "
-    if not is_pin { return true }
+// Returns where the numbers are among the words, and the PIN codes, which aren't among them. A PIN
+// code is written as "411038" or "411 038".
+fn find_numbers(text: Str, found: [Word]) -> (List<Int>, List<Text>) {
+  var runs = List.filled_by(found.size, at => at).filter(at => words.is_number(found[at].key))
+  var numbers = List<Int>(), pins = List<Text>()
+  while runs.pop() is some(at) {
+    last = found[at]
+    if last.key.size == 6 {
+      pins.push(last.key)
+    } else if runs.last() is some(before) and are_halves_of_pin(text, found[before], last) {
+      pins.push(found[before].key + last.key)
+      _ = runs.pop()
+    } else {
+      numbers.push(at)
+    }
   }
 
-  false
+  (numbers, pins)
 }
+
+fn are_halves_of_pin(text: Str, first: Word, last: Word) -> Bool {
+  first.key.size == 3 and last.key.size == 3 and text[first.end..last.start] == " "
+}
+
+// Says whether these words start as "3rd Cross" and "1st-floor" do, and "12 St. Mark's" doesn't.
+// It goes by what was written, since a supplied spelling may turn "rd" into "road".
+fn is_ordinal(text: Str, found: [Word]) -> Bool {
+  [number, next, ..] = found else return false
+  text[number.end..next.end].cut('-').0.lower_ascii() is "st" | "nd" | "rd" | "th"
+}
+
+// Takes the words from a number on, and returns none if too little follows it.
+fn landmark(written: [Text], spellings: Spellings) -> Text? {
+  number = written[0]
+
+  // A supplied spelling may start with the number, as "80 Ft Rd" does, or even replace it.
+  spelled = spellings.apply(written).join("")
+  rest = if spelled.strip_prefix(number) is some(after) {
+    after.char_list()
+  } else {
+    spellings.apply(written[1..]).join("").char_list()
+  }
+
+  if rest.size < landmark_size { return none }
+  "{number} {rest[..landmark_size].map(c => "{c}").join("")}"
+}
+
+// Without a house number, an address may be a whole part of town.
+pub fn Address.has_house_number(self) -> Bool { not @numbers.is_empty() }
 
 // Two full addresses are the same if their keys are.
 pub fn Address.key(self) -> Text? { try @keys.last() }

@@ -24,7 +24,7 @@ spec fn is_from(mention: Mention, rows: [Row]) -> Bool {
   rows.get(mention.row) is some(row)
     and row.party.people.get(mention.position) == mention.person
     and row.address.keys.last() == mention.address
-    and row.address.has_house_number == mention.has_house_number
+    and row.address.has_house_number() == mention.has_house_number
 }
 
 spec fn are_distinct(mentions: [Mention]) -> Bool {
@@ -51,7 +51,7 @@ pub fn mentions_in(rows: [Row]) -> List<Mention> {
         position,
         person,
         address: row.address.key(),
-        has_house_number: row.address.has_house_number,
+        has_house_number: row.address.has_house_number(),
       })
     }
   }
