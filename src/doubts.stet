@@ -1,14 +1,15 @@
 // Finds what's worth asking about. Nothing here merges anyone.
+import ./alike
 import ./grouping { Link }
 import ./lists { Row }
 import ./party { Person }
 import ./people { Mention }
 import ./words
 
-// Returns the pairs of rows that have the same address, or where one's address continues the
-// other's.
+// Returns the pairs of rows whose addresses are the same or alike, or where one's address continues
+// the other's.
 pub fn neighbours(rows: [Row]) -> Set<Link> {
-  var rows_at = Map<Text, List<Int>>(), pairs = Set<Link>()
+  var rows_at = Map<Text, List<Int>>(), pairs = alike.pairs(rows.map(row => row.address))
   for at, row in rows {
     if row.address.key() is some(key) { rows_at.get_or_insert(key, []).push(at) }
   }
@@ -50,10 +51,10 @@ fn rows_with_namesakes(rows: [Row], mentions: [Mention]) -> Set<Link> {
 // rows are known to share another guest, as with the wives of two namesakes in different towns.
 pub data Match { link: Link, is_indirect: Bool }
 
-pub fn possible_matches(rows: [Row], mentions: [Mention]) -> List<Match> {
+// `near` has the pairs of rows that are neighbours.
+pub fn possible_matches(rows: [Row], mentions: [Mention], near: Set<Link>) -> List<Match> {
   var in_row = List.filled(rows.size, List<Int>()), matches = List<Match>()
   for at, mention in mentions { in_row[mention.row].push(at) }
-  near = neighbours(rows)
   for related in near.union(rows_with_namesakes(rows, mentions)) {
     for a in in_row[related.a] {
       for b in in_row[related.b] {

@@ -2,7 +2,8 @@ import ./helpers { elsewhere, home, planned, read_rows, row }
 
 fn doubted(first: Str, second: Str) -> List<(Int, Int)> {
   rows = read_rows(first, second)
-  possible_matches(rows, people.mentions_in(rows)).map(each => (each.link.a, each.link.b))
+  possible_matches(rows, people.mentions_in(rows), neighbours(rows))
+    .map(each => (each.link.a, each.link.b))
 }
 
 test "a similar name at one address may be the same person" {
@@ -16,7 +17,7 @@ test "a similar name at one address may be the same person" {
     "Sunita Shah",
     "Mr. Sunita Rao",
   )
-  address = each(home, "12 MG Road", "12 MG Rd, Pune 411001")
+  address = each(home, "12 MG Road", "12 MG Rd, Pune 411001", "Flat 3, 12 MG Road")
   expect doubted(row("Smt. Sunita Rao"), row(other, address)) == [(0, 1)]
 }
 
@@ -69,4 +70,10 @@ test "however each list describes a guest, he's never counted twice unasked" {
   )
   expect made.everyone.low == 2
   expect made.everyone.high == 2 or not made.is_ready()
+}
+
+test "namesakes at alike addresses are asked about, even in one list" {
+  (one, other) = (row("Anil Rao"), row("Anil Rao", "Flat 3, 12 MG Road"))
+  made = each(planned(one, other), planned(one + other, ""))
+  expect helpers.topics(made) == ["person"] and made.everyone.describe() == "1 to 2"
 }

@@ -1,5 +1,4 @@
 // Settles which rows share an envelope, and whom an "and family" covers.
-import ./doubts
 import ./grouping { Grouping, Link }
 import ./identity { Identities }
 import ./lists { Row }
@@ -40,6 +39,7 @@ spec fn was_answered(answer: Str, rows: [Row], answers: Answers, link: Link) -> 
 pub fn settle(
   rows: [Row],
   mentions: [Mention],
+  near: Set<Link>,
   known: Identities,
   edit inquiry: Inquiry,
 ) -> Households {
@@ -55,7 +55,7 @@ pub fn settle(
   }
 
   var found = List<Doubt>()
-  for link in doubts.neighbours(rows).keys().sorted_by(link => (link.a, link.b)) {
+  for link in near.keys().sorted_by(link => (link.a, link.b)) {
     invariant every doubt in found {
       if doubt.decision is some(decision) {
         was_answered(decision.answer, rows, inquiry.answers, doubt.link)

@@ -113,3 +113,19 @@ fn strangers_at(address: Str) -> Plan {
     row("Vijay Shah", address) + row("Om Das", address) + row("A. Rao", address),
   )
 }
+
+test "a son at an alike address keeps it, unless he joins his parents' envelope" {
+  flat = "Flat 3, 12 MG Road"
+  (first, second) = (row("Anil Rao and family"), row("Ravi Rao", flat))
+  separate = planned(first, second, [each("own", "apart")])
+  expect separate.is_ready()
+    and separate.envelopes.map(envelope => envelope.address) == [home, flat]
+  expect topics(planned(first, second, ["together"])) == ["address"]
+  expect planned(first, second, ["together", "2"]).envelopes[0].address == flat
+}
+
+test "one list's rows at alike addresses are only asked about if one has a family" {
+  son = row("Ravi Rao", "Flat 3, 12 MG Road")
+  expect planned(row("Anil Rao") + son, "").is_ready()
+  expect topics(planned(row("Anil Rao and family") + son, "")) == ["household"]
+}

@@ -68,7 +68,12 @@ spec fn have_one_guest(mentions: [Mention], guests: Grouping, rows: Link) -> Boo
   }
 }
 
-pub fn settle(rows: [Row], mentions: [Mention], edit inquiry: Inquiry) -> Identities {
+pub fn settle(
+  rows: [Row],
+  mentions: [Mention],
+  near: Set<Link>,
+  edit inquiry: Inquiry,
+) -> Identities {
   claim if succeeds { result.guests.group_of.size == mentions.size }
   claim if succeeds {
     result.sharing.group_of.size == rows.size
@@ -87,7 +92,7 @@ pub fn settle(rows: [Row], mentions: [Mention], edit inquiry: Inquiry) -> Identi
 
   certain = people.certain_matches(mentions)
   var same = List<Doubt>(), different = List<Doubt>(), unanswered = List<Doubt>()
-  for doubt in find_doubts(rows, mentions, certain) {
+  for doubt in find_doubts(rows, mentions, near, certain) {
     invariant every each in same { is_confirmed(rows, mentions, inquiry.answers, each.link) }
 
     match inquiry.decision(doubt.question) {
@@ -155,11 +160,16 @@ spec fn asks_about_its_link(rows: [Row], mentions: [Mention], doubt: Doubt) -> B
     and choice.answer == "same"
 }
 
-fn find_doubts(rows: [Row], mentions: [Mention], certain: Grouping) -> List<Doubt> {
+fn find_doubts(
+  rows: [Row],
+  mentions: [Mention],
+  near: Set<Link>,
+  certain: Grouping,
+) -> List<Doubt> {
   claim every doubt in result { asks_about_its_link(rows, mentions, doubt) }
 
   var found = List<Doubt>(), seen = Set<Link>()
-  for possible in doubts.possible_matches(rows, mentions) {
+  for possible in doubts.possible_matches(rows, mentions, near) {
     groups = certain.between(possible.link)
     if not seen.add(groups) or share_a_row(mentions, certain, possible.link) { continue }
     link = Link { a: certain.groups[groups.a][0], b: certain.groups[groups.b][0] }

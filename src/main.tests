@@ -635,3 +635,146 @@ test "a guest is printed even if their name is part of another's" with scenarios
     """
   expect_run(first, second, CommandResult { exit_code: 0, stdout }, "person-e6c13ec487,different\n")
 }
+
+test "a son is asked about, however his parents' address is written" with scenarios {
+  first =
+    row("Mr. & Mrs. Anil Rao and family", "12 MG Road, Kothrud, Pune 411038", "Sangeet, Wedding")
+  second = row("Mr. Rohan Rao", "H.No. 12, M.G. Rd, Pune", "Wedding")
+  stdout = """
+    DRAFT: 2 envelopes on hold, for 1 question
+
+    ENVELOPES: 2
+
+    1. Mr. & Mrs. Anil Rao and family
+       12 MG Road, Kothrud, Pune 411038
+       Cards: Sangeet, Wedding
+       From: a.csv row 2
+       On hold for: household-79a15f0d69
+
+    2. Mr. Rohan Rao
+       H.No. 12, M.G. Rd, Pune
+       Cards: Wedding
+       From: b.csv row 2
+       On hold for: household-79a15f0d69
+
+    CEREMONY      INSERT CARDS  HEADCOUNT
+    Sangeet                  1     3 to 6
+    Wedding                  2     3 to 7
+    Any ceremony                   3 to 7
+
+    A family of unknown size is counted as 1 to 4 more.
+
+    TO SETTLE BEFORE PRINTING: 1
+
+    household-79a15f0d69
+       Is "Mr. Rohan Rao" (b.csv row 2; H.No. 12, M.G. Rd, Pune) part of the family in "Mr. & Mrs. Anil Rao and family" (a.csv row 2; 12 MG Road, Kothrud, Pune 411038)?
+       - together: one household, with one envelope
+       - own: one family, counted once and invited together, but separate envelopes
+       - apart: separate households, with separate envelopes
+
+    TO NARROW THE HEADCOUNT, AT ANY TIME: 1
+
+    size-ae31aee9f8
+       How many who aren't named in either list come with "Mr. & Mrs. Anil Rao and family" (a.csv row 2; 12 MG Road, Kothrud, Pune 411038)?
+
+    """
+  expect_run(first, second, CommandResult { exit_code: 1, stdout })
+}
+
+test "rows that are joined at alike addresses go to the one that's chosen" with scenarios {
+  first =
+    row("Mr. & Mrs. Anil Rao and family", "12 MG Road, Kothrud, Pune 411038", "Sangeet, Wedding")
+  second = row("Mr. Rohan Rao", "H.No. 12, M.G. Rd, Pune", "Wedding")
+  stdout = """
+    READY TO PRINT
+
+    ENVELOPES: 1
+
+    1. Mr. & Mrs. Anil Rao, Mr. Rohan Rao and family
+       12 MG Road, Kothrud, Pune 411038
+       Cards: Sangeet, Wedding
+       From: a.csv row 2, b.csv row 2
+
+    CEREMONY      INSERT CARDS  HEADCOUNT
+    Sangeet                  1     3 to 6
+    Wedding                  1     3 to 6
+    Any ceremony                   3 to 6
+
+    A family of unknown size is counted as 1 to 4 more.
+
+    TO NARROW THE HEADCOUNT, AT ANY TIME: 1
+
+    size-ae31aee9f8
+       How many who aren't named in either list come with "Mr. & Mrs. Anil Rao and family" (a.csv row 2; 12 MG Road, Kothrud, Pune 411038)?
+
+    """
+  expect_run(
+    first,
+    second,
+    CommandResult { exit_code: 0, stdout },
+    "household-79a15f0d69,together\naddress-2f3cf30653,1\n",
+  )
+}
+
+test "other flats, towns and houses aren't alike" with scenarios {
+  first = row("Mr. Amit Shah", "Flat 3, 7 Park Street, Kolkata", "Sangeet")
+    + row("Mr. Anil Rao", "12 MG Road, Pune 411001", "Sangeet")
+    + row("Mr. Alok Jain", "1st Floor, Shanti Niwas, Udupi", "Sangeet")
+    + row("Mr. Arun Gill", "17 Sector 17, Chandigarh", "Sangeet")
+  second = row("Mr. Vijay Shah", "Flat 4, 7 Park Street, Kolkata", "Wedding")
+    + row("Mr. Rohan Rao", "12 MG Road, Bengaluru 560001", "Wedding")
+    + row("Mr. Mohan Jain", "1st Floor, 9 Lake Road, Udupi", "Wedding")
+    + row("Mr. Karan Gill", "45 Sector 17, Chandigarh", "Wedding")
+  stdout = """
+    READY TO PRINT
+
+    ENVELOPES: 8
+
+    1. Mr. Amit Shah
+       Flat 3, 7 Park Street, Kolkata
+       Cards: Sangeet
+       From: a.csv row 2
+
+    2. Mr. Anil Rao
+       12 MG Road, Pune 411001
+       Cards: Sangeet
+       From: a.csv row 3
+
+    3. Mr. Alok Jain
+       1st Floor, Shanti Niwas, Udupi
+       Cards: Sangeet
+       From: a.csv row 4
+
+    4. Mr. Arun Gill
+       17 Sector 17, Chandigarh
+       Cards: Sangeet
+       From: a.csv row 5
+
+    5. Mr. Vijay Shah
+       Flat 4, 7 Park Street, Kolkata
+       Cards: Wedding
+       From: b.csv row 2
+
+    6. Mr. Rohan Rao
+       12 MG Road, Bengaluru 560001
+       Cards: Wedding
+       From: b.csv row 3
+
+    7. Mr. Mohan Jain
+       1st Floor, 9 Lake Road, Udupi
+       Cards: Wedding
+       From: b.csv row 4
+
+    8. Mr. Karan Gill
+       45 Sector 17, Chandigarh
+       Cards: Wedding
+       From: b.csv row 5
+
+    CEREMONY      INSERT CARDS  HEADCOUNT
+    Sangeet                  4          4
+    Wedding                  4          4
+    Any ceremony                        8
+
+    """
+  expect_run(first, second, CommandResult { exit_code: 0, stdout })
+}

@@ -43,9 +43,19 @@ table full_name(label: Str) -> Str? {
 pub table Address | text: Str {
   full            | "12 MG Road, Pune"
   short           | "12 MG Road"
+  flat            | "Flat 3, 12 M.G. Rd"
+  next_flat       | "Flat 4, 12 MG Road, Pune"
   other           | "7 Park Street, Kolkata"
   area            | "Andheri West, Mumbai 400058"
   missing         | ""
+}
+
+// The same, continued or alike.
+table are_close(a: Address, b: Address) -> Bool {
+  :full or :short     | :full or :short or :flat or :next_flat => true
+  :flat or :next_flat | :full or :short                        => true
+  :missing            | _                                      => false
+  _                   | _                                      => a == b
 }
 
 pub data VagueEntry {
@@ -162,6 +172,52 @@ pub fn Outcome.is_possible(self) -> Bool {
     and @model.pairs("own").all(((a, b)) => @envelope_of[a] != @envelope_of[b])
     and @model.pairs("apart").all(((a, b)) => @household_of[a] != @household_of[b])
     and groups(@household_of).all(rows => @has_room_for_kids(rows))
+}
+
+// Says whether nothing is left to ask about any two rows that may be one household.
+pub fn Outcome.has_settled_households(self) -> Bool {
+  every a, first in @model.rows {
+    every b, second in @model.rows {
+      has_family = first.wording.others is not :nobody or second.wording.others is not :nobody
+      is_asked = are_close(first.address, second.address)
+        and (first.is_first_list != second.is_first_list or has_family)
+      not is_asked or is_settled(@household_of, @model.pairs("apart"), a, b)
+    }
+  }
+}
+
+// Says whether nothing is left to ask about any two namesakes.
+pub fn Outcome.has_settled_namesakes(self) -> Bool {
+  var different = @model.pairs("different")
+  for a, first in @model.people {
+    for b, second in @model.people {
+      if first.row == second.row { different.push((a, b)) }
+    }
+  }
+
+  every a, first in @model.people {
+    every b, second in @model.people {
+      not @asks_about(first, second) or is_settled(@guest_of, different, a, b)
+    }
+  }
+}
+
+fn Outcome.asks_about(self, first: Person, second: Person) -> Bool {
+  (a, b) = (@model.rows[first.row], @model.rows[second.row])
+  name = full_name(first.label) else return false
+  if full_name(second.label) != name { return false }
+  if are_close(a.address, b.address) { return true }
+  is_deliberate =
+    a.is_first_list == b.is_first_list and a.address is not :missing and b.address is not :missing
+  is_named(first.label) and not is_deliberate
+}
+
+fn is_named(label: Str) -> Bool { label is not "Mrs. Anil Rao" | "the wife" | "the guest" }
+
+// Two items are in one group, or their groups are known to be two.
+fn is_settled(group_of: [Int], separate: [(Int, Int)], a: Int, b: Int) -> Bool {
+  own = Set.of([group_of[a], group_of[b]])
+  own.size == 1 or separate.any(((x, y)) => Set.of([group_of[x], group_of[y]]) == own)
 }
 
 // How many different guests these rows name.

@@ -1,4 +1,5 @@
 // Works out which people and households the two lists have in common.
+import ./doubts
 import ./grouping { Grouping }
 import ./households
 import ./identity
@@ -47,8 +48,9 @@ pub fn find(take rows: List<Row>, edit inquiry: Inquiry) -> Overlaps {
   claim if succeeds { result.joins_rows_only_as_told(old inquiry.answers) }
 
   mentions = people.mentions_in(rows)
-  known = identity.settle(rows, mentions, edit inquiry)
-  homes = households.settle(rows, mentions, known, edit inquiry)
+  near = doubts.neighbours(rows)
+  known = identity.settle(rows, mentions, near, edit inquiry)
+  homes = households.settle(rows, mentions, near, known, edit inquiry)
   Overlaps {
     named_in_household: count_guests(homes.households, mentions, known.guests),
     possible_guests: known.guests.joined(known.undecided),

@@ -1,9 +1,10 @@
 // Tries the rules in NOTES.md on generated lists, by what the printer is finally given.
 import csv
 import sim
+import ./address { Address }
 import ./cards { Card }
 import ./helpers { planned, read_rows, row, sample_wedding }
-import ./lists
+import ./lists { Row }
 import ./model { Invitation, Model, Outcome, VagueEntry }
 import ./plan { Plan }
 import ./problems { Problems }
@@ -163,6 +164,7 @@ fn expect_outcome(made: Plan, expected: Outcome, places: [(Text, Invitation)]) {
   expect made.envelopes.map(envelope => envelope.places)
     == expected.envelopes().map(rows => rows.map(at => places[at].0))
   if not made.is_ready() { return }
+  expect expected.has_settled_households() and expected.has_settled_namesakes()
   expect made.headcounts.map(range => (range.low, range.high))
     == made.ceremonies.map(ceremony => expected.headcount([ceremony]))
   expect (made.everyone.low, made.everyone.high) == expected.headcount(made.ceremonies)
@@ -244,6 +246,38 @@ test "only impossible answers are refused, and the rest lead to the model's plan
   drawn: List<VagueEntry>,
 ) {
   settle_at_random(drawn.first_items(6))
+}
+
+// Gives each open question in turn the first of `choose`'s answers that's accepted.
+fn settle(rows: [Row], edit inquiry: Inquiry, choose: fn(Question) -> List<Text>) -> Plan {
+  wedding = sample_wedding()
+  var made = plan.make(rows, wedding, inquiry)
+  while made.questions.first().map(question => copy question) is some(question) {
+    for answer in choose(question) {
+      var tried = copy inquiry
+      tried.add_answer(question.id, answer)
+      made = plan.make(rows, wedding, tried) catch Problems(_) { continue }
+      inquiry = tried
+      break
+    }
+
+    expect inquiry.answers.has(question.id)
+  }
+
+  made
+}
+
+test "an alike address changes nothing if its questions are answered no" (drawn: List<VagueEntry>) {
+  entries = drawn.first_items(6)
+  rows = read_rows(vague_list(entries, true), vague_list(entries, false))
+  without = rows.map(one => Row { ..one, address: Address { ..one.address, landmarks: [] } })
+  var inquiry = Inquiry.new()
+  before = settle(without, edit inquiry, question => answers_in_any_order(question))
+  after = settle(rows, edit inquiry, question => {
+    [if question.id.starts_with("person") { "different" } else { "apart" }]
+  })
+
+  expect report.text(after) == report.text(before) and after.unused_answers == before.unused_answers
 }
 
 // Reads a line such as "Mehndi (only for Sita Rao), Wedding". No name here has a comma in it.
