@@ -12,14 +12,15 @@ pub fn sample_wedding() -> Wedding {
   )
 }
 
+pub const header = "guests,address,ceremonies,link\n"
+
 // Writes one row of a list.
-pub fn row(guests: Str, address: Str = home, ceremonies: Str = "Wedding") -> Text {
-  "\"{guests}\",\"{address}\",\"{ceremonies}\"\n"
+pub fn row(guests: Str, address: Str = home, ceremonies: Str = "Wedding", link: Str = "") -> Text {
+  "\"{guests}\",\"{address}\",\"{ceremonies}\",\"{link}\"\n"
 }
 
 // Reads the rows of the lists "a" and "b".
 pub fn read_rows(first: Str, second: Str) -> List<Row> {
-  header = "guests,address,ceremonies\n"
   wedding = sample_wedding()
   lists.parse("{header}{first}", :first, "a", wedding)
     + lists.parse("{header}{second}", :second, "b", wedding)

@@ -17,6 +17,12 @@ pub data Row {
   party: Party,
   address: Address,
   ceremonies: Set<Int>,
+  label: Text,  // its "link" cell, which is no part of the fingerprint. It's empty for no link.
+}
+
+// What's the same for all the rows that have one label.
+pub fn Row.link(self) -> Text? {
+  if @label.is_empty() { none } else { unicode.name_key(@label) }
 }
 
 pub fn Row.has_family(self) -> Bool { @party.family is not none }
@@ -31,6 +37,8 @@ pub fn Row.describe(self) -> Text {
 }
 
 const needed_columns: List<Text> = ["guests", "address", "ceremonies"]
+const link_column = "link"
+const most_linked_rows = 10
 
 pub fn parse(text: Str, side: Side, file_name: Str, wedding: Wedding) -> List<Row> {
   var rows = List<Row>(), copies = Map<Text, Int>()
@@ -48,7 +56,7 @@ pub fn parse(text: Str, side: Side, file_name: Str, wedding: Wedding) -> List<Ro
 // be left out.
 fn check_columns(names: [Text]) {
   for name in names {
-    if needed_columns.has(name) or name.is_empty() { continue }
+    if needed_columns.has(name) or name == link_column or name.is_empty() { continue }
     if not (name.starts_with("note") or name.starts_with("phone")) {
       fail Mistake {
         message: "the column \"{name}\" would be left out; move it into another, or name it \"notes\"",
@@ -123,6 +131,7 @@ fn read_row(reader: csv.Reader, side: Side, place: Str, wedding: Wedding) -> Row
     party: party.parse(text, wedding),
     address: Address.new(address, wedding.spellings),
     ceremonies: read_ceremonies(cell(reader, "ceremonies"), wedding),
+    label: if reader.names.has(link_column) { cell(reader, link_column) } else { "" },
   }
 }
 
@@ -141,4 +150,33 @@ fn read_ceremonies(text: Str, wedding: Wedding) -> Set<Int> {
 
   if invited.is_empty() { fail Mistake { message: "it doesn't say which ceremonies" } }
   invited
+}
+
+// Returns the rows that have each label.
+pub fn linked_rows(rows: [Row]) -> List<List<Int>> {
+  var by_link = Map<Text, List<Int>>()
+  for at, row in rows {
+    if row.link() is some(link) { by_link.get_or_insert(link, []).push(at) }
+  }
+
+  by_link.values()
+}
+
+// Takes the rows of both lists, and refuses the labels that are probably slips.
+pub fn check_links(rows: [Row]) {
+  var messages = List<Text>()
+  for linked in linked_rows(rows) {
+    Row { place, label, .. } = rows[linked[0]]
+    if linked.size == 1 {
+      messages.push("{place}: no other row has the link \"{label}\"")
+    }
+
+    if linked.size > most_linked_rows {
+      messages.push(
+        "{place}: {linked.size} rows have the link \"{label}\", and at most {most_linked_rows} may"
+      )
+    }
+  }
+
+  problems.refuse_any(messages)
 }

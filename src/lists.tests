@@ -1,3 +1,5 @@
+import ./helpers
+
 fn read(text: Str) -> List<Row> {
   parse(text, :first, "a.csv", wedding.parse("ceremony: Mehndi, Mehendi\nceremony: Wedding"))
 }
@@ -66,4 +68,26 @@ test "only a note or a phone number is ever left out of a row" (drawn: List<Colu
   })
 
   expect messages("{header}\n{cells}\n").is_empty() == is_whole
+}
+
+fn labelled(labels: [Text]) -> List<Row> {
+  read("Link ,guests,address,ceremonies\n" + labels.map(label => "{label},Anil,,all\n").join(""))
+}
+
+test "a label's case and surrounding spaces don't count, and a blank is no link" {
+  rows = labelled(["Rao 1", "", " rAO 1\u{a0}", " ", "Rao1", "É", "é", "Rao-1"])
+  expect linked_rows(rows) == [[0, 2], [4], [5, 6], [7]]
+}
+
+test "a label is on two to ten rows of the two lists" {
+  (first, second) = (each(0..=11), each(0..=2))
+  one = helpers.row("Anil Rao", link: "Rao")
+  rows = helpers.read_rows(one.repeat(first), one.repeat(second))
+  if first + second is 0 | 2..=10 {
+    expect check_links(rows) succeeds
+  } else {
+    expect check_links(rows) fails Problems { messages: [message] }
+      and message.starts_with("{rows[0].place}: ")
+      and message.contains(`"Rao"`)
+  }
 }

@@ -55,6 +55,7 @@ fn load_lists(options: Options, wedding: Wedding) -> List<Row> {
   }
 
   problems.refuse_any(messages)
+  lists.check_links(rows)
   rows
 }
 

@@ -1,6 +1,6 @@
 // These tests run the real main on a simulated machine.
 import server/scenarios { CommandResult, run_command, start_command, write_file }
-import ./helpers { elsewhere, home, row }
+import ./helpers { elsewhere, header, home, row }
 
 const wedding_file: Str = embed "../example/wedding.txt"
 const bride: Str = embed "../example/bride.csv"
@@ -135,8 +135,8 @@ test "a damaged list is planned or refused" (position: u16, new_byte: u8?) {
 fn expect_run(first: Str, second: Str, expected: CommandResult, answered: Str = "") {
   scenarios.run(main, autostart: false, () => {
     write_file("wedding.txt", "ceremony: Sangeet\nceremony: Wedding\n")
-    write_file("a.csv", "guests,address,ceremonies\n{first}")
-    write_file("b.csv", "guests,address,ceremonies\n{second}")
+    write_file("a.csv", header + first)
+    write_file("b.csv", header + second)
     write_file("answers.csv", "id,answer\n{answered}")
     expect run_command("wedding.txt a.csv b.csv --answers answers.csv") == expected
   })
@@ -777,4 +777,21 @@ test "other flats, towns and houses aren't alike" with scenarios {
 
     """
   expect_run(first, second, CommandResult { exit_code: 0, stdout })
+}
+
+test "a label that only one row has is refused" with scenarios {
+  parents = "12 MG Road, Kothrud, Pune 411038"
+  first = row("Mr. & Mrs. Anil Rao and family", parents, "Sangeet, Wedding", "rao")
+    + row("Mr. Vijay Shah", "3 Lake Road, Kolkata", "Wedding", "shha")
+  second = row("Mr. Rohan Rao", "88 Hill Road, Bengaluru", "Wedding", "rao")
+  stderr = "envelopes: a.csv row 3: no other row has the link \"shha\"\n"
+  expect_run(first, second, CommandResult { exit_code: 2, stderr })
+}
+
+test "a label isn't blamed for a row that couldn't be read" with scenarios {
+  stderr = "envelopes: b.csv: row 2: nobody is named\n"
+  expect_run(row("Anil Rao", link: "rao"), row("", link: "rao"), CommandResult {
+    exit_code: 2,
+    stderr,
+  })
 }

@@ -3,7 +3,7 @@ import csv
 import sim
 import ./address { Address }
 import ./cards { Card }
-import ./helpers { planned, read_rows, row, sample_wedding }
+import ./helpers { header, planned, read_rows, row, sample_wedding }
 import ./lists { Row }
 import ./model { Invitation, Model, Outcome, VagueEntry }
 import ./plan { Plan }
@@ -388,7 +388,6 @@ test "an honorific after a name is the same however it's punctuated" (drawn: Lis
     drawn.first_items(3).map(one => one.text(one.dots.1)).join(""),
   )
   (before, after, guests) = each(("Dr. ", "", 1), ("Mr. & Mrs. ", "", 2), ("", " & Sita Rao", 2))
-  header = "guests,address,ceremonies\n"
   known = wedding.parse(supplied)
   text = "{before}Anil Rao{first}{after}"
   rows = lists.parse(header + row(text), :first, "a", known)
