@@ -6,8 +6,8 @@ import ./party { Person }
 import ./people { Mention }
 import ./words
 
-// Returns the pairs of rows whose addresses are the same or alike, or where one's address continues
-// the other's.
+// Returns the pairs of rows that are linked, or whose addresses are the same or alike, or where
+// one's address continues the other's.
 pub fn neighbours(rows: [Row]) -> Set<Link> {
   var rows_at = Map<Text, List<Int>>(), pairs = alike.pairs(rows.map(row => row.address))
   for at, row in rows {
@@ -20,6 +20,12 @@ pub fn neighbours(rows: [Row]) -> Set<Link> {
       for other in others {
         if other != at { pairs.add(Link.ordered(at, other)) }
       }
+    }
+  }
+
+  for linked in lists.linked_rows(rows) {
+    for at, b in linked {
+      for a in linked[..at] { pairs.add(Link { a, b }) }
     }
   }
 

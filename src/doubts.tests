@@ -77,3 +77,16 @@ test "namesakes at alike addresses are asked about, even in one list" {
   made = each(planned(one, other), planned(one + other, ""))
   expect helpers.topics(made) == ["person"] and made.everyone.describe() == "1 to 2"
 }
+
+test "a similar name in a linked row is asked about, even with no address" {
+  (first, second) = (row("Anil Rao", link: "x"), row("A. Rao", each(elsewhere, ""), link: "X"))
+  expect doubted(first, second) == [(0, 1)] and doubted(first + second, "") == [(0, 1)]
+  expect doubted(first + row("A. Rao", elsewhere, link: "y"), "").is_empty()
+}
+
+test "a link counts whichever of a guest's rows has it" {
+  (plain, linked) = (row("Mr. & Mrs. Anil Rao"), row("Mr. & Mrs. Anil Rao", link: "x"))
+  other = row("Mr. Anil Rao & Mrs. Sita Rao", elsewhere, link: "x")
+  made = planned(each(plain + linked, linked + plain), other)
+  expect helpers.topics(made) == ["person", "person"]
+}

@@ -91,8 +91,11 @@ pub fn settle(
 }
 
 // A family that gave two rows to one address wants two envelopes, though "and family" might still
-// count someone twice.
-fn is_worth_asking(a: Row, b: Row) -> Bool { a.side != b.side or a.has_family() or b.has_family() }
+// count someone twice, and a link says that the printer wants to be asked.
+fn is_worth_asking(a: Row, b: Row) -> Bool {
+  is_linked = a.link() is some(link) and b.link() == link
+  a.side != b.side or a.has_family() or b.has_family() or is_linked
+}
 
 fn links_decided(found: [Doubt], decision: Arrangement) -> List<Link> {
   found.filter(doubt => doubt.decision == decision).map(doubt => doubt.link)

@@ -129,3 +129,23 @@ test "one list's rows at alike addresses are only asked about if one has a famil
   expect planned(row("Anil Rao") + son, "").is_ready()
   expect topics(planned(row("Anil Rao and family") + son, "")) == ["household"]
 }
+
+test "every two linked rows are asked about, even in one list and with no family" {
+  rows = row("Anil Rao", link: "x")
+    + row("Om Das", each(home, elsewhere), link: "x")
+    + row("Vijay Shah", "", link: "x")
+  made = planned(rows, "")
+  expect topics(made) == ["household", "household", "household", "address"]
+  expect made.questions[..3].map(question => question.rows) == [[0, 1], [0, 2], [1, 2]]
+}
+
+test "two labels don't link their rows to each other" {
+  (first, second) = (row("Anil Rao", link: "x"), row("Om Das", link: "y"))
+  expect planned(first + second, "").is_ready()
+}
+
+test "a link is no part of a question's id" {
+  linked = planned(row("Anil Rao and family", link: "x"), row("Ravi Rao", link: "x"))
+  plain = planned(row("Anil Rao and family"), row("Ravi Rao"))
+  expect linked.questions == plain.questions and linked.suggestions == plain.suggestions
+}

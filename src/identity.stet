@@ -168,14 +168,18 @@ fn find_doubts(
 ) -> List<Doubt> {
   claim every doubt in result { asks_about_its_link(rows, mentions, doubt) }
 
+  // A guest may be in several rows, of which only one is linked.
+  matches = doubts.possible_matches(rows, mentions, near)
+  direct =
+    Set.of(matches.filter(each => not each.is_indirect).map(each => certain.between(each.link)))
   var found = List<Doubt>(), seen = Set<Link>()
-  for possible in doubts.possible_matches(rows, mentions, near) {
+  for possible in matches {
     groups = certain.between(possible.link)
     if not seen.add(groups) or share_a_row(mentions, certain, possible.link) { continue }
     link = Link { a: certain.groups[groups.a][0], b: certain.groups[groups.b][0] }
     found.push(Doubt {
       link,
-      is_indirect: possible.is_indirect,
+      is_indirect: not direct.has(groups),
       question: same_person(rows, mentions[link.a], mentions[link.b]),
     })
   }

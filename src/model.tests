@@ -58,11 +58,23 @@ table are_close(a: Address, b: Address) -> Bool {
   _                   | _                                      => a == b
 }
 
+pub table Label | text: Str {
+  blank         | ""
+  space         | " "
+  rao           | "Rao"
+  shah          | "shah 1"
+}
+
 pub data VagueEntry {
   is_first_list: Bool,
   wording: Vague,
   address: Address,
   invitation: Invitation,
+  label: Label,
+}
+
+fn are_linked(a: VagueEntry, b: VagueEntry) -> Bool {
+  a.label == b.label and a.label is :rao | :shah
 }
 
 data Person { row: Int, label: Text }
@@ -179,8 +191,9 @@ pub fn Outcome.has_settled_households(self) -> Bool {
   every a, first in @model.rows {
     every b, second in @model.rows {
       has_family = first.wording.others is not :nobody or second.wording.others is not :nobody
-      is_asked = are_close(first.address, second.address)
-        and (first.is_first_list != second.is_first_list or has_family)
+      is_asked = are_linked(first, second)
+        or (are_close(first.address, second.address)
+          and (first.is_first_list != second.is_first_list or has_family))
       not is_asked or is_settled(@household_of, @model.pairs("apart"), a, b)
     }
   }
@@ -206,7 +219,7 @@ fn Outcome.asks_about(self, first: Person, second: Person) -> Bool {
   (a, b) = (@model.rows[first.row], @model.rows[second.row])
   name = full_name(first.label) else return false
   if full_name(second.label) != name { return false }
-  if are_close(a.address, b.address) { return true }
+  if are_close(a.address, b.address) or are_linked(a, b) { return true }
   is_deliberate =
     a.is_first_list == b.is_first_list and a.address is not :missing and b.address is not :missing
   is_named(first.label) and not is_deliberate

@@ -139,7 +139,9 @@ test "a draft matches a plain model" (drawn: List<Entry>) {
 fn vague_list(entries: [VagueEntry], is_first_list: Bool) -> Text {
   entries
     .filter(entry => entry.is_first_list == is_first_list)
-    .map(entry => row(entry.wording.text, entry.address.text, entry.invitation.text))
+    .map(
+      entry => row(entry.wording.text, entry.address.text, entry.invitation.text, entry.label.text)
+    )
     .join("")
 }
 
@@ -267,10 +269,11 @@ fn settle(rows: [Row], edit inquiry: Inquiry, choose: fn(Question) -> List<Text>
   made
 }
 
-test "an alike address changes nothing if its questions are answered no" (drawn: List<VagueEntry>) {
+test "an alike address or a link changes nothing if each answer is no" (drawn: List<VagueEntry>) {
   entries = drawn.first_items(6)
   rows = read_rows(vague_list(entries, true), vague_list(entries, false))
-  without = rows.map(one => Row { ..one, address: Address { ..one.address, landmarks: [] } })
+  without =
+    rows.map(one => Row { ..one, address: Address { ..one.address, landmarks: [] }, label: "" })
   var inquiry = Inquiry.new()
   before = settle(without, edit inquiry, question => answers_in_any_order(question))
   after = settle(rows, edit inquiry, question => {
