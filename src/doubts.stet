@@ -1,4 +1,5 @@
 // Finds what's worth asking about. Nothing here merges anyone.
+import ./address { Address }
 import ./alike
 import ./grouping { Link }
 import ./lists { Row }
@@ -53,15 +54,48 @@ fn rows_with_namesakes(rows: [Row], mentions: [Mention]) -> Set<Link> {
   pairs
 }
 
+// Says whether a printer who trusts the addresses takes these rows' namesakes for different guests,
+// so long as the rows aren't neighbours.
+fn are_two_houses(a: Row, b: Row) -> Bool {
+  is_a_house(a.address)
+    and is_a_house(b.address)
+    and (names_in_common(a, b) < 2 or names_in_common(b, a) < 2)
+}
+
+fn is_a_house(address: Address) -> Bool { address.key() is not none and address.has_house_number() }
+
+// Counts the different names in a row that the other has too. The "Mrs. Rao" beside "Anil Rao" adds
+// none.
+fn names_in_common(row: Row, other: Row) -> Int {
+  names = row.party.people
+    .filter(person => other.party.people.any(each => have_one_name(person, each)))
+    .map(person => person.name)
+  Set.of(names).count(name => not names.any(full => full.size > 1 and full.last_items(1) == name))
+}
+
+fn have_one_name(a: Person, b: Person) -> Bool {
+  a.role is :named
+    and b.role is :named
+    and not a.own_words.is_empty()
+    and (a.own_words == b.own_words or names_of(a).has_any(names_of(b)))
+}
+
 // Two mentions that may be one person. If `is_indirect`, there's only reason to think so once their
-// rows are known to share another guest, as with the wives of two namesakes in different towns.
+// rows are known to share another guest, as with the wives of two namesakes in different towns, and
+// with the namesakes themselves if the addresses are trusted.
 pub data Match { link: Link, is_indirect: Bool }
 
 // `near` has the pairs of rows that are neighbours.
-pub fn possible_matches(rows: [Row], mentions: [Mention], near: Set<Link>) -> List<Match> {
+pub fn possible_matches(
+  rows: [Row],
+  mentions: [Mention],
+  near: Set<Link>,
+  trusts_addresses: Bool,
+) -> List<Match> {
   var in_row = List.filled(rows.size, List<Int>()), matches = List<Match>()
   for at, mention in mentions { in_row[mention.row].push(at) }
   for related in near.union(rows_with_namesakes(rows, mentions)) {
+    is_trusted = trusts_addresses and are_two_houses(rows[related.a], rows[related.b])
     for a in in_row[related.a] {
       for b in in_row[related.b] {
         (first, second) = (mentions[a].person, mentions[b].person)
@@ -69,7 +103,7 @@ pub fn possible_matches(rows: [Row], mentions: [Mention], near: Set<Link>) -> Li
         are_namesakes = names_of(first).has_any(names_of(second))
         matches.push(Match {
           link: Link { a, b },
-          is_indirect: not (near.has(related) or are_namesakes),
+          is_indirect: not (near.has(related) or (are_namesakes and not is_trusted)),
         })
       }
     }

@@ -2,7 +2,7 @@ import ./helpers { elsewhere, home, planned, read_rows, row }
 
 fn doubted(first: Str, second: Str) -> List<(Int, Int)> {
   rows = read_rows(first, second)
-  possible_matches(rows, people.mentions_in(rows), neighbours(rows))
+  possible_matches(rows, people.mentions_in(rows), neighbours(rows), false)
     .map(each => (each.link.a, each.link.b))
 }
 
@@ -89,4 +89,40 @@ test "a link counts whichever of a guest's rows has it" {
   other = row("Mr. Anil Rao & Mrs. Sita Rao", elsewhere, link: "x")
   made = planned(each(plain + linked, linked + plain), other)
   expect helpers.topics(made) == ["person", "person"]
+}
+
+fn is_asked_with_trust(first: Str, second: Str) -> Bool {
+  helpers.topics(planned(first, second, trusts_addresses: true)).has("person")
+}
+
+test "trust takes a full address with a house number in both rows" {
+  expect not is_asked_with_trust(row("Anil Rao"), row("Anil Rao", elsewhere))
+  vague = row("Anil Rao", each("", "Flat 3", "Andheri West, Mumbai 400058", "to be given by hand"))
+  expect is_asked_with_trust(row("Anil Rao"), vague) and is_asked_with_trust(vague, row("Anil Rao"))
+}
+
+test "trust doesn't cover neighbours" {
+  close = each(home, "12 MG Road", "Flat 3, 12 MG Road")
+  expect is_asked_with_trust(row("Anil Rao"), row("Mrs. Anil Rao", close))
+  expect is_asked_with_trust(row("Anil Rao", link: "x"), row("Anil Rao", elsewhere, link: "x"))
+}
+
+fn has_second_name(first: Str, second: Str) -> Bool {
+  is_asked = is_asked_with_trust(row(first), row(second, elsewhere))
+  expect is_asked_with_trust(row(second), row(first, elsewhere)) == is_asked
+  is_asked
+}
+
+test has_second_name {
+  "Anil & Sita Rao", "Smt. Sita Rao & Shri Anil Rao"             => true
+  "Anil Rao & Lakshmi", "Anil Rao and his wife Laxmi"            => true
+  "Anil Rao & Anil Rao Jr.", "Anil Rao & Anil Rao Jr."           => true
+  "Anil Rao & Anil Rao Jr.", "Anil Rao"                          => false
+  "Anil Rao & Sita Rao", "Anil Rao & Gita Rao"                   => false
+  "Anil Rao (Infosys)", "Anil Rao (Infosys)"                     => false
+  "Mr. & Mrs. Anil Rao", "Mr. Anil Rao & Mrs. Sita Rao"          => false
+  "Mr. Anil Rao & Mrs. Anil Rao", "Mr. Anil Rao & Mrs. Anil Rao" => false
+  "Mr. Anil Rao & Mrs. Rao", "Mr. Anil Rao & Mrs. Rao"           => false
+  "Anil Rao and wife", "Anil Rao and wife"                       => false
+  "Anil Rao and his elder son", "Anil Rao and his elder son"     => false
 }

@@ -3,7 +3,7 @@ import ./questions { Inquiry }
 
 fn filled(first: Str, second: Str) -> List<Envelope> {
   var inquiry = Inquiry.new()
-  fill(overlaps.find(read_rows(first, second), edit inquiry))
+  fill(overlaps.find(read_rows(first, second), false, edit inquiry))
 }
 
 fn invitations(envelope: Envelope) -> List<List<Int>> {

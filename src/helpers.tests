@@ -27,14 +27,20 @@ pub fn read_rows(first: Str, second: Str) -> List<Row> {
 }
 
 // Plans two lists, and gives each of the answers in turn to the first question that's still open.
-pub fn planned(first: Str, second: Str, answers: [Str] = []) -> Plan {
+pub fn planned(
+  first: Str,
+  second: Str,
+  answers: [Str] = [],
+  trusts_addresses: Bool = false,
+) -> Plan {
   rows = read_rows(first, second)
   var inquiry = Inquiry.new()
   for answer in answers {
-    inquiry.add_answer(plan.make(rows, sample_wedding(), inquiry).questions[0].id, answer)
+    draft = plan.make(rows, sample_wedding(), inquiry, trusts_addresses)
+    inquiry.add_answer(draft.questions[0].id, answer)
   }
 
-  plan.make(rows, sample_wedding(), inquiry)
+  plan.make(rows, sample_wedding(), inquiry, trusts_addresses)
 }
 
 // Returns what each open question is about, such as "person".

@@ -1,5 +1,5 @@
 // Settles who is who, from the certain matches and the families' answers, and asks about the rest.
-import ./doubts
+import ./doubts { Match }
 import ./grouping { Grouping, Link }
 import ./lists { Row }
 import ./people { Mention }
@@ -72,6 +72,7 @@ pub fn settle(
   rows: [Row],
   mentions: [Mention],
   near: Set<Link>,
+  trusts_addresses: Bool,
   edit inquiry: Inquiry,
 ) -> Identities {
   claim if succeeds { result.guests.group_of.size == mentions.size }
@@ -92,7 +93,8 @@ pub fn settle(
 
   certain = people.certain_matches(mentions)
   var same = List<Doubt>(), different = List<Doubt>(), unanswered = List<Doubt>()
-  for doubt in find_doubts(rows, mentions, near, certain) {
+  matches = doubts.possible_matches(rows, mentions, near, trusts_addresses)
+  for doubt in find_doubts(rows, mentions, matches, certain) {
     invariant every each in same { is_confirmed(rows, mentions, inquiry.answers, each.link) }
 
     match inquiry.decision(doubt.question) {
@@ -163,13 +165,12 @@ spec fn asks_about_its_link(rows: [Row], mentions: [Mention], doubt: Doubt) -> B
 fn find_doubts(
   rows: [Row],
   mentions: [Mention],
-  near: Set<Link>,
+  matches: [Match],
   certain: Grouping,
 ) -> List<Doubt> {
   claim every doubt in result { asks_about_its_link(rows, mentions, doubt) }
 
   // A guest may be in several rows, of which only one is linked.
-  matches = doubts.possible_matches(rows, mentions, near)
   direct =
     Set.of(matches.filter(each => not each.is_indirect).map(each => certain.between(each.link)))
   var found = List<Doubt>(), seen = Set<Link>()

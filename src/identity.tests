@@ -68,3 +68,22 @@ test "an answer that isn't one of the choices is refused" {
   expect planned(row(here), row(initial), ["maybe"]) fails Problems { messages }
     and messages[0].ends_with("has to be one of: same, different")
 }
+
+test "once trusted namesakes are one man, their wives are asked about" {
+  (first, second) = (row("Mr. & Mrs. Anil Rao"), row("Mr. Anil Rao & Mrs. Sita Rao", elsewhere))
+  expect planned(first, second, trusts_addresses: true).everyone.describe() == "4"
+  var inquiry = Inquiry.new()
+  inquiry.add_answer(planned(first, second).questions[0].id, "same")
+  made = plan.make(read_rows(first, second), sample_wedding(), inquiry, trusts_addresses: true)
+  expect made.questions == planned(first, second, ["same"]).questions and topics(made).has("person")
+}
+
+test "trusted namesakes are asked about once their rows share another guest" {
+  first = row("Anil Rao & Ravi Shah") + row("Ravi Shah & Om Das")
+  second = row("Anil Rao & Mohan Jain", elsewhere) + row("Mohan Jain & Om Das", "")
+  draft = planned(first, second, trusts_addresses: true)
+  expect draft.questions.all(question => not question.text.starts_with("Is Anil Rao"))
+  expect draft.everyone.describe() == "4 to 7"
+  joined = planned(first, second, ["same", "same"], trusts_addresses: true)
+  expect joined.questions[0].text.starts_with("Is Anil Rao")
+}

@@ -18,6 +18,7 @@ data Options {
   second: cli.File,         // the other family's
   answers: List<cli.File>,  // the families' answers, as CSV
   csv: Sheet?,              // print this as CSV, in place of the report
+  trust_addresses: Bool,    // take namesakes at different houses for two guests, unasked
 }
 
 Options is cli.Cli {
@@ -64,7 +65,7 @@ fn make_plan(options: Options) -> plan.Plan {
   rows = load_lists(options, supplied)
   var inquiry = Inquiry.new()
   for file in options.answers { load(file, text => inquiry.read_answers(text)) }
-  plan.make(rows, supplied, inquiry)
+  plan.make(rows, supplied, inquiry, options.trust_addresses)
 }
 
 fn main() -> u8 {

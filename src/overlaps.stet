@@ -42,14 +42,14 @@ pub spec fn Overlaps.joins_rows_only_as_told(self, answers: Answers) -> Bool {
     }
 }
 
-pub fn find(take rows: List<Row>, edit inquiry: Inquiry) -> Overlaps {
+pub fn find(take rows: List<Row>, trusts_addresses: Bool, edit inquiry: Inquiry) -> Overlaps {
   claim if succeeds { identical(result.rows, old rows) }
   claim if succeeds { result.merges_only_as_told(old inquiry.answers) }
   claim if succeeds { result.joins_rows_only_as_told(old inquiry.answers) }
 
   mentions = people.mentions_in(rows)
   near = doubts.neighbours(rows)
-  known = identity.settle(rows, mentions, near, edit inquiry)
+  known = identity.settle(rows, mentions, near, trusts_addresses, edit inquiry)
   homes = households.settle(rows, mentions, near, known, edit inquiry)
   Overlaps {
     named_in_household: count_guests(homes.households, mentions, known.guests),

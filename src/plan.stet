@@ -99,7 +99,12 @@ spec fn has_places(envelope: Printed, found: Overlaps, rows: [Int]) -> Bool {
   }
 }
 
-pub fn make(take rows: List<Row>, wedding: Wedding, take inquiry: Inquiry) -> Plan {
+pub fn make(
+  take rows: List<Row>,
+  wedding: Wedding,
+  take inquiry: Inquiry,
+  trusts_addresses: Bool = false,
+) -> Plan {
   claim if succeeds {
     identical(result.overlaps.rows, old rows) and result.ceremonies == wedding.ceremonies
   }
@@ -142,7 +147,7 @@ pub fn make(take rows: List<Row>, wedding: Wedding, take inquiry: Inquiry) -> Pl
     }
   }
 
-  found = overlaps.find(rows, edit inquiry)
+  found = overlaps.find(rows, trusts_addresses, edit inquiry)
   filled = envelopes.fill(found)
   unnamed =
     found.households.groups.map(household => families.ask_unnamed(found, household, edit inquiry))
