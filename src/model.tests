@@ -82,15 +82,20 @@ data Person { row: Int, label: Text }
 // An answer about two people, two rows, or one row twice.
 data Told { answer: Text, a: Int, b: Int }
 
-pub type Model { rows: List<VagueEntry>, people: List<Person>, told: List<Told> = [] }
+pub type Model {
+  rows: List<VagueEntry>,
+  people: List<Person>,
+  trusts_addresses: Bool,
+  told: List<Told> = [],
+}
 
-pub fn Model.new(rows: [VagueEntry]) -> Model {
+pub fn Model.new(rows: [VagueEntry], trusts_addresses: Bool) -> Model {
   var people = List<Person>()
   for row, entry in rows {
     for label in entry.wording.labels() { people.push(Person { row, label }) }
   }
 
-  Model { rows, people }
+  Model { rows, people, trusts_addresses }
 }
 
 pub fn Model.tell(edit self, question: Question, answer: Str) {
@@ -138,6 +143,7 @@ fn lowest_linked(count: Size, pairs: [(Int, Int)]) -> List<Int> {
 pub type Outcome {
   model: Model,
   guest_of: List<Int>,
+  sharing_of: List<Int>,  // for the rows that have a guest in common
   envelope_of: List<Int>,
   household_of: List<Int>,
 }
@@ -156,10 +162,12 @@ pub fn Model.outcome(self) -> Outcome {
     }
   }
 
-  one_envelope = same.map(((a, b)) => (@people[a].row, @people[b].row)) + @pairs("together")
+  sharing = same.map(((a, b)) => (@people[a].row, @people[b].row))
+  one_envelope = sharing + @pairs("together")
   Outcome {
     model: self,
     guest_of: lowest_linked(@people.size, same),
+    sharing_of: lowest_linked(@rows.size, sharing),
     envelope_of: lowest_linked(@rows.size, one_envelope),
     household_of: lowest_linked(@rows.size, one_envelope + @pairs("own")),
   }
@@ -219,10 +227,28 @@ fn Outcome.asks_about(self, first: Person, second: Person) -> Bool {
   (a, b) = (@model.rows[first.row], @model.rows[second.row])
   name = full_name(first.label) else return false
   if full_name(second.label) != name { return false }
-  if are_close(a.address, b.address) or are_linked(a, b) { return true }
+  if are_neighbours(a, b) { return true }
   is_deliberate =
     a.is_first_list == b.is_first_list and a.address is not :missing and b.address is not :missing
-  is_named(first.label) and not is_deliberate
+  is_trusted = @model.trusts_addresses
+    and are_two_houses(a, b)
+    and @sharing_of[first.row] != @sharing_of[second.row]
+  is_named(first.label) and not is_deliberate and not is_trusted
+}
+
+pub fn are_neighbours(a: VagueEntry, b: VagueEntry) -> Bool {
+  are_close(a.address, b.address) or are_linked(a, b)
+}
+
+// Says whether --trust-addresses takes the namesakes of these rows for different guests.
+pub fn are_two_houses(a: VagueEntry, b: VagueEntry) -> Bool {
+  [a, b].all(entry => entry.address is not :area | :missing)
+    and not are_neighbours(a, b)
+    and a.wording.names().intersection(b.wording.names()).size < 2
+}
+
+fn Vague.names(self) -> Set<Text> {
+  Set.of(@labels().filter(label => is_named(label)).map(label => "{full_name(label) else label}"))
 }
 
 fn is_named(label: Str) -> Bool { label is not "Mrs. Anil Rao" | "the wife" | "the guest" }

@@ -6,7 +6,7 @@ import ./cards { Card }
 import ./helpers { header, planned, read_rows, row, sample_wedding }
 import ./lists { Row }
 import ./model { Invitation, Model, Outcome, VagueEntry }
-import ./plan { Plan }
+import ./plan { Plan, Printed }
 import ./problems { Problems }
 import ./questions { Inquiry, Question }
 import ./report
@@ -191,13 +191,13 @@ fn answers_in_any_order(question: Question) -> List<Text> {
 }
 
 // Answers the questions in any order until none is left, and compares each plan with the model.
-fn settle_at_random(entries: [VagueEntry]) {
+fn settle_at_random(entries: [VagueEntry], trusts_addresses: Bool) {
   rows = read_rows(vague_list(entries, true), vague_list(entries, false))
   in_order = entries.sorted_by(entry => not entry.is_first_list)
   places = List.filled_by(rows.size, at => (rows[at].place, in_order[at].invitation))
   wedding = sample_wedding()
-  var inquiry = Inquiry.new(), told = Model.new(in_order)
-  var made = plan.make(rows, wedding, inquiry)
+  var inquiry = Inquiry.new(), told = Model.new(in_order, trusts_addresses)
+  var made = plan.make(rows, wedding, inquiry, trusts_addresses)
 
   // The families may still answer a question on an earlier sheet, which is no longer asked.
   var unanswered = List<Question>()
@@ -215,7 +215,7 @@ fn settle_at_random(entries: [VagueEntry]) {
       var tried = copy inquiry, next_told = copy told
       tried.add_answer(question.id, answer)
       next_told.tell(question, answer)
-      next = plan.make(rows, wedding, tried) catch Problems(found) {
+      next = plan.make(rows, wedding, tried, trusts_addresses) catch Problems(found) {
         expect not next_told.outcome().is_possible()
         expect found.messages[0].contains("can't be right")
           or (not is_open and found.messages[0].ends_with("into one"))
@@ -247,18 +247,70 @@ fn settle_at_random(entries: [VagueEntry]) {
 test "only impossible answers are refused, and the rest lead to the model's plan" (
   drawn: List<VagueEntry>,
 ) {
-  settle_at_random(drawn.first_items(6))
+  settle_at_random(drawn.first_items(6), trusts_addresses: false)
+}
+
+test "so it is with --trust-addresses" (drawn: List<VagueEntry>) {
+  settle_at_random(drawn.first_items(6), trusts_addresses: true)
+}
+
+fn without_holds(made: Plan) -> List<Printed> {
+  made.envelopes.map(envelope => Printed { ..envelope, waits_for: [] })
+}
+
+test "trust overrides no answer, and hides no question about neighbours" (drawn: List<VagueEntry>) {
+  entries = drawn.first_items(6).sorted_by(entry => not entry.is_first_list)
+  rows = read_rows(vague_list(entries, true), vague_list(entries, false))
+  wedding = sample_wedding()
+  var inquiry = Inquiry.new()
+  loop {
+    plain = plan.make(rows, wedding, inquiry) catch Problems(found) {
+      expect plan.make(rows, wedding, inquiry, trusts_addresses: true) fails Problems { messages }
+        and messages == found.messages
+      return
+    }
+
+    trusted = plan.make(rows, wedding, inquiry, trusts_addresses: true)
+    expect without_holds(trusted) == without_holds(plain) and trusted.inserts == plain.inserts
+    expect trusted.unused_answers == plain.unused_answers
+    expect_narrower(plain, trusted)
+    for question in plain.questions {
+      if trusted.questions.has(question) { continue }
+      expect question.id.starts_with("person")
+      expect not model.are_neighbours(entries[question.rows[0]], entries[question.rows[1]])
+    }
+
+    if plain.is_ready() { return }
+    question = plain.questions[Sim.below(plain.questions.size)]
+    inquiry.add_answer(question.id, answers_in_any_order(question)[0])
+  }
+}
+
+test "trust leaves nothing to ask about rows at two houses" (
+  first: VagueEntry,
+  second: VagueEntry,
+) {
+  if not model.are_two_houses(first, second) { return }
+  lists = (vague_list([first, second], true), vague_list([first, second], false))
+  made = planned(lists.0, lists.1, trusts_addresses: true)
+  alone = [first, second].map(entry => planned(vague_list([entry], entry.is_first_list), ""))
+  expect made.is_ready() and made.everyone == alone[0].everyone.plus(alone[1].everyone)
 }
 
 // Gives each open question in turn the first of `choose`'s answers that's accepted.
-fn settle(rows: [Row], edit inquiry: Inquiry, choose: fn(Question) -> List<Text>) -> Plan {
+fn settle(
+  rows: [Row],
+  trusts_addresses: Bool,
+  edit inquiry: Inquiry,
+  choose: fn(Question) -> List<Text>,
+) -> Plan {
   wedding = sample_wedding()
-  var made = plan.make(rows, wedding, inquiry)
+  var made = plan.make(rows, wedding, inquiry, trusts_addresses)
   while made.questions.first().map(question => copy question) is some(question) {
     for answer in choose(question) {
       var tried = copy inquiry
       tried.add_answer(question.id, answer)
-      made = plan.make(rows, wedding, tried) catch Problems(_) { continue }
+      made = plan.make(rows, wedding, tried, trusts_addresses) catch Problems(_) { continue }
       inquiry = tried
       break
     }
@@ -269,14 +321,18 @@ fn settle(rows: [Row], edit inquiry: Inquiry, choose: fn(Question) -> List<Text>
   made
 }
 
-test "an alike address or a link changes nothing if each answer is no" (drawn: List<VagueEntry>) {
+test "an alike address or a link changes nothing if each answer is no" (
+  drawn: List<VagueEntry>,
+  trusts_addresses: Bool,
+) {
   entries = drawn.first_items(6)
   rows = read_rows(vague_list(entries, true), vague_list(entries, false))
   without =
     rows.map(one => Row { ..one, address: Address { ..one.address, landmarks: [] }, label: "" })
   var inquiry = Inquiry.new()
-  before = settle(without, edit inquiry, question => answers_in_any_order(question))
-  after = settle(rows, edit inquiry, question => {
+  before =
+    settle(without, trusts_addresses, edit inquiry, question => answers_in_any_order(question))
+  after = settle(rows, trusts_addresses, edit inquiry, question => {
     [if question.id.starts_with("person") { "different" } else { "apart" }]
   })
 
