@@ -183,11 +183,14 @@ fn hold(edit printed: List<Printed>, found: Overlaps, open: [Question]) {
     printed[at] == Printed { ..envelope, waits_for: printed[at].waits_for }
   }
 
+  // "Sector 17, Chandigarh" waits for a question about every house there.
+  var held = Set<(Int, Text)>()
   for question in open {
     for row in question.rows.flat_map(
       row => found.households.groups[found.households.group_of[row]]
     ) {
-      printed[found.envelopes.group_of[row]].waits_for.push_unique(question.id)
+      own = found.envelopes.group_of[row]
+      if held.add((own, question.id)) { printed[own].waits_for.push(question.id) }
     }
   }
 }
