@@ -10,6 +10,12 @@ import ./words
 // Returns the pairs of rows that are linked, or whose addresses are the same or alike, or where
 // one's address continues the other's.
 pub fn neighbours(rows: [Row]) -> Set<Link> {
+  claim every b, second in rows {
+    every a, first in rows[..b] {
+      if first.link() is some(link) and second.link() == link { result.has(Link { a, b }) }
+    }
+  }
+
   var rows_at = Map<Text, List<Int>>(), pairs = alike.pairs(rows.map(row => row.address))
   for at, row in rows {
     if row.address.key() is some(key) { rows_at.get_or_insert(key, []).push(at) }
@@ -24,13 +30,18 @@ pub fn neighbours(rows: [Row]) -> Set<Link> {
     }
   }
 
-  for linked in lists.linked_rows(rows) {
-    for at, b in linked {
-      for a in linked[..at] { pairs.add(Link { a, b }) }
+  pairs.extend(lists.linked_rows(rows).flat_map(linked => every_two(linked)))
+  pairs
+}
+
+fn every_two(items: [Int]) -> List<Link> {
+  claim every a in items {
+    every b in items {
+      if a < b { result.has(Link { a, b }) }
     }
   }
 
-  pairs
+  items.flat_map(b => items.filter(a => a < b).map(a => Link { a, b }))
 }
 
 // Returns the pairs of rows that have a name in common, wherever they live. A family that lists a
@@ -92,24 +103,80 @@ pub fn possible_matches(
   near: Set<Link>,
   trusts_addresses: Bool,
 ) -> List<Match> {
-  var in_row = List.filled(rows.size, List<Int>()), matches = List<Match>()
-  for at, mention in mentions { in_row[mention.row].push(at) }
-  for related in near.union(rows_with_namesakes(rows, mentions)) {
-    is_trusted = trusts_addresses and are_two_houses(rows[related.a], rows[related.b])
-    for a in in_row[related.a] {
-      for b in in_row[related.b] {
-        (first, second) = (mentions[a].person, mentions[b].person)
-        if not may_be_one(first, second) { continue }
-        are_namesakes = names_of(first).has_any(names_of(second))
-        matches.push(Match {
-          link: Link { a, b },
-          is_indirect: not (near.has(related) or (are_namesakes and not is_trusted)),
-        })
+  // Trusting the addresses neither drops nor puts off a doubt about neighbours.
+  claim every a, first in mentions {
+    every b, second in mentions {
+      if near.has(Link { a: first.row, b: second.row })
+          and may_be_one(first.person, second.person) {
+        result.has(Match { link: Link { a, b }, is_indirect: false })
       }
     }
   }
 
+  in_row = mentions_by_row(rows.size, mentions)
+  var matches = List<Match>()
+  pairs = near.union(rows_with_namesakes(rows, mentions))
+  for related in pairs {
+    invariant every a, first in mentions {
+      every b, second in mentions {
+        if near.has(Link { a: first.row, b: second.row })
+            and not _rest.has(Link { a: first.row, b: second.row })
+            and may_be_one(first.person, second.person) {
+          matches.has(Match { link: Link { a, b }, is_indirect: false })
+        }
+      }
+    }
+
+    is_trusted = trusts_addresses and are_two_houses(rows[related.a], rows[related.b])
+    matches.append(
+      matches_between(mentions, in_row[related.a], in_row[related.b], near.has(related), is_trusted)
+    )
+  }
+
   matches.sorted_by(each => (each.link.a, each.link.b))
+}
+
+fn mentions_by_row(row_count: Size, mentions: [Mention]) -> List<List<Int>> {
+  claim every at, mention in mentions { result.get(mention.row) is some(own) and own.has(at) }
+
+  var in_row = List.filled(row_count, List<Int>())
+  for at, mention in mentions { in_row[mention.row].push(at) }
+  in_row
+}
+
+// Takes the mentions of two rows.
+fn matches_between(
+  mentions: [Mention],
+  ones: [Int],
+  others: [Int],
+  is_near: Bool,
+  is_trusted: Bool,
+) -> List<Match> {
+  claim every a in ones {
+    every b in others {
+      if is_near
+          and mentions.get(a) is some(first)
+          and mentions.get(b) is some(second)
+          and may_be_one(first.person, second.person) {
+        result.has(Match { link: Link { a, b }, is_indirect: false })
+      }
+    }
+  }
+
+  var matches = List<Match>()
+  for a in ones {
+    for b in others {
+      (first, second) = (mentions[a].person, mentions[b].person)
+      if not may_be_one(first, second) { continue }
+      are_namesakes = names_of(first).has_any(names_of(second))
+      matches.push(Match {
+        link: Link { a, b },
+        is_indirect: not (is_near or (are_namesakes and not is_trusted)),
+      })
+    }
+  }
+
+  matches
 }
 
 // Returns a named person's name with and without its description, if it has more than one word.

@@ -154,8 +154,20 @@ fn read_ceremonies(text: Str, wedding: Wedding) -> Set<Int> {
 
 // Returns the rows that have each label.
 pub fn linked_rows(rows: [Row]) -> List<List<Int>> {
+  claim every b, second in rows {
+    every a, first in rows {
+      if first.link() is some(link) and second.link() == link {
+        any linked in result { linked.has(a) and linked.has(b) }
+      }
+    }
+  }
+
   var by_link = Map<Text, List<Int>>()
   for at, row in rows {
+    invariant every done, earlier in rows[..at] {
+      if earlier.link() is some(link) { by_link.get(link) is some(linked) and linked.has(done) }
+    }
+
     if row.link() is some(link) { by_link.get_or_insert(link, []).push(at) }
   }
 
