@@ -11,8 +11,8 @@ That prints [example/draft.txt](example/draft.txt). It exits with 0 if the envel
 print, 1 if questions are open, 2 for bad input and 3 if the output was lost. It writes no files.
 
 ## The lists
-Each is a UTF-8 CSV file with a row for each invitation. It may also have columns whose names start
-with "note" or "phone", which are ignored.
+Each is a UTF-8 CSV file with a row for each invitation. It may also have a column [`link`](#links),
+and columns whose names start with "note" or "phone", which are ignored.
 
     guests,address,ceremonies
     Shri Rajesh Sharma & Smt. Sunita Sharma and family,"12 MG Road, Pune","Sangeet, Wedding"
@@ -104,9 +104,67 @@ asked how many of the two come unnamed, and its envelopes wait. The answer is on
 the headcount within its range. The full number prints the phrase as written, a smaller one prints
 as `+1` and so on, and 0 prints nothing. A bare `+2` goes down by one for each such guest, unasked.
 
+### Alike addresses
+Rows are asked about, for the same or a similar name and as a household, if their addresses are the
+same, if one continues the other, or if they're alike. An address's numbers are its runs of digits,
+apart from its PIN code, and two full addresses are alike if all of these hold:
+- One has all of the other's numbers, as often, in any order.
+- Some number is followed in both by the same three letters or digits, after the supplied spellings,
+  ignoring case, spaces and punctuation. An ordinal such as `3rd` can't be that number.
+- They don't have different PIN codes.
+
+So `12 MG Road, Kothrud, Pune` is alike to `H.No. 12, M.G. Rd, Pune`. `7 Park Street` is alike to
+both `Flat 3, 7 Park Street` and `Flat 4, 7 Park Street`, but those two aren't alike. Even namesakes
+at alike addresses aren't merged unasked. If joined rows give different addresses, the families
+choose one, and an envelope of its own keeps its own.
+
+This misses one house where:
+- It has no number, or only an ordinal, as in `1st Floor, Shanti Niwas, Udupi`.
+- Other words follow the number. `12 MG Road` isn't alike to `12, Shanti Niwas, MG Road`,
+  `12A MG Road` or `MG Road 12`, nor to `12 Mahatma Gandhi Road` unless that spelling is supplied.
+- Each has a number that the other lacks, as with `Flat 3, 7 Park Street` and
+  `7 Park Street, Kolkata 16`.
+- A number or a PIN code is mistyped, or is written another way, as `07` or `Seven`.
+
+It also asks about some that are plainly two houses. `12 MG Road, Pune` is alike to
+`12 MG Road, Bengaluru` unless both have PIN codes, and a bare `Sector 17, Chandigarh` is alike to
+every house there.
+
+### Links
+No rule finds a son who lives in another town. Add a column `link` to either list, or to both, and
+type any label on the rows that belong together. Case and surrounding spaces don't count, and a
+blank is no link.
+
+    guests,address,ceremonies,link
+    Mr. & Mrs. Anil Rao and family,"12 MG Road, Pune",all,rao
+    Mr. Rohan Rao,"88 Hill Road, Bengaluru",Wedding,rao
+
+Every two rows with one label are asked about as if their addresses were alike, even with no address
+at all. They're asked about as a household even if they're in one list and neither has a family. A
+link joins nothing by itself, is never printed, and doesn't undo the answers that you have. But keep
+it once its questions are answered, or those answers may no longer be used.
+
+A row has one label. If only one row of the two lists has a label, or more than ten do, the lists
+are refused. A slip that turns one label into another may not be noticed.
+
+### Trusting the addresses
+The same name in both lists is asked about, wherever the two live. With `--trust-addresses`, they're
+two guests, unasked, if both rows have a full address with a house number, and the rows are neither
+linked nor at addresses that are the same, continued or alike. Nothing is held for them, and the
+headcount has both. It works with `--answers` and both sheets, so give it on every run. But:
+- Rows that have two named guests' names in common are still asked about. The `Mrs.` of
+  `Mr. & Mrs. Amit Shah` is no second name.
+- An answer that was already given about such namesakes stands.
+- Once two rows are known to share a guest, their other guests are asked about as usual.
+
+So with this option, a man who is listed at his home and at his office gets two envelopes, and is
+counted twice. So does one who has moved, or whose house is written in ways that aren't alike. Link
+his rows to be asked about him.
+
 ## What's proved, and what's tested
 The proofs start from the rows as they were read, and end at the plan that's printed
-([src/plan.stet](src/plan.stet)). They hold for any rows and answers, whenever a plan is made:
+([src/plan.stet](src/plan.stet)). They hold for any rows, links and answers, with or without
+`--trust-addresses`, whenever a plan is made:
 - Each row is on exactly one envelope, and each person in it is one guest on that envelope.
 - The envelope has each guest's text, as one of their rows has it. That's the name by itself, or all
   of that row's names, or a whole row that has each name as often as it's needed. These texts don't
@@ -125,7 +183,13 @@ The proofs start from the rows as they were read, and end at the plan that's pri
   tested. So is telling who is a woman or a child, which addresses are full and the same and have
   a house number, and any other way of telling namesakes apart.
 - Rows only share an envelope through a shared guest or the answer `together`, and a household
-  through those or `own`.
+  through those or `own`. So an alike address or a link never joins anything by itself.
+
+Two more are proved where the doubts are found ([src/doubts.stet](src/doubts.stet)), and are only
+tested from there to the questions that are printed:
+- Every two rows with one label are paired, as rows at one address are.
+- If two people in paired rows may be one, `--trust-addresses` neither drops that doubt nor puts it
+  off. Telling who may be one is only tested.
 
 Checked on every run: answers that contradict each other or the lists are refused.
 
@@ -135,6 +199,10 @@ Only tested:
   Generated rows try that everyone who is named is found, that nobody else is counted, that dots in
   an honorific make no difference, and that no description makes a surname pass for a full name.
 - That real matches are found, which questions are asked, and which address is printed.
+- Which addresses are alike. The pairs are compared with those that a plain model finds.
+- That alike addresses and links change nothing once their questions are answered `different` or
+  `apart`, and that `--trust-addresses` overrides no answer and hides no question about such rows.
+  Generated lists are planned with and without each.
 - That answers are followed, that just the impossible ones are refused, and that the headcount is
   right once no question is open. These are compared with a plain model
   ([src/model.tests](src/model.tests)) on generated lists of up to six rows, answered in any order.
@@ -147,4 +215,6 @@ Only tested:
 - That nobody takes the place of one of "2 kids" unasked, on small households with every answer.
 - That the report and the sheet of envelopes say what the plan does, by reading them back.
 
-Two lists of 20,000 rows take about a second.
+Two lists of 20,000 rows take about a second, even as 40,000 different houses in one sector. Each
+pair of namesakes or of alike addresses adds to that, even if it isn't asked about. With only 500
+names among those rows, there are 800,000 pairs, which take some four seconds and a gigabyte.

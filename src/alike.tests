@@ -19,6 +19,14 @@ test are_alike {
   "7 Park", "Flat 3, 7 Park Street"                                   => false
 }
 
+test "the README's limits" {
+  missed = each("12, Shanti Niwas, MG Road", "12A MG Road", "MG Road 12", "12 Mahatma Gandhi Road")
+  expect not are_alike("12 MG Road", missed)
+  other = each("7 Park Street, Kolkata 16", "07 Park Street", "Seven Park Street")
+  expect not are_alike("Flat 3, 7 Park Street", other)
+  expect are_alike("12 MG Road, Pune 411001", "12 MG Road, Bengaluru")
+}
+
 test "a building is alike to its flats, but they aren't to each other" {
   expect among(["Flat 3, 7 Park Street", "7 Park Street", "Flat 4, 7 Park Street"])
     == Set.of([Link { a: 0, b: 1 }, Link { a: 1, b: 2 }])
