@@ -1,7 +1,9 @@
 # Notes
 
 ## Open questions about the spec
-None.
+- `--prefer` is to print the preferred row word for word. But the other list may put a guest or an
+  "and family" on that envelope whom the row leaves out, and rules 1 and 2 say that they stay. So
+  they're added to the row's wording, unasked. Should the client be asked about such envelopes?
 
 ## Rules that must always hold
 1. Everyone whom a row names is a guest, on exactly one envelope. They're printed on it, even if
@@ -21,6 +23,8 @@ None.
     the envelopes, cards and headcount are as they'd be without it.
 13. `--trust-addresses` never overrides an answer, or hides a question about linked rows or alike
     addresses.
+14. `--prefer` never changes which rows share an envelope, the card quantities or the headcount.
+15. `--prefer` never overrides an answer.
 
 ## Other rules
 - A full name has two words that aren't initials, honorifics or the likes of "his", "elder",
@@ -85,18 +89,29 @@ None.
 - A household has one family, however many of its rows mention one. Its invitations cover every
   named guest in the household. Those from other rows count toward its size, unless it's a number
   with a word. "And kids", "and parents" and "and brother's wife" are read as the family too.
-- If rows speak of the family in different words, even as "parents" and "kids", the families choose
-  one phrase, and the largest is counted. Choosing "2 kids" over "3 kids" still counts three.
+- If rows speak of the family in different words, even as "parents" and "kids", the families or
+  `--prefer` choose one phrase, and the largest is counted. Choosing "2 kids" over "3 kids" still
+  counts three.
 - A row's numbers are one family, so "and 2 kids +1" is asked about as three, and "and 2 kids and
   family" is of unknown size, from those two up to four more. A household with such numbers in
   several rows is asked once, and the answer has to leave room for each row's number.
-- If one row has all of an envelope's names and its family, they're printed in that row's order.
-  Other envelopes have the names first, and then each family phrase once. A repeated number is
-  added up, so "and 2 kids" twice in a row is printed as "and 4 kids".
+- If one row has all of an envelope's names and its family, they're printed in that row's order,
+  unless another row is preferred. Other envelopes have the names first, and then each family phrase
+  once. A repeated number is added up, so "and 2 kids" twice in a row is printed as "and 4 kids".
 - If the lists disagree about an honorific, one list's wording is printed whole, and the families
-  are asked which. Two wordings are never mixed.
-- A name is replaced without asking only by one that has all of its words. "And wife" or "+1" is
-  replaced by whatever else the same guest is called.
+  are asked which, unless `--prefer` settles it. Two wordings are never mixed.
+- Unless `--prefer` settles it, a name is replaced without asking only by one that has all of its
+  words, and "and wife" or "+1" is replaced by whatever else the same guest is called.
+- A preferred row's "and wife" or "+1" is that guest's wording, even if the other list has her name.
+  The name is only printed if the families chose it, or if another row's "and mother" or the like
+  has to follow it.
+- A preferred row's "+3" only goes down if guests are added to its own envelope. Its "2 kids"
+  follows the answer about their number, as any row's does.
+- A guest or a family whom the preferred row leaves out is worded as a draft would have it, unasked.
+- If a preferred row can't be printed word for word, its guests come first, in its order and with
+  its joining words, and the family comes last. But relatives still follow their own guest, and
+  another row whose names are all printed stays in one piece. "Mr. & Mrs. Anil Rao" is written out
+  as two names if an answer replaces any name in its row.
 - An envelope gets one card for a ceremony, however many people are on it.
 - One person's invitation doesn't extend to the others on the envelope, unless it was made to "and
   family". The card has a note of whom it's for. That doesn't say whose "the wife" is, even if the
