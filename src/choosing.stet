@@ -1,10 +1,19 @@
 // Chooses what to print where the rows of one envelope disagree, and asks the families which is
-// right. Until they answer, the draft has the first choice.
+// right. Until they answer, the draft has the first choice. An envelope that follows a preferred
+// row has that row's choice, unasked, but an answer still stands.
 import ./envelopes { Envelope, Guest }
+import ./lists { Side }
 import ./overlaps { Overlaps }
 import ./questions { Choice, Inquiry, Question }
 import ./wedding { Wedding }
 import ./wording
+
+// Returns the envelope's row from the preferred list, if it has just one, and others besides.
+pub fn row_to_follow(found: Overlaps, envelope: Envelope, preferred: Side?) -> Int? {
+  side = try preferred
+  [row] = envelope.rows.filter(row => found.rows[row].side == side) else return none
+  if envelope.rows.size > 1 { row } else { none }
+}
 
 // Returns the mention whose wording is printed for a guest.
 pub fn name(found: Overlaps, guest: Guest, wedding: Wedding, edit inquiry: Inquiry) -> Int {
@@ -16,7 +25,8 @@ pub fn name(found: Overlaps, guest: Guest, wedding: Wedding, edit inquiry: Inqui
     Option { text: mention.person.text, row: mention.row }
   })
 
-  choices[pick(found, "name", "How should this guest's name be printed?", options, edit inquiry)]
+  text = "How should this guest's name be printed?"
+  choices[pick(found, "name", text, options, is_asked: true, edit inquiry) else 0]
 }
 
 pub fn family(found: Overlaps, envelope: Envelope, unnamed: Int?, edit inquiry: Inquiry) -> Text {
@@ -24,15 +34,18 @@ pub fn family(found: Overlaps, envelope: Envelope, unnamed: Int?, edit inquiry: 
     wording.family_choices(found, envelope, unnamed).map(((row, text)) => Option { text, row })
   if options.is_empty() { return "" }
   text = "How should the envelope for {found.rows[options[0].row].describe()} speak of the family?"
-  options[pick(found, "family", text, options, edit inquiry)].text
+  options[pick(found, "family", text, options, is_asked: true, edit inquiry) else 0].text
 }
 
-pub fn address(found: Overlaps, envelope: Envelope, edit inquiry: Inquiry) -> Text {
+pub fn address(found: Overlaps, envelope: Envelope, followed: Int?, edit inquiry: Inquiry) -> Text {
   options = wording.address_choices(found, envelope)
     .map(row => Option { text: found.rows[row].address.text, row })
   if options.is_empty() { return short_address(found, envelope, edit inquiry) }
   text = "Where should the envelope for \"{found.rows[options[0].row].text}\" go?"
-  options[pick(found, "address", text, options, edit inquiry)].text
+  own = if followed is some(row) and found.rows[row].address.key() is not none { row } else { none }
+  answer = pick(found, "address", text, options, is_asked: own is none, edit inquiry)
+  if answer is none and own is some(row) { return found.rows[row].address.text }
+  options[answer else 0].text
 }
 
 fn short_address(found: Overlaps, envelope: Envelope, edit inquiry: Inquiry) -> Text {
@@ -53,8 +66,16 @@ fn short_address(found: Overlaps, envelope: Envelope, edit inquiry: Inquiry) -> 
 // Something that could be printed, and the row that it's from.
 data Option { text: Text, row: Int }
 
-fn pick(found: Overlaps, topic: Str, text: Str, options: [Option], edit inquiry: Inquiry) -> Int {
-  if options.size == 1 { return 0 }
+// Returns the option that the families chose, if there are several and they've answered.
+fn pick(
+  found: Overlaps,
+  topic: Str,
+  text: Str,
+  options: [Option],
+  is_asked: Bool,
+  edit inquiry: Inquiry,
+) -> Int? {
+  if options.size == 1 { return none }
 
   // The id covers the options in order, so that a number can't come to mean another one.
   question = Question {
@@ -70,8 +91,7 @@ fn pick(found: Overlaps, topic: Str, text: Str, options: [Option], edit inquiry:
     rows: options.map(option => option.row),
   }
 
-  inquiry.decision(question) else {
-    inquiry.leave_open(question)
-    return 0
-  }
+  answer = inquiry.decision(question)
+  if answer is none and is_asked { inquiry.leave_open(question) }
+  answer
 }

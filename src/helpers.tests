@@ -34,16 +34,26 @@ pub fn planned(
   trusts_addresses: Bool = false,
 ) -> Plan {
   rows = read_rows(first, second)
+  plan.make(rows, sample_wedding(), answered(rows, answers, trusts_addresses), trusts_addresses)
+}
+
+fn answered(rows: [Row], answers: [Str], trusts_addresses: Bool) -> Inquiry {
   var inquiry = Inquiry.new()
   for answer in answers {
     draft = plan.make(rows, sample_wedding(), inquiry, trusts_addresses)
     inquiry.add_answer(draft.questions[0].id, answer)
   }
 
-  plan.make(rows, sample_wedding(), inquiry, trusts_addresses)
+  inquiry
 }
 
 // Returns what each open question is about, such as "person".
 pub fn topics(made: Plan) -> List<Text> {
   made.questions.map(question => "{question.id.cut('-').0}")
+}
+
+// Gives the answers as `planned` does, and then plans the lists again with --prefer.
+pub fn preferring(side: Side, first: Str, second: Str, answers: [Str] = []) -> Plan {
+  rows = read_rows(first, second)
+  plan.make(rows, sample_wedding(), answered(rows, answers, false), preferred: side)
 }

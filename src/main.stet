@@ -19,10 +19,11 @@ data Options {
   answers: List<cli.File>,  // the families' answers, as CSV
   csv: Sheet?,              // print this as CSV, in place of the report
   trust_addresses: Bool,    // take namesakes at different houses for two guests, unasked
+  prefer: Side?,            // word and address shared envelopes as this list does, unasked
 }
 
 Options is cli.Cli {
-  wedding as "WEDDING", first as "FIRST", second as "SECOND", csv as "--csv"
+  wedding as "WEDDING", first as "FIRST", second as "SECOND", csv as "--csv", prefer as "--prefer"
 }
 
 const has_questions: u8 = 1
@@ -65,7 +66,7 @@ fn make_plan(options: Options) -> plan.Plan {
   rows = load_lists(options, supplied)
   var inquiry = Inquiry.new()
   for file in options.answers { load(file, text => inquiry.read_answers(text)) }
-  plan.make(rows, supplied, inquiry, options.trust_addresses)
+  plan.make(rows, supplied, inquiry, options.trust_addresses, options.prefer)
 }
 
 fn main() -> u8 {

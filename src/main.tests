@@ -1041,3 +1041,42 @@ test "both sheets follow --trust-addresses" with scenarios {
     expect trusted.exit_code == 0 and not trusted.stdout.contains("person-")
   })
 }
+
+test "an envelope with two preferred rows is asked about as usual" with scenarios {
+  first = row("Shri Anil Rao", "12 MG Road, Pune", "Sangeet")
+    + row("Dr. Anil Rao", "12 MG Road, Pune", "Wedding")
+  second = row("Mr. Anil Rao", "12 MG Road, Pune", "Wedding")
+  stdout = """
+    DRAFT: 1 envelope on hold, for 1 question
+
+    ENVELOPES: 1
+
+    1. Shri Anil Rao
+       12 MG Road, Pune
+       Cards: Sangeet, Wedding
+       From: a.csv row 2, a.csv row 3, b.csv row 2
+       On hold for: name-13ca6339db
+
+    CEREMONY      INSERT CARDS  HEADCOUNT
+    Sangeet                  1          1
+    Wedding                  1          1
+    Any ceremony                        1
+
+    TO SETTLE BEFORE PRINTING: 1
+
+    name-13ca6339db
+       How should this guest's name be printed?
+       - 1: "Shri Anil Rao" (a.csv row 2)
+       - 2: "Dr. Anil Rao" (a.csv row 3)
+       - 3: "Mr. Anil Rao" (b.csv row 2)
+
+    """
+  expect_run(first, second, CommandResult { exit_code: 1, stdout }, options: "--prefer first")
+}
+
+test "--prefer takes only first or second" with scenarios {
+  with_example(() => {
+    result = run_command("{example} --prefer {each("both", "bride.csv", "1", "")}".trim())
+    expect result.exit_code == 2 and result.stdout == "" and result.stderr.contains("--prefer")
+  })
+}

@@ -6,7 +6,7 @@ import ./choosing
 import ./envelopes { Envelope }
 import ./families
 import ./headcount
-import ./lists { Row }
+import ./lists { Row, Side }
 import ./overlaps { Overlaps }
 import ./questions { Inquiry, Question }
 import ./range { Range }
@@ -104,6 +104,7 @@ pub fn make(
   wedding: Wedding,
   take inquiry: Inquiry,
   trusts_addresses: Bool = false,
+  preferred: Side? = none,
 ) -> Plan {
   claim if succeeds {
     identical(result.overlaps.rows, old rows) and result.ceremonies == wedding.ceremonies
@@ -153,7 +154,7 @@ pub fn make(
     found.households.groups.map(household => families.ask_unnamed(found, household, edit inquiry))
   var printed = filled.map(envelope => {
     household = found.households.group_of[envelope.rows[0]]
-    prepare(found, envelope, unnamed[household], wedding, edit inquiry)
+    prepare(found, envelope, unnamed[household], wedding, preferred, edit inquiry)
   })
 
   hold(edit printed, found, inquiry.open)
@@ -222,16 +223,18 @@ fn prepare(
   envelope: Envelope,
   unnamed: Int?,
   wedding: Wedding,
+  preferred: Side?,
   edit inquiry: Inquiry,
 ) -> Printed {
   proved require envelopes.is_filled(found, envelope)
   claim if succeeds { is_printed(result, found, envelope, wedding.ceremonies) }
 
+  followed = choosing.row_to_follow(found, envelope, preferred)
   names = envelope.guests.map(guest => choosing.name(found, guest, wedding, edit inquiry))
   family = choosing.family(found, envelope, unnamed, edit inquiry)
   printed = Printed {
     wording: wording.compose(found, envelope, names, family),
-    address: choosing.address(found, envelope, edit inquiry),
+    address: choosing.address(found, envelope, followed, edit inquiry),
     cards: cards.for_envelope(found, envelope, names, wedding),
     places: envelope.rows.map(row => found.rows[row].place),
   }
