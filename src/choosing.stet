@@ -16,7 +16,13 @@ pub fn row_to_follow(found: Overlaps, envelope: Envelope, preferred: Side?) -> I
 }
 
 // Returns the mention whose wording is printed for a guest.
-pub fn name(found: Overlaps, guest: Guest, wedding: Wedding, edit inquiry: Inquiry) -> Int {
+pub fn name(
+  found: Overlaps,
+  guest: Guest,
+  wedding: Wedding,
+  followed: Int?,
+  edit inquiry: Inquiry,
+) -> Int {
   claim if succeeds { guest.mentions.has(result) }
 
   choices = wording.name_choices(found, guest, wedding)
@@ -26,15 +32,33 @@ pub fn name(found: Overlaps, guest: Guest, wedding: Wedding, edit inquiry: Inqui
   })
 
   text = "How should this guest's name be printed?"
-  choices[pick(found, "name", text, options, is_asked: true, edit inquiry) else 0]
+  answer = pick(found, "name", text, options, is_asked: followed is none, edit inquiry)
+  usual = choices[answer else 0]
+  own = guest.mentions.first_where(at => followed == found.mentions[at].row) else return usual
+  if answer is none { own } else { usual }
 }
 
-pub fn family(found: Overlaps, envelope: Envelope, unnamed: Int?, edit inquiry: Inquiry) -> Text {
+pub fn family(
+  found: Overlaps,
+  envelope: Envelope,
+  unnamed: Int?,
+  followed: Int?,
+  edit inquiry: Inquiry,
+) -> Text {
   options =
     wording.family_choices(found, envelope, unnamed).map(((row, text)) => Option { text, row })
-  if options.is_empty() { return "" }
+  own = if followed is some(row) {
+    wording.preferred_phrase(found, envelope, row, unnamed)
+  } else {
+    none
+  }
+
+  if options.is_empty() { return own else "" }
   text = "How should the envelope for {found.rows[options[0].row].describe()} speak of the family?"
-  options[pick(found, "family", text, options, is_asked: true, edit inquiry) else 0].text
+  answer = pick(found, "family", text, options, is_asked: followed is none, edit inquiry)
+
+  // A family that only the other list invites has to stay on the envelope.
+  if answer is some(at) { options[at].text } else { own else options[0].text }
 }
 
 pub fn address(found: Overlaps, envelope: Envelope, followed: Int?, edit inquiry: Inquiry) -> Text {

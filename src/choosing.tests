@@ -79,3 +79,69 @@ test "neither of two preferred rows is followed" {
   expect topics(made) == ["name", "address"]
   expect made.envelopes == planned(first, second, answers).envelopes
 }
+
+// Returns the wording of the first envelope, whichever list the preferred row is in.
+fn preferred_wording(own: Str, others: Str, answers: [Str] = []) -> Text {
+  made = each(
+    preferring(:first, row(own), others, answers),
+    preferring(:second, others, row(own), answers),
+  )
+  expect made.is_ready() and made.unused_answers.is_empty()
+  made.envelopes[0].wording
+}
+
+test "an envelope has the preferred row's wording, word for word" {
+  (own, other) = each(
+    ("Anil Rao", "Dr. Anil Rao"),
+    ("Mr Anil Rao with his family", "Mr. Anil Rao and family"),
+    ("Anil Rao +2", "Shri Anil Rao sah parivar"),
+    ("Smt. Sita Rao and Shri Anil Rao", "Mr. Anil Rao & Mrs. Sita Rao"),
+    ("Anil Sen with family; Ravi Sen", "Anil Sen and family & Ravi Sen"),
+    ("Mr. & Mrs. Anil Rao (with sons Ravi and Raj)", "Shri Anil Rao"),
+  )
+  expect preferred_wording(own, row(other)) == own
+}
+
+test "a preferred \"and wife\" stays, on the envelope and on its cards" {
+  other = row("Anil Rao & Smt. Sita Rao", home, "Mehndi") + row("Anil Rao & Mr. Om Das")
+  made = preferring(:first, row("Anil Rao and wife"), other, ["same"])
+  expect made.is_ready() and made.envelopes[0].wording == "Anil Rao and wife, Mr. Om Das"
+  expect made.envelopes[0].cards[0].only_for == ["Anil Rao", "the wife"]
+}
+
+test "a guest or a family whom the preferred row leaves out is added to it" {
+  (own, other, printed) = each(
+    ("Shri Anil Rao", "Mr. Anil Rao & Mrs. Sita Rao", "Shri Anil Rao & Mrs. Sita Rao"),
+    ("Shri Anil Rao", "Mr. Anil Rao +1", "Shri Anil Rao +1"),
+    ("Shri Anil Rao", "Mr. Anil Rao and family", "Shri Anil Rao and family"),
+    ("Anil Rao sah parivar", "Dr. Anil Rao & Om Das & kids", "Anil Rao & Om Das sah parivar"),
+    ("Anil Rao +3", "Mr. Anil Rao & Sita Rao", "Anil Rao & Sita Rao +2"),
+  )
+  expect preferred_wording(own, row(other)) == printed
+}
+
+test "nothing is asked about those whom the preferred row leaves out" {
+  others = row("Anil Rao & Mrs. Sita Rao & kids") + row("Smt. Sita Rao and family")
+  expect preferred_wording("Shri Anil Rao", others) == "Shri Anil Rao & Mrs. Sita Rao & kids"
+}
+
+test "an answer about the family outranks the preferred row" {
+  (first, second) = (row("Anil Rao & kids"), row("Dr. Anil Rao sah parivar"))
+  made = preferring(:first, first, second, ["2"])
+  expect made.envelopes[0].wording == "Anil Rao sah parivar" and made.unused_answers.is_empty()
+}
+
+test "a preferred row's kids are still asked about, and follow the answer" {
+  others = row("Mr. Amit Shah") + row("Rita Shah")
+  expect topics(preferring(:first, row("Amit Shah and 2 kids"), others, ["own"])) == ["size"]
+  expect preferred_wording("Amit Shah and 2 kids", others, ["own", "1"]) == "Amit Shah +1"
+  expect preferred_wording("Amit Shah and 2 kids", others, ["own", "2"]) == "Amit Shah and 2 kids"
+}
+
+test "a bare number stays in a preferred row, but not in a row that's by itself" {
+  size = each(2, 3)
+  own = "Amit Shah +{size}"
+  expect preferred_wording(own, row("Mr. Amit Shah") + row("Rita Shah & Om Shah"), ["own"]) == own
+  alone = preferring(:first, row("Amit Shah +3"), row("Rita Shah"), ["own"])
+  expect alone.envelopes[0].wording == "Amit Shah +2"
+}

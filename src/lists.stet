@@ -27,6 +27,8 @@ pub fn Row.link(self) -> Text? {
 
 pub fn Row.has_family(self) -> Bool { @party.family is not none }
 
+pub fn Row.family_text(self) -> Str { @party.family?.text else "" }
+
 // Returns the 2 of "and 2 kids", but not of a bare "+2".
 pub fn Row.number_with_word(self) -> Int? {
   if @party.family is some(family) and family.says_who { family.size } else { none }

@@ -230,10 +230,10 @@ fn prepare(
   claim if succeeds { is_printed(result, found, envelope, wedding.ceremonies) }
 
   followed = choosing.row_to_follow(found, envelope, preferred)
-  names = envelope.guests.map(guest => choosing.name(found, guest, wedding, edit inquiry))
-  family = choosing.family(found, envelope, unnamed, edit inquiry)
+  names = envelope.guests.map(guest => choosing.name(found, guest, wedding, followed, edit inquiry))
+  family = choosing.family(found, envelope, unnamed, followed, edit inquiry)
   printed = Printed {
-    wording: wording.compose(found, envelope, names, family),
+    wording: wording.compose(found, envelope, names, family, followed),
     address: choosing.address(found, envelope, followed, edit inquiry),
     cards: cards.for_envelope(found, envelope, names, wedding),
     places: envelope.rows.map(row => found.rows[row].place),

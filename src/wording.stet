@@ -56,6 +56,14 @@ pub fn family_choices(found: Overlaps, envelope: Envelope, unnamed: Int?) -> Lis
   phrases.group_by(((_, phrase)) => essential_words(phrase)).map((_, same) => same[0])
 }
 
+// A preferred row keeps its "+3", unless the envelope has more names than the row does.
+pub fn preferred_phrase(found: Overlaps, envelope: Envelope, row: Int, unnamed: Int?) -> Text? {
+  party = found.rows[row].party
+  family = try party.family
+  if party.people.size == envelope.guests.size and not family.says_who { return family.text }
+  family_phrase(found, row, unnamed)
+}
+
 fn family_phrase(found: Overlaps, row: Int, unnamed: Int?) -> Text? {
   family = try found.rows[row].party.family
   size = family.size else return family.text
@@ -104,14 +112,25 @@ spec fn names_just(row: Row, found: Overlaps, names: [Int]) -> Bool {
     )
 }
 
-// `names` has the mention to print for each guest, and `family` may be empty.
-pub fn compose(found: Overlaps, envelope: Envelope, names: [Int], family: Str) -> Text {
+// `names` has the mention to print for each guest, and `family` may be empty. `followed` is the
+// preferred row, if the envelope follows one.
+pub fn compose(
+  found: Overlaps,
+  envelope: Envelope,
+  names: [Int],
+  family: Str,
+  followed: Int?,
+) -> Text {
   claim every name in names { carries(result, found, envelope.rows, name) }
   claim prints_each(result, found, envelope.rows, names)
 
   texts = names.map(at => found.mentions[at].person.text).sorted()
-  whole = envelope.rows.first_where(row => has_exactly(found.rows[row], texts, family))
-  if whole is some(row) and not has_names_first(found.rows[row]) {
+  whole = envelope.rows.first_where(row => {
+    has_exactly(found.rows[row], texts, family)
+      and (followed is none or (followed == row and found.rows[row].family_text() == family))
+  })
+
+  if whole is some(row) and (followed is not none or not has_names_first(found.rows[row])) {
     prove names_just(found.rows[row], found, names) by {
       permutation_transitive(
         found.rows[row].party.people.map(person => person.text),
@@ -137,14 +156,12 @@ fn has_exactly(row: Row, names: [Text], family: Str) -> Bool {
   }
 
   row.party.people.map(person => person.text).sorted() == names
-    and essential_words(row.party.family?.text else "") == essential_words(family)
+    and essential_words(row.family_text()) == essential_words(family)
 }
 
 // Says whether a row is no more than its names and then its family, so that nothing is moved or
 // lost when it's put together from those.
-fn has_names_first(row: Row) -> Bool {
-  row.text == "{row.party.people_text}{row.party.family?.text else ""}"
-}
+fn has_names_first(row: Row) -> Bool { row.text == "{row.party.people_text}{row.family_text()}" }
 
 fn names_first(found: Overlaps, names: [Int], family: Str) -> Text {
   claim every at in names { has_own_words(result, found, found.mentions[at]) }
