@@ -72,7 +72,7 @@
   with an honorific or the likes of "wife". Otherwise, if names follow, they're a description in
   lower case ("his college friends Ravi and Raj"), and refused with a capital or an honorific.
 - A word that introduces guests, such as "sons", is left out if the row's names aren't all printed
-  together from that row.
+  together from that row, unless it's a preferred row.
 - On an envelope made from several rows, names come in the order in which they first appear. But
   "and wife", "& Mrs." and "son Ravi" come right after the guest whom they follow in their own row,
   and the Anil of "Anil & Sita Rao" is printed as "Anil Rao" unless the next name is a Rao too.

@@ -1,4 +1,5 @@
 import ./helpers { elsewhere, home, planned, preferring, row, topics }
+import ./lists { Side }
 
 test "if the honorifics or spellings differ, the families choose" {
   other = each("Dr. (Mrs.) Lakshmi Rao", "Smt. Laxmi Rao")
@@ -144,4 +145,38 @@ test "a bare number stays in a preferred row, but not in a row that's by itself"
   expect preferred_wording(own, row("Mr. Amit Shah") + row("Rita Shah & Om Shah"), ["own"]) == own
   alone = preferring(:first, row("Amit Shah +3"), row("Rita Shah"), ["own"])
   expect alone.envelopes[0].wording == "Amit Shah +2"
+}
+
+test "a name that the families chose takes its place in the preferred row" {
+  (own, other, printed) = each(
+    ("Shri Anil Rao with sons Ravi and Raj", "Mr. Anil Rao", "Mr. Anil Rao with sons Ravi and Raj"),
+    (
+      "Sita Rao aur Shri Anil Rao & kids",
+      "Mr. Anil Rao & Sita Rao",
+      "Sita Rao aur Mr. Anil Rao & kids",
+    ),
+    ("Om Das and Shri Anil Rao +1", "Mr. Anil Rao", "Om Das and Mr. Anil Rao +1"),
+    ("Om Das (with Shri Anil Rao)", "Mr. Anil Rao", "Om Das & Mr. Anil Rao"),
+    ("Om Das with sons Shri Anil Rao", "Om Das and son Anil Rao", "Om Das & son Anil Rao"),
+  )
+  expect with_others_name(own, other) == printed
+}
+
+// The families have chosen the other row's wording of the one guest whom the rows disagree about.
+fn with_others_name(own: Str, other: Str) -> Text {
+  (side, first, second) = each((Side.first, own, other), (Side.second, other, own))
+  choices = planned(row(first), row(second)).questions[0].choices
+  choice = choices.first_where(one => one.meaning.ends_with("(b row 2)") == (side is :first))
+    else panic("each row has a choice")
+  made = preferring(side, row(first), row(second), [choice.answer])
+  expect made.is_ready() and made.unused_answers.is_empty()
+  made.envelopes[0].wording
+}
+
+test "the preferred row's guests come first, each relative beside their own" {
+  (own, other, printed) = each(
+    ("Smt. Sita Rao", "Mr. Anil Rao & Mrs. Sita Rao", "Smt. Sita Rao & Mr. Anil Rao"),
+    ("Anil Rao and Mr. Om Das", "Dr. Anil Rao and wife", "Anil Rao and wife & Mr. Om Das"),
+  )
+  expect preferred_wording(own, row(other)) == printed
 }

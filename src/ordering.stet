@@ -36,6 +36,13 @@ pub fn arrange(found: Overlaps, names: [Int]) -> List<Int> {
   order
 }
 
+// Moves the guests of the followed row to the front, in its order.
+pub fn row_first(found: Overlaps, names: [Int], followed: Int?) -> List<Int> {
+  claim every at in names { result.has(at) }
+
+  names.sorted_by(at => found.mention_in(followed, at) else found.mentions.size)
+}
+
 // Returns where a relative goes, if their guest is in `order` yet.
 fn place_for(found: Overlaps, order: [Int], relative: Int) -> Int? {
   mention = found.mentions[relative]

@@ -63,6 +63,12 @@ pub fn find(take rows: List<Row>, trusts_addresses: Bool, edit inquiry: Inquiry)
   }
 }
 
+// Returns the mention that a row has of the same guest as the mention `at`.
+pub fn Overlaps.mention_in(self, row: Int?, at: Int) -> Int? {
+  wanted = try row
+  try @guests.groups[@guests.group_of[at]].first_where(other => @mentions[other].row == wanted)
+}
+
 // How many guests in a row's household are only named in other rows.
 pub fn Overlaps.named_besides(self, row: Int) -> Int {
   @named_in_household[@households.group_of[row]] - @rows[row].party.people.size

@@ -142,7 +142,7 @@ pub fn compose(
     return found.rows[row].text
   }
 
-  names_first(found, names, family)
+  names_first(found, names, family, followed)
 }
 
 // Says whether a row has these names, which are sorted, and this family.
@@ -163,14 +163,14 @@ fn has_exactly(row: Row, names: [Text], family: Str) -> Bool {
 // lost when it's put together from those.
 fn has_names_first(row: Row) -> Bool { row.text == "{row.party.people_text}{row.family_text()}" }
 
-fn names_first(found: Overlaps, names: [Int], family: Str) -> Text {
+fn names_first(found: Overlaps, names: [Int], family: Str, followed: Int?) -> Text {
   claim every at in names { has_own_words(result, found, found.mentions[at]) }
   claim has_a_piece_for_each(result, found, names)
 
   if names.is_empty() { return family.trim_prefix(" & ") }
 
   // A row whose names are all printed together keeps its own wording.
-  order = ordering.arrange(found, names)
+  order = ordering.arrange(found, ordering.row_first(found, names, followed))
   unbroken = ordering.unbroken_rows(found, order)
   var pieces = List<Piece>(), whole_rows = Set<Int>()
   for done, at in order {
@@ -179,22 +179,40 @@ fn names_first(found: Overlaps, names: [Int], family: Str) -> Text {
 
     Mention { row, person, .. } = found.mentions[at]
     party = found.rows[row].party
+    joiner = if done == 0 { none } else { joiner_in(found, followed, order[done - 1], at) }
     if not unbroken.has(row) {
       next = order.get(done + 1).map(other => found.mentions[other].person)
       pieces.push(Piece {
         source: :mention(at),
         text: person.text,
-        joiner: if person.is_unnamed() { person.joiner } else { none },
+        joiner: if person.is_unnamed() { person.joiner } else { joiner },
         surname: missing_surname(person, next),
       })
     } else if whole_rows.add(row) {
-      pieces.push(Piece { source: :row(row), text: party.people_text, people: party.people.size })
+      pieces.push(Piece {
+        source: :row(row),
+        text: party.people_text,
+        joiner,
+        people: party.people.size,
+      })
     }
   }
 
   text = join(pieces)
   proof more_text_keeps_pieces(text, family, pieces)
   text + family
+}
+
+// Returns the words that join two guests in the followed row, if they suit the names to be printed.
+fn joiner_in(found: Overlaps, followed: Int?, before: Int, at: Int) -> Text? {
+  own = try found.mention_in(followed, at)
+  if found.mention_in(followed, before) != own - 1 { return none }
+
+  // A " +" needs its number, a bracket needs its pair, and "with sons" can't lead to "son Ravi".
+  person = found.mentions[own].person
+  if person.is_unnamed() or person.joiner.has('(') or person.joiner.has(')') { return none }
+  if own != at and found.mentions[at].person.relative_of is not none { return none }
+  person.joiner
 }
 
 // The Anil of "Anil & Sita Rao" needs his " Rao", unless the next name has it too.
@@ -226,7 +244,8 @@ spec fn has_in_turn(text: [u8], pieces: [Piece]) -> Bool {
   }
 }
 
-// `joiner` is set if the piece makes no sense without its own, as in " +1".
+// `joiner` is set if the piece makes no sense without its own, as in " +1", or if a preferred row
+// has one for it.
 data Piece { source: Source, text: Text, joiner: Text? = none, surname: Text = "", people: Int = 1 }
 
 // Whom a piece stands for. Two guests who are both "Ravi" need a piece each.
