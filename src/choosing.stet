@@ -15,15 +15,45 @@ pub fn row_to_follow(found: Overlaps, envelope: Envelope, preferred: Side?) -> I
   if envelope.rows.size > 1 { row } else { none }
 }
 
-// Returns the mention whose wording is printed for a guest.
-pub fn name(
+// Returns the mention whose wording is printed for each guest.
+pub fn names(
+  found: Overlaps,
+  envelope: Envelope,
+  wedding: Wedding,
+  followed: Int?,
+  edit inquiry: Inquiry,
+) -> List<Int> {
+  claim if succeeds {
+    result.size == envelope.guests.size
+      and every at, guest in envelope.guests { guest.mentions.has(result[at]) }
+  }
+
+  chosen = envelope.guests.map(guest => name(found, guest, wedding, followed, edit inquiry))
+
+  // Another row's "and mother" or "husband Anil" needs a name to follow, and "wife" is none.
+  hosts = chosen
+    .filter(each => followed != found.mentions[each.wanted].row)
+    .filter_map(each => found.host_of(each.wanted))
+  chosen.map(each => {
+    needs_name = found.mentions[each.wanted].person.is_unnamed()
+      and hosts.any(host => found.guests.together(host, each.wanted))
+    if needs_name { each.usual } else { each.wanted }
+  })
+}
+
+// Two mentions of a guest. The `usual` one would be printed if no row were followed.
+data Name { usual: Int, wanted: Int }
+
+fn name(
   found: Overlaps,
   guest: Guest,
   wedding: Wedding,
   followed: Int?,
   edit inquiry: Inquiry,
-) -> Int {
-  claim if succeeds { guest.mentions.has(result) }
+) -> Name {
+  claim if succeeds {
+    guest.mentions.has(result.usual) and guest.mentions.has(result.wanted)
+  }
 
   choices = wording.name_choices(found, guest, wedding)
   options = choices.map(at => {
@@ -34,8 +64,17 @@ pub fn name(
   text = "How should this guest's name be printed?"
   answer = pick(found, "name", text, options, is_asked: followed is none, edit inquiry)
   usual = choices[answer else 0]
-  own = guest.mentions.first_where(at => followed == found.mentions[at].row) else return usual
-  if answer is none { own } else { usual }
+  own = guest.mentions.first_where(at => followed == found.mentions[at].row)
+    else return Name { usual, wanted: usual }
+
+  // If the words are the same, either row may have a "Mr. & Mrs. Anil Rao" to keep in one piece.
+  is_own = if found.mentions[own].person.text == found.mentions[usual].person.text {
+    found.rows[found.mentions[own].row].party.people.size > 1
+  } else {
+    answer is none
+  }
+
+  Name { usual, wanted: if is_own { own } else { usual } }
 }
 
 pub fn family(

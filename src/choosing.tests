@@ -180,3 +180,24 @@ test "the preferred row's guests come first, each relative beside their own" {
   )
   expect preferred_wording(own, row(other)) == printed
 }
+
+test "a couple under one name stays in one piece, whichever row is preferred" {
+  expect preferred_wording("Mr. Anil Rao and family", row("Mr. & Mrs. Anil Rao"))
+    == "Mr. & Mrs. Anil Rao and family"
+  expect preferred_wording("Mr. & Mrs. Anil Rao", row("Mr. Anil Rao, Mr. Om Das & Mr. Raj Sen"))
+    == "Mr. & Mrs. Anil Rao, Mr. Om Das, Mr. Raj Sen"
+}
+
+test "a preferred \"and wife\" gives way to her name if another row's relative follows it" {
+  first = row("Anil Rao and wife")
+  second = row("Anil Rao & Smt. Sita Rao and brother Om")
+  expect preferring(:first, first, second, ["same"]).envelopes[0].wording
+    == "Anil Rao, Smt. Sita Rao & brother Om"
+}
+
+test "a name that the families chose keeps the one that it follows" {
+  first = row("Shri Anil Rao +1")
+  second = row("Smt. Sita Rao and husband Anil Rao")
+  expect preferring(:first, first, second, ["same", "2"]).envelopes[0].wording
+    == "Smt. Sita Rao and husband Anil Rao"
+}

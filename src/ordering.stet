@@ -45,8 +45,7 @@ pub fn row_first(found: Overlaps, names: [Int], followed: Int?) -> List<Int> {
 
 // Returns where a relative goes, if their guest is in `order` yet.
 fn place_for(found: Overlaps, order: [Int], relative: Int) -> Int? {
-  mention = found.mentions[relative]
-  guest = relative - mention.position + try mention.person.relative_of
+  guest = try found.host_of(relative)
   var place = 1 + try order.find_where(at => found.guests.together(at, guest))
 
   // Nobody comes between the two in "Mr. & Mrs. Anil Rao", or in "Anil Rao and wife".

@@ -69,6 +69,12 @@ pub fn Overlaps.mention_in(self, row: Int?, at: Int) -> Int? {
   try @guests.groups[@guests.group_of[at]].first_where(other => @mentions[other].row == wanted)
 }
 
+// For a mention such as "wife" or "son Ravi", returns the one that it follows in its row.
+pub fn Overlaps.host_of(self, relative: Int) -> Int? {
+  mention = @mentions[relative]
+  relative - mention.position + try mention.person.relative_of
+}
+
 // How many guests in a row's household are only named in other rows.
 pub fn Overlaps.named_besides(self, row: Int) -> Int {
   @named_in_household[@households.group_of[row]] - @rows[row].party.people.size

@@ -230,7 +230,7 @@ fn prepare(
   claim if succeeds { is_printed(result, found, envelope, wedding.ceremonies) }
 
   followed = choosing.row_to_follow(found, envelope, preferred)
-  names = envelope.guests.map(guest => choosing.name(found, guest, wedding, followed, edit inquiry))
+  names = choosing.names(found, envelope, wedding, followed, edit inquiry)
   family = choosing.family(found, envelope, unnamed, followed, edit inquiry)
   printed = Printed {
     wording: wording.compose(found, envelope, names, family, followed),
