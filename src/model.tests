@@ -29,7 +29,7 @@ pub table Vague | text: Str                            | people: Str            
   nobody        | "The Rao family"                     | ""                           | :unknown
 }
 
-fn Vague.labels(self) -> List<Text> {
+pub fn Vague.labels(self) -> List<Text> {
   @people.split(',').filter(label => not label.is_empty()).map(label => "{label}")
 }
 
@@ -282,6 +282,17 @@ fn Outcome.unnamed_kids(self, household: [Int]) -> Int? {
   rows = @numbers(household).map(((row, _)) => row)
   if rows.all(row => @named([row]) == @named(household)) { return none }
   @largest_answer(rows)
+}
+
+// Says whether a row has everyone on its envelope, and no answer makes fewer of its kids.
+pub fn Outcome.can_print_as_written(self, row: Int) -> Bool {
+  rows = members(@envelope_of, @envelope_of[row])
+  @named([row]) == @named(rows) and match @model.rows[row].wording.others {
+    :nobody => rows.all(other => @model.rows[other].wording.others is :nobody)
+    :worded(number) =>
+      (@unnamed_kids(members(@household_of, @household_of[row])) else number) >= number
+    else => true
+  }
 }
 
 // Every row's kids have to be named or unnamed, and some row has to have that many.

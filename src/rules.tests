@@ -3,8 +3,8 @@ import csv
 import sim
 import ./address { Address }
 import ./cards { Card }
-import ./helpers { header, planned, read_rows, row, sample_wedding }
-import ./lists { Row }
+import ./helpers { header, planned, preferring, read_rows, row, sample_wedding }
+import ./lists { Row, Side }
 import ./model { Invitation, Model, Outcome, VagueEntry }
 import ./plan { Plan, Printed }
 import ./problems { Problems }
@@ -191,13 +191,13 @@ fn answers_in_any_order(question: Question) -> List<Text> {
 }
 
 // Answers the questions in any order until none is left, and compares each plan with the model.
-fn settle_at_random(entries: [VagueEntry], trusts_addresses: Bool) {
+fn settle_at_random(entries: [VagueEntry], trusts_addresses: Bool, preferred: Side? = none) {
   rows = read_rows(vague_list(entries, true), vague_list(entries, false))
   in_order = entries.sorted_by(entry => not entry.is_first_list)
   places = List.filled_by(rows.size, at => (rows[at].place, in_order[at].invitation))
   wedding = sample_wedding()
   var inquiry = Inquiry.new(), told = Model.new(in_order, trusts_addresses)
-  var made = plan.make(rows, wedding, inquiry, trusts_addresses)
+  var made = plan.make(rows, wedding, inquiry, trusts_addresses, preferred)
 
   // The families may still answer a question on an earlier sheet, which is no longer asked.
   var unanswered = List<Question>()
@@ -215,7 +215,7 @@ fn settle_at_random(entries: [VagueEntry], trusts_addresses: Bool) {
       var tried = copy inquiry, next_told = copy told
       tried.add_answer(question.id, answer)
       next_told.tell(question, answer)
-      next = plan.make(rows, wedding, tried, trusts_addresses) catch Problems(found) {
+      next = plan.make(rows, wedding, tried, trusts_addresses, preferred) catch Problems(found) {
         expect not next_told.outcome().is_possible()
         expect found.messages[0].contains("can't be right")
           or (not is_open and found.messages[0].ends_with("into one"))
@@ -252,6 +252,10 @@ test "only impossible answers are refused, and the rest lead to the model's plan
 
 test "so it is with --trust-addresses" (drawn: List<VagueEntry>) {
   settle_at_random(drawn.first_items(6), trusts_addresses: true)
+}
+
+test "so it is with --prefer" (drawn: List<VagueEntry>, trusts_addresses: Bool, side: Side) {
+  settle_at_random(drawn.first_items(6), trusts_addresses, side)
 }
 
 fn without_holds(made: Plan) -> List<Printed> {
@@ -339,6 +343,119 @@ test "an alike address or a link changes nothing if each answer is no" (
   expect report.text(after) == report.text(before) and after.unused_answers == before.unused_answers
 }
 
+// A question about a name, a family or an address, and the text that the families chose.
+data Chosen { question: Question, text: Text }
+
+fn is_about_wording(id: Str) -> Bool { id.cut('-').0 is "name" | "family" }
+
+// Takes an envelope as it is with and without --prefer, and its one row from the preferred list.
+fn expect_follows(
+  made: Printed,
+  plain: Printed,
+  own: VagueEntry,
+  has_everyone: Bool,
+  answers: [Chosen],
+) {
+  has_address = own.address is not :missing
+  for answer in answers {
+    expect if is_about_wording(answer.question.id) {
+      words.keys(answer.text).all(key => words.keys(made.wording).has(key))
+    } else {
+      made.address == answer.text
+    }
+  }
+
+  if answers.all(answer => is_about_wording(answer.question.id)) {
+    expect made.address == if has_address { own.address.text } else { plain.address }
+  }
+
+  if has_everyone and not answers.any(answer => is_about_wording(answer.question.id)) {
+    expect made.wording == own.wording.text
+    expect made.cards.all(card => card.only_for.all(label => own.wording.labels().has(label)))
+  }
+}
+
+// `answers` has those that the plain plan used.
+fn expect_preferred(
+  made: Plan,
+  plain: Plan,
+  rows: [Row],
+  told: Outcome,
+  entries: [VagueEntry],
+  side: Side,
+  answers: [Chosen],
+) {
+  expect made.envelopes.map(each => each.places) == plain.envelopes.map(each => each.places)
+  expect made.inserts == plain.inserts and made.suggestions == plain.suggestions
+  expect made.headcounts == plain.headcounts and made.everyone == plain.everyone
+  expect made.unused_answers == plain.unused_answers
+
+  var dropped = Set<Text>()
+  for at, members in told.envelopes() {
+    (envelope, before) = (made.envelopes[at], plain.envelopes[at])
+    expect envelope.cards.map(card => (card.ceremony, card.only_for.size))
+      == before.cards.map(card => (card.ceremony, card.only_for.size))
+    preferred = members.filter(one => rows[one].side == side)
+    if preferred.size != 1 or members.size == 1 {
+      expect Printed { ..envelope, waits_for: before.waits_for } == before
+      continue
+    }
+
+    own = entries[preferred[0]]
+    for question in plain.questions.filter(each => members.has(each.rows[0])) {
+      if is_about_wording(question.id)
+          or (question.id.starts_with("address") and own.address is not :missing) {
+        dropped.add(question.id)
+      }
+    }
+
+    own_answers = answers.filter(answer => members.has(answer.question.rows[0]))
+    expect_follows(envelope, before, own, told.can_print_as_written(preferred[0]), own_answers)
+  }
+
+  expect made.questions == plain.questions.filter(question => not dropped.has(question.id))
+  expect made.envelopes.map(each => each.waits_for)
+    == plain.envelopes.map(each => each.waits_for.filter(id => not dropped.has(id)))
+}
+
+test "--prefer settles just what it should, and overrides no answer" (
+  drawn: List<VagueEntry>,
+  pair: (VagueEntry, VagueEntry),
+  trusts_addresses: Bool,
+  side: Side,
+) {
+  // Two rows are linked, so that the lists often share an envelope.
+  entries = [VagueEntry { ..pair.0, is_first_list: true, label: :rao }]
+    + drawn.first_items(3).sorted_by(entry => not entry.is_first_list)
+    + [VagueEntry { ..pair.1, is_first_list: false, label: :rao }]
+  rows = read_rows(vague_list(entries, true), vague_list(entries, false))
+  wedding = sample_wedding()
+  var inquiry = Inquiry.new(), told = Model.new(entries, trusts_addresses), chosen = List<Chosen>()
+  loop {
+    plain = plan.make(rows, wedding, inquiry, trusts_addresses) catch Problems(found) {
+      expect plan.make(rows, wedding, inquiry, trusts_addresses, side) fails Problems { messages }
+        and messages == found.messages
+      return
+    }
+
+    made = plan.make(rows, wedding, inquiry, trusts_addresses, side)
+    used = chosen.filter(each => not plain.unused_answers.has(each.question.id))
+    expect_preferred(made, plain, rows, told.outcome(), entries, side, used)
+    if plain.is_ready() { return }
+
+    question = plain.questions[Sim.below(plain.questions.size)]
+    answer = answers_in_any_order(question)[0]
+    inquiry.add_answer(question.id, answer)
+    told.tell(question, answer)
+
+    // The choices that are numbered quote what would be printed.
+    if answer.to_int() is some(number) and not question.choices.is_empty() {
+      text = question.choices[number - 1].meaning.split('"').get(1) else panic("it's quoted")
+      chosen.push(Chosen { question, text })
+    }
+  }
+}
+
 // Reads a line such as "Mehndi (only for Sita Rao), Wedding". No name here has a comma in it.
 fn read_cards(text: Str) -> List<Card> {
   text.split_text(", ").map(card => {
@@ -423,6 +540,18 @@ test "everyone whom a row names is a guest, whatever leads up to their name" (dr
   expect names.all(name => made.envelopes[0].wording.count(name) == 1)
   expect (made.everyone.low, made.everyone.high)
     == (1 + names.size + family.0, 1 + names.size + family.1)
+}
+
+test "an answer changes just its own name in a preferred row, whatever leads up to the others" (
+  drawn: List<Lead>,
+) {
+  // A family between the names moves to the end, so those leads are left out.
+  leads = drawn.filter(lead => not lead.has_family).first_items(relatives.size).list()
+  rest = List.filled_by(leads.size, at => "{leads[at].text}{relatives[at]}").join("")
+
+  // The row with the most people is the first choice, and the families choose the other.
+  made = preferring(:first, row("Mr. Anil Rao{rest}"), row("Shri Anil Rao"), ["2"])
+  expect made.is_ready() and made.envelopes[0].wording == "Shri Anil Rao{rest}"
 }
 
 // The last three are supplied in the wedding file, as `supplied` has them.

@@ -1,5 +1,5 @@
 import sim
-import ./helpers { planned, read_rows, row, sample_wedding }
+import ./helpers { planned, preferring, read_rows, row, sample_wedding }
 import ./plan { Plan }
 import ./problems { Problems }
 import ./questions { Inquiry }
@@ -28,6 +28,15 @@ test "any row that has its household to itself is printed word for word" (scraps
     + scraps.first_items(6).map(scrap => " {scrap.text}").join("")
   made = planned(row(text), "") catch Problems(_) { return }
   expect made.envelopes.map(envelope => envelope.wording) == [text]
+}
+
+test "so is any preferred row that has everyone on its envelope" (scraps: List<Scrap>) {
+  text = "Shri Raj Rao" + scraps.first_items(6).map(scrap => " {scrap.text}").join("")
+  _ = planned(row(text), "") catch Problems(_) { return }
+
+  // The scraps may run on into the name, and then the other row is about someone else.
+  made = preferring(:second, row("Dr. Raj Rao"), row(text))
+  expect made.envelopes.last()?.wording == text
 }
 
 table Following | text: Str            | word: Str | size: Int {
