@@ -8,8 +8,21 @@ import ./questions { Choice, Inquiry, Question }
 import ./wedding { Wedding }
 import ./wording
 
+// The rows are from both lists, and this is the only one from the preferred list.
+pub spec fn is_only_preferred(found: Overlaps, rows: [Int], preferred: Side?, row: Int) -> Bool {
+  rows.has(row)
+    and preferred == found.rows.get(row)?.side
+    and preferred is not none
+    and rows.count(at => preferred == found.rows.get(at)?.side) == 1
+    and rows.size > 1
+}
+
 // Returns the envelope's row from the preferred list, if it has just one, and others besides.
 pub fn row_to_follow(found: Overlaps, envelope: Envelope, preferred: Side?) -> Int? {
+  claim every row: Int {
+    (result == row) == is_only_preferred(found, envelope.rows, preferred, row)
+  }
+
   side = try preferred
   [row] = envelope.rows.filter(row => found.rows[row].side == side) else return none
   if envelope.rows.size > 1 { row } else { none }
@@ -27,6 +40,8 @@ pub fn names(
     result.size == envelope.guests.size
       and every at, guest in envelope.guests { guest.mentions.has(result[at]) }
   }
+
+  claim if succeeds and followed is not none { inquiry.open == old inquiry.open }
 
   chosen = envelope.guests.map(guest => name(found, guest, wedding, followed, edit inquiry))
 
@@ -84,6 +99,8 @@ pub fn family(
   followed: Int?,
   edit inquiry: Inquiry,
 ) -> Text {
+  claim if succeeds and followed is not none { inquiry.open == old inquiry.open }
+
   options =
     wording.family_choices(found, envelope, unnamed).map(((row, text)) => Option { text, row })
   own = if followed is some(row) {
@@ -101,6 +118,17 @@ pub fn family(
 }
 
 pub fn address(found: Overlaps, envelope: Envelope, followed: Int?, edit inquiry: Inquiry) -> Text {
+  // A preferred row's full address isn't asked about, and only an answer can replace it.
+  claim if succeeds
+      and followed is some(row)
+      and envelope.rows.has(row)
+      and found.rows.get(row) is some(own)
+      and not own.address.keys.is_empty() {
+    inquiry.open == old inquiry.open
+      and (result == own.address.text
+        or any id, _ in inquiry.answers { id.starts_with("address-") })
+  }
+
   options = wording.address_choices(found, envelope)
     .map(row => Option { text: found.rows[row].address.text, row })
   if options.is_empty() { return short_address(found, envelope, edit inquiry) }

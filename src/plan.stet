@@ -229,6 +229,15 @@ fn prepare(
   proved require envelopes.is_filled(found, envelope)
   claim if succeeds { is_printed(result, found, envelope, wedding.ceremonies) }
 
+  // Nothing is asked about an envelope that follows a preferred row with a full address.
+  claim every at, row in found.rows {
+    if succeeds
+        and choosing.is_only_preferred(found, envelope.rows, preferred, at)
+        and not row.address.keys.is_empty() {
+      inquiry.open == old inquiry.open
+    }
+  }
+
   followed = choosing.row_to_follow(found, envelope, preferred)
   names = choosing.names(found, envelope, wedding, followed, edit inquiry)
   family = choosing.family(found, envelope, unnamed, followed, edit inquiry)

@@ -33,12 +33,19 @@ fn says_all_of(person: Person, other: Person, wedding: Wedding) -> Bool {
 
 // Returns the rows whose address could be printed. There are none if no row has a full address.
 pub fn address_choices(found: Overlaps, envelope: Envelope) -> List<Int> {
+  claim every at in envelope.rows {
+    if found.rows.get(at) is some(row) and not row.address.keys.is_empty() { not result.is_empty() }
+  }
+
   rows = envelope.rows.filter(row => found.rows[row].address.key() is not none)
   fullest(rows, (a, b) => found.rows[a].address.includes(found.rows[b].address))
 }
 
 // Leaves out each item that another includes. Of two that include each other, the first stays.
 fn fullest(items: [Int], includes: fn(Int, Int) -> Bool) -> List<Int> {
+  claim result.is_empty() == items.is_empty()
+  claim every item in result { items.has(item) }
+
   var kept = List<Int>()
   for item in items {
     if kept.any(other => includes(other, item)) { continue }
