@@ -26,6 +26,13 @@ grep -Eqx 'Sangeet +20000 +60000 to 120000' out
 grep -Eqx 'Wedding +20000 +40000' out
 grep -Eqx 'Any ceremony +80000 to 140000' out
 
+# With other honorifics, each guest in both lists is asked about, unless one list is preferred.
+sed 's/^Mr\. & Mrs\./Shri \& Smt./' second.csv > titled.csv
+"$PROGRAM" wedding.txt first.csv titled.csv --prefer second > out
+grep -qx 'ENVELOPES: 30000' out
+grep -Eqx 'Any ceremony +80000 to 140000' out
+[ "$(grep -c '^[0-9]*\. Shri & Smt\. Raj[a-z]* Sharma and family$' out)" = 10000 ]
+
 # A thousand rows that go by hand raise one question each, and none for every two of them.
 for list in first second; do
   sed -n '1,501{s/,[0-9]* Station Road,/,to be given by hand,/;p;}' $list.csv > $list-by-hand.csv
