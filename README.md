@@ -116,7 +116,7 @@ apart from its PIN code, and two full addresses are alike if all of these hold:
 So `12 MG Road, Kothrud, Pune` is alike to `H.No. 12, M.G. Rd, Pune`. `7 Park Street` is alike to
 both `Flat 3, 7 Park Street` and `Flat 4, 7 Park Street`, but those two aren't alike. Even namesakes
 at alike addresses aren't merged unasked. If joined rows give different addresses, the families
-choose one, and an envelope of its own keeps its own.
+choose one unless a list is [preferred](#preferring-one-list). An envelope of its own keeps its own.
 
 This misses one house where:
 - It has no number, or only an ordinal, as in `1st Floor, Shanti Niwas, Udupi`.
@@ -161,10 +161,35 @@ So with this option, a man who is listed at his home and at his office gets two 
 counted twice. So does one who has moved, or whose house is written in ways that aren't alike. Link
 his rows to be asked about him.
 
+### Preferring one list
+If one family says "just write it our way", give `--prefer first` or `--prefer second` for their
+list, on every run. It works with `--answers`, `--trust-addresses` and both sheets.
+
+    ../tmp/main wedding.txt bride.csv groom.csv --prefer first
+
+It applies to each envelope that's made from rows of both lists, of which just one is from the
+preferred list. No `name` or `family` question is asked about such an envelope, or holds it up.
+- It has that row's wording, word for word, even if the other list has a `Dr.` that the row lacks,
+  or the name of its `and wife`. A card's note calls a guest what the envelope does.
+- It goes to that row's address, unasked, even if another row's is longer. If that isn't a full
+  address, the address is chosen as usual.
+- An answer that was already given about a name, the family or the address stands, and the rest
+  still follows the row. So does an answer about how many of its `2 kids` come unnamed.
+- Nobody is left off. If the other list has a guest or a family whom the row leaves out, they're
+  added in that list's words. So the preferred `Shri Anil Rao` and the other list's
+  `Mr. Anil Rao & Mrs. Sita Rao and family` make `Shri Anil Rao & Mrs. Sita Rao and family`.
+
+If both rows speak of a family, only the preferred phrase is printed, though the larger family is
+still counted. So `and 2 kids` can take the place of the other list's `and parents`, unasked.
+
+Other envelopes are as usual, including one with two rows from the preferred list, and so are the
+questions about people, households and sizes. The option never changes which rows share an envelope,
+the card quantities or the headcount.
+
 ## What's proved, and what's tested
 The proofs start from the rows as they were read, and end at the plan that's printed
 ([src/plan.stet](src/plan.stet)). They hold for any rows, links and answers, with or without
-`--trust-addresses`, whenever a plan is made:
+`--trust-addresses` and `--prefer`, whenever a plan is made:
 - Each row is on exactly one envelope, and each person in it is one guest on that envelope.
 - The envelope has each guest's text, as one of their rows has it. That's the name by itself, or all
   of that row's names, or a whole row that has each name as often as it's needed. These texts don't
@@ -191,6 +216,12 @@ tested from there to the questions that are printed:
 - If two people in paired rows may be one, `--trust-addresses` neither drops that doubt nor puts it
   off. Telling who may be one is only tested.
 
+And these are proved where an envelope's text is chosen ([src/choosing.stet](src/choosing.stet)), and
+are only tested from there on:
+- An envelope follows a row just when it has rows of both lists, and that's its only preferred one.
+- No question is then opened about its names or its family, nor about its address if the row's is
+  full. It goes to that full address if no `address` question has been answered, about any envelope.
+
 Checked on every run: answers that contradict each other or the lists are refused.
 
 Only tested:
@@ -203,6 +234,9 @@ Only tested:
 - That alike addresses and links change nothing once their questions are answered `different` or
   `apart`, and that `--trust-addresses` overrides no answer and hides no question about such rows.
   Generated lists are planned with and without each.
+- That `--prefer` prints the row word for word, overrides no answer, and changes neither the other
+  envelopes and questions, nor which rows share an envelope, the quantities or the headcount.
+  Generated lists are planned with and without it, after each answer.
 - That answers are followed, that just the impossible ones are refused, and that the headcount is
   right once no question is open. These are compared with a plain model
   ([src/model.tests](src/model.tests)) on generated lists of up to six rows, answered in any order.
