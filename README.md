@@ -216,8 +216,8 @@ tested from there to the questions that are printed:
 - If two people in paired rows may be one, `--trust-addresses` neither drops that doubt nor puts it
   off. Telling who may be one is only tested.
 
-And these are proved where an envelope's text is chosen ([src/choosing.stet](src/choosing.stet)), and
-are only tested from there on:
+And these are proved where an envelope's text is chosen ([src/choosing.stet](src/choosing.stet)),
+and are only tested from there on:
 - An envelope follows a row just when it has rows of both lists, and that's its only preferred one.
 - No question is then opened about its names or its family, nor about its address if the row's is
   full. It goes to that full address if no `address` question has been answered, about any envelope.
