@@ -187,40 +187,43 @@ questions about people, households and sizes. The option never changes which row
 the card quantities or the headcount.
 
 ## What's proved, and what's tested
-The proofs start from the rows as they were read, and end at the plan that's printed
-([src/plan.stet](src/plan.stet)). They hold for any rows, links and answers, with or without
-`--trust-addresses` and `--prefer`, whenever a plan is made:
+The proofs start from the rows as the program read them, and end at the plan that it prints
+([src/plan.stet](src/plan.stet)). The reading is only tested, so a misread row can break any rule
+below. That covers whom a row names, what counts as a full name, who is a woman or a child, and
+which addresses are full, are the same or have a house number. [REVIEWS.md](REVIEWS.md) has the
+known mistakes.
+
+These are proved for any rows, links, answers and options that aren't refused:
 - Each row is on exactly one envelope, and each person in it is one guest on that envelope.
-- The envelope has each guest's text, as one of their rows has it. That's the name by itself, or all
-  of that row's names, or a whole row that has each name as often as it's needed. These texts don't
-  overlap, so the start of another guest's "Ravindra" can't pass for "Ravi". That a row's text
-  includes each of its names is only tested.
+- Every guest is printed as one of their rows has them, and never only as a part of another's name,
+  like "Ravi" in "Ravindra". That may be just "wife" or "+1", even if another row has her name.
+  Where a row's wording is copied whole, it's only tested that this includes each of its names.
 - A guest has a card for each ceremony that one of their rows, or their household's family, is
-  invited to. A card for any other ceremony has a note of whom it's for. That a note names nobody
-  who isn't invited is proved where the cards are listed, but isn't followed to the plan.
+  invited to. If a card isn't for every guest on the envelope, it has a note of whom it's for.
 - An envelope has one card for a ceremony if a guest or a family on it is invited, and otherwise
   none. The cards under the envelopes add up to the quantities to print.
-- Two entries are only taken for one person if they have the same full address and the same name,
-  with two words of its own, or if the families answered `same`, or through a chain of these.
-  Without an answer, the address also has a house number, and someone with a woman's or a child's
-  honorific is only merged with one who is shown to be a woman or a child as well.
-  Finding a name's own words, which leave out initials and the likes of "his nephew", is only
-  tested. So is telling who is a woman or a child, which addresses are full and the same and have
-  a house number, and any other way of telling namesakes apart.
+- Two entries are only taken for one person if the families answered `same`, or if they have the
+  same full name and the same full address with a house number, or through a chain of these.
+  Someone who isn't named, such as "and wife", goes by the name before them in their row. So it
+  isn't proved that she's kept apart from her husband, or from someone else's wife.
+- Unless the families say so, someone with a woman's honorific is only merged with a woman, and
+  someone with a child's only with a child.
 - Rows only share an envelope through a shared guest or the answer `together`, and a household
   through those or `own`. So an alike address or a link never joins anything by itself.
 
-Two more are proved where the doubts are found ([src/doubts.stet](src/doubts.stet)), and are only
-tested from there to the questions that are printed:
-- Every two rows with one label are paired, as rows at one address are.
-- If two people in paired rows may be one, `--trust-addresses` neither drops that doubt nor puts it
-  off. Telling who may be one is only tested.
-
-And these are proved where an envelope's text is chosen ([src/choosing.stet](src/choosing.stet)),
-and are only tested from there on:
-- An envelope follows a row just when it has rows of both lists, and that's its only preferred one.
-- No question is then opened about its names or its family, nor about its address if the row's is
-  full. It goes to that full address if no `address` question has been answered, about any envelope.
+These are proved for one step of the work ([src/doubts.stet](src/doubts.stet),
+[src/choosing.stet](src/choosing.stet), [src/cards.stet](src/cards.stet)), and only tested from
+there to what's printed:
+- Every two rows with one label are compared, to see what needs asking.
+- `--trust-addresses` never drops or puts off a question about two people in such rows, or in rows
+  that were found to be at the same or alike addresses. Telling whether they may be one person is
+  only tested.
+- `--prefer` applies to an envelope just when it has rows of both lists, and only one from the
+  preferred list. Nothing is then asked about its names or its family.
+- If that row's address is full, it isn't asked about either, and the envelope goes there. That it
+  goes there is only proved while no `address` question has been answered, about any envelope.
+- A card's note lists just the guests who are invited. It may not tell two of them apart, as when
+  an envelope has two who are "the wife".
 
 Checked on every run: answers that contradict each other or the lists are refused.
 
@@ -236,7 +239,8 @@ Only tested:
   Generated lists are planned with and without each.
 - That `--prefer` prints the row word for word, overrides no answer, and changes neither the other
   envelopes and questions, nor which rows share an envelope, the quantities or the headcount.
-  Generated lists are planned with and without it, after each answer.
+  Generated lists are planned with and without it, after each answer. It's known to override an
+  answer in some cases, and then says that the answer wasn't used (bug 2 in REVIEWS.md).
 - That answers are followed, that just the impossible ones are refused, and that the headcount is
   right once no question is open. These are compared with a plain model
   ([src/model.tests](src/model.tests)) on generated lists of up to six rows, answered in any order.
