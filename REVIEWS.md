@@ -103,3 +103,121 @@ All were ready with no warning, apart from the village.
   `Village Rampur, Dist. Sitapur 261001` raise 44,850 questions, and hold every envelope.
 - **`--csv envelopes` puts an apostrophe before an address that starts with `+`, `-` or `@`**, as in
   `'@ Hotel Taj, Room 4`. That stops a spreadsheet from running it, but a mail merge may print it.
+
+## 2027-01-09, a second review, of commit b36f858
+The code is as it was for the review above, so I looked elsewhere, and number the bugs on from its
+seven. The wedding file, the usual row and "ready" are as they are there. I ran the built program on:
+- About 230 cases written by hand: a guest in three rows, shared surnames, names that are also
+  honorifics, families invited to different ceremonies, and lists or spellings that change between
+  two rounds of answers.
+- About 30 odd files: cut short, repeated, linked, piped, in UTF-16, with other line endings, and
+  its own sheets given back to it, and a full disk for its output. I found no bug there.
+- 200,000 random `guests` cells, and 8,000 pairs of small lists made from them, with random answers.
+  I only looked for panics there, and saw none.
+- Large input: a row of 300 names, 40,000 rows with no address, 20,000 guests who are in both lists,
+  and 2,000 at one office. The office was the slowest, at 3 seconds.
+
+### Bugs, worst first
+
+**8. A guest is given someone else's surname, which is printed, and merges two people.** Every named
+guest is to be on the envelope as a row has them (README.md), and two people are never to be taken
+for one by a surname or an address (rule 3). Each of these was ready, with no question asked.
+
+| First list | Second list | The right answer | What the program did |
+|-|-|-|-|
+| `Dr. Priya Kumari` | `Rahul & Priya Kumari` | He stays `Rahul` | `Dr. Priya Kumari & Rahul Kumari` |
+| `Dr. Simran Kaur` | `Gurdeep & Simran Kaur` | He stays `Gurdeep` | `Dr. Simran Kaur & Gurdeep Kaur` |
+| `Mr. Om Shah` | `Anil Rao & Sita, Om Shah` | Anil's partner stays `Sita` | `Mr. Om Shah, Anil Rao & Sita Shah` |
+| `Anil Rao & Sita, Om Shah & Priya` | `Sita Shah`, for the Sangeet | Ask if they're one Sita | One guest, on `Anil Rao, Sita Shah, Om Shah & Priya` |
+
+NOTES.md does have the Anil of "Anil & Sita Rao" printed as "Anil Rao". But no owner would post an
+envelope that gives a man a woman's `Kumari`, or Anil's wife the surname of the next couple.
+
+**9. A wife is printed and counted twice, when her husband is in three rows.** README.md says that
+"once two rows are known to share a guest, their other guests are asked about as usual". She isn't
+asked about, so the families can't put it right. Each envelope should be for two.
+- First list `Anil Rao and wife`, and the same at `4 Hill Road, Mumbai`. Second list `Anil Rao`.
+  Answer `same` about Anil, and the address `1`. It's ready as `Anil Rao and wife and wife`, with a
+  headcount of 3. With `& Sita Rao` for `and wife`, it's `Anil Rao & Sita Rao, Sita Rao`.
+- First list `Anil Rao`, and `A. Rao and wife`. Second list `Anil Rao & Sita Rao`, in Mumbai. Answer
+  `same` about all three men, the name `2` and the address `1`. It's ready as
+  `Anil Rao and wife & Sita Rao`, with a headcount of 3.
+
+**10. So is a wife who goes by her husband's name.** Each should ask whether the two women are one,
+and none does. The first two do ask if the first list is written as `Mr. & Mrs. Anil Rao`.
+- `Mr. Anil Rao & Mrs. Rao` with `Mr. Anil Rao and wife Sita` is ready, unasked, as
+  `Mr. Anil Rao, wife Sita & Mrs. Rao`, with a headcount of 3.
+- `Mr. Anil Rao & Mrs. Anil Rao` with `Mr. Anil Rao & Mrs. Sita Rao`, once he's answered `same`, is
+  ready as `Mr. Anil Rao & Mrs. Anil Rao, Mrs. Sita Rao`, with a headcount of 3.
+- `Mr. & Mrs. Anil Rao` with `Mrs. Anil Rao` in Mumbai only asks whether she's *Mr.* Anil Rao. After
+  `different`, it's ready with her on two envelopes.
+
+**11. A ceremony's headcount is less than its cards invite.** First list `Anil Rao and 2 kids`, for
+the Sangeet, and second `Anil Rao and 5 kids`. Answer the family `2`. It's ready as
+`Anil Rao and 5 kids`, with a Sangeet card that has no note, so six are invited to the Sangeet. The
+headcount should be 6, as "the largest is counted" (NOTES.md), or else the card should say whom it's
+for. It was exactly 3. So it was with `Anil Rao +2` and an `Anil Rao and family` answered as 6 more,
+where the card invites seven.
+
+**12. A husband's degree or rank is printed on his wife.** Honorifics are to be preserved as
+supplied (SPEC.md, rule 4). In each case she should be `Mrs. Anil Rao`.
+- `Dr. & Mrs. Anil Rao, Ph.D.` with `Prof. Dr. Anil Rao, Ph.D.` is ready, unasked, as
+  `Prof. Dr. Anil Rao, Ph.D. & Mrs. Anil Rao, Ph.D.`
+- `Mr. & Mrs. Anil Rao, IAS` with `Shri Anil Rao`, and the name answered `2`, is ready as
+  `Shri Anil Rao & Mrs. Anil Rao, IAS`, so only she is in the IAS.
+
+**13. An answer is lost, or passes to another guest, when something else is edited.** The rows that
+were asked about aren't reworded in any of these.
+- First list `Anil Rao`, second `Anil Rao` in Mumbai. Answer `same`, and the address `1`. Then add
+  `Anil Rao & Sita Rao`, in Mumbai, to the end of the first list, and run with `--trust-addresses`.
+  The answer should stand (rule 13). It's ready with Anil on two envelopes, and only says on
+  standard error that the answers weren't used. Without the option, it asks again.
+- First list `Anil Rao`, second `Mr. Anil Rao` at `12 MG Rd, Pune`. Answer `different`, `together`
+  and the address `1`, for a father and son. Then add `spelling: Road, Rd` to the wedding file. They
+  should stay two, or the answer be refused (NOTES.md), as it is after `apart`. It's ready with one
+  guest, `Mr. Anil Rao`, and again only says so on standard error.
+- First list `Mr. Shah` for the Sangeet, and another `Mr. Shah`. Second list `Mr. Om Shah`, for the
+  Reception. Answer that the two are `different`, that the first is the `same` as Om, and `apart`.
+  Then swap the first list's rows, as sorting it would. Om should keep the Sangeet. It's ready, with
+  no warning, and the other man has it. README.md's "keep the lists in the same order" may be meant
+  to cover this one, but reads as being about the two files.
+
+**14. A name that's spelled like an honorific is refused, dropped or added to.** NOTES.md says that
+initials needn't have dots, and are "any two letters but Om". Each of these is an ordinary name.
+- `Mr. MS Rao`, `Mr. KM Nair`, `Smt. Sree Lakshmi Nair` and `Mr. & Mrs. Sardar Singh` are refused,
+  as having "two people's honorifics". `Mr. Pandit` is refused, as needing a name.
+- `Mr. & Mrs. MS Rao` with `Mrs. Sita Rao`, answered `same` and the name `2`, is ready as
+  `Mr. Rao & Mrs. Sita Rao`. He should keep his initials, as `Mr. AK Rao` does.
+- `Dr. MS Rao` in both lists, in Pune and in Mumbai, is ready with two envelopes. It should ask, as
+  it does about `Dr. M.S. Rao`. Nor does it ask about `Mr. Suresh Babu`.
+- `Selvi & Murugan Pillai` with `Mr. Murugan Pillai` is ready, unasked, as
+  `Selvi Murugan Pillai & Mr. Murugan Pillai`. Neither list calls her that.
+
+**15. "Family of" a couple is cut in two, and one of them becomes a guest.** README.md reads
+`Family of Late Shri Anil Rao` as a family with nobody named, and these should be read in the same
+way, or refused. This is close to bug 4, but it also scrambles the envelope.
+- `Family of Late Mr. & Mrs. Anil Rao` counts 2 to 5, and not 1 to 4. With `Ravi Rao`, answered
+  `together`, it's ready as `Mrs. Anil Rao & Ravi Rao & Family of Late Mr.`
+- `Parents of Anil & Sita Rao` with `Anil & Sita Rao` is ready, unasked, as
+  `Anil & Sita Rao & Parents of Anil`.
+- `Mr. Anil Rao's parents` counts 2 to 5 as well, and raises questions about a guest who is called
+  `Mr. Anil Rao's`.
+
+**16. "w/o kids" invites the kids.** `Mr. & Mrs. Anil Rao (w/o children)` is two guests, or should
+be refused as "without" is (NOTES.md). It was ready with a headcount of 3 to 6.
+
+### For the owner to decide
+All were ready with no warning, apart from the short address.
+- **A note passes for an address to post to.** README.md names this gap, but `same as above`,
+  `address not known` and `T.B.D.` are common in a list, and each is printed as the address.
+- **A note can win over a real address.** After `same`, `12 MG Road, Pune (old address, do not post)`
+  replaces `12 MG Road, Pune`. Of two short addresses, the longer is kept, so the families are shown
+  `by hand, through Sita`, and can't choose `Rampur, Sitapur`.
+- **Any number after a comma is that many guests.** `Anil Rao, 45` counts 46, and a stray PIN code in
+  `Anil Rao, 411038` counts 411,039.
+- **An answer may be less than the row's own number.** `Anil Rao and 2 kids and family`, with the
+  size answered `0`, prints the kids and counts 1.
+- **A guest whose surname is only implied may get two envelopes.** `Ravi Rao` in Mumbai
+  isn't asked about beside `Mr. Ravi & Mrs. Priya Rao`, or `Anil Rao with sons Ravi and Raj`, in
+  Pune. He is beside `Ravi & Priya Rao`.
+- **A hyphen without spaces hides a family.** `Shri Anil Rao-saparivar` counts exactly 1.
