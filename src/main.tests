@@ -1268,3 +1268,38 @@ test "the sheet of questions leaves out what --prefer settles" with scenarios {
     options: options,
   )
 }
+
+test "a guest with a remark is added to a preferred row" with scenarios {
+  first = row("Mr. Om Shah and family")
+  second = row("Priya Shah (sister's friend)")
+  answered = "household-6cb5fbf6ad,together\nsize-8b2bfb3999,2\n"
+  stdout = """
+    READY TO PRINT
+
+    ENVELOPES: 1
+
+    1. Mr. Om Shah & Priya Shah (sister's friend) and family
+       12 MG Road, Pune
+       Cards: Wedding
+       From: a.csv row 2, b.csv row 2
+
+    CEREMONY      INSERT CARDS  HEADCOUNT
+    Sangeet                  0          0
+    Wedding                  1          4
+    Any ceremony                        4
+
+    """
+  expect_run(
+    first,
+    second,
+    CommandResult { exit_code: 0, stdout },
+    answered,
+    options: "--prefer first",
+  )
+}
+
+test "neighbours with the same remark aren't merged" {
+  made =
+    helpers.planned(row("Priya Shah (son's class teacher)"), row("Om Das (son's class teacher)"))
+  expect made.envelopes.size == 2 and made.everyone.describe() == "2"
+}
