@@ -440,3 +440,79 @@ test "a word before any other phrase is the family's name, and some words are ne
   )
   expect people("Om Das, {family}") == ["Om Das=om das"]
 }
+
+// Rows that end with a guest.
+table Remarked | text: Str {
+  full         | "Priya Shah"
+  given        | "Priya"
+  titled       | "Dr. Priya Shah"
+  lettered     | "Priya Shah, IAS"
+  couple       | "Mr. & Mrs. Om Shah"
+  sharing      | "Rahul & Priya Shah"
+  described    | "Anil Rao and his neighbour Priya Shah"
+  introduced   | "Anil Rao with sons Ravi and Raj"
+}
+
+table Around | opening: Str | closing: Str {
+  round      | " ("         | ")"
+  tight      | "("          | ")"
+  square     | " ["         | "]"
+  hyphen     | " - "        | ""
+  dash       | "—"          | ""
+}
+
+table Aside | text: Str {
+  family    | "family"
+  several   | "cousins"
+  owner     | "sister's"
+  owners    | "parents'"
+  one       | "friend"
+  unknown   | "teacher"
+  name      | "Ravi"
+  title     | "Dr."
+  filler    | "her"
+  qualifier | "elder"
+  from      | "from"
+  of        | "of"
+  with_all  | "sah parivar"
+  joiner    | "with"
+}
+
+test "no remark takes away a guest who is named before it" (
+  guests: Remarked,
+  around: Around,
+  drawn: (Aside, List<Aside>),
+) {
+  remark = ([drawn.0] + drawn.1.first_items(3)).map(word => word.text).join(" ")
+  party = read("{guests.text}{around.opening}{remark}{around.closing}") catch Mistake(_) { return }
+  for at, guest in read(guests.text).people {
+    expect party.people.get(at) is some(person) and person.text.starts_with(guest.text)
+  }
+}
+
+// Whom a row invites, whatever else it says of them.
+fn invited(text: Str) -> (List<List<Text>>, Bool) {
+  party = read(text)
+  (party.people.map(person => person.own_words), party.family is not none)
+}
+
+table Whose | text: Str {
+  father    | "father's"
+  sister    | "sister's"
+  son       | "elder son’s"
+  friend    | "Anil's friend's"
+  in_law    | "in-law's"
+  parents   | "parents'"
+  capitals  | "COUSIN'S"
+}
+
+test "a remark about whose friend a guest is changes nobody's invitation" (
+  guests: Remarked,
+  around: Around,
+  whose: Whose,
+) {
+  what = each("friend", "class teacher", "side", "friend from Pune", "friend's mother")
+  rest = each("", " and family", " sah parivar", "; Mr. Vijay Das")
+  remark = "{around.opening}{whose.text} {what}{around.closing}"
+  expect invited("{guests.text}{remark}{rest}") == invited("{guests.text}{rest}")
+}
