@@ -25,6 +25,7 @@
     addresses.
 14. `--prefer` never changes which rows share an envelope, the card quantities or the headcount.
 15. `--prefer` never overrides an answer.
+16. A remark in brackets never takes away the guest who is named before it.
 
 ## Other rules
 - A full name has two words that aren't initials, honorifics or the likes of "his", "elder",
@@ -65,6 +66,9 @@
   parivar", unless it's the likes of "all" or "also". Before any other word for several people, a
   single word is the family's own name, as in "Sita parivar". So is anything after one that opens
   its row, as in "Sharma family Pune" and "Kids Ravi".
+- What comes before a remark, in brackets or after a dash, is a guest even if it's one word. So
+  "Sharma (family)" is a guest and a family. A remark with a word such as "sister's" or "parents'"
+  ends the guest's name, and a given name before it borrows no surname.
 - A name without an honorific after "his" or "the" is the family's name too, as in "the Anil Rao
   family" and "his neighbour Priya Shah sah parivar". In "his neighbour priya - children Ravi",
   she's a description, and isn't counted. Supplying "neighbour" as a `companion` makes her a guest.

@@ -1,4 +1,5 @@
 // Finds the name in a guest's wording, and the words of it that tell them from others in the house.
+import ./asides
 import ./splitting
 import ./wedding { Wedding }
 import ./words { Word }
@@ -81,7 +82,7 @@ fn is_common(key: Text, is_last: Bool, wedding: Wedding) -> Bool {
 
 // Leaves out the words that their place shows not to be a name, whether they're known or not.
 fn without_description(text: Str, wedding: Wedding) -> List<Word> {
-  var found = wedding.split_name(text)
+  var found = wedding.split_name(asides.before_whose(text))
   found.truncate(splitting.find_relation(text, found, wedding) else found.size)
   remark =
     found.find_where(word => splitting.remarks.has(word.key) and not is_cut_short(text, word))

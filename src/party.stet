@@ -169,7 +169,7 @@ fn Reading.add_names(edit self, part: Part, wedding: Wedding) {
     fail Mistake { message: "\"{part.text}\" has a number in it; for more people, write \"+2\"" }
   }
 
-  (start, end) = splitting.find_family_phrase(keys, wedding) else {
+  (start, end) = splitting.find_family_phrase(part.text, found, wedding) else {
     person = read_person(part, wedding)
     if @last_unnamed.take() is some(before) and not names.is_of_a_relative(part.text, wedding) {
       unclear.refuse_name_after(before, part, person)
@@ -182,10 +182,16 @@ fn Reading.add_names(edit self, part: Part, wedding: Wedding) {
   has_guest = start >= 2 and (end == keys.size or wedding.honorifics.has(keys[0]))
   is_introduced = start >= 1 and splitting.is_introduction(part.joiner)
   is_titled = splitting.is_titled_guest(keys[..start], wedding)
-  if is_titled
+  guest_end: Int? = if is_titled
       or splitting.is_guest_with_family(keys, start)
       or ((has_guest or is_introduced) and not splitting.fillers.has(keys[0])) {
-    written = part.text[..found[start].start].trim_end().trim_suffix("(").trim_end()
+    found[start].start
+  } else {
+    splitting.remark_after_guest(part.text, found, start)
+  }
+
+  if guest_end is some(at) {
+    written = part.text[..at].trim_end().trim_suffix("(").trim_end()
     @add_part(Part { ..part, text: written }, wedding)
     @add_family("", part.text[written.size..])
   } else {

@@ -486,7 +486,9 @@ test "no remark takes away a guest who is named before it" (
   remark = ([drawn.0] + drawn.1.first_items(3)).map(word => word.text).join(" ")
   party = read("{guests.text}{around.opening}{remark}{around.closing}") catch Mistake(_) { return }
   for at, guest in read(guests.text).people {
-    expect party.people.get(at) is some(person) and person.text.starts_with(guest.text)
+    // After a comma, "IAS (teacher)" is one more guest, as any unknown word there is.
+    expect party.people.get(at) is some(person)
+      and person.text.starts_with(guest.text.trim_suffix(", IAS"))
   }
 }
 
@@ -506,13 +508,26 @@ table Whose | text: Str {
   capitals  | "COUSIN'S"
 }
 
+test "a remark can still add a family, or lead to names" {
+  text =
+    each(" (with sister's family)", " (sister's family)", " and brother's wife", " - sons' kids")
+  expect invited("Priya Shah{text}") == ([["priya", "shah"]], true)
+  expect invited("Priya (friends from Pune)") == ([["priya"]], true)
+  expect invited("Om Das and family - son's class teacher") == ([["om", "das"]], true)
+  expect invited("Priya (children Ravi and Raj)") == ([["priya"], ["ravi"], ["raj"]], false)
+  expect read("Om Das and his neighbour priya (children Ravi)").people.size == 3
+}
+
 test "a remark about whose friend a guest is changes nobody's invitation" (
   guests: Remarked,
   around: Around,
   whose: Whose,
 ) {
   what = each("friend", "class teacher", "side", "friend from Pune", "friend's mother")
-  rest = each("", " and family", " sah parivar", "; Mr. Vijay Das")
+  rest = each("", " and family", " sah parivar", "; Mr. Das")
+
+  // Even with no remark, "his neighbour Priya Shah sah parivar" is a family's name.
+  if guests is :described and rest == " sah parivar" { return }
   remark = "{around.opening}{whose.text} {what}{around.closing}"
   expect invited("{guests.text}{remark}{rest}") == invited("{guests.text}{rest}")
 }

@@ -1,4 +1,5 @@
 // Splits a row's wording into its parts, and knows the words that come between names.
+import ./asides
 import ./problems { Mistake }
 import ./wedding { Wedding }
 import ./words { Word }
@@ -119,9 +120,9 @@ fn is_relative(text: Str) -> Bool { words.keys(text).any(key => relatives.has(ke
 // Says whether a text is only the end of a name, as "I.A.S.", "Jr." and "IAS sah parivar" are.
 fn ends_a_name(text: Str, wedding: Wedding) -> Bool {
   found = words.split(text)
-  family = find_family_phrase(found.map(word => word.key), wedding)
-  ending =
-    wedding.split_name(if family is some((start, _)) { text[..found[start].start] } else { text })
+  family = find_family_phrase(text, found, wedding)
+  name = if family is some((start, _)) { text[..found[start].start] } else { text }
+  ending = wedding.split_name(asides.before_whose(name))
   not ending.is_empty() and ending.all(word => wedding.follows_a_name(word.key))
 }
 
@@ -130,20 +131,26 @@ fn ends_a_name(text: Str, wedding: Wedding) -> Bool {
 fn split_off_names(part: Part, is_first: Bool, wedding: Wedding) -> (List<Part>, Part)? {
   found = wedding.split_name(part.text)
   keys = found.map(word => word.key)
-  (start, end) = try find_family_phrase(keys, wedding)
+  (start, end) = try find_family_phrase(part.text, found, wedding)
   first = if keys.get(end) is some(next) and words_for_including.has(next) { end + 1 } else { end }
   if not can_be_introduced(keys[first..], wedding) or keys.any(key => words.is_number(key)) {
     return none
   }
 
-  // Nobody is introduced by "family, c/o Om Das".
-  if find_relation(part.text, found[first..], wedding) == 0 { return none }
+  // Nobody is introduced by "family, c/o Om Das", or by "family - son's class teacher".
+  if find_relation(part.text, found[first..], wedding) == 0 or says_whose(part.text, found, first) {
+    return none
+  }
 
   // A row such as "Sharma family Pune" has no guest to introduce anyone.
   is_with_family = is_guest_with_family(keys, start)
+  remark = remark_after_guest(part.text, found, start)
   has_guest = (start == 1 and is_with_family)
+    or (remark is some(at) and part.text[at] is '(' | '[' | '{')
     or (start > 0 and (not only_describes(keys[0]) or is_titled_guest(keys[..start], wedding)))
-  if is_first and first == end and not (is_with_family or (has_guest and start >= 2)) {
+  if is_first
+      and first == end
+      and not (is_with_family or (has_guest and (start >= 2 or remark is not none))) {
     return none
   }
 
@@ -166,6 +173,19 @@ fn split_off_names(part: Part, is_first: Bool, wedding: Wedding) -> (List<Part>,
 
   guest = part.text[..found[start].start].trim_end().trim_suffix("(").trim_suffix("-").trim_end()
   ([Part { ..part, text: guest }], Part { joiner: part.text[guest.size..from], text: names })
+}
+
+// Says whether the words from `from` on start as the remark in "Om Das - elder son's teacher" does.
+fn says_whose(text: Str, found: [Word], from: Int) -> Bool {
+  found[from..].find_where(word => not only_describes(word.key)) is some(at)
+    and asides.says_whose(text, found, from + at)
+}
+
+// If the word `at` is in a remark that follows a guest, returns the offset where that opens.
+pub fn remark_after_guest(text: Str, found: [Word], at: Int) -> Int? {
+  opening = try asides.opening(text, found, at)
+  before = found.filter(word => word.start < opening)
+  if before.all(word => fillers.has(word.key) or remarks.has(word.key)) { none } else { opening }
 }
 
 pub fn only_describes(key: Text) -> Bool { fillers.has(key) or qualifiers.has(key) }
@@ -267,7 +287,7 @@ pub fn refuse_names_in_brackets(text: Str, wedding: Wedding) {
     if byte is not '(' | '[' | '{' { continue }
     before = split_parts(text[..at], wedding)
     last = before.last() else continue
-    if find_family_phrase(words.keys(last.text), wedding) is none { continue }
+    if find_family_phrase(last.text, words.split(last.text), wedding) is none { continue }
     rest = text[at + 1..]
     inside = rest[..(rest.bytes.find_in(ascii_set(")]}")) else rest.size)]
     if split_at_joiners(inside, wedding)
@@ -280,11 +300,17 @@ pub fn refuse_names_in_brackets(text: Str, wedding: Wedding) {
   }
 }
 
-// Returns the start and end of the first words for several people, such as "family friends".
-pub fn find_family_phrase(keys: [Text], wedding: Wedding) -> (Int, Int)? {
+// Returns the start and end of the first words for several people, such as "family friends". The
+// remark "(sister's family)" has two of them, but "(sister's friend)" has none.
+pub fn find_family_phrase(text: Str, found: [Word], wedding: Wedding) -> (Int, Int)? {
+  keys = found.map(word => word.key)
   for start in 0..keys.size {
-    var end = start
-    while family_phrase_size(keys[end..], wedding) is some(size) { end += size }
+    var end = start, next = start
+    while family_phrase_size(keys[next..], wedding) is some(size) {
+      next += size
+      if not asides.says_whose(text, found, next - 1) { end = next }
+    }
+
     if end > start { return (start, end) }
   }
 
