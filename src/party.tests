@@ -531,3 +531,30 @@ test "a remark about whose friend a guest is changes nobody's invitation" (
   remark = "{around.opening}{whose.text} {what}{around.closing}"
   expect invited("{guests.text}{remark}{rest}") == invited("{guests.text}{rest}")
 }
+
+const words_for_family: List<Text> = [
+  "family", "Fly.", "Parivar", "pariwar", "sah parivar", "saparivar", "sahkutumb", "परिवार",
+  "सपरिवार",
+]
+
+test "after a guest, \"family\" and a word that may only describe them are refused" (
+  guests: Remarked,
+  around: Around,
+) {
+  phrase = "{each(words_for_family)}{each(" ", " - ", ": ")}"
+  next = each("friend", "friend's son", "friend of Om", "doctor", "Jaipur", "Ravi and Raj", "पुणे")
+  for text in [
+    "{guests.text} and {phrase}{next}",
+    "{guests.text}{around.opening}{phrase}{next}{around.closing}",
+  ] {
+    expect read(text) fails Mistake { .. }
+  }
+}
+
+test "a known word after \"family\" leaves it a family, and so does any if no guest comes before" {
+  phrase = each(words_for_family)
+  known = each("from Pune", "friends", "too", "c/o Om Das", "- sister's friends", "& kids")
+  expect invited("Anil Rao and {phrase} {known}") == ([["anil", "rao"]], true)
+  opening = each("Sharma family", "The Anil Rao family", "Sharma parivar", "Family")
+  expect invited("{opening} {each("Pune", "friend")}") == ([], true)
+}
