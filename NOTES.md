@@ -62,6 +62,9 @@
   unknown word is a name. So is one before it, apart from the likes of "two" and "twin". With
   "including" or an accepted comma before the names, the family stays as well. A number in digits,
   as in "2 sons Ravi and Raj", is refused.
+- After a guest, "family" or "parivar" can't come directly before such a name, even with a dash or a
+  colon between them. It can before an honorific, unless that's in a remark and has no name, as in
+  "(family pandit)". "And family - sister's friend" is a family and a remark.
 - Even one word is a guest before a built-in phrase that means "with family", as in "Raj sah
   parivar", unless it's the likes of "all" or "also". Before any other word for several people, a
   single word is the family's own name, as in "Sita parivar". So is anything after one that opens

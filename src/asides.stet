@@ -27,7 +27,7 @@ pub fn says_whose(text: Str, found: [Word], at: Int) -> Bool {
   is_possessive(text, found[at]) and opening(text, found, at) is not none
 }
 
-fn is_possessive(text: Str, word: Word) -> Bool {
+pub fn is_possessive(text: Str, word: Word) -> Bool {
   word.key.ends_with("s") and ["'", "’"].any(mark => {
     text[word.start..word.end].trim_suffix("s").trim_suffix("S").ends_with(mark)
       or text[word.end..].starts_with(mark)

@@ -1307,13 +1307,13 @@ test "neighbours with the same remark aren't merged" {
 test "a \"family friend\" is refused" with scenarios {
   first = row("Anil Rao (family friend)")
   second = row("Om Das", elsewhere)
-  stderr = "envelopes: a.csv: row 2: it isn't clear whom \"family friend\" invites; put & before any more guests, or else move the remark to a column \"notes\"\n"
+  stderr = "envelopes: a.csv: row 2: it isn't clear whether \"friend\" is a guest after \"family\"; put & before it if so, or else move the remark to a column \"notes\"\n"
   expect_run(first, second, CommandResult { exit_code: 2, stderr })
 }
 
 test "a town directly after \"sah parivar\" is refused" with scenarios {
   first = row("Om Das", elsewhere)
   second = row("Anil Rao sah parivar Pune")
-  stderr = "envelopes: b.csv: row 2: it isn't clear whom \"parivar Pune\" invites; put & before any more guests, or else move the remark to a column \"notes\"\n"
+  stderr = "envelopes: b.csv: row 2: it isn't clear whether \"Pune\" is a guest after \"parivar\"; put & before it if so, or else move the remark to a column \"notes\"\n"
   expect_run(first, second, CommandResult { exit_code: 2, stderr })
 }

@@ -60,8 +60,8 @@ pub fn parse(text: Str, wedding: Wedding) -> Party {
 fn read_row(text: Str, wedding: Wedding) -> Reading {
   splitting.refuse_names_in_brackets(text, wedding)
   unclear.refuse_negation(text)
-  var reading = Reading {}
-  for part in splitting.split_parts(text, wedding) { reading.add_part(part, wedding) }
+  refuse_word_after_family(text, wedding)
+  var reading = read_parts(text, wedding)
   if reading.people.is_empty() and reading.phrases.is_empty() {
     fail Mistake { message: "nobody is named" }
   }
@@ -72,6 +72,31 @@ fn read_row(text: Str, wedding: Wedding) -> Reading {
   find_relatives(edit reading.people, wedding)
   name_companions(edit reading.people)
   reading
+}
+
+fn read_parts(text: Str, wedding: Wedding) -> Reading {
+  var reading = Reading {}
+  for part in splitting.split_parts(text, wedding) { reading.add_part(part, wedding) }
+  reading
+}
+
+// Refuses "Anil Rao (family friend)" and "Anil Rao and family Jaipur". "Sharma family Pune" has no
+// guest, so it's only a family's name.
+fn refuse_word_after_family(text: Str, wedding: Wedding) {
+  found = words.split(text)
+  keys = found.map(word => word.key)
+  for at in 1..found.size {
+    if not splitting.ends_with_family(keys[..at]) { continue }
+    if not splitting.is_unclear_after_family(text, found, at, wedding) { continue }
+
+    // "The family" can't be read by itself.
+    (family, word) = (found[at - 1], found[at])
+    opens_the_row = wedding.family_phrases.has(split_count(keys[..at], wedding).1)
+    if opens_the_row or read_parts(text[..family.end], wedding).people.is_empty() { continue }
+    fail Mistake {
+      message: "it isn't clear whether \"{text[word.start..word.end]}\" is a guest after \"{text[family.start..family.end]}\"; put & before it if so, or else move the remark to a column \"notes\"",
+    }
+  }
 }
 
 // Puts a row's family phrases together, and says none of them twice.

@@ -102,7 +102,7 @@ test "a word for several people only introduces the names that follow it" {
     "Mr. Anil Rao with twin sons Ravi and Raj",
     "Mr. Anil Rao with grown up sons Ravi and Raj",
     "Mr. Anil Rao (children Ravi, Raj)",
-    "Mr. Anil Rao sah parivar Ravi aur Raj",
+    "Mr. Anil Rao aur sons Ravi aur Raj",
     "Mr. Anil Rao with family friends Ravi and Raj",
     "Mr. Anil Rao with sons Ravi friends Raj",
   )
@@ -424,8 +424,12 @@ test "a phrase that means \"with family\" invites the same people as \"and famil
   rest = each("", " from Pune", " & Vijay Shah", " including Ravi", " - Ravi and Karan")
   (text, usual) = ("{guests} {phrase}{rest}", "{guests} and family{rest}")
 
-  // A bracket keeps the family apart from the names after it.
-  if phrase.starts_with("(") and rest.starts_with(" -") { return }
+  if rest.starts_with(" -") {
+    // A bracket keeps the family apart from the names after it.
+    if not phrase.starts_with("(") { expect read(each(text, usual)) fails Mistake { .. } }
+    return
+  }
+
   expect people(text) == people(usual)
   expect (read(text).family is none) == (read(usual).family is none)
 }
@@ -543,6 +547,7 @@ test "after a guest, \"family\" and a word that may only describe them are refus
 ) {
   phrase = "{each(words_for_family)}{each(" ", " - ", ": ")}"
   next = each("friend", "friend's son", "friend of Om", "doctor", "Jaipur", "Ravi and Raj", "पुणे")
+  if phrase.ends_with(" - ") and next == "friend's son" { return }  // That's a remark of its own.
   for text in [
     "{guests.text} and {phrase}{next}",
     "{guests.text}{around.opening}{phrase}{next}{around.closing}",
@@ -551,10 +556,17 @@ test "after a guest, \"family\" and a word that may only describe them are refus
   }
 }
 
+test "so is a \"family\" with only an honorific, in a remark" {
+  expect read(
+    "Anil Rao {each("(family pandit)", "- family Advocate", "(family Dr.) & Om Das")}"
+  ) fails Mistake { .. }
+  expect read("Anil Rao (family Dr. Om Das)").people.size == 2
+}
+
 test "a known word after \"family\" leaves it a family, and so does any if no guest comes before" {
   phrase = each(words_for_family)
   known = each("from Pune", "friends", "too", "c/o Om Das", "- sister's friends", "& kids")
   expect invited("Anil Rao and {phrase} {known}") == ([["anil", "rao"]], true)
-  opening = each("Sharma family", "The Anil Rao family", "Sharma parivar", "Family")
+  opening = each("Sharma family", "The Anil Rao family", "Sharma parivar", "Family", "The family")
   expect invited("{opening} {each("Pune", "friend")}") == ([], true)
 }

@@ -522,14 +522,19 @@ table Lead  | text: Str              | has_family: Bool {
 
 const relatives: List<Text> = ["Ravi Rao", "Chi. Mohan Rao", "Karan Rao", "Dr. Meena Shah"]
 
+// That's refused, unless the name starts with an honorific.
+fn has_name_after_parivar(leads: [Lead]) -> Bool {
+  any at, lead in leads { lead is :parivar and not relatives[at].has('.') }
+}
+
 test "everyone whom a row names is a guest, whatever leads up to their name" (drawn: List<Lead>) {
   leads = drawn.first_items(relatives.size)
   names = relatives[..leads.size]
   text = "Mr. Anil Rao" + List.filled_by(leads.size, at => "{leads[at].text}{names[at]}").join("")
   family = if leads.any(lead => lead.has_family) { (1, 4) } else { (0, 0) }
 
-  // None of them has a man's or a woman's honorific, which that comma needs.
-  if leads.has(:unclear) {
+  // None of them has a man's or a woman's honorific, which the comma of `unclear` needs.
+  if leads.has(:unclear) or has_name_after_parivar(leads) {
     expect planned(row(text), "") fails Problems { .. }
     return
   }
@@ -548,6 +553,7 @@ test "an answer changes just its own name in a preferred row, whatever leads up 
   // A family between the names moves to the end, so those leads are left out.
   leads = drawn.filter(lead => not lead.has_family).first_items(relatives.size).list()
   rest = List.filled_by(leads.size, at => "{leads[at].text}{relatives[at]}").join("")
+  if has_name_after_parivar(leads) { return }
 
   // The row with the most people is the first choice, and the families choose the other.
   made = preferring(:first, row("Mr. Anil Rao{rest}"), row("Shri Anil Rao"), ["2"])

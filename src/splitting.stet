@@ -43,6 +43,8 @@ const with_family_phrases: List<List<Text>> = [
   "सह परिवार", "सहपरिवार", "सहकुटुंब",
 ].map(phrase => words.keys(phrase))
 
+const words_for_family: List<Text> = words.keys("family fly parivar pariwar परिवार")
+
 // Returns the same words for " and family" as for " with their family".
 pub fn essential_words(text: Str) -> List<Text> {
   words.keys(text)
@@ -160,7 +162,7 @@ fn split_off_names(part: Part, is_first: Bool, wedding: Wedding) -> (List<Part>,
 
   // Names that don't follow directly, as in "family including Ravi", leave the family as it is.
   gap = part.text[found[end - 1].end..from]
-  if not gap.char_list().all(c => c is ' ' | ':' | '-' | '–' | '—') {
+  if not is_direct(gap) {
     to = if first > end { found[end].start } else { from }
     family = Part { ..part, text: part.text[..to].trim_chars(ascii_set(" /")) }
     return ([family], Part { joiner: ", ", text: names, is_included: true })
@@ -173,6 +175,38 @@ fn split_off_names(part: Part, is_first: Bool, wedding: Wedding) -> (List<Part>,
 
   guest = part.text[..found[start].start].trim_end().trim_suffix("(").trim_suffix("-").trim_end()
   ([Part { ..part, text: guest }], Part { joiner: part.text[guest.size..from], text: names })
+}
+
+// Says whether one word directly follows another, with this between them.
+fn is_direct(gap: Str) -> Bool { gap.char_list().all(c => c is ' ' | ':' | '-' | '–' | '—') }
+
+// Says whether the last of these words is "family", or ends a phrase that means "with family".
+pub fn ends_with_family(keys: [Text]) -> Bool {
+  (keys.last() is some(last) and words_for_family.has(last))
+    or with_family_phrases.any(phrase => keys.ends_with(phrase))
+}
+
+// Says whether the word `at`, which comes after "family", may either be a guest or describe one.
+pub fn is_unclear_after_family(text: Str, found: [Word], at: Int, wedding: Wedding) -> Bool {
+  (before, word) = (found[at - 1], found[at])
+  gap = text[before.end..word.start].trim_prefix(if before.key == "fly" { "." } else { "" })
+  if not is_direct(gap) or find_joiners(text).any(((start, _)) => start == word.start) {
+    return false
+  }
+
+  // After a dash, "sister's friend" is a remark of its own.
+  if asides.is_possessive(text, word) { return gap.trim() is "" | ":" }
+  if wedding.companions.has(word.key) { return true }
+
+  // The honorific in "(family pandit)" has no name to go with.
+  if wedding.honorifics.has(word.key) or wedding.suffixes.has(word.key) {
+    rest = words.keys(text[word.start..].cut(')').0)
+    return asides.opening(text, found, at) is not none and not has_name(rest, wedding)
+  }
+
+  has_name([word.key], wedding)
+    and not words_for_including.has(word.key)
+    and find_relation(text, found[at..], wedding) != 0
 }
 
 // Says whether the words from `from` on start as the remark in "Om Das - elder son's teacher" does.
