@@ -1317,3 +1317,66 @@ test "a town directly after \"sah parivar\" is refused" with scenarios {
   stderr = "envelopes: b.csv: row 2: it isn't clear whether \"Pune\" is a guest after \"parivar\"; put & before it if so, or else move the remark to a column \"notes\"\n"
   expect_run(first, second, CommandResult { exit_code: 2, stderr })
 }
+
+test "a man isn't given a woman's \"Kumari\"" with scenarios {
+  first = row("Dr. Priya Kumari") + row("Dr. Sita Rao", elsewhere)
+  second = row("Rahul & Priya Kumari") + row("Anil & Sita Rao", elsewhere)
+  stdout = """
+    READY TO PRINT
+
+    ENVELOPES: 2
+
+    1. Dr. Priya Kumari & Rahul
+       12 MG Road, Pune
+       Cards: Wedding
+       From: a.csv row 2, b.csv row 2
+
+    2. Dr. Sita Rao & Anil Rao
+       7 Park Street, Kolkata
+       Cards: Wedding
+       From: a.csv row 3, b.csv row 3
+
+    CEREMONY      INSERT CARDS  HEADCOUNT
+    Sangeet                  0          0
+    Wedding                  2          4
+    Any ceremony                        4
+
+    """
+  expect_run(first, second, CommandResult { exit_code: 0, stdout })
+}
+
+test "a wife isn't given the next couple's surname" with scenarios {
+  first = row("Anil Rao & Sita, Om Shah & Priya")
+  second = row("Sita Shah", home, "Sangeet")
+  stdout = """
+    DRAFT: 2 envelopes on hold, for 1 question
+
+    ENVELOPES: 2
+
+    1. Anil Rao & Sita, Om Shah & Priya
+       12 MG Road, Pune
+       Cards: Wedding
+       From: a.csv row 2
+       On hold for: person-186625832b
+
+    2. Sita Shah
+       12 MG Road, Pune
+       Cards: Sangeet
+       From: b.csv row 2
+       On hold for: person-186625832b
+
+    CEREMONY      INSERT CARDS  HEADCOUNT
+    Sangeet                  1          1
+    Wedding                  1          4
+    Any ceremony                   4 to 5
+
+    TO SETTLE BEFORE PRINTING: 1
+
+    person-186625832b
+       Is Sita in "Anil Rao & Sita, Om Shah & Priya" (a.csv row 2; 12 MG Road, Pune) the same person as "Sita Shah" (b.csv row 2; 12 MG Road, Pune)?
+       - same: one guest, with the invitations from both rows
+       - different: two guests
+
+    """
+  expect_run(first, second, CommandResult { exit_code: 1, stdout })
+}
