@@ -570,3 +570,33 @@ test "a known word after \"family\" leaves it a family, and so does any if no gu
   opening = each("Sharma family", "The Anil Rao family", "Sharma parivar", "Family", "The family")
   expect invited("{opening} {each("Pune", "friend")}") == ([], true)
 }
+
+// The ways to list some people who belong together, and the name that each of them has.
+table Group | text: Str                         | names: Str {
+  one       | "Om Shah"                         | "om shah"
+  sharing   | "Anil & Sita Rao"                 | "anil rao,sita rao"
+  three     | "Raj, Ravi and Mr. Amit Das"      | "raj das,ravi das,amit das"
+  sign      | "Vijay Jain & Gita"               | "vijay jain,gita"
+  word      | "Dr. Mohan Pai, and Rita"         | "mohan pai,rita"
+  hindi     | "अनिल राव एवं सीता"                | "अनिल राव,सीता"
+  sons      | "Ajay Sen and sons Dev & Ved Sen" | "ajay sen,dev sen,ved sen"
+  kumari    | "Rahul & Priya Kumari"            | "rahul,priya kumari"
+  kaur      | "Gurdeep, Simran KAUR"            | "gurdeep,simran kaur"
+  devi      | "Ramu and Smt. Kamla Devi ji"     | "ramu,kamla devi"
+  begum     | "Salim & Noor Begum"              | "salim,noor begum"
+  bai       | "Ganesh, Kishan & Tara Bai"       | "ganesh,kishan,tara bai"
+  in_hindi  | "राहुल और प्रिया कुमारी"             | "राहुल,प्रिया कुमारी"
+  middle    | "Arun & Meena Kumari Singh"       | "arun singh,meena kumari singh"
+}
+
+test "every guest has their own surname or none, whoever else is in the row" (drawn: List<Group>) {
+  groups = [Group.one] + drawn.first_items(4).list()
+  party = read(groups.map(group => "{group.text}").join(each(", ", "; ")))
+  expect party.people.map(person => person.name.join(" ")).join(",")
+    == groups.map(group => "{group.names}").join(",")
+}
+
+test "a woman's last name isn't lent in a supplied spelling either" {
+  known = wedding.parse("ceremony: Wedding\nspelling: {each("Kour, Kaur", "Kaur, Kour")}")
+  expect parse("Gurdeep & Simran {each("Kaur", "Kour")}", known).people[0].name == ["gurdeep"]
+}
