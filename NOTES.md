@@ -83,6 +83,8 @@
 - On an envelope made from several rows, names come in the order in which they first appear. But
   "and wife", "& Mrs." and "son Ravi" come right after the guest whom they follow in their own row,
   and the Anil of "Anil & Sita Rao" is printed as "Anil Rao" unless the next name is a Rao too.
+- The "and" that keeps a lone name from borrowing a surname may be "aur", "एवं" or the like, but
+  not "and sons". A family phrase between it and the full name makes no difference.
 - A row is never split, so rows that share a guest share an envelope.
 - The same name at two addresses is asked about, unless one family lists both. That exception
   and `--trust-addresses` don't cover neighbours: rows that are linked, or whose addresses are the

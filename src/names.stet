@@ -5,6 +5,7 @@ import ./wedding { Wedding }
 import ./words { Word }
 
 const possessives: List<Text> = ["his", "her", "their", "my", "our"]
+const womens_last_names: List<Text> = words.keys("kumari kaur devi begum bai कुमारी कौर देवी बेगम बाई")
 
 // Returns the words of a name, without the honorifics around it or the "son" in "son Rohan".
 pub fn find(text: Str, wedding: Wedding) -> List<Word> {
@@ -62,6 +63,11 @@ pub fn written_surname(text: Str, wedding: Wedding) -> Text {
   }
 
   ""
+}
+
+// Says whether the last of a guest's own words is like "Kumari", which her household doesn't share.
+pub fn is_a_womans_own(surname: Text, wedding: Wedding) -> Bool {
+  womens_last_names.any(name => wedding.spellings.apply([name])[0] == surname)
 }
 
 // Says whether a wording starts as "son Ravi" and "his neighbour Om Shah" do.

@@ -1,5 +1,6 @@
 // Reads whom a row invites from its wording, such as "Mr. & Mrs. Rajesh Sharma and family".
 import ./names
+import ./people { is_full_name }
 import ./problems { Mistake }
 import ./splitting { Part }
 import ./unclear { Unnamed }
@@ -302,10 +303,14 @@ fn name_partners(edit people: [Person], wedding: Wedding) {
 }
 
 // Completes "Rajesh" in "Rajesh & Sunita Sharma". After an honorific, one word may be a surname
-// itself, so that's left alone.
+// itself, so that's left alone. The Sita of "Anil Rao & Sita, Om Shah" goes with the name before
+// her.
 fn share_surnames(edit people: [Person], wedding: Wedding) {
   for at in reverse 1..people.size {
     [_, .., surname] = people[at].own_words else continue
+    is_paired =
+      at >= 2 and splitting.is_and(people[at - 1].joiner) and is_full_name(people[at - 2].own_words)
+    if is_paired or names.is_a_womans_own(surname, wedding) { continue }
     written = if people[at].shared_surname.is_empty() {
       names.written_surname(people[at].text, wedding)
     } else {

@@ -8,7 +8,8 @@ import ./words { Word }
 // a comma that the row doesn't have.
 pub data Part { joiner: Text, text: Text, is_included: Bool = false }
 
-const joining_words: List<Text> = words.keys("and with alongwith plus evam aur एवं और तथा आणि व")
+const words_for_and: List<Text> = words.keys("and evam aur एवं और तथा आणि व")
+const joining_words: List<Text> = words_for_and + words.keys("with alongwith plus")
 const words_before_with: List<Text> = ["along", "together"]
 pub const words_for_late: List<Text> = ["late", "swargiya", "स्व", "स्वर्गीय"]
 pub const fillers: List<Text> = ["the", "his", "her", "their", "all", "both", "entire", "whole"]
@@ -53,6 +54,12 @@ pub fn essential_words(text: Str) -> List<Text> {
 
 // Says whether a joiner ends with a word for several people, as " with sons " does.
 pub fn is_introduction(joiner: Str) -> Bool { not essential_words(joiner).is_empty() }
+
+// Says whether a joiner is "&" or a word for "and", with no other words.
+pub fn is_and(joiner: Str) -> Bool {
+  keys = words.keys(joiner)
+  if keys.is_empty() { joiner.has('&') } else { keys.all(key => words_for_and.has(key)) }
+}
 
 // Returns the start and end of each joining word or sign, in order.
 fn find_joiners(text: Str) -> List<(Int, Int)> {
