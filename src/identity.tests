@@ -87,3 +87,13 @@ test "trusted namesakes are asked about once their rows share another guest" {
   joined = planned(first, second, ["same", "same"], trusts_addresses: true)
   expect joined.questions[0].text.starts_with("Is Anil Rao")
 }
+
+test "a man's wife is asked about, though only a third row shows that he's one man" {
+  (wife, printed) = each(("and wife", "Anil Rao and wife"), ("& Sita Rao", "Anil Rao & Sita Rao"))
+  (first, second) = (row("Anil Rao {wife}") + row("Anil Rao {wife}", elsewhere), row("Anil Rao"))
+  expect planned(first, second).everyone.low == 2
+  expect topics(planned(first, second, ["same"])) == ["person", "address"]
+  made = planned(first, second, ["same", "same", "1"])
+  expect made.is_ready() and made.everyone.describe() == "2"
+  expect made.envelopes.map(envelope => envelope.wording) == [printed]
+}
