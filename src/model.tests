@@ -207,8 +207,8 @@ pub fn Outcome.has_settled_households(self) -> Bool {
   }
 }
 
-// Says whether nothing is left to ask about any two namesakes.
-pub fn Outcome.has_settled_namesakes(self) -> Bool {
+// Says whether nothing is left to ask about any two who may be one person.
+pub fn Outcome.has_settled_people(self) -> Bool {
   var different = @model.pairs("different")
   for a, first in @model.people {
     for b, second in @model.people {
@@ -225,15 +225,25 @@ pub fn Outcome.has_settled_namesakes(self) -> Bool {
 
 fn Outcome.asks_about(self, first: Person, second: Person) -> Bool {
   (a, b) = (@model.rows[first.row], @model.rows[second.row])
+  if @sharing_of[first.row] == @sharing_of[second.row] {
+    return may_be_one(first.label, second.label)
+  }
+
   name = full_name(first.label) else return false
   if full_name(second.label) != name { return false }
   if are_neighbours(a, b) { return true }
   is_deliberate =
     a.is_first_list == b.is_first_list and a.address is not :missing and b.address is not :missing
-  is_trusted = @model.trusts_addresses
-    and are_two_houses(a, b)
-    and @sharing_of[first.row] != @sharing_of[second.row]
+  is_trusted = @model.trusts_addresses and are_two_houses(a, b)
   is_named(first.label) and not is_deliberate and not is_trusted
+}
+
+// These are to be asked about once their rows share a guest, wherever the rows are.
+fn may_be_one(a: Str, b: Str) -> Bool {
+  [a, b].has("the guest")
+    or [a, b].all(label => label is "the wife" | "Mrs. Anil Rao" | "Sita Rao")
+    or [a, b].all(label => label is "A. Rao" | "Mr. Rao" or full_name(label) == "Anil Rao")
+    or a == b
 }
 
 pub fn are_neighbours(a: VagueEntry, b: VagueEntry) -> Bool {

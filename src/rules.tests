@@ -5,7 +5,7 @@ import ./address { Address }
 import ./cards { Card }
 import ./helpers { header, planned, preferring, read_rows, row, sample_wedding }
 import ./lists { Row, Side }
-import ./model { Invitation, Model, Outcome, VagueEntry }
+import ./model { Invitation, Model, Outcome, Vague, VagueEntry }
 import ./plan { Plan, Printed }
 import ./problems { Problems }
 import ./questions { Inquiry, Question }
@@ -166,7 +166,7 @@ fn expect_outcome(made: Plan, expected: Outcome, places: [(Text, Invitation)]) {
   expect made.envelopes.map(envelope => envelope.places)
     == expected.envelopes().map(rows => rows.map(at => places[at].0))
   if not made.is_ready() { return }
-  expect expected.has_settled_households() and expected.has_settled_namesakes()
+  expect expected.has_settled_households() and expected.has_settled_people()
   expect made.headcounts.map(range => (range.low, range.high))
     == made.ceremonies.map(ceremony => expected.headcount([ceremony]))
   expect (made.everyone.low, made.everyone.high) == expected.headcount(made.ceremonies)
@@ -256,6 +256,19 @@ test "so it is with --trust-addresses" (drawn: List<VagueEntry>) {
 
 test "so it is with --prefer" (drawn: List<VagueEntry>, trusts_addresses: Bool, side: Side) {
   settle_at_random(drawn.first_items(6), trusts_addresses, side)
+}
+
+// Every row has Anil Rao or his son, so that many of them come to share a guest.
+test "rows that share a guest have their other guests compared, wherever they are" (
+  drawn: [VagueEntry; 4],
+  trusts_addresses: Bool,
+) {
+  wordings: List<Vague> = [:full, :couple, :named_couple, :with_wife, :with_guest, :three]
+  entries = drawn.map(entry => {
+    VagueEntry { ..entry, wording: wordings[Sim.below(wordings.size)], label: :blank }
+  })
+
+  settle_at_random(entries, trusts_addresses)
 }
 
 fn without_holds(made: Plan) -> List<Printed> {
