@@ -26,6 +26,7 @@
 14. `--prefer` never changes which rows share an envelope, the card quantities or the headcount.
 15. `--prefer` never overrides an answer.
 16. A remark in brackets never takes away the guest who is named before it.
+17. Rows that share a guest always have their other guests compared.
 
 ## Other rules
 - A full name has two words that aren't initials, honorifics or the likes of "his", "elder",
@@ -90,8 +91,8 @@
   and `--trust-addresses` don't cover neighbours: rows that are linked, or whose addresses are the
   same, continued or alike.
 - A similar name is only asked about between neighbours, or once the two rows are known to share a
-  guest. A description doesn't hide a name: "his son Ravi" is similar to "Ravi Rao", and "his elder
-  son" to anyone.
+  guest, or to be joined by a chain of rows that do. A description doesn't hide a name: "his son
+  Ravi" is similar to "Ravi Rao", and "his elder son" to anyone.
 - Neighbours are asked about as a household, unless they're from one list, aren't linked and neither
   has a family.
 - A grown son at his parents' address keeps his own envelope until the families answer otherwise.
@@ -130,7 +131,8 @@
   assumed range.
 - If two households whose sizes were answered are joined, the larger answer stands.
 - The headcount is of invitations, and not of who will come. While many questions are open, it can
-  be wider than it need be.
+  be wider than it need be. If they could join rows that have over 500 names, its low end takes any
+  two of those for one guest, unless a row has both.
 - Rewording a row or its address asks its questions afresh. An answer that fits no question is
   pointed out and ignored. Answers that contradict each other or the lists are refused.
 - A list is refused if it has a column or a cell that would be left out, a row with no ceremony

@@ -1,7 +1,7 @@
 // Finds what's worth asking about. Nothing here merges anyone.
 import ./address { Address }
 import ./alike
-import ./grouping { Link }
+import ./grouping { Grouping, Link }
 import ./lists { Row }
 import ./party { Person }
 import ./people { Mention }
@@ -179,13 +179,47 @@ fn matches_between(
   matches
 }
 
+// Compares the people of every two rows in one group, wherever they live and whichever list has
+// them.
+pub fn matches_within(mentions: [Mention], of_rows: Grouping) -> List<Match> {
+  claim every b, second in mentions {
+    every a, first in mentions[..b] {
+      if of_rows.group_of.get(first.row) == of_rows.group_of.get(second.row)
+          and first.row != second.row
+          and may_be_one(first.person, second.person) {
+        result.has(Match { link: Link { a, b }, is_indirect: true })
+      }
+    }
+  }
+
+  mentions_by_group(mentions, of_rows)
+    .flat_map(members => every_two(members))
+    .filter(link => {
+      (first, second) = (mentions[link.a], mentions[link.b])
+      first.row != second.row and may_be_one(first.person, second.person)
+    })
+    .map(link => Match { link, is_indirect: true })
+}
+
+pub fn mentions_by_group(mentions: [Mention], of_rows: Grouping) -> List<List<Int>> {
+  claim every at, mention in mentions {
+    of_rows.group_of.get(mention.row) is some(group)
+      and result.get(group) is some(own)
+      and own.has(at)
+  }
+
+  var in_group = List.filled(of_rows.groups.size, List<Int>())
+  for at, mention in mentions { in_group[of_rows.group_of[mention.row]].push(at) }
+  in_group
+}
+
 // Returns a named person's name with and without its description, if it has more than one word.
 fn names_of(person: Person) -> Set<List<Text>> {
   if person.role is not :named { return Set() }
   Set.of([person.name, person.own_words].filter(name => name.size > 1))
 }
 
-fn may_be_one(a: Person, b: Person) -> Bool {
+pub fn may_be_one(a: Person, b: Person) -> Bool {
   // With the very same name, even "Mr." and "Mrs." may be a slip of the pen.
   if a.role == b.role and a.name == b.name and people.is_full_name(a.name) { return true }
   if a.bearer.rules_out(b.bearer) { return false }

@@ -7,12 +7,17 @@ import ./problems { Problems }
 import ./questions { Answers, Choice, Inquiry, Question }
 
 pub data Identities {
-  guests: Grouping,       // of mentions
-  sharing: Grouping,      // of the rows that have a guest in common
-  undecided: List<Link>,  // the mentions that may yet turn out to be one guest
+  guests: Grouping,           // of mentions
+  sharing: Grouping,          // of the rows that have a guest in common
+  undecided: List<Link>,      // the mentions that may yet turn out to be one guest
+  possible_guests: Grouping,  // what `guests` would be if every doubt, now or later, joined its two
 }
 
-data Doubt { link: Link, is_indirect: Bool, question: Question }
+// `link` has the first mention of each guest, and `raised_by` the two that were found to be alike.
+data Doubt { link: Link, raised_by: Link, is_indirect: Bool, question: Question }
+
+// Comparing every two of more mentions than this would be slow.
+const most_compared_ahead = 500
 
 // The families have answered "same" to the question about these two mentions.
 spec fn is_confirmed(rows: [Row], mentions: [Mention], answers: Answers, link: Link) -> Bool {
@@ -94,7 +99,7 @@ pub fn settle(
   certain = people.certain_matches(mentions)
   var same = List<Doubt>(), different = List<Doubt>(), unanswered = List<Doubt>()
   matches = doubts.possible_matches(rows, mentions, near, trusts_addresses)
-  for doubt in find_doubts(rows, mentions, matches, certain) {
+  for doubt in all_doubts(rows, mentions, matches, certain, inquiry.answers) {
     invariant every each in same { is_confirmed(rows, mentions, inquiry.answers, each.link) }
 
     match inquiry.decision(doubt.question) {
@@ -127,7 +132,68 @@ pub fn settle(
     if asked.add(guests.between(doubt.link)) { inquiry.leave_open(doubt.question) }
   }
 
-  Identities { guests, sharing, undecided }
+  possible = guests.joined(undecided)
+  later = later_doubts(mentions, may_share, possible, link => {
+    ruled_out.has(guests.between(link)) or share_a_row(mentions, guests, link)
+  })
+
+  Identities { guests, sharing, undecided, possible_guests: possible.joined(later) }
+}
+
+// Adds the doubts between rows that share a guest. No answer to one of those joins any more rows.
+fn all_doubts(
+  rows: [Row],
+  mentions: [Mention],
+  matches: [Match],
+  certain: Grouping,
+  answers: Answers,
+) -> List<Doubt> {
+  proved require certain.group_of.size == mentions.size
+  claim every doubt in result { asks_about_its_link(rows, mentions, doubt) }
+
+  var found = find_doubts(rows, mentions, matches, certain)
+  same = found.filter_map(doubt => if answers.get(doubt.question.id) == "same" {
+    doubt.link
+  } else {
+    none
+  })
+
+  sharing = rows_sharing_guests(rows.size, mentions, certain.joined(same))
+  seen = Set.of(found.map(doubt => certain.between(doubt.link)))
+  more = doubts.matches_within(mentions, sharing)
+    .filter(each => not seen.has(certain.between(each.link)))
+  found.append(find_doubts(rows, mentions, more, certain))
+  found.sort_by(doubt => (doubt.raised_by.a, doubt.raised_by.b))
+  found
+}
+
+// The headcount has to allow for the doubts that would arise if these rows came to share a guest.
+// Returns those that `possible` doesn't cover. In a very large group, any two may be one guest.
+fn later_doubts(
+  mentions: [Mention],
+  may_share: Grouping,
+  possible: Grouping,
+  is_settled: fn(Link) -> Bool,
+) -> List<Link> {
+  var links = List<Link>()
+  for members in doubts.mentions_by_group(mentions, may_share) {
+    if members.size > most_compared_ahead {
+      links.extend(members.map(b => Link { a: members[0], b }))
+      continue
+    }
+
+    for at, b in members {
+      for a in members[..at] {
+        if possible.together(a, b) or mentions[a].row == mentions[b].row { continue }
+        if doubts.may_be_one(mentions[a].person, mentions[b].person)
+            and not is_settled(Link { a, b }) {
+          links.push(Link { a, b })
+        }
+      }
+    }
+  }
+
+  links
 }
 
 pub fn rows_of(mentions: [Mention], link: Link) -> Link {
@@ -180,6 +246,7 @@ fn find_doubts(
     link = Link { a: certain.groups[groups.a][0], b: certain.groups[groups.b][0] }
     found.push(Doubt {
       link,
+      raised_by: possible.link,
       is_indirect: not direct.has(groups),
       question: same_person(rows, mentions[link.a], mentions[link.b]),
     })

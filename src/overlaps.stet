@@ -53,7 +53,7 @@ pub fn find(take rows: List<Row>, trusts_addresses: Bool, edit inquiry: Inquiry)
   homes = households.settle(rows, mentions, near, known, edit inquiry)
   Overlaps {
     named_in_household: count_guests(homes.households, mentions, known.guests),
-    possible_guests: known.guests.joined(known.undecided),
+    possible_guests: known.possible_guests,
     possible_households: homes.households.joined(homes.undecided),
     rows,
     mentions,
