@@ -1380,3 +1380,34 @@ test "a wife isn't given the next couple's surname" with scenarios {
     """
   expect_run(first, second, CommandResult { exit_code: 1, stdout })
 }
+
+test "a wife in two rows is one guest, and \"+1\" and one kid are \"+2\"" with scenarios {
+  first = row("Anil Rao and wife")
+    + row("Anil Rao and wife", "4 Hill Road, Mumbai")
+    + row("Amit Shah and 2 kids", elsewhere)
+  second = row("Anil Rao") + row("Amit Shah +1", elsewhere)
+  answered =
+    "person-1ac4eb3037,same\nperson-da7cb951d5,same\naddress-341ee511c9,1\nsize-be03e52cdf,1\n"
+  stdout = """
+    READY TO PRINT
+
+    ENVELOPES: 2
+
+    1. Anil Rao and wife
+       12 MG Road, Pune
+       Cards: Wedding
+       From: a.csv row 2, a.csv row 3, b.csv row 2
+
+    2. Amit Shah +2
+       7 Park Street, Kolkata
+       Cards: Wedding
+       From: a.csv row 4, b.csv row 3
+
+    CEREMONY      INSERT CARDS  HEADCOUNT
+    Sangeet                  0          0
+    Wedding                  2          5
+    Any ceremony                        5
+
+    """
+  expect_run(first, second, CommandResult { exit_code: 0, stdout }, answered)
+}
