@@ -1,5 +1,6 @@
 import sim
-import ./helpers { planned, preferring, read_rows, row, sample_wedding }
+import ./helpers { elsewhere, planned, preferring, read_rows, row, sample_wedding }
+import ./lists { Side }
 import ./plan { Plan }
 import ./problems { Problems }
 import ./questions { Inquiry }
@@ -254,4 +255,42 @@ test "an envelope has the words of all of its guests, as often as they have them
   has_family: Bool,
 ) {
   expect_all_printed(drawn.map(names => names.first_items(3).list()), Sim.below(3), has_family)
+}
+
+table Extra | text: Str {
+  nobody    | ""
+  one       | " +1"
+  in_words  | " plus one"
+  bracketed | " (+1)"
+  three     | " +3"
+  kids      | " and 2 kids"
+}
+
+test "an envelope from two rows has one bare number, for all who aren't named" {
+  guests = each("Amit Shah", "Mr. & Mrs. Amit Shah", "Om Das with sons Amit Shah")
+  (first, second) = (each(Extra.all), each(Extra.all))
+  rows = (row("{guests}{first.text}"), row("{guests}{second.text}"))
+
+  // One of the kids is unnamed, and a choice of phrase would leave the other's number unprinted.
+  asked = helpers.topics(planned(rows.0, rows.1))
+  if asked.has("family") { return }
+  answers: List<Str> = if asked.has("size") { ["1"] } else { [] }
+  made = each(planned(rows.0, rows.1, answers), preferring(each(Side.all), rows.0, rows.1, answers))
+  rest = made.envelopes[0].wording.strip_prefix(guests) else panic("{made.envelopes[0].wording}")
+  numbers = words.keys(rest).filter_map(key => if key == "one" { 1 } else { key.to_int() })
+  expect made.is_ready() and numbers.size <= 1
+  expect planned(row(guests), "").everyone.low + numbers.sum() == made.everyone.low
+}
+
+test "two who are \"+1\" are added up too, unless a row has them so" {
+  (first, second) = (row("Amit Shah +1"), row("Amit Shah +1 and family", elsewhere))
+  expect planned(first, second, ["same", "different"]).envelopes[0].wording
+    == "Amit Shah +2 and family"
+  text = each("Amit Shah +1 +1", "Amit Shah +1 +2", "Amit Shah +1 & Om Das +2")
+  expect planned(row(text), row("Amit Shah")).envelopes[0].wording == text
+}
+
+test "a \"+1\" stays with its guest if no number is beside it" {
+  expect planned(row("Amit Shah +1 & Om Das +2"), row("Dr. Amit Shah")).envelopes[0].wording
+    == "Dr. Amit Shah +1 & Om Das +2"
 }
