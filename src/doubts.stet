@@ -192,8 +192,16 @@ pub fn matches_within(mentions: [Mention], of_rows: Grouping) -> List<Match> {
     }
   }
 
-  mentions_by_group(mentions, of_rows)
-    .flat_map(members => every_two(members))
+  pairs = mentions_by_group(mentions, of_rows).flat_map(members => every_two(members))
+  prove every b, second in mentions {
+    every a, first in mentions[..b] {
+      if of_rows.group_of.get(first.row) == of_rows.group_of.get(second.row) {
+        pairs.has(Link { a, b })
+      }
+    }
+  }
+
+  pairs
     .filter(link => {
       (first, second) = (mentions[link.a], mentions[link.b])
       first.row != second.row and may_be_one(first.person, second.person)
