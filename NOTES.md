@@ -108,6 +108,8 @@
 - If one row has all of an envelope's names and its family, they're printed in that row's order,
   unless another row is preferred. Other envelopes have the names first, and then each family phrase
   once. A repeated number is added up, so "and 2 kids" twice in a row is printed as "and 4 kids".
+- If two bare numbers would be side by side, as in "+1 +2", all of the envelope's bare numbers are
+  added up, and printed after its names. That isn't done if a row has just that wording.
 - If the lists disagree about an honorific, one list's wording is printed whole, and the families
   are asked which, unless `--prefer` settles it. Two wordings are never mixed.
 - Unless `--prefer` settles it, a name is replaced without asking only by one that has all of its

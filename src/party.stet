@@ -24,6 +24,7 @@ pub data Person {
   own_words: List<Text> = [],  // the same, without what anyone could have, such as "his" or "jr"
   shared_surname: Text = "",  // the "Rao" that Anil has from "Anil & Sita Rao", as it was written
   relative_of: Int? = none,  // for "wife" or "son Ravi", the position of the name that they follow
+  is_plus_one: Bool = false,  // They're only a number, as in "+1" and "plus one".
 }
 
 // Says whether their text has no name in it, as in "and wife", "+1" and "& Mrs."
@@ -41,21 +42,27 @@ pub fn Person.label(self) -> Text {
 // "And 2 kids and family" has no size, but is `at_least` 2.
 pub data Family { text: Text, size: Int?, says_who: Bool = false, at_least: Int = 0 }
 
-// `people_text` is the row's wording without its family.
-pub data Party { people: List<Person> = [], people_text: Text = "", family: Family? = none }
+// `people_text` is the row's wording without its family, and `names_text` is that without any "+1".
+pub data Party {
+  people: List<Person> = [],
+  people_text: Text = "",
+  names_text: Text = "",
+  family: Family? = none,
+}
 
 // A row as far as it's been read. It may speak of a family more than once. `last_unnamed` is set if
 // the last part was one that a name could belong to.
 data Reading {
   people: List<Person> = [],
   people_text: Text = "",
+  names_text: Text = "",
   phrases: List<Family> = [],
   last_unnamed: Unnamed? = none,
 }
 
 pub fn parse(text: Str, wedding: Wedding) -> Party {
-  Reading { people, people_text, phrases, .. } = read_row(text, wedding)
-  Party { people, people_text, family: one_family(phrases) }
+  Reading { people, people_text, names_text, phrases, .. } = read_row(text, wedding)
+  Party { people, people_text, names_text, family: one_family(phrases) }
 }
 
 fn read_row(text: Str, wedding: Wedding) -> Reading {
@@ -149,7 +156,16 @@ fn Reading.add_part(edit self, part: Part, wedding: Wedding) {
   if count == 1 or (count is none and is_companion) {
     role = Role.companion(if rest.is_empty() { "guest" } else { words.last_written(part.text) })
     bearer = wedding.honorifics.get(rest.first() else "guest") else :anyone
-    @add_person(part, Person { text: part.text, joiner: part.joiner, role, bearer, name: [] })
+    is_plus_one = bare_number("{part.joiner}{part.text}") == 1
+    @add_person(part, Person {
+      text: part.text,
+      joiner: part.joiner,
+      role,
+      bearer,
+      name: [],
+      is_plus_one,
+    })
+
     if not rest.is_empty() {
       @last_unnamed = Unnamed { text: part.text, bearer, how_many: :one }
     }
@@ -185,6 +201,18 @@ fn count_of(key: Text) -> Int? {
   if number_words.find(key) is some(at) { return at + 1 }
   count = try u32.of(try key.parse_digits(10))
   if count == 0 { none } else { Int(count) }
+}
+
+// Returns the 2 of " +2" or " (plus two)". It's none if more than the number would be lost with the
+// text, such as the "kids" of " and 2 kids", or half of a pair of brackets.
+pub fn bare_number(text: Str) -> Int? {
+  keys = splitting.essential_words(text)
+  counts = keys.filter_map(key => count_of(key))
+  if keys.is_empty() or counts.size < keys.size or text.count("(") != text.count(")") {
+    return none
+  }
+
+  counts.sum()
 }
 
 // Adds a part that has a name in it: a person, a person "sah parivar", or "The Sharma family".
@@ -226,8 +254,9 @@ fn Reading.add_names(edit self, part: Part, wedding: Wedding) {
 }
 
 fn Reading.add_person(edit self, part: Part, take person: Person) {
-  if not @people.is_empty() { @people_text.add(part.joiner) }
-  @people_text.add(part.text)
+  text = "{if @people.is_empty() { "" } else { part.joiner }}{part.text}"
+  @people_text.add(text)
+  if not person.is_plus_one { @names_text.add(text) }
   @people.push(person)
 }
 

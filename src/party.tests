@@ -600,3 +600,10 @@ test "a woman's last name isn't lent in a supplied spelling either" {
   known = wedding.parse("ceremony: Wedding\nspelling: {each("Kour, Kaur", "Kaur, Kour")}")
   expect parse("Gurdeep & Simran {each("Kaur", "Kour")}", known).people[0].name == ["gurdeep"]
 }
+
+test "a row's names without its \"+1\" are all there" (guests: Remarked, drawn: List<Sequel>) {
+  sequels = drawn.filter(sequel => sequel.is_clear).first_items(3).list()
+  one = each(" +1", " plus one", " (+1)")
+  party = read("{guests.text}{one}" + sequels.map(sequel => "; Om Das{sequel.text}{one}").join(""))
+  expect party.names_text == party.people_text.replace(one, "")
+}

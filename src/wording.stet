@@ -5,7 +5,7 @@ import ./envelopes { Envelope, Guest }
 import ./lists { Row }
 import ./ordering
 import ./overlaps { Overlaps }
-import ./party { Person }
+import ./party { Person, bare_number }
 import ./people { Mention }
 import ./splitting { essential_words }
 import ./wedding { Wedding }
@@ -77,11 +77,12 @@ fn family_phrase(found: Overlaps, row: Int, unnamed: Int?) -> Text? {
 
   // "+3" becomes "+2" once one of the three is named, but "3 kids" only if the families say so.
   left = if family.says_who { unnamed else size } else { size - found.named_besides(row) }
-  if left >= size { family.text } else if left > 0 { " +{left}" } else { none }
+  if left >= size { family.text } else if left > 0 { plus(left) } else { none }
 }
 
 // The wording has a mention's text as it was written. That may be within all of its row's names,
-// as "Mr. Anil Rao" is in "Mr. & Mrs. Anil Rao", or within a whole row that has the same text.
+// as "Mr. Anil Rao" is in "Mr. & Mrs. Anil Rao", or within a whole row that has the same text. A
+// "+1" may be counted in a larger number instead.
 pub spec fn carries(text: [u8], found: Overlaps, rows: [Int], name: Int) -> Bool {
   found.mentions.get(name) is some(mention)
     and (has_own_words(text, found, mention) or any at in rows {
@@ -93,8 +94,17 @@ pub spec fn carries(text: [u8], found: Overlaps, rows: [Int], name: Int) -> Bool
 
 spec fn has_own_words(text: [u8], found: Overlaps, mention: Mention) -> Bool {
   text.contains(mention.person.text)
-    or (found.rows.get(mention.row) is some(row) and text.contains(row.party.people_text))
+    or (mention.person.is_plus_one and has_total(text))
+    or (found.rows.get(mention.row) is some(row)
+      and (text.contains(row.party.people_text)
+        or (text.contains(row.party.names_text) and has_total(text))))
 }
+
+spec fn has_total(text: [u8]) -> Bool {
+  any total: Int { total >= 2 and text.contains(plus(total)) }
+}
+
+fn plus(number: Int) -> Text { " +{number}" }
 
 // No name is only there as a part of another's, as "Ravi" is in "Ravindra". Each has a piece of the
 // wording to itself, unless that's all of its row's names, or the wording is a whole row that has
@@ -107,7 +117,10 @@ pub spec fn prints_each(text: [u8], found: Overlaps, rows: [Int], names: [Int]) 
 
 spec fn has_a_piece_for_each(text: [u8], found: Overlaps, names: [Int]) -> Bool {
   any pieces: List<Piece> {
-    has_in_turn(text, pieces) and every at in names { has_piece(pieces, found, at) }
+    has_in_turn(text, pieces) and any is_added_up: Bool {
+      (not is_added_up or has_total(text))
+        and every at in names { has_piece(pieces, found, at, is_added_up) }
+    }
   }
 }
 
@@ -149,7 +162,7 @@ pub fn compose(
     return found.rows[row].text
   }
 
-  names_first(found, names, family, followed)
+  names_first(found, names, family, followed, is_as_written: whole is not none)
 }
 
 // Says whether a row has these names, which are sorted, and this family.
@@ -170,7 +183,13 @@ fn has_exactly(row: Row, names: [Text], family: Str) -> Bool {
 // lost when it's put together from those.
 fn has_names_first(row: Row) -> Bool { row.text == "{row.party.people_text}{row.family_text()}" }
 
-fn names_first(found: Overlaps, names: [Int], family: Str, followed: Int?) -> Text {
+fn names_first(
+  found: Overlaps,
+  names: [Int],
+  family: Str,
+  followed: Int?,
+  is_as_written: Bool,
+) -> Text {
   claim every at in names { has_own_words(result, found, found.mentions[at]) }
   claim has_a_piece_for_each(result, found, names)
 
@@ -179,12 +198,15 @@ fn names_first(found: Overlaps, names: [Int], family: Str, followed: Int?) -> Te
   // A row whose names are all printed together keeps its own wording.
   order = ordering.arrange(found, ordering.row_first(found, names, followed))
   unbroken = ordering.unbroken_rows(found, order)
+  total = if is_as_written { none } else { total_of_numbers(found, order, family) }
+  is_added_up = total is not none
   var pieces = List<Piece>(), whole_rows = Set<Int>()
   for done, at in order {
-    invariant every earlier in order[..done] { has_piece(pieces, found, earlier) }
-    invariant every whole in whole_rows { has_row_piece(pieces, found, whole) }
+    invariant every earlier in order[..done] { has_piece(pieces, found, earlier, is_added_up) }
+    invariant every whole in whole_rows { has_row_piece(pieces, found, whole, is_added_up) }
 
     Mention { row, person, .. } = found.mentions[at]
+    if is_added_up and person.is_plus_one { continue }
     party = found.rows[row].party
     joiner = if done == 0 { none } else { joiner_in(found, followed, order[done - 1], at) }
     if not unbroken.has(row) {
@@ -198,16 +220,38 @@ fn names_first(found: Overlaps, names: [Int], family: Str, followed: Int?) -> Te
     } else if whole_rows.add(row) {
       pieces.push(Piece {
         source: :row(row),
-        text: party.people_text,
+        text: if is_added_up { party.names_text } else { party.people_text },
         joiner,
-        people: party.people.size,
+        people: party.people.count(each => not (is_added_up and each.is_plus_one)),
       })
     }
   }
 
   text = join(pieces)
-  proof more_text_keeps_pieces(text, family, pieces)
-  text + family
+  ending: Text = if total is some(number) {
+    plus(number) + if bare_number(family) is none { family } else { "" }
+  } else {
+    family
+  }
+
+  proof more_text_keeps_pieces(text, ending, pieces)
+  prove if total is some(number) { (text + ending).contains(plus(number)) }
+  prove not is_added_up or has_total(text + ending)
+  prove every at in names { has_piece(pieces, found, at, is_added_up) }
+  text + ending
+}
+
+// If two bare numbers would be side by side, as in "+1 +2", returns the total of all of them.
+fn total_of_numbers(found: Overlaps, order: [Int], family: Str) -> Int? {
+  claim if result is some(total) { total >= 2 }
+
+  numbers =
+    order.map(at => Int(found.mentions[at].person.is_plus_one)) + [bare_number(family) else 0]
+  if any at in 1..numbers.size { numbers[at - 1] > 0 and numbers[at] > 0 } {
+    numbers.sum()
+  } else {
+    none
+  }
 }
 
 // Returns the words that join two guests in the followed row, if they suit the names to be printed.
@@ -230,16 +274,19 @@ fn missing_surname(person: Person, next: Person?) -> Text {
   if is_shared or person.shared_surname.is_empty() { "" } else { " {person.shared_surname}" }
 }
 
-spec fn has_piece(pieces: [Piece], found: Overlaps, at: Int) -> Bool {
+spec fn has_piece(pieces: [Piece], found: Overlaps, at: Int, is_added_up: Bool) -> Bool {
   found.mentions.get(at) is some(mention)
-    and (has_row_piece(pieces, found, mention.row) or any piece in pieces {
-      piece.source == :mention(at) and piece.text == mention.person.text
-    })
+    and ((is_added_up and mention.person.is_plus_one)
+      or has_row_piece(pieces, found, mention.row, is_added_up)
+      or any piece in pieces {
+        piece.source == :mention(at) and piece.text == mention.person.text
+      })
 }
 
-spec fn has_row_piece(pieces: [Piece], found: Overlaps, at: Int) -> Bool {
+spec fn has_row_piece(pieces: [Piece], found: Overlaps, at: Int, is_added_up: Bool) -> Bool {
   found.rows.get(at) is some(row) and any piece in pieces {
-    piece.source == :row(at) and piece.text == row.party.people_text
+    piece.source == :row(at)
+      and piece.text == if is_added_up { row.party.names_text } else { row.party.people_text }
   }
 }
 
