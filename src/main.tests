@@ -1411,3 +1411,17 @@ test "a wife in two rows is one guest, and \"+1\" and one kid are \"+2\"" with s
     """
   expect_run(first, second, CommandResult { exit_code: 0, stdout }, answered)
 }
+
+test "--prefer refuses a choice that fits no question" with scenarios {
+  first = row("Shri Anil Rao")
+  second = row("Mr. Anil Rao") + row("Mr. Anil Rao & Mrs. Sita Rao", "H.No. 12, MG Road, Pune")
+  answered = "person-e69ccae531,same\nname-85bb4b9090,2\n"
+  stderr = "envelopes: the answer to name-85bb4b9090 fits no question, so --prefer could override it; remove it, and settle that envelope without --prefer\n"
+  expect_run(
+    first,
+    second,
+    CommandResult { exit_code: 2, stderr },
+    answered,
+    options: "--prefer first",
+  )
+}
