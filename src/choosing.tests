@@ -1,5 +1,7 @@
 import ./helpers { elsewhere, home, planned, preferring, row, topics }
 import ./lists { Side }
+import ./plan
+import ./problems { Problems }
 
 test "if the honorifics or spellings differ, the families choose" {
   other = each("Dr. (Mrs.) Lakshmi Rao", "Smt. Laxmi Rao")
@@ -200,4 +202,27 @@ test "a name that the families chose keeps the one that it follows" {
   second = row("Smt. Sita Rao and husband Anil Rao")
   expect preferring(:first, first, second, ["same", "2"]).envelopes[0].wording
     == "Smt. Sita Rao and husband Anil Rao"
+}
+
+test "only a numbered choice that fits no question is refused, and only with --prefer" {
+  (id, answer, is_choice) = each(
+    ("name-0", "1", true),
+    ("family-0", "2", true),
+    ("address-0", "12", true),
+    ("address-0", "by-hand", false),
+    ("size-0", "2", false),
+    ("person-0", "same", false),
+    ("household-0", "1", false),
+  )
+  preferred: Side? = each(none, some(Side.first), some(Side.second))
+  var inquiry = Inquiry.new()
+  inquiry.add_answer(id, answer)
+  (rows, wedding) = (helpers.read_rows(row("Anil Rao"), ""), helpers.sample_wedding())
+  if is_choice and preferred is not none {
+    expect plan.make(rows, wedding, inquiry, preferred: preferred) fails Problems {
+      messages: [message],
+    } and message.contains(id)
+  } else {
+    expect plan.make(rows, wedding, inquiry, preferred: preferred).unused_answers == [id]
+  }
 }

@@ -148,6 +148,15 @@ pub fn make(
     }
   }
 
+  // --prefer can't take the place of a choice that the families made, but that wasn't used.
+  claim if succeeds and preferred is not none {
+    every id in result.unused_answers {
+      not ((id.starts_with("name-") or id.starts_with("family-") or id.starts_with("address-"))
+        and (old inquiry).answers.get(id) is some(answer)
+        and answer.to_int() is not none)
+    }
+  }
+
   found = overlaps.find(rows, trusts_addresses, edit inquiry)
   filled = envelopes.fill(found)
   unnamed =

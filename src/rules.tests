@@ -190,6 +190,15 @@ fn answers_in_any_order(question: Question) -> List<Text> {
   answers[first..] + answers[..first]
 }
 
+fn without_answers(inquiry: Inquiry, ids: [Text]) -> Inquiry {
+  var rest = Inquiry.new()
+  for id, answer in inquiry.answers {
+    if not ids.has(id) { rest.add_answer(id, answer) }
+  }
+
+  rest
+}
+
 // Answers the questions in any order until none is left, and compares each plan with the model.
 fn settle_at_random(entries: [VagueEntry], trusts_addresses: Bool, preferred: Side? = none) {
   rows = read_rows(vague_list(entries, true), vague_list(entries, false))
@@ -388,7 +397,6 @@ fn expect_follows(
   }
 }
 
-// `answers` has those that the plain plan used.
 fn expect_preferred(
   made: Plan,
   plain: Plan,
@@ -451,9 +459,19 @@ test "--prefer settles just what it should, and overrides no answer" (
       return
     }
 
+    // A choice that fits no question has to be removed, and every other has to be printed.
+    lapsed = chosen.map(each => each.question.id).filter(id => plain.unused_answers.has(id))
+    if not lapsed.is_empty() {
+      expect plan.make(rows, wedding, inquiry, trusts_addresses, side) fails Problems { messages }
+        and messages.size == lapsed.size
+        and lapsed.all(id => messages.any(message => message.contains(id)))
+      inquiry = without_answers(inquiry, lapsed)
+      chosen.retain(each => not lapsed.has(each.question.id))
+      continue
+    }
+
     made = plan.make(rows, wedding, inquiry, trusts_addresses, side)
-    used = chosen.filter(each => not plain.unused_answers.has(each.question.id))
-    expect_preferred(made, plain, rows, told.outcome(), entries, side, used)
+    expect_preferred(made, plain, rows, told.outcome(), entries, side, chosen)
     if plain.is_ready() { return }
 
     question = plain.questions[Sim.below(plain.questions.size)]
