@@ -136,7 +136,8 @@
   be wider than it need be. If they could join rows that have over 500 names, its low end takes any
   two of those for one guest, unless a row has both.
 - Rewording a row or its address asks its questions afresh. An answer that fits no question is
-  pointed out and ignored. Answers that contradict each other or the lists are refused.
+  pointed out and ignored, unless `--prefer` refuses it. Answers that contradict each other or the
+  lists are refused.
 - A list is refused if it has a column or a cell that would be left out, a row with no ceremony
   or an unknown one, wording that can't be counted, or a guest who is called "Late".
 - So is wording that may be no guest: "etc." or unknown initials after a comma, a "no" or "without",

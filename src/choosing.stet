@@ -4,6 +4,7 @@
 import ./envelopes { Envelope, Guest }
 import ./lists { Side }
 import ./overlaps { Overlaps }
+import ./problems
 import ./questions { Choice, Inquiry, Question }
 import ./wedding { Wedding }
 import ./wording
@@ -152,6 +153,21 @@ fn short_address(found: Overlaps, envelope: Envelope, edit inquiry: Inquiry) -> 
 
   if inquiry.decision(question) is none { inquiry.leave_open(question) }
   row.address.text
+}
+
+// A question's id changes with its options. The families would then be asked again, but a preferred
+// row would be printed unasked, even if it's what they turned down.
+pub fn refuse_unused_choices(inquiry: Inquiry) {
+  problems.refuse_any(
+    inquiry.unused().filter(id => is_a_choice(id, inquiry.answers[id])).map(id => {
+      "the answer to {id} fits no question, so --prefer could override it; remove it, and settle that envelope without --prefer"
+    })
+  )
+}
+
+fn is_a_choice(id: Str, answer: Str) -> Bool {
+  ["name-", "family-", "address-"].any(topic => id.starts_with(topic))
+    and answer.to_int() is not none
 }
 
 // Something that could be printed, and the row that it's from.

@@ -172,6 +172,7 @@ pub fn make(
   proof cards_add_up(printed, found, filled, wedding.ceremonies)
 
   sizes = families.by_household(found, unnamed, wedding.family_size, edit inquiry)
+  if preferred is not none { choosing.refuse_unused_choices(inquiry) }
   all = List.filled_by(wedding.ceremonies.size, ceremony => ceremony)
   Plan {
     ceremonies: wedding.ceremonies,

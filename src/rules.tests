@@ -199,6 +199,23 @@ fn without_answers(inquiry: Inquiry, ids: [Text]) -> Inquiry {
   rest
 }
 
+// If --prefer refuses a choice that fits no question, removes it, as the printer is told to.
+fn plan_as_told(
+  rows: [Row],
+  edit inquiry: Inquiry,
+  trusts_addresses: Bool,
+  preferred: Side?,
+) -> Plan {
+  wedding = sample_wedding()
+  plan.make(rows, wedding, inquiry, trusts_addresses, preferred) catch Problems(found) {
+    if not found.messages[0].contains("fits no question") { fail found }
+    lapsed = plan.make(rows, wedding, inquiry, trusts_addresses).unused_answers
+      .filter(id => found.messages.any(message => message.contains(id)))
+    inquiry = without_answers(inquiry, lapsed)
+    plan.make(rows, wedding, inquiry, trusts_addresses, preferred)
+  }
+}
+
 // Answers the questions in any order until none is left, and compares each plan with the model.
 fn settle_at_random(entries: [VagueEntry], trusts_addresses: Bool, preferred: Side? = none) {
   rows = read_rows(vague_list(entries, true), vague_list(entries, false))
@@ -220,11 +237,12 @@ fn settle_at_random(entries: [VagueEntry], trusts_addresses: Bool, preferred: Si
 
     question = unanswered.remove(Sim.below(unanswered.size))
     is_open = made.questions.any(other => other.id == question.id)
+    var is_answered = false
     for answer in answers_in_any_order(question) {
       var tried = copy inquiry, next_told = copy told
       tried.add_answer(question.id, answer)
       next_told.tell(question, answer)
-      next = plan.make(rows, wedding, tried, trusts_addresses, preferred) catch Problems(found) {
+      next = plan_as_told(rows, edit tried, trusts_addresses, preferred) catch Problems(found) {
         expect not next_told.outcome().is_possible()
         expect found.messages[0].contains("can't be right")
           or (not is_open and found.messages[0].ends_with("into one"))
@@ -243,11 +261,12 @@ fn settle_at_random(entries: [VagueEntry], trusts_addresses: Bool, preferred: Si
       made = next
       inquiry = tried
       told = next_told
+      is_answered = true
       break
     }
 
     // Every question has an answer that's accepted.
-    expect inquiry.answers.has(question.id)
+    expect is_answered
   }
 
   expect made.headcounts.all(range => range.low == range.high)
