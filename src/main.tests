@@ -1425,3 +1425,41 @@ test "--prefer refuses a choice that fits no question" with scenarios {
     options: "--prefer first",
   )
 }
+
+test "a line break is a space beside a joining word, and otherwise a comma" with scenarios {
+  first = row("Mr. Anil Rao &\nMrs. Sita Rao") + row("Mr. & Mrs.\nOm Shah", elsewhere)
+  second = row("Raj Das\nand 2 kids", "4 Hill Road, Mumbai")
+    + row("Vikram Sen\nMeena Sen", "9 Lake View, Bhopal")
+  stdout = """
+    READY TO PRINT
+
+    ENVELOPES: 4
+
+    1. Mr. Anil Rao & Mrs. Sita Rao
+       12 MG Road, Pune
+       Cards: Wedding
+       From: a.csv row 2
+
+    2. Mr. & Mrs. Om Shah
+       7 Park Street, Kolkata
+       Cards: Wedding
+       From: a.csv row 3
+
+    3. Raj Das and 2 kids
+       4 Hill Road, Mumbai
+       Cards: Wedding
+       From: b.csv row 2
+
+    4. Vikram Sen, Meena Sen
+       9 Lake View, Bhopal
+       Cards: Wedding
+       From: b.csv row 3
+
+    CEREMONY      INSERT CARDS  HEADCOUNT
+    Sangeet                  0          0
+    Wedding                  4          9
+    Any ceremony                        9
+
+    """
+  expect_run(first, second, CommandResult { exit_code: 0, stdout })
+}
