@@ -1,3 +1,4 @@
+import sim
 import ./helpers
 
 fn read(text: Str) -> List<Row> {
@@ -90,4 +91,51 @@ test "a label is on two to ten rows of the two lists" {
       and message.starts_with("{rows[0].place}: ")
       and message.contains(`"Rao"`)
   }
+}
+
+fn guests_text(cell: Str) -> Text { read("guests,address,ceremonies\n\"{cell}\",,all\n")[0].text }
+
+// Each line is a guest or a household, with a bar wherever it could be wrapped.
+table Line | text: Str {
+  plain    | "Vikram Sen"
+  couple   | "Mr.|Anil Rao|&|Mrs.|Sita Rao"
+  one_name | "Mr.|&|Mrs.|Om Shah"
+  doctor   | "Prof.|Dr.|(Mrs.)|Gita Das"
+  family   | "Mr.|Raj Das|and|family,|Mr.|Om Das"
+  number   | "Shri|Amit Shah|+|2"
+  along    | "Sardar|Jit Singh|along|with|wife Smt.|Tara Singh"
+  son_of   | "Ravi Rao s/o Late Shri|Anil Rao"
+  titled   | "Om Das|and|his neighbour Mr.|Shah"
+  hindi    | "श्री|अनिल राव|एवं|श्रीमती|सीता राव"
+  initial  | "व. पु. काळे"
+  kumari   | "Kumari|Meena Kumari"
+  lovely   | "Lovely Kumari"
+  shri     | "Divya Shri"
+  suffix   | "Col.|Ajay Pai, IAS (Retd.)"
+  relative | "Mohan Jain|and|his son"
+}
+
+test "a row reads the same however it's wrapped, and each line of guests stays apart" (
+  drawn: (Line, List<Line>),
+) {
+  lines = ([drawn.0] + drawn.1.first_items(3)).map(line => "{line.text}")
+  unwrapped = lines.join(", ").replace("|", " ")
+  var wrapped = ""
+  for at, piece in lines.join("\n").split('|').list() {
+    if at > 0 { wrapped.add(sim.one_of([" ", "\n", " \r\n\n"])) }
+    wrapped.add(piece)
+  }
+
+  expected = guests_text(unwrapped) catch Problems(found) {
+    expect guests_text(wrapped) fails Problems { messages: refused } and refused == found.messages
+    return
+  }
+
+  expect guests_text(wrapped) == expected and expected == unwrapped
+}
+
+test "a line break in any other cell is a comma" {
+  rows =
+    read("guests,address,ceremonies\nOm Das,\"c/o Dr.\nRao &\nSons,\nPune,\",\"Mehndi\nWedding\"\n")
+  expect rows[0].address.text == "c/o Dr., Rao &, Sons, Pune" and rows[0].ceremonies.size == 2
 }
