@@ -79,6 +79,8 @@
 - After "his", "the" or "two", the words before a word for several people are a guest if they start
   with an honorific or the likes of "wife". Otherwise, if names follow, they're a description in
   lower case ("his college friends Ravi and Raj"), and refused with a capital or an honorific.
+- A comma that's typed before a line break stays. A line's last honorific is taken to end a name,
+  and not to start one, if it follows an unknown word and isn't a title with a dot, such as "Mr.".
 - A word that introduces guests, such as "sons", is left out if the row's names aren't all printed
   together from that row, unless it's a preferred row.
 - On an envelope made from several rows, names come in the order in which they first appear. But

@@ -4,6 +4,7 @@ import unicode
 import ./address { Address }
 import ./party { Party }
 import ./problems { Mistake, Problems }
+import ./splitting
 import ./wedding { Wedding }
 import ./words
 
@@ -111,19 +112,32 @@ pub fn each_row(
 
 // Returns a cell as one tidy line, with a comma for each line break.
 pub fn cell(reader: csv.Reader, column: Str) -> Text {
+  wrapped_cell(reader, column, (_, _) => false)
+}
+
+// The same, but with a space for each break where the text before it `runs_on` into the rest.
+fn wrapped_cell(reader: csv.Reader, column: Str, runs_on: fn(Str, Str) -> Bool) -> Text {
   raw = reader.get(column) else panic("each_row checks the header for the columns that are read")
   lines = raw.lines().map(line => words.tidy(line)).filter(line => not line.is_empty())
-  text = lines.map(line => "{line.trim_suffix(",")}").join(", ")
+  var text = ""
+  for at, line in lines {
+    if at > 0 {
+      text.add(if text.ends_with(",") or runs_on(text, lines[at..].join(" ")) { " " } else { ", " })
+    }
+
+    text.add(line)
+  }
+
   if text.char_list().any(c => c.is_unsafe_to_print()) {
     fail Mistake { message: "the \"{column}\" cell has a control character in it" }
   }
 
-  text
+  text.trim_suffix(",")
 }
 
 fn read_row(reader: csv.Reader, side: Side, place: Str, wedding: Wedding) -> Row {
   check_cells(reader)
-  text = cell(reader, "guests")
+  text = wrapped_cell(reader, "guests", (before, rest) => splitting.runs_on(before, rest, wedding))
   address = cell(reader, "address")
   Row {
     side,

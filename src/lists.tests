@@ -109,6 +109,7 @@ table Line | text: Str {
   hindi    | "श्री|अनिल राव|एवं|श्रीमती|सीता राव"
   initial  | "व. पु. काळे"
   kumari   | "Kumari|Meena Kumari"
+  pandit   | "Mr.|O. Pandit"
   lovely   | "Lovely Kumari"
   shri     | "Divya Shri"
   suffix   | "Col.|Ajay Pai, IAS (Retd.)"
