@@ -135,6 +135,13 @@ test "a row reads the same however it's wrapped, and each line of guests stays a
   expect guests_text(wrapped) == expected and expected == unwrapped
 }
 
+test "a remark on a line of its own is no guest" {
+  (guests, count) =
+    each(("Priya Shah", "1"), ("Mr. & Mrs. Om Das", "2"), ("Om Das and family", "2 to 5"))
+  remark = each("(sister's friend)", "(my elder son's friend)")
+  expect helpers.planned(helpers.row("{guests}\n{remark}"), "").everyone.describe() == count
+}
+
 test "a line break in any other cell is a comma" {
   rows =
     read("guests,address,ceremonies\nOm Das,\"c/o Dr.\nRao &\nSons,\nPune,\",\"Mehndi\nWedding\"\n")

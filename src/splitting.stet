@@ -144,11 +144,20 @@ fn split_at_joiners(text: Str, wedding: Wedding) -> List<Part> {
   parts
 }
 
-// The commas in "Anil Rao, IAS" and "Ravi Rao, s/o Anil Rao" don't start another guest, but the one
-// in "Rao Uncle, Aunty" does.
+// The commas in "Anil Rao, IAS", "Ravi Rao, s/o Anil Rao" and "Om Das, (son's teacher)" don't start
+// another guest, but the one in "Rao Uncle, Aunty" does.
 fn continues(before: Str, text: Str, wedding: Wedding) -> Bool {
   find_relation(text, words.split(text), wedding) == 0
+    or is_only_a_remark(text, wedding)
     or (ends_a_name(text, wedding) and not (is_relative(before) and is_relative(text)))
+}
+
+fn is_only_a_remark(text: Str, wedding: Wedding) -> Bool {
+  found = words.split(text)
+  text.starts_with("(")
+    and asides.opening(text, found, found.size - 1) == 0
+    and says_whose(text, found, 0)
+    and find_family_phrase(text, found, wedding) is none
 }
 
 fn is_relative(text: Str) -> Bool { words.keys(text).any(key => relatives.has(key)) }
