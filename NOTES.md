@@ -135,7 +135,7 @@
   assumed range.
 - If two households whose sizes were answered are joined, the larger answer stands.
 - The headcount is of invitations, and not of who will come. While many questions are open, it can
-  be wider than it need be. If they could join rows that have over 500 names, its low end takes any
+  be wider than it need be. If they could join rows that have over 100 names, its low end takes any
   two of those for one guest, unless a row has both.
 - Rewording a row or its address asks its questions afresh. An answer that fits no question is
   pointed out and ignored, unless `--prefer` refuses it. Answers that contradict each other or the

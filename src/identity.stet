@@ -17,7 +17,7 @@ pub data Identities {
 data Doubt { link: Link, raised_by: Link, is_indirect: Bool, question: Question }
 
 // Comparing every two of more mentions than this would be slow.
-const most_compared_ahead = 500
+const most_compared_ahead = 100
 
 // The families have answered "same" to the question about these two mentions.
 spec fn is_confirmed(rows: [Row], mentions: [Mention], answers: Answers, link: Link) -> Bool {

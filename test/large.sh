@@ -41,3 +41,21 @@ code=0
 "$PROGRAM" wedding.txt first-by-hand.csv second-by-hand.csv > out || code=$?
 [ $code = 1 ]
 grep -qx 'TO SETTLE BEFORE PRINTING: 1000' out
+
+# Each couple has a name in common with two in the other list, so the answers could join all 40,000
+# rows. Comparing every two of their guests, for the headcount, would take an hour.
+for list in 0 1; do
+  awk -v list=$list 'function name(n,  text) {
+    for (n++; n > 0; n = int(n / 26)) text = text sprintf("%c", 97 + n % 26)
+    return "Raj" text " Sharma"
+  }
+  BEGIN {
+    print "guests,address,ceremonies"
+    for (n = list; n < 40000; n += 2) print name(n) " & " name(n + 1) "," n + 1 " Station Road,Wedding"
+  }' > chain-$list.csv
+done
+code=0
+timeout 30 "$PROGRAM" wedding.txt chain-0.csv chain-1.csv > out || code=$?
+[ $code = 1 ]
+grep -qx 'TO SETTLE BEFORE PRINTING: 39999' out
+grep -Eqx 'Any ceremony +2 to 80000' out
