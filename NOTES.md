@@ -1,13 +1,12 @@
 # Notes
 
 ## Open questions about the spec
-- `--prefer` is to print the preferred row word for word. But the other list may put a guest or an
-  "and family" on that envelope whom the row leaves out, and rules 1 and 2 say that they stay. So
-  they're added to the row's wording, unasked. Should the client be asked about such envelopes?
+None.
 
 ## Rules that must always hold
 1. Everyone whom a row names is a guest, on exactly one envelope. They're printed on it, even if
-   their name is part of another's.
+   their name is part of another's. But a preferred row's "and wife", "& Mrs." or "+1" may stand for
+   a guest whom the other list names.
 2. Nobody loses an invitation to a ceremony, whichever family made it.
 3. Two people are never taken for one just because they share a surname or an address.
 4. Honorifics are printed as a family wrote them.

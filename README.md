@@ -27,6 +27,7 @@ and columns whose names start with "note" or "phone", which are ignored.
 | `Anil Rao and family`, `Raj sah parivar`, `Anil Rao & kids` | one guest, and a family of unknown size |
 | `Anil Rao +3`, `Anil Rao and 3 kids`, `Anil Rao plus three` | one guest, and a family of three. Numbers up to ten can be words |
 | `Anil Rao with sons Ravi and Raj` | three guests. Directly before names, a word for several people only introduces them |
+| `Priya Shah (sister's friend)`, `Om Das - son's class teacher` | one guest. `(with sister's family)` adds a family |
 | `The Rao family`, `Sharma parivar`, `Family of Late Shri Anil Rao` | a family with nobody named |
 
 Names in brackets after a word for several people, as in `Anil Rao and family (Ravi, Raj)`, are
@@ -38,6 +39,34 @@ A comma and a name after a word for several people are refused in the same way, 
 those people are, or write `&` if they're more guests. A name with a man's or a woman's honorific,
 or after a word such as `cousin`, is taken for one more guest, so `with sons, Mr. Ravi and Mr. Raj`
 still counts other sons too. `Dr.` and `Master` aren't enough.
+
+A remark, in brackets or after a dash, never takes away the guest before it. But:
+- It needs its apostrophe. `(sisters friend)` adds a family, as `(friends from Pune)` and
+  `(sister's friends)` do.
+- A comma or an `and` in it starts another guest, so `(sister's friend, Pune)` counts two. So does
+  `Anil Rao, IAS (teacher)`, where the remark doesn't say whose.
+- A name in it isn't counted, so `Anil Rao (brother's wife Sita)` is one guest.
+
+After a guest, `family`, `parivar` or a phrase that means "with family" is refused directly before an
+unknown word or a word for one person, even across a dash or a colon. That's `Anil Rao (family
+friend)`, `Anil Rao and family Jaipur` and `Anil Rao sah parivar Ravi`. Put `&` before a guest, or
+move the remark to a column of notes. `Sharma family Pune` and `and family from Pune` are read as
+families. The rule knows only the built-in spellings, and no other word for several people. So
+`Anil Rao and family members Pune` and `Anil Rao and kids Pune` each count two, and
+`Anil Rao (family friends)` adds a family.
+
+A lone name takes the surname of the name after it, as in `Anil & Sita Rao`, with two exceptions:
+- Kumari, Kaur, Devi, Begum and Bai are never lent, in Latin letters, in Devanagari or in a supplied
+  spelling. Any other last word is, such as `Rani`. `Mr. & Mrs.` still share the whole of one name.
+- A name that `&` or `and` joins to a full name before it takes none, like the Sita of
+  `Anil Rao & Sita, Om Shah`. She's still a Shah after a comma or `with`, or after a name that isn't
+  full, such as `A. Rao` or `Mr. Rao`.
+
+A line break in `guests` is a space beside `&`, `+` or a joining word such as `and` or `with`, and
+after an honorific that comes before a name, such as `Mrs.`. Anywhere else it's a comma, as it is in
+an address. So a break inside a name makes two guests, and one before `sah parivar` or `(with
+family)` prints a comma. A line that ends in `Meena Kumari`, `Rao ji` or `wife` doesn't run on, but
+one that's only honorifics does, even `Mr. Pandit`.
 
 One word is a guest before `sah parivar`, `saparivar` or `sahkutumb`, in their built-in spellings,
 even if it's a surname. Before `parivar`, `family` or a supplied phrase it isn't, so `Sita parivar`
@@ -85,6 +114,10 @@ sheet. `--csv envelopes` prints a sheet for a mail merge.
     ../tmp/main wedding.txt bride.csv groom.csv --answers answers.csv
     ../tmp/main wedding.txt bride.csv groom.csv --answers answers.csv --csv envelopes
 
+Once two rows share a guest, their other guests are asked about as a neighbour's are, even if the rows
+are in one list, or are only joined through others. That finds the same or a similar name, and anyone
+whom a `wife` or a `+1` could be. It doesn't take `Mrs. Rao` for `wife Sita`.
+
 Two kinds of namesake at one address are asked about, and not merged:
 - Those of whom one has a woman's or a child's honorific, if nothing shows whether the other is a
   man, a woman or a child. That's `Anil Rao` or `Dr. Anil Rao` with `Mrs. Anil Rao`, and `Sita Rao`
@@ -103,6 +136,8 @@ If a household has `and 2 kids` in one row, and guests whom only other rows name
 asked how many of the two come unnamed, and its envelopes wait. The answer is one number that keeps
 the headcount within its range. The full number prints the phrase as written, a smaller one prints
 as `+1` and so on, and 0 prints nothing. A bare `+2` goes down by one for each such guest, unasked.
+Bare numbers that would be side by side are added up, so `Amit Shah +1` and one unnamed kid print as
+`Amit Shah +2`. One with a word isn't, so `+1 guest +1` can be printed.
 
 ### Alike addresses
 Rows are asked about, for the same or a similar name and as a household, if their addresses are the
@@ -182,6 +217,12 @@ preferred list. No `name` or `family` question is asked about such an envelope, 
 If both rows speak of a family, only the preferred phrase is printed, though the larger family is
 still counted. So `and 2 kids` can take the place of the other list's `and parents`, unasked.
 
+Another answer or an edited row can change what a `name`, `family` or `address` question offers, and
+then the answer that it had fits no question. With `--prefer`, such a numbered answer is refused, so
+that the row can't override it. Remove it, and settle that envelope without the option. This goes for
+any envelope, even one that follows no row or is gone, since an id doesn't say which it was about.
+Other unused answers, including `by-hand`, are only pointed out.
+
 Other envelopes are as usual, including one with two rows from the preferred list, and so are the
 questions about people, households and sizes. The option never changes which rows share an envelope,
 the card quantities or the headcount.
@@ -198,6 +239,7 @@ These are proved for any rows, links, answers and options that aren't refused:
 - Every guest is printed as one of their rows has them, and never only as a part of another's name,
   like "Ravi" in "Ravindra". That may be just "wife" or "+1", even if another row has her name.
   Where a row's wording is copied whole, it's only tested that this includes each of its names.
+  A "+1" may be counted in a larger number instead, and it's only tested that the number is right.
 - A guest has a card for each ceremony that one of their rows, or their household's family, is
   invited to. If a card isn't for every guest on the envelope, it has a note of whom it's for.
 - An envelope has one card for a ceremony if a guest or a family on it is invited, and otherwise
@@ -210,11 +252,15 @@ These are proved for any rows, links, answers and options that aren't refused:
   someone with a child's only with a child.
 - Rows only share an envelope through a shared guest or the answer `together`, and a household
   through those or `own`. So an alike address or a link never joins anything by itself.
+- With `--prefer`, no numbered answer to a `name`, `family` or `address` question is left unused.
+  That a used one is printed is only tested.
 
 These are proved for one step of the work ([src/doubts.stet](src/doubts.stet),
 [src/choosing.stet](src/choosing.stet), [src/cards.stet](src/cards.stet)), and only tested from
 there to what's printed:
 - Every two rows with one label are compared, to see what needs asking.
+- So are the people of every two rows in a group. That the groups are the rows which share a guest
+  is only tested.
 - `--trust-addresses` never drops or puts off a question about two people in such rows, or in rows
   that were found to be at the same or alike addresses. Telling whether they may be one person is
   only tested.
@@ -232,6 +278,8 @@ Only tested:
   such as "neighbour" that's neither built in nor supplied can be read as part of a full name.
   Generated rows try that everyone who is named is found, that nobody else is counted, that dots in
   an honorific make no difference, and that no description makes a surname pass for a full name.
+  They also try that no remark takes away a guest, that nobody gets another's surname, and that
+  line breaks are read as described.
 - That real matches are found, which questions are asked, and which address is printed.
 - Which addresses are alike. The pairs are compared with those that a plain model finds.
 - That alike addresses and links change nothing once their questions are answered `different` or
@@ -239,8 +287,7 @@ Only tested:
   Generated lists are planned with and without each.
 - That `--prefer` prints the row word for word, overrides no answer, and changes neither the other
   envelopes and questions, nor which rows share an envelope, the quantities or the headcount.
-  Generated lists are planned with and without it, after each answer. It's known to override an
-  answer in some cases, and then says that the answer wasn't used (bug 2 in REVIEWS.md).
+  Generated lists are planned with and without it, after each answer.
 - That answers are followed, that just the impossible ones are refused, and that the headcount is
   right once no question is open. These are compared with a plain model
   ([src/model.tests](src/model.tests)) on generated lists of up to six rows, answered in any order.

@@ -1,4 +1,5 @@
 # Reviews
+Bugs 1, 2, 6, 8 and 9 have been fixed since these reviews. The others are still open.
 
 ## 2027-01-09, of commit 5fe598f
 I read the code and its claims, and ran the built program on:
