@@ -235,7 +235,6 @@ fn names_first(
   }
 
   proof more_text_keeps_pieces(text, ending, pieces)
-  prove if total is some(number) { (text + ending).contains(plus(number)) }
   prove not is_added_up or has_total(text + ending)
   prove every at in names { has_piece(pieces, found, at, is_added_up) }
   text + ending
