@@ -90,7 +90,7 @@ None.
 - A row is never split, so rows that share a guest share an envelope.
 - The same name at two addresses is asked about, unless one family lists both. That exception
   and `--trust-addresses` don't cover neighbours: rows that are linked, or whose addresses are the
-  same, continued or alike.
+  same, continued or alike. Nor do they cover rows that share a guest.
 - A similar name is only asked about between neighbours, or once the two rows are known to share a
   guest, or to be joined by a chain of rows that do. A description doesn't hide a name: "his son
   Ravi" is similar to "Ravi Rao", and "his elder son" to anyone.

@@ -40,20 +40,21 @@ those people are, or write `&` if they're more guests. A name with a man's or a 
 or after a word such as `cousin`, is taken for one more guest, so `with sons, Mr. Ravi and Mr. Raj`
 still counts other sons too. `Dr.` and `Master` aren't enough.
 
-A remark, in brackets or after a dash, never takes away the guest before it. But:
+A remark in brackets never takes away the guest before it. Nor does one after a dash, apart from a
+description before names, as in `his neighbour priya - children Ravi`. But:
 - It needs its apostrophe. `(sisters friend)` adds a family, as `(friends from Pune)` and
   `(sister's friends)` do.
 - A comma or an `and` in it starts another guest, so `(sister's friend, Pune)` counts two. So does
   `Anil Rao, IAS (teacher)`, where the remark doesn't say whose.
 - A name in it isn't counted, so `Anil Rao (brother's wife Sita)` is one guest.
 
-After a guest, `family`, `parivar` or a phrase that means "with family" is refused directly before an
-unknown word or a word for one person, even across a dash or a colon. That's `Anil Rao (family
-friend)`, `Anil Rao and family Jaipur` and `Anil Rao sah parivar Ravi`. Put `&` before a guest, or
-move the remark to a column of notes. `Sharma family Pune` and `and family from Pune` are read as
-families. The rule knows only the built-in spellings, and no other word for several people. So
-`Anil Rao and family members Pune` and `Anil Rao and kids Pune` each count two, and
-`Anil Rao (family friends)` adds a family.
+After a guest, `family`, `parivar` or a phrase that means "with family" is refused directly before
+an unknown word or a word for one person, even across a dash or a colon. That's
+`Anil Rao (family friend)`, `Anil Rao and family Jaipur` and `Anil Rao sah parivar Ravi`. Put `&`
+before a guest, or move the remark to a column of notes. `Sharma family Pune` and
+`and family from Pune` are read as families. The rule knows only the built-in spellings, and no
+other word for several people. So `Anil Rao and family members Pune` and `Anil Rao and kids Pune`
+each count two, and `Anil Rao (family friends)` adds a family.
 
 A lone name takes the surname of the name after it, as in `Anil & Sita Rao`, with two exceptions:
 - Kumari, Kaur, Devi, Begum and Bai are never lent, in Latin letters, in Devanagari or in a supplied
@@ -64,9 +65,9 @@ A lone name takes the surname of the name after it, as in `Anil & Sita Rao`, wit
 
 A line break in `guests` is a space beside `&`, `+` or a joining word such as `and` or `with`, and
 after an honorific that comes before a name, such as `Mrs.`. Anywhere else it's a comma, as it is in
-an address. So a break inside a name makes two guests, and one before `sah parivar` or `(with
-family)` prints a comma. A line that ends in `Meena Kumari`, `Rao ji` or `wife` doesn't run on, but
-one that's only honorifics does, even `Mr. Pandit`.
+an address. So a break inside a name makes two guests, and one before `sah parivar` or
+`(with family)` prints a comma. A line that ends in `Meena Kumari`, `Rao ji` or `wife` doesn't run
+on, but one that's only honorifics does, even `Mr. Pandit`.
 
 One word is a guest before `sah parivar`, `saparivar` or `sahkutumb`, in their built-in spellings,
 even if it's a surname. Before `parivar`, `family` or a supplied phrase it isn't, so `Sita parivar`
@@ -114,9 +115,9 @@ sheet. `--csv envelopes` prints a sheet for a mail merge.
     ../tmp/main wedding.txt bride.csv groom.csv --answers answers.csv
     ../tmp/main wedding.txt bride.csv groom.csv --answers answers.csv --csv envelopes
 
-Once two rows share a guest, their other guests are asked about as a neighbour's are, even if the rows
-are in one list, or are only joined through others. That finds the same or a similar name, and anyone
-whom a `wife` or a `+1` could be. It doesn't take `Mrs. Rao` for `wife Sita`.
+Once two rows share a guest, their other guests are asked about as a neighbour's are, even if the
+rows are in one list, or are only joined through others. That finds the same or a similar name, and
+anyone whom a `wife` or a `+1` could be. It doesn't take `Mrs. Rao` for `wife Sita`.
 
 Two kinds of namesake at one address are asked about, and not merged:
 - Those of whom one has a woman's or a child's honorific, if nothing shows whether the other is a
