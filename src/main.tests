@@ -131,6 +131,15 @@ test "a damaged list is planned or refused" (position: u16, new_byte: u8?) {
   expect report.text(made).contains("Rohan")
 }
 
+// Runs the command on a wedding file, two lists and any other files.
+fn expect_command(files: [(Str, Str)], options: Str, expected: CommandResult) {
+  scenarios.run(main, autostart: false, () => {
+    write_file("wedding.txt", "ceremony: Sangeet\nceremony: Wedding\n")
+    for (name, text) in files { write_file(name, text) }
+    expect run_command("wedding.txt a.csv b.csv {options}".trim()) == expected
+  })
+}
+
 // Runs the command on these rows of two lists, and of a sheet of answers.
 fn expect_run(
   first: Str,
@@ -139,13 +148,9 @@ fn expect_run(
   answered: Str = "",
   options: Str = "",
 ) {
-  scenarios.run(main, autostart: false, () => {
-    write_file("wedding.txt", "ceremony: Sangeet\nceremony: Wedding\n")
-    write_file("a.csv", header + first)
-    write_file("b.csv", header + second)
-    write_file("answers.csv", "id,answer\n{answered}")
-    expect run_command("wedding.txt a.csv b.csv --answers answers.csv {options}".trim()) == expected
-  })
+  (a, b, sheet) = (header + first, header + second, "id,answer\n{answered}")
+  files: List<(Str, Str)> = [("a.csv", a), ("b.csv", b), ("answers.csv", sheet)]
+  expect_command(files, "--answers answers.csv {options}", expected)
 }
 
 test "a family stays with the name that it was written after" with scenarios {
@@ -1462,4 +1467,262 @@ test "a line break is a space beside a joining word, and otherwise a comma" with
 
     """
   expect_run(first, second, CommandResult { exit_code: 0, stdout })
+}
+
+test "the wedding file supplies honorifics, spellings, ceremonies' names and a family's size"
+    with scenarios {
+  supplied = """
+    ceremony: Sangeet
+    ceremony: Wedding, Shaadi
+    spelling: Lakshmi, Laxmi
+    spelling: Road, Rd
+    man: Thakur
+    family size: 2-5
+    """
+  first = """
+    guests,address,ceremonies,notes
+    Thakur Devendra Singh sah parivar,"3 Lake Road, Udaipur",all,arrives late
+    Smt. Lakshmi Iyer,"4 Temple Road, Chennai",Shaadi,
+    """
+  second = """
+    guests,address,ceremonies
+    Devendra Singh,3 Lake Rd Udaipur,Wedding
+    Smt. Laxmi Iyer,"4 Temple Rd, Chennai",Sangeet
+    """
+  stdout = """
+    DRAFT: 1 envelope on hold, for 1 question
+
+    ENVELOPES: 2
+
+    1. Thakur Devendra Singh sah parivar
+       3 Lake Road, Udaipur
+       Cards: Sangeet, Wedding
+       From: a.csv row 2, b.csv row 2
+
+    2. Smt. Lakshmi Iyer
+       4 Temple Road, Chennai
+       Cards: Sangeet, Wedding
+       From: a.csv row 3, b.csv row 3
+       On hold for: name-b6a82aec4f
+
+    CEREMONY      INSERT CARDS  HEADCOUNT
+    Sangeet                  2     4 to 7
+    Wedding                  2     4 to 7
+    Any ceremony                   4 to 7
+
+    A family of unknown size is counted as 2 to 5 more.
+
+    TO SETTLE BEFORE PRINTING: 1
+
+    name-b6a82aec4f
+       How should this guest's name be printed?
+       - 1: "Smt. Lakshmi Iyer" (a.csv row 3)
+       - 2: "Smt. Laxmi Iyer" (b.csv row 3)
+
+    TO NARROW THE HEADCOUNT, AT ANY TIME: 1
+
+    size-d6b46ec9b5
+       How many who aren't named in either list come with "Thakur Devendra Singh sah parivar" (a.csv row 2; 3 Lake Road, Udaipur)?
+
+    """
+  files: List<(Str, Str)> = [("wedding.txt", supplied), ("a.csv", first), ("b.csv", second)]
+  expect_command(files, "", CommandResult { exit_code: 1, stdout })
+}
+
+test "the sheet of questions has each one's choices, and those that can wait come last"
+    with scenarios {
+  first = row("Mr. & Mrs. Anil Rao and family", home, "Sangeet")
+  second = row("Mr. Rohan Rao")
+  stdout = "\u{feff}id,answer,question,choices\r\n"
+    + `"household-1e3cd64b4b","","Is ""Mr. Rohan Rao"" (b.csv row 2; 12 MG Road, Pune) part of the family in ""Mr. & Mrs. Anil Rao and family"" (a.csv row 2; 12 MG Road, Pune)?",`
+    + "\"together: one household, with one envelope\n"
+    + "own: one family, counted once and invited together, but separate envelopes\n"
+    + "apart: separate households, with separate envelopes\"\r\n"
+    + `"size-b65572cd8a","","How many who aren't named in either list come with ""Mr. & Mrs. Anil Rao and family"" (a.csv row 2; 12 MG Road, Pune)?",`
+    + "\"a number, if it's known; printing needn't wait\"\r\n"
+  expect_run(first, second, CommandResult { exit_code: 1, stdout }, options: "--csv questions")
+}
+
+test "two rounds of answers are read together" with scenarios {
+  first = header + row("Mr. Anil Rao and family") + row("Mr. Om Das", "by hand", "Sangeet")
+  second = header + row("Mr. Anil Rao", "4 Hill Road, Mumbai", "Sangeet")
+  one =
+    "id,answer\nperson-af09597571,same\naddress-8f251bc92c,by-hand\nperson-0123456789,different\n"
+  two = "id,answer\naddress-c3698c9a63,2\nsize-e0185d865a,2 to 3\n"
+  stdout = """
+    READY TO PRINT
+
+    ENVELOPES: 2
+
+    1. Mr. Anil Rao and family
+       4 Hill Road, Mumbai
+       Cards: Sangeet (only for Mr. Anil Rao), Wedding
+       From: a.csv row 2, b.csv row 2
+
+    2. Mr. Om Das
+       by hand
+       Cards: Sangeet
+       From: a.csv row 3
+
+    CEREMONY      INSERT CARDS  HEADCOUNT
+    Sangeet                  2          2
+    Wedding                  1     3 to 4
+    Any ceremony                   4 to 5
+
+    """
+  stderr = "envelopes: the answer to person-0123456789 wasn't used, as these lists don't raise that question\n"
+  files: List<(Str, Str)> = [("a.csv", first), ("b.csv", second), ("1.csv", one), ("2.csv", two)]
+  expect_command(files, "--answers 1.csv --answers 2.csv", CommandResult {
+    exit_code: 0,
+    stdout,
+    stderr,
+  })
+}
+
+test "rows that share a guest can't be answered \"apart\"" with scenarios {
+  (first, second) = (row("Anil Rao and family"), row("Anil Rao", home, "Sangeet"))
+  stderr = "envelopes: the answer to household-2da6fd433a can't be right, as a shared guest or another answer makes one household of them. It asks: Is \"Anil Rao\" (b.csv row 2; 12 MG Road, Pune) part of the family in \"Anil Rao and family\" (a.csv row 2; 12 MG Road, Pune)?\n"
+  expect_run(first, second, CommandResult { exit_code: 2, stderr }, "household-2da6fd433a,apart\n")
+}
+
+test "what comes before a word for several people may be a guest, or the family's name"
+    with scenarios {
+  first = row("The Rao family")
+    + row("Family of Late Shri Om Das", "4 Hill Road, Mumbai")
+    + row("Priya (friends from Pune)", elsewhere)
+  second = row("Vijay Shah and his wife sah parivar", "9 Lake View, Bhopal", "Sangeet")
+    + row("Mohan Pai (children Ravi and Raj)", "5 Car Street, Udupi", "Sangeet")
+    + row("श्री अमित जैन सपरिवार", "8 Mall Road, Kanpur", "Sangeet")
+  stdout = """
+    READY TO PRINT
+
+    ENVELOPES: 6
+
+    1. The Rao family
+       12 MG Road, Pune
+       Cards: Wedding
+       From: a.csv row 2
+
+    2. Family of Late Shri Om Das
+       4 Hill Road, Mumbai
+       Cards: Wedding
+       From: a.csv row 3
+
+    3. Priya (friends from Pune)
+       7 Park Street, Kolkata
+       Cards: Wedding
+       From: a.csv row 4
+
+    4. Vijay Shah and his wife sah parivar
+       9 Lake View, Bhopal
+       Cards: Sangeet
+       From: b.csv row 2
+
+    5. Mohan Pai (children Ravi and Raj)
+       5 Car Street, Udupi
+       Cards: Sangeet
+       From: b.csv row 3
+
+    6. श्री अमित जैन सपरिवार
+       8 Mall Road, Kanpur
+       Cards: Sangeet
+       From: b.csv row 4
+
+    CEREMONY      INSERT CARDS  HEADCOUNT
+    Sangeet                  3    8 to 14
+    Wedding                  3    4 to 13
+    Any ceremony                 12 to 27
+
+    A family of unknown size is counted as 1 to 4 more.
+
+    TO NARROW THE HEADCOUNT, AT ANY TIME: 5
+
+    size-8397c45253
+       How many who aren't named in either list come with "The Rao family" (a.csv row 2; 12 MG Road, Pune)?
+
+    size-5a08c594e4
+       How many who aren't named in either list come with "Family of Late Shri Om Das" (a.csv row 3; 4 Hill Road, Mumbai)?
+
+    size-373ac0268d
+       How many who aren't named in either list come with "Priya (friends from Pune)" (a.csv row 4; 7 Park Street, Kolkata)?
+
+    size-c0ab139810
+       How many who aren't named in either list come with "Vijay Shah and his wife sah parivar" (b.csv row 2; 9 Lake View, Bhopal)?
+
+    size-230b9bd951
+       How many who aren't named in either list come with "श्री अमित जैन सपरिवार" (b.csv row 4; 8 Mall Road, Kanpur)?
+
+    """
+  expect_run(first, second, CommandResult { exit_code: 0, stdout })
+}
+
+test "a \"+1\" stays with its guest, unless another number would be beside it" with scenarios {
+  first = row("Amit Shah +1 & Om Das +2") + row("Vijay Jain +1", elsewhere)
+  second = row("Dr. Amit Shah") + row("Vijay Jain +3", elsewhere, "Sangeet")
+  stdout = """
+    READY TO PRINT
+
+    ENVELOPES: 2
+
+    1. Dr. Amit Shah +1 & Om Das +2
+       12 MG Road, Pune
+       Cards: Wedding
+       From: a.csv row 2, b.csv row 2
+
+    2. Vijay Jain +3
+       7 Park Street, Kolkata
+       Cards: Sangeet, Wedding (only for Vijay Jain & the guest)
+       From: a.csv row 3, b.csv row 3
+
+    CEREMONY      INSERT CARDS  HEADCOUNT
+    Sangeet                  1          4
+    Wedding                  2          7
+    Any ceremony                        9
+
+    """
+  expect_run(first, second, CommandResult { exit_code: 0, stdout })
+}
+
+test "the headcount allows for a wife who is only asked about once her husband is settled"
+    with scenarios {
+  first = row("Anil Rao and wife") + row("Anil Rao and wife", "4 Hill Road, Mumbai")
+  second = row("Anil Rao", home, "Sangeet")
+  stdout = """
+    DRAFT: 2 envelopes on hold, for 1 question
+
+    ENVELOPES: 2
+
+    1. Anil Rao and wife
+       12 MG Road, Pune
+       Cards: Sangeet (only for Anil Rao), Wedding
+       From: a.csv row 2, b.csv row 2
+       On hold for: person-1ac4eb3037
+
+    2. Anil Rao and wife
+       4 Hill Road, Mumbai
+       Cards: Wedding
+       From: a.csv row 3
+       On hold for: person-1ac4eb3037
+
+    CEREMONY      INSERT CARDS  HEADCOUNT
+    Sangeet                  1          1
+    Wedding                  2     2 to 4
+    Any ceremony                   2 to 4
+
+    TO SETTLE BEFORE PRINTING: 1
+
+    person-1ac4eb3037
+       Is Anil Rao in "Anil Rao and wife" (a.csv row 2; 12 MG Road, Pune) the same person as Anil Rao in "Anil Rao and wife" (a.csv row 3; 4 Hill Road, Mumbai)?
+       - same: one guest, with the invitations from both rows
+       - different: two guests
+
+    """
+  expect_run(first, second, CommandResult { exit_code: 1, stdout })
+}
+
+test "a list with a column that would be left out is refused" with scenarios {
+  first = "guests,address,City,ceremonies\nAnil Rao,12 MG Road,Pune,Wedding\n"
+  second = header + row("Om Das", elsewhere)
+  stderr = "envelopes: a.csv: the column \"city\" would be left out; move it into another, or name it \"notes\"\n"
+  expect_command([("a.csv", first), ("b.csv", second)], "", CommandResult { exit_code: 2, stderr })
 }
