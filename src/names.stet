@@ -1,11 +1,9 @@
 // Finds the name in a guest's wording, and the words of it that tell them from others in the house.
 import ./asides
 import ./splitting
+import ./vocabulary
 import ./wedding { Wedding }
 import ./words { Word }
-
-const possessives: List<Text> = ["his", "her", "their", "my", "our"]
-const womens_last_names: List<Text> = words.keys("kumari kaur devi begum bai कुमारी कौर देवी बेगम बाई")
 
 // Returns the words of a name, without the honorifics around it or the "son" in "son Rohan".
 pub fn find(text: Str, wedding: Wedding) -> List<Word> {
@@ -40,7 +38,7 @@ pub fn own_words(text: Str, wedding: Wedding) -> List<Text> {
   found = without_description(text, wedding)
   var own = List<Text>()
   for at, word in found {
-    if is_common(word.key, at == found.size - 1, wedding) { continue }
+    if not is_own_word(word.key, at == found.size - 1, wedding) { continue }
     if is_initials(text, word) {
       own.extend(word.key.char_list().map(letter => "{letter}"))
     } else {
@@ -67,32 +65,34 @@ pub fn written_surname(text: Str, wedding: Wedding) -> Text {
 
 // Says whether the last of a guest's own words is like "Kumari", which her household doesn't share.
 pub fn is_a_womans_own(surname: Text, wedding: Wedding) -> Bool {
-  womens_last_names.any(name => wedding.spellings.apply([name])[0] == surname)
+  vocabulary.womens_last_names.any(name => wedding.spellings.apply([name])[0] == surname)
 }
 
 // Says whether a wording starts as "son Ravi" and "his neighbour Om Shah" do.
 pub fn is_of_a_relative(text: Str, wedding: Wedding) -> Bool {
-  words.keys(text).first_where(key => possessives.has(key) or not splitting.only_describes(key))
+  words.keys(text)
+        .first_where(key => vocabulary.possessives.has(key) or not vocabulary.only_describes(key))
       is some(key)
-    and (possessives.has(key) or wedding.companions.has(key))
+    and (vocabulary.possessives.has(key) or wedding.companions.has(key))
 }
 
-// An honorific that ends a name is a surname, as in "Meena Kumari".
-fn is_common(key: Text, is_last: Bool, wedding: Wedding) -> Bool {
-  splitting.only_describes(key)
+// Says whether a word can tell one guest from another. An honorific that ends a name is a surname,
+// as in "Meena Kumari".
+fn is_own_word(key: Text, is_last: Bool, wedding: Wedding) -> Bool {
+  not (vocabulary.only_describes(key)
     or wedding.follows_a_name(key)
     or wedding.companions.has(key)
-    or splitting.titles.has(key)
-    or (wedding.honorifics.has(key) and not is_last)
+    or vocabulary.titles.has(key)
+    or (wedding.honorifics.has(key) and not is_last))
 }
 
 // Leaves out the words that their place shows not to be a name, whether they're known or not.
 fn without_description(text: Str, wedding: Wedding) -> List<Word> {
   var found = wedding.split_name(asides.before_whose(text))
   found.truncate(splitting.find_relation(text, found, wedding) else found.size)
-  remark =
-    found.find_where(word => splitting.remarks.has(word.key) and not is_cut_short(text, word))
-  found.truncate(remark else found.size)
+  stop =
+    found.find_where(word => vocabulary.stop_words.has(word.key) and not is_cut_short(text, word))
+  found.truncate(stop else found.size)
   found.retain(word => text[..word.start].count("(") <= text[..word.start].count(")"))
   while found.last() is some(last) and wedding.follows_a_name(last.key) { _ = found.pop() }
   copy found[description_size(found.map(word => word.key), wedding)..]
@@ -101,13 +101,13 @@ fn without_description(text: Str, wedding: Wedding) -> List<Word> {
 // Returns how many words describe the guest, as the first two of "his neighbour Om Shah" do, and
 // the first of "neighbour Mr. Shah".
 fn description_size(keys: [Text], wedding: Wedding) -> Int {
-  if keys.find_where(key => splitting.titles.has(key)) is some(at)
-      and splitting.has_name(keys[at..], wedding) {
+  if keys.find_where(key => vocabulary.titles.has(key)) is some(at)
+      and vocabulary.has_name(keys[at..], wedding) {
     return at
   }
 
-  at = keys.find_where(key => not splitting.only_describes(key)) else return 0
-  if keys[..at].any(key => possessives.has(key)) { at + 1 } else { 0 }
+  at = keys.find_where(key => not vocabulary.only_describes(key)) else return 0
+  if keys[..at].any(key => vocabulary.possessives.has(key)) { at + 1 } else { 0 }
 }
 
 // Says whether a word is initials, as "AK", "kvs" and the "APJ" of "APJ Rao" are.

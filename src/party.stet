@@ -4,6 +4,7 @@ import ./people { is_full_name }
 import ./problems { Mistake }
 import ./splitting { Part }
 import ./unclear { Unnamed }
+import ./vocabulary
 import ./wedding { Bearer, Wedding }
 import ./words
 
@@ -112,7 +113,7 @@ fn one_family(phrases: [Family]) -> Family? {
   if phrases.size <= 1 { return try phrases.first() }
   sizes = phrases.filter_map(phrase => phrase.size)
   kinds = phrases.group_by(phrase => {
-    keys = splitting.essential_words(phrase.text)
+    keys = vocabulary.essential_words(phrase.text)
     (keys.filter(key => phrase.size is none or count_of(key) is none), phrase.size is none)
   })
 
@@ -183,10 +184,11 @@ fn Reading.add_part(edit self, part: Part, wedding: Wedding) {
 
 // Splits "his two young sons" into 2 and "sons", and "his wife" into none and "wife".
 fn split_count(keys: [Text], wedding: Wedding) -> (Int?, List<Text>) {
-  at = keys.find_where(key => count_of(key) is not none or not splitting.only_describes(key)) else 0
-  count = count_of(keys[at]) else return (none, skip(keys, key => splitting.fillers.has(key)))
+  at = keys.find_where(key => count_of(key) is not none or not vocabulary.only_describes(key))
+    else 0
+  count = count_of(keys[at]) else return (none, skip(keys, key => vocabulary.fillers.has(key)))
   rest = keys[at + 1..].list()
-  noun = skip(rest, key => splitting.only_describes(key))
+  noun = skip(rest, key => vocabulary.only_describes(key))
   (count, if wedding.family_phrases.has(noun) { noun } else { rest })
 }
 
@@ -206,7 +208,7 @@ fn count_of(key: Text) -> Int? {
 // Returns the 2 of " +2" or " (plus two)". It's none if more than the number would be lost with the
 // text, such as the "kids" of " and 2 kids", or half of a pair of brackets.
 pub fn bare_number(text: Str) -> Int? {
-  keys = splitting.essential_words(text)
+  keys = vocabulary.essential_words(text)
   counts = keys.filter_map(key => count_of(key))
   if keys.is_empty() or counts.size < keys.size or text.count("(") != text.count(")") {
     return none
@@ -234,11 +236,11 @@ fn Reading.add_names(edit self, part: Part, wedding: Wedding) {
 
   // It takes more than a surname to name a guest, and "Old school friends of Anil" names none.
   has_guest = start >= 2 and (end == keys.size or wedding.honorifics.has(keys[0]))
-  is_introduced = start >= 1 and splitting.is_introduction(part.joiner)
+  is_introduced = start >= 1 and vocabulary.is_introduction(part.joiner)
   is_titled = splitting.is_titled_guest(keys[..start], wedding)
   guest_end: Int? = if is_titled
       or splitting.is_guest_with_family(keys, start)
-      or ((has_guest or is_introduced) and not splitting.fillers.has(keys[0])) {
+      or ((has_guest or is_introduced) and not vocabulary.fillers.has(keys[0])) {
     found[start].start
   } else {
     splitting.remark_after_guest(part.text, found, start)
@@ -301,7 +303,7 @@ fn has_honorific(person: Person, wedding: Wedding) -> Bool {
 fn name_partners(edit people: [Person], wedding: Wedding) {
   for at in 1..people.size {
     if people[at - 1].role is not :partner or not people[at - 1].name.is_empty() { continue }
-    if people[at].role is not :named or splitting.is_introduction(people[at].joiner) { continue }
+    if people[at].role is not :named or vocabulary.is_introduction(people[at].joiner) { continue }
     name = copy people[at].name
 
     // "Mr. & Mrs. Rajesh and Sunita Sharma" is two people, and "Mr. & Mrs. Rao and Anil Shah"
@@ -311,7 +313,7 @@ fn name_partners(edit people: [Person], wedding: Wedding) {
         and next.name.size > 1
         and not next.name.has(name[0])
         and not has_honorific(next, wedding)
-        and not splitting.is_introduction(next.joiner) {
+        and not vocabulary.is_introduction(next.joiner) {
       fail Mistake { message: "it isn't clear how many people this is; give each an honorific" }
     }
 
@@ -337,8 +339,9 @@ fn name_partners(edit people: [Person], wedding: Wedding) {
 fn share_surnames(edit people: [Person], wedding: Wedding) {
   for at in reverse 1..people.size {
     [_, .., surname] = people[at].own_words else continue
-    is_paired =
-      at >= 2 and splitting.is_and(people[at - 1].joiner) and is_full_name(people[at - 2].own_words)
+    is_paired = at >= 2
+      and vocabulary.is_and(people[at - 1].joiner)
+      and is_full_name(people[at - 2].own_words)
     if is_paired or names.is_a_womans_own(surname, wedding) { continue }
     written = if people[at].shared_surname.is_empty() {
       names.written_surname(people[at].text, wedding)
@@ -372,7 +375,7 @@ fn find_relatives(edit people: [Person], wedding: Wedding) {
 // "Anil Rao and wife" is a man, and so isn't "Mrs. Anil Rao". In "Anil Rao with daughter and her
 // husband", the husband shows nothing, as he may belong to someone in `between`.
 fn bearer_of_spouse(relative: Person, between: [Person]) -> Bearer {
-  word = words.keys(relative.text).first_where(key => not splitting.only_describes(key))
+  word = words.keys(relative.text).first_where(key => not vocabulary.only_describes(key))
   if word == "wife" or (relative.role is :partner and relative.bearer is :woman) { return :man }
   if word == "husband" and between.all(person => person.bearer is :man) { :woman } else { :anyone }
 }

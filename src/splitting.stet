@@ -1,6 +1,7 @@
-// Splits a row's wording into its parts, and knows the words that come between names.
+// Splits a row's wording into its parts.
 import ./asides
 import ./problems { Mistake }
+import ./vocabulary { has_name, is_known_word, only_describes }
 import ./wedding { Wedding }
 import ./words { Word }
 
@@ -8,67 +9,14 @@ import ./words { Word }
 // a comma that the row doesn't have.
 pub data Part { joiner: Text, text: Text, is_included: Bool = false }
 
-const words_for_and: List<Text> = words.keys("and evam aur एवं और तथा आणि व")
-const joining_words: List<Text> = words_for_and + words.keys("with alongwith plus")
-const words_before_with: List<Text> = ["along", "together"]
-pub const words_for_late: List<Text> = ["late", "swargiya", "स्व", "स्वर्गीय"]
-pub const fillers: List<Text> = ["the", "his", "her", "their", "all", "both", "entire", "whole"]
-const words_for_including: List<Text> = ["including", "incl"]
-
-// Before a word for several people, these aren't a name, as in "twin daughters Priya and Riya".
-const qualifiers: List<Text> = words.keys(
-  "two three four five six seven eight nine ten my our twin grand grown adult married elder"
-    + " younger young little dear beloved lovely close"
-)
-
-// After a word for several people, these start a remark and not a name, as in "friends from Pune".
-pub const remarks: List<Text> = words.keys(
-  "of from in at to for if as also too only etc please invited welcome optional"
-    + " sahit samet ke सहित समेत के"
-)
-
-// Unlike "Kumari", "Sri" and "Pandit", these honorifics are never in the middle of a name.
-pub const titles: List<Text> = words.keys(
-  "mr mrs ms miss master shri smt shrimati srimati sau sushri kum chi dr prof"
-    + " श्री श्रीमान श्रीमती सुश्री सौ डॉ"
-)
-
-// These come after a name as honorifics, but nobody is two of them.
-const relatives: List<Text> = words.keys(
-  "uncle aunty auntie mama mamaji mami mamiji chacha chachaji chachi kaka kaki mausa mausi bua"
-)
-
-// The built-in phrases that mean "with family", where "parivar" by itself only means "family".
-const with_family_phrases: List<List<Text>> = [
-  "saparivar", "sapariwar", "sahparivar", "sah parivar", "sahkutumb", "sah kutumb", "सपरिवार",
-  "सह परिवार", "सहपरिवार", "सहकुटुंब",
-].map(phrase => words.keys(phrase))
-
-const words_for_family: List<Text> = words.keys("family fly parivar pariwar परिवार")
-
-// Returns the same words for " and family" as for " with their family".
-pub fn essential_words(text: Str) -> List<Text> {
-  words.keys(text)
-    .filter(key => not (joining_words.has(key) or words_before_with.has(key) or fillers.has(key)))
-}
-
-// Says whether a joiner ends with a word for several people, as " with sons " does.
-pub fn is_introduction(joiner: Str) -> Bool { not essential_words(joiner).is_empty() }
-
-// Says whether a joiner is "&" or a word for "and", with no other words.
-pub fn is_and(joiner: Str) -> Bool {
-  keys = words.keys(joiner)
-  if keys.is_empty() { joiner.has('&') } else { keys.all(key => words_for_and.has(key)) }
-}
-
 // Returns the start and end of each joining word or sign, in order.
 fn find_joiners(text: Str) -> List<(Int, Int)> {
   var found = List<(Int, Int)>()
   all = words.split(text)
   for at, word in all {
     is_initial = word.key.char_count() == 1 and text[word.end..].starts_with(".")
-    is_before_with = words_before_with.has(word.key) and all.get(at + 1)?.key == "with"
-    if (joining_words.has(word.key) and not is_initial) or is_before_with {
+    is_before_with = vocabulary.words_before_with.has(word.key) and all.get(at + 1)?.key == "with"
+    if (vocabulary.joining_words.has(word.key) and not is_initial) or is_before_with {
       found.push((word.start, word.end))
     }
   }
@@ -102,9 +50,10 @@ fn awaits_a_name(text: Str, wedding: Wedding) -> Bool {
   // What comes before the honorifics is no name in "his wife Smt.", "s/o Shri" and "neighbour Mr."
   key = keys[at]
   (key == "o" and at > 0 and keys[at - 1].size == 1 and part.has('/'))
-    or remarks.has(key)
-    or (is_common_word(key, wedding) and not (wedding.follows_a_name(key) or qualifiers.has(key)))
-    or (titles.has(keys[keys.size - 1]) and text.ends_with("."))
+    or vocabulary.stop_words.has(key)
+    or (is_known_word(key, wedding)
+      and not (wedding.follows_a_name(key) or vocabulary.qualifiers.has(key)))
+    or (vocabulary.titles.has(keys[keys.size - 1]) and text.ends_with("."))
 }
 
 pub fn split_parts(text: Str, wedding: Wedding) -> List<Part> {
@@ -160,7 +109,7 @@ fn is_only_a_remark(text: Str, wedding: Wedding) -> Bool {
     and find_family_phrase(text, found, wedding) is none
 }
 
-fn is_relative(text: Str) -> Bool { words.keys(text).any(key => relatives.has(key)) }
+fn is_relative(text: Str) -> Bool { words.keys(text).any(key => vocabulary.relatives.has(key)) }
 
 // Says whether a text is only the end of a name, as "I.A.S.", "Jr." and "IAS sah parivar" are.
 fn ends_a_name(text: Str, wedding: Wedding) -> Bool {
@@ -177,7 +126,12 @@ fn split_off_names(part: Part, is_first: Bool, wedding: Wedding) -> (List<Part>,
   found = wedding.split_name(part.text)
   keys = found.map(word => word.key)
   (start, end) = try find_family_phrase(part.text, found, wedding)
-  first = if keys.get(end) is some(next) and words_for_including.has(next) { end + 1 } else { end }
+  first = if keys.get(end) is some(next) and vocabulary.words_for_including.has(next) {
+    end + 1
+  } else {
+    end
+  }
+
   if not can_be_introduced(keys[first..], wedding) or keys.any(key => words.is_number(key)) {
     return none
   }
@@ -225,8 +179,8 @@ fn is_direct(gap: Str) -> Bool { gap.char_list().all(c => c is ' ' | ':' | '-' |
 
 // Says whether the last of these words is "family", or ends a phrase that means "with family".
 pub fn ends_with_family(keys: [Text]) -> Bool {
-  (keys.last() is some(last) and words_for_family.has(last))
-    or with_family_phrases.any(phrase => keys.ends_with(phrase))
+  (keys.last() is some(last) and vocabulary.words_for_family.has(last))
+    or vocabulary.with_family_phrases.any(phrase => keys.ends_with(phrase))
 }
 
 // Says whether the word `at`, which comes after "family", may either be a guest or describe one.
@@ -248,7 +202,7 @@ pub fn is_unclear_after_family(text: Str, found: [Word], at: Int, wedding: Weddi
   }
 
   has_name([word.key], wedding)
-    and not words_for_including.has(word.key)
+    and not vocabulary.words_for_including.has(word.key)
     and find_relation(text, found[at..], wedding) != 0
 }
 
@@ -262,10 +216,12 @@ fn says_whose(text: Str, found: [Word], from: Int) -> Bool {
 pub fn remark_after_guest(text: Str, found: [Word], at: Int) -> Int? {
   opening = try asides.opening(text, found, at)
   before = found.filter(word => word.start < opening)
-  if before.all(word => fillers.has(word.key) or remarks.has(word.key)) { none } else { opening }
+  if before.all(word => vocabulary.fillers.has(word.key) or vocabulary.stop_words.has(word.key)) {
+    none
+  } else {
+    opening
+  }
 }
-
-pub fn only_describes(key: Text) -> Bool { fillers.has(key) or qualifiers.has(key) }
 
 // Says whether these words are one guest whatever they start with, as "his wife" and "the Hon'ble
 // Om Shah" are.
@@ -278,8 +234,8 @@ pub fn is_titled_guest(keys: [Text], wedding: Wedding) -> Bool {
 // Says whether the phrase at `start` shows that a guest comes before it, as in "Raj sah parivar".
 pub fn is_guest_with_family(keys: [Text], start: Int) -> Bool {
   start > 0
-    and not (fillers.has(keys[0]) or remarks.has(keys[0]))
-    and with_family_phrases.any(phrase => keys[start..].starts_with(phrase))
+    and not (vocabulary.fillers.has(keys[0]) or vocabulary.stop_words.has(keys[0]))
+    and vocabulary.with_family_phrases.any(phrase => keys[start..].starts_with(phrase))
 }
 
 // A joiner isn't always printed, and nobody in it is counted. So it can take the "college" of "his
@@ -301,23 +257,7 @@ fn can_be_introduced(keys: [Text], wedding: Wedding) -> Bool {
   first = keys.first() else return false
   is_title = wedding.honorifics.has(first)
     and not (wedding.companions.has(first) or wedding.suffixes.has(first))
-  is_title or (not fillers.has(first) and has_name(keys, wedding))
-}
-
-// Says whether these words name someone, as "his son Ravi" does and "his wife" doesn't.
-pub fn has_name(keys: [Text], wedding: Wedding) -> Bool {
-  keys.first_where(key => not is_common_word(key, wedding)) is some(key) and not remarks.has(key)
-}
-
-fn is_common_word(key: Text, wedding: Wedding) -> Bool {
-  wedding.honorifics.has(key)
-    or wedding.follows_a_name(key)
-    or wedding.companions.has(key)
-    or wedding.family_phrases.any(phrase => phrase.has(key))
-    or fillers.has(key)
-    or qualifiers.has(key)
-    or words_for_late.has(key)
-    or words.is_number(key)
+  is_title or (not vocabulary.fillers.has(first) and has_name(keys, wedding))
 }
 
 // Returns where an "s/o" or a "wife of" starts among a text's words. Those after it aren't guests.
@@ -340,12 +280,12 @@ pub fn refuse_second_person(text: Str, wedding: Wedding) {
     // In "Anil Rao's son Ravi", the guest is yet to come.
     previous = text[found[at - 1].start..found[at - 1].end]
     if previous.ends_with("'s") or previous.ends_with("’s") { return }
-    if keys[at - 1].char_count() > 1 and not is_common_word(keys[at - 1], wedding) { names += 1 }
+    if keys[at - 1].char_count() > 1 and not is_known_word(keys[at - 1], wedding) { names += 1 }
     if wedding.honorifics.has(keys[at - 1]) { has_honorific = true }
     if names == 0 { continue }
 
     // One word by itself may only describe the guest, as in "his neighbour Mr. Shah".
-    is_titled = (titles.has(keys[at]) or wedding.companions.has(keys[at]))
+    is_titled = (vocabulary.titles.has(keys[at]) or wedding.companions.has(keys[at]))
       and (names >= 2 or has_honorific)
       and has_name(keys[at..], wedding)
     gap = text[found[at - 1].end..found[at].start]

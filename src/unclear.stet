@@ -2,14 +2,13 @@
 import ./party { Person }
 import ./problems { Mistake }
 import ./splitting { Part }
+import ./vocabulary
 import ./wedding { Bearer, Wedding }
 import ./words
 
-const negations: List<Text> = ["no", "not", "without", "except", "excluding"]
-
 // "Anil Rao (no kids)" would otherwise invite them.
 pub fn refuse_negation(text: Str) {
-  if words.keys(text).any(key => negations.has(key)) {
+  if words.keys(text).any(key => vocabulary.negations.has(key)) {
     fail Mistake { message: "it says who isn't invited; move that to a column \"notes\"" }
   }
 }
@@ -18,14 +17,14 @@ pub fn refuse_negation(text: Str) {
 pub fn refuse_nobody(text: Str, wedding: Wedding) {
   found = words.split(text)
   first = found.first_where(word => {
-    not (splitting.only_describes(word.key)
+    not (vocabulary.only_describes(word.key)
       or wedding.honorifics.has(word.key)
       or wedding.companions.has(word.key))
   })
 
   // After a name and outside brackets, "Late" is a surname.
   is_late = found.any(word => {
-    splitting.words_for_late.has(word.key)
+    vocabulary.words_for_late.has(word.key)
       and (word == first
         or (text[..word.start].ends_with("(") and word.end == found[found.size - 1].end))
   })
@@ -34,7 +33,7 @@ pub fn refuse_nobody(text: Str, wedding: Wedding) {
     fail Mistake { message: "\"{text}\" would be counted as a guest; write \"Family of {text}\"" }
   }
 
-  if found.all(word => splitting.fillers.has(word.key) or splitting.remarks.has(word.key)) {
+  if found.all(word => vocabulary.fillers.has(word.key) or vocabulary.stop_words.has(word.key)) {
     fail Mistake {
       message: "\"{text}\" would be counted as a guest; for more people, write \"and family\" or \"+2\"",
     }

@@ -7,7 +7,7 @@ import ./ordering
 import ./overlaps { Overlaps }
 import ./party { Person, bare_number }
 import ./people { Mention }
-import ./splitting { essential_words }
+import ./vocabulary { essential_words }
 import ./wedding { Wedding }
 
 // Returns the mentions whose wording could be printed for a guest, best first. One is left out only
