@@ -4,9 +4,9 @@ import unicode
 import ./address { Address }
 import ./party { Party }
 import ./problems { Mistake, Problems }
-import ./splitting
 import ./wedding { Wedding }
 import ./words
+import ./line_breaks
 
 pub type Side = first | second
 
@@ -137,7 +137,8 @@ fn wrapped_cell(reader: csv.Reader, column: Str, runs_on: fn(Str, Str) -> Bool) 
 
 fn read_row(reader: csv.Reader, side: Side, place: Str, wedding: Wedding) -> Row {
   check_cells(reader)
-  text = wrapped_cell(reader, "guests", (before, rest) => splitting.runs_on(before, rest, wedding))
+  text =
+    wrapped_cell(reader, "guests", (before, rest) => line_breaks.runs_on(before, rest, wedding))
   address = cell(reader, "address")
   Row {
     side,

@@ -1,5 +1,5 @@
 // Finds the name in a guest's wording, and the words of it that tell them from others in the house.
-import ./asides
+import ./remarks
 import ./splitting
 import ./vocabulary
 import ./wedding { Wedding }
@@ -88,7 +88,7 @@ fn is_own_word(key: Text, is_last: Bool, wedding: Wedding) -> Bool {
 
 // Leaves out the words that their place shows not to be a name, whether they're known or not.
 fn without_description(text: Str, wedding: Wedding) -> List<Word> {
-  var found = wedding.split_name(asides.before_whose(text))
+  var found = wedding.split_name(remarks.before_whose(text))
   found.truncate(splitting.find_relation(text, found, wedding) else found.size)
   stop =
     found.find_where(word => vocabulary.stop_words.has(word.key) and not is_cut_short(text, word))

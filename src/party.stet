@@ -2,6 +2,7 @@
 import ./names
 import ./people { is_full_name }
 import ./problems { Mistake }
+import ./remarks
 import ./splitting { Part }
 import ./unclear { Unnamed }
 import ./vocabulary
@@ -243,7 +244,7 @@ fn Reading.add_names(edit self, part: Part, wedding: Wedding) {
       or ((has_guest or is_introduced) and not vocabulary.fillers.has(keys[0])) {
     found[start].start
   } else {
-    splitting.remark_after_guest(part.text, found, start)
+    remarks.opening_after_guest(part.text, found, start)
   }
 
   if guest_end is some(at) {

@@ -465,27 +465,27 @@ table Around | opening: Str | closing: Str {
   dash       | "—"          | ""
 }
 
-table Aside | text: Str {
-  family    | "family"
-  several   | "cousins"
-  owner     | "sister's"
-  owners    | "parents'"
-  one       | "friend"
-  unknown   | "teacher"
-  name      | "Ravi"
-  title     | "Dr."
-  filler    | "her"
-  qualifier | "elder"
-  from      | "from"
-  of        | "of"
-  with_all  | "sah parivar"
-  joiner    | "with"
+table InRemark | text: Str {
+  family       | "family"
+  several      | "cousins"
+  owner        | "sister's"
+  owners       | "parents'"
+  one          | "friend"
+  unknown      | "teacher"
+  name         | "Ravi"
+  title        | "Dr."
+  filler       | "her"
+  qualifier    | "elder"
+  from         | "from"
+  of           | "of"
+  with_all     | "sah parivar"
+  joiner       | "with"
 }
 
 test "no remark takes away a guest who is named before it" (
   guests: Remarked,
   around: Around,
-  drawn: (Aside, List<Aside>),
+  drawn: (InRemark, List<InRemark>),
 ) {
   remark = ([drawn.0] + drawn.1.first_items(3)).map(word => word.text).join(" ")
   party = read("{guests.text}{around.opening}{remark}{around.closing}") catch Mistake(_) { return }

@@ -1,5 +1,5 @@
 // Splits a row's wording into its parts.
-import ./asides
+import ./remarks
 import ./problems { Mistake }
 import ./vocabulary { has_name, is_known_word, only_describes }
 import ./wedding { Wedding }
@@ -10,7 +10,7 @@ import ./words { Word }
 pub data Part { joiner: Text, text: Text, is_included: Bool = false }
 
 // Returns the start and end of each joining word or sign, in order.
-fn find_joiners(text: Str) -> List<(Int, Int)> {
+pub fn find_joiners(text: Str) -> List<(Int, Int)> {
   var found = List<(Int, Int)>()
   all = words.split(text)
   for at, word in all {
@@ -28,34 +28,6 @@ fn find_joiners(text: Str) -> List<(Int, Int)> {
   found.sorted()
 }
 
-// Says whether a line break between these two texts is only a space, as in "Anil Rao &" or "Mrs."
-// and then "Sita Rao".
-pub fn runs_on(before: Str, after: Str, wedding: Wedding) -> Bool {
-  text = "{before} {after}"
-  find_joiners(text).any(((start, end)) => {
-    (end == before.size or start == before.size + 1) and text[start] is not ',' | ';'
-  }) or awaits_a_name(before, wedding)
-}
-
-// Says whether a text ends with an honorific that comes before a name. The one in "Meena Kumari"
-// ends a name, and "wife" needs none.
-fn awaits_a_name(text: Str, wedding: Wedding) -> Bool {
-  parts = split_at_joiners(text, wedding)
-  part = parts.last()?.text else return false
-  keys = words.keys(part)
-  at = keys.find_last_where(key => wedding.companions.has(key) or not wedding.honorifics.has(key))
-    else return true
-  if at == keys.size - 1 { return false }
-
-  // What comes before the honorifics is no name in "his wife Smt.", "s/o Shri" and "neighbour Mr."
-  key = keys[at]
-  (key == "o" and at > 0 and keys[at - 1].size == 1 and part.has('/'))
-    or vocabulary.stop_words.has(key)
-    or (is_known_word(key, wedding)
-      and not (wedding.follows_a_name(key) or vocabulary.qualifiers.has(key)))
-    or (vocabulary.titles.has(keys[keys.size - 1]) and text.ends_with("."))
-}
-
 pub fn split_parts(text: Str, wedding: Wedding) -> List<Part> {
   var parts = List<Part>()
   for whole in take split_at_joiners(text, wedding) {
@@ -71,7 +43,7 @@ pub fn split_parts(text: Str, wedding: Wedding) -> List<Part> {
   parts
 }
 
-fn split_at_joiners(text: Str, wedding: Wedding) -> List<Part> {
+pub fn split_at_joiners(text: Str, wedding: Wedding) -> List<Part> {
   var parts = List<Part>(), from = 0, previous_end = 0
   for (to, next) in find_joiners(text) + [(text.size, text.size)] {
     start = to - text[from..to].trim_start().size
@@ -104,8 +76,8 @@ fn continues(before: Str, text: Str, wedding: Wedding) -> Bool {
 fn is_only_a_remark(text: Str, wedding: Wedding) -> Bool {
   found = words.split(text)
   text.starts_with("(")
-    and asides.opening(text, found, found.size - 1) == 0
-    and says_whose(text, found, 0)
+    and remarks.opening(text, found, found.size - 1) == 0
+    and remarks.starts_with_whose(text, found, 0)
     and find_family_phrase(text, found, wedding) is none
 }
 
@@ -116,7 +88,7 @@ fn ends_a_name(text: Str, wedding: Wedding) -> Bool {
   found = words.split(text)
   family = find_family_phrase(text, found, wedding)
   name = if family is some((start, _)) { text[..found[start].start] } else { text }
-  ending = wedding.split_name(asides.before_whose(name))
+  ending = wedding.split_name(remarks.before_whose(name))
   not ending.is_empty() and ending.all(word => wedding.follows_a_name(word.key))
 }
 
@@ -137,13 +109,14 @@ fn split_off_names(part: Part, is_first: Bool, wedding: Wedding) -> (List<Part>,
   }
 
   // Nobody is introduced by "family, c/o Om Das", or by "family - son's class teacher".
-  if find_relation(part.text, found[first..], wedding) == 0 or says_whose(part.text, found, first) {
+  if find_relation(part.text, found[first..], wedding) == 0
+      or remarks.starts_with_whose(part.text, found, first) {
     return none
   }
 
   // A row such as "Sharma family Pune" has no guest to introduce anyone.
   is_with_family = is_guest_with_family(keys, start)
-  remark = remark_after_guest(part.text, found, start)
+  remark = remarks.opening_after_guest(part.text, found, start)
   has_guest = (start == 1 and is_with_family)
     or (remark is some(at) and part.text[at] is '(' | '[' | '{')
     or (start > 0 and (not only_describes(keys[0]) or is_titled_guest(keys[..start], wedding)))
@@ -192,35 +165,18 @@ pub fn is_unclear_after_family(text: Str, found: [Word], at: Int, wedding: Weddi
   }
 
   // After a dash, "sister's friend" is a remark of its own.
-  if asides.is_possessive(text, word) { return gap.trim() is "" | ":" }
+  if remarks.is_possessive(text, word) { return gap.trim() is "" | ":" }
   if wedding.companions.has(word.key) { return true }
 
   // The honorific in "(family pandit)" has no name to go with.
   if wedding.honorifics.has(word.key) or wedding.suffixes.has(word.key) {
     rest = words.keys(text[word.start..].cut(')').0)
-    return asides.opening(text, found, at) is not none and not has_name(rest, wedding)
+    return remarks.opening(text, found, at) is not none and not has_name(rest, wedding)
   }
 
   has_name([word.key], wedding)
     and not vocabulary.words_for_including.has(word.key)
     and find_relation(text, found[at..], wedding) != 0
-}
-
-// Says whether the words from `from` on start as the remark in "Om Das - elder son's teacher" does.
-fn says_whose(text: Str, found: [Word], from: Int) -> Bool {
-  found[from..].find_where(word => not only_describes(word.key)) is some(at)
-    and asides.says_whose(text, found, from + at)
-}
-
-// If the word `at` is in a remark that follows a guest, returns the offset where that opens.
-pub fn remark_after_guest(text: Str, found: [Word], at: Int) -> Int? {
-  opening = try asides.opening(text, found, at)
-  before = found.filter(word => word.start < opening)
-  if before.all(word => vocabulary.fillers.has(word.key) or vocabulary.stop_words.has(word.key)) {
-    none
-  } else {
-    opening
-  }
 }
 
 // Says whether these words are one guest whatever they start with, as "his wife" and "the Hon'ble
@@ -325,7 +281,7 @@ pub fn find_family_phrase(text: Str, found: [Word], wedding: Wedding) -> (Int, I
     var end = start, next = start
     while family_phrase_size(keys[next..], wedding) is some(size) {
       next += size
-      if not asides.says_whose(text, found, next - 1) { end = next }
+      if not remarks.says_whose(text, found, next - 1) { end = next }
     }
 
     if end > start { return (start, end) }

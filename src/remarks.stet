@@ -1,5 +1,6 @@
 // Finds the remarks in a part of a row. A remark is in brackets, or comes after a dash.
 import unicode
+import ./vocabulary { fillers, only_describes, stop_words }
 import ./words { Word }
 
 // Returns the offset of the bracket or the dash that opens the remark which has the word `at`.
@@ -21,10 +22,23 @@ pub fn opening(text: Str, found: [Word], at: Int) -> Int? {
   brackets.last() else dash
 }
 
+// The same, but only if a guest comes before the remark.
+pub fn opening_after_guest(text: Str, found: [Word], at: Int) -> Int? {
+  offset = try opening(text, found, at)
+  before = found.filter(word => word.start < offset)
+  if before.all(word => fillers.has(word.key) or stop_words.has(word.key)) { none } else { offset }
+}
+
 // Says whether a word is like the "sister's" of "(sister's friend)". Its key is that of "sisters",
 // but it only says whose friend the guest is.
 pub fn says_whose(text: Str, found: [Word], at: Int) -> Bool {
   is_possessive(text, found[at]) and opening(text, found, at) is not none
+}
+
+// Says whether the words from `from` on start as the remark in "Om Das - elder son's teacher" does.
+pub fn starts_with_whose(text: Str, found: [Word], from: Int) -> Bool {
+  found[from..].find_where(word => not only_describes(word.key)) is some(at)
+    and says_whose(text, found, from + at)
 }
 
 pub fn is_possessive(text: Str, word: Word) -> Bool {
