@@ -2,7 +2,7 @@
 import ./names
 import ./people { is_full_name }
 import ./problems { Mistake }
-import ./remarks
+import ./several { Setting }
 import ./splitting { Part }
 import ./unclear { Unnamed }
 import ./vocabulary
@@ -221,12 +221,11 @@ pub fn bare_number(text: Str) -> Int? {
 // Adds a part that has a name in it: a person, a person "sah parivar", or "The Sharma family".
 fn Reading.add_names(edit self, part: Part, wedding: Wedding) {
   found = words.split(part.text)
-  keys = found.map(word => word.key)
-  if keys.any(key => words.is_number(key)) {
+  if found.any(word => words.is_number(word.key)) {
     fail Mistake { message: "\"{part.text}\" has a number in it; for more people, write \"+2\"" }
   }
 
-  (start, end) = splitting.find_family_phrase(part.text, found, wedding) else {
+  phrase = several.find(part.text, found, wedding) else {
     person = read_person(part, wedding)
     if @last_unnamed.take() is some(before) and not names.is_of_a_relative(part.text, wedding) {
       unclear.refuse_name_after(before, part, person)
@@ -235,19 +234,8 @@ fn Reading.add_names(edit self, part: Part, wedding: Wedding) {
     return @add_person(part, person)
   }
 
-  // It takes more than a surname to name a guest, and "Old school friends of Anil" names none.
-  has_guest = start >= 2 and (end == keys.size or wedding.honorifics.has(keys[0]))
-  is_introduced = start >= 1 and vocabulary.is_introduction(part.joiner)
-  is_titled = splitting.is_titled_guest(keys[..start], wedding)
-  guest_end: Int? = if is_titled
-      or splitting.is_guest_with_family(keys, start)
-      or ((has_guest or is_introduced) and not vocabulary.fillers.has(keys[0])) {
-    found[start].start
-  } else {
-    remarks.opening_after_guest(part.text, found, start)
-  }
-
-  if guest_end is some(at) {
+  setting: Setting = if vocabulary.is_introduction(part.joiner) { :introduced } else { :by_itself }
+  if phrase.guest_end(setting, wedding) is some(at) {
     written = part.text[..at].trim_end().trim_suffix("(").trim_end()
     @add_part(Part { ..part, text: written }, wedding)
     @add_family("", part.text[written.size..])

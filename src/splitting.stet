@@ -1,6 +1,7 @@
 // Splits a row's wording into its parts.
 import ./remarks
 import ./problems { Mistake }
+import ./several { Several }
 import ./vocabulary { has_name, is_known_word, only_describes }
 import ./wedding { Wedding }
 import ./words { Word }
@@ -78,7 +79,7 @@ fn is_only_a_remark(text: Str, wedding: Wedding) -> Bool {
   text.starts_with("(")
     and remarks.opening(text, found, found.size - 1) == 0
     and remarks.starts_with_whose(text, found, 0)
-    and find_family_phrase(text, found, wedding) is none
+    and several.find(text, found, wedding) is none
 }
 
 fn is_relative(text: Str) -> Bool { words.keys(text).any(key => vocabulary.relatives.has(key)) }
@@ -86,8 +87,8 @@ fn is_relative(text: Str) -> Bool { words.keys(text).any(key => vocabulary.relat
 // Says whether a text is only the end of a name, as "I.A.S.", "Jr." and "IAS sah parivar" are.
 fn ends_a_name(text: Str, wedding: Wedding) -> Bool {
   found = words.split(text)
-  family = find_family_phrase(text, found, wedding)
-  name = if family is some((start, _)) { text[..found[start].start] } else { text }
+  family = several.find(text, found, wedding)
+  name = if family is some(phrase) { text[..found[phrase.start].start] } else { text }
   ending = wedding.split_name(remarks.before_whose(name))
   not ending.is_empty() and ending.all(word => wedding.follows_a_name(word.key))
 }
@@ -96,8 +97,8 @@ fn ends_a_name(text: Str, wedding: Wedding) -> Bool {
 // them, and a part that starts with them. A word that only introduces them goes in their joiner.
 fn split_off_names(part: Part, is_first: Bool, wedding: Wedding) -> (List<Part>, Part)? {
   found = wedding.split_name(part.text)
-  keys = found.map(word => word.key)
-  (start, end) = try find_family_phrase(part.text, found, wedding)
+  phrase = try several.find(part.text, found, wedding)
+  Several { keys, start, end, .. } = phrase
   first = if keys.get(end) is some(next) and vocabulary.words_for_including.has(next) {
     end + 1
   } else {
@@ -114,17 +115,7 @@ fn split_off_names(part: Part, is_first: Bool, wedding: Wedding) -> (List<Part>,
     return none
   }
 
-  // A row such as "Sharma family Pune" has no guest to introduce anyone.
-  is_with_family = is_guest_with_family(keys, start)
-  remark = remarks.opening_after_guest(part.text, found, start)
-  has_guest = (start == 1 and is_with_family)
-    or (remark is some(at) and part.text[at] is '(' | '[' | '{')
-    or (start > 0 and (not only_describes(keys[0]) or is_titled_guest(keys[..start], wedding)))
-  if is_first
-      and first == end
-      and not (is_with_family or (has_guest and (start >= 2 or remark is not none))) {
-    return none
-  }
+  if is_first and first == end and not phrase.can_introduce_from_first_part(wedding) { return none }
 
   // The bracket in "sons (Dr.) Ravi" goes with the name.
   from = part.text[..found[first].start].trim_suffix("(").size
@@ -138,12 +129,12 @@ fn split_off_names(part: Part, is_first: Bool, wedding: Wedding) -> (List<Part>,
     return ([family], Part { joiner: ", ", text: names, is_included: true })
   }
 
-  if not has_guest {
+  guest_end = phrase.guest_end(:before_names, wedding) else {
     refuse_possible_name(part.text, found[..start], wedding)
     return ([], Part { joiner: "{part.joiner}{part.text[..from]}", text: names })
   }
 
-  guest = part.text[..found[start].start].trim_end().trim_suffix("(").trim_suffix("-").trim_end()
+  guest = part.text[..guest_end].trim_end().trim_suffix("(").trim_suffix("-").trim_end()
   ([Part { ..part, text: guest }], Part { joiner: part.text[guest.size..from], text: names })
 }
 
@@ -177,21 +168,6 @@ pub fn is_unclear_after_family(text: Str, found: [Word], at: Int, wedding: Weddi
   has_name([word.key], wedding)
     and not vocabulary.words_for_including.has(word.key)
     and find_relation(text, found[at..], wedding) != 0
-}
-
-// Says whether these words are one guest whatever they start with, as "his wife" and "the Hon'ble
-// Om Shah" are.
-pub fn is_titled_guest(keys: [Text], wedding: Wedding) -> Bool {
-  at = keys.find_where(key => not only_describes(key)) else return false
-  wedding.companions.has(keys[at])
-    or (wedding.honorifics.has(keys[at]) and has_name(keys[at..], wedding))
-}
-
-// Says whether the phrase at `start` shows that a guest comes before it, as in "Raj sah parivar".
-pub fn is_guest_with_family(keys: [Text], start: Int) -> Bool {
-  start > 0
-    and not (vocabulary.fillers.has(keys[0]) or vocabulary.stop_words.has(keys[0]))
-    and vocabulary.with_family_phrases.any(phrase => keys[start..].starts_with(phrase))
 }
 
 // A joiner isn't always printed, and nobody in it is counted. So it can take the "college" of "his
@@ -260,7 +236,7 @@ pub fn refuse_names_in_brackets(text: Str, wedding: Wedding) {
     if byte is not '(' | '[' | '{' { continue }
     before = split_parts(text[..at], wedding)
     last = before.last() else continue
-    if find_family_phrase(last.text, words.split(last.text), wedding) is none { continue }
+    if several.find(last.text, words.split(last.text), wedding) is none { continue }
     rest = text[at + 1..]
     inside = rest[..(rest.bytes.find_in(ascii_set(")]}")) else rest.size)]
     if split_at_joiners(inside, wedding)
@@ -271,29 +247,4 @@ pub fn refuse_names_in_brackets(text: Str, wedding: Wedding) {
       }
     }
   }
-}
-
-// Returns the start and end of the first words for several people, such as "family friends". The
-// remark "(sister's family)" has two of them, but "(sister's friend)" has none.
-pub fn find_family_phrase(text: Str, found: [Word], wedding: Wedding) -> (Int, Int)? {
-  keys = found.map(word => word.key)
-  for start in 0..keys.size {
-    var end = start, next = start
-    while family_phrase_size(keys[next..], wedding) is some(size) {
-      next += size
-      if not remarks.says_whose(text, found, next - 1) { end = next }
-    }
-
-    if end > start { return (start, end) }
-  }
-
-  none
-}
-
-fn family_phrase_size(keys: [Text], wedding: Wedding) -> Int? {
-  for size in reverse 1..=min(keys.size, wedding.most_family_words) {
-    if wedding.family_phrases.has(keys[..size]) { return size }
-  }
-
-  none
 }
