@@ -1,10 +1,10 @@
 // Reads whom a row invites from its wording, such as "Mr. & Mrs. Rajesh Sharma and family".
+import ./counts { bare_number, count_of, split_count }
 import ./names
 import ./people { is_full_name }
-import ./problems { Mistake }
 import ./several { Setting }
 import ./splitting { Part }
-import ./unclear { Unnamed }
+import ./refusals { Unnamed }
 import ./vocabulary
 import ./wedding { Bearer, Wedding }
 import ./words
@@ -32,6 +32,10 @@ pub data Person {
 // Says whether their text has no name in it, as in "and wife", "+1" and "& Mrs."
 pub fn Person.is_unnamed(self) -> Bool {
   @role is :companion(_) or (@role is :partner and @relative_of is not none)
+}
+
+pub fn Person.has_honorific(self, wedding: Wedding) -> Bool {
+  wedding.name_keys(@text).any(key => wedding.honorifics.has(key) or wedding.suffixes.has(key))
 }
 
 // How to speak of someone apart from their row. The text of a "+1" is only "1".
@@ -62,21 +66,18 @@ data Reading {
   last_unnamed: Unnamed? = none,
 }
 
+fn Reading.is_empty(self) -> Bool { @people.is_empty() and @phrases.is_empty() }
+
 pub fn parse(text: Str, wedding: Wedding) -> Party {
   Reading { people, people_text, names_text, phrases, .. } = read_row(text, wedding)
   Party { people, people_text, names_text, family: one_family(phrases) }
 }
 
 fn read_row(text: Str, wedding: Wedding) -> Reading {
-  splitting.refuse_names_in_brackets(text, wedding)
-  unclear.refuse_negation(text)
-  refuse_word_after_family(text, wedding)
+  refusals.check_row(text, wedding)
   var reading = read_parts(text, wedding)
-  if reading.people.is_empty() and reading.phrases.is_empty() {
-    fail Mistake { message: "nobody is named" }
-  }
-
-  unclear.refuse_letters(reading.people)
+  if reading.is_empty() { fail refusals.nobody_is_named() }
+  refusals.refuse_letters(reading.people)
   name_partners(edit reading.people, wedding)
   share_surnames(edit reading.people, wedding)
   find_relatives(edit reading.people, wedding)
@@ -90,23 +91,9 @@ fn read_parts(text: Str, wedding: Wedding) -> Reading {
   reading
 }
 
-// Refuses "Anil Rao (family friend)" and "Anil Rao and family Jaipur". "Sharma family Pune" has no
-// guest, so it's only a family's name.
-fn refuse_word_after_family(text: Str, wedding: Wedding) {
-  found = words.split(text)
-  keys = found.map(word => word.key)
-  for at in 1..found.size {
-    if not splitting.ends_with_family(keys[..at]) { continue }
-    if not splitting.is_unclear_after_family(text, found, at, wedding) { continue }
-
-    // "The family" can't be read by itself.
-    (family, word) = (found[at - 1], found[at])
-    opens_the_row = wedding.family_phrases.has(split_count(keys[..at], wedding).1)
-    if opens_the_row or read_parts(text[..family.end], wedding).people.is_empty() { continue }
-    fail Mistake {
-      message: "it isn't clear whether \"{text[word.start..word.end]}\" is a guest after \"{text[family.start..family.end]}\"; put & before it if so, or else move the remark to a column \"notes\"",
-    }
-  }
+// Reads the start of a row, and says whether it has a guest.
+pub fn has_a_guest(text: Str, wedding: Wedding) -> Bool {
+  not read_parts(text, wedding).people.is_empty()
 }
 
 // Puts a row's family phrases together, and says none of them twice.
@@ -144,17 +131,7 @@ fn Reading.add_part(edit self, part: Part, wedding: Wedding) {
   is_companion = rest.size == 1 and wedding.companions.has(rest[0])
   if not (is_family or is_companion or rest.is_empty()) { return @add_names(part, wedding) }
   @last_unnamed = none
-
-  if @people.is_empty() and @phrases.is_empty() {
-    fail Mistake { message: "\"{part.text}\" has to come after a name" }
-  }
-
-  if count is not none and (rest == ["family"] or rest == ["families"]) {
-    fail Mistake {
-      message: "\"{part.text}\" isn't a number of people; write \"and family\" or \"+2\"",
-    }
-  }
-
+  refusals.check_unnamed(part.text, count, rest, is_first: @is_empty())
   if count == 1 or (count is none and is_companion) {
     role = Role.companion(if rest.is_empty() { "guest" } else { words.last_written(part.text) })
     bearer = wedding.honorifics.get(rest.first() else "guest") else :anyone
@@ -183,52 +160,14 @@ fn Reading.add_part(edit self, part: Part, wedding: Wedding) {
   }
 }
 
-// Splits "his two young sons" into 2 and "sons", and "his wife" into none and "wife".
-fn split_count(keys: [Text], wedding: Wedding) -> (Int?, List<Text>) {
-  at = keys.find_where(key => count_of(key) is not none or not vocabulary.only_describes(key))
-    else 0
-  count = count_of(keys[at]) else return (none, skip(keys, key => vocabulary.fillers.has(key)))
-  rest = keys[at + 1..].list()
-  noun = skip(rest, key => vocabulary.only_describes(key))
-  (count, if wedding.family_phrases.has(noun) { noun } else { rest })
-}
-
-// Leaves out the first words that pass a test, unless they all do.
-fn skip(keys: [Text], is_skipped: fn(Text) -> Bool) -> List<Text> {
-  keys[(keys.find_where(key => not is_skipped(key)) else 0)..].list()
-}
-
-const number_words: List<Text> = words.keys("one two three four five six seven eight nine ten")
-
-fn count_of(key: Text) -> Int? {
-  if number_words.find(key) is some(at) { return at + 1 }
-  count = try u32.of(try key.parse_digits(10))
-  if count == 0 { none } else { Int(count) }
-}
-
-// Returns the 2 of " +2" or " (plus two)". It's none if more than the number would be lost with the
-// text, such as the "kids" of " and 2 kids", or half of a pair of brackets.
-pub fn bare_number(text: Str) -> Int? {
-  keys = vocabulary.essential_words(text)
-  counts = keys.filter_map(key => count_of(key))
-  if keys.is_empty() or counts.size < keys.size or text.count("(") != text.count(")") {
-    return none
-  }
-
-  counts.sum()
-}
-
 // Adds a part that has a name in it: a person, a person "sah parivar", or "The Sharma family".
 fn Reading.add_names(edit self, part: Part, wedding: Wedding) {
   found = words.split(part.text)
-  if found.any(word => words.is_number(word.key)) {
-    fail Mistake { message: "\"{part.text}\" has a number in it; for more people, write \"+2\"" }
-  }
-
+  refusals.refuse_number_in_name(part.text, found)
   phrase = several.find(part.text, found, wedding) else {
     person = read_person(part, wedding)
     if @last_unnamed.take() is some(before) and not names.is_of_a_relative(part.text, wedding) {
-      unclear.refuse_name_after(before, part, person)
+      refusals.refuse_name_after(before, part, person)
     }
 
     return @add_person(part, person)
@@ -257,17 +196,14 @@ fn Reading.add_family(edit self, joiner: Str, text: Str) {
 }
 
 fn read_person(part: Part, wedding: Wedding) -> Person {
-  splitting.refuse_second_person(part.text, wedding)
-  unclear.refuse_nobody(part.text, wedding)
+  refusals.refuse_second_person(part.text, wedding)
+  refusals.refuse_nobody(part.text, wedding)
   name = names.find(part.text, wedding)
   var bearer = Bearer.anyone
   for key in words.keys(part.text[..(name.first()?.start else part.text.size)]) {
     said = wedding.honorifics.get(key) else continue
     if said is :anyone { continue }
-    if bearer.rules_out(said) {
-      fail Mistake { message: "\"{part.text}\" has two people's honorifics; put & between them" }
-    }
-
+    refusals.refuse_second_honorific(part.text, bearer, said)
     if bearer is not :child { bearer = said }
   }
 
@@ -283,29 +219,13 @@ fn read_person(part: Part, wedding: Wedding) -> Person {
   }
 }
 
-fn has_honorific(person: Person, wedding: Wedding) -> Bool {
-  wedding.name_keys(person.text)
-    .any(key => wedding.honorifics.has(key) or wedding.suffixes.has(key))
-}
-
 // Gives the name in "Mr. & Mrs. Rajesh Sharma" to both. It's the man's, whichever comes first.
 fn name_partners(edit people: [Person], wedding: Wedding) {
   for at in 1..people.size {
     if people[at - 1].role is not :partner or not people[at - 1].name.is_empty() { continue }
     if people[at].role is not :named or vocabulary.is_introduction(people[at].joiner) { continue }
     name = copy people[at].name
-
-    // "Mr. & Mrs. Rajesh and Sunita Sharma" is two people, and "Mr. & Mrs. Rao and Anil Shah"
-    // three.
-    if people.get(at + 1) is some(next)
-        and name.size == 1
-        and next.name.size > 1
-        and not next.name.has(name[0])
-        and not has_honorific(next, wedding)
-        and not vocabulary.is_introduction(next.joiner) {
-      fail Mistake { message: "it isn't clear how many people this is; give each an honorific" }
-    }
-
+    if people.get(at + 1) is some(next) { refusals.refuse_half_a_couple(name, next, wedding) }
     start = names.find(people[at].text, wedding)[0].start
     people[at - 1].text = "{people[at - 1].text} {people[at].text[start..]}"
     people[at - 1].name = name
@@ -339,7 +259,7 @@ fn share_surnames(edit people: [Person], wedding: Wedding) {
     }
 
     edit person = people[at - 1]
-    if person.name.size == 1 and person.name[0] != surname and not has_honorific(person, wedding) {
+    if person.name.size == 1 and person.name[0] != surname and not person.has_honorific(wedding) {
       person.name.push(surname)
       person.own_words.push(surname)
       person.shared_surname = written
@@ -372,10 +292,7 @@ fn bearer_of_spouse(relative: Person, between: [Person]) -> Bearer {
 fn name_companions(edit people: [Person]) {
   for at in 0..people.size {
     if not people[at].name.is_empty() { continue }
-    if at == 0 {
-      fail Mistake { message: "\"{people[at].text}\" needs a name" }
-    }
-
+    if at == 0 { fail refusals.needs_a_name(people[at]) }
     people[at].name = people[at - 1].name
     people[at].own_words = people[at - 1].own_words
   }

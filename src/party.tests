@@ -1,3 +1,5 @@
+import ./problems { Mistake }
+
 fn read(text: Str) -> Party {
   parse(text, wedding.parse("ceremony: Wedding\nspelling: Lakshmi, Laxmi"))
 }

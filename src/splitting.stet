@@ -1,8 +1,8 @@
 // Splits a row's wording into its parts.
 import ./remarks
-import ./problems { Mistake }
+import ./refusals
 import ./several { Several }
-import ./vocabulary { has_name, is_known_word, only_describes }
+import ./vocabulary { has_name }
 import ./wedding { Wedding }
 import ./words { Word }
 
@@ -130,7 +130,7 @@ fn split_off_names(part: Part, is_first: Bool, wedding: Wedding) -> (List<Part>,
   }
 
   guest_end = phrase.guest_end(:before_names, wedding) else {
-    refuse_possible_name(part.text, found[..start], wedding)
+    refusals.refuse_possible_name(part.text, found[..start], wedding)
     return ([], Part { joiner: "{part.joiner}{part.text[..from]}", text: names })
   }
 
@@ -139,50 +139,7 @@ fn split_off_names(part: Part, is_first: Bool, wedding: Wedding) -> (List<Part>,
 }
 
 // Says whether one word directly follows another, with this between them.
-fn is_direct(gap: Str) -> Bool { gap.char_list().all(c => c is ' ' | ':' | '-' | '–' | '—') }
-
-// Says whether the last of these words is "family", or ends a phrase that means "with family".
-pub fn ends_with_family(keys: [Text]) -> Bool {
-  (keys.last() is some(last) and vocabulary.words_for_family.has(last))
-    or vocabulary.with_family_phrases.any(phrase => keys.ends_with(phrase))
-}
-
-// Says whether the word `at`, which comes after "family", may either be a guest or describe one.
-pub fn is_unclear_after_family(text: Str, found: [Word], at: Int, wedding: Wedding) -> Bool {
-  (before, word) = (found[at - 1], found[at])
-  gap = text[before.end..word.start].trim_prefix(if before.key == "fly" { "." } else { "" })
-  if not is_direct(gap) or find_joiners(text).any(((start, _)) => start == word.start) {
-    return false
-  }
-
-  // After a dash, "sister's friend" is a remark of its own.
-  if remarks.is_possessive(text, word) { return gap.trim() is "" | ":" }
-  if wedding.companions.has(word.key) { return true }
-
-  // The honorific in "(family pandit)" has no name to go with.
-  if wedding.honorifics.has(word.key) or wedding.suffixes.has(word.key) {
-    rest = words.keys(text[word.start..].cut(')').0)
-    return remarks.opening(text, found, at) is not none and not has_name(rest, wedding)
-  }
-
-  has_name([word.key], wedding)
-    and not vocabulary.words_for_including.has(word.key)
-    and find_relation(text, found[at..], wedding) != 0
-}
-
-// A joiner isn't always printed, and nobody in it is counted. So it can take the "college" of "his
-// college friends Ravi and Raj", but no word that has a capital or is an honorific.
-fn refuse_possible_name(text: Str, before: [Word], wedding: Wedding) {
-  for word in before {
-    if only_describes(word.key) { continue }
-    is_honorific = wedding.honorifics.has(word.key) or wedding.suffixes.has(word.key)
-    if is_honorific or text[word.start] is not 'a'..='z' {
-      fail Mistake {
-        message: "it isn't clear whether \"{text[..before[before.size - 1].end]}\" is a guest; put \"and\" after it if so, or else leave it out",
-      }
-    }
-  }
-}
+pub fn is_direct(gap: Str) -> Bool { gap.char_list().all(c => c is ' ' | ':' | '-' | '–' | '—') }
 
 // In "parents Mr. & Mrs. Anil Rao", the name only comes in the next part.
 fn can_be_introduced(keys: [Text], wedding: Wedding) -> Bool {
@@ -201,50 +158,4 @@ pub fn find_relation(text: Str, found: [Word], wedding: Wedding) -> Int? {
   }
 
   none
-}
-
-// "Anil Rao / Sita Rao" and "Anil Rao (wife Sita)" would otherwise be one guest with a long name.
-pub fn refuse_second_person(text: Str, wedding: Wedding) {
-  found = wedding.split_name(text)
-  keys = found[..(find_relation(text, found, wedding) else found.size)].map(word => word.key)
-  var names = 0, has_honorific = false
-  for at in 1..keys.size {
-    // In "Anil Rao's son Ravi", the guest is yet to come.
-    previous = text[found[at - 1].start..found[at - 1].end]
-    if previous.ends_with("'s") or previous.ends_with("’s") { return }
-    if keys[at - 1].char_count() > 1 and not is_known_word(keys[at - 1], wedding) { names += 1 }
-    if wedding.honorifics.has(keys[at - 1]) { has_honorific = true }
-    if names == 0 { continue }
-
-    // One word by itself may only describe the guest, as in "his neighbour Mr. Shah".
-    is_titled = (vocabulary.titles.has(keys[at]) or wedding.companions.has(keys[at]))
-      and (names >= 2 or has_honorific)
-      and has_name(keys[at..], wedding)
-    gap = text[found[at - 1].end..found[at].start]
-    is_after_slash = (gap.has('/') or gap.has('|')) and keys[at - 1..=at] != ["m", "s"]
-    if is_titled or is_after_slash {
-      fail Mistake {
-        message: "\"{text}\" looks like two people; put & between them, or supply any honorifics that it starts with",
-      }
-    }
-  }
-}
-
-// Nobody can tell whether "and family (Ravi, Raj)" invites more than those two.
-pub fn refuse_names_in_brackets(text: Str, wedding: Wedding) {
-  for at, byte in text.bytes {
-    if byte is not '(' | '[' | '{' { continue }
-    before = split_parts(text[..at], wedding)
-    last = before.last() else continue
-    if several.find(last.text, words.split(last.text), wedding) is none { continue }
-    rest = text[at + 1..]
-    inside = rest[..(rest.bytes.find_in(ascii_set(")]}")) else rest.size)]
-    if split_at_joiners(inside, wedding)
-        .any(part => has_name(wedding.name_keys(part.text), wedding)) {
-      fail Mistake {
-        message: "it isn't clear whether the names in brackets are the whole family; write "
-          + `"Anil Rao with Ravi and Raj" if they are, or "Anil Rao, Ravi, Raj and family" if not`,
-      }
-    }
-  }
 }

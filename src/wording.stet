@@ -1,11 +1,12 @@
 // Words an envelope. All of its text is taken from the lists as it was written.
 part proofs/wording
 
+import ./counts { bare_number }
 import ./envelopes { Envelope, Guest }
 import ./lists { Row }
 import ./ordering
 import ./overlaps { Overlaps }
-import ./party { Person, bare_number }
+import ./party { Person }
 import ./people { Mention }
 import ./vocabulary { essential_words }
 import ./wedding { Wedding }
