@@ -91,11 +91,6 @@ pub fn settle(
     merges_with_reason(rows, mentions, old inquiry.answers, result.guests)
   }
 
-  // Until the families say "same" of someone, it takes the whole name and the address.
-  claim if succeeds and every _, answer in old inquiry.answers { answer != "same" } {
-    people.only_joins_namesakes(mentions, result.guests)
-  }
-
   certain = people.certain_matches(mentions)
   var same = List<Doubt>(), different = List<Doubt>(), unanswered = List<Doubt>()
   matches = doubts.possible_matches(rows, mentions, near, trusts_addresses)

@@ -28,9 +28,6 @@ pub type Overlaps {
 // Nobody was merged on a surname or an address alone, unless these answers say so.
 pub spec fn Overlaps.merges_only_as_told(self, answers: Answers) -> Bool {
   identity.merges_with_reason(@rows, @mentions, answers, @guests)
-    and if every _, answer in answers { answer != "same" } {
-      people.only_joins_namesakes(@mentions, @guests)
-    }
 }
 
 // Rows share an envelope or a household only through a shared guest, or as these answers say.

@@ -36,51 +36,40 @@ pub data Plan {
 
 pub fn Plan.is_ready(self) -> Bool { @questions.is_empty() }
 
-// The envelope has the guest's text from one of their rows. They have a card for each of their
-// invitations, and a card for any other ceremony says that it's only for certain guests.
-spec fn serves(
+// The envelope's wording has one mention of everyone in these rows, and its cards serve them all.
+spec fn serves_everyone(
   envelope: Printed,
   found: Overlaps,
   rows: [Int],
+  ceremonies: [Text],
+) -> Bool {
+  any names: List<Int> {
+    wording.prints_each(envelope.wording, found, rows, names)
+      and every at, mention in found.mentions {
+        if rows.has(mention.row) {
+          serves(envelope, found, names, found.guests.groups[found.guests.group_of[at]], ceremonies)
+        }
+      }
+  }
+}
+
+// The guest is one of the `names` that are printed. Under that name, they have a card for each of
+// their invitations, and a card for any other ceremony says that it's only for certain guests.
+spec fn serves(
+  envelope: Printed,
+  found: Overlaps,
+  names: [Int],
   guest: [Int],
   ceremonies: [Text],
 ) -> Bool {
   any name in guest {
-    wording.carries(envelope.wording, found, rows, name) and every ceremony, title in ceremonies {
+    names.has(name) and every ceremony, title in ceremonies {
       if envelopes.is_invited(found, guest, ceremony) {
         any card in envelope.cards { card.ceremony == title and cards.is_for(card, found, name) }
       } else {
         every card in envelope.cards { card.ceremony != title or not card.only_for.is_empty() }
       }
     }
-  }
-}
-
-spec fn serves_everyone(printed: [Printed], found: Overlaps, ceremonies: [Text]) -> Bool {
-  every at, mention in found.mentions {
-    found.envelopes.group_of.get(mention.row) is some(own)
-      and printed.get(own) is some(envelope)
-      and serves(
-        envelope,
-        found,
-        found.envelopes.groups[own],
-        found.guests.groups[found.guests.group_of[at]],
-        ceremonies,
-      )
-  }
-}
-
-// Everyone in these rows is printed under one of their mentions, and not within another's name.
-spec fn names_everyone(envelope: Printed, found: Overlaps, rows: [Int]) -> Bool {
-  any names: List<Int> {
-    wording.prints_each(envelope.wording, found, rows, names)
-      and every at, mention in found.mentions {
-        if rows.has(mention.row) {
-          any name in names {
-            found.guests.group_of.get(name) == found.guests.group_of.get(at)
-          }
-        }
-      }
   }
 }
 
@@ -121,13 +110,8 @@ pub fn make(
 
   // That envelope has the text and the cards of everyone whom the row names.
   claim if succeeds {
-    serves_everyone(result.envelopes, result.overlaps, result.ceremonies)
-  }
-
-  // That's so even if one guest's name is a part of another's.
-  claim if succeeds {
     every at, own in result.overlaps.envelopes.groups {
-      names_everyone(result.envelopes[at], result.overlaps, own)
+      serves_everyone(result.envelopes[at], result.overlaps, own, result.ceremonies)
     }
   }
 
@@ -168,7 +152,6 @@ pub fn make(
 
   hold(edit printed, found, inquiry.open)
   proof everyone_is_served(printed, found, filled, wedding.ceremonies)
-  proof everyone_is_named(printed, found, filled, wedding.ceremonies)
   proof cards_add_up(printed, found, filled, wedding.ceremonies)
 
   sizes = families.by_household(found, unnamed, wedding.family_size, edit inquiry)
@@ -213,19 +196,13 @@ spec fn is_printed(
   ceremonies: [Text],
 ) -> Bool {
   has_places(printed, found, envelope.rows)
-    and names_its_guests(printed.wording, found, envelope)
     and cards.are_those_needed(printed.cards, envelope, ceremonies)
-    and every guest in envelope.guests {
-      serves(printed, found, envelope.rows, guest.mentions, ceremonies)
+    and any names: List<Int> {
+      wording.prints_each(printed.wording, found, envelope.rows, names)
+        and every guest in envelope.guests {
+          serves(printed, found, names, guest.mentions, ceremonies)
+        }
     }
-}
-
-spec fn names_its_guests(text: [u8], found: Overlaps, envelope: Envelope) -> Bool {
-  any names: List<Int> {
-    wording.prints_each(text, found, envelope.rows, names) and every guest in envelope.guests {
-      any name in names { guest.mentions.has(name) }
-    }
-  }
 }
 
 fn prepare(
@@ -259,7 +236,7 @@ fn prepare(
   }
 
   prove every at, guest in envelope.guests {
-    serves(printed, found, envelope.rows, guest.mentions, wedding.ceremonies)
+    serves(printed, found, names, guest.mentions, wedding.ceremonies)
   } by {
     guest_is_served(printed, found, envelope, names, wedding, at)
   }

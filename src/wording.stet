@@ -81,35 +81,16 @@ fn family_phrase(found: Overlaps, row: Int, unnamed: Int?) -> Text? {
   if left >= size { family.text } else if left > 0 { plus(left) } else { none }
 }
 
-// The wording has a mention's text as it was written. That may be within all of its row's names,
-// as "Mr. Anil Rao" is in "Mr. & Mrs. Anil Rao", or within a whole row that has the same text. A
-// "+1" may be counted in a larger number instead.
-pub spec fn carries(text: [u8], found: Overlaps, rows: [Int], name: Int) -> Bool {
-  found.mentions.get(name) is some(mention)
-    and (has_own_words(text, found, mention) or any at in rows {
-      found.rows.get(at) is some(row)
-        and text == row.text
-        and any person in row.party.people { person.text == mention.person.text }
-    })
-}
-
-spec fn has_own_words(text: [u8], found: Overlaps, mention: Mention) -> Bool {
-  text.contains(mention.person.text)
-    or (mention.person.is_plus_one and has_total(text))
-    or (found.rows.get(mention.row) is some(row)
-      and (text.contains(row.party.people_text)
-        or (text.contains(row.party.names_text) and has_total(text))))
-}
-
 spec fn has_total(text: [u8]) -> Bool {
   any total: Int { total >= 2 and text.contains(plus(total)) }
 }
 
 fn plus(number: Int) -> Text { " +{number}" }
 
-// No name is only there as a part of another's, as "Ravi" is in "Ravindra". Each has a piece of the
-// wording to itself, unless that's all of its row's names, or the wording is a whole row that has
-// each of these names as often.
+// The wording has each mention's text as it was written, and not only as a part of another's, as
+// "Ravi" is in "Ravindra". Each has a piece of the wording to itself, unless that's all of its
+// row's names, as in "Mr. & Mrs. Anil Rao", or the wording is a whole row that has each of these
+// names as often. A "+1" may be counted in a larger number instead.
 pub spec fn prints_each(text: [u8], found: Overlaps, rows: [Int], names: [Int]) -> Bool {
   has_a_piece_for_each(text, found, names) or any at in rows {
     found.rows.get(at) is some(row) and text == row.text and names_just(row, found, names)
@@ -142,7 +123,6 @@ pub fn compose(
   family: Str,
   followed: Int?,
 ) -> Text {
-  claim every name in names { carries(result, found, envelope.rows, name) }
   claim prints_each(result, found, envelope.rows, names)
 
   texts = names.map(at => found.mentions[at].person.text).sorted()
@@ -169,10 +149,6 @@ pub fn compose(
 // Says whether a row has these names, which are sorted, and this family.
 fn has_exactly(row: Row, names: [Text], family: Str) -> Bool {
   claim if result {
-    every name in names { row.party.people.any(person => person.text == name) }
-  }
-
-  claim if result {
     is_permutation(row.party.people.map(person => person.text), names)
   }
 
@@ -191,7 +167,6 @@ fn names_first(
   followed: Int?,
   is_as_written: Bool,
 ) -> Text {
-  claim every at in names { has_own_words(result, found, found.mentions[at]) }
   claim has_a_piece_for_each(result, found, names)
 
   if names.is_empty() { return family.trim_prefix(" & ") }
@@ -306,7 +281,6 @@ data Piece { source: Source, text: Text, joiner: Text? = none, surname: Text = "
 type Source = mention(Int) | row(Int)
 
 fn join(pieces: [Piece]) -> Text {
-  claim every piece in pieces { result.contains(piece.text) }
   claim has_in_turn(result, pieces)
 
   last_joiner = if pieces.all(piece => piece.people == 1) { " & " } else { ", " }

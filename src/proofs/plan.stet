@@ -11,7 +11,6 @@ proof fn guest_is_served(
 ) {
   require 0 <= at < envelope.guests.size, names.size == envelope.guests.size
   require envelopes.is_filled(found, envelope), envelope.guests[at].mentions.has(names[at])
-  require wording.carries(printed.wording, found, envelope.rows, names[at])
   require cards.are_those_needed(printed.cards, envelope, wedding.ceremonies)
   require every card in printed.cards {
     any ceremony, title in wedding.ceremonies {
@@ -19,7 +18,7 @@ proof fn guest_is_served(
     }
   }
 
-  claim serves(printed, found, envelope.rows, envelope.guests[at].mentions, wedding.ceremonies)
+  claim serves(printed, found, names, envelope.guests[at].mentions, wedding.ceremonies)
 
   guest = envelope.guests[at]
   prove every ceremony, title in wedding.ceremonies {
@@ -67,19 +66,9 @@ proof fn everyone_is_served(
   require envelopes.are_filled(found, filled), printed.size == filled.size
   require every mention in 0..found.mentions.size { envelopes.is_placed(found, filled, mention) }
   require every at, envelope in filled { is_printed(printed[at], found, envelope, ceremonies) }
-  claim serves_everyone(printed, found, ceremonies)
-}
-
-proof fn everyone_is_named(
-  printed: [Printed],
-  found: Overlaps,
-  filled: [Envelope],
-  ceremonies: [Text],
-) {
-  require envelopes.are_filled(found, filled), printed.size == filled.size
-  require every mention in 0..found.mentions.size { envelopes.is_placed(found, filled, mention) }
-  require every at, envelope in filled { is_printed(printed[at], found, envelope, ceremonies) }
-  claim every at, own in found.envelopes.groups { names_everyone(printed[at], found, own) }
+  claim every at, own in found.envelopes.groups {
+    serves_everyone(printed[at], found, own, ceremonies)
+  }
 }
 
 proof fn cards_add_up(printed: [Printed], found: Overlaps, filled: [Envelope], ceremonies: [Text]) {
