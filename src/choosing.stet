@@ -1,13 +1,15 @@
 // Chooses what to print where the rows of one envelope disagree, and asks the families which is
 // right. Until they answer, the draft has the first choice. An envelope that follows a preferred
 // row has that row's choice, unasked, but an answer still stands.
+import ./counts { plus }
 import ./envelopes { Envelope, Guest }
 import ./lists { Side }
 import ./overlaps { Overlaps }
+import ./party { Person }
 import ./problems
 import ./questions { Choice, Inquiry, Question }
+import ./vocabulary { essential_words }
 import ./wedding { Wedding }
-import ./wording
 
 // The rows are from both lists, and this is the only one from the preferred list.
 pub spec fn is_only_preferred(found: Overlaps, rows: [Int], preferred: Side?, row: Int) -> Bool {
@@ -71,7 +73,7 @@ fn name(
     guest.mentions.has(result.usual) and guest.mentions.has(result.wanted)
   }
 
-  choices = wording.name_choices(found, guest, wedding)
+  choices = name_choices(found, guest, wedding)
   options = choices.map(at => {
     mention = found.mentions[at]
     Option { text: mention.person.text, row: mention.row }
@@ -93,6 +95,27 @@ fn name(
   Name { usual, wanted: if is_own { own } else { usual } }
 }
 
+// Returns the mentions whose wording could be printed for a guest, best first. One is left out only
+// if another has all of its words, so "Dr. Anil Rao" replaces "Anil Rao" but not "Shri Anil Rao".
+fn name_choices(found: Overlaps, guest: Guest, wedding: Wedding) -> List<Int> {
+  claim every at in result { guest.mentions.has(at) }
+
+  // Taking names from the row with the most people keeps "Mr. & Mrs. Anil Rao" in one piece.
+  ranked = guest.mentions.sorted_by(at => -found.rows[found.mentions[at].row].party.people.size)
+  fullest(
+    ranked,
+    (a, b) => says_all_of(found.mentions[a].person, found.mentions[b].person, wedding),
+  )
+}
+
+fn says_all_of(person: Person, other: Person, wedding: Wedding) -> Bool {
+  if other.role is :companion(_) { return true }
+
+  // A word can be there twice, as in "Sri Sri" and "Kumari Meena Kumari".
+  (keys, others) = (wedding.name_keys(person.text), wedding.name_keys(other.text))
+  others.all(key => keys.count(word => word == key) >= others.count(word => word == key))
+}
+
 pub fn family(
   found: Overlaps,
   envelope: Envelope,
@@ -102,13 +125,8 @@ pub fn family(
 ) -> Text {
   claim if succeeds and followed is not none { inquiry.open == old inquiry.open }
 
-  options =
-    wording.family_choices(found, envelope, unnamed).map(((row, text)) => Option { text, row })
-  own = if followed is some(row) {
-    wording.preferred_phrase(found, envelope, row, unnamed)
-  } else {
-    none
-  }
+  options = family_choices(found, envelope, unnamed).map(((row, text)) => Option { text, row })
+  own = if followed is some(row) { preferred_phrase(found, envelope, row, unnamed) } else { none }
 
   if options.is_empty() { return own else "" }
   text = "How should the envelope for {found.rows[options[0].row].describe()} speak of the family?"
@@ -116,6 +134,30 @@ pub fn family(
 
   // A family that only the other list invites has to stay on the envelope.
   if answer is some(at) { options[at].text } else { own else options[0].text }
+}
+
+// Returns the different ways in which the rows speak of the family, such as " and family", each
+// with the first row that has it. `unnamed` is the families' answer about an "and 2 kids".
+fn family_choices(found: Overlaps, envelope: Envelope, unnamed: Int?) -> List<(Int, Text)> {
+  phrases = envelope.rows.filter_map(row => (row, try family_phrase(found, row, unnamed)))
+  phrases.group_by(((_, phrase)) => essential_words(phrase)).map((_, same) => same[0])
+}
+
+// A preferred row keeps its "+3", unless the envelope has more names than the row does.
+fn preferred_phrase(found: Overlaps, envelope: Envelope, row: Int, unnamed: Int?) -> Text? {
+  party = found.rows[row].party
+  family = try party.family
+  if party.people.size == envelope.guests.size and not family.says_who { return family.text }
+  family_phrase(found, row, unnamed)
+}
+
+fn family_phrase(found: Overlaps, row: Int, unnamed: Int?) -> Text? {
+  family = try found.rows[row].party.family
+  size = family.size else return family.text
+
+  // "+3" becomes "+2" once one of the three is named, but "3 kids" only if the families say so.
+  left = if family.says_who { unnamed else size } else { size - found.named_besides(row) }
+  if left >= size { family.text } else if left > 0 { plus(left) } else { none }
 }
 
 pub fn address(found: Overlaps, envelope: Envelope, followed: Int?, edit inquiry: Inquiry) -> Text {
@@ -130,14 +172,24 @@ pub fn address(found: Overlaps, envelope: Envelope, followed: Int?, edit inquiry
         or any id, _ in inquiry.answers { id.starts_with("address-") })
   }
 
-  options = wording.address_choices(found, envelope)
-    .map(row => Option { text: found.rows[row].address.text, row })
+  options =
+    address_choices(found, envelope).map(row => Option { text: found.rows[row].address.text, row })
   if options.is_empty() { return short_address(found, envelope, edit inquiry) }
   text = "Where should the envelope for \"{found.rows[options[0].row].text}\" go?"
   own = if followed is some(row) and found.rows[row].address.key() is not none { row } else { none }
   answer = pick(found, "address", text, options, is_asked: own is none, edit inquiry)
   if answer is none and own is some(row) { return found.rows[row].address.text }
   options[answer else 0].text
+}
+
+// Returns the rows whose address could be printed. There are none if no row has a full address.
+fn address_choices(found: Overlaps, envelope: Envelope) -> List<Int> {
+  claim every at in envelope.rows {
+    if found.rows.get(at) is some(row) and not row.address.keys.is_empty() { not result.is_empty() }
+  }
+
+  rows = envelope.rows.filter(row => found.rows[row].address.key() is not none)
+  fullest(rows, (a, b) => found.rows[a].address.includes(found.rows[b].address))
 }
 
 fn short_address(found: Overlaps, envelope: Envelope, edit inquiry: Inquiry) -> Text {
@@ -168,6 +220,21 @@ pub fn refuse_unused_choices(inquiry: Inquiry) {
 fn is_a_choice(id: Str, answer: Str) -> Bool {
   ["name-", "family-", "address-"].any(topic => id.starts_with(topic))
     and answer.to_int() is not none
+}
+
+// Leaves out each item that another includes. Of two that include each other, the first stays.
+fn fullest(items: [Int], includes: fn(Int, Int) -> Bool) -> List<Int> {
+  claim result.is_empty() == items.is_empty()
+  claim every item in result { items.has(item) }
+
+  var kept = List<Int>()
+  for item in items {
+    if kept.any(other => includes(other, item)) { continue }
+    kept.retain(other => not includes(item, other))
+    kept.push(item)
+  }
+
+  kept
 }
 
 // Something that could be printed, and the row that it's from.

@@ -1,4 +1,4 @@
-// Reads the numbers of people in a row's wording, such as "+2" and "his two sons".
+// Reads and writes the numbers of people in a row's wording, such as "+2" and "his two sons".
 import ./vocabulary
 import ./wedding { Wedding }
 import ./words
@@ -37,3 +37,5 @@ pub fn bare_number(text: Str) -> Int? {
 
   counts.sum()
 }
+
+pub fn plus(number: Int) -> Text { " +{number}" }

@@ -1,91 +1,20 @@
-// Words an envelope. All of its text is taken from the lists as it was written.
+// Words an envelope, from the names and the family phrase that choosing.stet has chosen. Those are
+// printed as the lists have them. What's added is only a "," or an "&" between names, a surname
+// that a row shares, and a total such as "+2" in place of bare numbers.
 part proofs/wording
 
-import ./counts { bare_number }
-import ./envelopes { Envelope, Guest }
+import ./counts { bare_number, plus }
+import ./envelopes { Envelope }
 import ./lists { Row }
 import ./ordering
 import ./overlaps { Overlaps }
 import ./party { Person }
 import ./people { Mention }
 import ./vocabulary { essential_words }
-import ./wedding { Wedding }
-
-// Returns the mentions whose wording could be printed for a guest, best first. One is left out only
-// if another has all of its words, so "Dr. Anil Rao" replaces "Anil Rao" but not "Shri Anil Rao".
-pub fn name_choices(found: Overlaps, guest: Guest, wedding: Wedding) -> List<Int> {
-  claim every at in result { guest.mentions.has(at) }
-
-  // Taking names from the row with the most people keeps "Mr. & Mrs. Anil Rao" in one piece.
-  ranked = guest.mentions.sorted_by(at => -found.rows[found.mentions[at].row].party.people.size)
-  fullest(
-    ranked,
-    (a, b) => says_all_of(found.mentions[a].person, found.mentions[b].person, wedding),
-  )
-}
-
-fn says_all_of(person: Person, other: Person, wedding: Wedding) -> Bool {
-  if other.role is :companion(_) { return true }
-
-  // A word can be there twice, as in "Sri Sri" and "Kumari Meena Kumari".
-  (keys, others) = (wedding.name_keys(person.text), wedding.name_keys(other.text))
-  others.all(key => keys.count(word => word == key) >= others.count(word => word == key))
-}
-
-// Returns the rows whose address could be printed. There are none if no row has a full address.
-pub fn address_choices(found: Overlaps, envelope: Envelope) -> List<Int> {
-  claim every at in envelope.rows {
-    if found.rows.get(at) is some(row) and not row.address.keys.is_empty() { not result.is_empty() }
-  }
-
-  rows = envelope.rows.filter(row => found.rows[row].address.key() is not none)
-  fullest(rows, (a, b) => found.rows[a].address.includes(found.rows[b].address))
-}
-
-// Leaves out each item that another includes. Of two that include each other, the first stays.
-fn fullest(items: [Int], includes: fn(Int, Int) -> Bool) -> List<Int> {
-  claim result.is_empty() == items.is_empty()
-  claim every item in result { items.has(item) }
-
-  var kept = List<Int>()
-  for item in items {
-    if kept.any(other => includes(other, item)) { continue }
-    kept.retain(other => not includes(item, other))
-    kept.push(item)
-  }
-
-  kept
-}
-
-// Returns the different ways in which the rows speak of the family, such as " and family", each
-// with the first row that has it. `unnamed` is the families' answer about an "and 2 kids".
-pub fn family_choices(found: Overlaps, envelope: Envelope, unnamed: Int?) -> List<(Int, Text)> {
-  phrases = envelope.rows.filter_map(row => (row, try family_phrase(found, row, unnamed)))
-  phrases.group_by(((_, phrase)) => essential_words(phrase)).map((_, same) => same[0])
-}
-
-// A preferred row keeps its "+3", unless the envelope has more names than the row does.
-pub fn preferred_phrase(found: Overlaps, envelope: Envelope, row: Int, unnamed: Int?) -> Text? {
-  party = found.rows[row].party
-  family = try party.family
-  if party.people.size == envelope.guests.size and not family.says_who { return family.text }
-  family_phrase(found, row, unnamed)
-}
-
-fn family_phrase(found: Overlaps, row: Int, unnamed: Int?) -> Text? {
-  family = try found.rows[row].party.family
-  size = family.size else return family.text
-
-  // "+3" becomes "+2" once one of the three is named, but "3 kids" only if the families say so.
-  left = if family.says_who { unnamed else size } else { size - found.named_besides(row) }
-  if left >= size { family.text } else if left > 0 { plus(left) } else { none }
-}
 
 spec fn has_total(text: [u8]) -> Bool {
   any total: Int { total >= 2 and text.contains(plus(total)) }
 }
-
-fn plus(number: Int) -> Text { " +{number}" }
 
 // The wording has each mention's text as it was written, and not only as a part of another's, as
 // "Ravi" is in "Ravindra". Each has a piece of the wording to itself, unless that's all of its
