@@ -29,6 +29,8 @@ pub fn count_of(key: Text) -> Int? {
 // Returns the 2 of " +2" or " (plus two)". It's none if more than the number would be lost with the
 // text, such as the "kids" of " and 2 kids", or half of a pair of brackets.
 pub fn bare_number(text: Str) -> Int? {
+  claim if result is some(number) { number >= 1 }
+
   keys = vocabulary.essential_words(text)
   counts = keys.filter_map(key => count_of(key))
   if keys.is_empty() or counts.size < keys.size or text.count("(") != text.count(")") {

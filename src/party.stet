@@ -2,9 +2,9 @@
 import ./counts { bare_number, count_of, split_count }
 import ./names
 import ./people { is_full_name }
+import ./refusals { Unnamed }
 import ./several { Setting }
 import ./splitting { Part }
-import ./refusals { Unnamed }
 import ./vocabulary
 import ./wedding { Bearer, Wedding }
 import ./words
@@ -14,9 +14,14 @@ pub type Role =
   | partner          // the "Mrs." in "Mr. & Mrs. Rajesh Sharma"
   | companion(Text)  // the "wife" in "Rajesh Sharma and wife"
 
+// A "+1" is the same person as "and guest", in other words.
+const any_guest = "guest"
+
 pub data Person {
   text: Text,    // as it was written, with its honorifics
   joiner: Text,  // what came before it, such as " & "
+  // Their share of the row's wording, with any joiner. In "Mr. & Mrs. Anil Rao", his is only "Mr."
+  share: Text = "",
   role: Role,
   bearer: Bearer,  // as their honorific shows, or else the wife or husband who comes with them
   titled_as: Bearer = :anyone,  // what the honorifics before their name say by themselves
@@ -26,13 +31,15 @@ pub data Person {
   own_words: List<Text> = [],  // the same, without what anyone could have, such as "his" or "jr"
   shared_surname: Text = "",  // the "Rao" that Anil has from "Anil & Sita Rao", as it was written
   relative_of: Int? = none,  // for "wife" or "son Ravi", the position of the name that they follow
-  is_plus_one: Bool = false,  // They're only a number, as in "+1" and "plus one".
 }
 
 // Says whether their text has no name in it, as in "and wife", "+1" and "& Mrs."
 pub fn Person.is_unnamed(self) -> Bool {
   @role is :companion(_) or (@role is :partner and @relative_of is not none)
 }
+
+// Says whether they're written as only a number, as in "+1" and "plus one".
+pub fn Person.is_plus_one(self) -> Bool { @role is :companion(_) and bare_number(@share) == 1 }
 
 pub fn Person.has_honorific(self, wedding: Wedding) -> Bool {
   wedding.name_keys(@text).any(key => wedding.honorifics.has(key) or wedding.suffixes.has(key))
@@ -48,20 +55,15 @@ pub fn Person.label(self) -> Text {
 // "And 2 kids and family" has no size, but is `at_least` 2.
 pub data Family { text: Text, size: Int?, says_who: Bool = false, at_least: Int = 0 }
 
-// `people_text` is the row's wording without its family, and `names_text` is that without any "+1".
-pub data Party {
-  people: List<Person> = [],
-  people_text: Text = "",
-  names_text: Text = "",
-  family: Family? = none,
-}
+pub data Party { people: List<Person> = [], family: Family? = none }
+
+// Returns a row's wording as far as it's about these people.
+pub fn wording_of(people: [Person]) -> Text { people.map(person => person.share).join("") }
 
 // A row as far as it's been read. It may speak of a family more than once. `last_unnamed` is set if
 // the last part was one that a name could belong to.
 data Reading {
   people: List<Person> = [],
-  people_text: Text = "",
-  names_text: Text = "",
   phrases: List<Family> = [],
   last_unnamed: Unnamed? = none,
 }
@@ -69,8 +71,8 @@ data Reading {
 fn Reading.is_empty(self) -> Bool { @people.is_empty() and @phrases.is_empty() }
 
 pub fn parse(text: Str, wedding: Wedding) -> Party {
-  Reading { people, people_text, names_text, phrases, .. } = read_row(text, wedding)
-  Party { people, people_text, names_text, family: one_family(phrases) }
+  Reading { people, phrases, .. } = read_row(text, wedding)
+  Party { people, family: one_family(phrases) }
 }
 
 fn read_row(text: Str, wedding: Wedding) -> Reading {
@@ -133,18 +135,9 @@ fn Reading.add_part(edit self, part: Part, wedding: Wedding) {
   @last_unnamed = none
   refusals.check_unnamed(part.text, count, rest, is_first: @is_empty())
   if count == 1 or (count is none and is_companion) {
-    role = Role.companion(if rest.is_empty() { "guest" } else { words.last_written(part.text) })
-    bearer = wedding.honorifics.get(rest.first() else "guest") else :anyone
-    is_plus_one = bare_number("{part.joiner}{part.text}") == 1
-    @add_person(part, Person {
-      text: part.text,
-      joiner: part.joiner,
-      role,
-      bearer,
-      name: [],
-      is_plus_one,
-    })
-
+    role = Role.companion(if rest.is_empty() { any_guest } else { words.last_written(part.text) })
+    bearer = wedding.honorifics.get(rest.first() else any_guest) else :anyone
+    @add_person(part, Person { text: part.text, joiner: part.joiner, role, bearer, name: [] })
     if not rest.is_empty() {
       @last_unnamed = Unnamed { text: part.text, bearer, how_many: :one }
     }
@@ -184,9 +177,7 @@ fn Reading.add_names(edit self, part: Part, wedding: Wedding) {
 }
 
 fn Reading.add_person(edit self, part: Part, take person: Person) {
-  text = "{if @people.is_empty() { "" } else { part.joiner }}{part.text}"
-  @people_text.add(text)
-  if not person.is_plus_one { @names_text.add(text) }
+  person.share = "{if @people.is_empty() { "" } else { part.joiner }}{part.text}"
   @people.push(person)
 }
 
@@ -273,7 +264,7 @@ fn find_relatives(edit people: [Person], wedding: Wedding) {
   for at in 0..people.size {
     edit person = people[at]
     is_relative = person.name.is_empty() or names.is_of_a_relative(person.text, wedding)
-    if is_relative and person.role != :companion("guest") { person.relative_of = last_named }
+    if is_relative and person.role != :companion(any_guest) { person.relative_of = last_named }
     if not person.name.is_empty() { last_named = at }
     if person.relative_of is some(other) and people[other].bearer is :anyone {
       people[other].bearer = bearer_of_spouse(people[at], people[other + 1..at])

@@ -79,7 +79,7 @@ test "a card speaks of a daughter-in-law with her hyphens" {
 test "a family after a name" {
   text = each(" and family", " & Fly.", " sah parivar", " (with family)", " (family)", " सपरिवार")
   party = read("Shri Anil Rao{text}")
-  expect party.people.size == 1 and party.people_text == "Shri Anil Rao"
+  expect party.people.size == 1 and wording_of(party.people) == "Shri Anil Rao"
   expect party.family == Family { text, size: none }
 }
 
@@ -131,12 +131,12 @@ test "a guest before a word for several people is a guest, even after \"his\" or
   expect read("Anil Rao and {guest} - children Ravi, Raj").people.map(person => person.text)
     == ["Anil Rao", guest, "Ravi", "Raj"]
   party = read("Anil Rao and {guest} sah parivar")
-  expect party.people_text == "Anil Rao and {guest}" and party.family?.text == " sah parivar"
+  expect wording_of(party.people) == "Anil Rao and {guest}" and party.family?.text == " sah parivar"
 }
 
 test "so is a companion, and a guest who opens the row" {
   expect people("Anil Rao and his wife - children Ravi")[1] == "his wife=wife:anil rao"
-  expect read("The Hon'ble Om Shah sah parivar").people_text == "The Hon'ble Om Shah"
+  expect wording_of(read("The Hon'ble Om Shah sah parivar").people) == "The Hon'ble Om Shah"
 }
 
 test "other words there are refused if they could be a name or an honorific" {
@@ -172,7 +172,7 @@ test "not every word after a family is a name" {
     " parivar sahit",
   )
   party = read("Shri Anil Rao{text}")
-  expect party.people_text == "Shri Anil Rao" and party.family == Family { text, size: none }
+  expect wording_of(party.people) == "Shri Anil Rao" and party.family == Family { text, size: none }
 }
 
 test "names in brackets after a word for several people are refused" {
@@ -235,7 +235,8 @@ test "no honorific or name is dropped from the wording" (tokens: List<Token>) {
 
   // A word that introduces someone is in their joiner, and the first person's isn't printed.
   opening = party.people.first()?.joiner else ""
-  expect words.keys("{opening}{party.people_text}{family}").sorted() == words.keys(text).sorted()
+  expect words.keys("{opening}{wording_of(party.people)}{family}").sorted()
+    == words.keys(text).sorted()
   once = one_family(party.phrases)?.text else ""
   apart = words.keys(party.people.map(person => "{person.joiner}{person.text}").join(" ") + once)
 
@@ -607,5 +608,6 @@ test "a row's names without its \"+1\" are all there" (guests: Remarked, drawn: 
   sequels = drawn.filter(sequel => sequel.is_clear).first_items(3).list()
   one = each(" +1", " plus one", " (+1)")
   party = read("{guests.text}{one}" + sequels.map(sequel => "; Om Das{sequel.text}{one}").join(""))
-  expect party.names_text == party.people_text.replace(one, "")
+  names = party.people.filter(person => not person.is_plus_one())
+  expect wording_of(names) == wording_of(party.people).replace(one, "")
 }

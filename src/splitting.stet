@@ -1,6 +1,6 @@
 // Splits a row's wording into its parts.
-import ./remarks
 import ./refusals
+import ./remarks
 import ./several { Several }
 import ./vocabulary { has_name }
 import ./wedding { Wedding }

@@ -12,9 +12,12 @@ import ./party { Person }
 import ./people { Mention }
 import ./vocabulary { essential_words }
 
-spec fn has_total(text: [u8]) -> Bool {
-  any total: Int { total >= 2 and text.contains(plus(total)) }
-}
+// `joiner` is set if the piece makes no sense without its own, as in " +1", or if a preferred row
+// has one for it.
+data Piece { source: Source, text: Text, joiner: Text? = none, surname: Text = "", people: Int = 1 }
+
+// Whom a piece stands for. Two guests who are both "Ravi" need a piece each.
+type Source = mention(Int) | row(Int)
 
 // The wording has each mention's text as it was written, and not only as a part of another's, as
 // "Ravi" is in "Ravindra". Each has a piece of the wording to itself, unless that's all of its
@@ -27,12 +30,49 @@ pub spec fn prints_each(text: [u8], found: Overlaps, rows: [Int], names: [Int]) 
 }
 
 spec fn has_a_piece_for_each(text: [u8], found: Overlaps, names: [Int]) -> Bool {
+  opaque
   any pieces: List<Piece> {
-    has_in_turn(text, pieces) and any is_added_up: Bool {
-      (not is_added_up or has_total(text))
-        and every at in names { has_piece(pieces, found, at, is_added_up) }
-    }
+    has_in_turn(text, pieces)
+      and (every at in names { has_piece(pieces, found, at) }
+        or (has_total(text) and every at in names { has_piece_unless_plus_one(pieces, found, at) }))
   }
+}
+
+// The text has these pieces one after another, so no two of them overlap.
+spec fn has_in_turn(text: [u8], pieces: [Piece]) -> Bool {
+  last = pieces.last() else return true
+  any start in 0..=text.size {
+    text[start..].starts_with(last.text) and has_in_turn(text[..start], pieces[..pieces.size - 1])
+  }
+}
+
+spec fn has_piece(pieces: [Piece], found: Overlaps, at: Int) -> Bool {
+  found.mentions.get(at) is some(mention)
+    and (has_text(pieces, :mention(at), mention.person.text)
+      or (found.rows.get(mention.row) is some(row)
+        and has_text(pieces, :row(mention.row), shares_of(row.party.people))))
+}
+
+spec fn has_piece_unless_plus_one(pieces: [Piece], found: Overlaps, at: Int) -> Bool {
+  found.mentions.get(at) is some(mention)
+    and (mention.person.is_plus_one()
+      or has_text(pieces, :mention(at), mention.person.text)
+      or (found.rows.get(mention.row) is some(row)
+        and has_text(
+          pieces,
+          :row(mention.row),
+          shares_of(row.party.people.filter(person => not person.is_plus_one())),
+        )))
+}
+
+spec fn has_text(pieces: [Piece], source: Source, text: [u8]) -> Bool {
+  any piece in pieces { piece.source == source and piece.text == text }
+}
+
+spec fn shares_of(people: [Person]) -> [u8] { people.flat_map(person => person.share.bytes) }
+
+spec fn has_total(text: [u8]) -> Bool {
+  any total: Int { total >= 2 and text.contains(plus(total)) }
 }
 
 spec fn names_just(row: Row, found: Overlaps, names: [Int]) -> Bool {
@@ -87,8 +127,11 @@ fn has_exactly(row: Row, names: [Text], family: Str) -> Bool {
 
 // Says whether a row is no more than its names and then its family, so that nothing is moved or
 // lost when it's put together from those.
-fn has_names_first(row: Row) -> Bool { row.text == "{row.party.people_text}{row.family_text()}" }
+fn has_names_first(row: Row) -> Bool {
+  row.text == "{party.wording_of(row.party.people)}{row.family_text()}"
+}
 
+// If a row has just these names and this family, they stay `is_as_written`, even as "+1 +2".
 fn names_first(
   found: Overlaps,
   names: [Int],
@@ -99,20 +142,35 @@ fn names_first(
   claim has_a_piece_for_each(result, found, names)
 
   if names.is_empty() { return family.trim_prefix(" & ") }
-
-  // A row whose names are all printed together keeps its own wording.
   order = ordering.arrange(found, ordering.row_first(found, names, followed))
+  pieces = pieces_for(found, order, followed)
+  prove every at in names { has_piece(pieces, found, at) }
+  if not is_as_written and total_of_numbers(found, order, family) is some(total) {
+    phrase = if bare_number(family) is none { family } else { "" }
+    named = without_plus_ones(found, pieces)
+    text = join(named, plus(total) + phrase)
+    prove has_total(text) and every at in names { has_piece_unless_plus_one(named, found, at) }
+    return text
+  }
+
+  join(pieces, family)
+}
+
+// Returns a piece for each of these mentions, except that a row whose names are all printed
+// together keeps its own wording.
+fn pieces_for(found: Overlaps, order: [Int], followed: Int?) -> List<Piece> {
+  claim every at in order { has_piece(result, found, at) }
+
   unbroken = ordering.unbroken_rows(found, order)
-  total = if is_as_written { none } else { total_of_numbers(found, order, family) }
-  is_added_up = total is not none
   var pieces = List<Piece>(), whole_rows = Set<Int>()
   for done, at in order {
-    invariant every earlier in order[..done] { has_piece(pieces, found, earlier, is_added_up) }
-    invariant every whole in whole_rows { has_row_piece(pieces, found, whole, is_added_up) }
+    invariant every earlier in order[..done] { has_piece(pieces, found, earlier) }
+    invariant every whole in whole_rows {
+      found.rows.get(whole) is some(row)
+        and has_text(pieces, :row(whole), shares_of(row.party.people))
+    }
 
     Mention { row, person, .. } = found.mentions[at]
-    if is_added_up and person.is_plus_one { continue }
-    party = found.rows[row].party
     joiner = if done == 0 { none } else { joiner_in(found, followed, order[done - 1], at) }
     if not unbroken.has(row) {
       next = order.get(done + 1).map(other => found.mentions[other].person)
@@ -123,26 +181,32 @@ fn names_first(
         surname: missing_surname(person, next),
       })
     } else if whole_rows.add(row) {
-      pieces.push(Piece {
-        source: :row(row),
-        text: if is_added_up { party.names_text } else { party.people_text },
-        joiner,
-        people: party.people.count(each => not (is_added_up and each.is_plus_one)),
-      })
+      pieces.push(row_piece(row, found.rows[row].party.people, joiner))
     }
   }
 
-  text = join(pieces)
-  ending: Text = if total is some(number) {
-    plus(number) + if bare_number(family) is none { family } else { "" }
-  } else {
-    family
+  pieces
+}
+
+fn row_piece(row: Int, people: [Person], take joiner: Text?) -> Piece {
+  claim result.source == :row(row) and result.text == shares_of(people)
+
+  Piece { source: :row(row), text: party.wording_of(people), joiner, people: people.size }
+}
+
+fn without_plus_ones(found: Overlaps, pieces: [Piece]) -> List<Piece> {
+  claim every at in 0..found.mentions.size {
+    if has_piece(pieces, found, at) { has_piece_unless_plus_one(result, found, at) }
   }
 
-  proof more_text_keeps_pieces(text, ending, pieces)
-  prove not is_added_up or has_total(text + ending)
-  prove every at in names { has_piece(pieces, found, at, is_added_up) }
-  text + ending
+  pieces.filter_map(piece => match piece.source {
+    :mention(at) => if found.mentions[at].person.is_plus_one() { none } else { piece }
+    :row(at) => row_piece(
+      at,
+      found.rows[at].party.people.filter(person => not person.is_plus_one()),
+      piece.joiner,
+    )
+  })
 }
 
 // If two bare numbers would be side by side, as in "+1 +2", returns the total of all of them.
@@ -150,7 +214,7 @@ fn total_of_numbers(found: Overlaps, order: [Int], family: Str) -> Int? {
   claim if result is some(total) { total >= 2 }
 
   numbers =
-    order.map(at => Int(found.mentions[at].person.is_plus_one)) + [bare_number(family) else 0]
+    order.map(at => Int(found.mentions[at].person.is_plus_one())) + [bare_number(family) else 0]
   if any at in 1..numbers.size { numbers[at - 1] > 0 and numbers[at] > 0 } {
     numbers.sum()
   } else {
@@ -178,39 +242,8 @@ fn missing_surname(person: Person, next: Person?) -> Text {
   if is_shared or person.shared_surname.is_empty() { "" } else { " {person.shared_surname}" }
 }
 
-spec fn has_piece(pieces: [Piece], found: Overlaps, at: Int, is_added_up: Bool) -> Bool {
-  found.mentions.get(at) is some(mention)
-    and ((is_added_up and mention.person.is_plus_one)
-      or has_row_piece(pieces, found, mention.row, is_added_up)
-      or any piece in pieces {
-        piece.source == :mention(at) and piece.text == mention.person.text
-      })
-}
-
-spec fn has_row_piece(pieces: [Piece], found: Overlaps, at: Int, is_added_up: Bool) -> Bool {
-  found.rows.get(at) is some(row) and any piece in pieces {
-    piece.source == :row(at)
-      and piece.text == if is_added_up { row.party.names_text } else { row.party.people_text }
-  }
-}
-
-// The text has these pieces one after another, so no two of them overlap.
-spec fn has_in_turn(text: [u8], pieces: [Piece]) -> Bool {
-  last = pieces.last() else return true
-  any start in 0..=text.size {
-    text[start..].starts_with(last.text) and has_in_turn(text[..start], pieces[..pieces.size - 1])
-  }
-}
-
-// `joiner` is set if the piece makes no sense without its own, as in " +1", or if a preferred row
-// has one for it.
-data Piece { source: Source, text: Text, joiner: Text? = none, surname: Text = "", people: Int = 1 }
-
-// Whom a piece stands for. Two guests who are both "Ravi" need a piece each.
-type Source = mention(Int) | row(Int)
-
-fn join(pieces: [Piece]) -> Text {
-  claim has_in_turn(result, pieces)
+fn join(pieces: [Piece], ending: Str) -> Text {
+  claim has_in_turn(result, pieces) and result.ends_with(ending)
 
   last_joiner = if pieces.all(piece => piece.people == 1) { " & " } else { ", " }
   var text = ""
@@ -226,5 +259,6 @@ fn join(pieces: [Piece]) -> Text {
     text.add(piece.surname)
   }
 
-  text
+  proof more_text_keeps_pieces(text, ending, pieces)
+  text + ending
 }
