@@ -1,12 +1,12 @@
 // Finds the addresses that may be one house, written in two ways. A whole town can have a number in
 // common, as "Sector 17, Chandigarh" does, so this never compares every two addresses.
 import ./address { Address }
-import ./grouping { Link }
+import ./grouping { Pair }
 
 // Returns the pairs of full addresses in which one has all of the other's numbers, and that have a
 // landmark in common and no different PIN codes.
-pub fn pairs(addresses: [Address]) -> Set<Link> {
-  var index = Index {}, found = Set<Link>()
+pub fn pairs(addresses: [Address]) -> Set<Pair> {
+  var index = Index {}, found = Set<Pair>()
   for at, address in addresses {
     if address.key() is not none { index.add(at, address) }
   }
@@ -14,7 +14,7 @@ pub fn pairs(addresses: [Address]) -> Set<Link> {
   for at, address in addresses {
     if address.key() is none { continue }
     for other in index.alike_within(address) {
-      if other != at { found.add(Link.ordered(at, other)) }
+      if other != at { found.add(Pair.ordered(at, other)) }
     }
   }
 

@@ -1,6 +1,6 @@
 import ./words { Spellings }
 
-fn among(texts: [Text]) -> Set<Link> {
+fn among(texts: [Text]) -> Set<Pair> {
   pairs(texts.map(text => Address.new(text, Spellings.new())))
 }
 
@@ -29,7 +29,7 @@ test "the README's limits" {
 
 test "a building is alike to its flats, but they aren't to each other" {
   expect among(["Flat 3, 7 Park Street", "7 Park Street", "Flat 4, 7 Park Street"])
-    == Set.of([Link { a: 0, b: 1 }, Link { a: 1, b: 2 }])
+    == Set.of([Pair { a: 0, b: 1 }, Pair { a: 1, b: 2 }])
 }
 
 // A piece of an address. The model is told its number, and the start of it as it's compared.
@@ -83,10 +83,10 @@ fn model_says_alike(a: Drawn, b: Drawn) -> Bool {
 
 fn expect_as_model(drawn: [Drawn]) {
   found = among(drawn.map(address => address.text()))
-  var expected = Set<Link>()
+  var expected = Set<Pair>()
   for b, second in drawn {
     for a, first in drawn[..b] {
-      if model_says_alike(first, second) { expected.add(Link { a, b }) }
+      if model_says_alike(first, second) { expected.add(Pair { a, b }) }
     }
   }
 

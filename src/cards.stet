@@ -13,16 +13,16 @@ pub spec fn are_those_needed(listed: [Card], envelope: Envelope, ceremonies: [Te
   }
 }
 
-// The label is how a card speaks of this mention.
-spec fn is_label(label: [u8], found: Overlaps, name: Int?) -> Bool {
+// This is how a card speaks of this mention.
+spec fn is_display_name(shown: [u8], found: Overlaps, name: Int?) -> Bool {
   name is some(at) and found.mentions.get(at) is some(mention) and match mention.person.role {
-    :companion(word) => label == "the ".bytes + word.bytes
-    else => label == mention.person.text.bytes
+    :companion(word) => shown == "the ".bytes + word.bytes
+    else => shown == mention.person.text.bytes
   }
 }
 
 pub spec fn is_for(card: Card, found: Overlaps, name: Int) -> Bool {
-  card.only_for.is_empty() or any label in card.only_for { is_label(label, found, name) }
+  card.only_for.is_empty() or any shown in card.only_for { is_display_name(shown, found, name) }
 }
 
 // A card's note leaves out no guest who is invited, and names nobody who isn't.
@@ -40,12 +40,12 @@ pub spec fn says_whom(
 
   every at, guest in envelope.guests {
     if guest.ceremonies.has(ceremony) {
-      any label in note { is_label(label, found, names.get(at)) }
+      any shown in note { is_display_name(shown, found, names.get(at)) }
     }
   }
-    and every label in note {
+    and every shown in note {
       any at, guest in envelope.guests {
-        guest.ceremonies.has(ceremony) and is_label(label, found, names.get(at))
+        guest.ceremonies.has(ceremony) and is_display_name(shown, found, names.get(at))
       }
     }
 }
@@ -86,17 +86,19 @@ fn only_for(found: Overlaps, envelope: Envelope, names: [Int], ceremony: Int) ->
     invariant invited.size == envelope.guests[..at].count(each => each.ceremonies.has(ceremony))
     invariant every done, each in envelope.guests[..at] {
       if each.ceremonies.has(ceremony) {
-        any label in invited { is_label(label, found, names.get(done)) }
+        any shown in invited { is_display_name(shown, found, names.get(done)) }
       }
     }
 
-    invariant every label in invited {
+    invariant every shown in invited {
       any done, each in envelope.guests {
-        each.ceremonies.has(ceremony) and is_label(label, found, names.get(done))
+        each.ceremonies.has(ceremony) and is_display_name(shown, found, names.get(done))
       }
     }
 
-    if guest.ceremonies.has(ceremony) { invited.push(found.mentions[names[at]].person.label()) }
+    if guest.ceremonies.has(ceremony) {
+      invited.push(found.mentions[names[at]].person.display_name())
+    }
   }
 
   is_for_family = envelope.family_ceremonies.is_empty() or envelope.family_ceremonies.has(ceremony)

@@ -1,7 +1,7 @@
 // Finds what's worth asking about. Nothing here merges anyone.
 import ./address { Address }
 import ./alike
-import ./grouping { Grouping, Link }
+import ./grouping { Grouping, Pair }
 import ./lists { Row }
 import ./party { Person }
 import ./people { Mention }
@@ -9,10 +9,10 @@ import ./words
 
 // Returns the pairs of rows that are linked, or whose addresses are the same or alike, or where
 // one's address continues the other's.
-pub fn neighbours(rows: [Row]) -> Set<Link> {
+pub fn neighbours(rows: [Row]) -> Set<Pair> {
   claim every b, second in rows {
     every a, first in rows[..b] {
-      if first.link() is some(link) and second.link() == link { result.has(Link { a, b }) }
+      if first.link_key() is some(link) and second.link_key() == link { result.has(Pair { a, b }) }
     }
   }
 
@@ -25,7 +25,7 @@ pub fn neighbours(rows: [Row]) -> Set<Link> {
     for key in row.address.keys {
       others = rows_at.get(key) else continue
       for other in others {
-        if other != at { pairs.add(Link.ordered(at, other)) }
+        if other != at { pairs.add(Pair.ordered(at, other)) }
       }
     }
   }
@@ -34,20 +34,20 @@ pub fn neighbours(rows: [Row]) -> Set<Link> {
   pairs
 }
 
-fn every_two(items: [Int]) -> List<Link> {
+fn every_two(items: [Int]) -> List<Pair> {
   claim every a in items {
     every b in items {
-      if a < b { result.has(Link { a, b }) }
+      if a < b { result.has(Pair { a, b }) }
     }
   }
 
-  items.flat_map(b => items.filter(a => a < b).map(a => Link { a, b }))
+  items.flat_map(b => items.filter(a => a < b).map(a => Pair { a, b }))
 }
 
 // Returns the pairs of rows that have a name in common, wherever they live. A family that lists a
 // name at two addresses is taken to know two people of that name.
-fn rows_with_namesakes(rows: [Row], mentions: [Mention]) -> Set<Link> {
-  var by_name = Map<List<Text>, List<Mention>>(), pairs = Set<Link>()
+fn rows_with_namesakes(rows: [Row], mentions: [Mention]) -> Set<Pair> {
+  var by_name = Map<List<Text>, List<Mention>>(), pairs = Set<Pair>()
   for mention in mentions {
     for name in names_of(mention.person) { by_name.get_or_insert(name, []).push(mention) }
   }
@@ -57,7 +57,7 @@ fn rows_with_namesakes(rows: [Row], mentions: [Mention]) -> Set<Link> {
       for b in namesakes[..at] {
         is_deliberate =
           rows[a.row].side == rows[b.row].side and a.address is not none and b.address is not none
-        if a.row != b.row and not is_deliberate { pairs.add(Link.ordered(a.row, b.row)) }
+        if a.row != b.row and not is_deliberate { pairs.add(Pair.ordered(a.row, b.row)) }
       }
     }
   }
@@ -94,21 +94,21 @@ fn have_one_name(a: Person, b: Person) -> Bool {
 // Two mentions that may be one person. If `is_indirect`, there's only reason to think so once their
 // rows are known to share another guest, as with the wives of two namesakes in different towns, and
 // with the namesakes themselves if the addresses are trusted.
-pub data Match { link: Link, is_indirect: Bool }
+pub data Match { pair: Pair, is_indirect: Bool }
 
 // `near` has the pairs of rows that are neighbours.
 pub fn possible_matches(
   rows: [Row],
   mentions: [Mention],
-  near: Set<Link>,
+  near: Set<Pair>,
   trusts_addresses: Bool,
 ) -> List<Match> {
   // Trusting the addresses neither drops nor puts off a doubt about neighbours.
   claim every a, first in mentions {
     every b, second in mentions {
-      if near.has(Link { a: first.row, b: second.row })
+      if near.has(Pair { a: first.row, b: second.row })
           and may_be_one(first.person, second.person) {
-        result.has(Match { link: Link { a, b }, is_indirect: false })
+        result.has(Match { pair: Pair { a, b }, is_indirect: false })
       }
     }
   }
@@ -119,10 +119,10 @@ pub fn possible_matches(
   for related in pairs {
     invariant every a, first in mentions {
       every b, second in mentions {
-        if near.has(Link { a: first.row, b: second.row })
-            and not _rest.has(Link { a: first.row, b: second.row })
+        if near.has(Pair { a: first.row, b: second.row })
+            and not _rest.has(Pair { a: first.row, b: second.row })
             and may_be_one(first.person, second.person) {
-          matches.has(Match { link: Link { a, b }, is_indirect: false })
+          matches.has(Match { pair: Pair { a, b }, is_indirect: false })
         }
       }
     }
@@ -133,7 +133,7 @@ pub fn possible_matches(
     )
   }
 
-  matches.sorted_by(each => (each.link.a, each.link.b))
+  matches.sorted_by(each => (each.pair.a, each.pair.b))
 }
 
 fn mentions_by_row(row_count: Size, mentions: [Mention]) -> List<List<Int>> {
@@ -158,7 +158,7 @@ fn matches_between(
           and mentions.get(a) is some(first)
           and mentions.get(b) is some(second)
           and may_be_one(first.person, second.person) {
-        result.has(Match { link: Link { a, b }, is_indirect: false })
+        result.has(Match { pair: Pair { a, b }, is_indirect: false })
       }
     }
   }
@@ -170,7 +170,7 @@ fn matches_between(
       if not may_be_one(first, second) { continue }
       are_namesakes = names_of(first).has_any(names_of(second))
       matches.push(Match {
-        link: Link { a, b },
+        pair: Pair { a, b },
         is_indirect: not (is_near or (are_namesakes and not is_trusted)),
       })
     }
@@ -187,7 +187,7 @@ pub fn matches_within(mentions: [Mention], of_rows: Grouping) -> List<Match> {
       if of_rows.group_of.get(first.row) == of_rows.group_of.get(second.row)
           and first.row != second.row
           and may_be_one(first.person, second.person) {
-        result.has(Match { link: Link { a, b }, is_indirect: true })
+        result.has(Match { pair: Pair { a, b }, is_indirect: true })
       }
     }
   }
@@ -196,17 +196,17 @@ pub fn matches_within(mentions: [Mention], of_rows: Grouping) -> List<Match> {
   prove every b, second in mentions {
     every a, first in mentions[..b] {
       if of_rows.group_of.get(first.row) == of_rows.group_of.get(second.row) {
-        pairs.has(Link { a, b })
+        pairs.has(Pair { a, b })
       }
     }
   }
 
   pairs
-    .filter(link => {
-      (first, second) = (mentions[link.a], mentions[link.b])
+    .filter(pair => {
+      (first, second) = (mentions[pair.a], mentions[pair.b])
       first.row != second.row and may_be_one(first.person, second.person)
     })
-    .map(link => Match { link, is_indirect: true })
+    .map(pair => Match { pair, is_indirect: true })
 }
 
 pub fn mentions_by_group(mentions: [Mention], of_rows: Grouping) -> List<List<Int>> {

@@ -3,7 +3,7 @@ import ./helpers { elsewhere, home, planned, read_rows, row }
 fn doubted(first: Str, second: Str) -> List<(Int, Int)> {
   rows = read_rows(first, second)
   possible_matches(rows, people.mentions_in(rows), neighbours(rows), false)
-    .map(each => (each.link.a, each.link.b))
+    .map(each => (each.pair.a, each.pair.b))
 }
 
 test "a similar name at one address may be the same person" {

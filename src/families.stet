@@ -35,7 +35,7 @@ pub fn ask_unnamed(found: Overlaps, household: [Int], edit inquiry: Inquiry) -> 
   for (row, number) in numbers {
     allowed = allowed.larger(Range { low: number - found.named_besides(row), high: number })
     question = size_question(found, row)
-    if inquiry.count(question) is some(answer) { answers.push((answer, question)) }
+    if inquiry.one_number(question) is some(answer) { answers.push((answer, question)) }
   }
 
   (unnamed, question) = answers.max_by(((answer, _)) => answer) else {
@@ -127,7 +127,7 @@ fn ask_size(found: Overlaps, household: [Int], edit inquiry: Inquiry) -> Range? 
   first = try vague.first()
   var largest: Range? = none
   for row in vague {
-    answer = inquiry.number(size_question(found, row)) else continue
+    answer = inquiry.number_or_range(size_question(found, row)) else continue
     largest = answer.larger(largest else answer)
   }
 

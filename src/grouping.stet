@@ -15,9 +15,10 @@ pub type Grouping { pub readonly group_of: List<Size>, pub readonly groups: List
     every at in 1..items.size { items[at - 1] < items[at] }
   }
 
-pub data Link { a: Int, b: Int }
+// Two items, such as two rows or two mentions, by their positions.
+pub data Pair { a: Int, b: Int }
 
-pub fn Link.ordered(a: Int, b: Int) -> Link { Link { a: min(a, b), b: max(a, b) } }
+pub fn Pair.ordered(a: Int, b: Int) -> Pair { Pair { a: min(a, b), b: max(a, b) } }
 
 pub fn Grouping.together(self, a: Int, b: Int) -> Bool { @group_of[a] == @group_of[b] }
 
@@ -30,9 +31,9 @@ pub spec fn Grouping.keeps_together(self, finer: Grouping) -> Bool {
   }
 }
 
-// Returns the groups of a link's items, lowest first.
-pub fn Grouping.between(self, link: Link) -> Link {
-  Link.ordered(@group_of[link.a], @group_of[link.b])
+// Returns the groups of a pair's items, lowest first.
+pub fn Grouping.between(self, pair: Pair) -> Pair {
+  Pair.ordered(@group_of[pair.a], @group_of[pair.b])
 }
 
 // Puts two items together if their keys are equal.
@@ -56,45 +57,45 @@ pub fn Grouping.by_key<K: Key + Copy + Owned>(keys: [K]) -> Grouping {
   Grouping { group_of, groups }
 }
 
-// Says whether a chain leads from one item to another, where each step stays in a group or follows
-// a link. It either does without the last link, or crosses that in one direction or the other.
-spec fn Grouping.connects(self, links: [Link], from: Int, to: Int) -> Bool {
-  last = links.last() else return @group_of.get(from) == @group_of.get(to)
-  rest = links[..links.size - 1]
+// Says whether a chain leads from one item to another, where each step stays in a group or crosses
+// a pair. It either does without the last pair, or crosses that in one direction or the other.
+spec fn Grouping.connects(self, pairs: [Pair], from: Int, to: Int) -> Bool {
+  last = pairs.last() else return @group_of.get(from) == @group_of.get(to)
+  rest = pairs[..pairs.size - 1]
   @connects(rest, from, to)
     or (@connects(rest, from, last.a) and @connects(rest, last.b, to))
     or (@connects(rest, from, last.b) and @connects(rest, last.a, to))
 }
 
-pub spec fn Grouping.is_joined_from(self, before: Grouping, links: [Link]) -> Bool {
+pub spec fn Grouping.is_joined_from(self, before: Grouping, pairs: [Pair]) -> Bool {
   @group_of.size == before.group_of.size and every a in 0..@group_of.size {
-    every b in 0..@group_of.size { @together(a, b) == before.connects(links, a, b) }
+    every b in 0..@group_of.size { @together(a, b) == before.connects(pairs, a, b) }
   }
 }
 
-// Also puts together the groups that have a link between their items.
-pub fn Grouping.joined(self, links: [Link]) -> Grouping {
+// Also puts together the groups of each pair's two items.
+pub fn Grouping.joined(self, pairs: [Pair]) -> Grouping {
   claim result.group_of.size == @group_of.size
-  claim every link in links { result.together(link.a, link.b) }
+  claim every pair in pairs { result.together(pair.a, pair.b) }
   claim result.keeps_together(self)
 
-  // It joins nothing that the links don't.
-  claim result.is_joined_from(self, links)
+  // It joins nothing that the pairs don't.
+  claim result.is_joined_from(self, pairs)
 
   var sets = graph.UnionFind.new()
-  for at, link in links {
-    invariant every done in links[..at] {
+  for at, pair in pairs {
+    invariant every done in pairs[..at] {
       sets.smallest_in_set(@group_of[done.a]) == sets.smallest_in_set(@group_of[done.b])
     }
 
     invariant every a, first in @group_of {
       every b, second in @group_of {
         (sets.smallest_in_set(first) == sets.smallest_in_set(second))
-          == @connects(links[..at], a, b)
+          == @connects(pairs[..at], a, b)
       }
     }
 
-    _ = sets.union(@group_of[link.a], @group_of[link.b])
+    _ = sets.union(@group_of[pair.a], @group_of[pair.b])
   }
 
   labels = sets.labels(@groups.size)
@@ -113,7 +114,7 @@ pub fn Grouping.separate(count: Size) -> Grouping {
   Grouping.by_key(List.filled_by(count, item => item))
 }
 
-test "links join groups, through any number of steps" {
-  grouping = Grouping.by_key([7, 8, 7, 9, 5]).joined([Link { a: 4, b: 1 }, Link { a: 4, b: 2 }])
+test "pairs join groups, through any number of steps" {
+  grouping = Grouping.by_key([7, 8, 7, 9, 5]).joined([Pair { a: 4, b: 1 }, Pair { a: 4, b: 2 }])
   expect grouping.groups == [[0, 1, 2, 4], [3]] and grouping.group_of == [0, 0, 0, 1, 0]
 }

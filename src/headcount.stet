@@ -27,7 +27,7 @@ pub fn count(
     households[found.households.group_of[found.mentions[guest.mentions[0]].row]].invited += 1
   }
 
-  // Open questions only link households within a cluster, so each is counted by itself.
+  // Open questions only join households within a cluster, so each is counted by itself.
   var clusters = List.filled(found.possible_households.groups.size, List<Household>())
   for at, household in take households {
     clusters[found.possible_households.group_of[found.households.groups[at][0]]].push(household)

@@ -1,12 +1,12 @@
 // Settles which rows share an envelope, and whom an "and family" covers.
-import ./grouping { Grouping, Link }
+import ./grouping { Grouping, Pair }
 import ./identity { Identities }
 import ./lists { Row }
 import ./people { Mention }
 import ./questions { Answers, Choice, Inquiry, Question }
 
-// Both groupings are of rows. `undecided` links the rows that may yet turn out to be one household.
-pub data Households { households: Grouping, envelopes: Grouping, undecided: List<Link> }
+// Both groupings are of rows. `undecided` has the rows that may yet turn out to be one household.
+pub data Households { households: Grouping, envelopes: Grouping, undecided: List<Pair> }
 
 table Arrangement | answer: Str | meaning: Str {
   together        | "together"  | "one household, with one envelope"
@@ -14,7 +14,7 @@ table Arrangement | answer: Str | meaning: Str {
   apart           | "apart"     | "separate households, with separate envelopes"
 }
 
-data Doubt { link: Link, question: Question, decision: Arrangement? }
+data Doubt { pair: Pair, question: Question, decision: Arrangement? }
 
 // `after` joins `before`'s groups of rows only where the families gave this answer about two rows.
 pub spec fn joins_only_on(
@@ -24,22 +24,22 @@ pub spec fn joins_only_on(
   before: Grouping,
   after: Grouping,
 ) -> Bool {
-  any links: List<Link> {
-    after.is_joined_from(before, links)
-      and every link in links { was_answered(answer, rows, answers, link) }
+  any pairs: List<Pair> {
+    after.is_joined_from(before, pairs)
+      and every pair in pairs { was_answered(answer, rows, answers, pair) }
   }
 }
 
-spec fn was_answered(answer: Str, rows: [Row], answers: Answers, link: Link) -> Bool {
-  rows.get(link.a) is some(a)
-    and rows.get(link.b) is some(b)
+spec fn was_answered(answer: Str, rows: [Row], answers: Answers, pair: Pair) -> Bool {
+  rows.get(pair.a) is some(a)
+    and rows.get(pair.b) is some(b)
     and answers.get(question_id(a, b)) == answer
 }
 
 pub fn settle(
   rows: [Row],
   mentions: [Mention],
-  near: Set<Link>,
+  near: Set<Pair>,
   known: Identities,
   edit inquiry: Inquiry,
 ) -> Households {
@@ -55,35 +55,35 @@ pub fn settle(
   }
 
   var found = List<Doubt>()
-  for link in near.keys().sorted_by(link => (link.a, link.b)) {
+  for pair in near.keys().sorted_by(pair => (pair.a, pair.b)) {
     invariant every doubt in found {
       if doubt.decision is some(decision) {
-        was_answered(decision.answer, rows, inquiry.answers, doubt.link)
+        was_answered(decision.answer, rows, inquiry.answers, doubt.pair)
       }
     }
 
-    if not is_worth_asking(rows[link.a], rows[link.b]) { continue }
-    question = same_household(rows, link)
+    if not is_worth_asking(rows[pair.a], rows[pair.b]) { continue }
+    question = same_household(rows, pair)
     found.push(Doubt {
-      link,
+      pair,
       question,
       decision: inquiry.decision(question).map(at => Arrangement.all[at]),
     })
   }
 
-  envelopes = known.sharing.joined(links_decided(found, :together))
-  households = envelopes.joined(links_decided(found, :own))
+  envelopes = known.sharing.joined(pairs_decided(found, :together))
+  households = envelopes.joined(pairs_decided(found, :own))
   for doubt in found { check_answer(doubt, households, envelopes) }
 
   // If two rows may share a guest, that's asked first, since "same" would settle this too.
-  var undecided = known.undecided.map(link => identity.rows_of(mentions, link))
+  var undecided = known.undecided.map(pair => identity.rows_of(mentions, pair))
   var covered =
-    Set.of((undecided + links_decided(found, :apart)).map(link => households.between(link)))
+    Set.of((undecided + pairs_decided(found, :apart)).map(pair => households.between(pair)))
   for doubt in found {
-    if households.together(doubt.link.a, doubt.link.b) { continue }
-    if covered.add(households.between(doubt.link)) {
+    if households.together(doubt.pair.a, doubt.pair.b) { continue }
+    if covered.add(households.between(doubt.pair)) {
       inquiry.leave_open(doubt.question)
-      undecided.push(doubt.link)
+      undecided.push(doubt.pair)
     }
   }
 
@@ -93,16 +93,16 @@ pub fn settle(
 // A family that gave two rows to one address wants two envelopes, though "and family" might still
 // count someone twice, and a link says that the printer wants to be asked.
 fn is_worth_asking(a: Row, b: Row) -> Bool {
-  is_linked = a.link() is some(link) and b.link() == link
+  is_linked = a.link_key() is some(link) and b.link_key() == link
   a.side != b.side or a.has_family() or b.has_family() or is_linked
 }
 
-fn links_decided(found: [Doubt], decision: Arrangement) -> List<Link> {
-  found.filter(doubt => doubt.decision == decision).map(doubt => doubt.link)
+fn pairs_decided(found: [Doubt], decision: Arrangement) -> List<Pair> {
+  found.filter(doubt => doubt.decision == decision).map(doubt => doubt.pair)
 }
 
 fn check_answer(doubt: Doubt, households: Grouping, envelopes: Grouping) {
-  Link { a, b } = doubt.link
+  Pair { a, b } = doubt.pair
   if doubt.decision == :own and envelopes.together(a, b) {
     fail questions.contradiction(
       doubt.question,
@@ -118,19 +118,19 @@ fn check_answer(doubt: Doubt, households: Grouping, envelopes: Grouping) {
   }
 }
 
-fn same_household(rows: [Row], link: Link) -> Question {
-  (a, b) = if rows[link.a].has_family() { (link.a, link.b) } else { (link.b, link.a) }
+fn same_household(rows: [Row], pair: Pair) -> Question {
+  (a, b) = if rows[pair.a].has_family() { (pair.a, pair.b) } else { (pair.b, pair.a) }
   text = if rows[a].has_family() and not rows[b].has_family() {
     "Is {rows[b].describe()} part of the family in {rows[a].describe()}?"
   } else {
-    "Are {rows[link.a].describe()} and {rows[link.b].describe()} one household?"
+    "Are {rows[pair.a].describe()} and {rows[pair.b].describe()} one household?"
   }
 
   Question {
-    id: question_id(rows[link.a], rows[link.b]),
+    id: question_id(rows[pair.a], rows[pair.b]),
     text,
     choices: Arrangement.all.map(each => Choice { answer: each.answer, meaning: each.meaning }),
-    rows: [link.a, link.b],
+    rows: [pair.a, pair.b],
   }
 }
 

@@ -139,7 +139,7 @@ test "every two linked rows are asked about, even in one list and with no family
   expect made.questions[..3].map(question => question.rows) == [[0, 1], [0, 2], [1, 2]]
 }
 
-test "two labels don't link their rows to each other" {
+test "two links don't tie their rows to each other" {
   (first, second) = (row("Anil Rao", link: "x"), row("Om Das", link: "y"))
   expect planned(first + second, "").is_ready()
 }

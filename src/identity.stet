@@ -1,6 +1,6 @@
 // Settles who is who, from the certain matches and the families' answers, and asks about the rest.
 import ./doubts { Match }
-import ./grouping { Grouping, Link }
+import ./grouping { Grouping, Pair }
 import ./lists { Row }
 import ./people { Mention }
 import ./problems { Problems }
@@ -9,20 +9,20 @@ import ./questions { Answers, Choice, Inquiry, Question }
 pub data Identities {
   guests: Grouping,           // of mentions
   sharing: Grouping,          // of the rows that have a guest in common
-  undecided: List<Link>,      // the mentions that may yet turn out to be one guest
+  undecided: List<Pair>,      // the mentions that may yet turn out to be one guest
   possible_guests: Grouping,  // what `guests` would be if every doubt, now or later, joined its two
 }
 
-// `link` has the first mention of each guest, and `raised_by` the two that were found to be alike.
-data Doubt { link: Link, raised_by: Link, is_indirect: Bool, question: Question }
+// `pair` has the first mention of each guest, and `raised_by` the two that were found to be alike.
+data Doubt { pair: Pair, raised_by: Pair, is_indirect: Bool, question: Question }
 
 // Comparing every two of more mentions than this would be slow.
 const most_compared_ahead = 100
 
 // The families have answered "same" to the question about these two mentions.
-spec fn is_confirmed(rows: [Row], mentions: [Mention], answers: Answers, link: Link) -> Bool {
-  mentions.get(link.a) is some(a)
-    and mentions.get(link.b) is some(b)
+spec fn is_confirmed(rows: [Row], mentions: [Mention], answers: Answers, pair: Pair) -> Bool {
+  mentions.get(pair.a) is some(a)
+    and mentions.get(pair.b) is some(b)
     and answers.get(question_id(rows, a, b)) == "same"
 }
 
@@ -35,9 +35,9 @@ pub spec fn merges_with_reason(
   guests: Grouping,
 ) -> Bool {
   any certain: Grouping {
-    people.only_joins_namesakes(mentions, certain) and any confirmed: List<Link> {
+    people.only_joins_namesakes(mentions, certain) and any confirmed: List<Pair> {
       guests.is_joined_from(certain, confirmed)
-        and every link in confirmed { is_confirmed(rows, mentions, answers, link) }
+        and every pair in confirmed { is_confirmed(rows, mentions, answers, pair) }
     }
   }
 }
@@ -56,14 +56,14 @@ pub spec fn splits_no_guest(of_rows: Grouping, mentions: [Mention], guests: Grou
 // Two rows are in one group only if a chain of shared guests leads from one to the other.
 pub spec fn joins_only_by_guests(of_rows: Grouping, mentions: [Mention], guests: Grouping) -> Bool {
   any alone: Grouping {
-    alone.is_separate() and any links: List<Link> {
-      of_rows.is_joined_from(alone, links)
-        and every link in links { have_one_guest(mentions, guests, link) }
+    alone.is_separate() and any pairs: List<Pair> {
+      of_rows.is_joined_from(alone, pairs)
+        and every pair in pairs { have_one_guest(mentions, guests, pair) }
     }
   }
 }
 
-spec fn have_one_guest(mentions: [Mention], guests: Grouping, rows: Link) -> Bool {
+spec fn have_one_guest(mentions: [Mention], guests: Grouping, rows: Pair) -> Bool {
   any a, first in mentions {
     any b, second in mentions {
       first.row == rows.a
@@ -76,7 +76,7 @@ spec fn have_one_guest(mentions: [Mention], guests: Grouping, rows: Link) -> Boo
 pub fn settle(
   rows: [Row],
   mentions: [Mention],
-  near: Set<Link>,
+  near: Set<Pair>,
   trusts_addresses: Bool,
   edit inquiry: Inquiry,
 ) -> Identities {
@@ -95,7 +95,7 @@ pub fn settle(
   var same = List<Doubt>(), different = List<Doubt>(), unanswered = List<Doubt>()
   matches = doubts.possible_matches(rows, mentions, near, trusts_addresses)
   for doubt in all_doubts(rows, mentions, matches, certain, inquiry.answers) {
-    invariant every each in same { is_confirmed(rows, mentions, inquiry.answers, each.link) }
+    invariant every each in same { is_confirmed(rows, mentions, inquiry.answers, each.pair) }
 
     match inquiry.decision(doubt.question) {
       some(0) => same.push(doubt)
@@ -104,32 +104,32 @@ pub fn settle(
     }
   }
 
-  confirmed = same.map(doubt => doubt.link)
+  confirmed = same.map(doubt => doubt.pair)
   guests = certain.joined(confirmed)
-  prove every link in confirmed { is_confirmed(rows, mentions, old inquiry.answers, link) }
+  prove every pair in confirmed { is_confirmed(rows, mentions, old inquiry.answers, pair) }
   check_answers(rows, mentions, guests, same, different)
 
   // One answer can settle several doubts.
-  ruled_out = Set.of(different.map(doubt => guests.between(doubt.link)))
+  ruled_out = Set.of(different.map(doubt => guests.between(doubt.pair)))
   remaining = unanswered.filter(doubt => {
-    not (ruled_out.has(guests.between(doubt.link)) or share_a_row(mentions, guests, doubt.link))
+    not (ruled_out.has(guests.between(doubt.pair)) or share_a_row(mentions, guests, doubt.pair))
   })
 
   // An indirect doubt waits while its rows may yet share a guest, and lapses once they can't.
   sharing = rows_sharing_guests(rows.size, mentions, guests)
   direct = remaining.filter(doubt => not doubt.is_indirect)
-  may_share = sharing.joined(direct.map(doubt => rows_of(mentions, doubt.link)))
-  var asked = Set<Link>(), undecided = List<Link>()
+  may_share = sharing.joined(direct.map(doubt => rows_of(mentions, doubt.pair)))
+  var asked = Set<Pair>(), undecided = List<Pair>()
   for doubt in remaining {
-    Link { a, b } = rows_of(mentions, doubt.link)
-    if may_share.together(a, b) { undecided.push(doubt.link) }
+    Pair { a, b } = rows_of(mentions, doubt.pair)
+    if may_share.together(a, b) { undecided.push(doubt.pair) }
     if doubt.is_indirect and not sharing.together(a, b) { continue }
-    if asked.add(guests.between(doubt.link)) { inquiry.leave_open(doubt.question) }
+    if asked.add(guests.between(doubt.pair)) { inquiry.leave_open(doubt.question) }
   }
 
   possible = guests.joined(undecided)
-  later = later_doubts(mentions, may_share, possible, link => {
-    ruled_out.has(guests.between(link)) or share_a_row(mentions, guests, link)
+  later = later_doubts(mentions, may_share, possible, pair => {
+    ruled_out.has(guests.between(pair)) or share_a_row(mentions, guests, pair)
   })
 
   Identities { guests, sharing, undecided, possible_guests: possible.joined(later) }
@@ -144,19 +144,19 @@ fn all_doubts(
   answers: Answers,
 ) -> List<Doubt> {
   proved require certain.group_of.size == mentions.size
-  claim every doubt in result { asks_about_its_link(rows, mentions, doubt) }
+  claim every doubt in result { asks_about_its_pair(rows, mentions, doubt) }
 
   var found = find_doubts(rows, mentions, matches, certain)
   same = found.filter_map(doubt => if answers.get(doubt.question.id) == "same" {
-    doubt.link
+    doubt.pair
   } else {
     none
   })
 
   sharing = rows_sharing_guests(rows.size, mentions, certain.joined(same))
-  seen = Set.of(found.map(doubt => certain.between(doubt.link)))
+  seen = Set.of(found.map(doubt => certain.between(doubt.pair)))
   more = doubts.matches_within(mentions, sharing)
-    .filter(each => not seen.has(certain.between(each.link)))
+    .filter(each => not seen.has(certain.between(each.pair)))
   found.append(find_doubts(rows, mentions, more, certain))
   found.sort_by(doubt => (doubt.raised_by.a, doubt.raised_by.b))
   found
@@ -168,12 +168,12 @@ fn later_doubts(
   mentions: [Mention],
   may_share: Grouping,
   possible: Grouping,
-  is_settled: fn(Link) -> Bool,
-) -> List<Link> {
-  var links = List<Link>()
+  is_settled: fn(Pair) -> Bool,
+) -> List<Pair> {
+  var pairs = List<Pair>()
   for members in doubts.mentions_by_group(mentions, may_share) {
     if members.size > most_compared_ahead {
-      links.extend(members.map(b => Link { a: members[0], b }))
+      pairs.extend(members.map(b => Pair { a: members[0], b }))
       continue
     }
 
@@ -181,18 +181,18 @@ fn later_doubts(
       for a in members[..at] {
         if possible.together(a, b) or mentions[a].row == mentions[b].row { continue }
         if doubts.may_be_one(mentions[a].person, mentions[b].person)
-            and not is_settled(Link { a, b }) {
-          links.push(Link { a, b })
+            and not is_settled(Pair { a, b }) {
+          pairs.push(Pair { a, b })
         }
       }
     }
   }
 
-  links
+  pairs
 }
 
-pub fn rows_of(mentions: [Mention], link: Link) -> Link {
-  Link { a: mentions[link.a].row, b: mentions[link.b].row }
+pub fn rows_of(mentions: [Mention], pair: Pair) -> Pair {
+  Pair { a: mentions[pair.a].row, b: mentions[pair.b].row }
 }
 
 // A guest can only be on one envelope, and a row is never split, so these rows go together.
@@ -201,23 +201,23 @@ fn rows_sharing_guests(row_count: Size, mentions: [Mention], guests: Grouping) -
   claim result.group_of.size == row_count and splits_no_guest(result, mentions, guests)
   claim joins_only_by_guests(result, mentions, guests)
 
-  links = List.filled_by(mentions.size, at => {
-    Link { a: mentions[at].row, b: mentions[guests.groups[guests.group_of[at]][0]].row }
+  pairs = List.filled_by(mentions.size, at => {
+    Pair { a: mentions[at].row, b: mentions[guests.groups[guests.group_of[at]][0]].row }
   })
 
-  sharing = Grouping.separate(row_count).joined(links)
+  sharing = Grouping.separate(row_count).joined(pairs)
   prove every at, mention in mentions {
-    sharing.together(links[at].a, links[at].b)
-      and links[at].a == mention.row
-      and links[at].b == mentions[guests.groups[guests.group_of[at]][0]].row
+    sharing.together(pairs[at].a, pairs[at].b)
+      and pairs[at].a == mention.row
+      and pairs[at].b == mentions[guests.groups[guests.group_of[at]][0]].row
   }
 
   sharing
 }
 
-spec fn asks_about_its_link(rows: [Row], mentions: [Mention], doubt: Doubt) -> Bool {
-  mentions.get(doubt.link.a) is some(a)
-    and mentions.get(doubt.link.b) is some(b)
+spec fn asks_about_its_pair(rows: [Row], mentions: [Mention], doubt: Doubt) -> Bool {
+  mentions.get(doubt.pair.a) is some(a)
+    and mentions.get(doubt.pair.b) is some(b)
     and doubt.question.id == question_id(rows, a, b)
     and doubt.question.choices.first() is some(choice)
     and choice.answer == "same"
@@ -229,21 +229,21 @@ fn find_doubts(
   matches: [Match],
   certain: Grouping,
 ) -> List<Doubt> {
-  claim every doubt in result { asks_about_its_link(rows, mentions, doubt) }
+  claim every doubt in result { asks_about_its_pair(rows, mentions, doubt) }
 
   // A guest may be in several rows, of which only one is linked.
   direct =
-    Set.of(matches.filter(each => not each.is_indirect).map(each => certain.between(each.link)))
-  var found = List<Doubt>(), seen = Set<Link>()
+    Set.of(matches.filter(each => not each.is_indirect).map(each => certain.between(each.pair)))
+  var found = List<Doubt>(), seen = Set<Pair>()
   for possible in matches {
-    groups = certain.between(possible.link)
-    if not seen.add(groups) or share_a_row(mentions, certain, possible.link) { continue }
-    link = Link { a: certain.groups[groups.a][0], b: certain.groups[groups.b][0] }
+    groups = certain.between(possible.pair)
+    if not seen.add(groups) or share_a_row(mentions, certain, possible.pair) { continue }
+    pair = Pair { a: certain.groups[groups.a][0], b: certain.groups[groups.b][0] }
     found.push(Doubt {
-      link,
-      raised_by: possible.link,
+      pair,
+      raised_by: possible.pair,
       is_indirect: not direct.has(groups),
-      question: same_person(rows, mentions[link.a], mentions[link.b]),
+      question: same_person(rows, mentions[pair.a], mentions[pair.b]),
     })
   }
 
@@ -251,9 +251,9 @@ fn find_doubts(
 }
 
 // If two guests are in one row, they're either two people or already one.
-fn share_a_row(mentions: [Mention], guests: Grouping, link: Link) -> Bool {
-  rows = Set.of(guests.groups[guests.group_of[link.a]].map(at => mentions[at].row))
-  guests.groups[guests.group_of[link.b]].any(at => rows.has(mentions[at].row))
+fn share_a_row(mentions: [Mention], guests: Grouping, pair: Pair) -> Bool {
+  rows = Set.of(guests.groups[guests.group_of[pair.a]].map(at => mentions[at].row))
+  guests.groups[guests.group_of[pair.b]].any(at => rows.has(mentions[at].row))
 }
 
 fn check_answers(
@@ -264,7 +264,7 @@ fn check_answers(
   different: [Doubt],
 ) {
   for doubt in different {
-    if guests.together(doubt.link.a, doubt.link.b) {
+    if guests.together(doubt.pair.a, doubt.pair.b) {
       fail questions.contradiction(doubt.question, "other answers make them one person")
     }
   }
@@ -274,7 +274,7 @@ fn check_answers(
       row = mentions[members[at]].row
       if mentions[members[at - 1]].row != row { continue }
       ids = same
-        .filter(doubt => guests.group_of[doubt.link.a] == guest)
+        .filter(doubt => guests.group_of[doubt.pair.a] == guest)
         .map(doubt => doubt.question.id)
       message = "the answers to {ids.join(", ")} make two people in {rows[row].place} into one"
       fail Problems { messages: [message] }
@@ -306,6 +306,6 @@ fn describe(rows: [Row], mention: Mention) -> Text {
   if mention.person.text == row.text {
     row.describe()
   } else {
-    "{mention.person.label()} in {row.describe()}"
+    "{mention.person.display_name()} in {row.describe()}"
   }
 }

@@ -18,12 +18,12 @@ pub data Row {
   party: Party,
   address: Address,
   ceremonies: Set<Int>,
-  label: Text,  // its "link" cell, which is no part of the fingerprint. It's empty for no link.
+  link: Text,  // as it was written, or empty for none. It's no part of the fingerprint.
 }
 
-// What's the same for all the rows that have one label.
-pub fn Row.link(self) -> Text? {
-  if @label.is_empty() { none } else { unicode.name_key(@label) }
+// What's the same for all the rows that have one link.
+pub fn Row.link_key(self) -> Text? {
+  if @link.is_empty() { none } else { unicode.name_key(@link) }
 }
 
 pub fn Row.has_family(self) -> Bool { @party.family is not none }
@@ -148,7 +148,7 @@ fn read_row(reader: csv.Reader, side: Side, place: Str, wedding: Wedding) -> Row
     party: party.parse(text, wedding),
     address: Address.new(address, wedding.spellings),
     ceremonies: read_ceremonies(cell(reader, "ceremonies"), wedding),
-    label: if reader.names.has(link_column) { cell(reader, link_column) } else { "" },
+    link: if reader.names.has(link_column) { cell(reader, link_column) } else { "" },
   }
 }
 
@@ -169,11 +169,11 @@ fn read_ceremonies(text: Str, wedding: Wedding) -> Set<Int> {
   invited
 }
 
-// Returns the rows that have each label.
+// Returns the rows that have each link.
 pub fn linked_rows(rows: [Row]) -> List<List<Int>> {
   claim every b, second in rows {
     every a, first in rows {
-      if first.link() is some(link) and second.link() == link {
+      if first.link_key() is some(link) and second.link_key() == link {
         any linked in result { linked.has(a) and linked.has(b) }
       }
     }
@@ -182,27 +182,27 @@ pub fn linked_rows(rows: [Row]) -> List<List<Int>> {
   var by_link = Map<Text, List<Int>>()
   for at, row in rows {
     invariant every done, earlier in rows[..at] {
-      if earlier.link() is some(link) { by_link.get(link) is some(linked) and linked.has(done) }
+      if earlier.link_key() is some(link) { by_link.get(link) is some(linked) and linked.has(done) }
     }
 
-    if row.link() is some(link) { by_link.get_or_insert(link, []).push(at) }
+    if row.link_key() is some(link) { by_link.get_or_insert(link, []).push(at) }
   }
 
   by_link.values()
 }
 
-// Takes the rows of both lists, and refuses the labels that are probably slips.
+// Takes the rows of both lists, and refuses the links that are probably slips.
 pub fn check_links(rows: [Row]) {
   var messages = List<Text>()
   for linked in linked_rows(rows) {
-    Row { place, label, .. } = rows[linked[0]]
+    Row { place, link, .. } = rows[linked[0]]
     if linked.size == 1 {
-      messages.push("{place}: no other row has the link \"{label}\"")
+      messages.push("{place}: no other row has the link \"{link}\"")
     }
 
     if linked.size > most_linked_rows {
       messages.push(
-        "{place}: {linked.size} rows have the link \"{label}\", and at most {most_linked_rows} may"
+        "{place}: {linked.size} rows have the link \"{link}\", and at most {most_linked_rows} may"
       )
     }
   }

@@ -71,16 +71,16 @@ test "only a note or a phone number is ever left out of a row" (drawn: List<Colu
   expect messages("{header}\n{cells}\n").is_empty() == is_whole
 }
 
-fn labelled(labels: [Text]) -> List<Row> {
-  read("Link ,guests,address,ceremonies\n" + labels.map(label => "{label},Anil,,all\n").join(""))
+fn with_links(links: [Text]) -> List<Row> {
+  read("Link ,guests,address,ceremonies\n" + links.map(link => "{link},Anil,,all\n").join(""))
 }
 
-test "a label's case and surrounding spaces don't count, and a blank is no link" {
-  rows = labelled(["Rao 1", "", " rAO 1\u{a0}", " ", "Rao1", "É", "é", "Rao-1"])
+test "a link's case and surrounding spaces don't count, and a blank is no link" {
+  rows = with_links(["Rao 1", "", " rAO 1\u{a0}", " ", "Rao1", "É", "é", "Rao-1"])
   expect linked_rows(rows) == [[0, 2], [4], [5, 6], [7]]
 }
 
-test "a label is on two to ten rows of the two lists" {
+test "a link is on two to ten rows of the two lists" {
   (first, second) = (each(0..=11), each(0..=2))
   one = helpers.row("Anil Rao", link: "Rao")
   rows = helpers.read_rows(one.repeat(first), one.repeat(second))

@@ -790,7 +790,7 @@ test "other flats, towns and houses aren't alike" with scenarios {
   expect_run(first, second, CommandResult { exit_code: 0, stdout })
 }
 
-test "a label that only one row has is refused" with scenarios {
+test "a link that only one row has is refused" with scenarios {
   parents = "12 MG Road, Kothrud, Pune 411038"
   first = row("Mr. & Mrs. Anil Rao and family", parents, "Sangeet, Wedding", "rao")
     + row("Mr. Vijay Shah", "3 Lake Road, Kolkata", "Wedding", "shha")
@@ -799,7 +799,7 @@ test "a label that only one row has is refused" with scenarios {
   expect_run(first, second, CommandResult { exit_code: 2, stderr })
 }
 
-test "a label isn't blamed for a row that couldn't be read" with scenarios {
+test "a link isn't blamed for a row that couldn't be read" with scenarios {
   stderr = "envelopes: b.csv: row 2: nobody is named\n"
   expect_run(row("Anil Rao", link: "rao"), row("", link: "rao"), CommandResult {
     exit_code: 2,

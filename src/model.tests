@@ -29,15 +29,15 @@ pub table Vague | text: Str                            | people: Str            
   nobody        | "The Rao family"                     | ""                           | :unknown
 }
 
-pub fn Vague.labels(self) -> List<Text> {
-  @people.split(',').filter(label => not label.is_empty()).map(label => "{label}")
+pub fn Vague.display_names(self) -> List<Text> {
+  @people.split(',').filter(shown => not shown.is_empty()).map(shown => "{shown}")
 }
 
-// Returns what's the same for all of a person's labels, or none if the label isn't a full name.
-table full_name(label: Str) -> Str? {
+// Returns what's the same however a person is shown, or none if this isn't a full name.
+table full_name(shown: Str) -> Str? {
   "A. Rao" or "Mr. Rao"                       => none
   "Shri Anil Rao" or "Mr. Anil Rao" or "Anil" => "Anil Rao"
-  else                                        => label
+  else                                        => shown
 }
 
 pub table Address | text: Str {
@@ -58,11 +58,11 @@ table are_close(a: Address, b: Address) -> Bool {
   _                   | _                                      => a == b
 }
 
-pub table Label | text: Str {
-  blank         | ""
-  space         | " "
-  rao           | "Rao"
-  shah          | "shah 1"
+pub table Link | text: Str {
+  blank        | ""
+  space        | " "
+  rao          | "Rao"
+  shah         | "shah 1"
 }
 
 pub data VagueEntry {
@@ -70,14 +70,12 @@ pub data VagueEntry {
   wording: Vague,
   address: Address,
   invitation: Invitation,
-  label: Label,
+  link: Link,
 }
 
-fn are_linked(a: VagueEntry, b: VagueEntry) -> Bool {
-  a.label == b.label and a.label is :rao | :shah
-}
+fn are_linked(a: VagueEntry, b: VagueEntry) -> Bool { a.link == b.link and a.link is :rao | :shah }
 
-data Person { row: Int, label: Text }
+data Person { row: Int, shown: Text }
 
 // An answer about two people, two rows, or one row twice.
 data Told { answer: Text, a: Int, b: Int }
@@ -92,7 +90,7 @@ pub type Model {
 pub fn Model.new(rows: [VagueEntry], trusts_addresses: Bool) -> Model {
   var people = List<Person>()
   for row, entry in rows {
-    for label in entry.wording.labels() { people.push(Person { row, label }) }
+    for shown in entry.wording.display_names() { people.push(Person { row, shown }) }
   }
 
   Model { rows, people, trusts_addresses }
@@ -119,8 +117,8 @@ pub fn Model.tell(edit self, question: Question, answer: Str) {
 fn Model.find(self, row: Int, described: Str) -> Int {
   @people.find_where(person => {
     person.row == row
-      and (described.starts_with("{person.label} in ")
-        or described.starts_with("\"{person.label}\""))
+      and (described.starts_with("{person.shown} in ")
+        or described.starts_with("\"{person.shown}\""))
   }) else panic("nobody is {described}")
 }
 
@@ -155,8 +153,8 @@ pub fn Model.outcome(self) -> Outcome {
       address = @rows[first.row].address
       if address is not :missing | :area
           and address == @rows[second.row].address
-          and full_name(first.label) is some(name)
-          and full_name(second.label) == name {
+          and full_name(first.shown) is some(name)
+          and full_name(second.shown) == name {
         same.push((a, b))
       }
     }
@@ -226,23 +224,23 @@ pub fn Outcome.has_settled_people(self) -> Bool {
 fn Outcome.asks_about(self, first: Person, second: Person) -> Bool {
   (a, b) = (@model.rows[first.row], @model.rows[second.row])
   if @sharing_of[first.row] == @sharing_of[second.row] {
-    return may_be_one(first.label, second.label)
+    return may_be_one(first.shown, second.shown)
   }
 
-  name = full_name(first.label) else return false
-  if full_name(second.label) != name { return false }
+  name = full_name(first.shown) else return false
+  if full_name(second.shown) != name { return false }
   if are_neighbours(a, b) { return true }
   is_deliberate =
     a.is_first_list == b.is_first_list and a.address is not :missing and b.address is not :missing
   is_trusted = @model.trusts_addresses and are_two_houses(a, b)
-  is_named(first.label) and not is_deliberate and not is_trusted
+  is_named(first.shown) and not is_deliberate and not is_trusted
 }
 
 // These are to be asked about once their rows share a guest, wherever the rows are.
 fn may_be_one(a: Str, b: Str) -> Bool {
   [a, b].has("the guest")
-    or [a, b].all(label => label is "the wife" | "Mrs. Anil Rao" | "Sita Rao")
-    or [a, b].all(label => label is "A. Rao" | "Mr. Rao" or full_name(label) == "Anil Rao")
+    or [a, b].all(shown => shown is "the wife" | "Mrs. Anil Rao" | "Sita Rao")
+    or [a, b].all(shown => shown is "A. Rao" | "Mr. Rao" or full_name(shown) == "Anil Rao")
     or a == b
 }
 
@@ -258,10 +256,12 @@ pub fn are_two_houses(a: VagueEntry, b: VagueEntry) -> Bool {
 }
 
 fn Vague.names(self) -> Set<Text> {
-  Set.of(@labels().filter(label => is_named(label)).map(label => "{full_name(label) else label}"))
+  Set.of(
+    @display_names().filter(shown => is_named(shown)).map(shown => "{full_name(shown) else shown}")
+  )
 }
 
-fn is_named(label: Str) -> Bool { label is not "Mrs. Anil Rao" | "the wife" | "the guest" }
+fn is_named(shown: Str) -> Bool { shown is not "Mrs. Anil Rao" | "the wife" | "the guest" }
 
 // Two items are in one group, or their groups are known to be two.
 fn is_settled(group_of: [Int], separate: [(Int, Int)], a: Int, b: Int) -> Bool {

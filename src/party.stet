@@ -46,16 +46,16 @@ pub fn Person.has_honorific(self, wedding: Wedding) -> Bool {
 }
 
 // How to speak of someone apart from their row. The text of a "+1" is only "1".
-pub fn Person.label(self) -> Text {
+pub fn Person.display_name(self) -> Text {
   if @role is :companion(word) { "the {word}" } else { @text }
 }
 
 // Several people who aren't named. `text` begins with what joins it to the names, as in " and
 // family". `size` is known for "+3" or "and 2 kids", and only the second `says_who` they are.
 // "And 2 kids and family" has no size, but is `at_least` 2.
-pub data Family { text: Text, size: Int?, says_who: Bool = false, at_least: Int = 0 }
+pub data FamilyPhrase { text: Text, size: Int?, says_who: Bool = false, at_least: Int = 0 }
 
-pub data Party { people: List<Person> = [], family: Family? = none }
+pub data Party { people: List<Person> = [], family: FamilyPhrase? = none }
 
 // Returns a row's wording as far as it's about these people.
 pub fn wording_of(people: [Person]) -> Text { people.map(person => person.share).join("") }
@@ -64,7 +64,7 @@ pub fn wording_of(people: [Person]) -> Text { people.map(person => person.share)
 // the last part was one that a name could belong to.
 data Reading {
   people: List<Person> = [],
-  phrases: List<Family> = [],
+  phrases: List<FamilyPhrase> = [],
   last_unnamed: Unnamed? = none,
 }
 
@@ -99,7 +99,7 @@ pub fn has_a_guest(text: Str, wedding: Wedding) -> Bool {
 }
 
 // Puts a row's family phrases together, and says none of them twice.
-fn one_family(phrases: [Family]) -> Family? {
+fn one_family(phrases: [FamilyPhrase]) -> FamilyPhrase? {
   if phrases.size <= 1 { return try phrases.first() }
   sizes = phrases.filter_map(phrase => phrase.size)
   kinds = phrases.group_by(phrase => {
@@ -107,7 +107,7 @@ fn one_family(phrases: [Family]) -> Family? {
     (keys.filter(key => phrase.size is none or count_of(key) is none), phrase.size is none)
   })
 
-  Family {
+  FamilyPhrase {
     text: kinds.map((_, alike) => said_once(alike)).join(""),
     size: if sizes.size == phrases.size { sizes.sum() } else { none },
     says_who: phrases.any(phrase => phrase.says_who),
@@ -117,7 +117,7 @@ fn one_family(phrases: [Family]) -> Family? {
 
 // Words the phrases that differ at most in their numbers. To drop the second "and 2 kids" would
 // leave two people out, so that becomes "and 4 kids".
-fn said_once(alike: [Family]) -> Text {
+fn said_once(alike: [FamilyPhrase]) -> Text {
   first = alike[0].text
   if alike[0].size is none { return first }
   number = words.split(first).first_where(word => count_of(word.key) is not none)
@@ -143,7 +143,7 @@ fn Reading.add_part(edit self, part: Part, wedding: Wedding) {
     }
   } else {
     says_who = count is not none and not rest.is_empty()
-    @phrases.push(Family { text: "{part.joiner}{part.text}", size: count, says_who })
+    @phrases.push(FamilyPhrase { text: "{part.joiner}{part.text}", size: count, says_who })
     if not rest.is_empty() {
       @last_unnamed = Unnamed {
         text: part.text,
@@ -182,7 +182,7 @@ fn Reading.add_person(edit self, part: Part, take person: Person) {
 }
 
 fn Reading.add_family(edit self, joiner: Str, text: Str) {
-  @phrases.push(Family { text: "{joiner}{text}", size: none })
+  @phrases.push(FamilyPhrase { text: "{joiner}{text}", size: none })
   @last_unnamed = Unnamed { text: text.trim(), how_many: :unknown }
 }
 

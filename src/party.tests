@@ -73,18 +73,18 @@ test "one person who isn't named" {
 }
 
 test "a card speaks of a daughter-in-law with her hyphens" {
-  expect read("Anil Rao and his Daughter-in-law").people[1].label() == "the daughter-in-law"
+  expect read("Anil Rao and his Daughter-in-law").people[1].display_name() == "the daughter-in-law"
 }
 
 test "a family after a name" {
   text = each(" and family", " & Fly.", " sah parivar", " (with family)", " (family)", " सपरिवार")
   party = read("Shri Anil Rao{text}")
   expect party.people.size == 1 and wording_of(party.people) == "Shri Anil Rao"
-  expect party.family == Family { text, size: none }
+  expect party.family == FamilyPhrase { text, size: none }
 }
 
 test "a family of a stated size" {
-  expect read("Anil Rao (+3)").family == Family { text: " (+3)", size: 3 }
+  expect read("Anil Rao (+3)").family == FamilyPhrase { text: " (+3)", size: 3 }
   expect read("Anil Rao, 2 kids & 2 parents").family?.size == 4
   expect read("Anil Rao, 2 kids & parents").family is some(family) and family.size is none
 }
@@ -92,7 +92,7 @@ test "a family of a stated size" {
 test "a family with nobody named" {
   text =
     each("The Sharma Family", "Sharma parivar", "Sharma Fly. Pune", "Family of Late Shri Anil Rao")
-  expect read(text) == Party { family: Family { text: " & {text}", size: none } }
+  expect read(text) == Party { family: FamilyPhrase { text: " & {text}", size: none } }
 }
 
 test "a word for several people only introduces the names that follow it" {
@@ -172,7 +172,8 @@ test "not every word after a family is a name" {
     " parivar sahit",
   )
   party = read("Shri Anil Rao{text}")
-  expect wording_of(party.people) == "Shri Anil Rao" and party.family == Family { text, size: none }
+  expect wording_of(party.people) == "Shri Anil Rao"
+    and party.family == FamilyPhrase { text, size: none }
 }
 
 test "names in brackets after a word for several people are refused" {

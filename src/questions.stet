@@ -66,7 +66,7 @@ pub fn Inquiry.decision(edit self, question: Question) -> Int? {
   }
 }
 
-pub fn Inquiry.number(edit self, question: Question) -> Range? {
+pub fn Inquiry.number_or_range(edit self, question: Question) -> Range? {
   answer = copy try @answers.get(question.id)
   @used.add(question.id)
   Range.parse(answer) else fail Problems {
@@ -75,7 +75,7 @@ pub fn Inquiry.number(edit self, question: Question) -> Range? {
 }
 
 // Returns the answer to a question that takes one number and no range.
-pub fn Inquiry.count(edit self, question: Question) -> Int? {
+pub fn Inquiry.one_number(edit self, question: Question) -> Int? {
   answer = copy try @answers.get(question.id)
   @used.add(question.id)
   range.read_count(answer)

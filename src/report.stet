@@ -24,8 +24,8 @@ fn envelope_section(plan: Plan) -> Text {
 }
 
 fn describe_envelope(number: Int, envelope: Printed) -> Text {
-  label = "{number}. "
-  var lines: List<Text> = ["\n{label}{envelope.wording}"]
+  prefix = "{number}. "
+  var lines: List<Text> = ["\n{prefix}{envelope.wording}"]
   if not envelope.address.is_empty() { lines.push(envelope.address) }
   lines.push("Cards: {describe_cards(envelope.cards)}")
   lines.push("From: {envelope.places.join(", ")}")
@@ -33,7 +33,7 @@ fn describe_envelope(number: Int, envelope: Printed) -> Text {
     lines.push("On hold for: {envelope.waits_for.join(", ")}")
   }
 
-  lines.join("\n{" ".repeat(label.size)}") + "\n"
+  lines.join("\n{" ".repeat(prefix.size)}") + "\n"
 }
 
 pub fn describe_cards(cards: [Card]) -> Text { cards.map(card => describe_card(card)).join(", ") }

@@ -60,19 +60,19 @@ fn Entry.csv(self) -> Text {
 
 // The model: an envelope is the entries that are linked by naming one person at one address.
 fn model_envelopes(entries: [Entry]) -> List<List<Entry>> {
-  var labels = List.filled_by(entries.size, at => at)
+  var lowest = List.filled_by(entries.size, at => at)
   for _ in entries {
     for a, first in entries {
       for b, second in entries {
         if first.place == second.place and first.guests().any(one => second.guests().has(one)) {
-          labels[a] = min(labels[a], labels[b])
+          lowest[a] = min(lowest[a], lowest[b])
         }
       }
     }
   }
 
   positions = List.filled_by(entries.size, at => at)
-  positions.group_by(at => labels[at]).map((_, group) => group.map(at => entries[at]))
+  positions.group_by(at => lowest[at]).map((_, group) => group.map(at => entries[at]))
 }
 
 fn times_named(text: Str, someone: Someone) -> Int {
@@ -81,8 +81,8 @@ fn times_named(text: Str, someone: Someone) -> Int {
 }
 
 fn times_listed(card: Card, guest: Guest) -> Int {
-  labels = card.only_for.filter(label => label.contains("(Mrs.)") == guest.is_titled_woman)
-  times_named(labels.join(", "), guest.someone)
+  names = card.only_for.filter(name => name.contains("(Mrs.)") == guest.is_titled_woman)
+  times_named(names.join(", "), guest.someone)
 }
 
 test "a draft matches a plain model" (drawn: List<Entry>) {
@@ -140,7 +140,7 @@ fn vague_list(entries: [VagueEntry], is_first_list: Bool) -> Text {
   entries
     .filter(entry => entry.is_first_list == is_first_list)
     .map(
-      entry => row(entry.wording.text, entry.address.text, entry.invitation.text, entry.label.text)
+      entry => row(entry.wording.text, entry.address.text, entry.invitation.text, entry.link.text)
     )
     .join("")
 }
@@ -293,7 +293,7 @@ test "rows that share a guest have their other guests compared, wherever they ar
 ) {
   wordings: List<Vague> = [:full, :couple, :named_couple, :with_wife, :with_guest, :three]
   entries = drawn.map(entry => {
-    VagueEntry { ..entry, wording: wordings[Sim.below(wordings.size)], label: :blank }
+    VagueEntry { ..entry, wording: wordings[Sim.below(wordings.size)], link: :blank }
   })
 
   settle_at_random(entries, trusts_addresses)
@@ -373,7 +373,7 @@ test "an alike address or a link changes nothing if each answer is no" (
   entries = drawn.first_items(6)
   rows = read_rows(vague_list(entries, true), vague_list(entries, false))
   without =
-    rows.map(one => Row { ..one, address: Address { ..one.address, landmarks: [] }, label: "" })
+    rows.map(one => Row { ..one, address: Address { ..one.address, landmarks: [] }, link: "" })
   var inquiry = Inquiry.new()
   before =
     settle(without, trusts_addresses, edit inquiry, question => answers_in_any_order(question))
@@ -412,7 +412,7 @@ fn expect_follows(
 
   if has_everyone and not answers.any(answer => is_about_wording(answer.question.id)) {
     expect made.wording == own.wording.text
-    expect made.cards.all(card => card.only_for.all(label => own.wording.labels().has(label)))
+    expect made.cards.all(card => card.only_for.all(name => own.wording.display_names().has(name)))
   }
 }
 
@@ -465,9 +465,9 @@ test "--prefer settles just what it should, and overrides no answer" (
   side: Side,
 ) {
   // Two rows are linked, so that the lists often share an envelope.
-  entries = [VagueEntry { ..pair.0, is_first_list: true, label: :rao }]
+  entries = [VagueEntry { ..pair.0, is_first_list: true, link: :rao }]
     + drawn.first_items(3).sorted_by(entry => not entry.is_first_list)
-    + [VagueEntry { ..pair.1, is_first_list: false, label: :rao }]
+    + [VagueEntry { ..pair.1, is_first_list: false, link: :rao }]
   rows = read_rows(vague_list(entries, true), vague_list(entries, false))
   wedding = sample_wedding()
   var inquiry = Inquiry.new(), told = Model.new(entries, trusts_addresses), chosen = List<Chosen>()
