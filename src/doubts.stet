@@ -113,7 +113,7 @@ pub fn possible_matches(
     }
   }
 
-  in_row = mentions_by_row(rows.size, mentions)
+  in_row = mentions_by(mentions, rows.size, row => row)
   var matches = List<Match>()
   pairs = near.union(rows_with_namesakes(rows, mentions))
   for related in pairs {
@@ -136,12 +136,25 @@ pub fn possible_matches(
   matches.sorted_by(each => (each.pair.a, each.pair.b))
 }
 
-fn mentions_by_row(row_count: Size, mentions: [Mention]) -> List<List<Int>> {
-  claim every at, mention in mentions { result.get(mention.row) is some(own) and own.has(at) }
+// Sorts the mentions into `count` lists, by their rows.
+fn mentions_by(mentions: [Mention], count: Size, list_of: fn(Int) -> Int) -> List<List<Int>> {
+  claim every at, mention in mentions {
+    result.get(list_of(mention.row)) is some(own) and own.has(at)
+  }
 
-  var in_row = List.filled(row_count, List<Int>())
-  for at, mention in mentions { in_row[mention.row].push(at) }
-  in_row
+  var sorted = List.filled(count, List<Int>())
+  for at, mention in mentions { sorted[list_of(mention.row)].push(at) }
+  sorted
+}
+
+pub fn mentions_by_group(mentions: [Mention], of_rows: Grouping) -> List<List<Int>> {
+  claim every at, mention in mentions {
+    of_rows.group_of.get(mention.row) is some(group)
+      and result.get(group) is some(own)
+      and own.has(at)
+  }
+
+  mentions_by(mentions, of_rows.groups.size, row => of_rows.group_of[row])
 }
 
 // Takes the mentions of two rows.
@@ -192,33 +205,36 @@ pub fn matches_within(mentions: [Mention], of_rows: Grouping) -> List<Match> {
     }
   }
 
-  pairs = mentions_by_group(mentions, of_rows).flat_map(members => every_two(members))
-  prove every b, second in mentions {
-    every a, first in mentions[..b] {
-      if of_rows.group_of.get(first.row) == of_rows.group_of.get(second.row) {
-        pairs.has(Pair { a, b })
+  mentions_by_group(mentions, of_rows)
+    .flat_map(members => pairs_among(mentions, members, _ => true))
+    .map(pair => Match { pair, is_indirect: true })
+}
+
+// Returns every two of these mentions that are from different rows, and may be one person. Only
+// those that are `is_wanted` are compared.
+pub fn pairs_among(mentions: [Mention], members: [Int], is_wanted: fn(Pair) -> Bool) -> List<Pair> {
+  claim every b in members {
+    every a in members {
+      if a < b
+          and mentions.get(a) is some(first)
+          and mentions.get(b) is some(second)
+          and first.row != second.row
+          and is_wanted(Pair { a, b })
+          and may_be_one(first.person, second.person) {
+        result.has(Pair { a, b })
       }
     }
   }
 
-  pairs
-    .filter(pair => {
-      (first, second) = (mentions[pair.a], mentions[pair.b])
-      first.row != second.row and may_be_one(first.person, second.person)
-    })
-    .map(pair => Match { pair, is_indirect: true })
-}
-
-pub fn mentions_by_group(mentions: [Mention], of_rows: Grouping) -> List<List<Int>> {
-  claim every at, mention in mentions {
-    of_rows.group_of.get(mention.row) is some(group)
-      and result.get(group) is some(own)
-      and own.has(at)
+  var pairs = List<Pair>()
+  for b in members {
+    for a in members {
+      if a >= b or mentions[a].row == mentions[b].row or not is_wanted(Pair { a, b }) { continue }
+      if may_be_one(mentions[a].person, mentions[b].person) { pairs.push(Pair { a, b }) }
+    }
   }
 
-  var in_group = List.filled(of_rows.groups.size, List<Int>())
-  for at, mention in mentions { in_group[of_rows.group_of[mention.row]].push(at) }
-  in_group
+  pairs
 }
 
 // Returns a named person's name with and without its description, if it has more than one word.

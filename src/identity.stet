@@ -177,15 +177,8 @@ fn later_doubts(
       continue
     }
 
-    for at, b in members {
-      for a in members[..at] {
-        if possible.together(a, b) or mentions[a].row == mentions[b].row { continue }
-        if doubts.may_be_one(mentions[a].person, mentions[b].person)
-            and not is_settled(Pair { a, b }) {
-          pairs.push(Pair { a, b })
-        }
-      }
-    }
+    alike = doubts.pairs_among(mentions, members, pair => not possible.together(pair.a, pair.b))
+    pairs.extend(alike.filter(pair => not is_settled(pair)))
   }
 
   pairs

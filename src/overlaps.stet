@@ -14,7 +14,9 @@ pub type Overlaps {
   pub readonly households: Grouping,  // of rows. An "and family" covers everyone in its household.
   pub readonly envelopes: Grouping,   // of rows. A household may have more than one.
   pub readonly named_in_household: List<Int>,
-  // What `guests` and `households` would be if every open question joined what it asks about.
+  // What `guests` and `households` would be if every open question joined what it asks about. For
+  // the guests, so would each question that those answers would raise about rows that share a
+  // guest. In a very large group of such rows, any two may be one guest.
   pub readonly possible_guests: Grouping,
   pub readonly possible_households: Grouping,
 }
