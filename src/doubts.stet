@@ -142,6 +142,12 @@ fn mentions_by(mentions: [Mention], count: Size, list_of: fn(Int) -> Int) -> Lis
     result.get(list_of(mention.row)) is some(own) and own.has(at)
   }
 
+  claim every list, own in result {
+    every at in own {
+      mentions.get(at) is some(mention) and list_of(mention.row) == list
+    }
+  }
+
   var sorted = List.filled(count, List<Int>())
   for at, mention in mentions { sorted[list_of(mention.row)].push(at) }
   sorted
@@ -152,6 +158,12 @@ pub fn mentions_by_group(mentions: [Mention], of_rows: Grouping) -> List<List<In
     of_rows.group_of.get(mention.row) is some(group)
       and result.get(group) is some(own)
       and own.has(at)
+  }
+
+  claim every group, own in result {
+    every at in own {
+      mentions.get(at) is some(mention) and of_rows.group_of.get(mention.row) == group
+    }
   }
 
   mentions_by(mentions, of_rows.groups.size, row => of_rows.group_of[row])
@@ -192,6 +204,13 @@ fn matches_between(
   matches
 }
 
+// These two mentions are in rows of one group.
+pub spec fn is_within(mentions: [Mention], of_rows: Grouping, pair: Pair) -> Bool {
+  mentions.get(pair.a) is some(a)
+    and mentions.get(pair.b) is some(b)
+    and of_rows.group_of.get(a.row) == of_rows.group_of.get(b.row)
+}
+
 // Compares the people of every two rows in one group, wherever they live and whichever list has
 // them.
 pub fn matches_within(mentions: [Mention], of_rows: Grouping) -> List<Match> {
@@ -204,6 +223,8 @@ pub fn matches_within(mentions: [Mention], of_rows: Grouping) -> List<Match> {
       }
     }
   }
+
+  claim every each in result { is_within(mentions, of_rows, each.pair) }
 
   mentions_by_group(mentions, of_rows)
     .flat_map(members => pairs_among(mentions, members, _ => true))
@@ -225,6 +246,8 @@ pub fn pairs_among(mentions: [Mention], members: [Int], is_wanted: fn(Pair) -> B
       }
     }
   }
+
+  claim every pair in result { members.has(pair.a) and members.has(pair.b) }
 
   var pairs = List<Pair>()
   for b in members {

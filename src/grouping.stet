@@ -1,5 +1,7 @@
 // Divides the items 0, 1, 2 and so on into groups. People, households and envelopes are all made
 // this way, which is why nobody can be lost or end up in two.
+part proofs/grouping
+
 import graph
 
 // The groups are in the order of their first items.

@@ -1,4 +1,6 @@
 // Settles who is who, from the certain matches and the families' answers, and asks about the rest.
+part proofs/identity
+
 import ./doubts { Match }
 import ./grouping { Grouping, Pair }
 import ./lists { Row }
@@ -14,7 +16,10 @@ pub data Identities {
 }
 
 // `pair` has the first mention of each guest, and `raised_by` the two that were found to be alike.
-data Doubt { pair: Pair, raised_by: Pair, is_indirect: Bool, question: Question }
+data Doubt { pair: Pair, raised_by: Pair, is_indirect: Bool, question: Question, verdict: Verdict }
+
+// What the families have said about a doubt.
+type Verdict = same | different | unanswered
 
 // Comparing every two of more mentions than this would be slow.
 const most_compared_ahead = 100
@@ -27,7 +32,8 @@ spec fn is_confirmed(rows: [Row], mentions: [Mention], answers: Answers, pair: P
 }
 
 // Two mentions are one guest only if a chain leads from one to the other, where each step is
-// between namesakes at one address, or was confirmed by the families.
+// between namesakes at one address, or was confirmed by the families. So until they say "same" of
+// someone, it takes the whole name and the address.
 pub spec fn merges_with_reason(
   rows: [Row],
   mentions: [Mention],
@@ -92,96 +98,111 @@ pub fn settle(
   }
 
   certain = people.certain_matches(mentions)
-  var same = List<Doubt>(), different = List<Doubt>(), unanswered = List<Doubt>()
   matches = doubts.possible_matches(rows, mentions, near, trusts_addresses)
-  for doubt in all_doubts(rows, mentions, matches, certain, inquiry.answers) {
-    invariant every each in same { is_confirmed(rows, mentions, inquiry.answers, each.pair) }
+  first = find_doubts(rows, mentions, matches, certain, inquiry.answers)
+  so_far = certain.joined(pairs_with(first, :same))
+  sharing = rows_sharing_guests(rows.size, mentions, so_far)
 
-    match inquiry.decision(doubt.question) {
-      some(0) => same.push(doubt)
-      some(_) => different.push(doubt)
-      none => unanswered.push(doubt)
-    }
-  }
-
-  confirmed = same.map(doubt => doubt.pair)
+  // Rows that share a guest raise more doubts, but no answer to one of those joins any more rows.
+  spec early = first
+  found = add_doubts_within(first, rows, mentions, sharing, certain, inquiry.answers)
+  confirmed = pairs_with(found, :same)
   guests = certain.joined(confirmed)
   prove every pair in confirmed { is_confirmed(rows, mentions, old inquiry.answers, pair) }
-  check_answers(rows, mentions, guests, same, different)
+  proof same_rows_share(
+    mentions,
+    sharing,
+    certain,
+    so_far,
+    guests,
+    pairs_with(early, :same),
+    confirmed,
+  )
 
-  // One answer can settle several doubts.
-  ruled_out = Set.of(different.map(doubt => guests.between(doubt.pair)))
-  remaining = unanswered.filter(doubt => {
-    not (ruled_out.has(guests.between(doubt.pair)) or share_a_row(mentions, guests, doubt.pair))
-  })
+  for doubt in found { inquiry.accept(doubt.question) }
+  check_answers(rows, mentions, guests, found)
 
-  // An indirect doubt waits while its rows may yet share a guest, and lapses once they can't.
-  sharing = rows_sharing_guests(rows.size, mentions, guests)
-  direct = remaining.filter(doubt => not doubt.is_indirect)
-  may_share = sharing.joined(direct.map(doubt => rows_of(mentions, doubt.pair)))
-  var asked = Set<Pair>(), undecided = List<Pair>()
-  for doubt in remaining {
-    Pair { a, b } = rows_of(mentions, doubt.pair)
-    if may_share.together(a, b) { undecided.push(doubt.pair) }
-    if doubt.is_indirect and not sharing.together(a, b) { continue }
-    if asked.add(guests.between(doubt.pair)) { inquiry.leave_open(doubt.question) }
-  }
-
+  ruled_out = Set.of(pairs_with(found, :different).map(pair => guests.between(pair)))
+  known = Known { mentions, guests, ruled_out }
+  (undecided, may_share) = ask_the_rest(known, found, sharing, edit inquiry)
   possible = guests.joined(undecided)
-  later = later_doubts(mentions, may_share, possible, pair => {
-    ruled_out.has(guests.between(pair)) or share_a_row(mentions, guests, pair)
-  })
-
-  Identities { guests, sharing, undecided, possible_guests: possible.joined(later) }
+  possible_guests = possible.joined(later_doubts(known, may_share, possible))
+  Identities { guests, sharing, undecided, possible_guests }
 }
 
-// Adds the doubts between rows that share a guest. No answer to one of those joins any more rows.
-fn all_doubts(
+fn pairs_with(found: [Doubt], verdict: Verdict) -> List<Pair> {
+  found.filter_map(doubt => if doubt.verdict == verdict { doubt.pair } else { none })
+}
+
+// Adds the doubts between rows that share a guest, and puts them all in the order of the lists.
+fn add_doubts_within(
+  take found: List<Doubt>,
   rows: [Row],
   mentions: [Mention],
-  matches: [Match],
+  sharing: Grouping,
   certain: Grouping,
   answers: Answers,
 ) -> List<Doubt> {
-  proved require certain.group_of.size == mentions.size
-  claim every doubt in result { asks_about_its_pair(rows, mentions, doubt) }
+  proved require splits_no_guest(sharing, mentions, certain)
+  claim every doubt in old found { result.has(doubt) }
+  claim every doubt in result {
+    (old found).has(doubt)
+      or (follows_answers(rows, mentions, answers, doubt)
+        and doubts.is_within(mentions, sharing, doubt.pair))
+  }
 
-  var found = find_doubts(rows, mentions, matches, certain)
-  same = found.filter_map(doubt => if answers.get(doubt.question.id) == "same" {
-    doubt.pair
-  } else {
-    none
-  })
-
-  sharing = rows_sharing_guests(rows.size, mentions, certain.joined(same))
   seen = Set.of(found.map(doubt => certain.between(doubt.pair)))
   more = doubts.matches_within(mentions, sharing)
     .filter(each => not seen.has(certain.between(each.pair)))
-  found.append(find_doubts(rows, mentions, more, certain))
+  found.append(find_doubts(rows, mentions, more, certain, answers))
   found.sort_by(doubt => (doubt.raised_by.a, doubt.raised_by.b))
   found
 }
 
-// The headcount has to allow for the doubts that would arise if these rows came to share a guest.
-// Returns those that `possible` doesn't cover. In a very large group, any two may be one guest.
-fn later_doubts(
-  mentions: [Mention],
-  may_share: Grouping,
-  possible: Grouping,
-  is_settled: fn(Pair) -> Bool,
-) -> List<Pair> {
-  var pairs = List<Pair>()
-  for members in doubts.mentions_by_group(mentions, may_share) {
-    if members.size > most_compared_ahead {
-      pairs.extend(members.map(b => Pair { a: members[0], b }))
-      continue
-    }
+// Who is who, once the answers are applied. `ruled_out` has the guests who were said to be two.
+data Known { mentions: [Mention], guests: read Grouping, ruled_out: Set<Pair> }
 
-    alike = doubts.pairs_among(mentions, members, pair => not possible.together(pair.a, pair.b))
-    pairs.extend(alike.filter(pair => not is_settled(pair)))
+// One answer can settle several doubts.
+fn Known.settles(self, pair: Pair) -> Bool {
+  @ruled_out.has(@guests.between(pair)) or share_a_row(@mentions, @guests, pair)
+}
+
+// Asks about the doubts that aren't settled. Returns the mentions that may yet be one guest, and
+// groups the rows that may yet share one.
+fn ask_the_rest(
+  known: Known,
+  found: [Doubt],
+  sharing: Grouping,
+  edit inquiry: Inquiry,
+) -> (List<Pair>, Grouping) {
+  remaining = List
+    .filled_by(found.size, at => at)
+    .filter(at => found[at].verdict is :unanswered and not known.settles(found[at].pair))
+
+  // An indirect doubt waits while its rows may yet share a guest, and lapses once they can't.
+  direct = remaining.filter(at => not found[at].is_indirect)
+  may_share = sharing.joined(direct.map(at => rows_of(known.mentions, found[at].pair)))
+  var asked = Set<Pair>(), undecided = List<Pair>()
+  for at in remaining {
+    doubt = found[at]
+    Pair { a, b } = rows_of(known.mentions, doubt.pair)
+    if may_share.together(a, b) { undecided.push(doubt.pair) }
+    if doubt.is_indirect and not sharing.together(a, b) { continue }
+    if asked.add(known.guests.between(doubt.pair)) { inquiry.leave_open(doubt.question) }
   }
 
-  pairs
+  (undecided, may_share)
+}
+
+// The headcount has to allow for the doubts that would arise if these rows came to share a guest.
+// Returns those that `possible` doesn't cover. In a very large group, any two may be one guest.
+fn later_doubts(known: Known, may_share: Grouping, possible: Grouping) -> List<Pair> {
+  doubts.mentions_by_group(known.mentions, may_share).flat_map(members => {
+    if members.size > most_compared_ahead { return members.map(b => Pair { a: members[0], b }) }
+    doubts
+      .pairs_among(known.mentions, members, pair => not possible.together(pair.a, pair.b))
+      .filter(pair => not known.settles(pair))
+  })
 }
 
 pub fn rows_of(mentions: [Mention], pair: Pair) -> Pair {
@@ -208,12 +229,16 @@ fn rows_sharing_guests(row_count: Size, mentions: [Mention], guests: Grouping) -
   sharing
 }
 
-spec fn asks_about_its_pair(rows: [Row], mentions: [Mention], doubt: Doubt) -> Bool {
-  mentions.get(doubt.pair.a) is some(a)
-    and mentions.get(doubt.pair.b) is some(b)
-    and doubt.question.id == question_id(rows, a, b)
-    and doubt.question.choices.first() is some(choice)
-    and choice.answer == "same"
+spec fn follows_answers(rows: [Row], mentions: [Mention], answers: Answers, doubt: Doubt) -> Bool {
+  if doubt.verdict is :same { is_confirmed(rows, mentions, answers, doubt.pair) }
+}
+
+spec fn are_about_same_guests(guests: Grouping, one: Pair, other: Pair) -> Bool {
+  guests.group_of.get(one.a) is some(a)
+    and guests.group_of.get(one.b) is some(b)
+    and guests.group_of.get(other.a) is some(x)
+    and guests.group_of.get(other.b) is some(y)
+    and ((a == x and b == y) or (a == y and b == x))
 }
 
 fn find_doubts(
@@ -221,8 +246,12 @@ fn find_doubts(
   mentions: [Mention],
   matches: [Match],
   certain: Grouping,
+  answers: Answers,
 ) -> List<Doubt> {
-  claim every doubt in result { asks_about_its_pair(rows, mentions, doubt) }
+  claim every doubt in result { follows_answers(rows, mentions, answers, doubt) }
+  claim every doubt in result {
+    any each in matches { are_about_same_guests(certain, each.pair, doubt.pair) }
+  }
 
   // A guest may be in several rows, of which only one is linked.
   direct =
@@ -232,15 +261,23 @@ fn find_doubts(
     groups = certain.between(possible.pair)
     if not seen.add(groups) or share_a_row(mentions, certain, possible.pair) { continue }
     pair = Pair { a: certain.groups[groups.a][0], b: certain.groups[groups.b][0] }
+    question = same_person(rows, mentions[pair.a], mentions[pair.b])
     found.push(Doubt {
       pair,
       raised_by: possible.pair,
       is_indirect: not direct.has(groups),
-      question: same_person(rows, mentions[pair.a], mentions[pair.b]),
+      verdict: verdict_on(question, answers),
+      question,
     })
   }
 
   found
+}
+
+// An answer that's neither "same" nor "different" is refused later, by `Inquiry.accept`.
+fn verdict_on(question: Question, answers: Answers) -> Verdict {
+  answer = answers.get(question.id) else return :unanswered
+  if answer == "same" { :same } else { :different }
 }
 
 // If two guests are in one row, they're either two people or already one.
@@ -249,15 +286,9 @@ fn share_a_row(mentions: [Mention], guests: Grouping, pair: Pair) -> Bool {
   guests.groups[guests.group_of[pair.b]].any(at => rows.has(mentions[at].row))
 }
 
-fn check_answers(
-  rows: [Row],
-  mentions: [Mention],
-  guests: Grouping,
-  same: [Doubt],
-  different: [Doubt],
-) {
-  for doubt in different {
-    if guests.together(doubt.pair.a, doubt.pair.b) {
+fn check_answers(rows: [Row], mentions: [Mention], guests: Grouping, found: [Doubt]) {
+  for doubt in found {
+    if doubt.verdict is :different and guests.together(doubt.pair.a, doubt.pair.b) {
       fail questions.contradiction(doubt.question, "other answers make them one person")
     }
   }
@@ -266,8 +297,8 @@ fn check_answers(
     for at in 1..members.size {
       row = mentions[members[at]].row
       if mentions[members[at - 1]].row != row { continue }
-      ids = same
-        .filter(doubt => guests.group_of[doubt.pair.a] == guest)
+      ids = found
+        .filter(doubt => doubt.verdict is :same and guests.group_of[doubt.pair.a] == guest)
         .map(doubt => doubt.question.id)
       message = "the answers to {ids.join(", ")} make two people in {rows[row].place} into one"
       fail Problems { messages: [message] }

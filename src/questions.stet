@@ -66,6 +66,9 @@ pub fn Inquiry.decision(edit self, question: Question) -> Int? {
   }
 }
 
+// For an answer that's read from `answers`. Marks it as used, or refuses it if it isn't a choice.
+pub fn Inquiry.accept(edit self, question: Question) { _ = @decision(question) }
+
 pub fn Inquiry.number_or_range(edit self, question: Question) -> Range? {
   answer = copy try @answers.get(question.id)
   @used.add(question.id)
