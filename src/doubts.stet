@@ -47,14 +47,15 @@ fn every_two(items: [Int]) -> List<Pair> {
 // Returns the pairs of rows that have a name in common, wherever they live. A family that lists a
 // name at two addresses is taken to know two people of that name.
 fn rows_with_namesakes(rows: [Row], mentions: [Mention]) -> Set<Pair> {
-  var by_name = Map<List<Text>, List<Mention>>(), pairs = Set<Pair>()
-  for mention in mentions {
-    for name in names_of(mention.person) { by_name.get_or_insert(name, []).push(mention) }
+  var by_name = Map<List<Text>, List<Int>>(), pairs = Set<Pair>()
+  for at, mention in mentions {
+    for name in names_of(mention.person) { by_name.get_or_insert(name, []).push(at) }
   }
 
   for _, namesakes in by_name {
-    for at, a in namesakes {
-      for b in namesakes[..at] {
+    for done, later in namesakes {
+      for earlier in namesakes[..done] {
+        (a, b) = (mentions[later], mentions[earlier])
         is_deliberate =
           rows[a.row].side == rows[b.row].side and a.address is not none and b.address is not none
         if a.row != b.row and not is_deliberate { pairs.add(Pair.ordered(a.row, b.row)) }
