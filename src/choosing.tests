@@ -1,6 +1,5 @@
-import ./helpers { elsewhere, home, planned, preferring, row, topics }
+import ./helpers { Job, elsewhere, home, planned, row, topics }
 import ./lists { Side }
-import ./plan
 import ./problems { Problems }
 
 test "if the honorifics or spellings differ, the families choose" {
@@ -53,15 +52,16 @@ test "two ways to speak of the family" {
 test "an envelope goes to the preferred row's address, even if another is longer" {
   (own, other) = (each(elsewhere, "12 MG Road"), home)
   made = each(
-    preferring(:first, row("Anil Rao", own), row("Anil Rao", other), ["same"]),
-    preferring(:second, row("Anil Rao", other), row("Anil Rao", own), ["same"]),
+    planned(row("Anil Rao", own), row("Anil Rao", other), ["same"], preferred: :first),
+    planned(row("Anil Rao", other), row("Anil Rao", own), ["same"], preferred: :second),
   )
   expect made.is_ready() and made.envelopes[0].address == own
   expect made.envelopes[0].waits_for.is_empty()
 }
 
 test "an answer about the address outranks the preferred row" {
-  made = preferring(:first, row("Anil Rao", home), row("Anil Rao", elsewhere), ["same", "2"])
+  made =
+    planned(row("Anil Rao", home), row("Anil Rao", elsewhere), ["same", "2"], preferred: :first)
   expect made.envelopes[0].address == elsewhere and made.unused_answers.is_empty()
 }
 
@@ -71,14 +71,14 @@ test "a preferred row without a full address leaves the address as it was" {
     (row("Anil Rao", "New Delhi"), ["same"]),
     (row("Anil Rao", home) + row("Anil Rao", elsewhere), ["same", "same"]),
   )
-  made = preferring(:first, first, second, answers)
+  made = planned(first, second, answers, preferred: :first)
   expect topics(made) == ["address"] and made.envelopes == planned(first, second, answers).envelopes
 }
 
 test "neither of two preferred rows is followed" {
   first = row("Shri Anil Rao", home) + row("Dr. Anil Rao", elsewhere)
   (second, answers) = (row("Mr. Anil Rao", home), ["same"])
-  made = preferring(:first, first, second, answers)
+  made = planned(first, second, answers, preferred: :first)
   expect topics(made) == ["name", "address"]
   expect made.envelopes == planned(first, second, answers).envelopes
 }
@@ -86,8 +86,8 @@ test "neither of two preferred rows is followed" {
 // Returns the wording of the first envelope, whichever list the preferred row is in.
 fn preferred_wording(own: Str, others: Str, answers: [Str] = []) -> Text {
   made = each(
-    preferring(:first, row(own), others, answers),
-    preferring(:second, others, row(own), answers),
+    planned(row(own), others, answers, preferred: :first),
+    planned(others, row(own), answers, preferred: :second),
   )
   expect made.is_ready() and made.unused_answers.is_empty()
   made.envelopes[0].wording
@@ -107,7 +107,7 @@ test "an envelope has the preferred row's wording, word for word" {
 
 test "a preferred \"and wife\" stays, on the envelope and on its cards" {
   other = row("Anil Rao & Smt. Sita Rao", home, "Mehndi") + row("Anil Rao & Mr. Om Das")
-  made = preferring(:first, row("Anil Rao and wife"), other, ["same"])
+  made = planned(row("Anil Rao and wife"), other, ["same"], preferred: :first)
   expect made.is_ready() and made.envelopes[0].wording == "Anil Rao and wife, Mr. Om Das"
   expect made.envelopes[0].cards[0].only_for == ["Anil Rao", "the wife"]
 }
@@ -130,13 +130,14 @@ test "nothing is asked about those whom the preferred row leaves out" {
 
 test "an answer about the family outranks the preferred row" {
   (first, second) = (row("Anil Rao & kids"), row("Dr. Anil Rao sah parivar"))
-  made = preferring(:first, first, second, ["2"])
+  made = planned(first, second, ["2"], preferred: :first)
   expect made.envelopes[0].wording == "Anil Rao sah parivar" and made.unused_answers.is_empty()
 }
 
 test "a preferred row's kids are still asked about, and follow the answer" {
   others = row("Mr. Amit Shah") + row("Rita Shah")
-  expect topics(preferring(:first, row("Amit Shah and 2 kids"), others, ["own"])) == ["size"]
+  expect topics(planned(row("Amit Shah and 2 kids"), others, ["own"], preferred: :first))
+    == ["size"]
   expect preferred_wording("Amit Shah and 2 kids", others, ["own", "1"]) == "Amit Shah +1"
   expect preferred_wording("Amit Shah and 2 kids", others, ["own", "2"]) == "Amit Shah and 2 kids"
 }
@@ -145,7 +146,7 @@ test "a bare number stays in a preferred row, but not in a row that's by itself"
   size = each(2, 3)
   own = "Amit Shah +{size}"
   expect preferred_wording(own, row("Mr. Amit Shah") + row("Rita Shah & Om Shah"), ["own"]) == own
-  alone = preferring(:first, row("Amit Shah +3"), row("Rita Shah"), ["own"])
+  alone = planned(row("Amit Shah +3"), row("Rita Shah"), ["own"], preferred: :first)
   expect alone.envelopes[0].wording == "Amit Shah +2"
 }
 
@@ -170,7 +171,7 @@ fn with_others_name(own: Str, other: Str) -> Text {
   choices = planned(row(first), row(second)).questions[0].choices
   choice = choices.first_where(one => one.meaning.ends_with("(b row 2)") == (side is :first))
     else panic("each row has a choice")
-  made = preferring(side, row(first), row(second), [choice.answer])
+  made = planned(row(first), row(second), [choice.answer], preferred: side)
   expect made.is_ready() and made.unused_answers.is_empty()
   made.envelopes[0].wording
 }
@@ -193,14 +194,14 @@ test "a couple under one name stays in one piece, whichever row is preferred" {
 test "a preferred \"and wife\" gives way to her name if another row's relative follows it" {
   first = row("Anil Rao and wife")
   second = row("Anil Rao & Smt. Sita Rao and brother Om")
-  expect preferring(:first, first, second, ["same"]).envelopes[0].wording
+  expect planned(first, second, ["same"], preferred: :first).envelopes[0].wording
     == "Anil Rao, Smt. Sita Rao & brother Om"
 }
 
 test "a name that the families chose keeps the one that it follows" {
   first = row("Shri Anil Rao +1")
   second = row("Smt. Sita Rao and husband Anil Rao")
-  expect preferring(:first, first, second, ["same", "2"]).envelopes[0].wording
+  expect planned(first, second, ["same", "2"], preferred: :first).envelopes[0].wording
     == "Smt. Sita Rao and husband Anil Rao"
 }
 
@@ -215,14 +216,11 @@ test "only a numbered choice that fits no question is refused, and only with --p
     ("household-0", "1", false),
   )
   preferred: Side? = each(none, some(Side.first), some(Side.second))
-  var inquiry = Inquiry.new()
-  inquiry.add_answer(id, answer)
-  (rows, wedding) = (helpers.read_rows(row("Anil Rao"), ""), helpers.sample_wedding())
+  var job = Job(row("Anil Rao"), "")
+  job.inquiry.add_answer(id, answer)
   if is_choice and preferred is not none {
-    expect plan.make(rows, wedding, inquiry, preferred: preferred) fails Problems {
-      messages: [message],
-    } and message.contains(id)
+    expect job.plan(preferred) fails Problems { messages: [message] } and message.contains(id)
   } else {
-    expect plan.make(rows, wedding, inquiry, preferred: preferred).unused_answers == [id]
+    expect job.plan(preferred).unused_answers == [id]
   }
 }

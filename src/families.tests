@@ -1,4 +1,4 @@
-import ./helpers { elsewhere, home, planned, read_rows, row, sample_wedding, topics }
+import ./helpers { Job, elsewhere, home, planned, row, topics }
 import ./plan { Plan }
 import ./problems { Problems }
 
@@ -44,17 +44,14 @@ test "while it's open who is who, the headcount allows for a guest who isn't one
 }
 
 test "the headcount doesn't widen when an answer about the kids lapses" {
-  rows = read_rows(
+  var job = Job(
     row("Amit Shah and wife and 2 kids") + row("Mr. Om Shah"),
     row("Amit Shah & Mrs. Rita Shah"),
   )
-  var inquiry = Inquiry.new()
-  draft = plan.make(rows, sample_wedding(), inquiry)
+  draft = job.plan()
   expect topics(draft) == ["person", "household", "size"]
-  inquiry.add_answer(draft.questions[2].id, "2")
-  before = plan.make(rows, sample_wedding(), inquiry).everyone
-  inquiry.add_answer(draft.questions[0].id, "same")
-  after = plan.make(rows, sample_wedding(), inquiry)
+  before = job.answer([draft.questions[2]], ["2"]).everyone
+  after = job.answer([draft.questions[0]], ["same"])
   expect after.unused_answers == [draft.questions[2].id]
   expect before.low <= after.everyone.low and after.everyone.high <= before.high
 }

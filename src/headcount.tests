@@ -1,7 +1,6 @@
-import ./helpers { elsewhere, home, planned, read_rows, row, sample_wedding }
+import ./helpers { Job, elsewhere, home, planned, row }
 import ./plan { Plan }
 import ./problems
-import ./questions { Inquiry }
 
 // Shows the counts for the Sangeet, the Wedding and any ceremony.
 fn counts(made: Plan) -> Text {
@@ -41,10 +40,8 @@ test "stated numbers are exact" {
 }
 
 fn with_size(answer: Str) -> Plan {
-  (first, second) = (row("Anil Rao and family"), row("Anil Rao & Sita Rao"))
-  var inquiry = Inquiry.new()
-  inquiry.add_answer(planned(first, second).suggestions[0].id, answer)
-  plan.make(read_rows(first, second), sample_wedding(), inquiry)
+  var job = Job(row("Anil Rao and family"), row("Anil Rao & Sita Rao"))
+  job.answer(job.plan().suggestions, [answer])
 }
 
 test "the families can say how many more there are" {

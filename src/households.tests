@@ -1,4 +1,4 @@
-import ./helpers { elsewhere, home, planned, row, topics }
+import ./helpers { Job, elsewhere, home, planned, row, topics }
 import ./plan { Plan }
 import ./problems
 
@@ -39,10 +39,8 @@ test "on an envelope of his own, he keeps the family's invitation" {
 test "his own envelope waits while his family's invitations could still change" {
   first = row("Anil Rao and family") + row("Ravi Rao")
   second = row("Anil Rao and family", elsewhere, "Mehndi")
-  var inquiry = Inquiry.new()
-  inquiry.add_answer(planned(first, second).questions[1].id, "own")
-  rows = helpers.read_rows(first, second)
-  held = plan.make(rows, helpers.sample_wedding(), inquiry)
+  var job = Job(first, second)
+  held = job.answer([job.plan().questions[1]], ["own"])
   expect topics(held) == ["person"] and held.envelopes.all(envelope => envelope.waits_for.size == 1)
 }
 
@@ -78,10 +76,9 @@ test "the families can choose the wording of a family with nobody named" {
 
 test "an answer that a shared guest contradicts is refused" {
   (first, second) = (row("Anil Rao"), row("Ravi Rao"))
-  var inquiry = Inquiry.new()
-  inquiry.add_answer(planned(first, second).questions[0].id, each("own", "apart"))
-  rows = helpers.read_rows(first + row("Anil Rao & Ravi Rao"), second)
-  expect plan.make(rows, helpers.sample_wedding(), inquiry) fails problems.Problems { messages }
+  var job = Job(first + row("Anil Rao & Ravi Rao"), second)
+  asked = planned(first, second).questions[..1].list()
+  expect job.answer(asked, [each("own", "apart")]) fails problems.Problems { messages }
     and messages[0].contains("a shared guest")
 }
 

@@ -1,5 +1,4 @@
-import ./helpers { elsewhere, home, planned, read_rows, row, sample_wedding, topics }
-import ./plan
+import ./helpers { Job, elsewhere, home, planned, row, topics }
 
 const here = "Shri Anil Rao"
 const initial = "A. Rao"
@@ -44,23 +43,13 @@ test "rows that read alike get questions of their own" {
   expect ids.size == 3 and Set.of(ids).size == 3
 }
 
-// Answers all of the draft's questions at once.
-fn answered_together(first: Str, second: Str, answers: [Str]) -> plan.Plan {
-  var inquiry = Inquiry.new()
-  for at, question in planned(first, second).questions {
-    inquiry.add_answer(question.id, answers[at])
-  }
-
-  plan.make(read_rows(first, second), sample_wedding(), inquiry)
-}
-
 test "answers that can't all be true are refused" {
-  expect answered_together(row("Anil Rao & Ravi Rao"), row("Mr. Rao"), [
-    "same", "same",
-  ]) fails Problems { messages } and messages[0].ends_with("make two people in a row 2 into one")
-  expect answered_together(row(initial) + row(initial), row(here), [
-    "different", "same", "same",
-  ]) fails Problems { messages: others }
+  var one_row = Job(row("Anil Rao & Ravi Rao"), row("Mr. Rao"))
+  expect one_row.answer(one_row.plan().questions, ["same", "same"]) fails Problems { messages }
+    and messages[0].ends_with("make two people in a row 2 into one")
+  var three_rows = Job(row(initial) + row(initial), row(here))
+  asked = three_rows.plan().questions
+  expect three_rows.answer(asked, ["different", "same", "same"]) fails Problems { messages: others }
     and others[0].contains("other answers make them one person")
 }
 
@@ -72,9 +61,8 @@ test "an answer that isn't one of the choices is refused" {
 test "once trusted namesakes are one man, their wives are asked about" {
   (first, second) = (row("Mr. & Mrs. Anil Rao"), row("Mr. Anil Rao & Mrs. Sita Rao", elsewhere))
   expect planned(first, second, trusts_addresses: true).everyone.describe() == "4"
-  var inquiry = Inquiry.new()
-  inquiry.add_answer(planned(first, second).questions[0].id, "same")
-  made = plan.make(read_rows(first, second), sample_wedding(), inquiry, trusts_addresses: true)
+  var trusting = Job(first, second, trusts_addresses: true)
+  made = trusting.answer(planned(first, second).questions[..1], ["same"])
   expect made.questions == planned(first, second, ["same"]).questions and topics(made).has("person")
 }
 

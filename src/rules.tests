@@ -3,7 +3,7 @@ import csv
 import sim
 import ./address { Address }
 import ./cards { Card }
-import ./helpers { header, planned, preferring, read_rows, row, sample_wedding }
+import ./helpers { Job, header, planned, row }
 import ./lists { Row, Side }
 import ./model { Invitation, Model, Outcome, Vague, VagueEntry }
 import ./plan { Plan, Printed }
@@ -145,6 +145,10 @@ fn vague_list(entries: [VagueEntry], is_first_list: Bool) -> Text {
     .join("")
 }
 
+fn vague_job(entries: [VagueEntry], trusts_addresses: Bool = false) -> Job {
+  Job(vague_list(entries, true), vague_list(entries, false), trusts_addresses)
+}
+
 fn expect_cards(made: Plan, places: [(Text, Invitation)]) {
   for (place, invitation) in places {
     [envelope] = made.envelopes.filter(each => each.places.has(place)) else {
@@ -190,40 +194,32 @@ fn answers_in_any_order(question: Question) -> List<Text> {
   answers[first..] + answers[..first]
 }
 
-fn without_answers(inquiry: Inquiry, ids: [Text]) -> Inquiry {
+fn remove_answers(edit job: Job, ids: [Text]) {
   var rest = Inquiry.new()
-  for id, answer in inquiry.answers {
+  for id, answer in job.inquiry.answers {
     if not ids.has(id) { rest.add_answer(id, answer) }
   }
 
-  rest
+  job.inquiry = rest
 }
 
 // If --prefer refuses a choice that fits no question, removes it, as the printer is told to.
-fn plan_as_told(
-  rows: [Row],
-  edit inquiry: Inquiry,
-  trusts_addresses: Bool,
-  preferred: Side?,
-) -> Plan {
-  wedding = sample_wedding()
-  plan.make(rows, wedding, inquiry, trusts_addresses, preferred) catch Problems(found) {
+fn plan_as_told(edit job: Job, preferred: Side?) -> Plan {
+  job.plan(preferred) catch Problems(found) {
     if not found.messages[0].contains("fits no question") { fail found }
-    lapsed = plan.make(rows, wedding, inquiry, trusts_addresses).unused_answers
-      .filter(id => found.messages.any(message => message.contains(id)))
-    inquiry = without_answers(inquiry, lapsed)
-    plan.make(rows, wedding, inquiry, trusts_addresses, preferred)
+    lapsed =
+      job.plan().unused_answers.filter(id => found.messages.any(message => message.contains(id)))
+    remove_answers(edit job, lapsed)
+    job.plan(preferred)
   }
 }
 
 // Answers the questions in any order until none is left, and compares each plan with the model.
 fn settle_at_random(entries: [VagueEntry], trusts_addresses: Bool, preferred: Side? = none) {
-  rows = read_rows(vague_list(entries, true), vague_list(entries, false))
+  var job = vague_job(entries, trusts_addresses)
   in_order = entries.sorted_by(entry => not entry.is_first_list)
-  places = List.filled_by(rows.size, at => (rows[at].place, in_order[at].invitation))
-  wedding = sample_wedding()
-  var inquiry = Inquiry.new(), told = Model.new(in_order, trusts_addresses)
-  var made = plan.make(rows, wedding, inquiry, trusts_addresses, preferred)
+  places = List.filled_by(job.rows.size, at => (job.rows[at].place, in_order[at].invitation))
+  var told = Model.new(in_order, trusts_addresses), made = job.plan(preferred)
 
   // The families may still answer a question on an earlier sheet, which is no longer asked.
   var unanswered = List<Question>()
@@ -239,10 +235,10 @@ fn settle_at_random(entries: [VagueEntry], trusts_addresses: Bool, preferred: Si
     is_open = made.questions.any(other => other.id == question.id)
     var is_answered = false
     for answer in answers_in_any_order(question) {
-      var tried = copy inquiry, next_told = copy told
-      tried.add_answer(question.id, answer)
+      var tried = copy job, next_told = copy told
+      tried.inquiry.add_answer(question.id, answer)
       next_told.tell(question, answer)
-      next = plan_as_told(rows, edit tried, trusts_addresses, preferred) catch Problems(found) {
+      next = plan_as_told(edit tried, preferred) catch Problems(found) {
         expect not next_told.outcome().is_possible()
         expect found.messages[0].contains("can't be right")
           or (not is_open and found.messages[0].ends_with("into one"))
@@ -259,7 +255,7 @@ fn settle_at_random(entries: [VagueEntry], trusts_addresses: Bool, preferred: Si
       }
 
       made = next
-      inquiry = tried
+      job = tried
       told = next_told
       is_answered = true
       break
@@ -305,17 +301,15 @@ fn without_holds(made: Plan) -> List<Printed> {
 
 test "trust overrides no answer, and hides no question about neighbours" (drawn: List<VagueEntry>) {
   entries = drawn.first_items(6).sorted_by(entry => not entry.is_first_list)
-  rows = read_rows(vague_list(entries, true), vague_list(entries, false))
-  wedding = sample_wedding()
-  var inquiry = Inquiry.new()
+  var job = vague_job(entries)
   loop {
-    plain = plan.make(rows, wedding, inquiry) catch Problems(found) {
-      expect plan.make(rows, wedding, inquiry, trusts_addresses: true) fails Problems { messages }
-        and messages == found.messages
+    trusting = Job { ..job, trusts_addresses: true }
+    plain = job.plan() catch Problems(found) {
+      expect trusting.plan() fails Problems { messages } and messages == found.messages
       return
     }
 
-    trusted = plan.make(rows, wedding, inquiry, trusts_addresses: true)
+    trusted = trusting.plan()
     expect without_holds(trusted) == without_holds(plain) and trusted.inserts == plain.inserts
     expect trusted.unused_answers == plain.unused_answers
     expect_narrower(plain, trusted)
@@ -327,7 +321,7 @@ test "trust overrides no answer, and hides no question about neighbours" (drawn:
 
     if plain.is_ready() { return }
     question = plain.questions[Sim.below(plain.questions.size)]
-    inquiry.add_answer(question.id, answers_in_any_order(question)[0])
+    job.inquiry.add_answer(question.id, answers_in_any_order(question)[0])
   }
 }
 
@@ -336,31 +330,21 @@ test "trust leaves nothing to ask about rows at two houses" (
   second: VagueEntry,
 ) {
   if not model.are_two_houses(first, second) { return }
-  lists = (vague_list([first, second], true), vague_list([first, second], false))
-  made = planned(lists.0, lists.1, trusts_addresses: true)
+  made = vague_job([first, second], trusts_addresses: true).plan()
   alone = [first, second].map(entry => planned(vague_list([entry], entry.is_first_list), ""))
   expect made.is_ready() and made.everyone == alone[0].everyone.plus(alone[1].everyone)
 }
 
 // Gives each open question in turn the first of `choose`'s answers that's accepted.
-fn settle(
-  rows: [Row],
-  trusts_addresses: Bool,
-  edit inquiry: Inquiry,
-  choose: fn(Question) -> List<Text>,
-) -> Plan {
-  wedding = sample_wedding()
-  var made = plan.make(rows, wedding, inquiry, trusts_addresses)
+fn settle(edit job: Job, choose: fn(Question) -> List<Text>) -> Plan {
+  var made = job.plan()
   while made.questions.first().map(question => copy question) is some(question) {
     for answer in choose(question) {
-      var tried = copy inquiry
-      tried.add_answer(question.id, answer)
-      made = plan.make(rows, wedding, tried, trusts_addresses) catch Problems(_) { continue }
-      inquiry = tried
+      made = job.answer([question], [answer]) catch Problems(_) { continue }
       break
     }
 
-    expect inquiry.answers.has(question.id)
+    expect job.inquiry.answers.has(question.id)
   }
 
   made
@@ -371,13 +355,13 @@ test "an alike address or a link changes nothing if each answer is no" (
   trusts_addresses: Bool,
 ) {
   entries = drawn.first_items(6)
-  rows = read_rows(vague_list(entries, true), vague_list(entries, false))
+  rows = vague_job(entries).rows
   without =
     rows.map(one => Row { ..one, address: Address { ..one.address, landmarks: [] }, link: "" })
-  var inquiry = Inquiry.new()
-  before =
-    settle(without, trusts_addresses, edit inquiry, question => answers_in_any_order(question))
-  after = settle(rows, trusts_addresses, edit inquiry, question => {
+  var job = Job { rows: without, trusts_addresses }
+  before = settle(edit job, question => answers_in_any_order(question))
+  job.rows = rows
+  after = settle(edit job, question => {
     [if question.id.starts_with("person") { "different" } else { "apart" }]
   })
 
@@ -468,34 +452,32 @@ test "--prefer settles just what it should, and overrides no answer" (
   entries = [VagueEntry { ..pair.0, is_first_list: true, link: :rao }]
     + drawn.first_items(3).sorted_by(entry => not entry.is_first_list)
     + [VagueEntry { ..pair.1, is_first_list: false, link: :rao }]
-  rows = read_rows(vague_list(entries, true), vague_list(entries, false))
-  wedding = sample_wedding()
-  var inquiry = Inquiry.new(), told = Model.new(entries, trusts_addresses), chosen = List<Chosen>()
+  var job = vague_job(entries, trusts_addresses)
+  var told = Model.new(entries, trusts_addresses), chosen = List<Chosen>()
   loop {
-    plain = plan.make(rows, wedding, inquiry, trusts_addresses) catch Problems(found) {
-      expect plan.make(rows, wedding, inquiry, trusts_addresses, side) fails Problems { messages }
-        and messages == found.messages
+    plain = job.plan() catch Problems(found) {
+      expect job.plan(side) fails Problems { messages } and messages == found.messages
       return
     }
 
     // A choice that fits no question has to be removed, and every other has to be printed.
     lapsed = chosen.map(each => each.question.id).filter(id => plain.unused_answers.has(id))
     if not lapsed.is_empty() {
-      expect plan.make(rows, wedding, inquiry, trusts_addresses, side) fails Problems { messages }
+      expect job.plan(side) fails Problems { messages }
         and messages.size == lapsed.size
         and lapsed.all(id => messages.any(message => message.contains(id)))
-      inquiry = without_answers(inquiry, lapsed)
+      remove_answers(edit job, lapsed)
       chosen.retain(each => not lapsed.has(each.question.id))
       continue
     }
 
-    made = plan.make(rows, wedding, inquiry, trusts_addresses, side)
-    expect_preferred(made, plain, rows, told.outcome(), entries, side, chosen)
+    made = job.plan(side)
+    expect_preferred(made, plain, job.rows, told.outcome(), entries, side, chosen)
     if plain.is_ready() { return }
 
     question = plain.questions[Sim.below(plain.questions.size)]
     answer = answers_in_any_order(question)[0]
-    inquiry.add_answer(question.id, answer)
+    job.inquiry.add_answer(question.id, answer)
     told.tell(question, answer)
 
     // The choices that are numbered quote what would be printed.
@@ -523,7 +505,7 @@ fn read_cards(text: Str) -> List<Card> {
 
 test "the report and the sheet of envelopes say what the plan does" (drawn: List<VagueEntry>) {
   entries = drawn.first_items(6)
-  made = planned(vague_list(entries, true), vague_list(entries, false))
+  made = vague_job(entries).plan()
   text = report.text(made)
   expect text.starts_with("READY TO PRINT") == made.questions.is_empty()
   paragraphs = text.split_text("\n\n").map(lines => lines.lines().map(line => "{line.trim()}"))
@@ -606,7 +588,7 @@ test "an answer changes just its own name in a preferred row, whatever leads up 
   if has_name_after_parivar(leads) { return }
 
   // The row with the most people is the first choice, and the families choose the other.
-  made = preferring(:first, row("Mr. Anil Rao{rest}"), row("Shri Anil Rao"), ["2"])
+  made = planned(row("Mr. Anil Rao{rest}"), row("Shri Anil Rao"), ["2"], preferred: :first)
   expect made.is_ready() and made.envelopes[0].wording == "Shri Anil Rao{rest}"
 }
 

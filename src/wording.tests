@@ -1,9 +1,7 @@
 import sim
-import ./helpers { elsewhere, planned, preferring, read_rows, row, sample_wedding }
+import ./helpers { Job, elsewhere, planned, row }
 import ./lists { Side }
-import ./plan { Plan }
 import ./problems { Problems }
-import ./questions { Inquiry }
 import ./report
 import ./words
 
@@ -36,7 +34,7 @@ test "so is any preferred row that has everyone on its envelope" (scraps: List<S
   _ = planned(row(text), "") catch Problems(_) { return }
 
   // The scraps may run on into the name, and then the other row is about someone else.
-  made = preferring(:second, row("Dr. Raj Rao"), row(text))
+  made = planned(row("Dr. Raj Rao"), row(text), preferred: :second)
   expect made.envelopes.last()?.wording == text
 }
 
@@ -218,17 +216,6 @@ table Nested | text: Str {
   surname    | "Rao"
 }
 
-// Answers "different" to every question.
-fn all_different(first: Str, second: Str) -> Plan {
-  rows = read_rows(first, second)
-  var inquiry = Inquiry.new()
-  loop {
-    made = plan.make(rows, sample_wedding(), inquiry)
-    if made.is_ready() { return made }
-    for question in made.questions { inquiry.add_answer(question.id, "different") }
-  }
-}
-
 // A row with a family before its other names may be printed whole, in place of the others.
 fn expect_all_printed(listed: [List<Nested>], titled_row: Int, has_family: Bool) {
   host = if has_family { "Mr. Mohan Rao and family" } else { "Mr. Mohan Rao" }
@@ -237,7 +224,12 @@ fn expect_all_printed(listed: [List<Nested>], titled_row: Int, has_family: Bool)
     row("{if at == titled_row { host } else { "Mohan Rao" }}{others[at]}")
   })
 
-  made = all_different(rows[0], rows[1..].join(""))
+  var job = Job(rows[0], rows[1..].join(""))
+  var made = job.plan()
+  while not made.is_ready() {
+    made = job.answer(made.questions, List.filled(made.questions.size, "different"[..]))
+  }
+
   [envelope] = made.envelopes else panic("the rows share a guest")
   printed = words.keys(envelope.wording).sorted()
   expect printed == words.keys("{host}{others.join("")}").sorted()
@@ -275,7 +267,10 @@ test "an envelope from two rows has one bare number, for all who aren't named" {
   asked = helpers.topics(planned(rows.0, rows.1))
   if asked.has("family") { return }
   answers: List<Str> = if asked.has("size") { ["1"] } else { [] }
-  made = each(planned(rows.0, rows.1, answers), preferring(each(Side.all), rows.0, rows.1, answers))
+  made = each(
+    planned(rows.0, rows.1, answers),
+    planned(rows.0, rows.1, answers, preferred: each(Side.all)),
+  )
   rest = made.envelopes[0].wording.strip_prefix(guests) else panic("{made.envelopes[0].wording}")
   numbers = words.keys(rest).filter_map(key => if key == "one" { 1 } else { key.to_int() })
   expect made.is_ready() and numbers.size <= 1
