@@ -1,6 +1,6 @@
 // A slow, plain model of who is who and how many come, written from NOTES.md and README.md. It
 // shares no code with the program, and is told who is in each wording, so it parses none.
-import ./questions { Question }
+import ../questions { Question }
 
 pub table Invitation | text: Str {
   mehndi             | "Mehndi"
