@@ -272,3 +272,8 @@ test "a husband only shows a guest to be a woman if he can be nobody else's" {
   guests = matches(row("Kiran Rao{between} and {husband}"), row("Mrs. Kiran Rao"))
   expect guests[0].size == if may_be_wife { 1 } else { 2 }
 }
+
+test "neighbours with the same remark aren't merged" {
+  made = planned(row("Priya Shah (son's class teacher)"), row("Om Das (son's class teacher)"))
+  expect made.envelopes.size == 2 and made.everyone.describe() == "2"
+}

@@ -4,6 +4,7 @@ import ../lists
 import ../plan
 import ../problems { Problems }
 import ../questions { Inquiry }
+import ../report
 import ../wedding
 
 // What can come before a name in a row, and whether that adds a family whom nobody names.
@@ -95,4 +96,19 @@ test "an honorific after a name is the same however it's punctuated" (drawn: Lis
 
 fn Written.text(self, has_dots: Bool) -> Text {
   "{if @has_comma { "," } else { "" }} {if has_dots { @letters.dotted } else { @letters.plain }}"
+}
+
+const wedding_file: Str = embed "../../example/wedding.txt"
+const bride: Str = embed "../../example/bride.csv"
+const groom: Str = embed "../../example/groom.csv"
+
+// Changes one byte of a valid list, or cuts the list short there.
+test "a damaged list is planned or refused" (position: u16, new_byte: u8?) {
+  var damaged = copy bride.bytes
+  at = Int(position) % damaged.size
+  if new_byte is some(byte) { damaged[at] = byte } else { damaged.truncate(at) }
+  known = wedding.parse(wedding_file)
+  rows = lists.parse(damaged.utf8_lossy(), :first, "a", known) catch Problems(_) { return }
+  made = plan.make(rows + lists.parse(groom, :second, "b", known), known, Inquiry.new())
+  expect report.text(made).contains("Rohan")
 }
