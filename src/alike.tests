@@ -19,7 +19,7 @@ test are_alike {
   "7 Park", "Flat 3, 7 Park Street"                                   => false
 }
 
-test "the README's limits" {
+test "alike addresses have the limits that the README gives" {
   missed = each("12, Shanti Niwas, MG Road", "12A MG Road", "MG Road 12", "12 Mahatma Gandhi Road")
   expect not are_alike("12 MG Road", missed)
   other = each("7 Park Street, Kolkata 16", "07 Park Street", "Seven Park Street")
@@ -93,11 +93,11 @@ fn expect_as_model(drawn: [Drawn]) {
   expect found == expected
 }
 
-test "the pairs are those that comparing every two addresses finds" (drawn: List<Drawn>) {
+test "the alike pairs are those that comparing every two addresses finds" (drawn: List<Drawn>) {
   expect_as_model(drawn.first_items(40))
 }
 
-test "so are those among all the addresses of two pieces or fewer" {
+test "the alike pairs are the model's, among all the addresses of two pieces or fewer" {
   var all = List<Drawn>()
   for ending in Ending.all {
     for first in Piece.all {

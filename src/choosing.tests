@@ -25,7 +25,7 @@ test "a wife's name replaces \"and wife\"" {
     and made.envelopes.map(each => each.wording) == ["Anil Rao & Smt. Sita Rao"]
 }
 
-test "one guest at two addresses" {
+test "the families choose where a guest with two addresses is sent" {
   (first, second) = (row("Anil Rao", home), row("Anil Rao", elsewhere))
   expect topics(planned(first, second, ["same"])) == ["address"]
   expect planned(first, second, ["same", "2"]).envelopes[0].address == elsewhere
@@ -43,7 +43,7 @@ test "the other list may have the missing address" {
   expect made.is_ready() and made.envelopes[0].address == home
 }
 
-test "two ways to speak of the family" {
+test "the families choose between two ways to speak of the family" {
   (first, second) = (row("Anil Rao & kids"), row("Anil Rao sah parivar"))
   expect topics(planned(first, second)) == ["family"]
   expect planned(first, second, ["2"]).envelopes[0].wording == "Anil Rao sah parivar"

@@ -21,11 +21,11 @@ test "a similar name at one address may be the same person" {
   expect doubted(row("Smt. Sunita Rao"), row(other, address)) == [(0, 1)]
 }
 
-test "a relative at one address isn't" {
+test "a relative at the same address isn't taken for a possible match" {
   expect doubted(row("Smt. Sunita Rao"), row(each("Mr. Rao", "R. Rao", "Priya Rao"))).is_empty()
 }
 
-test "the same name at another address may be, unless one family lists both" {
+test "the same name at another address may be the same person, unless one family lists both" {
   expect doubted(row("Anil Rao"), row("Anil Rao", each(elsewhere, ""))) == [(0, 1)]
   expect doubted(row("Anil Rao") + row("Anil Rao", ""), "") == [(0, 1)]
   expect doubted(row("Anil Rao") + row("Anil Rao", elsewhere), "").is_empty()
@@ -95,13 +95,13 @@ fn is_asked_with_trust(first: Str, second: Str) -> Bool {
   helpers.topics(planned(first, second, trusts_addresses: true)).has("person")
 }
 
-test "trust takes a full address with a house number in both rows" {
+test "--trust-addresses needs a full address with a house number in both rows" {
   expect not is_asked_with_trust(row("Anil Rao"), row("Anil Rao", elsewhere))
   vague = row("Anil Rao", each("", "Flat 3", "Andheri West, Mumbai 400058", "to be given by hand"))
   expect is_asked_with_trust(row("Anil Rao"), vague) and is_asked_with_trust(vague, row("Anil Rao"))
 }
 
-test "trust doesn't cover neighbours" {
+test "--trust-addresses doesn't cover neighbours" {
   close = each(home, "12 MG Road", "Flat 3, 12 MG Road")
   expect is_asked_with_trust(row("Anil Rao"), row("Mrs. Anil Rao", close))
   expect is_asked_with_trust(row("Anil Rao", link: "x"), row("Anil Rao", elsewhere, link: "x"))

@@ -25,18 +25,18 @@ test "the son keeps his own envelope until the families say otherwise" {
   expect summary(with_son(["apart"])) == summary(with_son([]))
 }
 
-test "on his parents' envelope, he keeps his own invitation" {
+test "on his parents' envelope, a son keeps his own invitation" {
   made = with_son(["together"])
   expect summary(made) == ["Anil Rao & Sita Rao, Mr. Ravi Rao and family: Sangeet Wedding"]
   expect made.envelopes[0].cards.map(card => card.only_for) == [[], ["Mr. Ravi Rao"]]
 }
 
-test "on an envelope of his own, he keeps the family's invitation" {
+test "on an envelope of his own, a son keeps the family's invitation" {
   expect summary(with_son(["own"]))
     == ["Anil Rao & Sita Rao and family: Sangeet", "Mr. Ravi Rao: Sangeet Wedding"]
 }
 
-test "his own envelope waits while his family's invitations could still change" {
+test "a son's own envelope waits while his family's invitations could still change" {
   first = row("Anil Rao and family") + row("Ravi Rao")
   second = row("Anil Rao and family", elsewhere, "Mehndi")
   var job = Job(first, second)
@@ -44,7 +44,7 @@ test "his own envelope waits while his family's invitations could still change" 
   expect topics(held) == ["person"] and held.envelopes.all(envelope => envelope.waits_for.size == 1)
 }
 
-test "any answer settles it" {
+test "any of the three answers settles a household" {
   expect with_son([each("together", "own", "apart")]).is_ready()
 }
 
@@ -91,7 +91,7 @@ test "a note in place of an address is treated just as \"By hand\" is" {
   expect written.everyone == short.everyone
 }
 
-test "an address is no such note if it has a digit, or only a part of those words" {
+test "an address isn't taken for \"by hand\" if it has a digit, or only a part of those words" {
   address = each(
     "12 MG Road, Pune (by hand)",
     "Udupi 576101, by hand",

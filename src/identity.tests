@@ -9,7 +9,7 @@ test "two who may be one stay apart, and wait, until the families answer" {
   expect draft.envelopes.all(envelope => envelope.waits_for == [draft.questions[0].id])
 }
 
-test "\"same\" combines their invitations, and \"different\" doesn't" {
+test "\"same\" combines two namesakes' invitations, and \"different\" doesn't" {
   (first, second) = (row(here, home, "Mehndi"), row(here, elsewhere, "Wedding"))
   same = planned(first, second, ["same"])
   expect same.envelopes.map(envelope => envelope.cards.size) == [2]

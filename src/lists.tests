@@ -10,7 +10,7 @@ fn messages(text: Str) -> List<Text> {
   []
 }
 
-test "a list as a spreadsheet saves it" {
+test "a list is read as a spreadsheet saves it" {
   rows = read(
     "\u{feff}Address,Guests ,Notes,Ceremonies\r\n"
       + "\"12 MG Road,\nPune\",Anil  Rao,uncle,mehendi\r\n,,,\r\n,Sita Rao,,All\r\n"
@@ -142,7 +142,7 @@ test "a remark on a line of its own is no guest" {
   expect helpers.planned(helpers.row("{guests}\n{remark}"), "").everyone.describe() == count
 }
 
-test "a line break in any other cell is a comma" {
+test "a line break in any cell but the guests' is a comma" {
   rows =
     read("guests,address,ceremonies\nOm Das,\"c/o Dr.\nRao &\nSons,\nPune,\",\"Mehndi\nWedding\"\n")
   expect rows[0].address.text == "c/o Dr., Rao &, Sons, Pune" and rows[0].ceremonies.size == 2

@@ -4,7 +4,7 @@ import server/scenarios { CommandResult, run_command, start_command, write_file 
 import ./command/running { answers, bride, draft, example, expect_command, groom, with_example }
 import ./helpers { elsewhere, header, row }
 
-test "the example" with scenarios {
+test "the example prints its draft" with scenarios {
   with_example(() => {
     expect run_command(example) == CommandResult { exit_code: 1, stdout: draft }
   })

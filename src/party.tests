@@ -66,7 +66,7 @@ test "a given name takes the next person's surname" {
   expect people("Mr. Patel & Sita Rao") == ["Mr. Patel=patel", "Sita Rao=sita rao"]
 }
 
-test "one person who isn't named" {
+test "a wife or a \"+1\" is one person, who goes by the name before them" {
   expect people("Anil Rao with his wife") == ["Anil Rao=anil rao", "his wife=wife:anil rao"]
   expect people(each("Anil Rao +1", "Anil Rao plus one"))[1].ends_with("=guest:anil rao")
   expect people("Anil Rao and son Ravi") == ["Anil Rao=anil rao", "son Ravi=ravi"]
@@ -76,20 +76,20 @@ test "a card speaks of a daughter-in-law with her hyphens" {
   expect read("Anil Rao and his Daughter-in-law").people[1].display_name() == "the daughter-in-law"
 }
 
-test "a family after a name" {
+test "a family phrase after a name adds a family of unknown size" {
   text = each(" and family", " & Fly.", " sah parivar", " (with family)", " (family)", " सपरिवार")
   party = read("Shri Anil Rao{text}")
   expect party.people.size == 1 and wording_of(party.people) == "Shri Anil Rao"
   expect party.family == FamilyPhrase { text, size: none }
 }
 
-test "a family of a stated size" {
+test "a number after a name gives the family's size" {
   expect read("Anil Rao (+3)").family == FamilyPhrase { text: " (+3)", size: 3 }
   expect read("Anil Rao, 2 kids & 2 parents").family?.size == 4
   expect read("Anil Rao, 2 kids & parents").family is some(family) and family.size is none
 }
 
-test "a family with nobody named" {
+test "a row may be a family with nobody named" {
   text =
     each("The Sharma Family", "Sharma parivar", "Sharma Fly. Pune", "Family of Late Shri Anil Rao")
   expect read(text) == Party { family: FamilyPhrase { text: " & {text}", size: none } }
@@ -134,12 +134,12 @@ test "a guest before a word for several people is a guest, even after \"his\" or
   expect wording_of(party.people) == "Anil Rao and {guest}" and party.family?.text == " sah parivar"
 }
 
-test "so is a companion, and a guest who opens the row" {
+test "a companion, or a titled guest who opens the row, is a guest before a word for several people" {
   expect people("Anil Rao and his wife - children Ravi")[1] == "his wife=wife:anil rao"
   expect wording_of(read("The Hon'ble Om Shah sah parivar").people) == "The Hon'ble Om Shah"
 }
 
-test "other words there are refused if they could be a name or an honorific" {
+test "a description before a word for several people is refused if it could be a name" {
   text = each("his neighbour Priya Shah - children", "Lovely Singh sah parivar", "the ji family")
   expect read("Anil Rao and {text} Ravi") fails Mistake { message } and message.contains("a guest")
   expect read("Anil Rao and his college friends Ravi and Raj").people.size == 3
@@ -189,7 +189,7 @@ test "names in brackets after a word for several people are refused" {
   expect read(text) fails Mistake { message } and message.contains("in brackets")
 }
 
-test "other brackets aren't" {
+test "brackets that are part of a name, or hold a number, aren't refused" {
   expect read("Anil Rao with sons (Dr.) Ravi (Bunty) and Raj").people[1].text
     == "(Dr.) Ravi (Bunty)"
   expect read("Anil Rao and family & Dr. (Mrs.) Sita Rao (+2)").people.size == 2
@@ -438,7 +438,7 @@ test "a phrase that means \"with family\" invites the same people as \"and famil
   expect (read(text).family is none) == (read(usual).family is none)
 }
 
-test "a word before any other phrase is the family's name, and some words are never a guest" {
+test "one word before \"parivar\" is the family's name, and \"all\" or \"also\" is never a guest" {
   family = each(
     "Sharma parivar",
     "शर्मा परिवार",
@@ -560,7 +560,7 @@ test "after a guest, \"family\" and a word that may only describe them are refus
   }
 }
 
-test "so is a \"family\" with only an honorific, in a remark" {
+test "\"family\" with only an honorific is refused in a remark" {
   expect read(
     "Anil Rao {each("(family pandit)", "- family Advocate", "(family Dr.) & Om Das")}"
   ) fails Mistake { .. }

@@ -13,7 +13,7 @@ test "a full name at one address is one person, in any supplied spelling" {
   expect matches(row(one), row(other, "12, M.G. Rd Pune")) == [[0, 1]]
 }
 
-test "a surname, with or without an initial, isn't enough" {
+test "a surname, with or without an initial, isn't a full name" {
   name = each(
     "Mr. Rao",
     "Shri A. Rao",
@@ -26,7 +26,7 @@ test "a surname, with or without an initial, isn't enough" {
   expect matches(row(name), row(name)).size == 2
 }
 
-test "nor is one with initials that run together, a remark, or a word for a relative" {
+test "initials that run together, a remark or a word for a relative don't make a full name" {
   name = each(
     "Mr. AK Rao",
     "श्री आर. शर्मा",
@@ -40,7 +40,7 @@ test "nor is one with initials that run together, a remark, or a word for a rela
   expect matches(row(name), row(name)).size == 2
 }
 
-test "nor is one with a word from the next guest" {
+test "a word from the next guest doesn't make a surname a full name" {
   text = each("Mr. Rao along with Sita", "Rao & his wife Sita")
   expect matches(row(text), row(text)).size == 4
 }
@@ -61,7 +61,7 @@ table Around | before: Str | after: Str {
   advocate   | ""          | " Advocate"
 }
 
-test "no known words around a surname make it enough" (drawn: List<Around>) {
+test "no known words around a surname make it a full name" (drawn: List<Around>) {
   around = drawn.first_items(4)
   name = "{around.map(one => one.before).join("")}Rao{around.map(one => one.after).join("")}"
   expect matches(row(name), row(name)).size == 2
@@ -109,7 +109,7 @@ test "a surname of two words is one word of a full name" {
   expect matches(row("Col. (Retd.) Anil Sen Gupta"), row("Anil Sengupta")) == [[0, 1]]
 }
 
-test "a full name isn't enough without the same full address" {
+test "a full name merges nobody without the same full address" {
   (here, there) = each((home, elsewhere), (home, ""), ("", ""), ("Pune", "Pune"))
   expect matches(row("Anil Rao", here), row("Anil Rao", there)).size == 2
 }

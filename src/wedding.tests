@@ -4,7 +4,7 @@ test "ceremonies keep their order, and may have several names" {
   expect wedding.ceremony_by_name.get(words.keys("MEHENDI")) == 0
 }
 
-test "the file adds to the common words, and overrides them" {
+test "the wedding file adds to the common words, and overrides them" {
   wedding = parse("ceremony: A\nman: Thakur\nhonorific: Baby\nfamily size: 2-3\nspelling: Road, Rd")
   expect wedding.honorifics.get("smt") == :woman and wedding.honorifics.get("thakur") == :man
   expect wedding.honorifics.get("baby") == :anyone
@@ -12,7 +12,7 @@ test "the file adds to the common words, and overrides them" {
   expect wedding.spellings.apply(words.keys("Rd.")) == ["road"]
 }
 
-test "every mistake is reported" {
+test "every mistake in the wedding file is reported" {
   text = """
     ceremony: Wedding, Shaadi
     ceremony: shaadi

@@ -29,7 +29,9 @@ test "any row that has its household to itself is printed word for word" (scraps
   expect made.envelopes.map(envelope => envelope.wording) == [text]
 }
 
-test "so is any preferred row that has everyone on its envelope" (scraps: List<Scrap>) {
+test "any preferred row that has everyone on its envelope is printed word for word" (
+  scraps: List<Scrap>,
+) {
   text = "Shri Raj Rao" + scraps.first_items(6).map(scrap => " {scrap.text}").join("")
   _ = planned(row(text), "") catch Problems(_) { return }
 

@@ -20,7 +20,7 @@ test "the longest variant is replaced" {
   expect not spellings.add(keys("RD"), "ride")
 }
 
-test "words that may be one name" {
+test "a slip, a short form or another spelling may be the same name" {
   (a, b) = each(
     ("laxmi", "lakshmi"),
     ("sunita", "suneetha"),

@@ -199,7 +199,7 @@ test "--prefer settles no question about who is who" with scenarios {
   expect_run(first, second, CommandResult { exit_code: 1, stdout }, options: "--prefer second")
 }
 
-test "an answer stands, and the rest follows the preferred row" with scenarios {
+test "an answer about a name stands, and the rest follows the preferred row" with scenarios {
   first = row("Shri Anil Rao sah parivar", "12 MG Road, Pune", "Sangeet")
   second = row("Mr. Anil Rao and family", "12 MG Road, Pune", "Wedding")
   stdout = """

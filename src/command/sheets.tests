@@ -3,7 +3,7 @@ import server/scenarios { CommandResult, run_command, write_file }
 import ../helpers { header, home, row }
 import ./running { answers, draft, example, expect_command, expect_run, with_example }
 
-test "the envelopes as CSV" with scenarios {
+test "the sheet of envelopes has a row for each envelope" with scenarios {
   with_example(() => {
     write_file("answers.csv", answers)
     lines = run_command("{example} --answers answers.csv --csv envelopes").stdout

@@ -3,7 +3,7 @@ import server/scenarios { CommandResult, run_command, write_file }
 import ../helpers { elsewhere, header, row }
 import ./running { example, expect_run, with_example }
 
-test "trusting addresses hides no question about alike ones" with scenarios {
+test "--trust-addresses hides no question about alike addresses" with scenarios {
   first = row("Mr. Vijay Shah", "Flat 3, 7 Park Street, Kolkata", "Sangeet")
     + row("Mr. Rajesh Jain", "#45, Sec-17, Chandigarh", "Sangeet")
   second = row("Mr. Vijay Shah", "7 Park Street, near Post Office, Kolkata", "Wedding")
