@@ -144,7 +144,6 @@ fn names_first(
   if names.is_empty() { return family.trim_prefix(" & ") }
   order = ordering.arrange(found, ordering.row_first(found, names, followed))
   pieces = pieces_for(found, order, followed)
-  prove every at in names { has_piece(pieces, found, at) }
   if not is_as_written and total_of_numbers(found, order, family) is some(total) {
     phrase = if bare_number(family) is none { family } else { "" }
     named = without_plus_ones(found, pieces)
@@ -259,6 +258,5 @@ fn join(pieces: [Piece], ending: Str) -> Text {
     text.add(piece.surname)
   }
 
-  proof more_text_keeps_pieces(text, ending, pieces)
   text + ending
 }

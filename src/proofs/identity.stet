@@ -23,8 +23,11 @@ proof fn same_rows_share(
   claim splits_no_guest(sharing, mentions, guests)
   claim joins_only_by_guests(sharing, mentions, guests)
 
+  // No confirmed pair leaves its group of rows, so no guest does.
   groups = mentions.map(mention => Int(sharing.group_of.get(mention.row) else -1))
   grouping.joining_keeps_key(certain, confirmed, guests, groups)
+
+  // The later answers only make guests larger, so rows that shared one still do.
   grouping.joining_keeps_key(certain, early, so_far, guests.group_of.map(guest => Int(guest)))
   prove every rows: Pair {
     if have_one_guest(mentions, so_far, rows) { have_one_guest(mentions, guests, rows) }

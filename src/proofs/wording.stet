@@ -1,11 +1,6 @@
 // Lemmas for the claims in wording.stet.
 part of wording
 
-proof fn more_text_keeps_pieces(text: [u8], more: [u8], pieces: [Piece]) {
-  require has_in_turn(text, pieces)
-  claim has_in_turn(text + more, pieces)
-}
-
 proof fn piece_is_added(text: [u8], joiner: [u8], pieces: [Piece], at: Int) {
   require 0 <= at < pieces.size, has_in_turn(text, pieces[..at])
   claim has_in_turn(
