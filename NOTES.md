@@ -4,6 +4,8 @@
 None.
 
 ## Rules that must always hold
+The known mistakes in README.md break some of these. Each is a bug, and the rule stands.
+
 1. Everyone whom a row names is a guest, on exactly one envelope, whatever remark in brackets comes
    after them. They're printed on it, even if their name is part of another's. But a preferred row's
    "and wife", "& Mrs." or "+1" may stand for a guest whom the other list names.
@@ -56,7 +58,8 @@ These are the ones that neither SPEC.md nor README.md gives.
   dot or a second capital, as in "BTech".
 - A list is refused if it has a column or a cell that would be left out, a row with no ceremony or
   an unknown one, wording that can't be counted, a guest who is called "Late", an "etc." after a
-  comma, or a "no" or "without". A name may follow the comma in "wife, Mr. Shah" and "+2, Ravi".
+  comma, or a "no" or "without", though "w/o" is missed. A name may follow the comma in "wife, Mr.
+  Shah" and "+2, Ravi".
 
 ### Who is who
 - A full name has two words that aren't initials, honorifics or the likes of "his", "elder",
@@ -65,12 +68,14 @@ These are the ones that neither SPEC.md nor README.md gives.
   directly after "his", or after an "s/o" or a word such as "from".
 - Initials needn't have dots. They're any two letters but "Om", a word with no vowel, and three
   capitals before a surname that isn't in capitals. A short word with a dot, as "आर.", is one too.
+  The exception is those that spell an honorific, such as "MS", which is a known mistake.
 - Duplicates within one list are matched in the same way as those between the lists.
 - Namesakes at one address aren't matched if one's honorific is a man's and the other's a woman's or
   a child's, or if one row has both. "Wife" or "daughter" before a name is a woman's honorific.
 - Someone who comes with a wife is taken for a man, and with a husband for a woman, unless he may be
   another's, as in "with daughter and her husband". That woman is still matched with her bare name.
 - Two who aren't named, such as "+1" or "and mother", are only matched unasked if their hosts are.
+  The exception is "brother and his wife", which is a known mistake.
 - The same name at two addresses isn't asked about if one family lists both, unless the rows share a
   guest or are neighbours: linked, or at addresses that are the same, continued or alike.
 - A similar name is only asked about between neighbours, or rows that are joined by shared guests. A
