@@ -123,10 +123,10 @@ pub fn settle(
   check_answers(rows, mentions, guests, found)
 
   ruled_out = Set.of(pairs_with(found, :different).map(pair => guests.between(pair)))
-  known = Known { mentions, guests, ruled_out }
-  (undecided, may_share) = ask_the_rest(known, found, sharing, edit inquiry)
+  settled = Settled { mentions, guests, ruled_out }
+  (undecided, may_share) = ask_the_rest(settled, found, sharing, edit inquiry)
   possible = guests.joined(undecided)
-  possible_guests = possible.joined(later_doubts(known, may_share, possible))
+  possible_guests = possible.joined(later_doubts(settled, may_share, possible))
   Identities { guests, sharing, undecided, possible_guests }
 }
 
@@ -160,35 +160,35 @@ fn add_doubts_within(
 }
 
 // Who is who, once the answers are applied. `ruled_out` has the guests who were said to be two.
-data Known { mentions: [Mention], guests: read Grouping, ruled_out: Set<Pair> }
+data Settled { mentions: [Mention], guests: read Grouping, ruled_out: Set<Pair> }
 
 // One answer can settle several doubts.
-fn Known.settles(self, pair: Pair) -> Bool {
+fn Settled.covers(self, pair: Pair) -> Bool {
   @ruled_out.has(@guests.between(pair)) or share_a_row(@mentions, @guests, pair)
 }
 
 // Asks about the doubts that aren't settled. Returns the mentions that may yet be one guest, and
 // groups the rows that may yet share one.
 fn ask_the_rest(
-  known: Known,
+  settled: Settled,
   found: [Doubt],
   sharing: Grouping,
   edit inquiry: Inquiry,
 ) -> (List<Pair>, Grouping) {
   remaining = List
     .filled_by(found.size, at => at)
-    .filter(at => found[at].verdict is :unanswered and not known.settles(found[at].pair))
+    .filter(at => found[at].verdict is :unanswered and not settled.covers(found[at].pair))
 
   // An indirect doubt waits while its rows may yet share a guest, and lapses once they can't.
   direct = remaining.filter(at => not found[at].is_indirect)
-  may_share = sharing.joined(direct.map(at => rows_of(known.mentions, found[at].pair)))
+  may_share = sharing.joined(direct.map(at => rows_of(settled.mentions, found[at].pair)))
   var asked = Set<Pair>(), undecided = List<Pair>()
   for at in remaining {
     doubt = found[at]
-    Pair { a, b } = rows_of(known.mentions, doubt.pair)
+    Pair { a, b } = rows_of(settled.mentions, doubt.pair)
     if may_share.together(a, b) { undecided.push(doubt.pair) }
     if doubt.is_indirect and not sharing.together(a, b) { continue }
-    if asked.add(known.guests.between(doubt.pair)) { inquiry.leave_open(doubt.question) }
+    if asked.add(settled.guests.between(doubt.pair)) { inquiry.leave_open(doubt.question) }
   }
 
   (undecided, may_share)
@@ -196,12 +196,12 @@ fn ask_the_rest(
 
 // The headcount has to allow for the doubts that would arise if these rows came to share a guest.
 // Returns those that `possible` doesn't cover. In a very large group, any two may be one guest.
-fn later_doubts(known: Known, may_share: Grouping, possible: Grouping) -> List<Pair> {
-  doubts.mentions_by_group(known.mentions, may_share).flat_map(members => {
+fn later_doubts(settled: Settled, may_share: Grouping, possible: Grouping) -> List<Pair> {
+  doubts.mentions_by_group(settled.mentions, may_share).flat_map(members => {
     if members.size > most_compared_ahead { return members.map(b => Pair { a: members[0], b }) }
     doubts
-      .pairs_among(known.mentions, members, pair => not possible.together(pair.a, pair.b))
-      .filter(pair => not known.settles(pair))
+      .pairs_among(settled.mentions, members, pair => not possible.together(pair.a, pair.b))
+      .filter(pair => not settled.covers(pair))
   })
 }
 
